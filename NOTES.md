@@ -1,0 +1,33 @@
+# Notes
+
+## Open questions about the spec
+The brief leaves these open. Each has the answer that the app gives today.
+
+- **Who vouches for a planting date?** The partner's word is taken, and old plantings may be entered. So a partner could give replacements too early a date, though never the date of the trees that they replace. The officer is warned on each count of a group that was recorded more than 90 days after its date.
+- **Is there a deadline for a count?** There's one for making it, and none for handing it in. A count belongs to the latest birthday that the trees had reached on the day it was made. The officer is warned if it came in more than 90 days later.
+- **Is a skipped birthday paid from a later count?** No, since each is paid "on that count alone". It's lost when a later count is accepted.
+- **May gaps be filled before a count has shown them?** Yes, since partners replant in the first rains. So a group's replacements are limited by what was planted in it, and not by its counted losses.
+- **Do replacements earn as first plantings do?** Yes, at their own three birthdays. A grant has no overall ceiling.
+
+## Rules that must always hold
+Who may see and do what:
+- A visitor sees only the sign-in form. Someone who has joined sees no plot or partner until an officer places them with a partner.
+- A partner is an organization, for which several people may work. They see their own plots, counts, rates and grants, and no other partner's.
+- Only a partner's own people add its plots, record its plantings, and hand in or withdraw its counts.
+- Program officers see every partner. Only they add partners, set rates, place people, accept or return counts and record payments. They don't report for a partner.
+- An admin is an officer who also gives out roles.
+- Nobody accepts a count that they handed in, even after a promotion.
+
+Trees and money:
+- A group's accepted count is never more than its previous one, or than the number planted.
+- No birthday is counted before the trees have reached it.
+- Each birthday is paid once: its own accepted count, times that birthday's rate.
+- A payment is never changed or removed, and nor is the count that it was for.
+- A group keeps the rates that its partner had when it was recorded.
+- Replacements are a new group on the same plot, planted later than the group whose gaps they fill. Their birthdays run from their own planting date.
+- A planting can't be changed or removed while it has a count that's waiting or accepted.
+
+## Other rules that a user would notice
+- Money is in US dollars. The app records payments, and doesn't send them.
+- A group has one count waiting at a time.
+- Trees that were planted on February 29 have their birthdays on February 28.
