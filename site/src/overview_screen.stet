@@ -1,0 +1,4 @@
+// The first screen.
+import ./layout { Shell }
+
+view OverviewScreen() at "/" in Shell { <h1>"Overview"</h1> }

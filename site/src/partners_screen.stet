@@ -1,0 +1,61 @@
+// The officers' list of partners.
+import fields
+import icons { Icon }
+import extra/data_table { DataTable, column }
+import ../../src/partners { ListedPartner }
+import ./layout { Shell }
+import ./partner_forms { EditPartnerDialog, NewPartnerDialog }
+import ./wording { rates_text }
+
+data PartnerRow { id: Text, name: Text, region: Text, rates: Text }
+
+PartnerRow is fields.Fields
+
+fn PartnerRow.new(partner: ListedPartner) -> PartnerRow {
+  details = partner.details
+  PartnerRow {
+    id: partner.id,
+    name: details.name,
+    region: details.region,
+    rates: rates_text(details.rates),
+  }
+}
+
+view PartnersScreen() at "/partners" in Shell {
+  live listed = await Server.partners.list()
+  live columns = [
+    column("name", "Partner", also_shows: ["region"]),
+    column("rates", "Rates by birthday", sortable: false),
+    data_table.actions_column("Edit"),
+  ]
+  live table = data_table.table(@listed.map(it => PartnerRow(it)), row => row.id, @columns)
+  var is_adding = false
+  var editing_id: Text? = none
+
+  <title>"Partners"</title>
+  <header>
+    <hgroup><h1>"Partners"</h1><p>"Who plants, and what a living tree earns them."</p></hgroup>
+    <button class="primary" on.click={@is_adding = true}>
+      <Icon name={icons.plus}/>"Add a partner"
+    </button>
+  </header>
+  <DataTable table={@table} label="Partners" empty="There are no partners yet.">
+    view cell(row, field) {
+      match field {
+        "name" => <div class="titled">{row.name}<small>{row.region}</small></div>
+        "actions" => <button
+          class="ghost icon"
+          aria-label="Edit {row.name}"
+          on.click={@editing_id = row.id}
+        >
+          <Icon name={icons.pencil}/>
+        </button>
+        else => "{@table.cell_text(row, field)}"
+      }
+    }
+  </DataTable>
+  if @is_adding { <NewPartnerDialog on.close={@is_adding = false}/> }
+  if @listed.first_where(it => it.id == @editing_id) is some(partner) {
+    <EditPartnerDialog id={partner.id} partner={partner.details} on.close={@editing_id = none}/>
+  }
+}

@@ -1,0 +1,42 @@
+// The organizations that plant trees, and the rates that have been agreed with each.
+import calls { Edit }
+import unicode
+import server/backend { Staff, Tx }
+import ./state { Partner, State }
+import ../share/details { PartnerDetails }
+
+pub data ListedPartner { key id: Text, details: PartnerDetails }
+
+export query list(_: Staff, db: State) -> List<ListedPartner> {
+  listed =
+    db.partners.all().map(row => ListedPartner { id: row.key(), details: row.value().details })
+  listed.sorted_by(partner => unicode.name_key(partner.details.name))
+}
+
+export mutation add(_: Staff, edit db: State, edit tx: Tx, details: PartnerDetails) -> Text {
+  id = tx.new_id()
+  check_name_is_free(db, id, details.name)
+  db.partners.insert(id, Partner { details })
+  id
+}
+
+export mutation update(
+  _: Staff,
+  edit db: State,
+  id: Text,
+  change: Edit<PartnerDetails>,
+) -> PartnerDetails {
+  saved = db.partners.get(id) else fail calls.not_found("There's no such partner.")
+  details = change.over(saved.details)
+  check_name_is_free(db, id, details.name)
+  db.partners.put(id, Partner { details })
+  details
+}
+
+fn check_name_is_free(db: State, id: Str, name: Str) {
+  for row in db.partners.all() {
+    if row.key() != id and unicode.name_key(row.value().details.name) == unicode.name_key(name) {
+      fail calls.invalid("Another partner has that name.", field: "name")
+    }
+  }
+}
