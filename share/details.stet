@@ -1,6 +1,16 @@
 // What people fill in on the forms. A saved row holds one of these, beside what only the server
 // may set.
+import time { Date }
+import ./birthday { Birthday, PlantingDate }
 import ./money { Rates }
-import ./words { Name, Place }
+import ./words { Name, Note, Place }
 
 pub data PartnerDetails { name: Name, region: Place, rates: Rates }
+
+const max_trees = 10_000_000
+
+pub type Planted = Int where 1 <= it <= max_trees, "Enter a number from 1 to 10,000,000."
+pub type Alive = Int where 0 <= it <= max_trees, "Enter a number from 0 to 10,000,000."
+
+pub data Planting { species: Name, planted_on: PlantingDate, trees: Planted }
+pub data Count { birthday: Birthday, counted_on: Date, alive: Alive, note: Note = "" }

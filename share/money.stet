@@ -1,4 +1,5 @@
 // Amounts of money, and what a tree earns at each birthday.
+import ./birthday { Birthday }
 
 pub type Usd = Decimal(2)
 
@@ -6,3 +7,11 @@ pub type Rate = Usd where 0 <= it <= 1_000, "Enter an amount from 0 to 1,000 dol
 
 // What's paid for each tree that's alive at its first, second and third birthday.
 pub data Rates { first: Rate, second: Rate, third: Rate }
+
+pub fn Rates.at(self, birthday: Birthday) -> Rate {
+  match birthday {
+    :first => @first
+    :second => @second
+    :third => @third
+  }
+}

@@ -1,0 +1,153 @@
+// A group is the trees that were planted together, which share their birthdays. This file has the
+// life of its counts, and knows nothing of the store or of who is asking.
+import calls
+import ../share/birthday { Birthday, latest_birthday }
+import ../share/details { Alive, Count, Planting }
+import ../share/money { Rates }
+import ../share/words { Reason }
+
+// Who did something, by their user id, and when.
+pub data Stamp { by: Text, at: Moment }
+
+// A count as it was handed in. It's never edited, so its id stands for all of it.
+pub data Report { id: Text, count: Count, handed_in: Stamp }
+
+pub data Accepted { report: Report, stamp: Stamp }
+
+pub type Dismissal = returned(Reason) | withdrawn
+pub data Dismissed { report: Report, how: Dismissal, stamp: Stamp }
+
+pub data Group {
+  plot_id: Text,
+  number: Int,      // People know it by this, as in "Group 2".
+  replaces: Text?,  // the id of the group whose gaps it fills
+  planting: Planting,
+  rates: Rates,
+  recorded: Stamp,
+  accepted: List<Accepted> = [],
+  waiting: Report? = none,
+  dismissed: List<Dismissed> = [],
+} where only_dwindles(planting.trees, accepted)
+
+// Each accepted count is for a later birthday than all those before it, and has no more trees.
+fn only_dwindles(planted: Int, accepted: [Accepted]) -> Bool {
+  claim result == every later in 0..accepted.size {
+    accepted[later].report.count.alive <= planted and every earlier in 0..later {
+      accepted[later].report.count.alive <= accepted[earlier].report.count.alive
+        and accepted[later].report.count.birthday.years
+          > accepted[earlier].report.count.birthday.years
+    }
+  }
+
+  for position, later in accepted {
+    count = later.report.count
+    if count.alive > planted { return false }
+    if not accepted[..position].all(earlier => may_follow(count, earlier.report.count)) {
+      return false
+    }
+  }
+
+  true
+}
+
+fn may_follow(later: Count, earlier: Count) -> Bool {
+  later.birthday.years > earlier.birthday.years and later.alive <= earlier.alive
+}
+
+// The trees in the latest accepted count, or all that were planted if there hasn't been one.
+pub fn Group.standing(self) -> Alive { @accepted.last()?.report.count.alive else @planting.trees }
+
+// The age in years at the latest accepted count, or 0 if there hasn't been one.
+pub fn Group.counted_years(self) -> Int { @accepted.last()?.report.count.birthday.years else 0 }
+
+pub fn Group.accepted_at(self, birthday: Birthday) -> Accepted? {
+  @accepted.first_where(accepted => accepted.report.count.birthday == birthday)
+}
+
+pub fn Group.hand_in(edit self, report: Report) {
+  claim identical(@accepted, old @accepted)
+  claim if succeeds { old @waiting is none and @waiting == report }
+
+  if @waiting is not none {
+    fail calls.invalid("This group already has a count waiting for review.")
+  }
+
+  @check_count(report.count)
+  @waiting = report
+}
+
+// The other claims would hold if every count were refused, so this says exactly which ones pass.
+fn Group.check_count(self, count: Count) {
+  claim succeeds
+    == (count.alive <= @planting.trees
+      and latest_birthday(@planting.planted_on, count.counted_on) == count.birthday
+      and every earlier in @accepted {
+        count.alive <= earlier.report.count.alive
+          and count.birthday.years > earlier.report.count.birthday.years
+      })
+
+  if count.birthday.years <= @counted_years() {
+    fail calls.invalid("A count has already been accepted for that birthday or a later one.")
+  }
+
+  if latest_birthday(@planting.planted_on, count.counted_on) != count.birthday {
+    fail calls.invalid(@wrong_date_message(count), field: "counted_on")
+  }
+
+  if count.alive > @standing() { fail calls.invalid(@too_many_message(), field: "alive") }
+}
+
+fn Group.wrong_date_message(self, count: Count) -> Text {
+  (birthday, planted_on) = (count.birthday, @planting.planted_on)
+  if latest_birthday(planted_on, count.counted_on) is some(reached)
+      and reached.years > birthday.years {
+    return "A count made on that day is for the {reached.ordinal} birthday. Hand it in there."
+  }
+
+  "The {birthday.ordinal} birthday is on {birthday.date(planted_on)}. Count the trees on or after that day."
+}
+
+fn Group.too_many_message(self) -> Text {
+  limit = if @accepted.is_empty() { "planted" } else { "in the last accepted count" }
+  "That's more than the {@standing().with_commas()} {limit}. Count replacements in their own group."
+}
+
+pub fn Group.accept(edit self, report_id: Str, stamp: Stamp) {
+  claim @standing() <= old @standing()
+  claim if succeeds {
+    old @waiting is some(report)
+      and report.id == report_id
+      and report.handed_in.by != stamp.by
+      and @accepted == old @accepted + [Accepted { report, stamp }]
+  }
+
+  report = @waiting_report(report_id)
+  if report.handed_in.by == stamp.by {
+    fail calls.forbidden("You handed in this count, so another officer has to accept it.")
+  }
+
+  @check_count(report.count)
+  @accepted.push(Accepted { report, stamp })
+  @waiting = none
+}
+
+pub fn Group.dismiss(edit self, report_id: Str, how: Dismissal, stamp: Stamp) {
+  claim identical(@accepted, old @accepted)
+
+  @dismissed.push(Dismissed { report: @waiting_report(report_id), how, stamp })
+  @waiting = none
+}
+
+// A screen may be out of date, so this says what has become of a count that's no longer waiting.
+fn Group.waiting_report(self, id: Str) -> Report {
+  if @waiting is some(report) and report.id == id { return report }
+  if @accepted.any(accepted => accepted.report.id == id) {
+    fail calls.invalid("That count has already been accepted.")
+  }
+
+  match @dismissed.first_where(dismissed => dismissed.report.id == id)?.how {
+    some(:returned(_)) => fail calls.invalid("That count has already been returned.")
+    some(:withdrawn) => fail calls.invalid("That count has been withdrawn.")
+    none => fail calls.not_found("There's no such count.")
+  }
+}

@@ -1,0 +1,72 @@
+import ../share/birthday { date }
+import ./partners { usual_terms }
+
+pub fn stamp_of(user_id: Str) -> Stamp { Stamp { by: user_id, at: Moment.epoch() } }
+
+// A thousand trees, planted on 2024-01-10, at $0.50, $0.75 and $1.25.
+pub fn new_group() -> Group {
+  Group {
+    plot_id: "ridge",
+    number: 1,
+    replaces: none,
+    planting: Planting { species: "Acacia", planted_on: date("2024-01-10"), trees: 1_000 },
+    rates: usual_terms("Roots").rates,
+    recorded: stamp_of("ann"),
+  }
+}
+
+// Ann's count of that group, made on the birthday itself. Its id is the birthday's name.
+pub fn report_of(birthday: Birthday, alive: Alive) -> Report {
+  count = Count { birthday, counted_on: birthday.date(date("2024-01-10")), alive }
+  Report { id: birthday.name, count, handed_in: stamp_of("ann") }
+}
+
+pub fn counted_group(counts: [(Birthday, Alive)]) -> Group {
+  var group = new_group()
+  for (birthday, alive) in counts {
+    group.hand_in(report_of(birthday, alive))
+    group.accept(birthday.name, stamp_of("olga"))
+  }
+
+  group
+}
+
+test "a count can equal the one before it, but not exceed it" {
+  expect counted_group([(:first, 1_000), (:second, 1_000), (:third, 0)]).standing() == 0
+  expect counted_group([(:first, 1_001)]) fails e and e.message.contains("the 1,000 planted")
+  expect counted_group([(:first, 800), (each(:second, :third), 801)]) fails e
+    and e.message.contains("the 800 in the last accepted count")
+}
+
+test "a birthday is counted once, and not after a later one" {
+  expect counted_group([(:second, 800), (each(:first, :second), 700)]) fails e
+    and e.message.contains("already been accepted")
+}
+
+test "a count has to be made in the year that follows its birthday" {
+  var group = new_group(), report = report_of(:first, 900)
+  report.count.counted_on = date("2025-01-09")
+  expect group.hand_in(report) fails e and e.message.contains("1st birthday is on 2025-01-10")
+  report.count.counted_on = date("2026-01-10")
+  expect group.hand_in(report) fails e and e.message.contains("is for the 2nd birthday")
+  report.count.counted_on = date("2026-01-09")
+  group.hand_in(report)
+}
+
+test "a returned count sets no limit on the next one" {
+  var group = new_group()
+  group.hand_in(report_of(:first, 90))
+  expect group.standing() == 1_000
+  expect group.hand_in(report_of(:second, 80)) fails e and e.message.contains("already has a count")
+  group.dismiss("first", :returned("Is a zero missing?"), stamp_of("olga"))
+  expect group.accept("first", stamp_of("olga")) fails e and e.message.contains("been returned")
+  group.hand_in(Report { ..report_of(:first, 900), id: "again" })
+  group.accept("again", stamp_of("olga"))
+  expect group.standing() == 900
+}
+
+test "nobody accepts a count that they handed in" {
+  var group = new_group()
+  group.hand_in(report_of(:first, 900))
+  expect group.accept("first", stamp_of("ann")) fails e and e.kind is :forbidden
+}
