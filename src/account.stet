@@ -6,13 +6,22 @@ import ./account_mail
 import ./roles { Role }
 import ./state { database, State }
 import ../share/words { Name }
+import ./access
+import ../share/details { PartnerDetails }
 
 pub fn name_of(db: State, user_id: Str) -> Text { db.names.get(user_id) else "" }
 
-export query my_name(user: User, db: State) -> Text { name_of(db, user.id) }
+// `partner` is the one that they work for. It's none for an officer, and until they've been placed.
+pub data Me { name: Text, is_officer: Bool, is_admin: Bool, partner: PartnerDetails? }
 
-export query is_officer(user: User) -> Bool { user.role >= Role.officer.rank() }
-export query is_admin(user: User) -> Bool { user.role >= Role.admin.rank() }
+export query me(user: User, db: State) -> Me {
+  Me {
+    name: name_of(db, user.id),
+    is_officer: access.is_officer(user),
+    is_admin: user.role >= Role.admin.rank(),
+    partner: access.own_partner(db, user).map(id => access.partner(db, user, id).details),
+  }
+}
 
 // The page calls this twice: the first call mails a code, and the second brings it. Without that, a
 // stranger could take someone's address, and be given their records by staff who go by it. The

@@ -1,9 +1,10 @@
 // The organizations that plant trees, and the rates that have been agreed with each.
 import calls { Edit }
 import unicode
-import server/backend { Staff, Tx }
+import server/backend { Staff, Tx, User }
 import ./state { Partner, State }
 import ../share/details { PartnerDetails }
+import ./access
 
 pub data ListedPartner { key id: Text, details: PartnerDetails }
 
@@ -21,12 +22,12 @@ export mutation add(_: Staff, edit db: State, edit tx: Tx, details: PartnerDetai
 }
 
 export mutation update(
-  _: Staff,
+  staff: Staff,
   edit db: State,
   id: Text,
   change: Edit<PartnerDetails>,
 ) -> PartnerDetails {
-  saved = db.partners.get(id) else fail calls.not_found("There's no such partner.")
+  saved = access.partner(db, User.of_staff(staff), id)
   details = change.over(saved.details)
   check_name_is_free(db, id, details.name)
   db.partners.put(id, Partner { details })

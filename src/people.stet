@@ -1,10 +1,11 @@
-// What staff and admins do to other people's accounts. Each can change those of a lower rank, and
-// admins can also demote or disable each other. Nobody can change their own, so an admin is always
-// left.
+// What officers and admins do to other people's accounts. Each can change those of a lower rank,
+// and admins can also demote or disable each other. Nobody can change their own, so an admin is
+// always left.
 //
 // Nothing here sets a password or an address, since whoever can do that can sign in as anyone, and
 // read what's private to them. People choose their own passwords, by a link that's mailed to them.
-import server/backend { After, Staff, Tx }
+import calls { Edit }
+import server/backend { After, Staff, Tx, User }
 import server/members
 import server/password_reset
 import ./account
@@ -13,6 +14,7 @@ import ./roles
 import ./roles { Role }
 import ./state { database, State }
 import ../share/words { Name }
+import ./access
 
 // If the role went to whoever joined first, a stranger could take over a new server. If no admin
 // can sign in, a new ADMIN_EMAIL adds another, who can then disable the old ones.
@@ -31,17 +33,22 @@ pub data Person {
   name: Text,
   email: Text,
   role: Role,
+  partner_id: Text?,
+  partner_name: Text,
   is_invited: Bool,
   is_disabled: Bool,
   may_change: Bool,
 }
 
 export query list(staff: Staff) -> List<Person> {
+  db = database.state()
   database.members().list().items.map(member => Person {
     id: member.id,
-    name: account.name_of(database.state(), member.id),
+    name: account.name_of(db, member.id),
     email: member.name,
     role: roles.with_rank(member.role),
+    partner_id: db.placements.get(member.id),
+    partner_name: partner_name_of(db, member.id) else "",
     is_invited: member.invited,
     is_disabled: member.disabled,
     may_change: member.role < staff.role
@@ -49,15 +56,25 @@ export query list(staff: Staff) -> List<Person> {
   })
 }
 
+fn partner_name_of(db: State, user_id: Str) -> Text? {
+  db.partners.get(try db.placements.get(user_id))?.details.name
+}
+
 // Adds a member, and mails them a link. Until they've used it, inviting them again sends a new one.
 // Checking the mail settings needs a port, which a transaction can't use. So this returns `After`,
 // and Invitation's `save` is the transaction.
-export mutation invite(_: Staff, name: Name, email: Text, role: Role) -> After<Invitation, ()> {
+export mutation invite(
+  _: Staff,
+  name: Name,
+  email: Text,
+  role: Role,
+  partner_id: Text? = none,
+) -> After<Invitation, ()> {
   account_mail.check_can_send()
-  After(Invitation { name, email, role })
+  After(Invitation { name, email, role, partner_id })
 }
 
-data Invitation { name: Name, email: Text, role: Role }
+data Invitation { name: Name, email: Text, role: Role, partner_id: Text? }
 
 Invitation is backend.Change {
   fn save(self, staff: Staff, edit db: State, edit tx: Tx) {
@@ -65,6 +82,31 @@ Invitation is backend.Change {
     member = password_reset.invite(edit tx, @email, members.as_staff(staff), database)
     members.set_role(edit tx, member.id, @role.rank(), members.as_staff(staff), database)
     db.names.put(member.id, @name)
+    set_placement(staff, edit db, member.id, @partner_id)
+  }
+}
+
+pub data Placement { partner_id: Text? }
+
+// Lets someone see a partner's plots and report for it. With none, they see no partner's.
+export mutation place(
+  staff: Staff,
+  edit db: State,
+  id: Text,
+  change: Edit<Placement>,
+) -> Placement {
+  if not db.names.has(id) { fail calls.not_found("There's no such person.") }
+  placement = change.over(Placement { partner_id: db.placements.get(id) })
+  set_placement(staff, edit db, id, placement.partner_id)
+  placement
+}
+
+fn set_placement(staff: Staff, edit db: State, user_id: Str, partner_id: Text?) {
+  if partner_id is some(id) {
+    _ = access.partner(db, User.of_staff(staff), id)
+    db.placements.put(user_id, id)
+  } else {
+    db.placements.remove(user_id)
   }
 }
 
@@ -72,6 +114,7 @@ Invitation is backend.Change {
 export mutation withdraw(staff: Staff, edit db: State, edit tx: Tx, id: Text) {
   members.withdraw_invitation(edit tx, id, members.as_staff(staff), database)
   db.names.remove(id)
+  db.placements.remove(id)
 }
 
 export mutation set_role(staff: Staff, edit _db: State, edit tx: Tx, id: Text, role: Role) {

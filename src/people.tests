@@ -1,10 +1,11 @@
-import test_tabs { open_tab }
+import test_tabs { css, open_tab }
 import server/scenarios { TestClient, anonymous, checkpoint }
-import ./account { mailed_code, signed_in }
+import ./account { joined, mailed_code, signed_in }
 import ./main { play }
 import ./people
 import ./reset
 import ./roles { Role }
+import ./partners { add_partner }
 
 // Returns someone whom the admin has invited, and their account's id.
 pub fn invited(name: Str, role: Role = :partner) -> (TestClient, Text) {
@@ -19,11 +20,12 @@ fn id_of(staff: TestClient, name: Str) -> Text {
   copy (everyone.first_where(it => it.email == "{name}@example.com") else panic("not listed")).id
 }
 
-test "an admin invites someone as staff, demotes them, and disables them"
+test "an admin invites someone as an officer, demotes them, and disables them"
     with scenarios, test_tabs {
   play(() => {
     (office, since) = (signed_in("admin").open_tab("/account"), checkpoint())
     office.click("People")
+    office.click("Invite someone")
     office.type("Their name", "ann")
     office.type("Their email", "ann@example.com")
     office.type("Their role", "officer")
@@ -32,14 +34,16 @@ test "an admin invites someone as staff, demotes them, and disables them"
 
     ann = signed_in("ann")
     expect ann.send(Server.people.list()).size == 2
-    office.click("Make ann@example.com partner")
+    office.click("Change ann@example.com")
+    office.click("Make partner")
     expect ann.send(Server.people.list()) fails e and e.kind is :forbidden
-    office.click("Disable ann@example.com")
+    office.click("Change ann@example.com")
+    office.click("Disable")
     expect ann.send(Server.people.list()) fails e and e.kind is :signed_out
   })
 }
 
-test "staff can't give a role, or change their equals or an admin" with scenarios {
+test "officers can't give a role, or change their equals or an admin" with scenarios {
   play(() => {
     ((ann, _), _) = (invited("ann", :officer), invited("bo", :officer))
     inviting = Server.people.invite("cy", "cy@example.com", :officer)
@@ -56,5 +60,22 @@ test "an admin can disable another, even the first, but not themselves" with sce
     ann.send(Server.people.set_disabled(id_of(ann, "admin"), true))
     expect first.send(Server.people.list()) fails e and e.kind is :signed_out
     expect ann.send(Server.people.set_disabled(ann_id, true)) fails e and e.kind is :forbidden
+  })
+}
+
+test "an officer places someone who has joined with a partner, and takes them out again"
+    with scenarios, test_tabs {
+  play(() => {
+    ((olga, _), ann) = (invited("olga", :officer), joined("ann"))
+    _ = add_partner(olga, "Roots")
+    office = olga.open_tab("/people")
+    for choice in [some("Roots"), none] {
+      office.click("Change ann@example.com")
+      office.click("Choose their partner")
+      office.type("Their partner", choice else "None")
+      office.click("Save")
+      expect ann.send(Server.account.me()).partner?.name == choice
+      expect office.has_text(css("tbody"), choice else "Not placed")
+    }
   })
 }

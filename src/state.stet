@@ -14,6 +14,8 @@ pub type State {
   // By user id. Show these to others, and not email addresses.
   pub names: store.Table<Text, Name> = store.Table(),
   pub partners: store.Table<Text, Partner> = store.Table(),  // by id
+  // The id of the partner that each person works for, by user id.
+  pub placements: store.Table<Text, Text> = store.Table(),
 }
 
 pub State is store.Tables
@@ -40,7 +42,7 @@ pub State is saved_state.Stored {
   // nothing is saved. To add a rule, copy one of these, and test it in state.tests.
   fn rules(before: State, after: State, edit tx: saved_state.Tx) {
     // A new table won't compile until it's listed here. Give it a rule, or write `name: _`.
-    State { names, partners } = after
+    State { names, partners, placements } = after
     is_officer = tx.role >= Role.officer.rank()
 
     only_own_name = names.all_changes(before.names, (member_id, _, _) => member_id == tx.user_id)
@@ -50,5 +52,10 @@ pub State is saved_state.Stored {
     kept_partners =
       tx.keeps_rule("only an officer sets a partner's rates", same_partners or is_officer)
     proved require kept_partners
+
+    same_placements = placements.all_changes(before.placements, (_, _, _) => false)
+    kept_placements =
+      tx.keeps_rule("only an officer places someone with a partner", same_placements or is_officer)
+    proved require kept_placements
   }
 }

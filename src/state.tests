@@ -22,3 +22,8 @@ test "only an officer sets a partner's rates" {
   expect is_allowed("olga", Role.officer.rank(), current => current.partners.put("roots", roots))
   expect not is_allowed("ann", current => current.partners.put("roots", roots))
 }
+
+test "only an officer places someone with a partner" {
+  expect is_allowed("olga", Role.officer.rank(), current => current.placements.put("ann", "roots"))
+  expect not is_allowed("ann", current => current.placements.put("ann", "roots"))
+}

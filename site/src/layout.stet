@@ -33,8 +33,7 @@ pub view Porch(children: view()) in Layout {
 
 // Goes around the screens that need an account.
 pub view Shell(children: view()) in Layout {
-  live name = await Server.account.my_name()
-  live is_officer = await Server.account.is_officer()
+  live me = await Server.account.me()
 
   task live { await Server.follow_changes() }
 
@@ -42,15 +41,15 @@ pub view Shell(children: view()) in Layout {
     <header>
       <a class="brand" href="/"><Icon name={icons.trees}/>"Trees Still Standing"</a>
       <nav>
-        if @is_officer {
+        if @me.is_officer {
           <NavLink section="partners"><Icon name={icons.handshake}/>"Partners"</NavLink>
           <NavLink section="people"><Icon name={icons.users}/>"People"</NavLink>
         }
       </nav>
       <div class="row account">
         <a href="/account" aria-label="Your account">
-          <Avatar name={@name}/>
-          <span class="wide-only">{@name}</span>
+          <Avatar name={@me.name}/>
+          <span class="wide-only">{@me.name}</span>
         </a>
         <button
           class="ghost icon"

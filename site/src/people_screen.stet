@@ -1,77 +1,111 @@
-// The staff's list of accounts. For anyone else the query is refused, and they get the error page.
+// The officers' list of accounts. For anyone else the query is refused, and they get the error
+// page.
+import fields
+import icons { Icon }
+import extra/data_table { DataTable, column }
+import widgets/menus { Menu, MenuItem }
 import ../../src/account
 import ../../src/people { Person }
 import ../../src/roles { Role }
-import ./forms { Field }
 import ./layout { Shell }
+import ./people_forms { InviteDialog, PlaceDialog }
+import ../../src/partners
+
+data PersonRow { name: Text, email: Text, role: Text, partner: Text, person: Person }
+
+PersonRow is fields.Fields
+
+fn PersonRow.new(person: Person) -> PersonRow {
+  Person { name, email, role, partner_name, .. } = person
+  PersonRow { name, email, role: role.name, partner: partner_name, person }
+}
 
 view PeopleScreen() at "/people" in Shell {
   live everyone = await Server.people.list()
-  live is_admin = await Server.account.is_admin()
+  live choices = await Server.partners.list()
+  live me = await Server.account.me()
+  live columns = [
+    column("name", "Name", also_shows: ["email"]),
+    column("role", "Role", filter: true),
+    column("partner", "Works for"),
+    data_table.actions_column("Changes"),
+  ]
+  live table = data_table.table(
+    @everyone.map(it => PersonRow(it)),
+    row => row.email,
+    @columns,
+    default_sort: "name",
+  )
+  var is_inviting = false
+  var placing_id: Text? = none
 
   <title>"People"</title>
-  <h1>"People"</h1>
-  <ul class="list">
-    for person in @everyone { <PersonRow person={person} is_admin={@is_admin}/> }
-  </ul>
-  <h2>"Invite someone"</h2>
-  <form
-    class="card"
-    on.submit={
-      await Server.people.invite(form)
-      form.reset()
+  <header>
+    <hgroup><h1>"People"</h1><p>"Who can sign in, and whose plots they see."</p></hgroup>
+    <button class="primary" on.click={@is_inviting = true}>
+      <Icon name={icons.user_plus}/>"Invite someone"
+    </button>
+  </header>
+  <DataTable table={@table} label="People">
+    view cell(row, field) {
+      match field {
+        "name" => <div class="titled">{row.name}<small>{row.email}</small></div>
+        "role" => <RoleBadges person={row.person}/>
+        "partner" => <Employer person={row.person}/>
+        else => <PersonMenu
+          person={row.person}
+          is_admin={@me.is_admin}
+          on.place={@placing_id = row.person.id}
+        />
+      }
     }
-  >
-    <Field label="Their name" name="name" required autocomplete="off"/>
-    <Field label="Their email" name="email" type="email" required autocomplete="off"/>
-    <label>
-      "Their role"
-      <select name="role">
-        for role in Role.all.filter(it => @is_admin or it is :partner) key role {
-          <option value={role}>{role.name}</option>
-        }
-      </select>
-    </label>
-    if @is_admin {
-      <p class="muted">"An admin can demote or disable any other admin, including you."</p>
-    }
-    <button class="primary">"Invite"</button>
-  </form>
+  </DataTable>
+  if @is_inviting {
+    <InviteDialog choices={@choices} is_admin={@me.is_admin} on.close={@is_inviting = false}/>
+  }
+  if @everyone.first_where(it => it.id == @placing_id) is some(person) {
+    <PlaceDialog choices={@choices} person={person} on.close={@placing_id = none}/>
+  }
 }
 
-view PersonRow(person: Person, is_admin: Bool) {
-  <li tabindex="-1">
-    <div>
-      "{person.name} ({person.email})"
-      <small>
-        {person.role.name}
-        if person.is_invited { ", invited" }
-      </small>
-    </div>
-    if person.may_change {
+view RoleBadges(person: Person) {
+  <div class="row">
+    <span class="badge" class.primary={person.role is not :partner}>{person.role.name}</span>
+    if person.is_invited { <span class="badge warning">"invited"</span> }
+    if person.is_disabled { <span class="badge danger">"disabled"</span> }
+  </div>
+}
+
+view Employer(person: Person) {
+  if person.role is not :partner {
+    <span class="muted">"The program"</span>
+  } else if person.partner_id is none {
+    <span class="status warning">"Not placed"</span>
+  } else {
+    "{person.partner_name}"
+  }
+}
+
+view PersonMenu(person: Person, is_admin: Bool, on.place) {
+  if person.may_change {
+    <Menu class="ghost icon" aria-label="Change {person.email}">
+      view label() { <Icon name={icons.ellipsis}/> }
+      if person.role is :partner {
+        <MenuItem on.click={on.place()}>"Choose their partner"</MenuItem>
+      }
       for role in Role.all.filter(it => is_admin and it != person.role) key role {
-        <button
-          aria-label="Make {person.email} {role.name}"
-          on.click={await Server.people.set_role(person.id, role)}
-        >
+        <MenuItem on.click={await Server.people.set_role(person.id, role)}>
           "Make {role.name}"
-        </button>
+        </MenuItem>
       }
-      verb = if person.is_disabled { "Enable" } else { "Disable" }
-      <button
-        aria-label="{verb} {person.email}"
-        on.click={await Server.people.set_disabled(person.id, not person.is_disabled)}
-      >
-        {verb}
-      </button>
+      <MenuItem on.click={await Server.people.set_disabled(person.id, not person.is_disabled)}>
+        if person.is_disabled { "Enable" } else { "Disable" }
+      </MenuItem>
       if person.is_invited {
-        <button
-          aria-label="Delete {person.email}"
-          on.click={await Server.people.withdraw(person.id)}
-        >
-          "Delete"
-        </button>
+        <MenuItem on.click={await Server.people.withdraw(person.id)}>
+          "Withdraw the invitation"
+        </MenuItem>
       }
-    }
-  </li>
+    </Menu>
+  }
 }
