@@ -6,7 +6,7 @@ The brief leaves these open. Each has the answer that the app gives today.
 - **Who vouches for a planting date?** The partner's word is taken, and old plantings may be entered. So a partner could give replacements too early a date, though never the date of the trees that they replace. The officer is warned on each count of a group that was recorded more than 90 days after its date.
 - **Is there a deadline for a count?** There's one for making it, and none for handing it in. A count belongs to the latest birthday that the trees had reached on the day it was made. The officer is warned if it came in more than 90 days later.
 - **Is a skipped birthday paid from a later count?** No, since each is paid "on that count alone". It's lost when a later count is accepted.
-- **May gaps be filled before a count has shown them?** Yes, since partners replant in the first rains. So a group's replacements are limited by what was planted in it, and not by its counted losses.
+- **May gaps be filled before a count has shown them?** Yes, since partners replant in the first rains. So their number isn't limited by the counted losses. The form says how many gaps are known.
 - **Do replacements earn as first plantings do?** Yes, at their own three birthdays. A grant has no overall ceiling.
 
 ## Rules that must always hold

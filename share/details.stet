@@ -6,6 +6,7 @@ import ./money { Rates }
 import ./words { Name, Note, Place }
 
 pub data PartnerDetails { name: Name, region: Place, rates: Rates }
+pub data PlotDetails { name: Name, place: Place }
 
 const max_trees = 10_000_000
 

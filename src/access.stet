@@ -2,8 +2,10 @@
 // test the user themselves. What only officers may do takes `Staff`.
 import calls
 import server/backend { User }
+import server/private_rows { Private }
 import ./roles { Role }
-import ./state { Partner, State }
+import ./state { Partner, Plot, State }
+import ./group { Group }
 
 pub fn is_officer(user: User) -> Bool { user.role >= Role.officer.rank() }
 
@@ -19,4 +21,72 @@ fn may_see(db: State, user: User, partner_id: Str) -> Bool {
 pub fn partner(db: State, user: User, id: Str) -> Partner {
   if may_see(db, user, id) and db.partners.get(id) is some(found) { return found }
   fail calls.not_found("There's no such partner.")
+}
+
+// Returns the id of the partner that this person may report for, or tells them why there's none.
+pub fn reporting_for(db: State, user: User) -> Text {
+  if is_officer(user) {
+    fail calls.forbidden("Only a partner's own people can report its plots and trees.")
+  }
+
+  own_partner(db, user)
+    else fail calls.forbidden("A program officer has to place you with a partner first.")
+}
+
+// ## Private rows
+
+// This is the only way for an export to look inside a partner's row (see main.stet).
+pub fn open<T: Copy + Owned>(db: State, user: User, stored: Private<T>) -> T? {
+  claim (result is not none)
+    == (user.role >= Role.officer.rank() or db.placements.row(user.id) == stored.owner)
+
+  if not may_see(db, user, stored.owner) { return none }
+  stored.read(private_rows.read_as(stored.owner))
+}
+
+// A row that the user may see.
+pub data Found<T> { id: Text, partner_id: Text, row: T }
+
+fn found<T: Copy + Owned>(db: State, user: User, id: Str, row: Private<T>?) -> Found<T>? {
+  stored = try row
+  Found { id, partner_id: stored.owner, row: try open(db, user, stored) }
+}
+
+// Another partner's plot gets the same answer as one that doesn't exist.
+pub fn plot(db: State, user: User, id: Str) -> Found<Plot> {
+  found(db, user, id, db.plots.get(id))
+    else fail calls.not_found("There's no such plot. It may have been removed.")
+}
+
+pub fn group(db: State, user: User, id: Str) -> Found<Group> {
+  found(db, user, id, db.groups.get(id))
+    else fail calls.not_found("There's no such group. It may have been removed.")
+}
+
+// Returns a plot for its partner to report on.
+pub fn own_plot(db: State, user: User, id: Str) -> Found<Plot> {
+  _ = reporting_for(db, user)
+  plot(db, user, id)
+}
+
+pub fn own_group(db: State, user: User, id: Str) -> Found<Group> {
+  _ = reporting_for(db, user)
+  group(db, user, id)
+}
+
+// All the plots that the user may see.
+pub fn plots(db: State, user: User) -> List<Found<Plot>> {
+  ids = if is_officer(user) {
+    db.plots.all().keys()
+  } else {
+    db.plots.all_with_key(it => it.partner, own_partner(db, user) else return []).keys()
+  }
+
+  ids.filter_map(id => found(db, user, id, db.plots.get(id)))
+}
+
+// A plot's groups, in the order that they were recorded.
+pub fn groups_on(db: State, user: User, plot_id: Str) -> List<Found<Group>> {
+  ids = db.groups.all_with_key(it => it.plot, plot_id).keys()
+  ids.filter_map(id => found(db, user, id, db.groups.get(id)))
 }

@@ -1,9 +1,13 @@
 import server/access_test { Customer }
-import server/scenarios { anonymous }
+import server/scenarios { TestClient, anonymous }
 import server/two_worlds
 import ./account { joined, signed_in }
 import ./main { play }
 import ./people { invited }
+import ./partners { add_partner }
+import ./cast { acacias, add_plot, plot_named }
+import ./plots
+import ./plantings
 
 // This fails if a user can see or change what's another's, or use what's only for staff. It finds
 // each export by itself, so keep it when you replace the example. If the app is meant to share
@@ -41,10 +45,13 @@ const only_for_admins = """
 // This is called for each of two users, on one server. If the test can't make an export work, it
 // prints a line to add here, and a release waits for that.
 fn set_up_users(name: Str) -> Customer {
-  (user, signed_out, admin) = (joined(name), joined("old-{name}"), signed_in("admin"))
+  (signed_out, admin) = (joined("old-{name}"), signed_in("admin"))
+  partner_id = add_partner(admin, "Partner of {name}")
+  (user, _) = invited(name, partner_id: partner_id)
   expect signed_out.post("/_calls/sign_out", "").status() == 204
   ((clerk, _), (leaver, leaver_id)) =
     (invited("clerk-{name}", :officer), invited("left-{name}", :officer))
+  report_everything(user, name)
   Customer {
     people: [user],
     staff: [copy admin, copy clerk],  // They may see every user's data.
@@ -52,4 +59,17 @@ fn set_up_users(name: Str) -> Customer {
     refused: [(signed_out, "/_calls/account/me"), (clerk, only_for_admins)],
     leavers: [(leaver, admin.new_call(Server.people.set_disabled(leaver_id, true)))],
   }
+}
+
+// Makes the calls whose inputs have to agree with each other, which the test can't make up.
+fn report_everything(user: TestClient, name: Str) {
+  (plot, planting) = (plot_named("Plot of {name}"), acacias(100, "2025-01-10"))
+  user.send(Server.plots.remove(add_plot(user, plot.name), Seen.of(plot)))
+  plot_id = add_plot(user, plot.name)
+  _ = user.send(Server.plots.update(plot_id, Edit.of(plot, plot)))
+
+  first = user.send(Server.plantings.record(plot_id, none, acacias(900, "2024-01-10")))
+  second = user.send(Server.plantings.record(plot_id, first, planting))
+  _ = user.send(Server.plantings.correct(second, Edit.of(planting, planting)))
+  user.send(Server.plantings.remove(second, Seen.of(planting)))
 }

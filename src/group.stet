@@ -60,6 +60,8 @@ pub fn Group.standing(self) -> Alive { @accepted.last()?.report.count.alive else
 // The age in years at the latest accepted count, or 0 if there hasn't been one.
 pub fn Group.counted_years(self) -> Int { @accepted.last()?.report.count.birthday.years else 0 }
 
+pub fn Group.has_counts(self) -> Bool { @waiting is not none or not @accepted.is_empty() }
+
 pub fn Group.accepted_at(self, birthday: Birthday) -> Accepted? {
   @accepted.first_where(accepted => accepted.report.count.birthday == birthday)
 }

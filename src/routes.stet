@@ -7,6 +7,8 @@ import ./partners
 import ./people
 import ./reset
 import ./state { database }
+import ./plantings
+import ./plots
 
 // To keep one user from filling the server, add `calls_per_tenant` (`stet doc OVERLOAD`).
 pub fn config() -> http.Config {
@@ -20,6 +22,8 @@ pub fn add(edit router: backend.Router) {
   account.add_routes(edit router)
   partners.add_routes(edit router)
   people.add_routes(edit router)
+  plantings.add_routes(edit router)
+  plots.add_routes(edit router)
   reset.add_routes(edit router)
   backend.add_sign_out(edit router, database)
   router.background(() => account_mail.send_codes(database))

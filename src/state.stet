@@ -1,14 +1,36 @@
-// What the server saves, and the rules that it follows. Rows are held in memory, and each change is
-// synced to a log on disk before the reply is sent.
+// What the server saves. Rows are held in memory, and each change is synced to a log on disk before
+// the reply is sent.
+part rules
+
+import time { Date }
 import server/members
-import server/saved_state
+import server/private_rows { Private }
+import server/saved_state { Tx }
 import server/store
 import ./roles { Role }
-import ../share/details { PartnerDetails }
+import ../share/details { PartnerDetails, PlotDetails }
 import ../share/words { Name }
+import ./group { Group }
 
 // An organization that plants trees. A new group of its trees gets its current rates.
 pub data Partner { details: PartnerDetails }
+
+pub data Plot { details: PlotDetails }
+
+pub data PlotIndexes { partner: store.Index<Text> }
+
+pub PlotIndexes is store.Indexes<Text, Private<Plot>> {
+  fn add_keys(edit self, _id: Text, stored: Private<Plot>) { @partner.add(stored.owner) }
+}
+
+pub data GroupIndexes { plot: store.Index<Text>, replaces: store.Index<Text> }
+
+pub GroupIndexes is store.Indexes<Text, Private<Group>> {
+  fn add_keys(edit self, _id: Text, stored: Private<Group>) {
+    @plot.add(stored.read_for_index(@plot).plot_id)
+    if stored.read_for_index(@replaces).replaces is some(older) { @replaces.add(older) }
+  }
+}
 
 pub type State {
   // By user id. Show these to others, and not email addresses.
@@ -16,9 +38,17 @@ pub type State {
   pub partners: store.Table<Text, Partner> = store.Table(),  // by id
   // The id of the partner that each person works for, by user id.
   pub placements: store.Table<Text, Text> = store.Table(),
+
+  // These are by id, and each row's owner is a partner.
+  pub plots: store.Table<Text, Private<Plot>, store.InMemory, PlotIndexes> = store.Table(),
+  pub groups: store.Table<Text, Private<Group>, store.InMemory, GroupIndexes> = store.Table(),
 }
 
 pub State is store.Tables
+
+pub fn State.has_replacements(self, group_id: Str) -> Bool {
+  @groups.count_by(it => it.replaces, group_id) > 0
+}
 
 pub const database = saved_state.Database<State>.new()
 
@@ -38,24 +68,41 @@ pub State is saved_state.Stored {
   keeps_jobs = true
   staff_role = Role.officer.rank()  // The lowest rank for an export that takes `Staff`.
 
-  // This runs after every change, whichever mutation, job or sign-up made it. If a rule is broken,
-  // nothing is saved. To add a rule, copy one of these, and test it in state.tests.
-  fn rules(before: State, after: State, edit tx: saved_state.Tx) {
-    // A new table won't compile until it's listed here. Give it a rule, or write `name: _`.
-    State { names, partners, placements } = after
-    is_officer = tx.role >= Role.officer.rank()
+  // This runs after every change. The rules are in rules.stet, and state.tests tries to break each.
+  fn rules(before: State, after: State, edit tx: Tx) {
+    // A new table won't compile until it's listed here, as a reminder to give it rules.
+    State { names, partners, placements, plots: _, groups: _ } = after
 
-    only_own_name = names.all_changes(before.names, (member_id, _, _) => member_id == tx.user_id)
-    tx.guard_rule("only an officer can set someone else's name", only_own_name or is_officer)
+    only_own_name = names.all_changes(before.names, (id, _, _) => id == tx.user_id)
+    tx.guard_rule("only an officer can set someone else's name", only_own_name or is_officer(tx))
 
-    same_partners = partners.all_changes(before.partners, (_, _, _) => false)
-    kept_partners =
-      tx.keeps_rule("only an officer sets a partner's rates", same_partners or is_officer)
-    proved require kept_partners
+    kept_office = tx.keeps_rule(
+      "only an officer sets a partner's rates, or places someone with it",
+      is_officer(tx)
+        or (partners.all_changes(before.partners, (_, _, _) => false)
+          and placements.all_changes(before.placements, (_, _, _) => false)),
+    )
+    proved require kept_office
 
-    same_placements = placements.all_changes(before.placements, (_, _, _) => false)
-    kept_placements =
-      tx.keeps_rule("only an officer places someone with a partner", same_placements or is_officer)
-    proved require kept_placements
+    kept_ownership = tx.keeps_rule(
+      "only a partner's own people report its plots and trees",
+      only_own_plots(before, after, tx) and only_own_groups(before, after, tx),
+    )
+    proved require kept_ownership
+
+    kept_rates = tx.keeps_rule("a group keeps its first rates", rates_are_kept(before, after))
+    proved require kept_rates
+
+    kept_planting = tx.keeps_rule(
+      "a planting that has counts doesn't change",
+      counted_plantings_are_kept(before, after),
+    )
+    proved require kept_planting
+
+    kept_age = tx.keeps_rule(
+      "replacements are a younger group on the same plot",
+      replacements_are_younger(before, after),
+    )
+    proved require kept_age
   }
 }

@@ -1,0 +1,95 @@
+// Recording the trees that have been planted, and putting right a mistake in that.
+import calls { Edit, Seen }
+import server/backend { Tx, User }
+import server/private_rows { Private }
+import ../share/details { Planting }
+import ./access
+import ./group { Group, Stamp }
+import ./state { State }
+import ./today
+
+// `replaces` is the id of the group whose gaps these trees fill, if they do. Either way they're a
+// new group, which takes nothing from that one.
+export mutation record(
+  user: User,
+  edit db: State,
+  edit tx: Tx,
+  plot_id: Text,
+  replaces: Text?,
+  planting: Planting,
+) -> Text {
+  partner_id = access.own_plot(db, user, plot_id).partner_id
+  last_number = access.groups_on(db, user, plot_id).map(it => it.row.number).max() else 0
+  new_group = Group {
+    plot_id,
+    number: last_number + 1,
+    replaces,
+    planting,
+    rates: access.partner(db, user, partner_id).details.rates,
+    recorded: Stamp { by: user.id, at: tx.now },
+  }
+
+  check_date(db, user, new_group, tx.now)
+  id = tx.new_id()
+  db.groups.insert(id, Private(partner_id, new_group))
+  id
+}
+
+export mutation correct(
+  user: User,
+  edit db: State,
+  edit tx: Tx,
+  id: Text,
+  change: Edit<Planting>,
+) -> Planting {
+  saved = uncounted_group(db, user, id)
+  planting = change.over(saved.row.planting)
+  if planting.planted_on != saved.row.planting.planted_on { check_has_no_replacements(db, id) }
+
+  corrected = Group { ..saved.row, planting }
+  check_date(db, user, corrected, tx.now)
+  db.groups.put(id, Private(saved.partner_id, corrected))
+  planting
+}
+
+export mutation remove(user: User, edit db: State, id: Text, seen: Seen<Planting>) {
+  seen.check_unchanged(uncounted_group(db, user, id).row.planting)
+  check_has_no_replacements(db, id)
+  db.groups.remove(id)
+}
+
+fn uncounted_group(db: State, user: User, id: Str) -> access.Found<Group> {
+  saved = access.own_group(db, user, id)
+  if saved.row.has_counts() {
+    fail calls.invalid(
+      "This group has a count that's waiting or accepted, so its planting can't change."
+    )
+  }
+
+  saved
+}
+
+fn check_has_no_replacements(db: State, id: Str) {
+  if db.has_replacements(id) {
+    fail calls.invalid("This group has replacements, so it can't be removed or given another date.")
+  }
+}
+
+fn check_date(db: State, user: User, planted: Group, now: Moment) {
+  planted_on = planted.planting.planted_on
+  if today.is_in_future(planted_on, now) {
+    fail calls.invalid("That day hasn't come yet.", field: "planted_on")
+  }
+
+  older = access.group(db, user, planted.replaces else return).row
+  if older.plot_id != planted.plot_id {
+    fail calls.invalid("Replacements go on the same plot as the trees that they replace.")
+  }
+
+  if planted_on <= older.planting.planted_on {
+    fail calls.invalid(
+      "Replacements start at their own age. Enter the day that they were planted, which is after {older.planting.planted_on}.",
+      field: "planted_on",
+    )
+  }
+}

@@ -1,0 +1,46 @@
+// The pieces of land that partners plant.
+import calls { Edit, Seen }
+import unicode
+import server/backend { Tx, User }
+import server/private_rows { Private }
+import ../share/details { PlotDetails }
+import ./access
+import ./state { Plot, State }
+
+export mutation add(user: User, edit db: State, edit tx: Tx, details: PlotDetails) -> Text {
+  (id, partner_id) = (tx.new_id(), access.reporting_for(db, user))
+  check_name_is_free(db, user, id, details.name)
+  db.plots.insert(id, Private(partner_id, Plot { details }))
+  id
+}
+
+export mutation update(
+  user: User,
+  edit db: State,
+  id: Text,
+  change: Edit<PlotDetails>,
+) -> PlotDetails {
+  plot = access.own_plot(db, user, id)
+  details = change.over(plot.row.details)
+  check_name_is_free(db, user, id, details.name)
+  db.plots.put(id, Private(plot.partner_id, Plot { details }))
+  details
+}
+
+export mutation remove(user: User, edit db: State, id: Text, seen: Seen<PlotDetails>) {
+  seen.check_unchanged(access.own_plot(db, user, id).row.details)
+  if db.groups.count_by(it => it.plot, id) > 0 {
+    fail calls.invalid("Trees have been recorded on this plot, so it can't be removed.")
+  }
+
+  db.plots.remove(id)
+}
+
+// Only the partner's own plots are compared, or a refusal would give away another's.
+fn check_name_is_free(db: State, user: User, id: Str, name: Str) {
+  for plot in access.plots(db, user) {
+    if plot.id != id and unicode.name_key(plot.row.details.name) == unicode.name_key(name) {
+      fail calls.invalid("You already have a plot with that name.", field: "name")
+    }
+  }
+}

@@ -1,0 +1,78 @@
+// What each rule in `State.rules` asks of a change. `was` and `now` are one row before and after
+// it, and are none where there's no such row.
+part of state
+
+fn only_own_plots(before: State, after: State, tx: Tx) -> Bool {
+  after.plots.all_changes(before.plots, (_, was, now) => {
+    before.may_report(tx, was) and before.may_report(tx, now)
+  })
+}
+
+fn only_own_groups(before: State, after: State, tx: Tx) -> Bool {
+  after.groups.all_changes(before.groups, (_, was, now) => {
+    if is_officer(tx) {
+      return was?.owner == now?.owner and reports_nothing(opened(was), opened(now))
+    }
+
+    before.may_report(tx, was) and before.may_report(tx, now)
+  })
+}
+
+fn rates_are_kept(before: State, after: State) -> Bool {
+  after.groups.all_changes(before.groups, (_, was, now) => {
+    stored = now else return true
+    agreed = if was is none {
+      before.partners.get(stored.owner)?.details.rates
+    } else {
+      opened(was)?.rates
+    }
+
+    opened(now)?.rates == agreed
+  })
+}
+
+fn counted_plantings_are_kept(before: State, after: State) -> Bool {
+  after.groups.all_changes(before.groups, (_, was, now) => {
+    earlier = opened(was) else return true
+    not earlier.has_counts() or opened(now)?.planting == earlier.planting
+  })
+}
+
+// A change to either of the two groups could break this.
+fn replacements_are_younger(before: State, after: State) -> Bool {
+  after.groups.all_changes(before.groups, (id, was, now) => {
+    has_moved = was is not none and origin(opened(now)) != origin(opened(was))
+    before.is_younger_than_replaced(opened(now)) and not (has_moved and before.has_replacements(id))
+  })
+}
+
+fn is_officer(tx: Tx) -> Bool { tx.role >= Role.officer.rank() }
+
+// The rules judge every partner's rows, so they read each one as its owner.
+fn opened<T: Copy + Owned>(row: Private<T>?) -> T? {
+  stored = try row
+  stored.read(private_rows.read_as(stored.owner))
+}
+
+fn State.may_report<T>(self, tx: Tx, row: Private<T>?) -> Bool {
+  stored = row else return true
+  not is_officer(tx) and @placements.get(tx.user_id) == stored.owner
+}
+
+// Whether a change leaves the planting alone, and hands in no count.
+fn reports_nothing(was: Group?, now: Group?) -> Bool {
+  (some(earlier), some(later)) = (was, now) else return false
+  later.planting == earlier.planting and (later.waiting is none or later.waiting == earlier.waiting)
+}
+
+// Where and when a group was planted.
+fn origin(row: Group?) -> (Text, Date)? {
+  planted = try row
+  (planted.plot_id, planted.planting.planted_on)
+}
+
+fn State.is_younger_than_replaced(self, row: Group?) -> Bool {
+  planted = row else return true
+  older = opened(@groups.get(planted.replaces else return true)) else return false
+  older.plot_id == planted.plot_id and older.planting.planted_on < planted.planting.planted_on
+}
