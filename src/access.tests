@@ -1,3 +1,4 @@
+import calls { Edit, Seen }
 import server/access_test { Customer }
 import server/scenarios { TestClient, anonymous }
 import server/two_worlds
@@ -5,9 +6,11 @@ import ./account { joined, signed_in }
 import ./main { play }
 import ./people { invited }
 import ./partners { add_partner }
-import ./cast { acacias, add_plot, plot_named }
+import ./cast { acacias, add_plot, count_of, plot_named }
 import ./plots
 import ./plantings
+import ./counts
+import ./review
 
 // This fails if a user can see or change what's another's, or use what's only for staff. It finds
 // each export by itself, so keep it when you replace the example. If the app is meant to share
@@ -51,18 +54,18 @@ fn set_up_users(name: Str) -> Customer {
   expect signed_out.post("/_calls/sign_out", "").status() == 204
   ((clerk, _), (leaver, leaver_id)) =
     (invited("clerk-{name}", :officer), invited("left-{name}", :officer))
-  report_everything(user, name)
+  report_everything(user, admin, name)
   Customer {
     people: [user],
     staff: [copy admin, copy clerk],  // They may see every user's data.
-    staff_only: ["/_calls/people/*", "/_calls/partners/*"],
+    staff_only: ["/_calls/people/*", "/_calls/partners/*", "/_calls/review/*"],
     refused: [(signed_out, "/_calls/account/me"), (clerk, only_for_admins)],
     leavers: [(leaver, admin.new_call(Server.people.set_disabled(leaver_id, true)))],
   }
 }
 
 // Makes the calls whose inputs have to agree with each other, which the test can't make up.
-fn report_everything(user: TestClient, name: Str) {
+fn report_everything(user: TestClient, officer: TestClient, name: Str) {
   (plot, planting) = (plot_named("Plot of {name}"), acacias(100, "2025-01-10"))
   user.send(Server.plots.remove(add_plot(user, plot.name), Seen.of(plot)))
   plot_id = add_plot(user, plot.name)
@@ -72,4 +75,12 @@ fn report_everything(user: TestClient, name: Str) {
   second = user.send(Server.plantings.record(plot_id, first, planting))
   _ = user.send(Server.plantings.correct(second, Edit.of(planting, planting)))
   user.send(Server.plantings.remove(second, Seen.of(planting)))
+
+  handing_in = Server.counts.hand_in(first, count_of(:first, 800, "2025-01-10"))
+  user.send(Server.counts.withdraw(first, user.send(handing_in)))
+  officer.send(Server.review.send_back(first, user.send(handing_in), "Count again, {name}."))
+  officer.send(Server.review.accept(first, user.send(handing_in)))
+  next = user.send(Server.counts.hand_in(first, count_of(:second, 700, "2026-01-10")))
+  officer.send(Server.review.accept(first, next))
+  _ = user.send(Server.counts.hand_in(first, count_of(:third, 600, "2027-01-10")))
 }

@@ -9,6 +9,8 @@ import ./reset
 import ./state { database }
 import ./plantings
 import ./plots
+import ./counts
+import ./review
 
 // To keep one user from filling the server, add `calls_per_tenant` (`stet doc OVERLOAD`).
 pub fn config() -> http.Config {
@@ -24,6 +26,8 @@ pub fn add(edit router: backend.Router) {
   people.add_routes(edit router)
   plantings.add_routes(edit router)
   plots.add_routes(edit router)
+  counts.add_routes(edit router)
+  review.add_routes(edit router)
   reset.add_routes(edit router)
   backend.add_sign_out(edit router, database)
   router.background(() => account_mail.send_codes(database))

@@ -41,9 +41,37 @@ fn counted_plantings_are_kept(before: State, after: State) -> Bool {
 // A change to either of the two groups could break this.
 fn replacements_are_younger(before: State, after: State) -> Bool {
   after.groups.all_changes(before.groups, (id, was, now) => {
-    has_moved = was is not none and origin(opened(now)) != origin(opened(was))
-    before.is_younger_than_replaced(opened(now)) and not (has_moved and before.has_replacements(id))
+    if origin(opened(now)) == origin(opened(was)) { return true }
+    before.is_younger_than_replaced(opened(now))
+      and (was is none or not before.has_replacements(id))
   })
+}
+
+fn counts_are_timely(before: State, after: State, tx: Tx) -> Bool {
+  after.groups.all_changes(before.groups, (_, was, now) => {
+    later = opened(now) else return true
+    report = later.waiting else return true
+    count = report.count
+    opened(was)?.waiting == report
+      or (count.birthday.date(later.planting.planted_on) <= count.counted_on
+        and not today.is_in_future(count.counted_on, tx.now))
+  })
+}
+
+fn counts_are_reviewed(before: State, after: State, tx: Tx) -> Bool {
+  after.groups.all_changes(before.groups, (_, was, now) => {
+    later = opened(now) else return true
+    earlier = opened(was) else return later.accepted.is_empty()
+    later.accepted == earlier.accepted
+      or (is_officer(tx) and accepts_waiting_count(earlier, later, tx))
+  })
+}
+
+fn accepts_waiting_count(earlier: Group, later: Group, tx: Tx) -> Bool {
+  newest = later.accepted.last() else return false
+  earlier.waiting == newest.report
+    and newest.report.handed_in.by != tx.user_id
+    and later.accepted[..later.accepted.size - 1] == earlier.accepted
 }
 
 fn is_officer(tx: Tx) -> Bool { tx.role >= Role.officer.rank() }
@@ -65,10 +93,10 @@ fn reports_nothing(was: Group?, now: Group?) -> Bool {
   later.planting == earlier.planting and (later.waiting is none or later.waiting == earlier.waiting)
 }
 
-// Where and when a group was planted.
-fn origin(row: Group?) -> (Text, Date)? {
+// Where and when a group was planted, and what it replaces.
+fn origin(row: Group?) -> (Text, Date, Text?)? {
   planted = try row
-  (planted.plot_id, planted.planting.planted_on)
+  (planted.plot_id, planted.planting.planted_on, planted.replaces)
 }
 
 fn State.is_younger_than_replaced(self, row: Group?) -> Bool {

@@ -11,6 +11,7 @@ import ./roles { Role }
 import ../share/details { PartnerDetails, PlotDetails }
 import ../share/words { Name }
 import ./group { Group }
+import ./today
 
 // An organization that plants trees. A new group of its trees gets its current rates.
 pub data Partner { details: PartnerDetails }
@@ -104,5 +105,17 @@ pub State is saved_state.Stored {
       replacements_are_younger(before, after),
     )
     proved require kept_age
+
+    kept_timing = tx.keeps_rule(
+      "no birthday is counted before the trees have reached it",
+      counts_are_timely(before, after, tx),
+    )
+    proved require kept_timing
+
+    kept_review = tx.keeps_rule(
+      "a count is only accepted by an officer who didn't hand it in",
+      counts_are_reviewed(before, after, tx),
+    )
+    proved require kept_review
   }
 }

@@ -1,11 +1,10 @@
 // These tests break each rule in `State.rules` on purpose. The mutations never do, so nothing else
 // would notice if a rule were weakened or removed.
 import ./cast { acacias, plot_named }
-import ./group { counted_group, new_group, report_of }
+import ./group { Accepted, Report, counted_group, new_group, report_of, stamp_of }
 import ./partners { usual_terms }
 
-// Ann works for Roots, and Bo for Canopy. Roots has a group that's "new", one that's "counted", and
-// one that's "replaced" by the group "young".
+// Ann works for Roots, and Bo for Canopy. Roots has a group at each stage, which its id names.
 fn sample_state() -> State {
   var db = State {}
   db.partners.put("roots", Partner { details: usual_terms("Roots") })
@@ -16,7 +15,17 @@ fn sample_state() -> State {
   db.groups.put("counted", Private("roots", counted_group([(:first, 800)])))
   db.groups.put("replaced", Private("roots", new_group()))
   db.groups.put("young", Private("roots", replacement("2024-06-01")))
+  db.groups.put("waiting", Private("roots", Group {
+    ..new_group(),
+    waiting: report_of(:first, 900),
+  }))
+
+  db.groups.put("olga's", Private("roots", Group { ..new_group(), waiting: olgas_report() }))
   db
+}
+
+fn olgas_report() -> Report {
+  Report { ..report_of(:first, 900), handed_in: stamp_of("olga") }
 }
 
 fn replacement(planted_on: Str) -> Group {
@@ -93,4 +102,21 @@ test "replacements are a younger group on the same plot" {
   })
 
   expect not is_allowed("ann", db => db.groups.remove("replaced"))
+}
+
+test "no birthday is counted before the trees have reached it" {
+  var early = report_of(:first, 900)
+  early.count.birthday = :second
+  expect may_save("ann", "new", Group { ..new_group(), waiting: report_of(:second, 900) })
+  expect not may_save("ann", "new", Group { ..new_group(), waiting: report_of(:third, 900) })
+  expect not may_save("ann", "new", Group { ..new_group(), waiting: early })
+}
+
+test "a count is only accepted by an officer who didn't hand it in" {
+  expect may_save("olga", "waiting", counted_group([(:first, 900)]))
+  expect not may_save("ann", each("waiting", "another"), counted_group([(:first, 900)]))
+  expect not may_save("olga", each("waiting", "new", "counted"), counted_group([(:first, 950)]))
+
+  own = Accepted { report: olgas_report(), stamp: stamp_of("olga") }
+  expect not may_save("olga", "olga's", Group { ..new_group(), accepted: [own] })
 }
