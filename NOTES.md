@@ -31,3 +31,7 @@ Trees and money:
 - Money is in US dollars. The app records payments, and doesn't send them.
 - A group has one count waiting at a time.
 - Trees that were planted on February 29 have their birthdays on February 28.
+- An officer can take back a group's latest accepted count, unless it's paid or a later one is waiting. It then counts as returned.
+- A date is "in the future" until it has begun in some time zone. What's due goes by the date in UTC.
+- A group that has replacements can't be removed or given another date, and a plot that has groups can't be removed.
+- Partners' names differ, and so do the names of one partner's plots.

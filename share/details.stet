@@ -3,7 +3,7 @@
 import time { Date }
 import ./birthday { Birthday, PlantingDate }
 import ./money { Rates }
-import ./words { Name, Note, Place }
+import ./words { Name, Note, Place, Reference }
 
 pub data PartnerDetails { name: Name, region: Place, rates: Rates }
 pub data PlotDetails { name: Name, place: Place }
@@ -15,3 +15,4 @@ pub type Alive = Int where 0 <= it <= max_trees, "Enter a number from 0 to 10,00
 
 pub data Planting { species: Name, planted_on: PlantingDate, trees: Planted }
 pub data Count { birthday: Birthday, counted_on: Date, alive: Alive, note: Note = "" }
+pub data Transfer { paid_on: Date, reference: Reference }

@@ -8,3 +8,6 @@ pub type Note = Text where it.char_count() <= 1_000, "Keep the note to 1,000 cha
 
 pub type Reason = Text
   where not it.is_blank() and it.char_count() <= 1_000, "Say why, in up to 1,000 characters."
+
+pub type Reference = Text
+  where not it.is_blank() and it.char_count() <= 100, "Enter a reference of up to 100 characters."

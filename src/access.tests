@@ -5,12 +5,14 @@ import server/two_worlds
 import ./account { joined, signed_in }
 import ./main { play }
 import ./people { invited }
-import ./partners { add_partner }
+import ./partners { add_partner, usual_terms }
 import ./cast { acacias, add_plot, count_of, plot_named }
 import ./plots
 import ./plantings
 import ./counts
 import ./review
+import ./payments { paying }
+import ../share/birthday { Birthday }
 
 // This fails if a user can see or change what's another's, or use what's only for staff. It finds
 // each export by itself, so keep it when you replace the example. If the app is meant to share
@@ -54,18 +56,20 @@ fn set_up_users(name: Str) -> Customer {
   expect signed_out.post("/_calls/sign_out", "").status() == 204
   ((clerk, _), (leaver, leaver_id)) =
     (invited("clerk-{name}", :officer), invited("left-{name}", :officer))
-  report_everything(user, admin, name)
+  report_everything(user, admin, partner_id, name)
   Customer {
     people: [user],
     staff: [copy admin, copy clerk],  // They may see every user's data.
-    staff_only: ["/_calls/people/*", "/_calls/partners/*", "/_calls/review/*"],
+    staff_only: [
+      "/_calls/people/*", "/_calls/partners/*", "/_calls/review/*", "/_calls/payments/*",
+    ],
     refused: [(signed_out, "/_calls/account/me"), (clerk, only_for_admins)],
     leavers: [(leaver, admin.new_call(Server.people.set_disabled(leaver_id, true)))],
   }
 }
 
 // Makes the calls whose inputs have to agree with each other, which the test can't make up.
-fn report_everything(user: TestClient, officer: TestClient, name: Str) {
+fn report_everything(user: TestClient, officer: TestClient, partner_id: Str, name: Str) {
   (plot, planting) = (plot_named("Plot of {name}"), acacias(100, "2025-01-10"))
   user.send(Server.plots.remove(add_plot(user, plot.name), Seen.of(plot)))
   plot_id = add_plot(user, plot.name)
@@ -79,8 +83,18 @@ fn report_everything(user: TestClient, officer: TestClient, name: Str) {
   handing_in = Server.counts.hand_in(first, count_of(:first, 800, "2025-01-10"))
   user.send(Server.counts.withdraw(first, user.send(handing_in)))
   officer.send(Server.review.send_back(first, user.send(handing_in), "Count again, {name}."))
-  officer.send(Server.review.accept(first, user.send(handing_in)))
-  next = user.send(Server.counts.hand_in(first, count_of(:second, 700, "2026-01-10")))
-  officer.send(Server.review.accept(first, next))
-  _ = user.send(Server.counts.hand_in(first, count_of(:third, 600, "2027-01-10")))
+  for birthday in Birthday.all {
+    count = count_of(birthday, 800, "{2024 + birthday.years}-01-10")
+    officer.send(Server.review.accept(first, user.send(Server.counts.hand_in(first, count))))
+    officer.send(paying(partner_id, [
+      (first, birthday, usual_terms("Any").rates.at(birthday) * 800),
+    ]))
+  }
+
+  // One count is left accepted but unpaid, and another waiting.
+  for is_accepted in [true, false] {
+    id = user.send(Server.plantings.record(plot_id, none, planting))
+    report_id = user.send(Server.counts.hand_in(id, count_of(:first, 90, "2026-01-10")))
+    if is_accepted { officer.send(Server.review.accept(id, report_id)) }
+  }
 }

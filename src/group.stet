@@ -1,9 +1,11 @@
 // A group is the trees that were planted together, which share their birthdays. This file has the
 // life of its counts, and knows nothing of the store or of who is asking.
+part earnings
+
 import calls
 import ../share/birthday { Birthday, latest_birthday }
 import ../share/details { Alive, Count, Planting }
-import ../share/money { Rates }
+import ../share/money { Rates, Usd }
 import ../share/words { Reason }
 
 // Who did something, by their user id, and when.
@@ -138,6 +140,21 @@ pub fn Group.dismiss(edit self, report_id: Str, how: Dismissal, stamp: Stamp) {
 
   @dismissed.push(Dismissed { report: @waiting_report(report_id), how, stamp })
   @waiting = none
+}
+
+// Returns the latest accepted count to the partner, and gives the birthday that it was for.
+pub fn Group.take_back(edit self, report_id: Str, reason: Reason, stamp: Stamp) -> Birthday {
+  if @accepted.last()?.report.id != report_id {
+    fail calls.invalid("Only a group's latest accepted count can be taken back.")
+  }
+
+  if @waiting is not none {
+    fail calls.invalid("A later count is waiting. Return that one first.")
+  }
+
+  report = (@accepted.pop() else panic("its id has just been read")).report
+  @dismissed.push(Dismissed { report, how: :returned(reason), stamp })
+  report.count.birthday
 }
 
 // A screen may be out of date, so this says what has become of a count that's no longer waiting.

@@ -11,6 +11,7 @@ import ./plantings
 import ./plots
 import ./counts
 import ./review
+import ./payments
 
 // To keep one user from filling the server, add `calls_per_tenant` (`stet doc OVERLOAD`).
 pub fn config() -> http.Config {
@@ -28,6 +29,7 @@ pub fn add(edit router: backend.Router) {
   plots.add_routes(edit router)
   counts.add_routes(edit router)
   review.add_routes(edit router)
+  payments.add_routes(edit router)
   reset.add_routes(edit router)
   backend.add_sign_out(edit router, database)
   router.background(() => account_mail.send_codes(database))

@@ -62,8 +62,8 @@ fn counts_are_reviewed(before: State, after: State, tx: Tx) -> Bool {
   after.groups.all_changes(before.groups, (_, was, now) => {
     later = opened(now) else return true
     earlier = opened(was) else return later.accepted.is_empty()
-    later.accepted == earlier.accepted
-      or (is_officer(tx) and accepts_waiting_count(earlier, later, tx))
+    if later.accepted == earlier.accepted { return true }
+    is_officer(tx) and (accepts_waiting_count(earlier, later, tx) or has_one_more(earlier, later))
   })
 }
 
@@ -71,7 +71,35 @@ fn accepts_waiting_count(earlier: Group, later: Group, tx: Tx) -> Bool {
   newest = later.accepted.last() else return false
   earlier.waiting == newest.report
     and newest.report.handed_in.by != tx.user_id
-    and later.accepted[..later.accepted.size - 1] == earlier.accepted
+    and has_one_more(later, earlier)
+}
+
+// Whether two groups have the same accepted counts, but for one at the end of the first.
+fn has_one_more(longer: Group, shorter: Group) -> Bool {
+  size = shorter.accepted.size
+  longer.accepted.size == size + 1 and longer.accepted[..size] == shorter.accepted
+}
+
+fn payments_are_earned(before: State, after: State, tx: Tx) -> Bool {
+  after.payments.all_changes(before.payments, (key, _, now) => {
+    is_officer(tx) and is_earned(now, after.groups.get(key.0), key.1)
+  })
+}
+
+// Whether a payment is just what a group earned at this age, and goes to the group's partner.
+pub fn is_earned(payment: Private<Payment>?, paid_for: Private<Group>?, years: Int) -> Bool {
+  (some(paid), some(trees)) = (opened(payment), opened(paid_for)) else return false
+  payment?.owner == paid_for?.owner
+    and paid.birthday.years == years
+    and paid.amount > 0
+    and paid.amount == trees.earned_at(paid.birthday)
+}
+
+fn paid_counts_are_kept(before: State, after: State) -> Bool {
+  after.groups.all_changes(before.groups, (id, was, now) => {
+    (earlier, later) = (opened(was)?.accepted else [], opened(now)?.accepted else [])
+    earlier.all(it => not before.is_paid(id, it.report.count.birthday) or later.has(it))
+  })
 }
 
 fn is_officer(tx: Tx) -> Bool { tx.role >= Role.officer.rank() }

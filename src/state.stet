@@ -8,10 +8,12 @@ import server/private_rows { Private }
 import server/saved_state { Tx }
 import server/store
 import ./roles { Role }
-import ../share/details { PartnerDetails, PlotDetails }
+import ../share/details { PartnerDetails, PlotDetails, Transfer }
 import ../share/words { Name }
-import ./group { Group }
+import ./group { Group, Stamp }
 import ./today
+import ../share/birthday { Birthday }
+import ../share/money { Usd }
 
 // An organization that plants trees. A new group of its trees gets its current rates.
 pub data Partner { details: PartnerDetails }
@@ -33,6 +35,9 @@ pub GroupIndexes is store.Indexes<Text, Private<Group>> {
   }
 }
 
+// What was paid for one birthday of one group. A transfer may cover several.
+pub data Payment { birthday: Birthday, amount: Usd, transfer: Transfer, recorded: Stamp }
+
 pub type State {
   // By user id. Show these to others, and not email addresses.
   pub names: store.Table<Text, Name> = store.Table(),
@@ -43,12 +48,19 @@ pub type State {
   // These are by id, and each row's owner is a partner.
   pub plots: store.Table<Text, Private<Plot>, store.InMemory, PlotIndexes> = store.Table(),
   pub groups: store.Table<Text, Private<Group>, store.InMemory, GroupIndexes> = store.Table(),
+
+  // By group id and age in years, so that a birthday has room for only one.
+  pub payments: store.Table<(Text, Int), Private<Payment>> = store.Table(),
 }
 
 pub State is store.Tables
 
 pub fn State.has_replacements(self, group_id: Str) -> Bool {
   @groups.count_by(it => it.replaces, group_id) > 0
+}
+
+pub fn State.is_paid(self, group_id: Str, birthday: Birthday) -> Bool {
+  @payments.has((group_id, birthday.years))
 }
 
 pub const database = saved_state.Database<State>.new()
@@ -72,7 +84,7 @@ pub State is saved_state.Stored {
   // This runs after every change. The rules are in rules.stet, and state.tests tries to break each.
   fn rules(before: State, after: State, edit tx: Tx) {
     // A new table won't compile until it's listed here, as a reminder to give it rules.
-    State { names, partners, placements, plots: _, groups: _ } = after
+    State { names, partners, placements, plots: _, groups: _, payments } = after
 
     only_own_name = names.all_changes(before.names, (id, _, _) => id == tx.user_id)
     tx.guard_rule("only an officer can set someone else's name", only_own_name or is_officer(tx))
@@ -117,5 +129,17 @@ pub State is saved_state.Stored {
       counts_are_reviewed(before, after, tx),
     )
     proved require kept_review
+
+    kept_payments = tx.keeps_rule(
+      "each birthday is paid once, on its own accepted count",
+      payments.all_old_rows(before.payments, _ => false) and payments_are_earned(before, after, tx),
+    )
+    proved require kept_payments
+
+    kept_paid_counts = tx.keeps_rule(
+      "a count that has been paid doesn't change",
+      paid_counts_are_kept(before, after),
+    )
+    proved require kept_paid_counts
   }
 }

@@ -3,6 +3,7 @@
 import ./cast { acacias, plot_named }
 import ./group { Accepted, Report, counted_group, new_group, report_of, stamp_of }
 import ./partners { usual_terms }
+import ../share/words { Reference }
 
 // Ann works for Roots, and Bo for Canopy. Roots has a group at each stage, which its id names.
 fn sample_state() -> State {
@@ -21,7 +22,18 @@ fn sample_state() -> State {
   }))
 
   db.groups.put("olga's", Private("roots", Group { ..new_group(), waiting: olgas_report() }))
+  db.groups.put("paid", Private("roots", counted_group([(:first, 800)])))
+  db.payments.put(("paid", 1), payment_of(400))
   db
+}
+
+fn payment_of(
+  amount: Usd,
+  partner_id: Str = "roots",
+  reference: Reference = "TR-1",
+) -> Private<Payment> {
+  transfer = Transfer { paid_on: Date { year: 2026, month: 1, day: 1 }, reference }
+  Private(partner_id, Payment { birthday: :first, amount, transfer, recorded: stamp_of("olga") })
 }
 
 fn olgas_report() -> Report {
@@ -119,4 +131,24 @@ test "a count is only accepted by an officer who didn't hand it in" {
 
   own = Accepted { report: olgas_report(), stamp: stamp_of("olga") }
   expect not may_save("olga", "olga's", Group { ..new_group(), accepted: [own] })
+}
+
+test "each birthday is paid once, on its own accepted count" {
+  expect is_allowed("olga", db => db.payments.put(("counted", 1), payment_of(400)))
+  expect not is_allowed("ann", db => db.payments.put(("counted", 1), payment_of(400)))
+  expect not is_allowed("olga", db => db.payments.put(("counted", 1), payment_of(500)))
+  expect not is_allowed("olga", db => db.payments.put(("counted", 1), payment_of(400, "canopy")))
+  expect not is_allowed("olga", db => db.payments.put(("counted", each(2, 4)), payment_of(400)))
+  expect not is_allowed("olga", db => db.payments.put(("waiting", 1), payment_of(450)))
+  expect not is_allowed(
+    "olga",
+    db => db.payments.put(("paid", 1), payment_of(400, reference: "TR-2")),
+  )
+  expect not is_allowed("olga", db => db.payments.remove(("paid", 1)))
+}
+
+test "a count that has been paid doesn't change" {
+  expect may_save("olga", "counted", new_group())
+  expect not may_save("ann", "counted", new_group())
+  expect not may_save("olga", "paid", new_group())
 }

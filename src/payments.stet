@@ -1,0 +1,59 @@
+// Recording the money that has been sent to a partner.
+import calls
+import server/backend { Staff, Tx, User }
+import server/private_rows { Private }
+import ../share/birthday { Birthday }
+import ../share/details { Transfer }
+import ../share/money { Usd }
+import ./access
+import ./group { Stamp }
+import ./state { Payment, State }
+import ./today
+
+// A birthday that a transfer pays for, and the amount that the officer saw for it.
+pub data PaidLine { group_id: Text, birthday: Birthday, amount: Usd }
+
+// Records all of the lines, or none if any is refused.
+export mutation record(
+  staff: Staff,
+  edit db: State,
+  edit tx: Tx,
+  partner_id: Text,
+  lines: List<PaidLine>,
+  transfer: Transfer,
+) {
+  if lines.is_empty() {
+    fail calls.invalid("Choose the birthdays that this pays for.")
+  }
+
+  if today.is_in_future(transfer.paid_on, tx.now) {
+    fail calls.invalid("That day hasn't come yet.", field: "paid_on")
+  }
+
+  recorded = Stamp { by: tx.user_id, at: tx.now }
+  spec earlier = db.payments
+  for line in lines {
+    // So far, the loop has only added payments that were earned.
+    invariant every key: (Text, Int) {
+      db.payments.row(key) == earlier.row(key)
+        or (earlier.row(key) is none
+          and state.is_earned(db.payments.row(key), db.groups.row(key.0), key.1))
+    }
+
+    check_is_owed(db, User.of_staff(staff), partner_id, line)
+    payment = Payment { birthday: line.birthday, amount: line.amount, transfer, recorded }
+    db.payments.insert((line.group_id, line.birthday.years), Private(partner_id, payment))
+  }
+}
+
+fn check_is_owed(db: State, officer: User, partner_id: Str, line: PaidLine) {
+  found = access.group(db, officer, line.group_id)
+  if found.partner_id != partner_id { fail calls.invalid("A payment goes to just one partner.") }
+  if db.is_paid(line.group_id, line.birthday) {
+    fail calls.invalid("One of these birthdays has already been paid, so nothing was recorded.")
+  }
+
+  if line.amount <= 0 or line.amount != found.row.earned_at(line.birthday) {
+    fail calls.invalid("One of these amounts is no longer owed, so nothing was recorded.")
+  }
+}

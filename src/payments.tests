@@ -1,0 +1,113 @@
+import calls { ExportCall }
+import tasks
+import server/scenarios { stored_rows }
+import ../share/birthday { date }
+import ./account { signed_in }
+import ./cast { Cast }
+import ./main { play }
+import ./review
+
+with scenarios
+
+pub fn paying(partner_id: Str, lines: [(Text, Birthday, Usd)]) -> ExportCall<()> {
+  Server.payments.record(
+    partner_id,
+    lines.map(((group_id, birthday, amount)) => PaidLine { group_id, birthday, amount }),
+    Transfer { paid_on: date("2027-02-20"), reference: "TR-17" },
+  )
+}
+
+// Returns a group that's owed $400 for its first birthday, and the id of that count.
+fn owed_group(cast: Cast) -> (Text, Text) {
+  trees = cast.plant(1_000, "2025-01-10")
+  id = cast.hand_in(trees, :first, 800, "2026-01-10")
+  cast.olga.send(Server.review.accept(trees, id))
+  (trees, id)
+}
+
+test "a birthday is paid once, even if it's listed twice" {
+  play(() => {
+    cast = Cast()
+    line: (Text, Birthday, Usd) = (owed_group(cast).0, :first, 400)
+    expect cast.olga.send(paying(cast.roots, [line, line])) fails e
+      and e.message.contains("already been paid")
+    cast.olga.send(paying(cast.roots, [line]))
+    expect cast.olga.send(paying(cast.roots, [line])) fails e
+      and e.message.contains("already been paid")
+  })
+}
+
+test "only what an accepted count has earned is paid, to its partner, by an officer" {
+  play(() => {
+    cast = Cast()
+    (trees, _) = owed_group(cast)
+    _ = cast.hand_in(trees, :second, 800, "2027-01-10")
+    wrong: [(Birthday, Usd)] = [(:first, 400.01), (:first, 399.99), (:second, 600), (:third, 0)]
+    for (birthday, amount) in wrong {
+      expect cast.olga.send(paying(cast.roots, [(trees, birthday, amount)])) fails e
+        and e.message.contains("no longer owed")
+    }
+
+    expect cast.olga.send(paying("another", [(trees, :first, 400)])) fails e
+      and e.message.contains("just one partner")
+    expect cast.ann.send(paying(cast.roots, [(trees, :first, 400)])) fails e
+      and e.kind is :forbidden
+  })
+}
+
+test "of two officers who pay a birthday at once, one is refused" {
+  play(() => {
+    cast = Cast()
+    payment = paying(cast.roots, [(owed_group(cast).0, :first, 400)])
+    officers = [cast.olga, signed_in("admin")]
+    simulate(only: [], () => {
+      replies = tasks.map_index(2, i => officers[i].post_call(payment))
+      expect replies.count(reply => reply.status() == 200) == 1
+      expect replies.count(reply => reply.contains("already been paid")) == 1
+    })
+  })
+}
+
+test "a payment is saved once, even if the server crashes or its disk fails" {
+  play(() => {
+    cast = Cast()
+    payment = paying(cast.roots, [(owed_group(cast).0, :first, 400)])
+    same_call = cast.olga.with_header("idempotency-key", "first-payment")
+    _ = simulate(() => same_call.post_call(payment))
+    same_call.send(payment)
+    expect stored_rows("payments").size == 1
+  })
+}
+
+test "a count that was accepted by mistake can be taken back, until it's paid" {
+  play(() => {
+    cast = Cast()
+    (trees, mistaken) = owed_group(cast)
+    taking_back = Server.review.take_back(trees, mistaken, "The east rows were missed.")
+    expect cast.ann.send(taking_back) fails e and e.kind is :forbidden
+    cast.olga.send(taking_back)
+    expect cast.olga.send(paying(cast.roots, [(trees, :first, 400)])) fails e
+      and e.message.contains("no longer owed")
+
+    corrected = cast.hand_in(trees, :first, 900, "2026-01-10")
+    cast.olga.send(Server.review.accept(trees, corrected))
+    expect cast.olga.send(taking_back) fails e and e.message.contains("latest accepted count")
+    cast.olga.send(paying(cast.roots, [(trees, :first, 450)]))
+    expect cast.olga.send(Server.review.take_back(trees, corrected, "Again.")) fails e
+      and e.message.contains("has been paid")
+  })
+}
+
+test "a count isn't taken back from under a later one" {
+  play(() => {
+    cast = Cast()
+    (trees, first) = owed_group(cast)
+    (second, taking_back) = (
+      cast.hand_in(trees, :second, 700, "2027-01-10"),
+      Server.review.take_back(trees, first, "No."),
+    )
+    expect cast.olga.send(taking_back) fails e and e.message.contains("Return that one first")
+    cast.olga.send(Server.review.accept(trees, second))
+    expect cast.olga.send(taking_back) fails e and e.message.contains("latest accepted count")
+  })
+}
