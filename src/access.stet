@@ -4,8 +4,9 @@ import calls
 import server/backend { User }
 import server/private_rows { Private }
 import ./roles { Role }
-import ./state { Partner, Plot, State }
+import ./state { Partner, Payment, Plot, State }
 import ./group { Group }
+import ../share/birthday { Birthday }
 
 pub fn is_officer(user: User) -> Bool { user.role >= Role.officer.rank() }
 
@@ -89,4 +90,8 @@ pub fn plots(db: State, user: User) -> List<Found<Plot>> {
 pub fn groups_on(db: State, user: User, plot_id: Str) -> List<Found<Group>> {
   ids = db.groups.all_with_key(it => it.plot, plot_id).keys()
   ids.filter_map(id => found(db, user, id, db.groups.get(id)))
+}
+
+pub fn payment(db: State, user: User, group_id: Str, birthday: Birthday) -> Payment? {
+  open(db, user, try db.payments.get((group_id, birthday.years)))
 }

@@ -10,6 +10,7 @@ import ./plantings
 import ./plots
 import ./counts
 import ./review
+import ./payments { paying }
 
 // Olga is an officer. Ann works for Roots, whose plot is Ridge, and Bo works for Canopy.
 pub data Cast { olga: TestClient, ann: TestClient, bo: TestClient, roots: Text, ridge: Text }
@@ -48,4 +49,23 @@ pub fn Cast.hand_in(self, group_id: Str, birthday: Birthday, alive: Alive, day: 
 // Ann hands in a count, and Olga accepts it.
 pub fn Cast.count(self, group_id: Str, birthday: Birthday, alive: Alive, day: Str) {
   @olga.send(Server.review.accept(group_id, @hand_in(group_id, birthday, alive, day)))
+}
+
+// Gives Ridge a history, and returns the ids of its two groups. The rates are $0.50, $0.75 and
+// $1.25.
+// - Group 1 had 1,000 trees. 800 earned $400, which is paid, and 700 earned $525, which is owed.
+//   Its third birthday could earn $875.
+// - Group 2 is 200 replacements. Their first count is due, and they could earn $500 in all.
+// Bo's plot, Lagoon, has 300 mangroves, of which 150 have earned $75. They could earn $300 more.
+pub fn Cast.grow(self) -> (Text, Text) {
+  older = @plant(1_000, "2025-01-10")
+  @count(older, :first, 800, "2026-01-10")
+  @count(older, :second, 700, "2027-01-10")
+  @olga.send(paying(@roots, [(older, :first, 400)]))
+
+  mangroves = Planting { ..acacias(300, "2025-06-01"), species: "Mangrove" }
+  id = @bo.send(Server.plantings.record(add_plot(@bo, "Lagoon"), none, mangroves))
+  report_id = @bo.send(Server.counts.hand_in(id, count_of(:first, 150, "2026-06-01")))
+  @olga.send(Server.review.accept(id, report_id))
+  (older, @plant(200, "2026-02-01", replaces: older))
 }

@@ -1,11 +1,36 @@
 // The pieces of land that partners plant.
 import calls { Edit, Seen }
 import unicode
-import server/backend { Tx, User }
+import server/backend { Now, Tx, User }
 import server/private_rows { Private }
 import ../share/details { PlotDetails }
 import ./access
 import ./state { Plot, State }
+import ../share/stage { Stage }
+import ../share/totals { Totals }
+import ./portfolio { ShownPlot }
+
+// `stage` is the most pressing of its birthdays', or none if nothing has been planted.
+pub data ListedPlot {
+  key id: Text,
+  details: PlotDetails,
+  partner_name: Text,
+  totals: Totals,
+  stage: Stage?,
+}
+
+export query list(user: User, db: State, now: Now) -> List<ListedPlot> {
+  portfolio.plots(db, user, now).map(plot => {
+    ShownPlot { id, details, partner_name, totals, .. } = plot
+    ListedPlot { id, details, partner_name, totals, stage: most_pressing_stage(plot) }
+  })
+}
+
+fn most_pressing_stage(plot: ShownPlot) -> Stage? {
+  Stage.all.first_where(
+    stage => plot.groups.any(group => group.milestones.any(it => it.stage == stage))
+  )
+}
 
 export mutation add(user: User, edit db: State, edit tx: Tx, details: PlotDetails) -> Text {
   (id, partner_id) = (tx.new_id(), access.reporting_for(db, user))

@@ -9,6 +9,7 @@ import ./partners_screen
 import ./people_screen
 import ./reset_screens
 import ./sign_in { SignInForm }
+import ./plots_screen
 
 // The page's settings, which an ordinary app leaves as they are.
 const config = site.Config {}

@@ -41,6 +41,8 @@ pub view Shell(children: view()) in Layout {
     <header>
       <a class="brand" href="/"><Icon name={icons.trees}/>"Trees Still Standing"</a>
       <nav>
+        <NavLink section=""><Icon name={icons.sprout}/>"Overview"</NavLink>
+        <NavLink section="plots"><Icon name={icons.land_plot}/>"Plots"</NavLink>
         if @me.is_officer {
           <NavLink section="partners"><Icon name={icons.handshake}/>"Partners"</NavLink>
           <NavLink section="people"><Icon name={icons.users}/>"People"</NavLink>

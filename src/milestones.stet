@@ -1,0 +1,65 @@
+// Where each of a group's three birthdays stands, as the screens show it.
+import time { Date }
+import ../share/birthday { Birthday }
+import ../share/details { Count, Transfer }
+import ../share/money { Usd }
+import ../share/stage { Stage, grace_days }
+import ./group { Dismissed, Group, Report }
+import ./state { Payment }
+
+pub data ShownCount { id: Text, count: Count }
+
+pub fn ShownCount.new(report: Report) -> ShownCount {
+  ShownCount { id: report.id, count: report.count }
+}
+
+pub data Milestone {
+  key birthday: Birthday,
+  date: Date,
+  stage: Stage,
+  rate: Usd,
+  amount: Usd,          // what its accepted or waiting count earns, or else the most that one could
+  report: ShownCount?,  // the count that's accepted, waiting or returned
+  reason: Text?,        // why that was returned
+  transfer: Transfer?,
+}
+
+pub fn Milestone.new(
+  trees: Group,
+  birthday: Birthday,
+  payment: Payment?,
+  today: Date,
+) -> Milestone {
+  stage = if payment is none { unpaid_stage(trees, birthday, today) } else { Stage.paid }
+  returned = if stage is :returned { last_dismissed(trees, birthday) } else { none }
+  waiting = if stage is :waiting { trees.waiting } else { none }
+  report = trees.accepted_at(birthday)?.report else waiting else returned?.report
+  rate = trees.rates.at(birthday)
+  Milestone {
+    birthday,
+    date: birthday.date(trees.planting.planted_on),
+    stage,
+    rate,
+    amount: waiting.map(it => rate * it.count.alive)
+      else (trees.earned_at(birthday) + trees.attainable_at(birthday)),
+    report: report.map(it => ShownCount(it)),
+    reason: if returned?.how is some(:returned(reason)) { reason } else { none },
+    transfer: payment?.transfer,
+  }
+}
+
+fn unpaid_stage(trees: Group, birthday: Birthday, today: Date) -> Stage {
+  if trees.earned_at(birthday) > 0 { return :owed }
+  if trees.accepted_at(birthday) is not none { return :settled }
+  if birthday.years < trees.counted_years() { return :skipped }
+  if trees.waiting?.count.birthday == birthday { return :waiting }
+  if trees.standing() == 0 { return :ended }
+  if last_dismissed(trees, birthday)?.how is some(:returned(_)) { return :returned }
+
+  days_since = time.days_between(birthday.date(trees.planting.planted_on), today)
+  if days_since < 0 { :upcoming } else if days_since <= grace_days { :due } else { :overdue }
+}
+
+fn last_dismissed(trees: Group, birthday: Birthday) -> Dismissed? {
+  trees.dismissed.last_where(it => it.report.count.birthday == birthday)
+}

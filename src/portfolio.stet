@@ -1,0 +1,89 @@
+// The plots that someone may see, with the progress of their groups. Every screen's figures come
+// from here, so that they agree.
+import time
+import server/backend { User }
+import ../share/birthday { Birthday }
+import ../share/details { Planting, PlotDetails }
+import ../share/money { Usd }
+import ../share/totals { Totals }
+import ./access { Found }
+import ./group { Group }
+import ./milestones { Milestone }
+import ./state { Plot, State }
+
+pub data ShownGroup {
+  key id: Text,
+  number: Int,
+  replaces: Int?,  // the number of the group whose gaps it fills
+  replanted: Int,  // how many trees have been planted in its own gaps
+  planting: Planting,
+  has_counts: Bool,
+  milestones: List<Milestone>,
+  totals: Totals,
+}
+
+pub data ShownPlot {
+  key id: Text,
+  details: PlotDetails,
+  partner_id: Text,
+  partner_name: Text,
+  groups: List<ShownGroup>,
+  totals: Totals,
+}
+
+pub fn plots(db: State, user: User, now: Moment) -> List<ShownPlot> {
+  access.plots(db, user).map(found => show_plot(db, user, found, now))
+}
+
+pub fn plot(db: State, user: User, id: Str, now: Moment) -> ShownPlot {
+  show_plot(db, user, access.plot(db, user, id), now)
+}
+
+fn show_plot(db: State, user: User, found: Found<Plot>, now: Moment) -> ShownPlot {
+  on_plot = access.groups_on(db, user, found.id)
+  groups = on_plot.map(it => show_group(db, user, it, on_plot, now))
+  ShownPlot {
+    id: found.id,
+    details: found.row.details,
+    partner_id: found.partner_id,
+    partner_name: access.partner(db, user, found.partner_id).details.name,
+    totals: Totals.of(groups.map(it => it.totals)),
+    groups,
+  }
+}
+
+fn show_group(
+  db: State,
+  user: User,
+  found: Found<Group>,
+  on_plot: [Found<Group>],
+  now: Moment,
+) -> ShownGroup {
+  trees = found.row
+  payments = Birthday.all.map(birthday => access.payment(db, user, found.id, birthday))
+  ShownGroup {
+    id: found.id,
+    number: trees.number,
+    replaces: on_plot.first_where(it => it.id == trees.replaces)?.row.number,
+    replanted: on_plot.filter(it => it.row.replaces == found.id).sum(it => it.row.planting.trees),
+    planting: trees.planting,
+    has_counts: trees.has_counts(),
+    milestones: Birthday.all.map(it => Milestone(trees, it, payments[Int(it)], time.date(now))),
+    totals: totals_of(trees, paid: payments.sum(it => it?.amount else 0)),
+  }
+}
+
+fn totals_of(trees: Group, paid: Usd) -> Totals {
+  earned = Birthday.all.sum(it => trees.earned_at(it))
+  attainable = Birthday.all.sum(it => trees.attainable_at(it))
+  if_all_lived = Birthday.all.sum(it => trees.rates.at(it) * trees.planting.trees)
+  Totals {
+    planted: trees.planting.trees,
+    standing: trees.standing(),
+    uncounted: if trees.accepted.is_empty() { trees.planting.trees } else { 0 },
+    earned,
+    paid,
+    attainable,
+    lost: if_all_lived - earned - attainable,
+  }
+}
