@@ -23,6 +23,17 @@
 .titled { display: grid; justify-items: start }
 .titled small { color: var(--muted-foreground); font-weight: normal }
 
+/* A group and its three birthdays */
+.birthdays { display: grid; grid-template-columns: repeat(auto-fit, minmax(14rem, 1fr)); gap: .75rem; margin: 0; padding: 0; list-style: none }
+.birthday { display: flex; flex-direction: column; align-items: start; gap: .375rem; margin: 0; padding: .875rem 1rem; border: 1px solid var(--border); border-radius: var(--radius) }
+.birthday.accepted { border-color: transparent; background: color-mix(in oklab, var(--primary) 8%, var(--card)) }
+.birthday > .row { align-self: stretch; align-items: start; justify-content: space-between; margin-block-end: .25rem }
+.birthday > button { margin-block-start: auto }
+.alive b { font: 600 1.625rem/1.1 var(--font-heading) }
+.worth { color: var(--muted-foreground) }
+.accepted .worth { color: inherit }
+.quoted { padding-inline-start: .625rem; border-inline-start: 2px solid; white-space: pre-line; overflow-wrap: anywhere }
+
 /* Signing in */
 .sign-in { width: 100%; max-width: 24rem; margin-inline: auto }
 .signed-out { visibility: hidden }

@@ -32,6 +32,10 @@ fn most_pressing_stage(plot: ShownPlot) -> Stage? {
   )
 }
 
+export query one(user: User, db: State, now: Now, id: Text) -> ShownPlot {
+  portfolio.plot(db, user, id, now)
+}
+
 export mutation add(user: User, edit db: State, edit tx: Tx, details: PlotDetails) -> Text {
   (id, partner_id) = (tx.new_id(), access.reporting_for(db, user))
   check_name_is_free(db, user, id, details.name)

@@ -7,3 +7,13 @@ pub fn dollars(amount: Usd) -> Text { locale.money(amount, "USD") }
 pub fn rates_text(rates: Rates) -> Text {
   "{dollars(rates.first)} · {dollars(rates.second)} · {dollars(rates.third)}"
 }
+
+// This rounds to the nearest, except that only all is 100%, and only none is 0%.
+pub fn percent(part: Int, whole: Int) -> Text {
+  if part == 0 { return "0%" }
+  rounded = (200 * part + whole) / (2 * whole)
+  "{if part < whole { rounded.clamp(1, 99) } else { rounded }}%"
+}
+
+expect [0, 1, 664, 665, 999, 1_000].map(it => percent(it, 1_000))
+  == ["0%", "1%", "66%", "67%", "99%", "100%"]

@@ -1,0 +1,69 @@
+// One plot, with its groups and their birthdays.
+import calls
+import icons { Icon }
+import router
+import widgets/dialog
+import widgets/menus { Menu, MenuItem }
+import ../../src/account
+import ../../src/plots
+import ../../src/portfolio { ShownPlot }
+import ./figures { KeyFigures }
+import ./group_card { GroupCard }
+import ./layout { Shell }
+import ./planting_forms { NewPlantingDialog }
+import ./plot_forms { EditPlotDialog }
+
+view PlotScreen(id: Text) at "/plots/{id}" in Shell {
+  live me = await Server.account.me()
+  live plot = await Server.plots.one(id)
+  live whereabouts = [@plot.partner_name, @plot.details.place].filter(it => not it.is_blank())
+
+  <title>{@plot.details.name}</title>
+  <header>
+    <hgroup><h1>{@plot.details.name}</h1><p>{@whereabouts.join(" · ")}</p></hgroup>
+    if not @me.is_officer { <PlotButtons plot={@plot}/> }
+  </header>
+  if @plot.groups.is_empty() {
+    <div class="empty">
+      <Icon name={icons.shovel}/>
+      <p>"No trees have been recorded here yet."</p>
+    </div>
+  } else {
+    <KeyFigures totals={@plot.totals}/>
+    for group in @plot.groups {
+      <GroupCard plot_id={id} group={group} is_officer={@me.is_officer}/>
+    }
+  }
+}
+
+view PlotButtons(plot: ShownPlot) {
+  live decision = calls.deciding_on(plot.details)
+  var is_planting = false
+  var is_editing = false
+
+  action remove() {
+    skip if running
+
+    if await dialog.confirm("Remove {plot.details.name}?", accept: "Remove", is_destructive: true) {
+      await Server.plots.remove(plot.id, @decision.seen)
+      router.replace("/plots")
+    }
+  }
+
+  <div class="row">
+    <button class="primary" on.click={@is_planting = true}>
+      <Icon name={icons.shovel}/>"Record a planting"
+    </button>
+    <Menu class="ghost icon" aria-label="Change the plot">
+      view label() { <Icon name={icons.ellipsis}/> }
+      <MenuItem on.click={@is_editing = true}>"Edit its name or place"</MenuItem>
+      if plot.groups.is_empty() { <MenuItem on.click={remove()}>"Remove the plot"</MenuItem> }
+    </Menu>
+  </div>
+  if @is_planting {
+    <NewPlantingDialog plot_id={plot.id} on.close={@is_planting = false}/>
+  }
+  if @is_editing {
+    <EditPlotDialog id={plot.id} details={plot.details} on.close={@is_editing = false}/>
+  }
+}

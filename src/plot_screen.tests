@@ -1,0 +1,96 @@
+// A plot's screen, as its partner and an officer use it.
+import test_tabs { BrowserTab, css }
+import server/scenarios
+import ./cast { Cast }
+import ./main { play }
+
+with scenarios, test_tabs
+
+fn save_planting(tab: BrowserTab, trees: Str, planted_on: Str) {
+  tab.type("Trees planted", trees)
+  tab.type("Planted on", planted_on)
+  tab.click("Save")
+}
+
+test "a partner adds a plot and a planting, corrects both, and removes both" {
+  play(() => {
+    tab = Cast().ann.open_tab("/plots")
+    tab.click("Add a plot")
+    tab.type("Name", "Valey")
+    tab.click("Save")
+    tab.click("Change the plot")
+    tab.click("Edit its name or place")
+    tab.type("Name", "Valley")
+    tab.click("Save")
+    expect tab.texts(css("h1")) == ["Valley"]
+
+    tab.click("Record a planting")
+    tab.type("Species", "Fig")
+    save_planting(tab, "0", "2026-11-05")
+    expect tab.is_visible("Enter a number from 1 to 10,000,000.")
+    save_planting(tab, "40", "2026-11-05")
+    tab.click("Change Group 1")
+    tab.click("Correct the planting")
+    save_planting(tab, "400", "2026-11-06")
+    expect tab.is_visible("400 planted on Nov 6, 2026")
+
+    tab.click("Change Group 1")
+    tab.click("Remove the group")
+    tab.click("Remove")
+    tab.click("Change the plot")
+    tab.click("Remove the plot")
+    tab.click("Remove")
+    expect tab.address() == "/plots" and tab.texts(css("tbody a")) == ["Ridge"]
+  })
+}
+
+test "a plot shows what each birthday has earned, and could still" {
+  play(() => {
+    cast = Cast()
+    _ = cast.grow()
+    tab = cast.olga.open_tab("/plots/{cast.ridge}")
+    expect tab.texts(css(".stats dd")) == [
+      "900",
+      "of 1,200 planted, with 200 not yet counted",
+      "$925.00",
+      "$400.00 paid",
+      "$525.00",
+      "earned and not yet paid",
+      "$1,375.00",
+      "if no more trees die",
+    ]
+    expect tab.texts(css(".birthday .badge"))
+      == ["Paid", "Earned", "Still growing", "Count due", "Still growing", "Still growing"]
+    expect tab.texts(css(".alive")) == ["800 alive · 80%", "700 alive · 70%"]
+    expect tab.texts(css(".worth")) == [
+      "$400.00, at $0.50 a tree", "$525.00, at $0.75 a tree", "Up to $875.00: 700 × $1.25",
+      "Up to $100.00: 200 × $0.50", "Up to $150.00: 200 × $0.75", "Up to $250.00: 200 × $1.25",
+    ]
+    expect tab.is_visible("Paid on Feb 20, 2027 · TR-17")
+    expect not tab.is_visible("Record a planting") and not tab.is_visible("Fill gaps in Group 1")
+    expect cast.bo.open_tab("/plots/{cast.ridge}").has_text(css("h1"), "There's no such plot.")
+  })
+}
+
+test "replacements get their own birthdays and today's rates, and older groups keep theirs" {
+  play(() => {
+    cast = Cast()
+    _ = cast.grow()
+    office = cast.olga.open_tab("/partners")
+    office.click("Edit Roots")
+    office.type("3rd birthday", "2")
+    office.click("Save")
+
+    tab = cast.ann.open_tab("/plots/{cast.ridge}")
+    tab.click("Fill gaps in Group 1")
+    expect tab.has_text(css("dialog"), "shown 300 gaps, and you've replanted 200.")
+    save_planting(tab, "100", "2025-01-10")
+    expect tab.has_text(css(".field-error"), "Replacements start at their own age.")
+    save_planting(tab, "100", "2027-02-15")
+    expect tab.is_visible("100 planted on Feb 15, 2027, to fill gaps in Group 1")
+    expect tab.texts(css(".birthday .titled small"))[6..]
+      == ["Feb 15, 2028", "Feb 15, 2029", "Feb 15, 2030"]
+    expect tab.is_visible("Up to $200.00: 100 × $2.00")
+      and tab.is_visible("Up to $875.00: 700 × $1.25")
+  })
+}
