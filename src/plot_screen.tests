@@ -94,3 +94,52 @@ test "replacements get their own birthdays and today's rates, and older groups k
       and tab.is_visible("Up to $875.00: 700 × $1.25")
   })
 }
+
+test "a partner is told why a count is too high, hands in another, and withdraws it" {
+  play(() => {
+    cast = Cast()
+    _ = cast.grow()
+    tab = cast.ann.open_tab("/plots/{cast.ridge}")
+    expect tab.texts(css(".birthday button")) == ["Hand in a count"]
+    tab.click("Hand in Group 2's 1st count")
+    expect tab.value("Counted on") == "2027-03-01" and tab.is_visible("At most 200.")
+    tab.type("Trees alive", "201")
+    tab.click("Hand in")
+    expect tab.has_text(css(".field-error"), "That's more than the 200 planted.")
+    tab.type("Trees alive", "170")
+    expect tab.is_visible("85% alive would earn $85.00.")
+    tab.click("Hand in")
+    expect tab.is_visible("$85.00 if it's accepted") and not tab.is_visible("Change Group 2")
+
+    tab.click("Withdraw Group 2's 1st count")
+    tab.click("Withdraw it")
+    expect tab.is_visible("Count due") and tab.is_visible("Change Group 2")
+  })
+}
+
+test "a partner is warned before a count skips a birthday" {
+  play(() => {
+    cast = Cast()
+    _ = cast.plant(100, "2025-01-10")
+    tab = cast.ann.open_tab("/plots/{cast.ridge}")
+    tab.click("Hand in Group 1's 1st count")
+    expect tab.value("Counted on") == "" and tab.count(css(".alert")) == 0
+    expect tab.is_visible("From Jan 10, 2026, and before Jan 10, 2027.")
+    tab.click("Cancel")
+    tab.click("Hand in Group 1's 2nd count")
+    expect tab.has_text(css(".alert"), "The 1st birthday has no accepted count.")
+  })
+}
+
+test "a planting is recorded once, whatever the network does" {
+  play(() => {
+    cast = Cast()
+    tab = cast.ann.open_tab("/plots/{cast.ridge}")
+    tab.click("Record a planting")
+    tab.type("Species", "Fig")
+    tab.set_network(each(:lost_request(1), :lost_reply(1), :repeat(5s)))
+    save_planting(tab, "40", "2026-11-05")
+    scenarios.wait(45s)
+    expect tab.texts(css(".group h2")) == ["Group 1 · Fig"]
+  })
+}

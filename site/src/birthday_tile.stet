@@ -1,11 +1,14 @@
 // One birthday of one group: its count, what that earns, and the next step.
 import locale
+import widgets/dialog
 import ../../src/milestones { Milestone }
 import ../../src/portfolio { ShownGroup }
 import ./figures { StageBadge }
 import ./wording { dollars, percent }
+import ../../src/counts
+import ./count_form { CountDialog }
 
-pub view BirthdayTile(group: ShownGroup, milestone: Milestone) {
+pub view BirthdayTile(group: ShownGroup, milestone: Milestone, is_officer: Bool) {
   <li class="birthday" class.accepted={milestone.stage.is_accepted}>
     <div class="row">
       <div class="titled">
@@ -25,7 +28,39 @@ pub view BirthdayTile(group: ShownGroup, milestone: Milestone) {
     if milestone.transfer is some(transfer) {
       <small class="muted">"Paid on {locale.date(transfer.paid_on)} · {transfer.reference}"</small>
     }
+    if not is_officer { <PartnerStep group={group} milestone={milestone}/> }
   </li>
+}
+
+view PartnerStep(group: ShownGroup, milestone: Milestone) {
+  live name = "Group {group.number}'s {milestone.birthday.ordinal} count"
+  var is_counting = false
+
+  action withdraw(id: Text) {
+    skip if running
+
+    if await dialog.confirm(
+      "Withdraw this count?",
+      detail: "You can then hand in another.",
+      accept: "Withdraw it",
+    ) {
+      await Server.counts.withdraw(group.id, id)
+    }
+  }
+
+  if milestone.stage.needs_count and not group.milestones.any(it => it.stage is :waiting) {
+    <button class="small" aria-label="Hand in {@name}" on.click={@is_counting = true}>
+      "Hand in a count"
+    </button>
+  }
+  if milestone.stage is :waiting and milestone.report is some(report) {
+    <button class="small" aria-label="Withdraw {@name}" on.click={withdraw(report.id)}>
+      "Withdraw"
+    </button>
+  }
+  if @is_counting {
+    <CountDialog group={group} milestone={milestone} on.close={@is_counting = false}/>
+  }
 }
 
 fn worth_text(milestone: Milestone, standing: Int) -> Text {

@@ -24,7 +24,9 @@ pub view GroupCard(plot_id: Text, group: ShownGroup, is_officer: Bool) {
       if not is_officer { <GroupButtons plot_id={plot_id} group={group}/> }
     </div>
     <ol class="birthdays">
-      for milestone in group.milestones { <BirthdayTile group={group} milestone={milestone}/> }
+      for milestone in group.milestones {
+        <BirthdayTile group={group} milestone={milestone} is_officer={is_officer}/>
+      }
     </ol>
   </article>
 }
