@@ -92,6 +92,11 @@ pub fn groups_on(db: State, user: User, plot_id: Str) -> List<Found<Group>> {
   ids.filter_map(id => found(db, user, id, db.groups.get(id)))
 }
 
+// The groups that have a count waiting, from the one that has waited longest.
+pub fn waiting_groups(db: State, user: User) -> List<Found<Group>> {
+  db.groups.all_by(it => it.waiting).keys().filter_map(id => found(db, user, id, db.groups.get(id)))
+}
+
 pub fn payment(db: State, user: User, group_id: Str, birthday: Birthday) -> Payment? {
   open(db, user, try db.payments.get((group_id, birthday.years)))
 }

@@ -12,7 +12,13 @@ import ../share/details { PartnerDetails }
 pub fn name_of(db: State, user_id: Str) -> Text { db.names.get(user_id) else "" }
 
 // `partner` is the one that they work for. It's none for an officer, and until they've been placed.
-pub data Me { name: Text, is_officer: Bool, is_admin: Bool, partner: PartnerDetails? }
+pub data Me {
+  name: Text,
+  is_officer: Bool,
+  is_admin: Bool,
+  partner: PartnerDetails?,
+  counts_to_review: Int,
+}
 
 export query me(user: User, db: State) -> Me {
   Me {
@@ -20,6 +26,11 @@ export query me(user: User, db: State) -> Me {
     is_officer: access.is_officer(user),
     is_admin: user.role >= Role.admin.rank(),
     partner: access.own_partner(db, user).map(id => access.partner(db, user, id).details),
+    counts_to_review: if access.is_officer(user) {
+      access.waiting_groups(db, user).size
+    } else {
+      0
+    },
   }
 }
 

@@ -1,12 +1,55 @@
 // An officer's side of a count: accepting or returning it. These take the count's id, and need no
 // `Seen`, since nothing that the decision rests on can change while a count is waiting.
 import calls
-import server/backend { Staff, Tx, User }
+import time
+import server/backend { Now, Staff, Tx, User }
 import server/private_rows { Private }
 import ../share/words { Reason }
-import ./access
-import ./group { Stamp }
+import ./access { Found }
+import ./group { Group, Stamp }
 import ./state { State }
+import ./account
+import ./milestones { Milestone, ShownCount }
+import ./portfolio { ShownGroup }
+
+pub data WaitingCount {
+  report: ShownCount,
+  plot_id: Text,
+  plot_name: Text,
+  partner_name: Text,
+  group: ShownGroup,
+  milestone: Milestone,
+  handed_in_by: Text,
+  handed_in_at: Moment,
+  is_own: Bool,          // The officer handed it in, while they worked for the partner.
+  days_to_record: Int,   // from the planting's date until it was recorded
+  days_to_hand_in: Int,  // from the count's date until it was handed in
+}
+
+export query queue(staff: Staff, db: State, now: Now) -> List<WaitingCount> {
+  officer = User.of_staff(staff)
+  access.waiting_groups(db, officer).map(found => describe(db, officer, found, now))
+}
+
+fn describe(db: State, officer: User, found: Found<Group>, now: Moment) -> WaitingCount {
+  Group { plot_id, planting, recorded, waiting, .. } = found.row
+  report = waiting else panic("the queue has only groups that are waiting")
+  plot = portfolio.plot(db, officer, plot_id, now)
+  shown = plot.groups.first_where(it => it.id == found.id) else panic("a group is on its plot")
+  WaitingCount {
+    report: ShownCount(report),
+    plot_id,
+    plot_name: plot.details.name,
+    partner_name: plot.partner_name,
+    group: shown,
+    milestone: shown.milestones[Int(report.count.birthday)],
+    handed_in_by: account.name_of(db, report.handed_in.by),
+    handed_in_at: report.handed_in.at,
+    is_own: report.handed_in.by == officer.id,
+    days_to_record: time.days_between(planting.planted_on, time.date(recorded.at)),
+    days_to_hand_in: time.days_between(report.count.counted_on, time.date(report.handed_in.at)),
+  }
+}
 
 export mutation accept(staff: Staff, edit db: State, edit tx: Tx, group_id: Text, id: Text) {
   var found = access.group(db, User.of_staff(staff), group_id)

@@ -26,12 +26,17 @@ pub PlotIndexes is store.Indexes<Text, Private<Plot>> {
   fn add_keys(edit self, _id: Text, stored: Private<Plot>) { @partner.add(stored.owner) }
 }
 
-pub data GroupIndexes { plot: store.Index<Text>, replaces: store.Index<Text> }
+pub data GroupIndexes {
+  plot: store.Index<Text>,
+  replaces: store.Index<Text>,
+  waiting: store.Index<Moment>,
+}
 
 pub GroupIndexes is store.Indexes<Text, Private<Group>> {
   fn add_keys(edit self, _id: Text, stored: Private<Group>) {
     @plot.add(stored.read_for_index(@plot).plot_id)
     if stored.read_for_index(@replaces).replaces is some(older) { @replaces.add(older) }
+    if stored.read_for_index(@waiting).waiting is some(report) { @waiting.add(report.handed_in.at) }
   }
 }
 

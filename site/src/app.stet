@@ -11,6 +11,7 @@ import ./reset_screens
 import ./sign_in { SignInForm }
 import ./plots_screen
 import ./plot_screen
+import ./review_screen
 
 // The page's settings, which an ordinary app leaves as they are.
 const config = site.Config {}

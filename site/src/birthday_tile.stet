@@ -7,6 +7,8 @@ import ./figures { StageBadge }
 import ./wording { dollars, percent }
 import ../../src/counts
 import ./count_form { CountDialog }
+import ../../src/review
+import ./reason_form { ReasonDialog }
 
 pub view BirthdayTile(group: ShownGroup, milestone: Milestone, is_officer: Bool) {
   <li class="birthday" class.accepted={milestone.stage.is_accepted}>
@@ -28,12 +30,16 @@ pub view BirthdayTile(group: ShownGroup, milestone: Milestone, is_officer: Bool)
     if milestone.transfer is some(transfer) {
       <small class="muted">"Paid on {locale.date(transfer.paid_on)} · {transfer.reference}"</small>
     }
-    if not is_officer { <PartnerStep group={group} milestone={milestone}/> }
+    if is_officer {
+      <OfficerStep group={group} milestone={milestone}/>
+    } else {
+      <PartnerStep group={group} milestone={milestone}/>
+    }
   </li>
 }
 
 view PartnerStep(group: ShownGroup, milestone: Milestone) {
-  live name = "Group {group.number}'s {milestone.birthday.ordinal} count"
+  live name = count_name(group, milestone)
   var is_counting = false
 
   action withdraw(id: Text) {
@@ -61,6 +67,37 @@ view PartnerStep(group: ShownGroup, milestone: Milestone) {
   if @is_counting {
     <CountDialog group={group} milestone={milestone} on.close={@is_counting = false}/>
   }
+}
+
+view OfficerStep(group: ShownGroup, milestone: Milestone) {
+  var taking_back: Text? = none  // the id of the count
+
+  if may_take_back(group, milestone) {
+    <button
+      class="small"
+      aria-label="Take back {count_name(group, milestone)}"
+      on.click={@taking_back = milestone.report?.id}
+    >
+      "Take back"
+    </button>
+  }
+  if @taking_back is some(id) {
+    <ReasonDialog
+      title="Take back this accepted count"
+      on.send={await Server.review.take_back(group.id, id, value)}
+      on.close={@taking_back = none}
+    />
+  }
+  if milestone.stage is :waiting { <a href="/review">"Go to the review"</a> }
+}
+
+fn may_take_back(group: ShownGroup, milestone: Milestone) -> Bool {
+  latest = group.milestones.last_where(it => it.stage.is_accepted or it.stage is :waiting)
+  latest == milestone and milestone.stage is :owed | :settled
+}
+
+fn count_name(group: ShownGroup, milestone: Milestone) -> Text {
+  "Group {group.number}'s {milestone.birthday.ordinal} count"
 }
 
 fn worth_text(milestone: Milestone, standing: Int) -> Text {

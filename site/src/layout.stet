@@ -44,6 +44,13 @@ pub view Shell(children: view()) in Layout {
         <NavLink section=""><Icon name={icons.sprout}/>"Overview"</NavLink>
         <NavLink section="plots"><Icon name={icons.land_plot}/>"Plots"</NavLink>
         if @me.is_officer {
+          <NavLink section="review">
+            <Icon name={icons.clipboard_check}/>
+            "Review"
+            if @me.counts_to_review > 0 {
+              <span class="badge primary">"{@me.counts_to_review}"</span>
+            }
+          </NavLink>
           <NavLink section="partners"><Icon name={icons.handshake}/>"Partners"</NavLink>
           <NavLink section="people"><Icon name={icons.users}/>"People"</NavLink>
         }

@@ -1,0 +1,128 @@
+// The counts that are waiting for an officer.
+import icons { Icon }
+import locale
+import widgets/dialog
+import widgets/toasts
+import ../../share/stage { grace_days }
+import ../../src/review { WaitingCount }
+import ./count_form { SkipWarning }
+import ./figures { Figure }
+import ./layout { Shell }
+import ./reason_form { ReasonDialog }
+import ./wording { dollars, percent }
+
+view ReviewScreen() at "/review" in Shell {
+  live queue = await Server.review.queue()
+
+  <title>"Review"</title>
+  <header>
+    <hgroup>
+      <h1>"Review"</h1><p>"Counts that are waiting for a decision, the oldest first."</p>
+    </hgroup>
+  </header>
+  if @queue.is_empty() {
+    <div class="empty"><Icon name={icons.clipboard_check}/><p>"No counts are waiting."</p></div>
+  }
+  for waiting in @queue key waiting.report.id { <ReviewCard waiting={waiting}/> }
+}
+
+view ReviewCard(waiting: WaitingCount) {
+  live count = waiting.report.count
+
+  <article class="card stack review">
+    <div class="row">
+      <hgroup>
+        <h2><a href="/plots/{waiting.plot_id}">{title_of(waiting)}</a></h2>
+        <p>
+          "{waiting.partner_name} · {waiting.group.planting.species} · {@count.birthday.ordinal} birthday on {locale.date(waiting.milestone.date)}"
+        </p>
+      </hgroup>
+      <Decision waiting={waiting}/>
+    </div>
+    <Comparison waiting={waiting}/>
+    <Cautions waiting={waiting}/>
+    if not @count.note.is_blank() { <p class="quoted">{@count.note}</p> }
+    <small class="muted">
+      "Counted on {locale.date(@count.counted_on)}. Handed in by {waiting.handed_in_by} on {locale.moment_date(waiting.handed_in_at)}."
+    </small>
+  </article>
+}
+
+fn title_of(waiting: WaitingCount) -> Text { "{waiting.plot_name}, Group {waiting.group.number}" }
+
+view Comparison(waiting: WaitingCount) {
+  live alive = waiting.report.count.alive
+  live totals = waiting.group.totals
+
+  <dl class="stats">
+    <Figure label="Counted alive" value={@alive.with_commas()}>
+      "{percent(@alive, @totals.planted)} of {@totals.planted.with_commas()} planted"
+    </Figure>
+    <Figure label="Lost" value={(@totals.standing - @alive).with_commas()}>
+      if @totals.uncounted > 0 {
+        "since planting"
+      } else {
+        "since the last count, of {@totals.standing.with_commas()}"
+      }
+    </Figure>
+    <Figure label="Would earn" value={dollars(waiting.milestone.amount)}>
+      "at {dollars(waiting.milestone.rate)} a tree"
+    </Figure>
+  </dl>
+}
+
+// What an officer should know before accepting, which the numbers don't show.
+view Cautions(waiting: WaitingCount) {
+  <SkipWarning group={waiting.group} milestone={waiting.milestone}/>
+  if waiting.days_to_record > grace_days {
+    <p class="alert warning">
+      "This planting was recorded {waiting.days_to_record.with_commas()} days after its date. Check that the trees are as old as it says."
+    </p>
+  }
+  if waiting.days_to_hand_in > grace_days {
+    <p class="alert warning">
+      "This count was handed in {waiting.days_to_hand_in.with_commas()} days after it was made."
+    </p>
+  }
+  if waiting.group.replanted > 0 {
+    <p class="alert">
+      "This group's gaps have had {waiting.group.replanted.with_noun("replacement", "replacements")}, which this count should leave out."
+    </p>
+  }
+}
+
+// The list may move just as the officer clicks, so the question repeats what they're accepting.
+action accept(waiting: WaitingCount) {
+  queue if running
+
+  question = "Accept {waiting.report.count.alive.with_commas()} alive in {title_of(waiting)}?"
+  grant = "{waiting.partner_name} earns {dollars(waiting.milestone.amount)}."
+  if await dialog.confirm(question, detail: grant, accept: "Accept it") {
+    await Server.review.accept(waiting.group.id, waiting.report.id)
+    toasts.show("Accepted. {grant}", kind: :success)
+  }
+}
+
+view Decision(waiting: WaitingCount) {
+  var is_returning = false
+
+  <div class="row end">
+    <button aria-label="Return {title_of(waiting)}" on.click={@is_returning = true}>
+      "Return"
+    </button>
+    if waiting.is_own {
+      <span class="muted">"Another officer has to accept your count."</span>
+    } else {
+      <button class="primary" aria-label="Accept {title_of(waiting)}" on.click={accept(waiting)}>
+        "Accept"
+      </button>
+    }
+  </div>
+  if @is_returning {
+    <ReasonDialog
+      title="Return this count"
+      on.send={await Server.review.send_back(waiting.group.id, waiting.report.id, value)}
+      on.close={@is_returning = false}
+    />
+  }
+}

@@ -1,0 +1,110 @@
+import test_tabs { css }
+import server/scenarios { becomes_true, wait }
+import ./account { signed_in }
+import ./cast { Cast }
+import ./counts
+import ./main { play }
+
+with scenarios, test_tabs
+
+test "an officer returns a count, and accepts the one that the partner makes next" {
+  play(() => {
+    cast = Cast()
+    trees = cast.plant(1_000, "2025-01-10")
+    cast.count(trees, :first, 800, "2026-01-10")
+    _ = cast.hand_in(trees, :second, 790, "2027-01-10")
+    (office, field) = (cast.olga.open_tab("/review"), cast.ann.open_tab("/plots/{cast.ridge}"))
+    expect office.texts(css("nav .badge")) == ["1"]
+    office.click("Return Ridge, Group 1")
+    office.type("What should the partner do?", "Leave out the wild seedlings.")
+    office.click("Return it")
+    expect office.is_visible("No counts are waiting.") and office.count(css("nav .badge")) == 0
+
+    expect becomes_true(15s, () => field.is_visible("Leave out the wild seedlings."))
+    field.click("Hand in Group 1's 2nd count")
+    field.type("Trees alive", "740")
+    field.type("Note", "Counted again, by rows.")
+    field.click("Hand in")
+    expect becomes_true(15s, () => office.is_visible("Counted again, by rows."))
+    expect office.texts(css(".stats dd")) == [
+      "740",
+      "74% of 1,000 planted",
+      "60",
+      "since the last count, of 800",
+      "$555.00",
+      "at $0.75 a tree",
+    ]
+
+    office.click("Accept Ridge, Group 1")
+    office.click("Accept it")
+    expect office.is_visible("Accepted. Roots earns $555.00.")
+    expect becomes_true(15s, () => field.is_visible("$555.00, at $0.75 a tree"))
+  })
+}
+
+test "the queue has the oldest first, and warns of what the numbers don't show" {
+  play(() => {
+    cast = Cast()
+    older = cast.plant(1_000, "2024-03-01")
+    younger = cast.plant(50, "2026-03-01", replaces: older)
+    _ = cast.hand_in(younger, :first, 40, "2027-03-01")
+    wait(1m)
+    _ = cast.hand_in(older, :second, 700, "2026-11-30")
+    tab = cast.olga.open_tab("/review")
+    expect tab.texts(css(".review h2")) == ["Ridge, Group 2", "Ridge, Group 1"]
+    expect tab.texts(css(".alert")) == [
+      "This planting was recorded 365 days after its date. Check that the trees are as old as it says.",
+      "The 1st birthday has no accepted count. Once this one is accepted, it can't be paid.",
+      "This planting was recorded 1,095 days after its date. Check that the trees are as old as it says.",
+      "This count was handed in 91 days after it was made.",
+      "This group's gaps have had 50 replacements, which this count should leave out.",
+    ]
+    expect cast.ann.send(Server.review.queue()) fails e and e.kind is :forbidden
+  })
+}
+
+test "an officer whose screen is behind is told that the count has gone" {
+  play(() => {
+    cast = Cast()
+    trees = cast.plant(100, "2026-01-10")
+    id = cast.hand_in(trees, :first, 90, "2027-01-10")
+    tab = cast.olga.open_tab("/review")
+    tab.click("Accept Ridge, Group 1")
+    tab.set_network(:late_request(2s))
+    tab.click("Accept it")
+    signed_in("admin").send(Server.review.send_back(trees, id, "Count again."))
+    expect becomes_true(
+      10s,
+      () => tab.has_text(css("body"), "That count has already been returned."),
+    )
+  })
+}
+
+test "a count that's swapped while the officer is being asked isn't accepted" {
+  play(() => {
+    cast = Cast()
+    trees = cast.plant(1_000, "2026-01-10")
+    id = cast.hand_in(trees, :first, 80, "2027-01-10")
+    tab = cast.olga.open_tab("/review")
+    tab.click("Accept Ridge, Group 1")
+    cast.ann.send(Server.counts.withdraw(trees, id))
+    _ = cast.hand_in(trees, :first, 800, "2027-01-10")
+    wait(15s)
+    expect not tab.is_visible("Accept it") and tab.is_visible("80% of 1,000 planted")
+    expect cast.olga.send(Server.review.queue()).size == 1
+  })
+}
+
+test "an officer takes back the latest count, unless it's paid" {
+  play(() => {
+    cast = Cast()
+    _ = cast.grow()
+    tab = cast.olga.open_tab("/plots/{cast.ridge}")
+    expect tab.texts(css(".birthday button")) == ["Take back"]
+    tab.click("Take back Group 1's 2nd count")
+    tab.type("What should the partner do?", "Count the east rows too.")
+    tab.click("Return it")
+    expect tab.texts(css(".birthday .badge"))[..2] == ["Paid", "Returned"]
+    expect tab.is_visible("Up to $600.00: 800 × $0.75") and tab.count(css(".birthday button")) == 0
+  })
+}
