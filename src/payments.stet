@@ -1,6 +1,6 @@
-// Recording the money that has been sent to a partner.
+// What partners have earned, and the money that has been sent to them.
 import calls
-import server/backend { Staff, Tx, User }
+import server/backend { Now, Staff, Tx, User }
 import server/private_rows { Private }
 import ../share/birthday { Birthday }
 import ../share/details { Transfer }
@@ -9,6 +9,20 @@ import ./access
 import ./group { Stamp }
 import ./state { Payment, State }
 import ./today
+import ./portfolio { Entry }
+
+// Every birthday that has earned something.
+export query ledger(user: User, db: State, now: Now) -> List<Entry> {
+  var entries = List<Entry>()
+  for plot in portfolio.plots(db, user, now) {
+    for shown in plot.groups {
+      earned = shown.milestones.filter(it => it.stage is :owed | :paid)
+      entries.append(earned.map(milestone => plot.entry(shown, milestone)))
+    }
+  }
+
+  entries
+}
 
 // A birthday that a transfer pays for, and the amount that the officer saw for it.
 pub data PaidLine { group_id: Text, birthday: Birthday, amount: Usd }

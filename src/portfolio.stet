@@ -87,3 +87,26 @@ fn totals_of(trees: Group, paid: Usd) -> Totals {
     lost: if_all_lived - earned - attainable,
   }
 }
+
+// One birthday of one group, for a list that mixes plots.
+pub data Entry {
+  key id: Text,
+  partner_id: Text,
+  partner_name: Text,
+  plot_id: Text,
+  group_id: Text,
+  title: Text,
+  milestone: Milestone,
+}
+
+pub fn ShownPlot.entry(self, shown: ShownGroup, milestone: Milestone) -> Entry {
+  Entry {
+    id: "{shown.id}-{milestone.birthday.years}",
+    partner_id: @partner_id,
+    partner_name: @partner_name,
+    plot_id: @id,
+    group_id: shown.id,
+    title: "{@details.name}, Group {shown.number}",
+    milestone,
+  }
+}

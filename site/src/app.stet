@@ -12,6 +12,7 @@ import ./sign_in { SignInForm }
 import ./plots_screen
 import ./plot_screen
 import ./review_screen
+import ./grants_screen
 
 // The page's settings, which an ordinary app leaves as they are.
 const config = site.Config {}

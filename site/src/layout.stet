@@ -43,6 +43,7 @@ pub view Shell(children: view()) in Layout {
       <nav>
         <NavLink section=""><Icon name={icons.sprout}/>"Overview"</NavLink>
         <NavLink section="plots"><Icon name={icons.land_plot}/>"Plots"</NavLink>
+        <NavLink section="grants"><Icon name={icons.hand_coins}/>"Grants"</NavLink>
         if @me.is_officer {
           <NavLink section="review">
             <Icon name={icons.clipboard_check}/>
