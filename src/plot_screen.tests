@@ -3,6 +3,7 @@ import test_tabs { BrowserTab, css }
 import server/scenarios
 import ./cast { Cast }
 import ./main { play }
+import ./review
 
 with scenarios, test_tabs
 
@@ -141,5 +142,36 @@ test "a planting is recorded once, whatever the network does" {
     save_planting(tab, "40", "2026-11-05")
     scenarios.wait(45s)
     expect tab.texts(css(".group h2")) == ["Group 1 · Fig"]
+  })
+}
+
+// Where a chart has drawn a dot, from its left and from its top.
+pub fn place_of(tab: BrowserTab, dot: Str) -> Text {
+  "{tab.attribute(dot, "cx") else ""} {tab.attribute(dot, "cy") else ""}"
+}
+
+test "each group's curve starts at its own planting, and has only its accepted counts" {
+  play(() => {
+    cast = Cast()
+    (_, younger) = cast.grow()
+    id = cast.hand_in(younger, :first, 180, "2027-02-01")
+    tab = cast.ann.open_tab("/plots/{cast.ridge}")
+    expect tab.count(css(".series circle")) == 4
+    tab.click("By date")
+    expect tab.count(css(".series circle")) == 4
+
+    cast.olga.send(Server.review.accept(younger, id))
+    tab.reload()
+    expect place_of(tab, "Group 1: 80% at the 1st birthday (800 of 1,000)") == "33.3% 20.0%"
+    expect place_of(tab, "Group 1: 70% at the 2nd birthday (700 of 1,000)") == "66.7% 30.0%"
+    expect place_of(tab, "Group 2: 90% at the 1st birthday (180 of 200)") == "33.3% 10.0%"
+    ends = ["x1", "y1", "x2", "y2"].map(name => tab.attribute(css(".dashed line"), name) else "")
+    expect ends == ["0.0%", "0.0%", "33.3%", "10.0%"]
+
+    tab.click("By date")
+    expect tab.texts(css(".x-tick")) == ["2025", "2026", "2027", "2028"]
+    expect tab.texts(css(".y-tick")) == ["0", "300", "600", "900", "1,200"]
+    expect place_of(tab, "Group 1: 700 on Jan 10, 2027") == "67.5% 41.7%"
+    expect place_of(tab, "Group 2: 200 on Feb 1, 2026") == "36.2% 83.3%"
   })
 }

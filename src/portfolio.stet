@@ -10,6 +10,7 @@ import ./access { Found }
 import ./group { Group }
 import ./milestones { Milestone }
 import ./state { Plot, State }
+import ../share/survival { Curve, Point }
 
 pub data ShownGroup {
   key id: Text,
@@ -19,6 +20,7 @@ pub data ShownGroup {
   planting: Planting,
   has_counts: Bool,
   milestones: List<Milestone>,
+  curve: Curve,
   totals: Totals,
 }
 
@@ -69,7 +71,21 @@ fn show_group(
     planting: trees.planting,
     has_counts: trees.has_counts(),
     milestones: Birthday.all.map(it => Milestone(trees, it, payments[Int(it)], time.date(now))),
+    curve: curve_of(trees),
     totals: totals_of(trees, paid: payments.sum(it => it?.amount else 0)),
+  }
+}
+
+fn curve_of(trees: Group) -> Curve {
+  counts = trees.accepted.map(it => it.report.count)
+  Curve {
+    label: "Group {trees.number}",
+    is_replacement: trees.replaces is not none,
+    points: counts.map(it => Point {
+      birthday: it.birthday,
+      planted: trees.planting.trees,
+      alive: it.alive,
+    }),
   }
 }
 

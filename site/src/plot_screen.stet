@@ -4,14 +4,17 @@ import icons { Icon }
 import router
 import widgets/dialog
 import widgets/menus { Menu, MenuItem }
+import widgets/tabs
 import ../../src/account
 import ../../src/plots
-import ../../src/portfolio { ShownPlot }
+import ../../src/portfolio { ShownGroup, ShownPlot }
 import ./figures { KeyFigures }
 import ./group_card { GroupCard }
 import ./layout { Shell }
 import ./planting_forms { NewPlantingDialog }
 import ./plot_forms { EditPlotDialog }
+import ./line_chart { LineChart }
+import ./survival_charts
 
 view PlotScreen(id: Text) at "/plots/{id}" in Shell {
   live me = await Server.account.me()
@@ -30,10 +33,39 @@ view PlotScreen(id: Text) at "/plots/{id}" in Shell {
     </div>
   } else {
     <KeyFigures totals={@plot.totals}/>
+    <Survival groups={@plot.groups}/>
     for group in @plot.groups {
       <GroupCard plot_id={id} group={group} is_officer={@me.is_officer}/>
     }
   }
+}
+
+type Axis = age | date
+
+view Survival(groups: [ShownGroup]) {
+  var axis = Axis.age
+
+  <div class="card stack">
+    <hgroup>
+      <h2>"Survival"</h2>
+      <p>"Each dot is a planting or an accepted count. Dashed lines are replacements."</p>
+    </hgroup>
+    <tabs.Tabs
+      id="axis"
+      aria-label="Draw the curves"
+      items={Axis.all}
+      selected={@axis}
+      on.select={@axis = value}
+    >
+      view label(choice) { "By {choice.name}" }
+    </tabs.Tabs>
+    <tabs.Panel id="axis">
+      match @axis {
+        :age => <LineChart chart={survival_charts.by_age(groups.map(it => it.curve))}/>
+        :date => <LineChart chart={survival_charts.by_date(groups)}/>
+      }
+    </tabs.Panel>
+  </div>
 }
 
 view PlotButtons(plot: ShownPlot) {
