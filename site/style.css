@@ -34,6 +34,20 @@
 .accepted .worth { color: inherit }
 .quoted { padding-inline-start: .625rem; border-inline-start: 2px solid; white-space: pre-line; overflow-wrap: anywhere }
 
+/* The overview */
+.dashboard { align-items: start }
+.grant-bar { display: flex; height: 1.25rem; overflow: hidden; border-radius: var(--radius) }
+.grant-bar > div { background: var(--part) }
+.grant-parts { display: grid; grid-template-columns: repeat(auto-fit, minmax(7.5rem, 1fr)); gap: .75rem; margin: 0 }
+.grant-parts > div { display: block }
+.grant-parts dt { color: var(--muted-foreground); font-size: .8125rem }
+.grant-parts dt::before { content: ""; display: inline-block; width: .625rem; height: .625rem; margin-inline-end: .375rem; border-radius: 2px; background: var(--part) }
+.grant-parts dd { margin: 0; font-weight: 600 }
+.part-paid { --part: var(--primary) }
+.part-owed { --part: var(--warning-mark) }
+.part-attainable { --part: color-mix(in oklab, var(--primary) 40%, var(--card)) }
+.part-lost { --part: repeating-linear-gradient(135deg, var(--input) 0 1px, var(--muted) 1px 5px) }
+
 /* Signing in */
 .sign-in { width: 100%; max-width: 24rem; margin-inline: auto }
 .signed-out { visibility: hidden }

@@ -1,17 +1,28 @@
 // The organizations that plant trees, and the rates that have been agreed with each.
 import calls { Edit }
 import unicode
-import server/backend { Staff, Tx, User }
+import server/backend { Now, Staff, Tx, User }
 import ./state { Partner, State }
 import ../share/details { PartnerDetails }
 import ./access
+import ../share/totals { Totals }
+import ./portfolio
 
-pub data ListedPartner { key id: Text, details: PartnerDetails }
+pub data ListedPartner { key id: Text, details: PartnerDetails, totals: Totals }
 
-export query list(_: Staff, db: State) -> List<ListedPartner> {
-  listed =
-    db.partners.all().map(row => ListedPartner { id: row.key(), details: row.value().details })
+export query list(staff: Staff, db: State, now: Now) -> List<ListedPartner> {
+  plots = portfolio.plots(db, User.of_staff(staff), now)
+  listed = db.partners.all().map(row => {
+    id = row.key()
+    totals = Totals.of(plots.filter(plot => plot.partner_id == id).map(plot => plot.totals))
+    ListedPartner { id, details: row.value().details, totals }
+  })
+
   listed.sorted_by(partner => unicode.name_key(partner.details.name))
+}
+
+export query one(staff: Staff, db: State, id: Text) -> PartnerDetails {
+  access.partner(db, User.of_staff(staff), id).details
 }
 
 export mutation add(_: Staff, edit db: State, edit tx: Tx, details: PartnerDetails) -> Text {

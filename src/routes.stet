@@ -12,6 +12,7 @@ import ./plots
 import ./counts
 import ./review
 import ./payments
+import ./overview
 
 // To keep one user from filling the server, add `calls_per_tenant` (`stet doc OVERLOAD`).
 pub fn config() -> http.Config {
@@ -30,6 +31,7 @@ pub fn add(edit router: backend.Router) {
   counts.add_routes(edit router)
   review.add_routes(edit router)
   payments.add_routes(edit router)
+  overview.add_routes(edit router)
   reset.add_routes(edit router)
   backend.add_sign_out(edit router, database)
   router.background(() => account_mail.send_codes(database))

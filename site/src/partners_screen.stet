@@ -5,27 +5,45 @@ import extra/data_table { DataTable, column }
 import ../../src/partners { ListedPartner }
 import ./layout { Shell }
 import ./partner_forms { EditPartnerDialog, NewPartnerDialog }
-import ./wording { rates_text }
+import ./wording { dollars, rates_text }
+import ../../share/money { Usd }
 
-data PartnerRow { id: Text, name: Text, region: Text, rates: Text }
+data PartnerRow {
+  id: Text,
+  name: Text,
+  region: Text,
+  rates: Text,
+  standing: Int,
+  earned: Usd,
+  owed: Usd,
+  attainable: Usd,
+}
 
 PartnerRow is fields.Fields
 
 fn PartnerRow.new(partner: ListedPartner) -> PartnerRow {
-  details = partner.details
+  ListedPartner { id, details, totals } = partner
   PartnerRow {
-    id: partner.id,
+    id,
     name: details.name,
     region: details.region,
     rates: rates_text(details.rates),
+    standing: totals.standing,
+    earned: totals.earned,
+    owed: totals.owed(),
+    attainable: totals.attainable,
   }
 }
 
 view PartnersScreen() at "/partners" in Shell {
   live listed = await Server.partners.list()
   live columns = [
-    column("name", "Partner", also_shows: ["region"]),
+    column("name", "Partner", cell_class: "wrap", also_shows: ["region"]),
     column("rates", "Rates by birthday", sortable: false),
+    column("standing", "Standing"),
+    column("earned", "Earned"),
+    column("owed", "Owed"),
+    column("attainable", "Could still earn"),
     data_table.actions_column("Edit"),
   ]
   live table = data_table.table(@listed.map(it => PartnerRow(it)), row => row.id, @columns)
@@ -42,7 +60,13 @@ view PartnersScreen() at "/partners" in Shell {
   <DataTable table={@table} label="Partners" empty="There are no partners yet.">
     view cell(row, field) {
       match field {
-        "name" => <div class="titled">{row.name}<small>{row.region}</small></div>
+        "name" => <div class="titled">
+          <a class="row-link" href="/partners/{row.id}">{row.name}</a><small>{row.region}</small>
+        </div>
+        "standing" => "{row.standing.with_commas()}"
+        "earned" => "{dollars(row.earned)}"
+        "owed" => "{dollars(row.owed)}"
+        "attainable" => "{dollars(row.attainable)}"
         "actions" => <button
           class="ghost icon"
           aria-label="Edit {row.name}"

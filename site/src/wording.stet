@@ -17,3 +17,7 @@ pub fn percent(part: Int, whole: Int) -> Text {
 
 expect [0, 1, 664, 665, 999, 1_000].map(it => percent(it, 1_000))
   == ["0%", "1%", "66%", "67%", "99%", "100%"]
+
+pub fn rates_sentence(rates: Rates) -> Text {
+  "A new tree earns {dollars(rates.first)}, {dollars(rates.second)} and {dollars(rates.third)} at its three birthdays."
+}
