@@ -17,7 +17,9 @@ pub data Report { id: Text, count: Count, handed_in: Stamp }
 pub data Accepted { report: Report, stamp: Stamp }
 
 pub type Dismissal = returned(Reason) | withdrawn
-pub data Dismissed { report: Report, how: Dismissal, stamp: Stamp }
+
+// `acceptance` is there if the count was accepted, and then taken back.
+pub data Dismissed { report: Report, how: Dismissal, stamp: Stamp, acceptance: Stamp? = none }
 
 pub data Group {
   plot_id: Text,
@@ -152,9 +154,15 @@ pub fn Group.take_back(edit self, report_id: Str, reason: Reason, stamp: Stamp) 
     fail calls.invalid("A later count is waiting. Return that one first.")
   }
 
-  report = (@accepted.pop() else panic("its id has just been read")).report
-  @dismissed.push(Dismissed { report, how: :returned(reason), stamp })
-  report.count.birthday
+  latest = @accepted.pop() else panic("its id has just been read")
+  @dismissed.push(Dismissed {
+    report: latest.report,
+    how: :returned(reason),
+    stamp,
+    acceptance: latest.stamp,
+  })
+
+  latest.report.count.birthday
 }
 
 // A screen may be out of date, so this says what has become of a count that's no longer waiting.

@@ -13,6 +13,7 @@ import ./counts
 import ./review
 import ./payments
 import ./overview
+import ./history
 
 // To keep one user from filling the server, add `calls_per_tenant` (`stet doc OVERLOAD`).
 pub fn config() -> http.Config {
@@ -32,6 +33,7 @@ pub fn add(edit router: backend.Router) {
   review.add_routes(edit router)
   payments.add_routes(edit router)
   overview.add_routes(edit router)
+  history.add_routes(edit router)
   reset.add_routes(edit router)
   backend.add_sign_out(edit router, database)
   router.background(() => account_mail.send_codes(database))

@@ -15,10 +15,13 @@ import ./planting_forms { NewPlantingDialog }
 import ./plot_forms { EditPlotDialog }
 import ./line_chart { LineChart }
 import ./survival_charts
+import ../../src/history
+import ./plot_history { PlotHistory }
 
 view PlotScreen(id: Text) at "/plots/{id}" in Shell {
   live me = await Server.account.me()
   live plot = await Server.plots.one(id)
+  live events = await Server.history.of_plot(id)
   live whereabouts = [@plot.partner_name, @plot.details.place].filter(it => not it.is_blank())
 
   <title>{@plot.details.name}</title>
@@ -37,6 +40,7 @@ view PlotScreen(id: Text) at "/plots/{id}" in Shell {
     for group in @plot.groups {
       <GroupCard plot_id={id} group={group} is_officer={@me.is_officer}/>
     }
+    <PlotHistory events={@events}/>
   }
 }
 

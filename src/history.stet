@@ -1,0 +1,59 @@
+// Who did what on a plot, read from the stamps on its groups and payments.
+import server/backend { User }
+import ../share/birthday { Birthday }
+import ../share/details { Count, Planting }
+import ../share/money { Usd }
+import ./access
+import ./account
+import ./group { Group, Stamp }
+import ./state { State }
+
+pub type Deed =
+  | recorded(Planting)
+  | handed_in(Count)
+  | accepted(Count)
+  | returned(count: Count, reason: Text)
+  | withdrew(Count)
+  | paid(birthday: Birthday, amount: Usd)
+
+pub data Event { at: Moment, by: Text, group_number: Int, deed: Deed }
+
+// Gives the newest first.
+export query of_plot(user: User, db: State, id: Text) -> List<Event> {
+  var events = List<Event>()
+  for found in access.groups_on(db, user, access.plot(db, user, id).id) {
+    payments = Birthday.all.filter_map(birthday => access.payment(db, user, found.id, birthday))
+    paid = payments.map(it => (it.recorded, Deed.paid(it.birthday, it.amount)))
+    for (stamp, deed) in deeds_of(found.row) + paid {
+      events.push(Event {
+        at: stamp.at,
+        by: account.name_of(db, stamp.by),
+        group_number: found.row.number,
+        deed,
+      })
+    }
+  }
+
+  events.sorted_by(event => event.at).reversed()
+}
+
+fn deeds_of(trees: Group) -> List<(Stamp, Deed)> {
+  var deeds: List<(Stamp, Deed)> = [(trees.recorded, :recorded(trees.planting))]
+  for dismissed in trees.dismissed {
+    count = dismissed.report.count
+    deeds.push((dismissed.report.handed_in, :handed_in(count)))
+    if dismissed.acceptance is some(stamp) { deeds.push((stamp, :accepted(count))) }
+    match dismissed.how {
+      :returned(reason) => deeds.push((dismissed.stamp, :returned(count, reason)))
+      :withdrawn => deeds.push((dismissed.stamp, :withdrew(count)))
+    }
+  }
+
+  for accepted in trees.accepted {
+    deeds.push((accepted.report.handed_in, :handed_in(accepted.report.count)))
+    deeds.push((accepted.stamp, :accepted(accepted.report.count)))
+  }
+
+  if trees.waiting is some(report) { deeds.push((report.handed_in, :handed_in(report.count))) }
+  deeds
+}

@@ -1,0 +1,39 @@
+import test_tabs { css }
+import server/scenarios { wait }
+import ./cast { Cast }
+import ./counts
+import ./main { play }
+import ./payments { paying }
+import ./review
+
+test "a plot's history keeps every count and decision, the newest first" with scenarios, test_tabs {
+  play(() => {
+    cast = Cast()
+    trees = cast.plant(1_000, "2026-01-10")
+    cast.ann.send(Server.counts.withdraw(trees, cast.hand_in(trees, :first, 8, "2027-01-10")))
+    mistaken = cast.hand_in(trees, :first, 80, "2027-01-10")
+    cast.olga.send(Server.review.accept(trees, mistaken))
+    cast.olga.send(Server.review.take_back(trees, mistaken, "Is a zero missing?"))
+    wait(1m)
+    _ = cast.plant(1, "2027-02-01", replaces: trees)
+    wait(1m)
+    cast.count(trees, :first, 800, "2027-01-10")
+    cast.olga.send(paying(cast.roots, [(trees, :first, 400)]))
+
+    tab = cast.ann.open_tab("/plots/{cast.ridge}")
+    tab.click("Show all 10")
+    expect tab.texts(css(".history p")) == [
+      "olga paid $400.00 for the 1st birthday.",
+      "olga accepted a count of 800 for the 1st birthday.",
+      "ann handed in a count of 800 for the 1st birthday.",
+      "ann recorded 1 tree.",
+      "olga returned a count of 80 for the 1st birthday.",
+      "Is a zero missing?",
+      "olga accepted a count of 80 for the 1st birthday.",
+      "ann handed in a count of 80 for the 1st birthday.",
+      "ann withdrew a count of 8 for the 1st birthday.",
+      "ann handed in a count of 8 for the 1st birthday.",
+      "ann recorded 1,000 trees.",
+    ]
+  })
+}
