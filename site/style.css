@@ -12,9 +12,13 @@
 .porch > .brand svg { width: 3.5rem; height: 3.5rem; stroke-width: 1.5 }
 .account { flex-wrap: nowrap; justify-content: space-between }
 .account > a { display: flex; align-items: center; gap: .5rem; min-width: 0; color: inherit; text-decoration: none }
+.flow > .stats { margin-block-end: 1.75rem }
+.card.stack > p, .birthday > p { max-width: none; margin: 0 }
+.review { --gap: .75rem }
 
 /* Forms */
 .form-dialog { width: 32rem }
+.form-dialog form > p { margin: 0 }
 .short-form { max-width: 28rem }
 .field { display: grid; gap: .25rem; align-content: start }
 .side-by-side { display: grid; grid-auto-flow: column; grid-auto-columns: minmax(0, 1fr); gap: .75rem }
@@ -29,13 +33,27 @@
 .birthday.accepted { border-color: transparent; background: color-mix(in oklab, var(--primary) 8%, var(--card)) }
 .birthday > .row { align-self: stretch; align-items: start; justify-content: space-between; margin-block-end: .25rem }
 .birthday > button { margin-block-start: auto }
+.group { scroll-margin-block: 4.5rem }
+.grove { display: flex; gap: 1px; color: var(--border) }
+.grove svg { width: 1.125rem; height: 1.125rem; fill: currentColor }
+.grove .living { color: var(--muted-foreground) }
+.accepted .grove .living { color: var(--primary-text) }
 .alive b { font: 600 1.625rem/1.1 var(--font-heading) }
 .worth { color: var(--muted-foreground) }
 .accepted .worth { color: inherit }
-.quoted { padding-inline-start: .625rem; border-inline-start: 2px solid; white-space: pre-line; overflow-wrap: anywhere }
+.quoted { padding-inline-start: .625rem; border-inline-start: 2px solid var(--border); white-space: pre-line; overflow-wrap: anywhere }
+.history .quoted { margin-block-start: .375rem }
 
 /* The overview */
-.dashboard { align-items: start }
+.dashboard { display: grid; gap: 1rem; align-items: start }
+.dashboard > .stack { --gap: 1rem; min-width: 0 }
+@media (min-width: 68rem) {
+  .dashboard { grid-template-columns: minmax(0, 1fr) 23rem }
+  .dashboard > :first-child { order: 1 }
+}
+.next-counts a { color: inherit; font-weight: 600; text-decoration: none }
+.next-counts a:hover { text-decoration: underline }
+.next-counts small { white-space: normal }
 .grant-bar { display: flex; height: 1.25rem; overflow: hidden; border-radius: var(--radius) }
 .grant-bar > div { background: var(--part) }
 .grant-parts { display: grid; grid-template-columns: repeat(auto-fit, minmax(7.5rem, 1fr)); gap: .75rem; margin: 0 }
@@ -46,7 +64,7 @@
 .part-paid { --part: var(--primary) }
 .part-owed { --part: var(--warning-mark) }
 .part-attainable { --part: color-mix(in oklab, var(--primary) 40%, var(--card)) }
-.part-lost { --part: repeating-linear-gradient(135deg, var(--input) 0 1px, var(--muted) 1px 5px) }
+.part-lost { --part: var(--border) }
 
 /* Signing in */
 .sign-in { width: 100%; max-width: 24rem; margin-inline: auto }

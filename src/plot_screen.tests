@@ -63,6 +63,7 @@ test "a plot shows what each birthday has earned, and could still" {
     expect tab.texts(css(".birthday .badge"))
       == ["Paid", "Earned", "Still growing", "Count due", "Still growing", "Still growing"]
     expect tab.texts(css(".alive")) == ["800 alive · 80%", "700 alive · 70%"]
+    expect tab.count(css(".grove .living")) == 8 + 7
     expect tab.texts(css(".worth")) == [
       "$400.00, at $0.50 a tree", "$525.00, at $0.75 a tree", "Up to $875.00: 700 × $1.25",
       "Up to $100.00: 200 × $0.50", "Up to $150.00: 200 × $0.75", "Up to $250.00: 200 × $1.25",

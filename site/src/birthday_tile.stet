@@ -1,4 +1,5 @@
 // One birthday of one group: its count, what that earns, and the next step.
+import icons { Icon }
 import locale
 import widgets/dialog
 import ../../src/milestones { Milestone }
@@ -24,6 +25,7 @@ pub view BirthdayTile(group: ShownGroup, milestone: Milestone, is_officer: Bool)
         <b>{count.alive.with_commas()}</b>
         " alive · {percent(count.alive, group.planting.trees)}"
       </p>
+      <Grove alive={count.alive} planted={group.planting.trees}/>
     }
     if milestone.reason is some(reason) { <p class="quoted danger">{reason}</p> }
     <p class="worth">{worth_text(milestone, group.totals.standing)}</p>
@@ -36,6 +38,17 @@ pub view BirthdayTile(group: ShownGroup, milestone: Milestone, is_officer: Bool)
       <PartnerStep group={group} milestone={milestone}/>
     }
   </li>
+}
+
+// Ten trees, each of which stands for a tenth of the planting.
+view Grove(alive: Int, planted: Int) {
+  live tenths = (20 * alive + planted) / (2 * planted)
+
+  <div class="grove" aria-hidden="true">
+    for i in 0..10 {
+      <span class.living={i < @tenths}><Icon name={icons.tree_deciduous}/></span>
+    }
+  </div>
 }
 
 view PartnerStep(group: ShownGroup, milestone: Milestone) {
@@ -55,7 +68,7 @@ view PartnerStep(group: ShownGroup, milestone: Milestone) {
   }
 
   if milestone.stage.needs_count and not group.milestones.any(it => it.stage is :waiting) {
-    <button class="small" aria-label="Hand in {@name}" on.click={@is_counting = true}>
+    <button class="small primary" aria-label="Hand in {@name}" on.click={@is_counting = true}>
       "Hand in a count"
     </button>
   }

@@ -12,12 +12,12 @@ import ./wording { dollars }
 
 pub view Dashboard(summary: Overview, mixes_partners: Bool) {
   <KeyFigures totals={summary.totals}/>
-  <div class="columns dashboard">
-    <div class="stack wide">
+  <div class="dashboard">
+    <NextCounts entries={summary.next_counts} mixes_partners={mixes_partners}/>
+    <div class="stack">
       <Survival comparisons={summary.comparisons} mixes_partners={mixes_partners}/>
       <GrantBar totals={summary.totals}/>
     </div>
-    <NextCounts entries={summary.next_counts} mixes_partners={mixes_partners}/>
   </div>
 }
 
@@ -112,7 +112,7 @@ view NextCounts(entries: [Entry], mixes_partners: Bool) {
       for i, entry in entries if @shows_all or i < shown_at_first {
         <li>
           <div>
-            <a href="/plots/{entry.plot_id}">{entry.title}</a>
+            <a href="/plots/{entry.plot_id}#group-{entry.group_id}">{entry.title}</a>
             if mixes_partners { <small>{entry.partner_name}</small> }
             <small>
               "{entry.milestone.birthday.ordinal} birthday, {locale.date(entry.milestone.date)}"

@@ -12,7 +12,7 @@ import ./planting_forms { CorrectPlantingDialog, NewPlantingDialog }
 pub view GroupCard(plot_id: Text, group: ShownGroup, is_officer: Bool) {
   live planting = group.planting
 
-  <article class="card stack group" aria-label="Group {group.number}">
+  <article class="card stack group" id="group-{group.id}" aria-label="Group {group.number}">
     <div class="row">
       <hgroup>
         <h2>"Group {group.number} · {@planting.species}"</h2>

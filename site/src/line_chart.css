@@ -16,9 +16,9 @@ figcaption { --gap: .25rem 1rem; margin-block-start: 2.5rem; color: var(--foregr
 
 .series-0 { --series: var(--chart-1) }
 .series-1 { --series: var(--chart-2) }
-.series-2 { --series: var(--chart-3) }
-.series-3 { --series: var(--chart-4) }
-.series-4 { --series: var(--chart-5) }
-.series-5 { --series: var(--chart-6) }
-.series-6 { --series: var(--chart-7) }
-.series-7 { --series: var(--chart-8) }
+.series-2 { --series: var(--chart-4) }
+.series-3 { --series: var(--chart-5) }
+.series-4 { --series: var(--chart-6) }
+.series-5 { --series: var(--chart-7) }
+.series-6 { --series: var(--chart-8) }
+.series-7 { --series: var(--chart-3) }

@@ -30,21 +30,21 @@ view ReviewCard(waiting: WaitingCount) {
   live count = waiting.report.count
 
   <article class="card stack review">
+    <hgroup>
+      <h2><a href="/plots/{waiting.plot_id}">{title_of(waiting)}</a></h2>
+      <p>
+        "{waiting.partner_name} · {waiting.group.planting.species} · {@count.birthday.ordinal} birthday on {locale.date(waiting.milestone.date)}"
+      </p>
+    </hgroup>
+    <Comparison waiting={waiting}/>
+    if not @count.note.is_blank() { <p class="quoted">{@count.note}</p> }
+    <Cautions waiting={waiting}/>
     <div class="row">
-      <hgroup>
-        <h2><a href="/plots/{waiting.plot_id}">{title_of(waiting)}</a></h2>
-        <p>
-          "{waiting.partner_name} · {waiting.group.planting.species} · {@count.birthday.ordinal} birthday on {locale.date(waiting.milestone.date)}"
-        </p>
-      </hgroup>
+      <small class="muted">
+        "Counted on {locale.date(@count.counted_on)}. Handed in by {waiting.handed_in_by} on {locale.moment_date(waiting.handed_in_at)}."
+      </small>
       <Decision waiting={waiting}/>
     </div>
-    <Comparison waiting={waiting}/>
-    <Cautions waiting={waiting}/>
-    if not @count.note.is_blank() { <p class="quoted">{@count.note}</p> }
-    <small class="muted">
-      "Counted on {locale.date(@count.counted_on)}. Handed in by {waiting.handed_in_by} on {locale.moment_date(waiting.handed_in_at)}."
-    </small>
   </article>
 }
 
