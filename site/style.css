@@ -63,7 +63,7 @@
 .grant-parts dd { margin: 0; font-weight: 600 }
 .part-paid { --part: var(--primary) }
 .part-owed { --part: var(--warning-mark) }
-.part-attainable { --part: color-mix(in oklab, var(--primary) 40%, var(--card)) }
+.part-attainable { --part: color-mix(in oklab, var(--primary) 42%, white) }
 .part-lost { --part: var(--border) }
 
 /* Signing in */

@@ -46,7 +46,7 @@ view Grove(alive: Int, planted: Int) {
 
   <div class="grove" aria-hidden="true">
     for i in 0..10 {
-      <span class.living={i < @tenths}><Icon name={icons.tree_deciduous}/></span>
+      <span class.living={i < @tenths}><Icon name={icons.tree_pine}/></span>
     }
   </div>
 }

@@ -26,7 +26,10 @@ pub view Layout(children: view()) {
 }
 
 // Goes around the screens that a visitor can open.
-pub view Porch(children: view()) in Layout {
+pub view Porch(children: view()) in Layout { <Masthead>children()</Masthead> }
+
+// The error page draws this itself, since it takes the place of a screen that isn't in Porch.
+pub view Masthead(children: view()) {
   <main class="flow narrow porch">
     <a class="brand" href="/"><Icon name={icons.trees}/>"Trees Still Standing"</a>
     children()
