@@ -35,3 +35,4 @@ Trees and money:
 - A date is "in the future" until it has begun in some time zone. What's due goes by the date in UTC.
 - A group that has replacements can't be removed or given another date, and a plot that has groups can't be removed.
 - Partners' names differ, and so do the names of one partner's plots.
+- A count may have one photo, of up to 10 MB. It's kept as it came, with any location that's in it, and only its partner and the officers see it.

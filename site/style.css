@@ -42,6 +42,10 @@
 .worth { color: var(--muted-foreground) }
 .accepted .worth { color: inherit }
 .quoted { padding-inline-start: .625rem; border-inline-start: 2px solid var(--border); white-space: pre-line; overflow-wrap: anywhere }
+.thumbnail { align-self: start; justify-self: start; width: auto; cursor: zoom-in }
+.thumbnail img { display: block; width: 7rem; height: 4.5rem; border-radius: var(--radius); object-fit: cover }
+.photo-dialog { width: 60rem }
+.photo-frame { position: relative; height: 65dvh }
 .history .quoted { margin-block-start: .375rem }
 
 /* The overview */

@@ -1,4 +1,4 @@
-import calls { Edit, Seen }
+import calls { Edit, Seen, Upload }
 import server/access_test { Customer }
 import server/scenarios { TestClient, anonymous }
 import server/two_worlds
@@ -10,7 +10,7 @@ import ./cast { acacias, add_plot, count_of, plot_named }
 import ./plots
 import ./plantings
 import ./counts
-import ./review
+import ./review { tiny_png }
 import ./payments { paying }
 import ../share/birthday { Birthday }
 
@@ -92,9 +92,16 @@ fn report_everything(user: TestClient, officer: TestClient, partner_id: Str, nam
   }
 
   // One count is left accepted but unpaid, and another waiting.
+  photo = Upload<10_000_000> {
+    client_file_name: "{name}.png",
+    client_content_type: "image/png",
+    bytes: tiny_png(),
+  }
+
   for is_accepted in [true, false] {
     id = user.send(Server.plantings.record(plot_id, none, planting))
-    report_id = user.send(Server.counts.hand_in(id, count_of(:first, 90, "2026-01-10")))
+    report_id = user.send(Server.counts.hand_in(id, count_of(:first, 90, "2026-01-10"), photo))
+    expect user.get("/photos/{id}/{report_id}").status() == 200
     if is_accepted { officer.send(Server.review.accept(id, report_id)) }
   }
 }

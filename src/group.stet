@@ -3,6 +3,7 @@
 part earnings
 
 import calls
+import server/backend_uploads { SavedFile }
 import ../share/birthday { Birthday, latest_birthday }
 import ../share/details { Alive, Count, Planting }
 import ../share/money { Rates, Usd }
@@ -12,7 +13,7 @@ import ../share/words { Reason }
 pub data Stamp { by: Text, at: Moment }
 
 // A count as it was handed in. It's never edited, so its id stands for all of it.
-pub data Report { id: Text, count: Count, handed_in: Stamp }
+pub data Report { id: Text, count: Count, handed_in: Stamp, photo: SavedFile? = none }
 
 pub data Accepted { report: Report, stamp: Stamp }
 
@@ -65,6 +66,13 @@ pub fn Group.standing(self) -> Alive { @accepted.last()?.report.count.alive else
 pub fn Group.counted_years(self) -> Int { @accepted.last()?.report.count.birthday.years else 0 }
 
 pub fn Group.has_counts(self) -> Bool { @waiting is not none or not @accepted.is_empty() }
+
+// Every count that has been handed in, whatever became of it.
+pub fn Group.reports(self) -> List<Report> {
+  var all = @accepted.map(it => it.report) + @dismissed.map(it => it.report)
+  if @waiting is some(report) { all.push(report) }
+  all
+}
 
 pub fn Group.accepted_at(self, birthday: Birthday) -> Accepted? {
   @accepted.first_where(accepted => accepted.report.count.birthday == birthday)

@@ -7,10 +7,10 @@ import ../share/stage { Stage, grace_days }
 import ./group { Dismissed, Group, Report }
 import ./state { Payment }
 
-pub data ShownCount { id: Text, count: Count }
+pub data ShownCount { id: Text, count: Count, has_photo: Bool }
 
 pub fn ShownCount.new(report: Report) -> ShownCount {
-  ShownCount { id: report.id, count: report.count }
+  ShownCount { id: report.id, count: report.count, has_photo: report.photo is not none }
 }
 
 pub data Milestone {

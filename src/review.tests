@@ -1,5 +1,6 @@
+import codec
 import test_tabs { css }
-import server/scenarios { becomes_true, wait }
+import server/scenarios { anonymous, becomes_true, wait }
 import ./account { signed_in }
 import ./cast { Cast }
 import ./counts
@@ -106,5 +107,34 @@ test "an officer takes back the latest count, unless it's paid" {
     tab.click("Return it")
     expect tab.texts(css(".birthday .badge"))[..2] == ["Paid", "Returned"]
     expect tab.is_visible("Up to $600.00: 800 × $0.75") and tab.count(css(".birthday button")) == 0
+  })
+}
+
+pub fn tiny_png() -> List<u8> {
+  codec.from_base64(
+    "iVBORw0KGgoAAAANSUhEUgAAAAEAAAABCAYAAAAfFcSJAAAADUlEQVR42mNk+M9QDwADhgGAWjR9awAAAABJRU5ErkJggg=="
+  ) else panic("that's base64")
+}
+
+test "a count's photo has to be a picture, and only its partner and the officers get it" {
+  play(() => {
+    cast = Cast()
+    _ = cast.plant(100, "2026-01-10")
+    field = cast.ann.open_tab("/plots/{cast.ridge}")
+    field.add_file("notes.png", "image/png", "not a picture")
+    field.add_file("ridge.png", "image/png", tiny_png())
+    field.click("Hand in Group 1's 1st count")
+    field.type("Trees alive", "90")
+    field.type("Photo", "notes.png")
+    field.click("Hand in")
+    expect field.is_visible("Choose a JPEG, PNG or WebP picture.")
+    field.type("Photo", "ridge.png")
+    field.click("Hand in")
+
+    office = cast.olga.open_tab("/review")
+    office.click("Enlarge the photo of Group 1 at its 1st birthday")
+    address = office.attribute(css("dialog img"), "src") else panic("no photo is shown")
+    expect cast.olga.get(address).bytes() == tiny_png() and cast.ann.get(address).status() == 200
+    expect cast.bo.get(address).status() == 404 and anonymous().get(address).status() == 401
   })
 }

@@ -1,6 +1,7 @@
 // The server's routes.
 import server/backend
 import server/http
+import server/verbs { Verbs }
 import ./account
 import ./account_mail
 import ./partners
@@ -35,6 +36,7 @@ pub fn add(edit router: backend.Router) {
   overview.add_routes(edit router)
   history.add_routes(edit router)
   reset.add_routes(edit router)
+  router.stream("GET /photos/:group_id/:id", counts.send_photo)
   backend.add_sign_out(edit router, database)
   router.background(() => account_mail.send_codes(database))
   router.background(() => account_mail.send_links(database))

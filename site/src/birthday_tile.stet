@@ -10,6 +10,7 @@ import ../../src/counts
 import ./count_form { CountDialog }
 import ../../src/review
 import ./reason_form { ReasonDialog }
+import ./count_photo { CountPhoto }
 
 pub view BirthdayTile(group: ShownGroup, milestone: Milestone, is_officer: Bool) {
   <li class="birthday" class.accepted={milestone.stage.is_accepted}>
@@ -32,6 +33,7 @@ pub view BirthdayTile(group: ShownGroup, milestone: Milestone, is_officer: Bool)
     if milestone.transfer is some(transfer) {
       <small class="muted">"Paid on {locale.date(transfer.paid_on)} · {transfer.reference}"</small>
     }
+    if milestone.report is some(report) { <CountPhoto group={group} report={report}/> }
     if is_officer {
       <OfficerStep group={group} milestone={milestone}/>
     } else {

@@ -54,6 +54,13 @@ pub view CountDialog(group: ShownGroup, milestone: Milestone, on.close) {
         "Note"
         <textarea name="note" placeholder="How you counted, and what caused any losses"></textarea>
       </label>
+      <Field
+        label="Photo"
+        hint="Optional: the plot or your tally sheet, up to 10 MB."
+        name="photo"
+        type="file"
+        accept="image/jpeg,image/png,image/webp"
+      />
       <FormButtons submit="Hand in" on.cancel={on.close()}/>
     </form>
   </FormDialog>

@@ -67,7 +67,7 @@ view GroupButtons(plot_id: Text, group: ShownGroup) {
     }
   </div>
   if @is_replacing {
-    <NewPlantingDialog plot_id={plot_id} replaced={group} on.close={@is_replacing = false}/>
+    <NewPlantingDialog plot_id={plot_id} replaced={copy group} on.close={@is_replacing = false}/>
   }
   if @is_correcting {
     <CorrectPlantingDialog group={group} on.close={@is_correcting = false}/>

@@ -49,6 +49,7 @@ view PaymentForm(partner_id: Text, entries: [Entry], on.close) {
     on.close()
   }
 
+  // allow(unchecked-edit): This adds a payment, and only suggests today's date.
   <form on.submit={await record(form)}>
     <fieldset>
       <legend>"What it pays for"</legend>

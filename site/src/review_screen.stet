@@ -10,6 +10,7 @@ import ./figures { Figure }
 import ./layout { Shell }
 import ./reason_form { ReasonDialog }
 import ./wording { dollars, percent }
+import ./count_photo { CountPhoto }
 
 view ReviewScreen() at "/review" in Shell {
   live queue = await Server.review.queue()
@@ -38,6 +39,7 @@ view ReviewCard(waiting: WaitingCount) {
     </hgroup>
     <Comparison waiting={waiting}/>
     if not @count.note.is_blank() { <p class="quoted">{@count.note}</p> }
+    <CountPhoto group={waiting.group} report={waiting.report}/>
     <Cautions waiting={waiting}/>
     <div class="row">
       <small class="muted">
