@@ -28,7 +28,7 @@ Trees and money:
 - A planting can't be changed or removed while it has a count that's waiting or accepted.
 
 ## Other rules that a user would notice
-- Money is in US dollars. The app records payments, and doesn't send them.
+- Money is in US dollars. The app records payments, and doesn't send them. A payment is dated no earlier than its counts.
 - A group has one count waiting at a time.
 - Trees that were planted on February 29 have their birthdays on February 28.
 - An officer can take back a group's latest accepted count, unless it's paid or a later one is waiting. It then counts as returned.

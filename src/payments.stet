@@ -1,5 +1,6 @@
 // What partners have earned, and the money that has been sent to them.
 import calls
+import time { Date }
 import server/backend { Now, Staff, Tx, User }
 import server/private_rows { Private }
 import ../share/birthday { Birthday }
@@ -54,13 +55,13 @@ export mutation record(
           and state.is_earned(db.payments.row(key), db.groups.row(key.0), key.1))
     }
 
-    check_is_owed(db, User.of_staff(staff), partner_id, line)
+    check_is_owed(db, User.of_staff(staff), partner_id, line, transfer.paid_on)
     payment = Payment { birthday: line.birthday, amount: line.amount, transfer, recorded }
     db.payments.insert((line.group_id, line.birthday.years), Private(partner_id, payment))
   }
 }
 
-fn check_is_owed(db: State, officer: User, partner_id: Str, line: PaidLine) {
+fn check_is_owed(db: State, officer: User, partner_id: Str, line: PaidLine, paid_on: Date) {
   found = access.group(db, officer, line.group_id)
   if found.partner_id != partner_id { fail calls.invalid("A payment goes to just one partner.") }
   if db.is_paid(line.group_id, line.birthday) {
@@ -69,5 +70,11 @@ fn check_is_owed(db: State, officer: User, partner_id: Str, line: PaidLine) {
 
   if line.amount <= 0 or line.amount != found.row.earned_at(line.birthday) {
     fail calls.invalid("One of these amounts is no longer owed, so nothing was recorded.")
+  }
+
+  // A payment is final, so this catches a mistyped year.
+  if found.row.accepted_at(line.birthday)?.report.count is some(count)
+      and paid_on < count.counted_on {
+    fail calls.invalid("That's before the trees were counted.", field: "paid_on")
   }
 }

@@ -9,11 +9,15 @@ import ./review
 
 with scenarios
 
-pub fn paying(partner_id: Str, lines: [(Text, Birthday, Usd)]) -> ExportCall<()> {
+pub fn paying(
+  partner_id: Str,
+  lines: [(Text, Birthday, Usd)],
+  day: Str = "2027-02-20",
+) -> ExportCall<()> {
   Server.payments.record(
     partner_id,
     lines.map(((group_id, birthday, amount)) => PaidLine { group_id, birthday, amount }),
-    Transfer { paid_on: date("2027-02-20"), reference: "TR-17" },
+    Transfer { paid_on: date(day), reference: "TR-17" },
   )
 }
 
@@ -52,6 +56,20 @@ test "only what an accepted count has earned is paid, to its partner, by an offi
       and e.message.contains("just one partner")
     expect cast.ann.send(paying(cast.roots, [(trees, :first, 400)])) fails e
       and e.kind is :forbidden
+  })
+}
+
+test "a payment is dated from its count's day to today, and pays for something" {
+  play(() => {
+    cast = Cast()
+    line: (Text, Birthday, Usd) = (owed_group(cast).0, :first, 400)
+    expect cast.olga.send(paying(cast.roots, [line], day: "2026-01-09")) fails e
+      and e.message == "That's before the trees were counted."
+    expect cast.olga.send(paying(cast.roots, [line], day: "2027-03-02")) fails e
+      and e.message == "That day hasn't come yet."
+    expect cast.olga.send(paying(cast.roots, [])) fails e
+      and e.message.contains("Choose the birthdays")
+    cast.olga.send(paying(cast.roots, [line], day: "2026-01-10"))
   })
 }
 
