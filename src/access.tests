@@ -1,22 +1,24 @@
 import calls { Edit, Seen, Upload }
 import server/access_test { Customer }
-import server/scenarios { TestClient, anonymous }
+import server/request_search
+import server/scenarios { Reply, TestClient, anonymous }
 import server/two_worlds
 import ./account { joined, signed_in }
 import ./main { play }
-import ./people { invited }
+import ./people { Placement, invited }
 import ./partners { add_partner, usual_terms }
-import ./cast { acacias, add_plot, count_of, plot_named }
+import ./cast { Cast, acacias, add_plot, count_of, plot_named }
 import ./plots
 import ./plantings
 import ./counts
 import ./review { tiny_png }
 import ./payments { paying }
 import ../share/birthday { Birthday }
+import ../share/details { Planted }
+import ../share/words { Name }
 
-// This fails if a user can see or change what's another's, or use what's only for staff. It finds
-// each export by itself, so keep it when you replace the example. If the app is meant to share
-// something, list that here.
+// This fails if a partner can see or change what's another's, or use what's only for officers. It
+// finds each route by itself, so it also covers those that are added later.
 test "each route keeps users apart" with scenarios {
   set_time_limit(5m)
   access_test.run(play, set_up_users, [
@@ -25,10 +27,36 @@ test "each route keeps users apart" with scenarios {
   ])
 }
 
-// The test above lets a `:shared` route send anything. This one plays a scene twice, changing only
-// a secret, and fails if any route then sends an outsider something different. Copy it for each
-// thing that your app hides, such as a private title or a bid.
-test "only staff can tell what a member's email address is" with scenarios {
+test "no request breaks a rule or ends in an error of the server's" (seed: request_search.Seed)
+    with scenarios {
+  set_time_limit(15m)
+  request_search.run(play, seed, set_up_users, requests: 200)
+}
+
+// The next tests play a scene twice, changing only a secret, and fail if any route then sends an
+// outsider something different.
+test "nobody outside a partner can tell what it has planted, counted or been paid" with scenarios {
+  set_time_limit(5m)
+  two_worlds.run(play, worlds => {
+    (cast, newcomer) = (Cast(), joined("newcomer"))
+    _ = cast.grow()
+    _ = worlds.secretly_either(
+      owner: cast.ann,
+      outsiders: [cast.bo, newcomer, anonymous()],
+      () => plant_and_be_paid(cast, "Valley", 400),
+      () => plant_and_be_paid(cast, "Lagoon", 60),
+    )
+  })
+}
+
+fn plant_and_be_paid(cast: Cast, plot_name: Name, trees: Planted) -> Reply {
+  id = cast.plant(trees, "2026-01-10")
+  cast.count(id, :first, trees, "2027-01-10")
+  cast.olga.send(paying(cast.roots, [(id, :first, usual_terms("Roots").rates.first * trees)]))
+  cast.ann.post_call(Server.plots.add(plot_named(plot_name)))
+}
+
+test "only officers can tell what someone's email address is" with scenarios {
   set_time_limit(5m)
   two_worlds.run(play, worlds => {
     (admin, (bo, _)) = (signed_in("admin"), invited("bo"))
@@ -56,6 +84,8 @@ fn set_up_users(name: Str) -> Customer {
   expect signed_out.post("/_calls/sign_out", "").status() == 204
   ((clerk, _), (leaver, leaver_id)) =
     (invited("clerk-{name}", :officer), invited("left-{name}", :officer))
+  (mover, mover_id) = invited("moved-{name}", partner_id: partner_id)
+  unplacing = Edit.of(Placement { partner_id }, Placement { partner_id: none })
   report_everything(user, admin, partner_id, name)
   Customer {
     people: [user],
@@ -64,7 +94,10 @@ fn set_up_users(name: Str) -> Customer {
       "/_calls/people/*", "/_calls/partners/*", "/_calls/review/*", "/_calls/payments/record",
     ],
     refused: [(signed_out, "/_calls/account/me"), (clerk, only_for_admins)],
-    leavers: [(leaver, admin.new_call(Server.people.set_disabled(leaver_id, true)))],
+    leavers: [
+      (leaver, admin.new_call(Server.people.set_disabled(leaver_id, true))),
+      (mover, admin.new_call(Server.people.place(mover_id, unplacing))),
+    ],
   }
 }
 
@@ -83,6 +116,9 @@ fn report_everything(user: TestClient, officer: TestClient, partner_id: Str, nam
   handing_in = Server.counts.hand_in(first, count_of(:first, 800, "2025-01-10"))
   user.send(Server.counts.withdraw(first, user.send(handing_in)))
   officer.send(Server.review.send_back(first, user.send(handing_in), "Count again, {name}."))
+  mistaken = user.send(handing_in)
+  officer.send(Server.review.accept(first, mistaken))
+  officer.send(Server.review.take_back(first, mistaken, "Count once more, {name}."))
   for birthday in Birthday.all {
     count = count_of(birthday, 800, "{2024 + birthday.years}-01-10")
     officer.send(Server.review.accept(first, user.send(Server.counts.hand_in(first, count))))

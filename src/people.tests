@@ -79,3 +79,19 @@ test "an officer places someone who has joined with a partner, and takes them ou
     }
   })
 }
+
+test "someone who is invited to a partner sees it as soon as they sign in"
+    with scenarios, test_tabs {
+  play(() => {
+    admin = signed_in("admin")
+    _ = add_partner(admin, "Roots")
+    (office, since) = (admin.open_tab("/people"), checkpoint())
+    office.click("Invite someone")
+    office.type("Their name", "ann")
+    office.type("Their email", "ann@example.com")
+    office.type("Their partner", "Roots")
+    office.click("Invite")
+    anonymous().send(Server.reset.set_password(mailed_code("ann", since), "a-password"))
+    expect signed_in("ann").open_tab("/").texts(css("h1")) == ["Roots"]
+  })
+}
