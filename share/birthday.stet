@@ -15,6 +15,9 @@ pub fn Birthday.date(self, planted_on: PlantingDate) -> Date {
   claim result.day == planted_on.day
     or (planted_on.month == 2 and planted_on.day == 29 and result.day == 28)
 
+  // Nobody is paid for a year that the trees haven't lived through.
+  claim result.day_number() - planted_on.day_number() >= 365 * @years
+
   planted_on.plus_months(12 * @years) else panic("a planting date leaves room for its birthdays")
 }
 

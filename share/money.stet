@@ -9,6 +9,9 @@ pub type Rate = Usd where 0 <= it <= 1_000, "Enter an amount from 0 to 1,000 dol
 pub data Rates { first: Rate, second: Rate, third: Rate }
 
 pub fn Rates.at(self, birthday: Birthday) -> Rate {
+  // The claims about earnings call this too, so only this one would notice a mistake in it.
+  claim result == [@first, @second, @third][birthday.years - 1]
+
   match birthday {
     :first => @first
     :second => @second

@@ -127,6 +127,8 @@ fn Group.too_many_message(self) -> Text {
 }
 
 pub fn Group.accept(edit self, report_id: Str, stamp: Stamp) {
+  // This shows that the `where` on Group is never what stops a count.
+  claim never panics
   claim @standing() <= old @standing()
   claim if succeeds {
     old @waiting is some(report)
