@@ -7,6 +7,7 @@ The brief leaves these open. Each has the answer that the app gives today.
 - **Is there a deadline for a count?** There's one for making it, and none for handing it in. A count belongs to the latest birthday that the trees had reached on the day it was made. The officer is warned if it came in more than 90 days later.
 - **Is a skipped birthday paid from a later count?** No, since each is paid "on that count alone". It's lost when a later count is accepted.
 - **May gaps be filled before a count has shown them?** Yes, since partners replant in the first rains. So their number isn't limited by the counted losses. The form says how many gaps are known.
+- **Can a payment that was recorded by mistake be undone?** No, and nor can its reference be corrected.
 - **Do replacements earn as first plantings do?** Yes, at their own three birthdays. A grant has no overall ceiling.
 
 ## Rules that must always hold
@@ -29,7 +30,10 @@ Trees and money:
 
 ## Other rules that a user would notice
 - Money is in US dollars. The app records payments, and doesn't send them. A payment is dated no earlier than its counts.
-- A group has one count waiting at a time.
+- A group has one count waiting at a time. A count is shown as overdue 90 days after its birthday.
+- "Could still earn" assumes that no more trees die. It includes overdue birthdays, and ignores a count until it's accepted.
+- A group that has no accepted count is taken to be all standing.
+- Removing a group removes its returned and withdrawn counts too.
 - Trees that were planted on February 29 have their birthdays on February 28.
 - An officer can take back a group's latest accepted count, unless it's paid or a later one is waiting. It then counts as returned.
 - A date is "in the future" until it has begun in some time zone. What's due goes by the date in UTC.
