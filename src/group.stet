@@ -79,7 +79,7 @@ pub fn Group.accepted_at(self, birthday: Birthday) -> Accepted? {
 }
 
 pub fn Group.hand_in(edit self, report: Report) {
-  claim identical(@accepted, old @accepted)
+  claim identical(self, Group { ..old self, waiting: @waiting })
   claim if succeeds { old @waiting is none and @waiting == report }
 
   if @waiting is not none {

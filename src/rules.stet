@@ -41,7 +41,7 @@ fn counted_plantings_are_kept(before: State, after: State) -> Bool {
 // A change to either of the two groups could break this.
 fn replacements_are_younger(before: State, after: State) -> Bool {
   after.groups.all_changes(before.groups, (id, was, now) => {
-    if origin(opened(now)) == origin(opened(was)) { return true }
+    if has_same_origin(opened(was), opened(now)) { return true }
     before.is_younger_than_replaced(opened(now))
       and (was is none or not before.has_replacements(id))
   })
@@ -121,10 +121,12 @@ fn reports_nothing(was: Group?, now: Group?) -> Bool {
   later.planting == earlier.planting and (later.waiting is none or later.waiting == earlier.waiting)
 }
 
-// Where and when a group was planted, and what it replaces.
-fn origin(row: Group?) -> (Text, Date, Text?)? {
-  planted = try row
-  (planted.plot_id, planted.planting.planted_on, planted.replaces)
+// Whether a change leaves alone where and when a group was planted, and what it replaces.
+fn has_same_origin(was: Group?, now: Group?) -> Bool {
+  (some(earlier), some(later)) = (was, now) else return false
+  later.plot_id == earlier.plot_id
+    and later.planting.planted_on == earlier.planting.planted_on
+    and later.replaces == earlier.replaces
 }
 
 fn State.is_younger_than_replaced(self, row: Group?) -> Bool {
