@@ -13,7 +13,7 @@
 .account { flex-wrap: nowrap; justify-content: space-between }
 .account > a { display: flex; align-items: center; gap: .5rem; min-width: 0; color: inherit; text-decoration: none }
 .flow > .stats { margin-block-end: 1.75rem }
-.card.stack > p, .birthday > p { max-width: none; margin: 0 }
+.card.stack > p, .review > .stats, .birthday > p { max-width: none; margin: 0 }
 .review { --gap: .75rem }
 
 /* Forms */

@@ -82,3 +82,17 @@ test "the list of partners has each one's totals" {
     expect cells[7] == "Roots Kenya" and cells[9..13] == ["900", "$925.00", "$525.00", "$1,375.00"]
   })
 }
+
+test "the next counts are all those that are needed, and the five that come soonest" {
+  play(() => {
+    cast = Cast()
+    for month in 4..=9 {
+      _ = (cast.plant(10, "2026-0{month}-01"), cast.plant(10, "2025-0{month}-01"))
+    }
+
+    tab = cast.ann.open_tab("/")
+    tab.click("Show all 11")
+    numbers = [2, 4, 6, 8, 10, 12, 1, 3, 5, 7, 9]
+    expect tab.texts(css(".next-counts a")) == numbers.map(number => "Ridge, Group {number}")
+  })
+}

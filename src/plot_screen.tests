@@ -176,3 +176,15 @@ test "each group's curve starts at its own planting, and has only its accepted c
     expect place_of(tab, "Group 2: 200 on Feb 1, 2026") == "36.2% 83.3%"
   })
 }
+
+test "a late count is drawn on its own day, and is the limit that the next form shows" {
+  play(() => {
+    cast = Cast()
+    cast.count(cast.plant(1_000, "2025-01-10"), :first, 800, "2026-07-02")
+    tab = cast.ann.open_tab("/plots/{cast.ridge}")
+    tab.click("By date")
+    expect place_of(tab, "Group 1: 800 on Jul 2, 2026") == "74.9% 33.3%"
+    tab.click("Hand in Group 1's 2nd count")
+    expect tab.is_visible("At most 800.")
+  })
+}
