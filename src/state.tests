@@ -1,5 +1,6 @@
 // These tests break each rule in `State.rules` on purpose. The mutations never do, so nothing else
-// would notice if a rule were weakened or removed.
+// would notice if a rule were weakened or removed. Each names the rule that it expects, or another
+// rule that refused the same edit could hide that.
 import ./cast { acacias, plot_named }
 import ./group { Accepted, Report, counted_group, new_group, report_of, stamp_of }
 import ./partners { usual_terms }
@@ -44,111 +45,126 @@ fn replacement(planted_on: Str) -> Group {
   Group { ..new_group(), replaces: "replaced", planting: acacias(50, planted_on) }
 }
 
-// Returns whether the rules let someone make this edit. Olga is an officer.
-fn is_allowed(user_id: Str, make_edit: fn(edit State)) -> Bool {
+// Returns the first rule that someone would break by this edit. Olga is an officer.
+fn editing(user_id: Str, make_edit: fn(edit State)) -> Text? {
   role = if user_id == "olga" { Role.officer } else { Role.partner }
   (before, now) = (sample_state(), Date { year: 2026, month: 6, day: 1 }.start_of_day())
   var after = copy before, tx = saved_state.fake_tx(user_id, now, role.rank())
   make_edit(edit after)
   saved_state.run_rules(before, after, edit tx)
-  tx.broken_rule is none
+  tx.broken_rule.map(e => Text(e.text()))
 }
 
-fn may_save(user_id: Str, id: Str, saved: Group) -> Bool {
-  is_allowed(user_id, db => db.groups.put(id, Private("roots", saved)))
+fn saving(user_id: Str, id: Str, saved: Group) -> Text? {
+  editing(user_id, db => db.groups.put(id, Private("roots", saved)))
+}
+
+fn paying(user_id: Str, key: (Text, Int), payment: Private<Payment>) -> Text? {
+  editing(user_id, db => db.payments.put(key, payment))
 }
 
 test "only an officer can set someone else's name" {
-  expect is_allowed(each("ann", "olga"), db => db.names.put("ann", "Ann"))
-  expect not is_allowed("bo", db => db.names.put("ann", "Ann"))
+  rule = "only an officer can set someone else's name"
+  expect editing(each("ann", "olga"), db => db.names.put("ann", "Ann")) is none
+  expect editing("bo", db => db.names.put("ann", "Ann")) == rule
 }
+
+const office_rule = "only an officer sets a partner's rates, or places someone with it"
 
 test "only an officer sets a partner's rates" {
   var roots = Partner { details: usual_terms("Roots") }
   roots.details.rates.first = 9
-  expect is_allowed("olga", db => db.partners.put("roots", roots))
-  expect not is_allowed("ann", db => db.partners.put("roots", roots))
+  expect editing("olga", db => db.partners.put("roots", roots)) is none
+  expect editing("ann", db => db.partners.put("roots", roots)) == office_rule
 }
 
 test "only an officer places someone with a partner" {
-  expect is_allowed("olga", db => db.placements.put("bo", "roots"))
-  expect not is_allowed("bo", db => db.placements.put("bo", "roots"))
+  expect editing("olga", db => db.placements.put("bo", "roots")) is none
+  expect editing("bo", db => db.placements.put("bo", "roots")) == office_rule
 }
 
+const ownership_rule = "only a partner's own people report its plots and trees"
+
 test "only a partner's own people change its plots" {
-  expect is_allowed("ann", db => db.plots.remove("ridge"))
-  expect not is_allowed(each("bo", "olga"), db => db.plots.remove("ridge"))
+  expect editing("ann", db => db.plots.remove("ridge")) is none
+  expect editing(each("bo", "olga"), db => db.plots.remove("ridge")) == ownership_rule
   taken = Private("canopy", Plot { details: plot_named("Ridge") })
-  expect not is_allowed(each("ann", "bo"), db => db.plots.put("ridge", taken))
+  expect editing(each("ann", "bo"), db => db.plots.put("ridge", taken)) == ownership_rule
 }
 
 test "only a partner's own people report its trees" {
   user_id = each("ann", "bo", "olga")
+  broken: Text? = if user_id == "ann" { none } else { ownership_rule }
   reported = Group { ..new_group(), waiting: report_of(:first, 900) }
-  expect may_save(user_id, "another", new_group()) == (user_id == "ann")
-  expect may_save(user_id, "new", reported) == (user_id == "ann")
-  expect is_allowed(user_id, db => db.groups.remove("new")) == (user_id == "ann")
+  expect saving(user_id, "another", new_group()) == broken
+  expect saving(user_id, "new", reported) == broken
+  expect editing(user_id, db => db.groups.remove("new")) == broken
 }
 
 test "a group keeps the rates that its partner had at first" {
+  rule = "a group keeps its first rates"
   var richer = new_group()
   richer.rates.third = 9
-  expect not may_save(each("ann", "olga"), each("new", "another"), richer)
+  expect saving("ann", each("new", "another"), richer) == rule
+  expect saving("olga", "new", richer) == rule
+  expect saving("olga", "another", richer) == ownership_rule
 }
 
 test "a planting that has counts doesn't change" {
+  rule = "a planting that has counts doesn't change"
   planting = acacias(2_000, "2024-01-10")
-  expect may_save("ann", "new", Group { ..new_group(), planting })
-  expect not may_save("ann", "counted", Group { ..counted_group([(:first, 800)]), planting })
-  expect not is_allowed("ann", db => db.groups.remove("counted"))
+  expect saving("ann", "new", Group { ..new_group(), planting }) is none
+  expect saving("ann", "counted", Group { ..counted_group([(:first, 800)]), planting }) == rule
+  expect editing("ann", db => db.groups.remove(each("counted", "waiting"))) == rule
 }
 
 test "replacements are a younger group on the same plot" {
+  rule = "replacements are a younger group on the same plot"
   id = each("young", "another")
-  expect may_save("ann", id, replacement("2024-01-11"))
-  expect not may_save("ann", id, replacement("2024-01-10"))
-  expect not may_save("ann", id, Group { ..replacement("2024-06-01"), plot_id: "valley" })
-  expect not may_save("ann", "replaced", Group {
-    ..new_group(),
-    planting: acacias(9, "2024-06-01"),
-  })
+  expect saving("ann", id, replacement("2024-01-11")) is none
+  expect saving("ann", id, replacement("2024-01-10")) == rule
+  expect saving("ann", id, Group { ..replacement("2024-06-01"), plot_id: "valley" }) == rule
 
-  expect not is_allowed("ann", db => db.groups.remove("replaced"))
+  postdated = Group { ..new_group(), planting: acacias(9, "2024-06-01") }
+  expect saving("ann", "replaced", postdated) == rule
+  expect editing("ann", db => db.groups.remove("replaced")) == rule
 }
 
 test "no birthday is counted before the trees have reached it" {
+  rule = "no birthday is counted before the trees have reached it"
   var early = report_of(:first, 900)
   early.count.birthday = :second
-  expect may_save("ann", "new", Group { ..new_group(), waiting: report_of(:second, 900) })
-  expect not may_save("ann", "new", Group { ..new_group(), waiting: report_of(:third, 900) })
-  expect not may_save("ann", "new", Group { ..new_group(), waiting: early })
+  expect saving("ann", "new", Group { ..new_group(), waiting: report_of(:second, 900) }) is none
+  expect saving("ann", "new", Group { ..new_group(), waiting: report_of(:third, 900) }) == rule
+  expect saving("ann", "new", Group { ..new_group(), waiting: early }) == rule
 }
 
+const review_rule = "a count is only accepted by an officer who didn't hand it in"
+
 test "a count is only accepted by an officer who didn't hand it in" {
-  expect may_save("olga", "waiting", counted_group([(:first, 900)]))
-  expect not may_save("ann", each("waiting", "another"), counted_group([(:first, 900)]))
-  expect not may_save("olga", each("waiting", "new", "counted"), counted_group([(:first, 950)]))
+  (as_handed_in, raised) = (counted_group([(:first, 900)]), counted_group([(:first, 950)]))
+  expect saving("olga", "waiting", as_handed_in) is none
+  expect saving("ann", each("waiting", "another"), as_handed_in) == review_rule
+  expect saving("olga", each("waiting", "new", "counted"), raised) == review_rule
 
   own = Accepted { report: olgas_report(), stamp: stamp_of("olga") }
-  expect not may_save("olga", "olga's", Group { ..new_group(), accepted: [own] })
+  expect saving("olga", "olga's", Group { ..new_group(), accepted: [own] }) == review_rule
 }
 
 test "each birthday is paid once, on its own accepted count" {
-  expect is_allowed("olga", db => db.payments.put(("counted", 1), payment_of(400)))
-  expect not is_allowed("ann", db => db.payments.put(("counted", 1), payment_of(400)))
-  expect not is_allowed("olga", db => db.payments.put(("counted", 1), payment_of(500)))
-  expect not is_allowed("olga", db => db.payments.put(("counted", 1), payment_of(400, "canopy")))
-  expect not is_allowed("olga", db => db.payments.put(("counted", each(2, 4)), payment_of(400)))
-  expect not is_allowed("olga", db => db.payments.put(("waiting", 1), payment_of(450)))
-  expect not is_allowed(
-    "olga",
-    db => db.payments.put(("paid", 1), payment_of(400, reference: "TR-2")),
-  )
-  expect not is_allowed("olga", db => db.payments.remove(("paid", 1)))
+  rule = "each birthday is paid once, on its own accepted count"
+  expect paying("olga", ("counted", 1), payment_of(400)) is none
+  expect paying("ann", ("counted", 1), payment_of(400)) == rule
+  expect paying("olga", ("counted", 1), payment_of(500)) == rule
+  expect paying("olga", ("counted", 1), payment_of(400, "canopy")) == rule
+  expect paying("olga", ("counted", each(2, 4)), payment_of(400)) == rule
+  expect paying("olga", ("waiting", 1), payment_of(450)) == rule
+  expect paying("olga", ("paid", 1), payment_of(400, reference: "TR-2")) == rule
+  expect editing("olga", db => db.payments.remove(("paid", 1))) == rule
 }
 
 test "a count that has been paid doesn't change" {
-  expect may_save("olga", "counted", new_group())
-  expect not may_save("ann", "counted", new_group())
-  expect not may_save("olga", "paid", new_group())
+  expect saving("olga", "counted", new_group()) is none
+  expect saving("ann", "counted", new_group()) == review_rule
+  expect saving("olga", "paid", new_group()) == "a count that has been paid doesn't change"
 }
