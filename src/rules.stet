@@ -47,6 +47,17 @@ fn replacements_are_younger(before: State, after: State) -> Bool {
   })
 }
 
+// Otherwise replacements could be cut loose from the older group, and then take its date.
+fn origins_are_kept(before: State, after: State) -> Bool {
+  after.groups.all_changes(before.groups, (_, was, now) => {
+    (some(earlier), some(later)) = (opened(was), opened(now)) else return true
+    later.plot_id == earlier.plot_id
+      and later.number == earlier.number
+      and later.replaces == earlier.replaces
+      and later.recorded == earlier.recorded
+  })
+}
+
 fn counts_are_timely(before: State, after: State, tx: Tx) -> Bool {
   after.groups.all_changes(before.groups, (_, was, now) => {
     later = opened(now) else return true

@@ -124,6 +124,12 @@ pub State is saved_state.Stored {
     )
     proved require kept_age
 
+    kept_origin = tx.keeps_rule(
+      "a group keeps its plot, its number, what it replaces and who recorded it",
+      origins_are_kept(before, after),
+    )
+    proved require kept_origin
+
     kept_timing = tx.keeps_rule(
       "no birthday is counted before the trees have reached it",
       counts_are_timely(before, after, tx),

@@ -13,6 +13,7 @@ fn sample_state() -> State {
   db.placements.put("ann", "roots")
   db.placements.put("bo", "canopy")
   db.plots.put("ridge", Private("roots", Plot { details: plot_named("Ridge") }))
+  db.plots.put("valley", Private("roots", Plot { details: plot_named("Valley") }))
   db.groups.put("new", Private("roots", new_group()))
   db.groups.put("counted", Private("roots", counted_group([(:first, 800)])))
   db.groups.put("replaced", Private("roots", new_group()))
@@ -128,6 +129,22 @@ test "replacements are a younger group on the same plot" {
   postdated = Group { ..new_group(), planting: acacias(9, "2024-06-01") }
   expect saving("ann", "replaced", postdated) == rule
   expect editing("ann", db => db.groups.remove("replaced")) == rule
+}
+
+const origin_rule = "a group keeps its plot, its number, what it replaces and who recorded it"
+
+test "replacements can't inherit an age by ceasing to be replacements" {
+  planted_on = each("2024-01-10", "2024-06-01")
+  expect saving("ann", "young", Group { ..replacement(planted_on), replaces: none }) == origin_rule
+  expect saving("ann", "young", Group { ..replacement("2024-06-01"), replaces: "new" })
+    == origin_rule
+}
+
+test "a group isn't moved, renumbered or put in someone else's name" {
+  (user_id, paid) = (each("ann", "olga"), counted_group([(:first, 800)]))
+  expect saving(user_id, "paid", Group { ..paid, plot_id: "valley" }) == origin_rule
+  expect saving(user_id, "paid", Group { ..paid, number: 2 }) == origin_rule
+  expect saving(user_id, "paid", Group { ..paid, recorded: stamp_of("bo") }) == origin_rule
 }
 
 test "no birthday is counted before the trees have reached it" {
