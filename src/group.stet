@@ -74,6 +74,12 @@ pub fn Group.reports(self) -> List<Report> {
   all
 }
 
+pub fn Group.has_report(self, id: Str) -> Bool {
+  @waiting?.id == id
+    or @accepted.any(it => it.report.id == id)
+    or @dismissed.any(it => it.report.id == id)
+}
+
 pub fn Group.accepted_at(self, birthday: Birthday) -> Accepted? {
   @accepted.first_where(accepted => accepted.report.count.birthday == birthday)
 }
@@ -87,6 +93,7 @@ pub fn Group.hand_in(edit self, report: Report) {
   }
 
   @check_count(report.count)
+  if @has_report(report.id) { panic("each count is given a new id") }
   @waiting = report
 }
 

@@ -74,7 +74,9 @@ fn counts_are_reviewed(before: State, after: State, tx: Tx) -> Bool {
     later = opened(now) else return true
     earlier = opened(was) else return later.accepted.is_empty()
     if later.accepted == earlier.accepted { return true }
-    is_officer(tx) and (accepts_waiting_count(earlier, later, tx) or has_one_more(earlier, later))
+    is_officer(tx)
+      and (accepts_waiting_count(earlier, later, tx)
+        or has_one_more(earlier.accepted, later.accepted))
   })
 }
 
@@ -82,13 +84,12 @@ fn accepts_waiting_count(earlier: Group, later: Group, tx: Tx) -> Bool {
   newest = later.accepted.last() else return false
   earlier.waiting == newest.report
     and newest.report.handed_in.by != tx.user_id
-    and has_one_more(later, earlier)
+    and has_one_more(later.accepted, earlier.accepted)
 }
 
-// Whether two groups have the same accepted counts, but for one at the end of the first.
-fn has_one_more(longer: Group, shorter: Group) -> Bool {
-  size = shorter.accepted.size
-  longer.accepted.size == size + 1 and longer.accepted[..size] == shorter.accepted
+// Whether two lists are the same, but for one item at the end of the first.
+fn has_one_more<T: Equal>(longer: [T], shorter: [T]) -> Bool {
+  longer.size == shorter.size + 1 and longer[..shorter.size] == shorter
 }
 
 fn payments_are_earned(before: State, after: State, tx: Tx) -> Bool {
@@ -111,6 +112,38 @@ fn paid_counts_are_kept(before: State, after: State) -> Bool {
     (earlier, later) = (opened(was)?.accepted else [], opened(now)?.accepted else [])
     earlier.all(it => not before.is_paid(id, it.report.count.birthday) or later.has(it))
   })
+}
+
+// An officer decides on a count by its id, so that has to stand for the one that they saw.
+fn counts_are_kept(before: State, after: State) -> Bool {
+  after.groups.all_changes(before.groups, (_, was, now) => {
+    later = opened(now) else return true
+    earlier = opened(was) else return later.dismissed.is_empty()
+    if later.dismissed != earlier.dismissed { return dismisses_one_count(earlier, later) }
+    if later.accepted != earlier.accepted {
+      return has_one_more(later.accepted, earlier.accepted) and later.waiting is none
+    }
+
+    later.waiting == earlier.waiting
+      or (earlier.waiting is none
+        and later.waiting is some(report)
+        and not earlier.has_report(report.id))
+  })
+}
+
+// Whether the waiting count, or else the latest accepted one, has moved to the dismissed ones.
+fn dismisses_one_count(earlier: Group, later: Group) -> Bool {
+  newest = later.dismissed.last() else return false
+  if not has_one_more(later.dismissed, earlier.dismissed) or later.waiting is not none {
+    return false
+  }
+
+  match newest.acceptance {
+    none => earlier.waiting == newest.report and later.accepted == earlier.accepted
+    some(stamp) => earlier.waiting is none
+      and earlier.accepted.last() == Accepted { report: newest.report, stamp }
+      and has_one_more(earlier.accepted, later.accepted)
+  }
 }
 
 fn is_officer(tx: Tx) -> Bool { tx.role >= Role.officer.rank() }

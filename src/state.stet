@@ -10,7 +10,7 @@ import server/store
 import ./roles { Role }
 import ../share/details { PartnerDetails, PlotDetails, Transfer }
 import ../share/words { Name }
-import ./group { Group, Stamp }
+import ./group { Accepted, Group, Stamp }
 import ./today
 import ../share/birthday { Birthday }
 import ../share/money { Usd }
@@ -153,5 +153,11 @@ pub State is saved_state.Stored {
       paid_counts_are_kept(before, after),
     )
     proved require kept_paid_counts
+
+    kept_counts = tx.keeps_rule(
+      "a count is never edited or dropped, and its id isn't used again",
+      counts_are_kept(before, after),
+    )
+    proved require kept_counts
   }
 }

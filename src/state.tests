@@ -2,8 +2,9 @@
 // would notice if a rule were weakened or removed. Each names the rule that it expects, or another
 // rule that refused the same edit could hide that.
 import ./cast { acacias, plot_named }
-import ./group { Accepted, Report, counted_group, new_group, report_of, stamp_of }
+import ./group { Dismissal, Dismissed, Report, counted_group, new_group, report_of, stamp_of }
 import ./partners { usual_terms }
+import ../share/details { Alive }
 import ../share/words { Reference }
 
 // Ann works for Roots, and Bo for Canopy. Roots has a group at each stage, which its id names.
@@ -18,11 +19,8 @@ fn sample_state() -> State {
   db.groups.put("counted", Private("roots", counted_group([(:first, 800)])))
   db.groups.put("replaced", Private("roots", new_group()))
   db.groups.put("young", Private("roots", replacement("2024-06-01")))
-  db.groups.put("waiting", Private("roots", Group {
-    ..new_group(),
-    waiting: report_of(:first, 900),
-  }))
-
+  db.groups.put("waiting", Private("roots", waiting_group(900)))
+  db.groups.put("withdrawn", Private("roots", dismissed_by("ann", :withdrawn)))
   db.groups.put("olga's", Private("roots", Group { ..new_group(), waiting: olgas_report() }))
   db.groups.put("paid", Private("roots", counted_group([(:first, 800)])))
   db.payments.put(("paid", 1), payment_of(400))
@@ -44,6 +42,24 @@ fn olgas_report() -> Report {
 
 fn replacement(planted_on: Str) -> Group {
   Group { ..new_group(), replaces: "replaced", planting: acacias(50, planted_on) }
+}
+
+fn waiting_group(alive: Alive) -> Group {
+  Group { ..new_group(), waiting: report_of(:first, alive) }
+}
+
+// What becomes of the group "waiting".
+fn dismissed_by(user_id: Str, how: Dismissal) -> Group {
+  var trees = waiting_group(900)
+  trees.dismiss("first", how, stamp_of(user_id))
+  trees
+}
+
+// What becomes of the group "counted".
+fn taken_back_by(user_id: Str) -> Group {
+  var trees = counted_group([(:first, 800)])
+  _ = trees.take_back("first", "Count again.", stamp_of(user_id))
+  trees
 }
 
 // Returns the first rule that someone would break by this edit. Olga is an officer.
@@ -96,9 +112,8 @@ test "only a partner's own people change its plots" {
 test "only a partner's own people report its trees" {
   user_id = each("ann", "bo", "olga")
   broken: Text? = if user_id == "ann" { none } else { ownership_rule }
-  reported = Group { ..new_group(), waiting: report_of(:first, 900) }
   expect saving(user_id, "another", new_group()) == broken
-  expect saving(user_id, "new", reported) == broken
+  expect saving(user_id, "new", waiting_group(900)) == broken
   expect editing(user_id, db => db.groups.remove("new")) == broken
 }
 
@@ -181,7 +196,51 @@ test "each birthday is paid once, on its own accepted count" {
 }
 
 test "a count that has been paid doesn't change" {
-  expect saving("olga", "counted", new_group()) is none
-  expect saving("ann", "counted", new_group()) == review_rule
-  expect saving("olga", "paid", new_group()) == "a count that has been paid doesn't change"
+  rule = "a count that has been paid doesn't change"
+  expect saving("olga", "counted", taken_back_by("olga")) is none
+  expect saving("ann", "counted", each(taken_back_by("ann"), new_group())) == review_rule
+  expect saving("olga", "paid", each(taken_back_by("olga"), new_group())) == rule
+}
+
+const keeping_rule = "a count is never edited or dropped, and its id isn't used again"
+
+test "a waiting count isn't swapped for another with its id, even by withdrawing it first" {
+  expect saving("ann", "waiting", waiting_group(999)) == keeping_rule
+
+  (withdrawn, raised) = (dismissed_by("ann", :withdrawn), report_of(:first, 999))
+  expect saving("ann", each("waiting", "withdrawn"), Group { ..withdrawn, waiting: raised })
+    == keeping_rule
+  renamed = Report { ..raised, id: "again" }
+  expect saving("ann", "withdrawn", Group { ..withdrawn, waiting: renamed }) is none
+}
+
+test "a count doesn't take the id of one that was accepted" {
+  var trees = counted_group([(:first, 800)])
+  trees.waiting = report_of(:second, 700)
+  expect saving("ann", "counted", trees) is none
+  trees.waiting = Report { ..report_of(:second, 700), id: "first" }
+  expect saving("ann", "counted", trees) == keeping_rule
+}
+
+test "no count vanishes from a group's history, or is made up for it" {
+  expect saving(each("ann", "olga"), each("waiting", "withdrawn"), new_group()) == keeping_rule
+  expect saving("olga", "counted", new_group()) == keeping_rule
+  expect saving("ann", each("new", "another"), dismissed_by("ann", :withdrawn)) == keeping_rule
+}
+
+test "a count is dismissed just as it was, and stays that way" {
+  var withdrawn = dismissed_by("ann", :withdrawn)
+  withdrawn.dismissed[0].report.count.alive = 5
+  expect saving("ann", each("waiting", "withdrawn"), withdrawn) == keeping_rule
+
+  var taken_back = taken_back_by("olga")
+  taken_back.dismissed[0].acceptance = each(none, some(stamp_of("omar")))
+  expect saving("olga", "counted", taken_back) == keeping_rule
+}
+
+test "a count that has been decided doesn't go on waiting" {
+  var decided = each(counted_group([(:first, 900)]), dismissed_by("olga", :returned("No.")))
+  expect saving("olga", "waiting", decided) is none
+  decided.waiting = report_of(:first, 900)
+  expect saving("olga", "waiting", decided) == keeping_rule
 }
