@@ -6,7 +6,8 @@ import server/http
 import server/private_rows { Private }
 import ../share/details { Count }
 import ./access
-import ./group { Report, Stamp }
+import ../share/birthday { latest_birthday }
+import ./group { Group, Report, Stamp }
 import ./state { database, State }
 import ./today
 
@@ -35,7 +36,12 @@ HandIn is backend_uploads.Change {
     }
 
     (id, handed_in) = (tx.new_id(), Stamp { by: user.id, at: tx.now })
+    spec earlier = found.row
     found.row.hand_in(Report { id, count: @count, handed_in, photo })
+
+    // The proofs of the rules about age need these two facts spelled out.
+    prove identical(found.row, Group { ..earlier, waiting: found.row.waiting })
+    prove latest_birthday(found.row.planting.planted_on, @count.counted_on) == @count.birthday
     db.groups.put(@group_id, Private(found.partner_id, found.row))
     id
   }

@@ -60,7 +60,12 @@ fn may_follow(later: Count, earlier: Count) -> Bool {
 }
 
 // The trees in the latest accepted count, or all that were planted if there hasn't been one.
-pub fn Group.standing(self) -> Alive { @accepted.last()?.report.count.alive else @planting.trees }
+pub fn Group.standing(self) -> Alive {
+  claim result <= @planting.trees and every it in @accepted { result <= it.report.count.alive }
+  claim result == @planting.trees or any it in @accepted { result == it.report.count.alive }
+
+  @accepted.last()?.report.count.alive else @planting.trees
+}
 
 // The age in years at the latest accepted count, or 0 if there hasn't been one.
 pub fn Group.counted_years(self) -> Int { @accepted.last()?.report.count.birthday.years else 0 }
@@ -84,9 +89,21 @@ pub fn Group.accepted_at(self, birthday: Birthday) -> Accepted? {
   @accepted.first_where(accepted => accepted.report.count.birthday == birthday)
 }
 
+// Whether a count may come next. It has no more trees than were planted or are in any accepted
+// count, it's for a later birthday than those, and it was made at that age.
+pub spec fn Group.allows(self, count: Count) -> Bool {
+  count.alive <= @planting.trees
+    and latest_birthday(@planting.planted_on, count.counted_on) == count.birthday
+    and every earlier in @accepted {
+      count.alive <= earlier.report.count.alive
+        and count.birthday.years > earlier.report.count.birthday.years
+    }
+}
+
 pub fn Group.hand_in(edit self, report: Report) {
+  claim succeeds == (old @waiting is none and (old self).allows(report.count))
   claim identical(self, Group { ..old self, waiting: @waiting })
-  claim if succeeds { old @waiting is none and @waiting == report }
+  claim identical(@waiting, if succeeds { some(report) } else { old @waiting })
 
   if @waiting is not none {
     fail calls.invalid("This group already has a count waiting for review.")
@@ -97,15 +114,8 @@ pub fn Group.hand_in(edit self, report: Report) {
   @waiting = report
 }
 
-// The other claims would hold if every count were refused, so this says exactly which ones pass.
 fn Group.check_count(self, count: Count) {
-  claim succeeds
-    == (count.alive <= @planting.trees
-      and latest_birthday(@planting.planted_on, count.counted_on) == count.birthday
-      and every earlier in @accepted {
-        count.alive <= earlier.report.count.alive
-          and count.birthday.years > earlier.report.count.birthday.years
-      })
+  claim succeeds == @allows(count)
 
   if count.birthday.years <= @counted_years() {
     fail calls.invalid("A count has already been accepted for that birthday or a later one.")
@@ -137,11 +147,16 @@ pub fn Group.accept(edit self, report_id: Str, stamp: Stamp) {
   // This shows that the `where` on Group is never what stops a count.
   claim never panics
   claim @standing() <= old @standing()
-  claim if succeeds {
-    old @waiting is some(report)
+  claim succeeds
+    == (old @waiting is some(report)
       and report.id == report_id
       and report.handed_in.by != stamp.by
+      and (old self).allows(report.count))
+  claim if fails { identical(self, old self) }
+  claim if succeeds {
+    old @waiting is some(report)
       and @accepted == old @accepted + [Accepted { report, stamp }]
+      and identical(self, Group { ..old self, accepted: @accepted, waiting: none })
   }
 
   report = @waiting_report(report_id)
@@ -155,6 +170,7 @@ pub fn Group.accept(edit self, report_id: Str, stamp: Stamp) {
 }
 
 pub fn Group.dismiss(edit self, report_id: Str, how: Dismissal, stamp: Stamp) {
+  claim succeeds == ((old @waiting)?.id == report_id)
   claim identical(@accepted, old @accepted)
 
   @dismissed.push(Dismissed { report: @waiting_report(report_id), how, stamp })
@@ -163,6 +179,10 @@ pub fn Group.dismiss(edit self, report_id: Str, how: Dismissal, stamp: Stamp) {
 
 // Returns the latest accepted count to the partner, and gives the birthday that it was for.
 pub fn Group.take_back(edit self, report_id: Str, reason: Reason, stamp: Stamp) -> Birthday {
+  spec counted = (old @accepted).last()?.report
+  claim succeeds == (counted?.id == report_id and old @waiting is none)
+  claim if succeeds { counted?.count.birthday == result }
+
   if @accepted.last()?.report.id != report_id {
     fail calls.invalid("Only a group's latest accepted count can be taken back.")
   }

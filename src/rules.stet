@@ -64,7 +64,7 @@ fn counts_are_timely(before: State, after: State, tx: Tx) -> Bool {
     report = later.waiting else return true
     count = report.count
     opened(was)?.waiting == report
-      or (count.birthday.date(later.planting.planted_on) <= count.counted_on
+      or (latest_birthday(later.planting.planted_on, count.counted_on) == count.birthday
         and not today.is_in_future(count.counted_on, tx.now))
   })
 }

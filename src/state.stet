@@ -12,7 +12,7 @@ import ../share/details { PartnerDetails, PlotDetails, Transfer }
 import ../share/words { Name }
 import ./group { Accepted, Group, Stamp }
 import ./today
-import ../share/birthday { Birthday }
+import ../share/birthday { Birthday, latest_birthday }
 import ../share/money { Usd }
 
 // An organization that plants trees. A new group of its trees gets its current rates.
@@ -131,7 +131,7 @@ pub State is saved_state.Stored {
     proved require kept_origin
 
     kept_timing = tx.keeps_rule(
-      "no birthday is counted before the trees have reached it",
+      "a count is for the latest birthday that its trees had reached, on a day that has come",
       counts_are_timely(before, after, tx),
     )
     proved require kept_timing

@@ -162,13 +162,14 @@ test "a group isn't moved, renumbered or put in someone else's name" {
   expect saving(user_id, "paid", Group { ..paid, recorded: stamp_of("bo") }) == origin_rule
 }
 
-test "no birthday is counted before the trees have reached it" {
-  rule = "no birthday is counted before the trees have reached it"
-  var early = report_of(:first, 900)
+test "a count is for the latest birthday that its trees had reached, on a day that has come" {
+  rule = "a count is for the latest birthday that its trees had reached, on a day that has come"
+  var early = report_of(:first, 900), late = report_of(:second, 900)
   early.count.birthday = :second
+  late.count.birthday = :first
   expect saving("ann", "new", Group { ..new_group(), waiting: report_of(:second, 900) }) is none
   expect saving("ann", "new", Group { ..new_group(), waiting: report_of(:third, 900) }) == rule
-  expect saving("ann", "new", Group { ..new_group(), waiting: early }) == rule
+  expect saving("ann", "new", Group { ..new_group(), waiting: each(early, late) }) == rule
 }
 
 const review_rule = "a count is only accepted by an officer who didn't hand it in"
