@@ -35,7 +35,7 @@ HandIn is backend_uploads.Change {
       fail calls.invalid("Choose a JPEG, PNG or WebP picture.", field: "photo")
     }
 
-    (id, handed_in) = (tx.new_id(), Stamp { by: user.id, at: tx.now })
+    (id, handed_in) = (tx.new_id(), Stamp { by: tx.user_id, at: tx.now })
     spec earlier = found.row
     found.row.hand_in(Report { id, count: @count, handed_in, photo })
 
@@ -49,7 +49,7 @@ HandIn is backend_uploads.Change {
 
 export mutation withdraw(user: User, edit db: State, edit tx: Tx, group_id: Text, id: Text) {
   var found = access.own_group(db, user, group_id)
-  found.row.dismiss(id, :withdrawn, Stamp { by: user.id, at: tx.now })
+  found.row.dismiss(id, :withdrawn, Stamp { by: tx.user_id, at: tx.now })
   db.groups.put(group_id, Private(found.partner_id, found.row))
 }
 

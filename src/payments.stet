@@ -52,6 +52,7 @@ export mutation record(
     invariant every key: (Text, Int) {
       db.payments.row(key) == earlier.row(key)
         or (earlier.row(key) is none
+          and state.has_own_stamp(db.payments.row(key), tx)
           and state.is_earned(db.payments.row(key), db.groups.row(key.0), key.1))
     }
 

@@ -26,7 +26,7 @@ export mutation record(
     replaces,
     planting,
     rates: access.partner(db, user, partner_id).details.rates,
-    recorded: Stamp { by: user.id, at: tx.now },
+    recorded: Stamp { by: tx.user_id, at: tx.now },
   }
 
   check_date(db, user, new_group, tx.now)

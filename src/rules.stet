@@ -40,11 +40,14 @@ fn counted_plantings_are_kept(before: State, after: State) -> Bool {
 
 // A change to either of the two groups could break this.
 fn replacements_are_younger(before: State, after: State) -> Bool {
-  after.groups.all_changes(before.groups, (id, was, now) => {
-    if has_same_origin(opened(was), opened(now)) { return true }
-    before.is_younger_than_replaced(opened(now))
-      and (was is none or not before.has_replacements(id))
-  })
+  after.groups.all_new_values(
+    before.groups,
+    row => origin_of(row),
+    it => before.is_younger_than_replaced(it),
+  )
+    and after.groups.all_changes(before.groups, (id, was, now) => {
+      was is none or origin_of(was) == origin_of(now) or not before.has_replacements(id)
+    })
 }
 
 // Otherwise replacements could be cut loose from the older group, and then take its date.
@@ -146,6 +149,48 @@ fn dismisses_one_count(earlier: Group, later: Group) -> Bool {
   }
 }
 
+// This and the next rule look only at the end of each list, since `counts_are_kept` lets nothing
+// else in them change.
+fn dismissals_suit_roles(before: State, after: State, tx: Tx) -> Bool {
+  after.groups.all_changes(before.groups, (_, was, now) => {
+    (some(earlier), some(later)) = (opened(was), opened(now)) else return true
+    match added(earlier.dismissed, later.dismissed)?.how {
+      some(:returned(_)) => is_officer(tx)
+      some(:withdrawn) => not is_officer(tx)
+      none => true
+    }
+  })
+}
+
+// A plot's history is read from the stamps, and so is who may not accept a count.
+fn stamps_are_true(before: State, after: State, tx: Tx) -> Bool {
+  after.payments.all_changes(before.payments, (_, _, now) => has_own_stamp(now, tx))
+    and after.groups.all_changes(before.groups, (_, was, now) => {
+      later = opened(now) else return true
+      if later.waiting != opened(was)?.waiting and not is_own(later.waiting?.handed_in, tx) {
+        return false
+      }
+
+      earlier = opened(was) else return is_own(later.recorded, tx)
+      is_own(added(earlier.accepted, later.accepted)?.stamp, tx)
+        and is_own(added(earlier.dismissed, later.dismissed)?.stamp, tx)
+    })
+}
+
+pub fn has_own_stamp(payment: Private<Payment>?, tx: Tx) -> Bool {
+  is_own(opened(payment)?.recorded, tx)
+}
+
+// Whether a stamp, if there is one, is this change's.
+fn is_own(stamp: Stamp?, tx: Tx) -> Bool {
+  stamp is none or stamp == Stamp { by: tx.user_id, at: tx.now }
+}
+
+// The last item of a list that has grown.
+fn added<T: Copy + Owned>(earlier: [T], later: [T]) -> T? {
+  if later.size > earlier.size { later.last() } else { none }
+}
+
 fn is_officer(tx: Tx) -> Bool { tx.role >= Role.officer.rank() }
 
 // The rules judge every partner's rows, so they read each one as its owner.
@@ -165,16 +210,16 @@ fn reports_nothing(was: Group?, now: Group?) -> Bool {
   later.planting == earlier.planting and (later.waiting is none or later.waiting == earlier.waiting)
 }
 
-// Whether a change leaves alone where and when a group was planted, and what it replaces.
-fn has_same_origin(was: Group?, now: Group?) -> Bool {
-  (some(earlier), some(later)) = (was, now) else return false
-  later.plot_id == earlier.plot_id
-    and later.planting.planted_on == earlier.planting.planted_on
-    and later.replaces == earlier.replaces
+// Where and when a group was planted, and what it replaces.
+data Origin { plot_id: Text, planted_on: Date, replaces: Text? }
+
+fn origin_of(row: Private<Group>?) -> Origin? {
+  trees = try opened(row)
+  Origin { plot_id: trees.plot_id, planted_on: trees.planting.planted_on, replaces: trees.replaces }
 }
 
-fn State.is_younger_than_replaced(self, row: Group?) -> Bool {
-  planted = row else return true
+fn State.is_younger_than_replaced(self, origin: Origin?) -> Bool {
+  planted = origin else return true
   older = opened(@groups.get(planted.replaces else return true)) else return false
-  older.plot_id == planted.plot_id and older.planting.planted_on < planted.planting.planted_on
+  older.plot_id == planted.plot_id and older.planting.planted_on < planted.planted_on
 }

@@ -159,5 +159,17 @@ pub State is saved_state.Stored {
       counts_are_kept(before, after),
     )
     proved require kept_counts
+
+    kept_dismissal = tx.keeps_rule(
+      "only a partner withdraws a count, and only an officer returns one",
+      dismissals_suit_roles(before, after, tx),
+    )
+    proved require kept_dismissal
+
+    kept_stamps = tx.keeps_rule(
+      "each new stamp says who made the change, and when",
+      stamps_are_true(before, after, tx),
+    )
+    proved require kept_stamps
   }
 }

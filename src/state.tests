@@ -31,9 +31,10 @@ fn payment_of(
   amount: Usd,
   partner_id: Str = "roots",
   reference: Reference = "TR-1",
+  recorded: Stamp = stamp_of("olga"),
 ) -> Private<Payment> {
   transfer = Transfer { paid_on: Date { year: 2026, month: 1, day: 1 }, reference }
-  Private(partner_id, Payment { birthday: :first, amount, transfer, recorded: stamp_of("olga") })
+  Private(partner_id, Payment { birthday: :first, amount, transfer, recorded })
 }
 
 fn olgas_report() -> Report {
@@ -65,7 +66,7 @@ fn taken_back_by(user_id: Str) -> Group {
 // Returns the first rule that someone would break by this edit. Olga is an officer.
 fn editing(user_id: Str, make_edit: fn(edit State)) -> Text? {
   role = if user_id == "olga" { Role.officer } else { Role.partner }
-  (before, now) = (sample_state(), Date { year: 2026, month: 6, day: 1 }.start_of_day())
+  (before, now) = (sample_state(), stamp_of(user_id).at)
   var after = copy before, tx = saved_state.fake_tx(user_id, now, role.rank())
   make_edit(edit after)
   saved_state.run_rules(before, after, edit tx)
@@ -244,4 +245,49 @@ test "a count that has been decided doesn't go on waiting" {
   expect saving("olga", "waiting", decided) is none
   decided.waiting = report_of(:first, 900)
   expect saving("olga", "waiting", decided) == keeping_rule
+}
+
+test "only a partner withdraws a count, and only an officer returns one" {
+  rule = "only a partner withdraws a count, and only an officer returns one"
+  expect saving("ann", "waiting", dismissed_by("ann", :withdrawn)) is none
+  expect saving("olga", "waiting", dismissed_by("olga", :returned("No."))) is none
+
+  named = each("ann", "olga")
+  expect saving("olga", "waiting", dismissed_by(named, :withdrawn)) == rule
+  expect saving("ann", "waiting", dismissed_by(named, :returned("No."))) == rule
+
+  var taken_back = taken_back_by(named)
+  taken_back.dismissed[0].how = :withdrawn
+  expect saving("olga", "counted", taken_back) == rule
+}
+
+// Each is wrong in one way for this user.
+fn false_stamps(user_id: Str) -> List<Stamp> {
+  [stamp_of("bo"), Stamp { by: user_id, at: stamp_of(user_id).at - 24h }]
+}
+
+const stamp_rule = "each new stamp says who made the change, and when"
+
+test "a partner does nothing in another's name, or under another date" {
+  for stamp in false_stamps("ann") {
+    forged = Group { ..new_group(), waiting: Report { ..report_of(:first, 900), handed_in: stamp } }
+    expect saving("ann", "new", forged) == stamp_rule
+    expect saving("ann", "another", forged) == stamp_rule
+    expect saving("ann", "another", Group { ..new_group(), recorded: stamp }) == stamp_rule
+
+    var withdrawn = dismissed_by("ann", :withdrawn)
+    withdrawn.dismissed[0].stamp = stamp
+    expect saving("ann", "waiting", withdrawn) == stamp_rule
+  }
+}
+
+test "an officer does nothing in another's name, or under another date" {
+  for stamp in false_stamps("olga") {
+    var accepted = waiting_group(900), returned = waiting_group(900)
+    accepted.accept("first", stamp)
+    returned.dismiss("first", :returned("No."), stamp)
+    expect saving("olga", "waiting", accepted) == stamp_rule
+    expect saving("olga", "waiting", returned) == stamp_rule
+    expect paying("olga", ("counted", 1), payment_of(400, recorded: stamp)) == stamp_rule
+  }
 }
