@@ -38,6 +38,7 @@ export query one(user: User, db: State, now: Now, id: Text) -> ShownPlot {
 
 export mutation add(user: User, edit db: State, edit tx: Tx, details: PlotDetails) -> Text {
   (id, partner_id) = (tx.new_id(), access.reporting_for(db, user))
+  _ = access.partner(db, user, partner_id)
   check_name_is_free(db, user, id, details.name)
   db.plots.insert(id, Private(partner_id, Plot { details }))
   id
@@ -58,7 +59,7 @@ export mutation update(
 
 export mutation remove(user: User, edit db: State, id: Text, seen: Seen<PlotDetails>) {
   seen.check_unchanged(access.own_plot(db, user, id).row.details)
-  if db.groups.count_by(it => it.plot, id) > 0 {
+  if db.has_groups(id) {
     fail calls.invalid("Trees have been recorded on this plot, so it can't be removed.")
   }
 

@@ -1,5 +1,6 @@
 // What the server saves. Rows are held in memory, and each change is synced to a log on disk before
 // the reply is sent.
+part invariants
 part rules
 
 import time { Date }
@@ -59,6 +60,8 @@ pub type State {
 }
 
 pub State is store.Tables
+
+pub fn State.has_groups(self, plot_id: Str) -> Bool { @groups.count_by(it => it.plot, plot_id) > 0 }
 
 pub fn State.has_replacements(self, group_id: Str) -> Bool {
   @groups.count_by(it => it.replaces, group_id) > 0
@@ -171,5 +174,21 @@ pub State is saved_state.Stored {
       stamps_are_true(before, after, tx),
     )
     proved require kept_stamps
+  }
+
+  // This runs after every change too, and on all the rows when a new release starts on them. The
+  // rules are in invariants.stet.
+  fn invariants(before: State, after: State, edit checks: saved_state.Checks) {
+    kept_partners = checks.keeps_rule(
+      "plots and people belong to partners that exist",
+      partners_exist(before, after),
+    )
+    proved require kept_partners
+
+    kept_plots = checks.keeps_rule(
+      "a group is on a plot of its own partner's",
+      groups_are_on_own_plots(before, after),
+    )
+    proved require kept_plots
   }
 }

@@ -1,4 +1,4 @@
-// These tests break each rule in `State.rules` on purpose. The mutations never do, so nothing else
+// These tests break each rule and invariant on purpose. The mutations never do, so nothing else
 // would notice if a rule were weakened or removed. Each names the rule that it expects, or another
 // rule that refused the same edit could hide that.
 import ./cast { acacias, plot_named }
@@ -11,10 +11,12 @@ import ../share/words { Reference }
 fn sample_state() -> State {
   var db = State {}
   db.partners.put("roots", Partner { details: usual_terms("Roots") })
+  db.partners.put("canopy", Partner { details: usual_terms("Canopy") })
   db.placements.put("ann", "roots")
   db.placements.put("bo", "canopy")
   db.plots.put("ridge", Private("roots", Plot { details: plot_named("Ridge") }))
   db.plots.put("valley", Private("roots", Plot { details: plot_named("Valley") }))
+  db.plots.put("lagoon", Private("canopy", Plot { details: plot_named("Lagoon") }))
   db.groups.put("new", Private("roots", new_group()))
   db.groups.put("counted", Private("roots", counted_group([(:first, 800)])))
   db.groups.put("replaced", Private("roots", new_group()))
@@ -104,8 +106,9 @@ test "only an officer places someone with a partner" {
 const ownership_rule = "only a partner's own people report its plots and trees"
 
 test "only a partner's own people change its plots" {
-  expect editing("ann", db => db.plots.remove("ridge")) is none
-  expect editing(each("bo", "olga"), db => db.plots.remove("ridge")) == ownership_rule
+  expect editing("ann", db => db.plots.remove("valley")) is none
+  expect editing(each("bo", "olga"), db => db.plots.remove(each("ridge", "valley")))
+    == ownership_rule
   taken = Private("canopy", Plot { details: plot_named("Ridge") })
   expect editing(each("ann", "bo"), db => db.plots.put("ridge", taken)) == ownership_rule
 }
@@ -290,4 +293,22 @@ test "an officer does nothing in another's name, or under another date" {
     expect saving("olga", "waiting", returned) == stamp_rule
     expect paying("olga", ("counted", 1), payment_of(400, recorded: stamp)) == stamp_rule
   }
+}
+
+test "plots and people belong to partners that exist" {
+  rule = "plots and people belong to partners that exist"
+  expect editing("olga", db => db.partners.remove(each("roots", "canopy"))) == rule
+  expect editing("olga", db => db.placements.put("bo", "nobody")) == rule
+}
+
+test "a group is on a plot of its own partner's" {
+  rule = "a group is on a plot of its own partner's"
+  expect saving("ann", "another", Group { ..new_group(), plot_id: "valley" }) is none
+  expect saving("ann", "another", Group { ..new_group(), plot_id: each("lagoon", "nowhere") })
+    == rule
+  expect editing("ann", db => db.plots.remove("ridge")) == rule
+  expect editing("ann", db => {
+    db.groups.put("another", Private("roots", Group { ..new_group(), plot_id: "valley" }))
+    db.plots.remove("valley")
+  }) == rule
 }

@@ -1,0 +1,21 @@
+// How the rows have to agree with one another, as `State.invariants` asks. A reference can be
+// broken from either end, so each rule looks at both.
+part of state
+
+// Nothing removes a partner, so that's simply ruled out.
+fn partners_exist(before: State, after: State) -> Bool {
+  after.plots.all_new_values(before.plots, plot => plot.owner, id => after.partners.has(id))
+    and after.placements.all_new_values(before.placements, id => id, id => after.partners.has(id))
+    and after.partners.all_changes(before.partners, (_, _, now) => now is not none)
+}
+
+fn groups_are_on_own_plots(before: State, after: State) -> Bool {
+  after.groups.all_new_values(
+    before.groups,
+    row => (row.owner, opened(row)?.plot_id),
+    ((owner, plot_id)) => plot_id is some(id) and after.plots.get(id)?.owner == owner,
+  )
+    and after.plots.all_changes(before.plots, (id, was, now) => {
+      was is none or was?.owner == now?.owner or not after.has_groups(id)
+    })
+}
