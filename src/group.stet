@@ -171,7 +171,7 @@ pub fn Group.accept(edit self, report_id: Str, stamp: Stamp) {
 
 pub fn Group.dismiss(edit self, report_id: Str, how: Dismissal, stamp: Stamp) {
   claim succeeds == ((old @waiting)?.id == report_id)
-  claim identical(@accepted, old @accepted)
+  claim identical(self, Group { ..old self, waiting: @waiting, dismissed: @dismissed })
 
   @dismissed.push(Dismissed { report: @waiting_report(report_id), how, stamp })
   @waiting = none
@@ -182,6 +182,7 @@ pub fn Group.take_back(edit self, report_id: Str, reason: Reason, stamp: Stamp) 
   spec counted = (old @accepted).last()?.report
   claim succeeds == (counted?.id == report_id and old @waiting is none)
   claim if succeeds { counted?.count.birthday == result }
+  claim identical(self, Group { ..old self, accepted: @accepted, dismissed: @dismissed })
 
   if @accepted.last()?.report.id != report_id {
     fail calls.invalid("Only a group's latest accepted count can be taken back.")

@@ -43,7 +43,7 @@ fn replacements_are_younger(before: State, after: State) -> Bool {
   after.groups.all_new_values(
     before.groups,
     row => origin_of(row),
-    it => before.is_younger_than_replaced(it),
+    it => after.is_younger_than_replaced(it),
   )
     and after.groups.all_changes(before.groups, (id, was, now) => {
       was is none or origin_of(was) == origin_of(now) or not before.has_replacements(id)

@@ -138,16 +138,30 @@ test "a planting that has counts doesn't change" {
   expect editing("ann", db => db.groups.remove(each("counted", "waiting"))) == rule
 }
 
+const age_rule = "replacements are a younger group on the same plot"
+
 test "replacements are a younger group on the same plot" {
-  rule = "replacements are a younger group on the same plot"
   id = each("young", "another")
   expect saving("ann", id, replacement("2024-01-11")) is none
-  expect saving("ann", id, replacement("2024-01-10")) == rule
-  expect saving("ann", id, Group { ..replacement("2024-06-01"), plot_id: "valley" }) == rule
+  expect saving("ann", id, replacement("2024-01-10")) == age_rule
+  expect saving("ann", id, Group { ..replacement("2024-06-01"), plot_id: "valley" }) == age_rule
 
   postdated = Group { ..new_group(), planting: acacias(9, "2024-06-01") }
-  expect saving("ann", "replaced", postdated) == rule
-  expect editing("ann", db => db.groups.remove("replaced")) == rule
+  expect saving("ann", "replaced", postdated) == age_rule
+  expect editing("ann", db => db.groups.remove("replaced")) == age_rule
+}
+
+test "a group isn't removed or made younger by the change that records its replacements" {
+  postdated = Private("roots", Group { ..new_group(), planting: acacias(9, "2024-06-01") })
+  is_removed = each(true, false)
+  expect editing("ann", db => {
+    db.groups.put("another", Private("roots", Group {
+      ..replacement("2024-06-01"),
+      replaces: "new",
+    }))
+
+    if is_removed { db.groups.remove("new") } else { db.groups.put("new", postdated) }
+  }) == age_rule
 }
 
 const origin_rule = "a group keeps its plot, its number, what it replaces and who recorded it"
