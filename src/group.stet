@@ -104,6 +104,7 @@ pub fn Group.hand_in(edit self, report: Report) {
   claim succeeds == (old @waiting is none and (old self).allows(report.count))
   claim identical(self, Group { ..old self, waiting: @waiting })
   claim identical(@waiting, if succeeds { some(report) } else { old @waiting })
+  claim every birthday: Birthday { @earned_at(birthday) == (old self).earned_at(birthday) }
 
   if @waiting is not none {
     fail calls.invalid("This group already has a count waiting for review.")
@@ -153,6 +154,7 @@ pub fn Group.accept(edit self, report_id: Str, stamp: Stamp) {
       and report.handed_in.by != stamp.by
       and (old self).allows(report.count))
   claim if fails { identical(self, old self) }
+  claim every birthday: Birthday { (old self).earned_at(birthday) == 0 or @earned_at(birthday) == (old self).earned_at(birthday) }
   claim if succeeds {
     old @waiting is some(report)
       and @accepted == old @accepted + [Accepted { report, stamp }]
@@ -172,6 +174,7 @@ pub fn Group.accept(edit self, report_id: Str, stamp: Stamp) {
 pub fn Group.dismiss(edit self, report_id: Str, how: Dismissal, stamp: Stamp) {
   claim succeeds == ((old @waiting)?.id == report_id)
   claim identical(self, Group { ..old self, waiting: @waiting, dismissed: @dismissed })
+  claim every birthday: Birthday { @earned_at(birthday) == (old self).earned_at(birthday) }
 
   @dismissed.push(Dismissed { report: @waiting_report(report_id), how, stamp })
   @waiting = none
@@ -183,6 +186,7 @@ pub fn Group.take_back(edit self, report_id: Str, reason: Reason, stamp: Stamp) 
   claim succeeds == (counted?.id == report_id and old @waiting is none)
   claim if succeeds { counted?.count.birthday == result }
   claim identical(self, Group { ..old self, accepted: @accepted, dismissed: @dismissed })
+  claim if succeeds { every other: Birthday { other == result or @earned_at(other) == (old self).earned_at(other) } }
 
   if @accepted.last()?.report.id != report_id {
     fail calls.invalid("Only a group's latest accepted count can be taken back.")

@@ -19,3 +19,18 @@ fn groups_are_on_own_plots(before: State, after: State) -> Bool {
       was is none or was?.owner == now?.owner or not after.has_groups(id)
     })
 }
+
+// This is true at all times, and it's why no partner is ever owed less than nothing.
+pub spec fn State.pays_only_earnings(self) -> Bool {
+  every key: (Text, Int) {
+    @payments.row(key) is none or is_earned(@payments.row(key), @groups.row(key.0), key.1)
+  }
+}
+
+pub proof fn nothing_is_paid_at_first() { claim State {}.pays_only_earnings() }
+
+fn State.has_only_earned_payments(self) -> Bool {
+  claim result == @pays_only_earnings()
+
+  @payments.all().keys().all(key => is_earned(@payments.get(key), @groups.get(key.0), key.1))
+}

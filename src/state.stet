@@ -190,5 +190,14 @@ pub State is saved_state.Stored {
       groups_are_on_own_plots(before, after),
     )
     proved require kept_plots
+
+    // `before` is empty at a start, so that reads every payment. The proof covers later changes.
+    checks.guard_rule(
+      "every payment is what its birthday has earned",
+      before.payments.size() > 0 or after.has_only_earned_payments(),
+    )
+    proved require if before.pays_only_earnings() and checks.have_passed() {
+      after.pays_only_earnings()
+    }
   }
 }

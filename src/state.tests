@@ -326,3 +326,10 @@ test "a group is on a plot of its own partner's" {
     db.plots.remove("valley")
   }) == rule
 }
+
+test "a release wouldn't start on a payment that its group hasn't earned" {
+  var db = sample_state()
+  expect db.has_only_earned_payments()
+  db.groups.put("paid", Private("roots", counted_group([(:first, each(799, 801))])))
+  expect not db.has_only_earned_payments()
+}
