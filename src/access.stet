@@ -88,6 +88,8 @@ pub fn plots(db: State, user: User) -> List<Found<Plot>> {
 
 // A plot's groups, in the order that they were recorded.
 pub fn groups_on(db: State, user: User, plot_id: Str) -> List<Found<Group>> {
+  claim every it in result { db.groups.row(it.id) == Private(it.partner_id, it.row) }
+
   ids = db.groups.all_with_key(it => it.plot, plot_id).keys()
   ids.filter_map(id => found(db, user, id, db.groups.get(id)))
 }

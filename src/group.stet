@@ -154,7 +154,10 @@ pub fn Group.accept(edit self, report_id: Str, stamp: Stamp) {
       and report.handed_in.by != stamp.by
       and (old self).allows(report.count))
   claim if fails { identical(self, old self) }
-  claim every birthday: Birthday { (old self).earned_at(birthday) == 0 or @earned_at(birthday) == (old self).earned_at(birthday) }
+  claim every birthday: Birthday {
+    (old self).earned_at(birthday) == 0 or @earned_at(birthday) == (old self).earned_at(birthday)
+  }
+
   claim if succeeds {
     old @waiting is some(report)
       and @accepted == old @accepted + [Accepted { report, stamp }]
@@ -186,7 +189,11 @@ pub fn Group.take_back(edit self, report_id: Str, reason: Reason, stamp: Stamp) 
   claim succeeds == (counted?.id == report_id and old @waiting is none)
   claim if succeeds { counted?.count.birthday == result }
   claim identical(self, Group { ..old self, accepted: @accepted, dismissed: @dismissed })
-  claim if succeeds { every other: Birthday { other == result or @earned_at(other) == (old self).earned_at(other) } }
+  claim if succeeds {
+    every other: Birthday {
+      other == result or @earned_at(other) == (old self).earned_at(other)
+    }
+  }
 
   if @accepted.last()?.report.id != report_id {
     fail calls.invalid("Only a group's latest accepted count can be taken back.")

@@ -17,9 +17,13 @@ import ./routes
 import ./state { database }
 import ./access
 
-// Only access.open, the rules and the invariants can look inside a partner's rows. This doesn't cover a copy of
-// one.
-claim never uses private_rows.read_as except [access.open, state.State.rules, state.State.invariants]
+// Only access.open, the rules and the invariants can look inside a partner's rows. This doesn't
+// cover a copy of one.
+claim never uses private_rows.read_as except [
+  access.open,
+  state.State.rules,
+  state.State.invariants,
+]
 
 fn main() {
   system.private_file_modes()  // so that this machine's other users can't read what it saves

@@ -17,6 +17,8 @@ pub data Overview { totals: Totals, next_counts: List<Entry>, comparisons: List<
 
 // This covers all the plots that the user may see, or just one partner's among those.
 export query summary(user: User, db: State, now: Now, partner_id: Text?) -> Overview {
+  claim if succeeds and db.pays_only_earnings() { result.totals.are_sound() }
+
   plots =
     portfolio.plots(db, user, now).filter(it => partner_id is none or it.partner_id == partner_id)
   Overview {

@@ -2,6 +2,7 @@
 // from here, so that they agree.
 import time
 import server/backend { User }
+import server/private_rows { Private }
 import ../share/birthday { Birthday }
 import ../share/details { Planting, PlotDetails }
 import ../share/money { Usd }
@@ -9,7 +10,7 @@ import ../share/totals { Totals }
 import ./access { Found }
 import ./group { Group }
 import ./milestones { Milestone }
-import ./state { Plot, State }
+import ./state { Payment, Plot, State }
 import ../share/survival { Curve, Point }
 
 pub data ShownGroup {
@@ -34,6 +35,8 @@ pub data ShownPlot {
 }
 
 pub fn plots(db: State, user: User, now: Moment) -> List<ShownPlot> {
+  claim if succeeds and db.pays_only_earnings() { every it in result { it.totals.are_sound() } }
+
   access.plots(db, user).map(found => show_plot(db, user, found, now))
 }
 
@@ -42,6 +45,10 @@ pub fn plot(db: State, user: User, id: Str, now: Moment) -> ShownPlot {
 }
 
 fn show_plot(db: State, user: User, found: Found<Plot>, now: Moment) -> ShownPlot {
+  claim if succeeds and db.pays_only_earnings() {
+    result.totals.are_sound() and every shown in result.groups { shown.totals.are_sound() }
+  }
+
   on_plot = access.groups_on(db, user, found.id)
   groups = on_plot.map(it => show_group(db, user, it, on_plot, now))
   ShownPlot {
@@ -61,8 +68,11 @@ fn show_group(
   on_plot: [Found<Group>],
   now: Moment,
 ) -> ShownGroup {
+  proved require db.groups.row(found.id) == Private(found.partner_id, found.row)
+  claim if db.pays_only_earnings() { result.totals.are_sound() }
+
   trees = found.row
-  payments = Birthday.all.map(birthday => access.payment(db, user, found.id, birthday))
+  payments = payments_for(db, user, found)
   ShownGroup {
     id: found.id,
     number: trees.number,
@@ -74,6 +84,19 @@ fn show_group(
     curve: curve_of(trees),
     totals: totals_of(trees, paid: payments.sum(it => it?.amount else 0)),
   }
+}
+
+// Gives one for each birthday, which is none until it's paid.
+fn payments_for(db: State, user: User, found: Found<Group>) -> List<Payment?> {
+  proved require db.groups.row(found.id) == Private(found.partner_id, found.row)
+  claim result.size == 3
+  claim if db.pays_only_earnings() {
+    every birthday: Birthday {
+      0 <= (result[Int(birthday)]?.amount else 0) <= found.row.earned_at(birthday)
+    }
+  }
+
+  Birthday.all.map(birthday => access.payment(db, user, found.id, birthday))
 }
 
 fn curve_of(trees: Group) -> Curve {
@@ -90,6 +113,19 @@ fn curve_of(trees: Group) -> Curve {
 }
 
 fn totals_of(trees: Group, paid: Usd) -> Totals {
+  spec rates = trees.rates
+  claim result.earned
+    == trees.accepted.sum(it => rates.at(it.report.count.birthday) * it.report.count.alive)
+  claim result.earned
+    == trees.earned_at(:first) + trees.earned_at(:second) + trees.earned_at(:third)
+  claim result.attainable
+    == trees.attainable_at(:first) + trees.attainable_at(:second) + trees.attainable_at(:third)
+
+  // Each cent of the most that the group could have earned is counted once.
+  claim result.earned + result.attainable + result.lost
+    == (rates.first + rates.second + rates.third) * trees.planting.trees
+  claim if 0 <= paid <= result.earned { result.are_sound() }
+
   earned = Birthday.all.sum(it => trees.earned_at(it))
   attainable = Birthday.all.sum(it => trees.attainable_at(it))
   if_all_lived = Birthday.all.sum(it => trees.rates.at(it) * trees.planting.trees)
