@@ -3,6 +3,7 @@
 import calls
 import server/backend { User }
 import server/private_rows { Private }
+import ./privacy
 import ./roles { Role }
 import ./state { Partner, Payment, Plot, State }
 import ./group { Group }
@@ -77,6 +78,13 @@ pub fn own_group(db: State, user: User, id: Str) -> Found<Group> {
 
 // All the plots that the user may see.
 pub fn plots(db: State, user: User) -> List<Found<Plot>> {
+  claim every it in result { privacy.may_know(db, user, db.plots.row(it.id)?.owner) }
+  claim every id: Text {
+    if privacy.may_know(db, user, db.plots.row(id)?.owner) {
+      any it in result { it.id == id }
+    }
+  }
+
   ids = if is_officer(user) {
     db.plots.all().keys()
   } else {

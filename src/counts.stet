@@ -62,7 +62,11 @@ pub fn send_photo(
 ) {
   folder = database.upload_folder()
   backend_uploads.send(request, caller, database.state(), folder, edit out, (db, user) => {
-    reports = access.group(db, user, group_id).row.reports()
-    reports.first_where(report => report.id == id)?.photo else fail calls.not_found()
+    photo_of(db, user, group_id, id)
   })
+}
+
+pub fn photo_of(db: State, user: User, group_id: Str, id: Str) -> SavedFile {
+  reports = access.group(db, user, group_id).row.reports()
+  reports.first_where(report => report.id == id)?.photo else fail calls.not_found()
 }

@@ -35,7 +35,9 @@ pub data ShownPlot {
 }
 
 pub fn plots(db: State, user: User, now: Moment) -> List<ShownPlot> {
-  claim if succeeds and db.pays_only_earnings() { every it in result { it.totals.are_sound() } }
+  claim if succeeds and db.pays_only_earnings() {
+    every it in result { it.totals.are_sound() }
+  }
 
   access.plots(db, user).map(found => show_plot(db, user, found, now))
 }
