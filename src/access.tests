@@ -40,20 +40,58 @@ test "nobody outside a partner can tell what it has planted, counted or been pai
   two_worlds.run(play, worlds => {
     (cast, newcomer) = (Cast(), joined("newcomer"))
     _ = cast.grow()
-    _ = worlds.secretly_either(
+    outsiders = [cast.bo, newcomer, anonymous()]
+    ridge = worlds.secretly_either(
       owner: cast.ann,
-      outsiders: [cast.bo, newcomer, anonymous()],
+      outsiders: outsiders,
       () => plant_and_be_paid(cast, "Valley", 400),
       () => plant_and_be_paid(cast, "Lagoon", 60),
     )
+
+    for outsider in outsiders { pry(outsider, ridge, 2) }
   })
 }
 
 fn plant_and_be_paid(cast: Cast, plot_name: Name, trees: Planted) -> Reply {
   id = cast.plant(trees, "2026-01-10")
-  cast.count(id, :first, trees, "2027-01-10")
+  handing_in =
+    Server.counts.hand_in(id, count_of(:first, trees, "2027-01-10"), photo_named(plot_name))
+  cast.olga.send(Server.review.accept(id, cast.ann.send(handing_in)))
   cast.olga.send(paying(cast.roots, [(id, :first, usual_terms("Roots").rates.first * trees)]))
-  cast.ann.post_call(Server.plots.add(plot_named(plot_name)))
+  _ = add_plot(cast.ann, plot_name)
+  cast.ann.post_call(Server.plots.one(cast.ridge))
+}
+
+// The scene above has too many ids for every pair to be tried in a photo's address. This one has
+// few, and its outsiders also send the writes whose inputs have to agree.
+test "an outsider who has their ids can't tell whether a group and its photo exist" with scenarios {
+  set_time_limit(5m)
+  two_worlds.run(play, worlds => {
+    (cast, newcomer) = (Cast(), joined("newcomer"))
+    outsiders = [cast.bo, newcomer, anonymous()]
+    ridge = worlds.secretly(owner: cast.ann, outsiders: outsiders, () => {
+      count = count_of(:first, 90, "2027-01-10")
+      _ = cast.ann.send(
+        Server.counts.hand_in(cast.plant(100, "2026-01-10"), count, photo_named("ridge"))
+      )
+      cast.ann.post_call(Server.plots.one(cast.ridge))
+    })
+
+    for outsider in outsiders { pry(outsider, ridge, 0) }
+  })
+}
+
+// Asks for a group that's shown in `plot`, and for its first count. two_worlds compares the
+// replies.
+fn pry(outsider: TestClient, plot: Reply, position: Int) {
+  id = plot.text_at("groups.{position}.id")
+  report_id = plot.text_at("groups.{position}.milestones.0.report.id")
+  planting = acacias(100, "2026-01-10")
+  _ = outsider.get("/photos/{id}/{report_id}")
+  _ = outsider.post_call(Server.counts.withdraw(id, report_id))
+  _ = outsider.post_call(Server.counts.hand_in(id, count_of(:first, 100, "2027-01-10")))
+  _ = outsider.post_call(Server.plantings.correct(id, Edit.of(planting, planting)))
+  _ = outsider.post_call(Server.plantings.remove(id, Seen.of(planting)))
 }
 
 test "only officers can tell what someone's email address is" with scenarios {
@@ -128,16 +166,19 @@ fn report_everything(user: TestClient, officer: TestClient, partner_id: Str, nam
   }
 
   // One count is left accepted but unpaid, and another waiting.
-  photo = Upload<10_000_000> {
-    client_file_name: "{name}.png",
-    client_content_type: "image/png",
-    bytes: tiny_png(),
-  }
-
+  photo = photo_named(name)
   for is_accepted in [true, false] {
     id = user.send(Server.plantings.record(plot_id, none, planting))
     report_id = user.send(Server.counts.hand_in(id, count_of(:first, 90, "2026-01-10"), photo))
     expect user.get("/photos/{id}/{report_id}").status() == 200
     if is_accepted { officer.send(Server.review.accept(id, report_id)) }
+  }
+}
+
+fn photo_named(name: Str) -> Upload<10_000_000> {
+  Upload<10_000_000> {
+    client_file_name: "{name}.png",
+    client_content_type: "image/png",
+    bytes: tiny_png(),
   }
 }

@@ -1,5 +1,6 @@
 // A partner's side of a count: handing it in with its photo, and withdrawing it.
 import calls
+import codec
 import server/backend { After, Request, Tx, User }
 import server/backend_uploads { SavedFile }
 import server/http
@@ -19,10 +20,11 @@ export mutation hand_in(
   count: Count,
   photo: calls.Upload<10_000_000>? = none,
 ) -> After<HandIn, Text> {
-  After(HandIn { group_id, count, photo })
+  // An id from `tx.new_id` has a counter, which would show whether anyone had sent a photo before.
+  After(HandIn { id: codec.hex(Random.bytes(16)), group_id, count, photo })
 }
 
-data HandIn { group_id: Text, count: Count, photo: calls.Upload<10_000_000>? }
+data HandIn { id: Text, group_id: Text, count: Count, photo: calls.Upload<10_000_000>? }
 
 HandIn is backend_uploads.Change {
   fn save(self, user: User, edit db: State, edit tx: Tx, photo: SavedFile?) -> Text {
@@ -35,15 +37,15 @@ HandIn is backend_uploads.Change {
       fail calls.invalid("Choose a JPEG, PNG or WebP picture.", field: "photo")
     }
 
-    (id, handed_in) = (tx.new_id(), Stamp { by: tx.user_id, at: tx.now })
+    handed_in = Stamp { by: tx.user_id, at: tx.now }
     spec earlier = found.row
-    found.row.hand_in(Report { id, count: @count, handed_in, photo })
+    found.row.hand_in(Report { id: @id, count: @count, handed_in, photo })
 
     // The proofs of the rules about age need these two facts spelled out.
     prove identical(found.row, Group { ..earlier, waiting: found.row.waiting })
     prove latest_birthday(found.row.planting.planted_on, @count.counted_on) == @count.birthday
     db.groups.put(@group_id, Private(found.partner_id, found.row))
-    id
+    @id
   }
 }
 
