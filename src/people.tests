@@ -1,5 +1,5 @@
 import test_tabs { css, open_tab }
-import server/scenarios { TestClient, anonymous, checkpoint }
+import server/scenarios { TestClient, anonymous, checkpoint, stored_rows }
 import ./account { joined, mailed_code, signed_in }
 import ./main { play }
 import ./people
@@ -93,5 +93,67 @@ test "someone who is invited to a partner sees it as soon as they sign in"
     office.click("Invite")
     anonymous().send(Server.reset.set_password(mailed_code("ann", since), "a-password"))
     expect signed_in("ann").open_tab("/").texts(css("h1")) == ["Roots"]
+  })
+}
+
+// Invites someone who doesn't answer yet, and returns their account's id and their link's code.
+pub fn still_invited(name: Str, role: Role, partner_id: Text? = none) -> (Text, Text) {
+  (admin, since) = (signed_in("admin"), checkpoint())
+  admin.send(Server.people.invite(name, "{name}@example.com", role, partner_id))
+  (id_of(admin, name), mailed_code(name, since))
+}
+
+test "withdrawing an invitation ends its link and its placement, and frees the address"
+    with scenarios, test_tabs {
+  play(() => {
+    (olga, _) = invited("olga", :officer)
+    (id, code) = still_invited("ann", :partner, add_partner(olga, "Roots"))
+    office = olga.open_tab("/people")
+    office.click("Change ann@example.com")
+    office.click("Withdraw the invitation")
+    expect not office.has_text(css("tbody"), "ann@example.com")
+    expect anonymous().send(Server.reset.set_password(code, "a-password")) fails e
+      and e.kind is :invalid
+    expect stored_rows("placements").is_empty()
+    expect not stored_rows("names").any(row => row.key.contains(id))
+    expect joined("ann").send(Server.account.me()).partner is none
+  })
+}
+
+test "an invitation that has been accepted can't be withdrawn" with scenarios {
+  play(() => {
+    admin = signed_in("admin")
+    (ann, id) = invited("ann", partner_id: add_partner(admin, "Roots"))
+    expect admin.post_call(Server.people.withdraw(id)).status() == 409
+    expect ann.send(Server.account.me()).partner?.name == "Roots"
+  })
+}
+
+test "an officer can't withdraw or replace the invitation of an equal or an admin" with scenarios {
+  role = each(Role.officer, Role.admin)
+  play(() => {
+    ((olga, _), (id, code)) = (invited("olga", :officer), still_invited("cy", role))
+    expect olga.send(Server.people.withdraw(id)) fails e and e.kind is :forbidden
+    expect olga.send(Server.people.invite("cy", "cy@example.com", :partner)) fails e
+      and e.kind is :forbidden
+    anonymous().send(Server.reset.set_password(code, "a-password"))
+    expect olga.send(Server.people.list()).first_where(it => it.id == id)?.role == role
+  })
+}
+
+test "only an admin changes a role, and not their own" with scenarios {
+  play(() => {
+    (admin, (olga, olga_id), (ann, ann_id)) =
+      (signed_in("admin"), invited("olga", :officer), invited("ann"))
+    for (asker, id) in [
+      (ann, ann_id),
+      (olga, ann_id),
+      (olga, olga_id),
+      (admin, id_of(admin, "admin")),
+    ] {
+      for role in Role.all {
+        expect asker.send(Server.people.set_role(id, role)) fails e and e.kind is :forbidden
+      }
+    }
   })
 }
