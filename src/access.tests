@@ -5,7 +5,7 @@ import server/scenarios { Reply, TestClient, anonymous }
 import server/two_worlds
 import ./account { joined, signed_in }
 import ./main { play }
-import ./people { Placement, invited }
+import ./people { Placement, invited, still_invited }
 import ./partners { add_partner, usual_terms }
 import ./cast { Cast, acacias, add_plot, count_of, plot_named }
 import ./plots
@@ -16,6 +16,8 @@ import ./payments { paying }
 import ../share/birthday { Birthday }
 import ../share/details { Planted }
 import ../share/words { Name }
+import ./reset
+import ./roles { Role }
 
 // This fails if a partner can see or change what's another's, or use what's only for officers. It
 // finds each route by itself, so it also covers those that are added later.
@@ -30,7 +32,7 @@ test "each route keeps users apart" with scenarios {
 test "no request breaks a rule or ends in an error of the server's" (seed: request_search.Seed)
     with scenarios {
   set_time_limit(15m)
-  request_search.run(play, seed, set_up_users, requests: 200)
+  request_search.run(play, seed, set_up_with_links, requests: 200)
 }
 
 // The next tests play a scene twice, changing only a secret, and fail if any route then sends an
@@ -124,6 +126,7 @@ fn set_up_users(name: Str) -> Customer {
     (invited("clerk-{name}", :officer), invited("left-{name}", :officer))
   (mover, mover_id) = invited("moved-{name}", partner_id: partner_id)
   unplacing = Edit.of(Placement { partner_id }, Placement { partner_id: none })
+  invite_and_think_again(admin, name)
   report_everything(user, admin, partner_id, name)
   Customer {
     people: [user],
@@ -137,6 +140,29 @@ fn set_up_users(name: Str) -> Customer {
       (mover, admin.new_call(Server.people.place(mover_id, unplacing))),
     ],
   }
+}
+
+// A mailed link works once, and the search can't read mail. So this shows it a used code and an
+// open one, as the names of plots. The access test would then take every plot's name for a secret.
+fn set_up_with_links(name: Str) -> Customer {
+  customer = set_up_users(name)
+  (user, admin) = (customer.people[0], customer.staff[0])
+  (_, used_code) = still_invited(admin, "answered-{name}", :partner)
+  (_, open_code) = still_invited(admin, "invited-{name}", :partner)
+  for code in [used_code, open_code] {
+    _ = add_plot(user, Name.of(code) else panic("a code is short"))
+  }
+
+  _ = user.send(Server.plots.list())
+  user.send(Server.reset.set_password(used_code, "a-password"))
+  customer
+}
+
+fn invite_and_think_again(admin: TestClient, name: Str) {
+  (id, _) = still_invited(admin, "withdrawn-{name}", :partner)
+  for role in [Role.officer, :partner] { admin.send(Server.people.set_role(id, role)) }
+  for is_disabled in [true, false] { admin.send(Server.people.set_disabled(id, is_disabled)) }
+  admin.send(Server.people.withdraw(id))
 }
 
 // Makes the calls whose inputs have to agree with each other, which the test can't make up.

@@ -62,14 +62,14 @@ fn partner_name_of(db: State, user_id: Str) -> Text? {
 
 // Adds a member, and mails them a link. Until they've used it, inviting them again sends a new one.
 // Checking the mail settings needs a port, which a transaction can't use. So this returns `After`,
-// and Invitation's `save` is the transaction.
+// and Invitation's `save` is the transaction. That returns their id.
 export mutation invite(
   _: Staff,
   name: Name,
   email: Text,
   role: Role,
   partner_id: Text? = none,
-) -> After<Invitation, ()> {
+) -> After<Invitation, Text> {
   account_mail.check_can_send()
   After(Invitation { name, email, role, partner_id })
 }
@@ -77,12 +77,13 @@ export mutation invite(
 data Invitation { name: Name, email: Text, role: Role, partner_id: Text? }
 
 Invitation is backend.Change {
-  fn save(self, staff: Staff, edit db: State, edit tx: Tx) {
+  fn save(self, staff: Staff, edit db: State, edit tx: Tx) -> Text {
     if @role is not :partner { roles.check_at_least(staff.role, :admin) }
     member = password_reset.invite(edit tx, @email, members.as_staff(staff), database)
     members.set_role(edit tx, member.id, @role.rank(), members.as_staff(staff), database)
     db.names.put(member.id, @name)
     set_placement(staff, edit db, member.id, @partner_id)
+    member.id
   }
 }
 

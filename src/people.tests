@@ -9,10 +9,9 @@ import ./partners { add_partner }
 
 // Returns someone whom the admin has invited, and their account's id.
 pub fn invited(name: Str, role: Role = :partner, partner_id: Text? = none) -> (TestClient, Text) {
-  (admin, since) = (signed_in("admin"), checkpoint())
-  admin.send(Server.people.invite(name, "{name}@example.com", role, partner_id))
-  anonymous().send(Server.reset.set_password(mailed_code(name, since), "a-password"))
-  (signed_in(name), id_of(admin, name))
+  (id, code) = still_invited(signed_in("admin"), name, role, partner_id)
+  anonymous().send(Server.reset.set_password(code, "a-password"))
+  (signed_in(name), id)
 }
 
 fn id_of(staff: TestClient, name: Str) -> Text {
@@ -97,17 +96,22 @@ test "someone who is invited to a partner sees it as soon as they sign in"
 }
 
 // Invites someone who doesn't answer yet, and returns their account's id and their link's code.
-pub fn still_invited(name: Str, role: Role, partner_id: Text? = none) -> (Text, Text) {
-  (admin, since) = (signed_in("admin"), checkpoint())
-  admin.send(Server.people.invite(name, "{name}@example.com", role, partner_id))
-  (id_of(admin, name), mailed_code(name, since))
+pub fn still_invited(
+  admin: TestClient,
+  name: Str,
+  role: Role,
+  partner_id: Text? = none,
+) -> (Text, Text) {
+  since = checkpoint()
+  id = admin.send(Server.people.invite(name, "{name}@example.com", role, partner_id))
+  (id, mailed_code(name, since))
 }
 
 test "withdrawing an invitation ends its link and its placement, and frees the address"
     with scenarios, test_tabs {
   play(() => {
     (olga, _) = invited("olga", :officer)
-    (id, code) = still_invited("ann", :partner, add_partner(olga, "Roots"))
+    (id, code) = still_invited(signed_in("admin"), "ann", :partner, add_partner(olga, "Roots"))
     office = olga.open_tab("/people")
     office.click("Change ann@example.com")
     office.click("Withdraw the invitation")
@@ -132,7 +136,8 @@ test "an invitation that has been accepted can't be withdrawn" with scenarios {
 test "an officer can't withdraw or replace the invitation of an equal or an admin" with scenarios {
   role = each(Role.officer, Role.admin)
   play(() => {
-    ((olga, _), (id, code)) = (invited("olga", :officer), still_invited("cy", role))
+    ((olga, _), (id, code)) =
+      (invited("olga", :officer), still_invited(signed_in("admin"), "cy", role))
     expect olga.send(Server.people.withdraw(id)) fails e and e.kind is :forbidden
     expect olga.send(Server.people.invite("cy", "cy@example.com", :partner)) fails e
       and e.kind is :forbidden

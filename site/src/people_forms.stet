@@ -12,7 +12,7 @@ pub view InviteDialog(choices: [ListedPartner], is_admin: Bool, on.close) {
   <FormDialog title="New invitation" on.close={on.close()}>
     <form
       on.submit={
-        await Server.people.invite(form)
+        _ = await Server.people.invite(form)
         toasts.show("The invitation is on its way.", kind: :success)
         on.close()
       }
