@@ -1,0 +1,185 @@
+// Compares the server with a plain model, which is written from NOTES.md and counts in cents. A
+// step has to be accepted exactly when the model allows it, and everyone's totals have to be the
+// model's.
+import calls { Edit, ExportCall }
+import random { Rng }
+import sim
+import server/scenarios { TestClient, kill, start }
+import ../share/details { Alive, PartnerDetails, Planted }
+import ../share/money { Rates }
+import ./cast { Cast, acacias, add_plot, count_of }
+import ./counts
+import ./main { play }
+import ./overview
+import ./partners
+import ./payments { paying }
+import ./plantings
+import ./plots
+import ./review
+
+data ModelPartner { id: Text, person: TestClient, plot_ids: List<Text>, cents: List<Int> }
+data ModelCount { id: Text, age: Int, alive: Int, is_paid: Bool = false }
+
+data ModelGroup {
+  id: Text,
+  partner: ModelPartner,  // as it was when the group was recorded
+  year: Int,
+  planted: Int,
+  accepted: List<ModelCount> = [],
+  waiting: ModelCount? = none,
+  latest_id: Text? = none,  // of the last count that was handed in, whatever became of it
+}
+
+fn ModelGroup.alive(self) -> Int { @accepted.last()?.alive else @planted }
+fn ModelGroup.age(self) -> Int { @accepted.last()?.age else 0 }
+
+test "the server accepts what a plain model does, and has the same totals" (seed: sim.Seed)
+    with scenarios {
+  set_time_limit(2m)
+  play(() => {
+    cast = Cast()
+    var rng = random.new(seed), both = model_partners(cast), groups = List<ModelGroup>()
+    for round in 0..6 {
+      if round == 3 { change_rates(cast.olga, edit both[rng.below(2)]) }
+      groups.push(plant(both[rng.below(2)], edit rng))
+      for _ in 0..25 {
+        position = rng.below(groups.size)
+        take_step(cast.olga, edit groups[position], edit rng)
+      }
+
+      compare_totals(cast.olga, both, groups)
+    }
+
+    kill()
+    start([])
+    compare_totals(cast.olga, both, groups)
+  })
+}
+
+fn model_partners(cast: Cast) -> List<ModelPartner> {
+  cast.olga.send(Server.partners.list()).map(listed => {
+    person = if listed.id == cast.roots { cast.ann } else { cast.bo }
+    plot_ids: List<Text> = [add_plot(person, "North"), add_plot(person, "South")]
+    ModelPartner { id: listed.id, person, plot_ids, cents: [50, 75, 125] }
+  })
+}
+
+fn change_rates(officer: TestClient, edit partner: ModelPartner) {
+  terms = officer.send(Server.partners.one(partner.id))
+  changed = PartnerDetails { ..terms, rates: Rates { first: 0, second: 3.01, third: 7.07 } }
+  _ = officer.send(Server.partners.update(partner.id, Edit.of(terms, changed)))
+  partner.cents = [0, 301, 707]
+}
+
+fn plant(partner: ModelPartner, edit rng: Rng) -> ModelGroup {
+  (year, planted) = (rng.between(2023, 2025), Planted(rng.between(1, 9)))
+  planting = acacias(planted, "{year}-01-10")
+  id = partner.person.send(Server.plantings.record(partner.plot_ids[rng.below(2)], none, planting))
+  ModelGroup { id, partner, year, planted }
+}
+
+table Step  | weight: F64 {
+  hand_in   | 5.0
+  accept    | 4.0
+  pay       | 3.0
+  withdraw  | 0.5
+  send_back | 0.5
+  take_back | 1.0
+}
+
+fn take_step(officer: TestClient, edit trees: ModelGroup, edit rng: Rng) {
+  id = copy trees.latest_id else return hand_in(edit trees, edit rng)
+  is_waiting = trees.waiting is not none
+  match Step.all[rng.weighted(Step.all.map(it => it.weight)) else panic("each has a weight")] {
+    :hand_in => hand_in(edit trees, edit rng)
+    :pay => pay(officer, edit trees, rng.between(1, 3))
+    :accept => {
+      _ = attempt(is_waiting, officer, Server.review.accept(trees.id, id))
+      if trees.waiting.take() is some(count) { trees.accepted.push(count) }
+    }
+    :withdraw => {
+      _ = attempt(is_waiting, trees.partner.person, Server.counts.withdraw(trees.id, id))
+      trees.waiting = none
+    }
+    :send_back => {
+      _ = attempt(is_waiting, officer, Server.review.send_back(trees.id, id, "No."))
+      trees.waiting = none
+    }
+    :take_back => if rng.choice(trees.accepted) is some(count) {
+      is_allowed = count.age == trees.age() and not count.is_paid and not is_waiting
+      _ = attempt(is_allowed, officer, Server.review.take_back(trees.id, count.id, "No."))
+      if is_allowed { _ = trees.accepted.pop() }
+    }
+  }
+}
+
+fn hand_in(edit trees: ModelGroup, edit rng: Rng) {
+  (age, alive) =
+    (rng.between(1, min(trees.age() + 2, 3)), max(trees.alive() + rng.between(-2, 1), 0))
+  year = trees.year + age
+  is_allowed =
+    trees.waiting is none and age > trees.age() and alive <= trees.alive() and year <= 2027
+  count = count_of(Birthday.all[age - 1], Alive(alive), "{year}-01-10")
+  if attempt(is_allowed, trees.partner.person, Server.counts.hand_in(trees.id, count)) is some(id) {
+    trees.waiting = ModelCount { id, age, alive }
+    trees.latest_id = id
+  }
+}
+
+// If that birthday has no accepted count, this tries to pay it for the trees that are standing.
+fn pay(officer: TestClient, edit trees: ModelGroup, age: Int) {
+  counted = trees.accepted.first_where(it => it.age == age)
+  cents = (counted?.alive else trees.alive()) * trees.partner.cents[age - 1]
+  is_allowed = counted?.is_paid == false and cents > 0
+  payment = paying(trees.partner.id, [(trees.id, Birthday.all[age - 1], Usd.units(cents))])
+  _ = attempt(is_allowed, officer, payment)
+  for edit count in trees.accepted {
+    if is_allowed and count.age == age { count.is_paid = true }
+  }
+}
+
+// Sends the call, and expects it to be refused unless it's allowed.
+fn attempt<T: Owned>(is_allowed: Bool, client: TestClient, call: ExportCall<T>) -> T? {
+  if is_allowed { return some(client.send(call)) }
+  expect client.send(call) fails e and e.kind is :invalid
+  none
+}
+
+fn model_totals(groups: [ModelGroup]) -> Totals {
+  var totals = Totals {}
+  for trees in groups {
+    totals.planted += trees.planted
+    totals.standing += trees.alive()
+    if trees.age() == 0 { totals.uncounted += trees.planted }
+    for age in 1..=3 {
+      cents = trees.partner.cents[age - 1]
+      if trees.accepted.first_where(it => it.age == age) is some(count) {
+        totals.earned += Usd.units(cents * count.alive)
+        totals.lost += Usd.units(cents * (trees.planted - count.alive))
+        if count.is_paid { totals.paid += Usd.units(cents * count.alive) }
+      } else if age < trees.age() {
+        totals.lost += Usd.units(cents * trees.planted)
+      } else {
+        totals.attainable += Usd.units(cents * trees.alive())
+        totals.lost += Usd.units(cents * (trees.planted - trees.alive()))
+      }
+    }
+  }
+
+  totals
+}
+
+fn compare_totals(officer: TestClient, both: [ModelPartner], groups: [ModelGroup]) {
+  expect officer.send(Server.overview.summary(none)).totals == model_totals(groups)
+  listed = officer.send(Server.partners.list())
+  for ModelPartner { id, person, .. } in both {
+    expected = model_totals(groups.filter(it => it.partner.id == id))
+    expect listed.first_where(it => it.id == id)?.totals == expected
+    expect officer.send(Server.overview.summary(id)).totals == expected
+    expect person.send(Server.overview.summary(none)).totals == expected
+
+    ledger = person.send(Server.payments.ledger()).map(it => it.milestone)
+    expect ledger.sum(it => it.amount) == expected.earned
+    expect ledger.filter(it => it.stage is :paid).sum(it => it.amount) == expected.paid
+  }
+}
