@@ -14,6 +14,7 @@ fn sample_state() -> State {
   db.partners.put("canopy", Partner { details: usual_terms("Canopy") })
   db.placements.put("ann", "roots")
   db.placements.put("bo", "canopy")
+  db.placements.put("cy", "nobody")  // No change could have saved this.
   db.plots.put("ridge", Private("roots", Plot { details: plot_named("Ridge") }))
   db.plots.put("valley", Private("roots", Plot { details: plot_named("Valley") }))
   db.plots.put("lagoon", Private("canopy", Plot { details: plot_named("Lagoon") }))
@@ -24,6 +25,9 @@ fn sample_state() -> State {
   db.groups.put("waiting", Private("roots", waiting_group(900)))
   db.groups.put("withdrawn", Private("roots", dismissed_by("ann", :withdrawn)))
   db.groups.put("olga's", Private("roots", Group { ..new_group(), waiting: olgas_report() }))
+  db.groups.put("counted twice", Private("roots", counted_group([(:first, 800), (:second, 700)])))
+  db.groups.put("waiting again", Private("roots", waiting_again()))
+  db.groups.put("dead", Private("roots", counted_group([(:first, 0)])))
   db.groups.put("paid", Private("roots", counted_group([(:first, 800)])))
   db.payments.put(("paid", 1), payment_of(400))
   db
@@ -49,6 +53,10 @@ fn replacement(planted_on: Str) -> Group {
 
 fn waiting_group(alive: Alive) -> Group {
   Group { ..new_group(), waiting: report_of(:first, alive) }
+}
+
+fn waiting_again() -> Group {
+  Group { ..counted_group([(:first, 800)]), waiting: report_of(:second, 700) }
 }
 
 // What becomes of the group "waiting".
@@ -210,6 +218,7 @@ test "each birthday is paid once, on its own accepted count" {
   expect paying("olga", ("counted", 1), payment_of(400, "canopy")) == rule
   expect paying("olga", ("counted", each(2, 4)), payment_of(400)) == rule
   expect paying("olga", ("waiting", 1), payment_of(450)) == rule
+  expect paying("olga", ("dead", 1), payment_of(0)) == rule
   expect paying("olga", ("paid", 1), payment_of(400, reference: "TR-2")) == rule
   expect editing("olga", db => db.payments.remove(("paid", 1))) == rule
 }
@@ -231,6 +240,7 @@ test "a waiting count isn't swapped for another with its id, even by withdrawing
     == keeping_rule
   renamed = Report { ..raised, id: "again" }
   expect saving("ann", "withdrawn", Group { ..withdrawn, waiting: renamed }) is none
+  expect saving("ann", "waiting", Group { ..new_group(), waiting: renamed }) == keeping_rule
 }
 
 test "a count doesn't take the id of one that was accepted" {
@@ -255,6 +265,27 @@ test "a count is dismissed just as it was, and stays that way" {
   var taken_back = taken_back_by("olga")
   taken_back.dismissed[0].acceptance = each(none, some(stamp_of("omar")))
   expect saving("olga", "counted", taken_back) == keeping_rule
+}
+
+test "nothing else is slipped in with a decision" {
+  var doubled = dismissed_by("ann", :withdrawn)
+  doubled.dismissed.insert(0, dismissed_by("olga", :returned("No.")).dismissed[0])
+  expect saving("ann", "waiting", doubled) == keeping_rule
+
+  var returned = waiting_again(), taken_back = counted_group([(:first, 800), (:second, 700)])
+  returned.dismiss("second", :returned("No."), stamp_of("olga"))
+  _ = taken_back.take_back("second", "No.", stamp_of("olga"))
+  for (id, decided) in [("waiting again", returned), ("counted twice", taken_back)] {
+    expect saving("olga", id, decided) is none
+  }
+
+  expect saving("olga", "waiting again", Group { ..returned, accepted: [] }) == keeping_rule
+  expect saving("olga", "waiting again", taken_back_by("olga")) == keeping_rule
+  still_accepted = Group { ..taken_back_by("olga"), accepted: returned.accepted }
+  expect saving("olga", "counted", still_accepted) == keeping_rule
+
+  first_raised = counted_group([(:first, 900), (:second, 700)])
+  expect saving("olga", "waiting again", first_raised) == review_rule
 }
 
 test "a count that has been decided doesn't go on waiting" {
@@ -313,6 +344,8 @@ test "plots and people belong to partners that exist" {
   rule = "plots and people belong to partners that exist"
   expect editing("olga", db => db.partners.remove(each("roots", "canopy"))) == rule
   expect editing("olga", db => db.placements.put("bo", "nobody")) == rule
+  stray = Private("nobody", Plot { details: plot_named("Stray") })
+  expect editing("cy", db => db.plots.put("stray", stray)) == rule
 }
 
 test "a group is on a plot of its own partner's" {
