@@ -19,6 +19,10 @@ pub fn Group.earned_at(self, birthday: Birthday) -> Usd {
 
 // What a birthday that's still to be counted would earn if no more trees died.
 pub fn Group.attainable_at(self, birthday: Birthday) -> Usd {
+  // A birthday that has been counted or skipped can earn nothing more.
+  spec is_past = any it in @accepted { it.report.count.birthday.years >= birthday.years }
+  claim if is_past { result == 0 } else { result == @rates.at(birthday) * @standing() }
+
   if birthday.years > @counted_years() { @rates.at(birthday) * @standing() } else { 0 }
 }
 
