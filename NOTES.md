@@ -3,7 +3,7 @@
 ## Open questions about the spec
 The brief leaves these open. Each has the answer that the app gives today.
 
-- **Who vouches for a planting date?** The partner's word is taken, and old plantings may be entered. So a partner could give replacements too early a date, though never the date of the trees that they replace. The officer is warned on each count of a group that was recorded more than 90 days after its date.
+- **Who vouches for a planting date?** The partner's word is taken, and old plantings may be entered. So a partner could give replacements too early a date, though never the date of the trees that they replace. They could also record them as a first planting, which may have any past date. The officer is warned on each count of a group that was recorded more than 90 days after its date.
 - **Is there a deadline for a count?** There's one for making it, and none for handing it in. A count belongs to the latest birthday that the trees had reached on the day it was made. The officer is warned if it came in more than 90 days later.
 - **Is a skipped birthday paid from a later count?** No, since each is paid "on that count alone". It's lost when a later count is accepted.
 - **May gaps be filled before a count has shown them?** Yes, since partners replant in the first rains. So their number isn't limited by the counted losses. The form says how many gaps are known.
@@ -18,13 +18,16 @@ Who may see and do what:
 - Program officers see every partner. Only they add partners, set rates, place people, accept or return counts and record payments. They don't report for a partner.
 - An admin is an officer who also gives out roles.
 - Nobody accepts a count that they handed in, even after a promotion.
+- Whatever is recorded bears the name of the person who did it, and the time.
 
 Trees and money:
 - A group's accepted count is never more than its previous one, or than the number planted.
+- A count is never edited or swapped, so an officer accepts the number that they saw. It stays in its group's history, whatever becomes of it.
 - No birthday is counted before the trees have reached it.
 - Each birthday is paid once: its own accepted count, times that birthday's rate.
 - A payment is never changed or removed, and nor is the count that it was for.
 - A group keeps the rates that its partner had when it was recorded.
+- A group is on a plot of its own partner's. It never moves to another, and what it replaces never changes.
 - Replacements are a new group on the same plot, planted later than the group whose gaps they fill. Their birthdays run from their own planting date.
 - A planting can't be changed or removed while it has a count that's waiting or accepted.
 
@@ -37,6 +40,6 @@ Trees and money:
 - Trees that were planted on February 29 have their birthdays on February 28.
 - An officer can take back a group's latest accepted count, unless it's paid or a later one is waiting. It then counts as returned.
 - A date is "in the future" until it has begun in some time zone. What's due goes by the date in UTC.
-- A group that has replacements can't be removed or given another date, and a plot that has groups can't be removed.
+- A group that has replacements can't be removed or given another date, and a plot that has groups can't be removed. A partner can never be removed.
 - Partners' names differ, and so do the names of one partner's plots.
 - A count may have one photo, of up to 10 MB. It's kept as it came, with any location that's in it, and only its partner and the officers see it.

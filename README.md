@@ -17,31 +17,50 @@ That needs Node 22.15 or later. Sign in at http://127.0.0.1:8081, add a partner,
 To check a change, run `stet prove --thorough` and `stet test --thorough --scripts`. Run `stet accept` if it changes a saved type.
 
 ## What's proved
-For every mutation, including any that's added later (`State.rules` in src/state.stet):
+For every mutation, including any that's added later (`State.rules` and `State.invariants` in src/state.stet):
 - A birthday is paid at most once, by an officer, to the group's partner, for exactly its own accepted count times its rate. The payment and that count then never change.
-- A count is only accepted by an officer who didn't hand it in, and just as it was handed in.
-- No count is handed in with a date that's before its birthday, or in the future.
-- Replacements are dated later than the group that they replace, and are on its plot.
+- A count is only accepted by an officer who didn't hand it in, and just as it was handed in. Only its partner withdraws it, and only an officer returns it.
+- While its group exists, a count is never edited or dropped, and no other count in that group gets its id.
+- Each planting, count, decision and payment bears the name of whoever saved it, and the time.
+- A count is for the latest birthday that its trees had reached on its date, which isn't in the future.
+- Replacements are dated later than the group that they replace, and are on its plot. No group changes its plot or what it replaces.
+- A group is on a plot of its own partner's. Plots and people are only given to a partner that exists, and no partner is removed.
 - Only a partner's own people change its plots and plantings, or hand in its counts. Only officers set rates and place people.
 - A group keeps the rates that it began with, and its planting can't change while it has a waiting or accepted count.
 
-For the functions that decide (src/group.stet, src/earnings.stet, src/access.stet and share/birthday.stet):
-- The check of a count passes exactly those that are no more than the planting and every accepted count, are for a later birthday, and were made at that age. Accepting a count keeps a group's counts from rising. A group's type also checks that whenever any other code changes it.
+For the life of a count (src/group.stet and share/birthday.stet):
+- A group takes a count exactly when none is waiting, and the count is no more than the planting and every accepted count, is for a later birthday, and was made at that age.
+- It lets such a count be accepted exactly when that's the one waiting, and by someone else. Accepting keeps its counts from rising.
 - A birthday falls a whole number of years after the planting date that it's worked out from.
-- What a birthday "could still earn" is the most that a count could now earn for it.
-- A stored plot, group or payment opens only for an officer or that partner's people. The compiler checks that only the rules have another way to look inside one.
 
-The proofs trust Stet's store. They can't show that a date or a count is true.
+For the totals (src/earnings.stet, src/portfolio.stet and share/totals.stet):
+- A group has earned its accepted counts times their rates. It could still earn its standing trees times the rates of its later birthdays, and no count could earn more. Those two and what's lost add up to what it would earn if every tree lived.
+- Earned, paid, owed, could still earn and lost are never below zero, and no more trees stand than were planted. That holds for a group, a plot and the overview.
+
+For who sees what (src/privacy.stet and src/access.stet):
+- A stored plot, group or payment opens only for an officer or that partner's people. The compiler checks that only the rules and invariants have another way to look inside one.
+- A partner's list of plots has all of its own, and no others.
+- Looking up another partner, or its plot, group or photo, gets the same refusal as one that doesn't exist.
+
+The proofs trust Stet's store, and its word for who is calling and in what role. They can't show that a date or a count is true, or that trees which were recorded as a first planting aren't really replacements. The rules about changes say nothing of what an earlier release saved.
+
+## What's checked as it runs
+- The rules above are checked again at each change, which saves nothing if it breaks one. One more is only checked that way: that only an officer sets someone else's name.
+- A group's type checks that its accepted counts never rise, whichever code changes it.
+- A count's id is random, and each hand-in checks that it's new to the group. The proof about ids rests on that check.
+- A new release doesn't start on a group that isn't on its own partner's plot, a plot or placement whose partner is missing, or a payment that wasn't earned.
 
 ## What's only tested
-- Everything on the page, and the adding up behind it: totals, curves, what's due, the history and the spreadsheet.
-- That no reply, refusal or photo tells one partner about another. Ids do show roughly when a record was made.
+- That the server accepts a valid request, and that its totals cover the right groups and payments. src/portfolio.tests compares both with a plain model, for counts and payments.
+- Everything on the page, and the curves, what's due, the history, the ledger, the spreadsheet and the list of partners.
+- That nothing else in a reply or a refusal tells one partner about another, such as a number or an order. The id of a plot or group does show when it was made, and whether another record was made in the same millisecond.
+- That a planting or a payment isn't dated in the future, that a payment isn't dated before its count, and that names differ.
 - Which day counts as today, and the wording of refusals.
 - Out-of-date screens, people acting at once, lost replies, crashes and restarts.
-- Joining, signing in and giving out roles.
+- Joining, signing in, invitations and giving out roles.
 
 ## Reading the code
-Start with src/group.stet, which has the life of a count. src/state.stet and src/rules.stet have the tables and their rules, src/access.stet says who may see what, and src/portfolio.stet works out the figures. The page is in site/src/, and share/ has what both sides use. src/cast.tests has the people and trees that most tests start from.
+Start with src/group.stet, which has the life of a count. src/state.stet, src/rules.stet and src/invariants.stet have the tables and their rules, src/access.stet says who may see what, and src/portfolio.stet works out the figures. The page is in site/src/, and share/ has what both sides use. src/cast.tests has the people and trees that most tests start from.
 
 The page uses Stet's look, data tables, dialogs, menus, tabs, toasts, tooltips, icons and zoomable picture. It draws its own charts, since there's no part for them. It leaves out `uploads`, which sends each file by itself, because a photo has to be saved with its count. It leaves out `combobox`, since its only choices are short lists of roles and partners.
 
