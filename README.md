@@ -21,7 +21,7 @@ For every mutation, including any that's added later (`State.rules` and `State.i
 - A birthday is paid at most once, by an officer, to the group's partner, for exactly its own accepted count times its rate. The payment and that count then never change.
 - A count is only accepted by an officer who didn't hand it in, and just as it was handed in. Only its partner withdraws it, and only an officer returns it.
 - While its group exists, a count is never edited or dropped, and no other count in that group gets its id.
-- Each planting, count, decision and payment bears the name of whoever saved it, and the time.
+- Each planting, count, decision and payment bears the name of whoever recorded it, and the time. Correcting a planting doesn't change those.
 - A count is for the latest birthday that its trees had reached on its date, which isn't in the future.
 - Replacements are dated later than the group that they replace, and are on its plot. No group changes its plot or what it replaces.
 - A group is on a plot of its own partner's. Plots and people are only given to a partner that exists, and no partner is removed.
@@ -45,7 +45,7 @@ For who sees what (src/privacy.stet and src/access.stet):
 The proofs trust Stet's store, and its word for who is calling and in what role. They can't show that a date or a count is true, or that trees which were recorded as a first planting aren't really replacements. The rules about changes say nothing of what an earlier release saved.
 
 ## What's checked as it runs
-- The rules above are checked again at each change, which saves nothing if it breaks one. One more is only checked that way: that only an officer sets someone else's name.
+- The rules for every mutation are checked again at each change, which saves nothing if it breaks one. One more is only checked that way: that only an officer sets someone else's name.
 - A group's type checks that its accepted counts never rise, whichever code changes it.
 - A count's id is random, and each hand-in checks that it's new to the group. The proof about ids rests on that check.
 - A new release doesn't start on a group that isn't on its own partner's plot, a plot or placement whose partner is missing, or a payment that wasn't earned.
