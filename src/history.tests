@@ -1,9 +1,12 @@
+import calls { Edit }
 import test_tabs { css }
 import server/scenarios { wait }
-import ./cast { Cast }
+import ./cast { Cast, acacias }
 import ./counts
 import ./main { play }
 import ./payments { paying }
+import ./people { invited }
+import ./plantings
 import ./review
 
 test "a plot's history keeps every count and decision, the newest first" with scenarios, test_tabs {
@@ -34,6 +37,20 @@ test "a plot's history keeps every count and decision, the newest first" with sc
       "ann withdrew a count of 8 for the 1st birthday.",
       "ann handed in a count of 8 for the 1st birthday.",
       "ann recorded 1,000 trees.",
+    ]
+  })
+}
+
+test "a correction is in the name of whoever made it" with scenarios, test_tabs {
+  play(() => {
+    cast = Cast()
+    (trees, (cy, _)) = (cast.plant(1, "2027-02-01"), invited("cy", partner_id: cast.roots))
+    wait(48h)
+    raising = Edit.of(acacias(1, "2027-02-01"), acacias(5_000, "2027-01-01"))
+    _ = cy.send(Server.plantings.correct(trees, raising))
+    expect cast.ann.open_tab("/plots/{cast.ridge}").texts(css(".history li")) == [
+      "cy corrected the planting from 1 Acacia on Feb 1, 2027 to 5,000 Acacia on Jan 1, 2027. Group 1 · Mar 3, 2027",
+      "ann recorded 1 tree. Group 1 · Mar 1, 2027",
     ]
   })
 }

@@ -1,10 +1,12 @@
+import calls { Edit }
 import codec
 import test_tabs { css }
 import server/scenarios { anonymous, becomes_true, wait }
 import ./account { signed_in }
-import ./cast { Cast }
+import ./cast { Cast, acacias, count_of }
 import ./counts
 import ./main { play }
+import ./plantings
 
 with scenarios, test_tabs
 
@@ -61,6 +63,27 @@ test "the queue has the oldest first, and warns of what the numbers don't show" 
       "This group's gaps have had 50 replacements, which this count should leave out.",
     ]
     expect cast.ann.send(Server.review.queue()) fails e and e.kind is :forbidden
+  })
+}
+
+test "trees that are added to an old planting by a late correction come with a warning" {
+  play(() => {
+    cast = Cast()
+    (early, late) = (cast.plant(1, "2027-02-28"), cast.plant(1, "2027-02-27"))
+    wait(24h * 89)
+    ann = signed_in("ann")
+    for (id, day) in [(early, "2027-02-28"), (late, "2027-02-27")] {
+      _ = ann.send(Server.plantings.correct(id, Edit.of(acacias(1, day), acacias(5_000, day))))
+    }
+
+    wait(24h * 280)
+    for id in [early, late] {
+      _ = signed_in("ann").send(Server.counts.hand_in(id, count_of(:first, 5_000, "2028-03-01")))
+    }
+
+    expect signed_in("olga").open_tab("/review").texts(css(".alert")) == [
+      "This planting was corrected 91 days after its date. It was first recorded as 1 Acacia on Feb 27, 2027. Check that the trees are as old as it says.",
+    ]
   })
 }
 
