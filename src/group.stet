@@ -22,6 +22,9 @@ pub type Dismissal = returned(Reason) | withdrawn
 // `acceptance` is there if the count was accepted, and then taken back.
 pub data Dismissed { report: Report, how: Dismissal, stamp: Stamp, acceptance: Stamp? = none }
 
+// `was` is the planting as it had been until then.
+pub data Correction { was: Planting, stamp: Stamp }
+
 pub data Group {
   plot_id: Text,
   number: Int,      // People know it by this, as in "Group 2".
@@ -29,6 +32,7 @@ pub data Group {
   planting: Planting,
   rates: Rates,
   recorded: Stamp,
+  corrections: List<Correction> = [],
   accepted: List<Accepted> = [],
   waiting: Report? = none,
   dismissed: List<Dismissed> = [],

@@ -177,6 +177,17 @@ fn stamps_are_true(before: State, after: State, tx: Tx) -> Bool {
     })
 }
 
+// Otherwise trees could be added to an old planting, and take its age unnoticed.
+fn corrections_are_kept(before: State, after: State, tx: Tx) -> Bool {
+  after.groups.all_changes(before.groups, (_, was, now) => {
+    later = opened(now) else return true
+    earlier = opened(was) else return later.corrections.is_empty()
+    if later.planting == earlier.planting { return later.corrections == earlier.corrections }
+    made = Correction { was: earlier.planting, stamp: Stamp { by: tx.user_id, at: tx.now } }
+    has_one_more(later.corrections, earlier.corrections) and later.corrections.last() == made
+  })
+}
+
 pub fn has_own_stamp(payment: Private<Payment>?, tx: Tx) -> Bool {
   is_own(opened(payment)?.recorded, tx)
 }

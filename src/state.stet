@@ -11,7 +11,7 @@ import server/store
 import ./roles { Role }
 import ../share/details { PartnerDetails, PlotDetails, Transfer }
 import ../share/words { Name }
-import ./group { Accepted, Group, Stamp }
+import ./group { Accepted, Correction, Group, Stamp }
 import ./today
 import ../share/birthday { Birthday, latest_birthday }
 import ../share/money { Usd }
@@ -174,6 +174,12 @@ pub State is saved_state.Stored {
       stamps_are_true(before, after, tx),
     )
     proved require kept_stamps
+
+    kept_corrections = tx.keeps_rule(
+      "a planting only changes by a correction, which keeps what it was, who changed it and when",
+      corrections_are_kept(before, after, tx),
+    )
+    proved require kept_corrections
   }
 
   // This runs after every change too, and on all the rows when a new release starts on them. The

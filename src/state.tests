@@ -4,7 +4,7 @@
 import ./cast { acacias, plot_named }
 import ./group { Dismissal, Dismissed, Report, counted_group, new_group, report_of, stamp_of }
 import ./partners { usual_terms }
-import ../share/details { Alive }
+import ../share/details { Alive, Planting }
 import ../share/words { Reference }
 
 // Ann works for Roots, and Bo for Canopy. Roots has a group at each stage, which its id names.
@@ -19,6 +19,7 @@ fn sample_state() -> State {
   db.plots.put("valley", Private("roots", Plot { details: plot_named("Valley") }))
   db.plots.put("lagoon", Private("canopy", Plot { details: plot_named("Lagoon") }))
   db.groups.put("new", Private("roots", new_group()))
+  db.groups.put("corrected", Private("roots", corrected_group()))
   db.groups.put("counted", Private("roots", counted_group([(:first, 800)])))
   db.groups.put("replaced", Private("roots", new_group()))
   db.groups.put("young", Private("roots", replacement("2024-06-01")))
@@ -50,6 +51,13 @@ fn olgas_report() -> Report {
 fn replacement(planted_on: Str) -> Group {
   Group { ..new_group(), replaces: "replaced", planting: acacias(50, planted_on) }
 }
+
+fn corrected(trees: Group, planting: Planting, stamp: Stamp = stamp_of("ann")) -> Group {
+  corrections = trees.corrections + [Correction { was: trees.planting, stamp }]
+  Group { ..trees, planting, corrections }
+}
+
+fn corrected_group() -> Group { corrected(new_group(), acacias(900, "2024-01-10")) }
 
 fn waiting_group(alive: Alive) -> Group {
   Group { ..new_group(), waiting: report_of(:first, alive) }
@@ -141,7 +149,7 @@ test "a group keeps the rates that its partner had at first" {
 test "a planting that has counts doesn't change" {
   rule = "a planting that has counts doesn't change"
   planting = acacias(2_000, "2024-01-10")
-  expect saving("ann", "new", Group { ..new_group(), planting }) is none
+  expect saving("ann", "new", corrected(new_group(), planting)) is none
   expect saving("ann", "counted", Group { ..counted_group([(:first, 800)]), planting }) == rule
   expect editing("ann", db => db.groups.remove(each("counted", "waiting"))) == rule
 }
@@ -149,8 +157,11 @@ test "a planting that has counts doesn't change" {
 const age_rule = "replacements are a younger group on the same plot"
 
 test "replacements are a younger group on the same plot" {
+  expect saving("ann", "another", replacement("2024-01-11")) is none
+  expect saving("ann", "young", corrected(replacement("2024-06-01"), acacias(50, "2024-01-11")))
+    is none
+
   id = each("young", "another")
-  expect saving("ann", id, replacement("2024-01-11")) is none
   expect saving("ann", id, replacement("2024-01-10")) == age_rule
   expect saving("ann", id, Group { ..replacement("2024-06-01"), plot_id: "valley" }) == age_rule
 
@@ -338,6 +349,29 @@ test "an officer does nothing in another's name, or under another date" {
     expect saving("olga", "waiting", returned) == stamp_rule
     expect paying("olga", ("counted", 1), payment_of(400, recorded: stamp)) == stamp_rule
   }
+}
+
+const correction_rule =
+  "a planting only changes by a correction, which keeps what it was, who changed it and when"
+
+test "a planting only changes by a correction, which keeps what it was, who changed it and when" {
+  (trees, planting) =
+    (corrected_group(), each(acacias(901, "2024-01-10"), acacias(900, "2024-01-09")))
+  expect saving("ann", "corrected", corrected(trees, planting)) is none
+  expect saving("ann", "corrected", Group { ..trees, planting }) == correction_rule
+  for stamp in false_stamps("ann") {
+    expect saving("ann", "corrected", corrected(trees, planting, stamp)) == correction_rule
+  }
+
+  var rewritten = corrected(trees, planting)
+  rewritten.corrections[each(0, 1)].was.trees = 5
+  expect saving("ann", "corrected", rewritten) == correction_rule
+}
+
+test "no correction vanishes from a group's history, or is made up for it" {
+  forgotten = Group { ..corrected_group(), corrections: [] }
+  expect saving(each("ann", "olga"), "corrected", forgotten) == correction_rule
+  expect saving("ann", "another", corrected_group()) == correction_rule
 }
 
 test "plots and people belong to partners that exist" {
