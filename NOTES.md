@@ -3,8 +3,7 @@
 ## Open questions about the spec
 The brief leaves these open. Each has the answer that the app gives today.
 
-- **Who vouches for a planting date?** The partner's word is taken, and old plantings may be entered. So a partner could give replacements too early a date, though never the date of the trees that they replace. They could also record them as a first planting, which may have any past date. The officer is warned on each count of a group that was recorded more than 90 days after its date.
-- **Should a plot's history show who corrected a planting?** It doesn't. It shows the corrected planting under the name and time of its first recording.
+- **Who vouches for a planting date?** The partner's word is taken, and old plantings may be entered. So a partner could give replacements too early a date, though never the date of the trees that they replace. They could also record them as a first planting, which may have any past date. The officer is warned on each count of a group that was recorded or corrected more than 90 days after its date.
 - **Is there a deadline for a count?** There's one for making it, and none for handing it in. A count belongs to the latest birthday that the trees had reached on the day it was made. The officer is warned if it came in more than 90 days later.
 - **Is a skipped birthday paid from a later count?** No, since each is paid "on that count alone". It's lost when a later count is accepted.
 - **May gaps be filled before a count has shown them?** Yes, since partners replant in the first rains. So their number isn't limited by the counted losses. The form says how many gaps are known.
@@ -19,7 +18,7 @@ Who may see and do what:
 - Program officers see every partner. Only they add partners, set rates, place people, accept or return counts and record payments. They don't report for a partner.
 - An admin is an officer who also gives out roles.
 - Nobody accepts a count that they handed in, even after a promotion.
-- Each planting, count, decision and payment bears the name of whoever recorded it, and the time.
+- Each planting, correction, count, decision and payment bears the name of whoever recorded it, and the time. A correction keeps what the planting was before.
 
 Trees and money:
 - A group's accepted count is never more than its previous one, or than the number planted.

@@ -21,7 +21,7 @@ For every mutation, including any that's added later (`State.rules` and `State.i
 - A birthday is paid at most once, by an officer, to the group's partner, for exactly its own accepted count times its rate. The payment and that count then never change.
 - A count is only accepted by an officer who didn't hand it in, and just as it was handed in. Only its partner withdraws it, and only an officer returns it.
 - While its group exists, a count is never edited or dropped, and no other count in that group gets its id.
-- Each planting, count, decision and payment bears the name of whoever recorded it, and the time. Correcting a planting doesn't change those.
+- Each planting, correction, count, decision and payment bears the name of whoever recorded it, and the time. A planting only changes by a correction, which keeps what it was before.
 - A count is for the latest birthday that its trees had reached on its date, which isn't in the future.
 - Replacements are dated later than the group that they replace, and are on its plot. No group changes its plot or what it replaces.
 - A group is on a plot of its own partner's. Plots and people are only given to a partner that exists, and no partner is removed.

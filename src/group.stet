@@ -74,6 +74,8 @@ pub fn Group.standing(self) -> Alive {
 // The age in years at the latest accepted count, or 0 if there hasn't been one.
 pub fn Group.counted_years(self) -> Int { @accepted.last()?.report.count.birthday.years else 0 }
 
+pub fn Group.first_recorded(self) -> Planting { @corrections.first()?.was else @planting }
+
 pub fn Group.has_counts(self) -> Bool { @waiting is not none or not @accepted.is_empty() }
 
 // Every count that has been handed in, whatever became of it.

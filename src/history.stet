@@ -10,6 +10,7 @@ import ./state { State }
 
 pub type Deed =
   | recorded(Planting)
+  | corrected(was: Planting, now: Planting)
   | handed_in(Count)
   | accepted(Count)
   | returned(count: Count, reason: Text)
@@ -38,7 +39,12 @@ export query of_plot(user: User, db: State, id: Text) -> List<Event> {
 }
 
 fn deeds_of(trees: Group) -> List<(Stamp, Deed)> {
-  var deeds: List<(Stamp, Deed)> = [(trees.recorded, :recorded(trees.planting))]
+  var deeds: List<(Stamp, Deed)> = [(trees.recorded, :recorded(trees.first_recorded()))]
+  for position, correction in trees.corrections {
+    next = trees.corrections.get(position + 1)?.was else trees.planting
+    deeds.push((correction.stamp, :corrected(correction.was, next)))
+  }
+
   for dismissed in trees.dismissed {
     count = dismissed.report.count
     deeds.push((dismissed.report.handed_in, :handed_in(count)))

@@ -54,3 +54,18 @@ test "a correction is in the name of whoever made it" with scenarios, test_tabs 
     ]
   })
 }
+
+test "each correction shows its own change, and a save that changes nothing isn't one"
+    with scenarios {
+  play(() => {
+    (cast, day) = (Cast(), "2026-01-10")
+    trees = cast.plant(1, day)
+    (one, two, three) = (acacias(1, day), acacias(2, day), acacias(3, day))
+    for (was, now) in [(one, two), (two, two), (two, three)] {
+      _ = cast.ann.send(Server.plantings.correct(trees, Edit.of(was, now)))
+    }
+
+    expect cast.ann.send(Server.history.of_plot(cast.ridge)).map(it => it.deed)
+      == [:corrected(two, three), :corrected(one, two), :recorded(one)]
+  })
+}

@@ -4,7 +4,7 @@ import server/backend { Tx, User }
 import server/private_rows { Private }
 import ../share/details { Planting }
 import ./access
-import ./group { Group, Stamp }
+import ./group { Correction, Group, Stamp }
 import ./state { State }
 import ./today
 
@@ -44,9 +44,11 @@ export mutation correct(
 ) -> Planting {
   saved = uncounted_group(db, user, id)
   planting = change.over(saved.row.planting)
+  if planting == saved.row.planting { return planting }
   if planting.planted_on != saved.row.planting.planted_on { check_has_no_replacements(db, id) }
 
-  corrected = Group { ..saved.row, planting }
+  correction = Correction { was: saved.row.planting, stamp: Stamp { by: tx.user_id, at: tx.now } }
+  corrected = Group { ..saved.row, planting, corrections: saved.row.corrections + [correction] }
   check_date(db, user, corrected, tx.now)
   db.groups.put(id, Private(saved.partner_id, corrected))
   planting

@@ -1,9 +1,10 @@
 // An officer's side of a count: accepting or returning it. These take the count's id, and need no
 // `Seen`, since nothing that the decision rests on can change while a count is waiting.
 import calls
-import time
+import time { Date }
 import server/backend { Now, Staff, Tx, User }
 import server/private_rows { Private }
+import ../share/details { Planting }
 import ../share/words { Reason }
 import ./access { Found }
 import ./group { Group, Stamp }
@@ -19,10 +20,12 @@ pub data WaitingCount {
   partner_name: Text,
   group: ShownGroup,
   milestone: Milestone,
+  first_recorded: Planting,
   handed_in_by: Text,
   handed_in_at: Moment,
   is_own: Bool,          // The officer handed it in, while they worked for the partner.
   days_to_record: Int,   // from the planting's date until it was recorded
+  days_to_correct: Int,  // from the planting's date until its last correction, or 0 if it had none
   days_to_hand_in: Int,  // from the count's date until it was handed in
 }
 
@@ -32,7 +35,7 @@ export query queue(staff: Staff, db: State, now: Now) -> List<WaitingCount> {
 }
 
 fn describe(db: State, officer: User, found: Found<Group>, now: Moment) -> WaitingCount {
-  Group { plot_id, planting, recorded, waiting, .. } = found.row
+  Group { plot_id, planting, recorded, corrections, waiting, .. } = found.row
   report = waiting else panic("the queue has only groups that are waiting")
   plot = portfolio.plot(db, officer, plot_id, now)
   shown = plot.groups.first_where(it => it.id == found.id) else panic("a group is on its plot")
@@ -43,13 +46,17 @@ fn describe(db: State, officer: User, found: Found<Group>, now: Moment) -> Waiti
     partner_name: plot.partner_name,
     group: shown,
     milestone: shown.milestones[Int(report.count.birthday)],
+    first_recorded: found.row.first_recorded(),
     handed_in_by: account.name_of(db, report.handed_in.by),
     handed_in_at: report.handed_in.at,
     is_own: report.handed_in.by == officer.id,
-    days_to_record: time.days_between(planting.planted_on, time.date(recorded.at)),
-    days_to_hand_in: time.days_between(report.count.counted_on, time.date(report.handed_in.at)),
+    days_to_record: days_until(planting.planted_on, recorded),
+    days_to_correct: corrections.last().map(it => days_until(planting.planted_on, it.stamp)) else 0,
+    days_to_hand_in: days_until(report.count.counted_on, report.handed_in),
   }
 }
+
+fn days_until(day: Date, stamp: Stamp) -> Int { time.days_between(day, time.date(stamp.at)) }
 
 export mutation accept(staff: Staff, edit db: State, edit tx: Tx, group_id: Text, id: Text) {
   var found = access.group(db, User.of_staff(staff), group_id)

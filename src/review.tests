@@ -76,6 +76,8 @@ test "trees that are added to an old planting by a late correction come with a w
       _ = ann.send(Server.plantings.correct(id, Edit.of(acacias(1, day), acacias(5_000, day))))
     }
 
+    mending = Edit.of(acacias(5_000, "2027-02-27"), acacias(5_001, "2027-02-27"))
+    _ = ann.send(Server.plantings.correct(late, mending))  // This doesn't hide the first figure.
     wait(24h * 280)
     for id in [early, late] {
       _ = signed_in("ann").send(Server.counts.hand_in(id, count_of(:first, 5_000, "2028-03-01")))

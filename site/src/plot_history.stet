@@ -2,7 +2,7 @@
 import locale
 import ../../share/details { Count }
 import ../../src/history { Deed, Event }
-import ./wording { dollars }
+import ./wording { dollars, planting_text }
 
 const shown_at_first = 8
 
@@ -31,6 +31,8 @@ pub view PlotHistory(events: [Event]) {
 fn deed_text(deed: Deed) -> Text {
   match deed {
     :recorded(planting) => "recorded {planting.trees.with_noun("tree", "trees")}."
+    :corrected(was, now) =>
+      "corrected the planting from {planting_text(was)} to {planting_text(now)}."
     :handed_in(count) => "handed in {count_text(count)}."
     :accepted(count) => "accepted {count_text(count)}."
     :returned(count, _) => "returned {count_text(count)}."

@@ -9,7 +9,7 @@ import ./count_form { SkipWarning }
 import ./figures { Figure }
 import ./layout { Shell }
 import ./reason_form { ReasonDialog }
-import ./wording { dollars, percent }
+import ./wording { dollars, percent, planting_text }
 import ./count_photo { CountPhoto }
 
 view ReviewScreen() at "/review" in Shell {
@@ -79,6 +79,11 @@ view Cautions(waiting: WaitingCount) {
   if waiting.days_to_record > grace_days {
     <p class="alert warning">
       "This planting was recorded {waiting.days_to_record.with_commas()} days after its date. Check that the trees are as old as it says."
+    </p>
+  }
+  if waiting.days_to_correct > grace_days {
+    <p class="alert warning">
+      "This planting was corrected {waiting.days_to_correct.with_commas()} days after its date. It was first recorded as {planting_text(waiting.first_recorded)}. Check that the trees are as old as it says."
     </p>
   }
   if waiting.days_to_hand_in > grace_days {

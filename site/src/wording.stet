@@ -1,11 +1,16 @@
 // How figures are written on every screen.
 import locale
+import ../../share/details { Planting }
 import ../../share/money { Rates, Usd }
 
 pub fn dollars(amount: Usd) -> Text { locale.money(amount, "USD") }
 
 pub fn rates_text(rates: Rates) -> Text {
   "{dollars(rates.first)} · {dollars(rates.second)} · {dollars(rates.third)}"
+}
+
+pub fn planting_text(planting: Planting) -> Text {
+  "{planting.trees.with_commas()} {planting.species} on {locale.date(planting.planted_on)}"
 }
 
 // This rounds to the nearest, except that only all is 100%, and only none is 0%.
