@@ -1,8 +1,10 @@
 import test_tabs { css, open_tab }
 import server/scenarios { TestClient, anonymous, checkpoint, stored_rows }
 import ./account { joined, mailed_code, signed_in }
+import ./cast { Cast }
 import ./main { play }
 import ./people
+import ./plots
 import ./reset
 import ./roles { Role }
 import ./partners { add_partner }
@@ -160,5 +162,37 @@ test "only an admin changes a role, and not their own" with scenarios {
         expect asker.send(Server.people.set_role(id, role)) fails e and e.kind is :forbidden
       }
     }
+  })
+}
+
+test "an officer can't arrange to keep a partner's plots after a demotion" with scenarios {
+  play(() => {
+    (cast, (omar, id)) = (Cast(), invited("omar", :officer))
+    placing = Edit.of(Placement { partner_id: none }, Placement { partner_id: cast.roots })
+    for officer in [omar, cast.olga] {
+      expect officer.send(Server.people.place(id, placing)) fails e
+        and e.message == "An officer can't be placed with a partner."
+    }
+
+    admin = signed_in("admin")
+    expect admin.send(Server.people.invite("cy", "cy@example.com", :officer, cast.roots)) fails e
+      and e.message == "An officer can't be placed with a partner."
+    admin.send(Server.people.set_role(id, :partner))
+    expect omar.send(Server.plots.list()).is_empty()
+  })
+}
+
+test "someone who left a partner to be an officer doesn't get it back by a demotion"
+    with scenarios {
+  play(() => {
+    (cast, admin) = (Cast(), signed_in("admin"))
+    (_, id) = invited("cy", partner_id: cast.roots)
+    admin.send(Server.people.set_role(id, :partner))  // That's no change of role.
+    expect signed_in("cy").send(Server.plots.list()).size == 1
+    for role in [each(Role.officer, Role.admin), :partner] {
+      admin.send(Server.people.set_role(id, role))
+    }
+
+    expect signed_in("cy").send(Server.plots.list()).is_empty()
   })
 }
