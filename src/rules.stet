@@ -2,6 +2,19 @@
 // it, and are none where there's no such row.
 part of state
 
+// An officer's placement wouldn't show until they were demoted, and would then let them in. Either
+// a placement or a role could break this.
+fn officers_are_unplaced(before: State, after: State, tx: Tx) -> Bool {
+  after.placements.all_changes(before.placements, (id, _, _) => not after.is_placed_officer(tx, id))
+    and tx.members.new_roles().all(it => not after.is_placed_officer(tx, it.id))
+}
+
+fn State.is_placed_officer(self, tx: Tx, user_id: Str) -> Bool {
+  @placements.has(user_id)
+    and tx.members.get(user_id) is some(member)
+    and member.role >= Role.officer.rank()
+}
+
 fn only_own_plots(before: State, after: State, tx: Tx) -> Bool {
   after.plots.all_changes(before.plots, (_, was, now) => {
     before.may_report(tx, was) and before.may_report(tx, now)

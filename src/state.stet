@@ -98,6 +98,8 @@ pub State is saved_state.Stored {
     only_own_name = names.all_changes(before.names, (id, _, _) => id == tx.user_id)
     tx.guard_rule("only an officer can set someone else's name", only_own_name or is_officer(tx))
 
+    tx.guard_rule("an officer works for no partner", officers_are_unplaced(before, after, tx))
+
     kept_office = tx.keeps_rule(
       "only an officer sets a partner's rates, or places someone with it",
       is_officer(tx)

@@ -119,6 +119,20 @@ test "only an officer places someone with a partner" {
   expect editing("bo", db => db.placements.put("bo", "roots")) == office_rule
 }
 
+test "an officer works for no partner" {
+  (role, is_placed_first) = (each(Role.partner, Role.officer, Role.admin), each(true, false))
+  var before = sample_state()
+  var tx = saved_state.fake_tx("olga", stamp_of("olga").at, Role.admin.rank())
+  id = copy members.add_account(edit tx, "di@example.com", members.no_password(), database).id
+  members.set_role(edit tx, id, role.rank(), members.allowed_by_app(), database)
+  var after = copy before
+  after.placements.put(id, "roots")
+  if is_placed_first { before = copy after }
+  saved_state.run_rules(before, after, edit tx)
+  broken: Text? = if role is :partner { none } else { "an officer works for no partner" }
+  expect tx.broken_rule.map(e => Text(e.text())) == broken
+}
+
 const ownership_rule = "only a partner's own people report its plots and trees"
 
 test "only a partner's own people change its plots" {
