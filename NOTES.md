@@ -17,6 +17,7 @@ Who may see and do what:
 - Only a partner's own people add its plots, record its plantings, and hand in or withdraw its counts.
 - Program officers see every partner. Only they add partners, set rates, place people, accept or return counts and record payments. They don't report for a partner.
 - An admin is an officer who also gives out roles.
+- An officer is placed with no partner. A change of role ends someone's placement.
 - Nobody accepts a count that they handed in, even after a promotion.
 - Each planting, correction, count, decision and payment bears the name of whoever recorded it, and the time. A correction keeps what the planting was before.
 

@@ -45,7 +45,7 @@ For who sees what (src/privacy.stet and src/access.stet):
 The proofs trust Stet's store, and its word for who is calling and in what role. They can't show that a date or a count is true, or that trees which were recorded as a first planting aren't really replacements. The rules about changes say nothing of what an earlier release saved.
 
 ## What's checked as it runs
-- The rules for every mutation are checked again at each change, which saves nothing if it breaks one. One more is only checked that way: that only an officer sets someone else's name.
+- The rules for every mutation are checked again at each change, which saves nothing if it breaks one. Two more are only checked that way: that only an officer sets someone else's name, and that an officer isn't placed with a partner.
 - A group's type checks that its accepted counts never rise, whichever code changes it.
 - A count's id is random, and each hand-in checks that it's new to the group. The proof about ids rests on that check.
 - A new release doesn't start on a group that isn't on its own partner's plot, a plot or placement whose partner is missing, or a payment that wasn't earned.

@@ -82,7 +82,7 @@ Invitation is backend.Change {
     member = password_reset.invite(edit tx, @email, members.as_staff(staff), database)
     members.set_role(edit tx, member.id, @role.rank(), members.as_staff(staff), database)
     db.names.put(member.id, @name)
-    set_placement(staff, edit db, member.id, @partner_id)
+    set_placement(staff, edit db, tx, member.id, @partner_id)
     member.id
   }
 }
@@ -93,17 +93,22 @@ pub data Placement { partner_id: Text? }
 export mutation place(
   staff: Staff,
   edit db: State,
+  edit tx: Tx,
   id: Text,
   change: Edit<Placement>,
 ) -> Placement {
   if not db.names.has(id) { fail calls.not_found("There's no such person.") }
   placement = change.over(Placement { partner_id: db.placements.get(id) })
-  set_placement(staff, edit db, id, placement.partner_id)
+  set_placement(staff, edit db, tx, id, placement.partner_id)
   placement
 }
 
-fn set_placement(staff: Staff, edit db: State, user_id: Str, partner_id: Text?) {
+fn set_placement(staff: Staff, edit db: State, tx: Tx, user_id: Str, partner_id: Text?) {
   if partner_id is some(id) {
+    if tx.members.get(user_id)?.role != Role.partner.rank() {
+      fail calls.invalid("An officer can't be placed with a partner.")
+    }
+
     _ = access.partner(db, User.of_staff(staff), id)
     db.placements.put(user_id, id)
   } else {
@@ -118,8 +123,10 @@ export mutation withdraw(staff: Staff, edit db: State, edit tx: Tx, id: Text) {
   db.placements.remove(id)
 }
 
-export mutation set_role(staff: Staff, edit _db: State, edit tx: Tx, id: Text, role: Role) {
+// A new role ends their placement, so whoever is demoted sees no partner until they're placed.
+export mutation set_role(staff: Staff, edit db: State, edit tx: Tx, id: Text, role: Role) {
   roles.check_at_least(staff.role, :admin)
+  if tx.members.get(id)?.role != role.rank() { db.placements.remove(id) }
   members.set_role(edit tx, id, role.rank(), members.as_staff(staff), database)
 }
 
