@@ -96,3 +96,14 @@ test "the next counts are all those that are needed, and the five that come soon
     expect tab.texts(css(".next-counts a")) == numbers.map(number => "Ridge, Group {number}")
   })
 }
+
+test "a birthday that was missed doesn't hide the count that's due now" {
+  play(() => {
+    cast = Cast()
+    _ = cast.plant(100, "2025-02-10")
+    expect cast.ann.open_tab("/").texts(css(".next-counts li")) == [
+      "Ridge, Group 1 1st birthday, Feb 10, 2026 Count overdue",
+      "Ridge, Group 1 2nd birthday, Feb 10, 2027 Count due",
+    ]
+  })
+}
