@@ -1,6 +1,6 @@
 // Compares the server with a plain model, which is written from NOTES.md and counts in cents. A
 // step has to be accepted exactly when the model allows it, and everyone's totals have to be the
-// model's.
+// model's. So do the counts that are asked for.
 import calls { Edit, ExportCall }
 import random { Rng }
 import sim
@@ -42,6 +42,7 @@ test "the server accepts what a plain model does, and has the same totals" (seed
     for round in 0..6 {
       if round == 3 { change_rates(cast.olga, edit both[rng.below(2)]) }
       groups.push(plant(both[rng.below(2)], edit rng))
+      compare_needed_counts(cast.olga, groups)
       for _ in 0..25 {
         position = rng.below(groups.size)
         take_step(cast.olga, edit groups[position], edit rng)
@@ -167,6 +168,26 @@ fn model_totals(groups: [ModelGroup]) -> Totals {
   }
 
   totals
+}
+
+// The group and the age of each count that could be handed in now.
+fn model_needed_counts(groups: [ModelGroup]) -> List<(Text, Int)> {
+  var needed = List<(Text, Int)>()
+  for trees in groups {
+    if trees.waiting is not none or trees.alive() == 0 { continue }
+    for age in 1..=3 {
+      if age > trees.age() and trees.year + age <= 2027 { needed.push((trees.id, age)) }
+    }
+  }
+
+  needed.sorted()
+}
+
+fn compare_needed_counts(officer: TestClient, groups: [ModelGroup]) {
+  listed = officer.send(Server.overview.summary(none)).next_counts
+  needed = listed.filter(it => it.milestone.stage.needs_count)
+  expect needed.map(it => (it.group_id, it.milestone.birthday.years)).sorted()
+    == model_needed_counts(groups)
 }
 
 fn compare_totals(officer: TestClient, both: [ModelPartner], groups: [ModelGroup]) {
