@@ -34,7 +34,7 @@ Trees and money:
 
 ## Other rules that a user would notice
 - Money is in US dollars. The app records payments, and doesn't send them. A payment is dated no earlier than its counts.
-- A group has one count waiting at a time. A count is shown as overdue 90 days after its birthday.
+- A group has one count waiting at a time, and isn't asked for another until that's decided. Otherwise the overview lists every count that it needs. A count is shown as overdue 90 days after its birthday.
 - "Could still earn" assumes that no more trees die. It includes overdue birthdays, and ignores a count until it's accepted.
 - A group that has no accepted count is taken to be all standing.
 - Removing a group removes its returned and withdrawn counts too.

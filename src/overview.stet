@@ -33,7 +33,7 @@ const most_upcoming = 5
 // Every count that's needed now, the most pressing first, and then the next few that will be.
 fn next_counts(plots: [ShownPlot]) -> List<Entry> {
   var entries = plots.flat_map(plot => {
-    plot.groups.filter_map(group => plot.entry(group, try next_count(group.milestones)))
+    plot.groups.flat_map(group => to_count(group.milestones).map(it => plot.entry(group, it)))
   })
 
   entries.sort_by(it => (Int(it.milestone.stage), it.milestone.date))
@@ -42,9 +42,12 @@ fn next_counts(plots: [ShownPlot]) -> List<Entry> {
   entries
 }
 
-fn next_count(milestones: [Milestone]) -> Milestone? {
-  if milestones.any(it => it.stage is :waiting) { return none }
-  milestones.filter(it => it.stage.needs_count or it.stage is :upcoming).min_by(it => Int(it.stage))
+// The birthdays of one group that need a count, or if none does, the next that will.
+fn to_count(milestones: [Milestone]) -> List<Milestone> {
+  if milestones.any(it => it.stage is :waiting) { return [] }
+  needed = milestones.filter(it => it.stage.needs_count)
+  if not needed.is_empty() { return needed }
+  [milestones.first_where(it => it.stage is :upcoming) else return []]
 }
 
 fn curves_by(facet: Facet, plots: [ShownPlot]) -> List<Curve> {
