@@ -133,6 +133,30 @@ test "a partner is warned before a count skips a birthday" {
   })
 }
 
+test "a returned count stays on its birthday only while it fits the corrected planting" {
+  (trees, planted_on, shown) = each(
+    (
+      "950",
+      "2026-01-09",
+      "Jan 9, 2027 Returned 900 alive · 95% Check the planting. Up to $475.00: 950 × $0.50 Hand in a count",
+    ),
+    ("100", "2026-01-10", "Jan 10, 2027 Count due Up to $50.00: 100 × $0.50 Hand in a count"),
+    ("1000", "2026-12-10", "Dec 10, 2027 Still growing Up to $500.00: 1,000 × $0.50"),
+  )
+  play(() => {
+    cast = Cast()
+    id = cast.plant(1_000, "2026-01-10")
+    report_id = cast.hand_in(id, :first, 900, "2027-01-10")
+    cast.olga.send(Server.review.send_back(id, report_id, "Check the planting."))
+    tab = cast.ann.open_tab("/plots/{cast.ridge}")
+    tab.click("Change Group 1")
+    tab.click("Correct the planting")
+    save_planting(tab, trees, planted_on)
+    expect tab.texts(css(".birthday"))[0] == "1st birthday {shown}"
+    expect tab.has_text(css(".history"), "Check the planting.")
+  })
+}
+
 test "a planting is recorded once, whatever the network does" {
   play(() => {
     cast = Cast()
