@@ -30,6 +30,15 @@ pub fn Milestone.new(
   payment: Payment?,
   today: Date,
 ) -> Milestone {
+  // A planting can be corrected once its count is returned. Even then, nobody is shown more
+  // survivors than were planted, or asked to count for a birthday that hasn't come.
+  claim if result.stage.needs_count {
+    match result.report?.count {
+      some(count) => count.alive <= trees.planting.trees and result.date <= count.counted_on
+      none => result.date <= today
+    }
+  }
+
   stage = if payment is none { unpaid_stage(trees, birthday, today) } else { Stage.paid }
   returned = if stage is :returned { last_dismissed(trees, birthday) } else { none }
   waiting = if stage is :waiting { trees.waiting } else { none }
