@@ -37,6 +37,7 @@ Trees and money:
 - A group has one count waiting at a time, and isn't asked for another until that's decided. Otherwise the overview lists every count that it needs. A count is shown as overdue 90 days after its birthday.
 - "Could still earn" assumes that no more trees die. It includes overdue birthdays, and ignores a count until it's accepted.
 - A group that has no accepted count is taken to be all standing.
+- A returned count is shown on its birthday until another is handed in, or a correction to the planting means that it no longer fits.
 - Removing a group removes its returned and withdrawn counts too.
 - Trees that were planted on February 29 have their birthdays on February 28.
 - An officer can take back a group's latest accepted count, unless it's paid or a later one is waiting. It then counts as returned.

@@ -1,6 +1,6 @@
 // Where each of a group's three birthdays stands, as the screens show it.
 import time { Date }
-import ../share/birthday { Birthday }
+import ../share/birthday { Birthday, latest_birthday }
 import ../share/details { Count, Transfer }
 import ../share/money { Usd }
 import ../share/stage { Stage, grace_days }
@@ -69,6 +69,11 @@ fn unpaid_stage(trees: Group, birthday: Birthday, today: Date) -> Stage {
   if days_since < 0 { :upcoming } else if days_since <= grace_days { :due } else { :overdue }
 }
 
+// If a correction to the planting has made nonsense of that count, it's left to the history.
 fn last_dismissed(trees: Group, birthday: Birthday) -> Dismissed? {
-  trees.dismissed.last_where(it => it.report.count.birthday == birthday)
+  last = try trees.dismissed.last_where(it => it.report.count.birthday == birthday)
+  (count, planting) = (last.report.count, trees.planting)
+  fits = count.alive <= planting.trees
+    and latest_birthday(planting.planted_on, count.counted_on) == birthday
+  if fits { last } else { none }
 }
