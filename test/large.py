@@ -1,0 +1,94 @@
+#!/usr/bin/env python3
+# Fills the built server with thousands of groups, and fails if the review queue is then slow. It
+# should take a fraction of a second, so the limit leaves room for a busy machine.
+import http.client
+import json
+import os
+import re
+import subprocess
+import time
+import uuid
+
+GROUPS = 2_000
+LIMIT_SECONDS = 5
+PASSWORD = "a-long-password"
+
+
+class Client:
+    def __init__(self):
+        self.cookie = ""
+
+    def call(self, export, **arguments):
+        connection = http.client.HTTPConnection("127.0.0.1", int(os.environ["PORT"]), timeout=60)
+        connection.request("POST", f"/_calls/{export}", json.dumps(arguments), {
+            "content-type": "application/json",
+            "cookie": self.cookie,
+            "idempotency-key": str(uuid.uuid4()),
+            "origin": os.environ["URL"],
+        })
+        reply = connection.getresponse()
+        body = reply.read()
+        connection.close()
+        assert reply.status == 200, f"{export} got {reply.status}: {body[:200]}"
+        self.cookie = reply.getheader("set-cookie", self.cookie).split(";")[0]
+        return json.loads(body)
+
+    def call_quickly(self, export, **arguments):
+        start = time.monotonic()
+        result = self.call(export, **arguments)
+        seconds = time.monotonic() - start
+        assert seconds < LIMIT_SECONDS, f"{export} took {seconds:.1f} s"
+        return result
+
+
+def wait_for_log(pattern):
+    for _ in range(300):
+        with open("log") as log:
+            if found := re.search(pattern, log.read()):
+                return found
+        time.sleep(0.1)
+    raise AssertionError(f"the server never logged {pattern}")
+
+
+def signed_in(name):
+    client = Client()
+    client.call("account/sign_in", email=f"{name}@example.com", password=PASSWORD)
+    return client
+
+
+def invite_partner(admin):
+    rates = {"first": "0.50", "second": "0.75", "third": "1.25"}
+    partner_id = admin.call("partners/add", details={"name": "Roots", "region": "", "rates": rates})
+    admin.call(
+        "people/invite", name="Ann", email="ann@example.com", role="partner", partner_id=partner_id
+    )
+    Client().call("reset/set_password", code=wait_for_log(r"/reset#([\w.-]+)")[1], password=PASSWORD)
+    return signed_in("ann")
+
+
+def plant_and_count(partner, plot_id):
+    planting = {"species": "Acacia", "planted_on": "2020-06-01", "trees": 100}
+    group_id = partner.call("plantings/record", plot_id=plot_id, replaces=None, planting=planting)
+    count = {"birthday": "first", "counted_on": "2021-06-01", "alive": 90}
+    partner.call("counts/hand_in", group_id=group_id, count=count)
+
+
+def check():
+    wait_for_log("listening")
+    admin = signed_in("admin")
+    ann = invite_partner(admin)
+    ridge = ann.call("plots/add", details={"name": "Ridge", "place": ""})
+    for _ in range(GROUPS):
+        plant_and_count(ann, ridge)
+
+    assert len(admin.call_quickly("review/queue")) == GROUPS
+
+
+settings = {"SMTP": "log", "ADMIN_EMAIL": "admin@example.com", "ADMIN_PASSWORD": PASSWORD}
+with open("log", "w") as log:
+    server = subprocess.Popen(os.environ["PROGRAM"], env=os.environ | settings, stdout=log, stderr=log)
+try:
+    check()
+finally:
+    server.kill()
+    server.wait()
