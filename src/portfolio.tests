@@ -14,7 +14,6 @@ import ./overview
 import ./partners
 import ./payments { paying }
 import ./plantings
-import ./plots
 import ./review
 
 data ModelPartner { id: Text, person: TestClient, plot_ids: List<Text>, cents: List<Int> }

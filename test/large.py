@@ -1,5 +1,5 @@
 #!/usr/bin/env python3
-# Fills the built server with thousands of groups, and fails if the review queue is then slow. It
+# Fills the built server with thousands of groups, and fails if any screen's query is then slow. Each
 # should take a fraction of a second, so the limit leaves room for a busy machine.
 import http.client
 import json
@@ -9,7 +9,8 @@ import subprocess
 import time
 import uuid
 
-GROUPS = 2_000
+GROUPS = 2_000  # on one plot
+PLOTS = 500  # more, with one group each
 LIMIT_SECONDS = 5
 PASSWORD = "a-long-password"
 
@@ -63,25 +64,52 @@ def invite_partner(admin):
         "people/invite", name="Ann", email="ann@example.com", role="partner", partner_id=partner_id
     )
     Client().call("reset/set_password", code=wait_for_log(r"/reset#([\w.-]+)")[1], password=PASSWORD)
-    return signed_in("ann")
+    return signed_in("ann"), partner_id
 
 
-def plant_and_count(partner, plot_id):
-    planting = {"species": "Acacia", "planted_on": "2020-06-01", "trees": 100}
-    group_id = partner.call("plantings/record", plot_id=plot_id, replaces=None, planting=planting)
-    count = {"birthday": "first", "counted_on": "2021-06-01", "alive": 90}
-    partner.call("counts/hand_in", group_id=group_id, count=count)
+def add_plot(partner, name):
+    return partner.call("plots/add", details={"name": name, "place": ""})
+
+
+# Returns the ids of the group and of its count, which is waiting.
+def plant_and_count(partner, plot_id, replaces=None):
+    planted_on = "2020-07-01" if replaces else "2020-06-01"
+    planting = {"species": "Acacia", "planted_on": planted_on, "trees": 100}
+    group_id = partner.call("plantings/record", plot_id=plot_id, replaces=replaces, planting=planting)
+    count = {"birthday": "first", "counted_on": "2021-07-01", "alive": 90}
+    return group_id, partner.call("counts/hand_in", group_id=group_id, count=count)
 
 
 def check():
     wait_for_log("listening")
     admin = signed_in("admin")
-    ann = invite_partner(admin)
-    ridge = ann.call("plots/add", details={"name": "Ridge", "place": ""})
-    for _ in range(GROUPS):
-        plant_and_count(ann, ridge)
+    ann, partner_id = invite_partner(admin)
+    ridge = add_plot(ann, "Ridge")
+    oldest, _ = plant_and_count(ann, ridge)
+    for number in range(1, GROUPS):
+        plant_and_count(ann, ridge, replaces=oldest if number % 2 == 0 else None)
 
+    for number in range(PLOTS):
+        group_id, count_id = plant_and_count(ann, add_plot(ann, f"Farm {number}"))
+        admin.call("review/accept", group_id=group_id, id=count_id)
+
+    for client in [ann, admin]:
+        client.call_quickly("account/me")
+        client.call_quickly("overview/summary", partner_id=None)
+        assert len(client.call_quickly("plots/list")) == PLOTS + 1
+        assert len(client.call_quickly("plots/one", id=ridge)["groups"]) == GROUPS
+        assert len(client.call_quickly("history/of_plot", id=ridge)) == 2 * GROUPS
+        assert len(client.call_quickly("payments/ledger")) == PLOTS
+
+    assert len(admin.call_quickly("partners/list")) == 1
     assert len(admin.call_quickly("review/queue")) == GROUPS
+
+    lines = [
+        {"group_id": entry["group_id"], "birthday": "first", "amount": "45.00"}
+        for entry in admin.call("payments/ledger")
+    ]
+    transfer = {"paid_on": "2021-08-01", "reference": "TR-1"}
+    admin.call_quickly("payments/record", partner_id=partner_id, lines=lines, transfer=transfer)
 
 
 settings = {"SMTP": "log", "ADMIN_EMAIL": "admin@example.com", "ADMIN_PASSWORD": PASSWORD}
