@@ -102,8 +102,20 @@ pub fn groups_on(db: State, user: User, plot_id: Str) -> List<Found<Group>> {
   ids.filter_map(id => found(db, user, id, db.groups.get(id)))
 }
 
+// The group whose gaps these trees fill, if they do.
+pub fn replaced_group(db: State, user: User, trees: Group) -> Group? {
+  open(db, user, try db.groups.get(try trees.replaces))
+}
+
+// The groups that were planted in one group's gaps.
+pub fn replacements_for(db: State, user: User, group_id: Str) -> List<Group> {
+  db.groups.all_with_key(it => it.replaces, group_id).values().filter_map(it => open(db, user, it))
+}
+
 // The groups that have a count waiting, from the one that has waited longest.
 pub fn waiting_groups(db: State, user: User) -> List<Found<Group>> {
+  claim every it in result { db.groups.row(it.id) == Private(it.partner_id, it.row) }
+
   db.groups.all_by(it => it.waiting).keys().filter_map(id => found(db, user, id, db.groups.get(id)))
 }
 

@@ -51,8 +51,7 @@ fn show_plot(db: State, user: User, found: Found<Plot>, now: Moment) -> ShownPlo
     result.totals.are_sound() and every shown in result.groups { shown.totals.are_sound() }
   }
 
-  on_plot = access.groups_on(db, user, found.id)
-  groups = on_plot.map(it => show_group(db, user, it, on_plot, now))
+  groups = access.groups_on(db, user, found.id).map(it => show_group(db, user, it, now))
   ShownPlot {
     id: found.id,
     details: found.row.details,
@@ -63,13 +62,7 @@ fn show_plot(db: State, user: User, found: Found<Plot>, now: Moment) -> ShownPlo
   }
 }
 
-fn show_group(
-  db: State,
-  user: User,
-  found: Found<Group>,
-  on_plot: [Found<Group>],
-  now: Moment,
-) -> ShownGroup {
+pub fn show_group(db: State, user: User, found: Found<Group>, now: Moment) -> ShownGroup {
   proved require db.groups.row(found.id) == Private(found.partner_id, found.row)
   claim if db.pays_only_earnings() { result.totals.are_sound() }
 
@@ -78,8 +71,8 @@ fn show_group(
   ShownGroup {
     id: found.id,
     number: trees.number,
-    replaces: on_plot.first_where(it => it.id == trees.replaces)?.row.number,
-    replanted: on_plot.filter(it => it.row.replaces == found.id).sum(it => it.row.planting.trees),
+    replaces: access.replaced_group(db, user, trees)?.number,
+    replanted: access.replacements_for(db, user, found.id).sum(it => it.planting.trees),
     planting: trees.planting,
     has_counts: trees.has_counts(),
     milestones: Birthday.all.map(it => Milestone(trees, it, payments[Int(it)], time.date(now))),

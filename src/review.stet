@@ -35,15 +35,16 @@ export query queue(staff: Staff, db: State, now: Now) -> List<WaitingCount> {
 }
 
 fn describe(db: State, officer: User, found: Found<Group>, now: Moment) -> WaitingCount {
+  proved require db.groups.row(found.id) == Private(found.partner_id, found.row)
+
   Group { plot_id, planting, recorded, corrections, waiting, .. } = found.row
   report = waiting else panic("the queue has only groups that are waiting")
-  plot = portfolio.plot(db, officer, plot_id, now)
-  shown = plot.groups.first_where(it => it.id == found.id) else panic("a group is on its plot")
+  shown = portfolio.show_group(db, officer, found, now)
   WaitingCount {
     report: ShownCount(report),
     plot_id,
-    plot_name: plot.details.name,
-    partner_name: plot.partner_name,
+    plot_name: access.plot(db, officer, plot_id).row.details.name,
+    partner_name: access.partner(db, officer, found.partner_id).details.name,
     group: shown,
     milestone: shown.milestones[Int(report.count.birthday)],
     first_recorded: found.row.first_recorded(),
