@@ -51,16 +51,15 @@ fn counted_plantings_are_kept(before: State, after: State) -> Bool {
   })
 }
 
-// A change to either of the two groups could break this.
+// A change to either of the two groups could break this. It only has to watch their dates, since
+// `origins_are_kept` lets no group change its plot or what it replaces.
 fn replacements_are_younger(before: State, after: State) -> Bool {
-  after.groups.all_new_values(
-    before.groups,
-    row => origin_of(row),
-    it => after.is_younger_than_replaced(it),
-  )
-    and after.groups.all_changes(before.groups, (id, was, now) => {
-      was is none or origin_of(was) == origin_of(now) or not before.has_replacements(id)
-    })
+  after.groups.all_changes(before.groups, (id, was, now) => {
+    later = opened(now) else return was is none or not before.has_replacements(id)
+    earlier = opened(was) else return after.is_younger_than_replaced(later)
+    later.planting.planted_on == earlier.planting.planted_on
+      or (after.is_younger_than_replaced(later) and not before.has_replacements(id))
+  })
 }
 
 // Otherwise replacements could be cut loose from the older group, and then take its date.
@@ -234,16 +233,7 @@ fn reports_nothing(was: Group?, now: Group?) -> Bool {
   later.planting == earlier.planting and (later.waiting is none or later.waiting == earlier.waiting)
 }
 
-// Where and when a group was planted, and what it replaces.
-data Origin { plot_id: Text, planted_on: Date, replaces: Text? }
-
-fn origin_of(row: Private<Group>?) -> Origin? {
-  trees = try opened(row)
-  Origin { plot_id: trees.plot_id, planted_on: trees.planting.planted_on, replaces: trees.replaces }
-}
-
-fn State.is_younger_than_replaced(self, origin: Origin?) -> Bool {
-  planted = origin else return true
+fn State.is_younger_than_replaced(self, planted: Group) -> Bool {
   older = opened(@groups.get(planted.replaces else return true)) else return false
-  older.plot_id == planted.plot_id and older.planting.planted_on < planted.planted_on
+  older.plot_id == planted.plot_id and older.planting.planted_on < planted.planting.planted_on
 }

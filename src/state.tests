@@ -177,7 +177,9 @@ test "replacements are a younger group on the same plot" {
 
   id = each("young", "another")
   expect saving("ann", id, replacement("2024-01-10")) == age_rule
-  expect saving("ann", id, Group { ..replacement("2024-06-01"), plot_id: "valley" }) == age_rule
+  elsewhere = Group { ..replacement("2024-06-01"), plot_id: "valley" }
+  expect saving("ann", "another", elsewhere) == age_rule
+  expect saving("ann", "young", elsewhere) == origin_rule
 
   postdated = Group { ..new_group(), planting: acacias(9, "2024-06-01") }
   expect saving("ann", "replaced", postdated) == age_rule
