@@ -3,12 +3,17 @@
 ## Open questions about the spec
 The brief leaves these open. Each has the answer that the app gives today.
 
-- **Who vouches for a planting date?** The partner's word is taken, and old plantings may be entered. So a partner could give replacements too early a date, though never the date of the trees that they replace. They could also record them as a first planting, which may have any past date. The officer is warned on each count of a group that was recorded or corrected more than 90 days after its date.
-- **Is there a deadline for a count?** There's one for making it, and none for handing it in. A count belongs to the latest birthday that the trees had reached on the day it was made. The officer is warned if it came in more than 90 days later.
+- **Who vouches for a planting date?** The partner's word is taken, and old plantings may be entered. So a partner could date replacements just one day after the trees that they replace, even if an accepted count has since found no gaps, and be paid for nearly the same age. They could also record them as a first planting, which may have any past date. The officer is warned on each count of a group that was recorded or corrected more than 90 days after its date.
+- **Is there a deadline for a count?** There's one for making it, and none for handing it in. A count belongs to the latest birthday that the trees had reached on the day it was made. So the third has no deadline at all, and trees from 2010 can still earn it. The officer is warned if it came in more than 90 days later.
 - **Is a skipped birthday paid from a later count?** No, since each is paid "on that count alone". It's lost when a later count is accepted.
-- **May gaps be filled before a count has shown them?** Yes, since partners replant in the first rains. So their number isn't limited by the counted losses. The form says how many gaps are known.
+- **May gaps be filled before a count has shown them?** Yes, since partners replant in the first rains. So their number isn't limited by the counted losses, or even by the number first planted. The form says how many gaps are known, but the review doesn't say that a group is replacements.
 - **Can a payment that was recorded by mistake be undone?** No, and nor can its reference be corrected.
 - **Do replacements earn as first plantings do?** Yes, at their own three birthdays. A grant has no overall ceiling.
+- **May a partner remove a group whose count was returned?** Yes, so that a group that was recorded by mistake can go. Its returned and withdrawn counts go with it, and so do the officer's reasons. The partner can then record the same trees again, with a clean history and at today's rates.
+- **Which rates do corrected plantings get?** Those that the group was first recorded with. So a partner could record one tree before its rates are cut, and correct that to thousands afterward. The history shows the correction.
+- **Does "could still earn" include a birthday whose year has passed with no count?** Yes, since a count that was made in that year can still be handed in. If none was made, the figure is too high until a later count is accepted.
+- **Should paying take two officers?** It takes one. An officer could invite a second address of their own to a partner, report from that, and accept and pay the count.
+- **Is there a limit on what a partner stores?** No. Each count that's withdrawn or returned keeps its photo, so one partner could fill the disk, and nobody could then add a photo.
 
 ## Rules that must always hold
 Who may see and do what:
@@ -23,7 +28,7 @@ Who may see and do what:
 
 Trees and money:
 - A group's accepted count is never more than its previous one, or than the number planted.
-- A count is never edited or swapped, so an officer accepts the number that they saw. It stays in its group's history, whatever becomes of it.
+- A count is never edited or swapped, so an officer accepts the number that they saw. It stays in its group's history for as long as the group exists.
 - No birthday is counted before the trees have reached it.
 - Each birthday is paid once: its own accepted count, times that birthday's rate.
 - A payment is never changed or removed, and nor is the count that it was for.
@@ -35,10 +40,9 @@ Trees and money:
 ## Other rules that a user would notice
 - Money is in US dollars. The app records payments, and doesn't send them. A payment is dated no earlier than its counts.
 - A group has one count waiting at a time, and isn't asked for another until that's decided. Otherwise the overview lists every count that it needs. A count is shown as overdue 90 days after its birthday.
-- "Could still earn" assumes that no more trees die. It includes overdue birthdays, and ignores a count until it's accepted.
+- "Could still earn" assumes that no more trees die, and ignores a count until it's accepted.
 - A group that has no accepted count is taken to be all standing.
 - A returned count is shown on its birthday until another is handed in, or a correction to the planting means that it no longer fits.
-- Removing a group removes its returned and withdrawn counts too.
 - Trees that were planted on February 29 have their birthdays on February 28.
 - An officer can take back a group's latest accepted count, unless it's paid or a later one is waiting. It then counts as returned.
 - A date is "in the future" until it has begun in some time zone. What's due goes by the date in UTC.

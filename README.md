@@ -14,7 +14,7 @@ NOTES.md has the rules, and the questions that the brief leaves open.
 
 That needs Node 22.15 or later. Sign in at http://127.0.0.1:8081, add a partner, and invite someone to it from People. `stet run` prints the mail, with their link. People can also join by themselves, and wait to be placed with a partner. Admins give out roles, and can demote or disable each other.
 
-To check a change, run `stet prove --thorough` and `stet test --thorough --scripts`. Run `stet accept` if it changes a saved type.
+To check a change, run `stet prove --thorough` and `stet test --thorough --scripts`, which also needs Python 3.9 or later. Run `stet accept` if it changes a saved type.
 
 ## What's proved
 For every mutation, including any that's added later (`State.rules` and `State.invariants` in src/state.stet):
@@ -23,7 +23,7 @@ For every mutation, including any that's added later (`State.rules` and `State.i
 - While its group exists, a count is never edited or dropped, and no other count in that group gets its id.
 - Each planting, correction, count, decision and payment bears the name of whoever recorded it, and the time. A planting only changes by a correction, which keeps what it was before.
 - A count is for the latest birthday that its trees had reached on its date, which isn't in the future.
-- Replacements are dated later than the group that they replace, and are on its plot. No group changes its plot or what it replaces.
+- Replacements are dated at least a day after the group that they replace, and are on its plot. No group changes its plot or what it replaces.
 - A group is on a plot of its own partner's. Plots and people are only given to a partner that exists, and no partner is removed.
 - Only a partner's own people change its plots and plantings, or hand in its counts. Only officers set rates and place people.
 - A group keeps the rates that it began with, and its planting can't change while it has a waiting or accepted count.
@@ -42,7 +42,7 @@ For who sees what (src/privacy.stet and src/access.stet):
 - A partner's list of plots has all of its own, and no others.
 - Looking up another partner, or its plot, group or photo, gets the same refusal as one that doesn't exist.
 
-The proofs trust Stet's store, and its word for who is calling and in what role. They can't show that a date or a count is true, or that trees which were recorded as a first planting aren't really replacements. The rules about changes say nothing of what an earlier release saved.
+The proofs trust Stet's store, and its word for who is calling and in what role. They can't show that a date or a count is true, that trees which were recorded as a first planting aren't really replacements, or that two accounts are two people. Removing a group, which its partner can do if no count is waiting or accepted, also removes its history. The rules about changes say nothing of what an earlier release saved.
 
 ## What's checked as it runs
 - The rules for every mutation are checked again at each change, which saves nothing if it breaks one. Two more are only checked that way: that only an officer sets someone else's name, and that an officer isn't placed with a partner.
@@ -52,11 +52,12 @@ The proofs trust Stet's store, and its word for who is calling and in what role.
 
 ## What's only tested
 - That the server accepts a valid request, and that its totals cover the right groups and payments. src/portfolio.tests compares both with a plain model, for counts and payments.
-- Everything on the page, and the curves, what's due, the history, the ledger, the spreadsheet and the list of partners.
+- Everything on the page, and the curves, what's due, the officer's warnings, the history, the ledger, the spreadsheet and the list of partners.
 - That nothing else in a reply or a refusal tells one partner about another, such as a number or an order. The id of a plot or group does show when it was made, and whether another record was made in the same millisecond.
 - That a planting or a payment isn't dated in the future, that a payment isn't dated before its count, and that names differ.
 - Which day counts as today, and the wording of refusals.
 - Out-of-date screens, people acting at once, lost replies, crashes and restarts.
+- That the server answers each screen quickly, with 2,000 groups on one plot and 500 other plots (test/large.py).
 - Joining, signing in, invitations and giving out roles.
 
 ## Reading the code
