@@ -124,7 +124,9 @@ fn set_up_users(name: Str) -> Customer {
   expect signed_out.post("/_calls/sign_out", "").status() == 204
   ((clerk, _), (leaver, leaver_id)) =
     (invited("clerk-{name}", :officer), invited("left-{name}", :officer))
-  (mover, mover_id) = invited("moved-{name}", partner_id: partner_id)
+  (mover, mover_id) = invited("moved-{name}")
+  placing = Edit.of(Placement { partner_id: none }, Placement { partner_id })
+  _ = admin.send(Server.people.place(mover_id, placing))
   unplacing = Edit.of(Placement { partner_id }, Placement { partner_id: none })
   invite_and_think_again(admin, name)
   report_everything(user, admin, partner_id, name)
@@ -159,7 +161,7 @@ fn set_up_with_links(name: Str) -> Customer {
 }
 
 fn invite_and_think_again(admin: TestClient, name: Str) {
-  (id, _) = still_invited(admin, "withdrawn-{name}", :partner)
+  (id, _) = still_invited(admin, "withdrawn-{name}", :admin)
   for role in [Role.officer, :partner] { admin.send(Server.people.set_role(id, role)) }
   for is_disabled in [true, false] { admin.send(Server.people.set_disabled(id, is_disabled)) }
   admin.send(Server.people.withdraw(id))
