@@ -1,5 +1,6 @@
 // The people and the plot that most scenes begin with, and the steps that they share. A scene
 // starts on 2027-03-01.
+import calls { Edit, Seen }
 import server/scenarios { TestClient }
 import ../share/birthday { Birthday, date }
 import ../share/details { Alive, Count, Planted, Planting, PlotDetails }
@@ -35,6 +36,14 @@ pub fn acacias(trees: Planted, planted_on: Str) -> Planting {
 // Ann records a group on Ridge, and this returns its id.
 pub fn Cast.plant(self, trees: Planted, planted_on: Str, replaces: Text? = none) -> Text {
   @ann.send(Server.plantings.record(@ridge, replaces, acacias(trees, planted_on)))
+}
+
+pub fn Cast.correct(self, group_id: Str, was: Planting, now: Planting) {
+  _ = @ann.send(Server.plantings.correct(group_id, Edit.of(was, now)))
+}
+
+pub fn Cast.remove(self, group_id: Str, seen: Planting) {
+  @ann.send(Server.plantings.remove(group_id, Seen.of(seen)))
 }
 
 pub fn count_of(birthday: Birthday, alive: Alive, counted_on: Str) -> Count {

@@ -1,0 +1,68 @@
+// One gap takes one replacement.
+import calls { Edit, Seen }
+import test_tabs { css }
+import server/scenarios
+import ../share/details { Planting }
+import ./cast { Cast, acacias }
+import ./main { play }
+import ./overview
+import ./plantings
+import ./review
+
+with scenarios, test_tabs
+
+test "a count leaves room for the replacements that were planted by its day" {
+  play(() => {
+    cast = Cast()
+    older = cast.plant(1_000, "2024-06-01")
+    younger = cast.plant(200, "2024-11-01", replaces: older)
+    for alive in [801, 1_000, 1_001] {
+      expect cast.hand_in(older, :first, alive, "2025-06-01") fails e
+        and e.message.contains("at most 800 ")
+    }
+
+    id = cast.hand_in(older, :first, 800, "2025-06-01")
+    expect cast.correct(younger, acacias(200, "2024-11-01"), acacias(201, "2024-11-01")) fails e
+      and e.message.contains("room for 200 ")
+    cast.olga.send(Server.review.accept(older, id))
+    expect cast.ann.send(Server.overview.summary(none)).totals.earned == 400
+
+    _ = cast.hand_in(younger, :first, 150, "2025-11-01")
+    expect cast.olga.open_tab("/review").is_visible("These trees are replacements for Group 1.")
+  })
+}
+
+test "replacements fit in the gaps that each count on or after their day has left" {
+  play(() => {
+    cast = Cast()
+    older = cast.plant(1_000, "2023-01-01")
+    cast.count(older, :first, 1_000, "2024-01-01")
+    for day in ["2023-01-02", "2024-01-01"] {
+      expect cast.plant(1, day, replaces: older) fails e and e.message.contains("room for 0 ")
+    }
+
+    expect cast.plant(1_001, "2024-01-02", replaces: older) fails e
+      and e.message.contains("room for 1,000 ")
+    younger = cast.plant(600, "2024-01-02", replaces: older)
+    expect cast.plant(401, "2024-01-02", replaces: older) fails e
+      and e.message.contains("room for 400 ")
+    expect cast.correct(younger, acacias(600, "2024-01-02"), acacias(600, "2023-12-31")) fails e
+      and e.message.contains("room for 0 ")
+  })
+}
+
+test "a group keeps room for its direct replacements, until they're removed" {
+  play(() => {
+    cast = Cast()
+    first = cast.plant(1_000, "2025-06-01")
+    second = cast.plant(200, "2025-11-01", replaces: first)
+    expect cast.correct(first, acacias(1_000, "2025-06-01"), acacias(199, "2025-06-01")) fails e
+      and e.message.contains("at least 200 ")
+    cast.correct(first, acacias(1_000, "2025-06-01"), acacias(200, "2025-06-01"))
+    third = cast.plant(50, "2026-03-01", replaces: second)
+
+    cast.remove(third, acacias(50, "2026-03-01"))
+    cast.remove(second, acacias(200, "2025-11-01"))
+    _ = cast.hand_in(first, :first, 200, "2026-06-01")
+  })
+}
