@@ -5,7 +5,7 @@ import calls { Edit, ExportCall }
 import random { Rng }
 import sim
 import server/scenarios { TestClient, kill, start }
-import ../share/details { Alive, PartnerDetails, Planted }
+import ../share/details { Alive, PartnerDetails, Planted, Planting }
 import ../share/money { Rates }
 import ./cast { Cast, acacias, add_plot, count_of }
 import ./counts
@@ -22,6 +22,8 @@ data ModelCount { id: Text, age: Int, alive: Int, is_paid: Bool = false }
 data ModelGroup {
   id: Text,
   partner: ModelPartner,  // as it was when the group was recorded
+  plot_id: Text,
+  replaces: Text? = none,
   year: Int,
   planted: Int,
   accepted: List<ModelCount> = [],
@@ -31,6 +33,28 @@ data ModelGroup {
 
 fn ModelGroup.alive(self) -> Int { @accepted.last()?.alive else @planted }
 fn ModelGroup.age(self) -> Int { @accepted.last()?.age else 0 }
+fn ModelGroup.planting(self) -> Planting { acacias(Planted(@planted), "{@year}-01-10") }
+fn ModelGroup.has_counts(self) -> Bool { @waiting is not none or @age() > 0 }
+
+// The trees that had been planted in this group's gaps by a year's January 10.
+fn ModelGroup.replanted_by(self, year: Int, groups: [ModelGroup]) -> Int {
+  groups.filter(it => it.replaces == @id and it.year <= year).sum(it => it.planted)
+}
+
+fn ModelGroup.has_room(self, age: Int, alive: Int, groups: [ModelGroup]) -> Bool {
+  alive + @replanted_by(@year + age, groups) <= @planted
+}
+
+// Whether all replacements are younger than their group, and each has a gap of its own.
+fn replacements_fit(groups: [ModelGroup]) -> Bool {
+  groups.all(trees => {
+    var counts = copy trees.accepted
+    if trees.waiting is some(count) { counts.push(count) }
+    trees.replanted_by(trees.year, groups) == 0
+      and trees.replanted_by(2027, groups) <= trees.planted
+      and counts.all(it => trees.has_room(it.age, it.alive, groups))
+  })
+}
 
 test "the server accepts what a plain model does, and has the same totals" (seed: sim.Seed)
     with scenarios {
@@ -42,9 +66,13 @@ test "the server accepts what a plain model does, and has the same totals" (seed
       if round == 3 { change_rates(cast.olga, edit both[rng.below(2)]) }
       groups.push(plant(both[rng.below(2)], edit rng))
       compare_needed_counts(cast.olga, groups)
-      for _ in 0..25 {
+      for _ in 0..35 {
         position = rng.below(groups.size)
-        take_step(cast.olga, edit groups[position], edit rng)
+        match rng.below(14) {
+          0 => fill_gaps(both, edit groups, position, edit rng)
+          1 | 2 | 3 => correct(edit groups, position, edit rng)
+          else => take_step(cast.olga, edit groups[position], copy groups, edit rng)
+        }
       }
 
       compare_totals(cast.olga, both, groups)
@@ -74,8 +102,46 @@ fn change_rates(officer: TestClient, edit partner: ModelPartner) {
 fn plant(partner: ModelPartner, edit rng: Rng) -> ModelGroup {
   (year, planted) = (rng.between(2023, 2025), Planted(rng.between(1, 9)))
   planting = acacias(planted, "{year}-01-10")
-  id = partner.person.send(Server.plantings.record(partner.plot_ids[rng.below(2)], none, planting))
-  ModelGroup { id, partner, year, planted }
+  plot_id = partner.plot_ids[rng.below(2)]
+  id = partner.person.send(Server.plantings.record(plot_id, none, planting))
+  ModelGroup { id, partner, plot_id, year, planted }
+}
+
+fn fill_gaps(both: [ModelPartner], edit groups: List<ModelGroup>, position: Int, edit rng: Rng) {
+  older = copy groups[position]
+  younger = ModelGroup {
+    id: "",
+    partner: current(both, older.partner),
+    plot_id: older.plot_id,
+    replaces: older.id,
+    year: min(older.year + rng.between(0, 3), 2027),
+    planted: rng.between(1, 4),
+  }
+
+  call = Server.plantings.record(older.plot_id, older.id, younger.planting())
+  if attempt(replacements_fit(groups + [younger]), older.partner.person, call) is some(id) {
+    groups.push(ModelGroup { ..younger, id })
+  }
+}
+
+fn current(both: [ModelPartner], partner: ModelPartner) -> ModelPartner {
+  both.first_where(it => it.id == partner.id) else panic("there are only those two")
+}
+
+fn correct(edit groups: List<ModelGroup>, position: Int, edit rng: Rng) {
+  was = copy groups[position]
+  now = ModelGroup {
+    ..was,
+    year: min(was.year + [-1, 0, 0, 1][rng.below(4)], 2027),
+    planted: max(was.planted + rng.between(-3, 3), 1),
+  }
+
+  corrected = groups.map(it => if it.id == was.id { now } else { it })
+  is_allowed = not was.has_counts()
+    and (now.year == was.year or was.replanted_by(2027, groups) == 0)
+    and replacements_fit(corrected)
+  call = Server.plantings.correct(was.id, Edit.of(was.planting(), now.planting()))
+  if attempt(is_allowed, was.partner.person, call) is not none { groups = corrected }
 }
 
 table Step  | weight: F64 {
@@ -87,11 +153,11 @@ table Step  | weight: F64 {
   take_back | 1.0
 }
 
-fn take_step(officer: TestClient, edit trees: ModelGroup, edit rng: Rng) {
-  id = copy trees.latest_id else return hand_in(edit trees, edit rng)
+fn take_step(officer: TestClient, edit trees: ModelGroup, groups: [ModelGroup], edit rng: Rng) {
+  id = copy trees.latest_id else return hand_in(edit trees, groups, edit rng)
   is_waiting = trees.waiting is not none
   match Step.all[rng.weighted(Step.all.map(it => it.weight)) else panic("each has a weight")] {
-    :hand_in => hand_in(edit trees, edit rng)
+    :hand_in => hand_in(edit trees, groups, edit rng)
     :pay => pay(officer, edit trees, rng.between(1, 3))
     :accept => {
       _ = attempt(is_waiting, officer, Server.review.accept(trees.id, id))
@@ -113,12 +179,15 @@ fn take_step(officer: TestClient, edit trees: ModelGroup, edit rng: Rng) {
   }
 }
 
-fn hand_in(edit trees: ModelGroup, edit rng: Rng) {
+fn hand_in(edit trees: ModelGroup, groups: [ModelGroup], edit rng: Rng) {
   (age, alive) =
     (rng.between(1, min(trees.age() + 2, 3)), max(trees.alive() + rng.between(-2, 1), 0))
   year = trees.year + age
-  is_allowed =
-    trees.waiting is none and age > trees.age() and alive <= trees.alive() and year <= 2027
+  is_allowed = trees.waiting is none
+    and age > trees.age()
+    and alive <= trees.alive()
+    and year <= 2027
+    and trees.has_room(age, alive, groups)
   count = count_of(Birthday.all[age - 1], Alive(alive), "{year}-01-10")
   if attempt(is_allowed, trees.partner.person, Server.counts.hand_in(trees.id, count)) is some(id) {
     trees.waiting = ModelCount { id, age, alive }

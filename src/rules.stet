@@ -62,6 +62,42 @@ fn replacements_are_younger(before: State, after: State) -> Bool {
   })
 }
 
+// A change to a group or to one of its replacements could break this.
+fn gaps_are_filled_once(before: State, after: State) -> Bool {
+  after.groups.all_changes(before.groups, (id, _, now) => {
+    later = opened(now) else return true
+    is_not_overfilled(before, after, id)
+      and is_not_overfilled(before, after, later.replaces else return true)
+  })
+}
+
+// An earlier release may have saved too many trees. That may stay, but not grow or be accepted.
+fn is_not_overfilled(before: State, after: State, id: Str) -> Bool {
+  (earlier, later) = (opened(before.groups.get(id)), opened(after.groups.get(id)) else return true)
+  if after.excess(id, none) > max(before.excess(id, none), 0) { return false }
+  if later.waiting is some(report) {
+    allowed = if earlier?.waiting == report { max(before.excess(id, report), 0) } else { 0 }
+    if after.excess(id, report) > allowed { return false }
+  }
+
+  later.accepted.all(it => {
+    is_old = (earlier?.accepted else []).has(it)
+    after.excess(id, it.report) <= if is_old { max(before.excess(id, it.report), 0) } else { 0 }
+  })
+}
+
+// By how many trees a count and the replacements up to its day exceed a group's planting. With no
+// count, it's by how many all the replacements do.
+fn State.excess(self, id: Str, report: Report?) -> Int {
+  older = opened(@groups.get(id)) else return 0
+  younger = @groups.all_with_key(it => it.replaces, id).values().filter_map(it => opened(it))
+  there = younger.filter(it => {
+    it.planting.planted_on <= (report?.count.counted_on else return true)
+  })
+
+  (report?.count.alive else 0) + there.sum(it => it.planting.trees) - older.planting.trees
+}
+
 // Otherwise replacements could be cut loose from the older group, and then take its date.
 fn origins_are_kept(before: State, after: State) -> Bool {
   after.groups.all_changes(before.groups, (_, was, now) => {

@@ -11,7 +11,7 @@ import server/store
 import ./roles { Role }
 import ../share/details { PartnerDetails, PlotDetails, Transfer }
 import ../share/words { Name }
-import ./group { Accepted, Correction, Group, Stamp }
+import ./group { Accepted, Correction, Group, Report, Stamp }
 import ./today
 import ../share/birthday { Birthday, latest_birthday }
 import ../share/money { Usd }
@@ -182,6 +182,8 @@ pub State is saved_state.Stored {
       corrections_are_kept(before, after, tx),
     )
     proved require kept_corrections
+
+    tx.guard_rule("one gap takes one replacement", gaps_are_filled_once(before, after))
   }
 
   // This runs after every change too, and on all the rows when a new release starts on them. The

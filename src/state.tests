@@ -4,7 +4,7 @@
 import ./cast { acacias, plot_named }
 import ./group { Dismissal, Dismissed, Report, counted_group, new_group, report_of, stamp_of }
 import ./partners { usual_terms }
-import ../share/details { Alive, Planting }
+import ../share/details { Alive, Planted, Planting }
 import ../share/words { Reference }
 
 // Ann works for Roots, and Bo for Canopy. Roots has a group at each stage, which its id names.
@@ -30,6 +30,10 @@ fn sample_state() -> State {
   db.groups.put("waiting again", Private("roots", waiting_again()))
   db.groups.put("dead", Private("roots", counted_group([(:first, 0)])))
   db.groups.put("paid", Private("roots", counted_group([(:first, 800)])))
+
+  // An earlier release saved these, which have more replacements than gaps.
+  db.groups.put("overfilled", Private("roots", waiting_again()))
+  db.groups.put("too many", Private("roots", filling("overfilled", 5_000, "2024-06-01")))
   db.payments.put(("paid", 1), payment_of(400))
   db
 }
@@ -48,9 +52,11 @@ fn olgas_report() -> Report {
   Report { ..report_of(:first, 900), handed_in: stamp_of("olga") }
 }
 
-fn replacement(planted_on: Str) -> Group {
-  Group { ..new_group(), replaces: "replaced", planting: acacias(50, planted_on) }
+fn filling(older_id: Str, trees: Planted, planted_on: Str) -> Group {
+  Group { ..new_group(), replaces: older_id, planting: acacias(trees, planted_on) }
 }
+
+fn replacement(planted_on: Str) -> Group { filling("replaced", 50, planted_on) }
 
 fn corrected(trees: Group, planting: Planting, stamp: Stamp = stamp_of("ann")) -> Group {
   corrections = trees.corrections + [Correction { was: trees.planting, stamp }]
@@ -197,6 +203,40 @@ test "a group isn't removed or made younger by the change that records its repla
 
     if is_removed { db.groups.remove("new") } else { db.groups.put("new", postdated) }
   }) == age_rule
+}
+
+const gap_rule = "one gap takes one replacement"
+
+test "replacements fit in their group, and beside each of its counts from their day on" {
+  (older_id, day, room) = each(
+    ("replaced", "2026-01-10", 950),
+    ("waiting", "2025-01-10", 100),
+    ("waiting", "2025-01-11", 1_000),
+    ("counted twice", "2025-01-10", 200),
+    ("counted twice", "2025-01-11", 300),
+  )
+  expect saving("ann", "another", filling(older_id, Planted(room), day)) is none
+  expect saving("ann", "another", filling(older_id, Planted(room + 1), day)) == gap_rule
+}
+
+test "a count or a correction leaves room for a group's replacements" {
+  expect saving("ann", "replaced", waiting_group(950)) is none
+  expect saving("ann", "replaced", waiting_group(951)) == gap_rule
+  expect saving("ann", "replaced", corrected(new_group(), acacias(50, "2024-01-10"))) is none
+  expect saving("ann", "replaced", corrected(new_group(), acacias(49, "2024-01-10"))) == gap_rule
+}
+
+test "a group that was saved with too many replacements is paid, but gets no worse" {
+  too_many = filling("overfilled", 5_000, "2024-06-01")
+  expect paying("olga", ("overfilled", 1), payment_of(400)) is none
+  expect saving("ann", "too many", corrected(too_many, acacias(4_999, "2024-06-01"))) is none
+  expect saving("ann", "too many", corrected(too_many, acacias(5_001, "2024-06-01"))) == gap_rule
+
+  var returned = waiting_again(), accepted = waiting_again()
+  returned.dismiss("second", :returned("No."), stamp_of("olga"))
+  accepted.accept("second", stamp_of("olga"))
+  expect saving("olga", "overfilled", returned) is none
+  expect saving("olga", "overfilled", accepted) == gap_rule
 }
 
 const origin_rule = "a group keeps its plot, its number, what it replaces and who recorded it"
