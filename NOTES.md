@@ -3,10 +3,11 @@
 ## Open questions about the spec
 The brief leaves these open. Each has the answer that the app gives today.
 
-- **Who vouches for a planting date?** The partner's word is taken, and old plantings may be entered. So a partner could date replacements just one day after the trees that they replace, even if an accepted count has since found no gaps, and be paid for nearly the same age. They could also record them as a first planting, which may have any past date. The officer is warned on each count of a group that was recorded or corrected more than 90 days after its date.
+- **Who vouches for a planting date?** The partner's word is taken, and old plantings may be entered. So a partner could date replacements the day after a count that included them, or record them as a first planting, which may have any past date. The officer is warned on each count of a group that was recorded or corrected more than 90 days after its date.
 - **Is there a deadline for a count?** There's one for making it, and none for handing it in. A count belongs to the latest birthday that the trees had reached on the day it was made. So the third has no deadline at all, and trees from 2010 can still earn it. The officer is warned if it came in more than 90 days later.
 - **Is a skipped birthday paid from a later count?** No, since each is paid "on that count alone". It's lost when a later count is accepted.
-- **May gaps be filled before a count has shown them?** Yes, since partners replant in the first rains. So their number isn't limited by the counted losses, or even by the number first planted. The form says how many gaps are known, but the review doesn't say that a group is replacements.
+- **What becomes of replacements that were saved with no gaps for them?** They stay, and their own counts can still be accepted and paid. A waiting count of the older group that leaves no room for them can only be returned or withdrawn. They can be corrected to fewer trees, a later day or another species, even if they still don't fit.
+- **Should filled gaps lower "Could still earn" before a count shows them?** They don't. A group of 1,000 with 200 replacements and no count is taken to have 1,000 standing, though its next count can be at most 800.
 - **Can a payment that was recorded by mistake be undone?** No, and nor can its reference be corrected.
 - **Do replacements earn as first plantings do?** Yes, at their own three birthdays. A grant has no overall ceiling.
 - **May a partner remove a group whose count was returned?** Yes, so that a group that was recorded by mistake can go. Its returned and withdrawn counts go with it, and so do the officer's reasons. The partner can then record the same trees again, with a clean history and at today's rates.
@@ -35,6 +36,7 @@ Trees and money:
 - A group keeps the rates that its partner had when it was recorded.
 - A group is on a plot of its own partner's. It never moves to another, and what it replaces never changes.
 - Replacements are a new group on the same plot, planted later than the group whose gaps they fill. Their birthdays run from their own planting date.
+- One gap takes one replacement. A group's direct replacements, added together, are no more than the trees planted in it. Nor is any of its waiting or accepted counts, plus its replacements dated on or before that count's day. Data that was saved in breach of this never gets worse, and its accepted counts and payments stand.
 - A planting can't be changed or removed while it has a count that's waiting or accepted.
 
 ## Other rules that a user would notice
@@ -42,6 +44,8 @@ Trees and money:
 - A group has one count waiting at a time, and isn't asked for another until that's decided. Otherwise the overview lists every count that it needs. A count is shown as overdue 90 days after its birthday.
 - "Could still earn" assumes that no more trees die, and ignores a count until it's accepted.
 - A group that has no accepted count is taken to be all standing.
+- Gaps may be filled before a count has shown them. A planting, correction or count that has too many trees for the gaps is told how many would fit.
+- The review of a count of replacements says which group they replace.
 - A returned count is shown on its birthday until another is handed in, or a correction to the planting means that it no longer fits.
 - Trees that were planted on February 29 have their birthdays on February 28.
 - An officer can take back a group's latest accepted count, unless it's paid or a later one is waiting. It then counts as returned.

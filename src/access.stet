@@ -8,6 +8,7 @@ import ./roles { Role }
 import ./state { Partner, Payment, Plot, State }
 import ./group { Group }
 import ../share/birthday { Birthday }
+import ../share/details { Planting }
 
 pub fn is_officer(user: User) -> Bool { user.role >= Role.officer.rank() }
 
@@ -107,9 +108,15 @@ pub fn replaced_group(db: State, user: User, trees: Group) -> Group? {
   open(db, user, try db.groups.get(try trees.replaces))
 }
 
-// The groups that were planted in one group's gaps.
-pub fn replacements_for(db: State, user: User, group_id: Str) -> List<Group> {
-  db.groups.all_with_key(it => it.replaces, group_id).values().filter_map(it => open(db, user, it))
+// What was planted in one group's gaps, leaving out the group whose id is `except`.
+pub fn replacements_for(
+  db: State,
+  user: User,
+  group_id: Str,
+  except: Str? = none,
+) -> List<Planting> {
+  ids = db.groups.all_with_key(it => it.replaces, group_id).keys().filter(id => id != except)
+  ids.filter_map(id => found(db, user, id, db.groups.get(id))?.row.planting)
 }
 
 // The groups that have a count waiting, from the one that has waited longest.

@@ -38,8 +38,9 @@ HandIn is backend_uploads.Change {
     }
 
     handed_in = Stamp { by: tx.user_id, at: tx.now }
+    replacements = access.replacements_for(db, user, @group_id)
     spec earlier = found.row
-    found.row.hand_in(Report { id: @id, count: @count, handed_in, photo })
+    found.row.hand_in(Report { id: @id, count: @count, handed_in, photo }, replacements)
 
     // The proofs of the rules about age need these two facts spelled out.
     prove identical(found.row, Group { ..earlier, waiting: found.row.waiting })

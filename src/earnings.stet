@@ -28,10 +28,10 @@ pub fn Group.attainable_at(self, birthday: Birthday) -> Usd {
 
 // No count that could be accepted earns more than the partner was told to hope for, and one that
 // finds every tree still standing earns just that.
-pub fn attainable_is_the_most(group: Group, count: Count) -> Bool {
+pub fn attainable_is_the_most(group: Group, count: Count, replacements: [Planting]) -> Bool {
   claim result
 
-  group.check_count(count) catch _ { return true }
+  group.check_count(count, replacements) catch _ { return true }
   (grant, most) =
     (group.rates.at(count.birthday) * count.alive, group.attainable_at(count.birthday))
   if count.alive == group.standing() { grant == most } else { grant <= most }

@@ -1,8 +1,10 @@
 // A group is the trees that were planted together, which share their birthdays. This file has the
 // life of its counts, and knows nothing of the store or of who is asking.
 part earnings
+part gaps
 
 import calls
+import time { Date }
 import server/backend_uploads { SavedFile }
 import ../share/birthday { Birthday, latest_birthday }
 import ../share/details { Alive, Count, Planting }
@@ -96,9 +98,11 @@ pub fn Group.accepted_at(self, birthday: Birthday) -> Accepted? {
 }
 
 // Whether a count may come next. It has no more trees than were planted or are in any accepted
-// count, it's for a later birthday than those, and it was made at that age.
-pub spec fn Group.allows(self, count: Count) -> Bool {
+// count, it leaves room for the replacements, it's for a later birthday than those counts, and it
+// was made at that age.
+pub spec fn Group.allows(self, count: Count, replacements: [Planting]) -> Bool {
   count.alive <= @planting.trees
+    and @fits_beside(count, replacements)
     and latest_birthday(@planting.planted_on, count.counted_on) == count.birthday
     and every earlier in @accepted {
       count.alive <= earlier.report.count.alive
@@ -106,8 +110,8 @@ pub spec fn Group.allows(self, count: Count) -> Bool {
     }
 }
 
-pub fn Group.hand_in(edit self, report: Report) {
-  claim succeeds == (old @waiting is none and (old self).allows(report.count))
+pub fn Group.hand_in(edit self, report: Report, replacements: [Planting]) {
+  claim succeeds == (old @waiting is none and (old self).allows(report.count, replacements))
   claim identical(self, Group { ..old self, waiting: @waiting })
   claim identical(@waiting, if succeeds { some(report) } else { old @waiting })
   claim every birthday: Birthday { @earned_at(birthday) == (old self).earned_at(birthday) }
@@ -116,13 +120,13 @@ pub fn Group.hand_in(edit self, report: Report) {
     fail calls.invalid("This group already has a count waiting for review.")
   }
 
-  @check_count(report.count)
+  @check_count(report.count, replacements)
   if @has_report(report.id) { panic("each count is given a new id") }
   @waiting = report
 }
 
-fn Group.check_count(self, count: Count) {
-  claim succeeds == @allows(count)
+fn Group.check_count(self, count: Count, replacements: [Planting]) {
+  claim succeeds == @allows(count, replacements)
 
   if count.birthday.years <= @counted_years() {
     fail calls.invalid("A count has already been accepted for that birthday or a later one.")
@@ -132,7 +136,13 @@ fn Group.check_count(self, count: Count) {
     fail calls.invalid(@wrong_date_message(count), field: "counted_on")
   }
 
-  if count.alive > @standing() { fail calls.invalid(@too_many_message(), field: "alive") }
+  unreplaced = @unreplaced_on(count.counted_on, replacements) else fail calls.invalid(
+    "By that day this group had more replacements than trees, so no count fits. They have to be corrected first."
+  )
+
+  if count.alive > min(unreplaced, @standing()) {
+    fail calls.invalid(@too_many_message(unreplaced), field: "alive")
+  }
 }
 
 fn Group.wrong_date_message(self, count: Count) -> Text {
@@ -145,12 +155,18 @@ fn Group.wrong_date_message(self, count: Count) -> Text {
   "The {birthday.ordinal} birthday is on {birthday.date(planted_on)}. Count the trees on or after that day."
 }
 
-fn Group.too_many_message(self) -> Text {
+// This names the lower of the two limits, so that a count of that many is taken.
+fn Group.too_many_message(self, unreplaced: Alive) -> Text {
+  if unreplaced < @standing() {
+    filled = (@planting.trees - unreplaced).with_noun("gap", "gaps")
+    return "Replacements had filled {filled} by that day, so at most {unreplaced.with_commas()} of this group's own trees can be alive."
+  }
+
   limit = if @accepted.is_empty() { "planted" } else { "in the last accepted count" }
   "That's more than the {@standing().with_commas()} {limit}. Count replacements in their own group."
 }
 
-pub fn Group.accept(edit self, report_id: Str, stamp: Stamp) {
+pub fn Group.accept(edit self, report_id: Str, replacements: [Planting], stamp: Stamp) {
   // This shows that the `where` on Group is never what stops a count.
   claim never panics
   claim @standing() <= old @standing()
@@ -158,7 +174,7 @@ pub fn Group.accept(edit self, report_id: Str, stamp: Stamp) {
     == (old @waiting is some(report)
       and report.id == report_id
       and report.handed_in.by != stamp.by
-      and (old self).allows(report.count))
+      and (old self).allows(report.count, replacements))
   claim if fails { identical(self, old self) }
   claim every birthday: Birthday {
     (old self).earned_at(birthday) == 0 or @earned_at(birthday) == (old self).earned_at(birthday)
@@ -175,7 +191,7 @@ pub fn Group.accept(edit self, report_id: Str, stamp: Stamp) {
     fail calls.forbidden("You handed in this count, so another officer has to accept it.")
   }
 
-  @check_count(report.count)
+  @check_count(report.count, replacements)
   @accepted.push(Accepted { report, stamp })
   @waiting = none
 }

@@ -1,4 +1,5 @@
 import ../share/birthday { date }
+import ../share/details { Planted }
 import ./partners { usual_terms }
 
 // In the tests that have no server, everything is done at one moment.
@@ -27,8 +28,8 @@ pub fn report_of(birthday: Birthday, alive: Alive) -> Report {
 pub fn counted_group(counts: [(Birthday, Alive)]) -> Group {
   var group = new_group()
   for (birthday, alive) in counts {
-    group.hand_in(report_of(birthday, alive))
-    group.accept(birthday.name, stamp_of("olga"))
+    group.hand_in(report_of(birthday, alive), [])
+    group.accept(birthday.name, [], stamp_of("olga"))
   }
 
   group
@@ -49,29 +50,50 @@ test "a birthday is counted once, and not after a later one" {
 test "a count has to be made in the year that follows its birthday" {
   var group = new_group(), report = report_of(:first, 900)
   report.count.counted_on = date("2025-01-09")
-  expect group.hand_in(report) fails e and e.message.contains("1st birthday is on 2025-01-10")
+  expect group.hand_in(report, []) fails e and e.message.contains("1st birthday is on 2025-01-10")
   report.count.counted_on = date("2026-01-10")
-  expect group.hand_in(report) fails e and e.message.contains("is for the 2nd birthday")
+  expect group.hand_in(report, []) fails e and e.message.contains("is for the 2nd birthday")
   report.count.counted_on = date("2026-01-09")
-  group.hand_in(report)
+  group.hand_in(report, [])
 }
 
 test "a returned count sets no limit on the next one" {
   var group = new_group()
-  group.hand_in(report_of(:first, 90))
+  group.hand_in(report_of(:first, 90), [])
   expect group.standing() == 1_000
-  expect group.hand_in(report_of(:second, 80)) fails e and e.message.contains("already has a count")
+  expect group.hand_in(report_of(:second, 80), []) fails e
+    and e.message.contains("already has a count")
   group.dismiss("first", :returned("Is a zero missing?"), stamp_of("olga"))
-  expect group.accept("first", stamp_of("olga")) fails e and e.message.contains("been returned")
-  group.hand_in(Report { ..report_of(:first, 900), id: "again" })
-  group.accept("again", stamp_of("olga"))
+  expect group.accept("first", [], stamp_of("olga")) fails e and e.message.contains("been returned")
+  group.hand_in(Report { ..report_of(:first, 900), id: "again" }, [])
+  group.accept("again", [], stamp_of("olga"))
   expect group.standing() == 900
+}
+
+fn replanted(trees: Planted, planted_on: Str) -> Planting {
+  Planting { species: "Acacia", planted_on: date(planted_on), trees }
+}
+
+test "a count that's too high is told the lower of its two limits" {
+  (trees, limit) = each((150, "the 800 in the last accepted count"), (300, "at most 700 "))
+  replacements = [replanted(Planted(trees), "2026-01-10"), replanted(500, "2026-01-11")]
+  var group = counted_group([(:first, 800)])
+  expect group.hand_in(report_of(:second, 900), replacements) fails e and e.message.contains(limit)
+}
+
+test "a count that an earlier release took beside too many replacements isn't accepted" {
+  (trees, advice) = each((200, "at most 800 "), (1_001, "no count fits"))
+  var group = new_group()
+  group.hand_in(report_of(:first, 1_000), [])
+  replacements = [replanted(Planted(trees), "2024-06-01")]
+  expect group.accept("first", replacements, stamp_of("olga")) fails e
+    and e.message.contains(advice)
 }
 
 test "nobody accepts a count that they handed in" {
   var group = new_group()
-  group.hand_in(report_of(:first, 900))
-  expect group.accept("first", stamp_of("ann")) fails e and e.kind is :forbidden
+  group.hand_in(report_of(:first, 900), [])
+  expect group.accept("first", [], stamp_of("ann")) fails e and e.kind is :forbidden
 }
 
 test "each birthday earns its own count at its own rate" {
@@ -82,7 +104,7 @@ test "each birthday earns its own count at its own rate" {
 
 test "a skipped birthday earns nothing, and a waiting count changes nothing" {
   var group = counted_group([(:second, 600)])
-  group.hand_in(report_of(:third, 100))
+  group.hand_in(report_of(:third, 100), [])
   expect Birthday.all.map(it => group.earned_at(it)) == [0, 450.00, 0]
   expect Birthday.all.map(it => group.attainable_at(it)) == [0, 0, 750.00]
 }

@@ -18,12 +18,12 @@ test "no count is asked for once it's been skipped, or every tree has died" {
 
 test "a returned count shows its reason until another is handed in" {
   var trees = new_group()
-  trees.hand_in(report_of(:first, 90))
+  trees.hand_in(report_of(:first, 90), [])
   trees.dismiss("first", :returned("Too few."), stamp_of("olga"))
   returned = Milestone(trees, :first, none, date("2025-02-01"))
   expect returned.stage is :returned and returned.reason == "Too few." and returned.amount == 500
 
-  trees.hand_in(Report { ..report_of(:first, 900), id: "again" })
+  trees.hand_in(Report { ..report_of(:first, 900), id: "again" }, [])
   waiting = Milestone(trees, :first, none, date("2025-02-01"))
   expect waiting.stage is :waiting and waiting.reason is none and waiting.amount == 450
 }

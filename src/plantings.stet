@@ -31,6 +31,7 @@ export mutation record(
 
   check_date(db, user, new_group, tx.now)
   id = tx.new_id()
+  check_has_gaps(db, user, id, new_group)
   db.groups.insert(id, Private(partner_id, new_group))
   id
 }
@@ -43,13 +44,22 @@ export mutation correct(
   change: Edit<Planting>,
 ) -> Planting {
   saved = uncounted_group(db, user, id)
-  planting = change.over(saved.row.planting)
-  if planting == saved.row.planting { return planting }
-  if planting.planted_on != saved.row.planting.planted_on { check_has_no_replacements(db, id) }
+  was = saved.row.planting
+  planting = change.over(was)
+  if planting == was { return planting }
+  if planting.planted_on != was.planted_on { check_has_no_replacements(db, id) }
 
-  correction = Correction { was: saved.row.planting, stamp: Stamp { by: tx.user_id, at: tx.now } }
+  correction = Correction { was, stamp: Stamp { by: tx.user_id, at: tx.now } }
   corrected = Group { ..saved.row, planting, corrections: saved.row.corrections + [correction] }
   check_date(db, user, corrected, tx.now)
+
+  // Each limit is only tested by a correction that moves toward it, so that a group which an
+  // earlier release saved beyond it can still be mended.
+  if planting.trees < was.trees { check_covers_replacements(db, user, id, planting) }
+  if planting.trees > was.trees or planting.planted_on < was.planted_on {
+    check_has_gaps(db, user, id, corrected)
+  }
+
   db.groups.put(id, Private(saved.partner_id, corrected))
   planting
 }
@@ -75,6 +85,23 @@ fn check_has_no_replacements(db: State, id: Str) {
   if db.has_replacements(id) {
     fail calls.invalid("This group has replacements, so it can't be removed or given another date.")
   }
+}
+
+fn check_covers_replacements(db: State, user: User, id: Str, planting: Planting) {
+  replanted = access.replacements_for(db, user, id).sum(it => it.trees)
+  if planting.trees < replanted {
+    fail calls.invalid(
+      "One gap takes one replacement, so this group needs at least {replanted.with_commas()} trees for its replacements.",
+      field: "trees",
+    )
+  }
+}
+
+// If these trees are replacements, the older group has to have room for them.
+fn check_has_gaps(db: State, user: User, id: Str, planted: Group) {
+  older = access.group(db, user, planted.replaces else return)
+  others = access.replacements_for(db, user, older.id, except: id)
+  older.row.check_has_room(planted.planting, others)
 }
 
 fn check_date(db: State, user: User, planted: Group, now: Moment) {

@@ -72,7 +72,7 @@ pub fn show_group(db: State, user: User, found: Found<Group>, now: Moment) -> Sh
     id: found.id,
     number: trees.number,
     replaces: access.replaced_group(db, user, trees)?.number,
-    replanted: access.replacements_for(db, user, found.id).sum(it => it.planting.trees),
+    replanted: access.replacements_for(db, user, found.id).sum(it => it.trees),
     planting: trees.planting,
     has_counts: trees.has_counts(),
     milestones: Birthday.all.map(it => Milestone(trees, it, payments[Int(it)], time.date(now))),

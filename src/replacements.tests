@@ -1,9 +1,9 @@
 // One gap takes one replacement.
-import calls { Edit, Seen }
+import tasks
 import test_tabs { css }
 import server/scenarios
-import ../share/details { Planting }
-import ./cast { Cast, acacias }
+import ./cast { Cast, acacias, count_of }
+import ./counts
 import ./main { play }
 import ./overview
 import ./plantings
@@ -64,5 +64,37 @@ test "a group keeps room for its direct replacements, until they're removed" {
     cast.remove(third, acacias(50, "2026-03-01"))
     cast.remove(second, acacias(200, "2025-11-01"))
     _ = cast.hand_in(first, :first, 200, "2026-06-01")
+  })
+}
+
+test "of a count and two plantings that all want the same gaps at once, just one is taken" {
+  play(() => {
+    cast = Cast()
+    older = cast.plant(1_000, "2025-01-10")
+    replanting = Server.plantings.record(cast.ridge, older, acacias(600, "2025-06-01"))
+    racing = [
+      cast.ann.new_call(replanting),
+      cast.ann.new_call(replanting),
+      cast.ann.new_call(Server.counts.hand_in(older, count_of(:first, 600, "2026-01-10"))),
+    ]
+
+    simulate(only: [], () => {
+      replies = tasks.map_index(racing.size, i => racing[i].send())
+      expect replies.count(reply => reply.status() == 200) == 1
+      expect replies.count(reply => reply.contains(" 400 ")) == 2
+    })
+  })
+}
+
+test "the form for replacements says how many would fit" {
+  play(() => {
+    cast = Cast()
+    _ = cast.grow()
+    tab = cast.ann.open_tab("/plots/{cast.ridge}")
+    tab.click("Fill gaps in Group 1")
+    tab.type("Trees planted", "101")
+    tab.type("Planted on", "2027-01-10")
+    tab.click("Save")
+    expect tab.has_text(css(".field-error"), "Group 1 room for 100 trees planted on that day.")
   })
 }

@@ -1,5 +1,5 @@
 // An officer's side of a count: accepting or returning it. These take the count's id, and need no
-// `Seen`, since nothing that the decision rests on can change while a count is waiting.
+// `Seen`, since neither a waiting count nor what it would earn can change.
 import calls
 import time { Date }
 import server/backend { Now, Staff, Tx, User }
@@ -60,8 +60,10 @@ fn describe(db: State, officer: User, found: Found<Group>, now: Moment) -> Waiti
 fn days_until(day: Date, stamp: Stamp) -> Int { time.days_between(day, time.date(stamp.at)) }
 
 export mutation accept(staff: Staff, edit db: State, edit tx: Tx, group_id: Text, id: Text) {
-  var found = access.group(db, User.of_staff(staff), group_id)
-  found.row.accept(id, Stamp { by: tx.user_id, at: tx.now })
+  officer = User.of_staff(staff)
+  var found = access.group(db, officer, group_id)
+  replacements = access.replacements_for(db, officer, group_id)
+  found.row.accept(id, replacements, Stamp { by: tx.user_id, at: tx.now })
   db.groups.put(group_id, Private(found.partner_id, found.row))
 }
 

@@ -56,6 +56,7 @@ test "the queue has the oldest first, and warns of what the numbers don't show" 
     tab = cast.olga.open_tab("/review")
     expect tab.texts(css(".review h2")) == ["Ridge, Group 2", "Ridge, Group 1"]
     expect tab.texts(css(".alert")) == [
+      "These trees are replacements for Group 1.",
       "This planting was recorded 365 days after its date. Check that the trees are as old as it says.",
       "The 1st birthday has no accepted count. Once this one is accepted, it can't be paid.",
       "This planting was recorded 1,095 days after its date. Check that the trees are as old as it says.",

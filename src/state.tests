@@ -234,7 +234,7 @@ test "a group that was saved with too many replacements is paid, but gets no wor
 
   var returned = waiting_again(), accepted = waiting_again()
   returned.dismiss("second", :returned("No."), stamp_of("olga"))
-  accepted.accept("second", stamp_of("olga"))
+  accepted.accept("second", [], stamp_of("olga"))
   expect saving("olga", "overfilled", returned) is none
   expect saving("olga", "overfilled", accepted) == gap_rule
 }
@@ -399,7 +399,7 @@ test "a partner does nothing in another's name, or under another date" {
 test "an officer does nothing in another's name, or under another date" {
   for stamp in false_stamps("olga") {
     var accepted = waiting_group(900), returned = waiting_group(900)
-    accepted.accept("first", stamp)
+    accepted.accept("first", [], stamp)
     returned.dismiss("first", :returned("No."), stamp)
     expect saving("olga", "waiting", accepted) == stamp_rule
     expect saving("olga", "waiting", returned) == stamp_rule

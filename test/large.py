@@ -72,9 +72,9 @@ def add_plot(partner, name):
 
 
 # Returns the ids of the group and of its count, which is waiting.
-def plant_and_count(partner, plot_id, replaces=None):
+def plant_and_count(partner, plot_id, replaces=None, trees=100):
     planted_on = "2020-07-01" if replaces else "2020-06-01"
-    planting = {"species": "Acacia", "planted_on": planted_on, "trees": 100}
+    planting = {"species": "Acacia", "planted_on": planted_on, "trees": trees}
     group_id = partner.call("plantings/record", plot_id=plot_id, replaces=replaces, planting=planting)
     count = {"birthday": "first", "counted_on": "2021-07-01", "alive": 90}
     return group_id, partner.call("counts/hand_in", group_id=group_id, count=count)
@@ -85,7 +85,7 @@ def check():
     admin = signed_in("admin")
     ann, partner_id = invite_partner(admin)
     ridge = add_plot(ann, "Ridge")
-    oldest, _ = plant_and_count(ann, ridge)
+    oldest, _ = plant_and_count(ann, ridge, trees=100 * GROUPS)  # with room for its replacements
     for number in range(1, GROUPS):
         plant_and_count(ann, ridge, replaces=oldest if number % 2 == 0 else None)
 

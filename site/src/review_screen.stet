@@ -75,6 +75,9 @@ view Comparison(waiting: WaitingCount) {
 
 // What an officer should know before accepting, which the numbers don't show.
 view Cautions(waiting: WaitingCount) {
+  if waiting.group.replaces is some(older) {
+    <p class="alert">"These trees are replacements for Group {older}."</p>
+  }
   <SkipWarning group={waiting.group} milestone={waiting.milestone}/>
   if waiting.days_to_record > grace_days {
     <p class="alert warning">
