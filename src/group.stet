@@ -40,6 +40,9 @@ pub data Group {
   dismissed: List<Dismissed> = [],
 } where only_dwindles(planting.trees, accepted)
 
+// A group as it was when it was removed, which only its plot's history shows.
+pub data RemovedGroup { group: Group, stamp: Stamp }
+
 // Each accepted count is for a later birthday than all those before it, and has no more trees.
 fn only_dwindles(planted: Int, accepted: [Accepted]) -> Bool {
   claim result == every later in 0..accepted.size {
@@ -79,6 +82,8 @@ pub fn Group.counted_years(self) -> Int { @accepted.last()?.report.count.birthda
 pub fn Group.first_recorded(self) -> Planting { @corrections.first()?.was else @planting }
 
 pub fn Group.has_counts(self) -> Bool { @waiting is not none or not @accepted.is_empty() }
+
+pub fn Group.has_returned_count(self) -> Bool { @dismissed.any(it => it.how is :returned(_)) }
 
 // Every count that has been handed in, whatever became of it.
 pub fn Group.reports(self) -> List<Report> {

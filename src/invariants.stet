@@ -20,6 +20,18 @@ fn groups_are_on_own_plots(before: State, after: State) -> Bool {
     })
 }
 
+// A history can only be read through its plot, so removing that would erase it too.
+fn removed_groups_are_on_own_plots(before: State, after: State) -> Bool {
+  after.removed_groups.all_new_values(
+    before.removed_groups,
+    row => (row.owner, opened(row)?.group.plot_id),
+    ((owner, plot_id)) => plot_id is some(id) and after.plots.get(id)?.owner == owner,
+  )
+    and after.plots.all_changes(before.plots, (id, was, now) => {
+      was is none or was?.owner == now?.owner or not after.has_removed_groups(id)
+    })
+}
+
 // This is true at all times, and it's why no partner is ever owed less than nothing.
 pub spec fn State.pays_only_earnings(self) -> Bool {
   every key: (Text, Int) {

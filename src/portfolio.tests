@@ -1,7 +1,7 @@
 // Compares the server with a plain model, which is written from NOTES.md and counts in cents. A
 // step has to be accepted exactly when the model allows it, and everyone's totals have to be the
 // model's. So do the counts that are asked for.
-import calls { Edit, ExportCall }
+import calls { Edit, ExportCall, Seen }
 import random { Rng }
 import sim
 import server/scenarios { TestClient, kill, start }
@@ -9,6 +9,7 @@ import ../share/details { Alive, PartnerDetails, Planted, Planting }
 import ../share/money { Rates }
 import ./cast { Cast, acacias, add_plot, count_of }
 import ./counts
+import ./history
 import ./main { play }
 import ./overview
 import ./partners
@@ -68,14 +69,16 @@ test "the server accepts what a plain model does, and has the same totals" (seed
       compare_needed_counts(cast.olga, groups)
       for _ in 0..35 {
         position = rng.below(groups.size)
-        match rng.below(14) {
+        match rng.below(15) {
           0 => fill_gaps(both, edit groups, position, edit rng)
           1 | 2 | 3 => correct(edit groups, position, edit rng)
+          4 => if groups.size > 1 { remove(edit groups, position) }
           else => take_step(cast.olga, edit groups[position], copy groups, edit rng)
         }
       }
 
       compare_totals(cast.olga, both, groups)
+      check_numbers_differ(both)
     }
 
     kill()
@@ -142,6 +145,19 @@ fn correct(edit groups: List<ModelGroup>, position: Int, edit rng: Rng) {
     and replacements_fit(corrected)
   call = Server.plantings.correct(was.id, Edit.of(was.planting(), now.planting()))
   if attempt(is_allowed, was.partner.person, call) is not none { groups = corrected }
+}
+
+// The plot's history has to keep every line, and gain one.
+fn remove(edit groups: List<ModelGroup>, position: Int) {
+  trees = copy groups[position]
+  (person, reading) = (trees.partner.person, Server.history.of_plot(trees.plot_id))
+  lines = person.send(reading)
+  is_allowed = not trees.has_counts() and trees.replanted_by(2027, groups) == 0
+  _ = attempt(is_allowed, person, Server.plantings.remove(trees.id, Seen.of(trees.planting())))
+  if not is_allowed { return }
+  groups.retain(it => it.id != trees.id)
+  later = person.send(reading)
+  expect later.size == lines.size + 1 and later[1..] == lines
 }
 
 table Step  | weight: F64 {
@@ -270,5 +286,15 @@ fn compare_totals(officer: TestClient, both: [ModelPartner], groups: [ModelGroup
     ledger = person.send(Server.payments.ledger()).map(it => it.milestone)
     expect ledger.sum(it => it.amount) == expected.earned
     expect ledger.filter(it => it.stage is :paid).sum(it => it.amount) == expected.paid
+  }
+}
+
+// No two groups that a plot has ever had share a number.
+fn check_numbers_differ(both: [ModelPartner]) {
+  for ModelPartner { person, plot_ids, .. } in both {
+    for id in plot_ids {
+      plantings = person.send(Server.history.of_plot(id)).filter(it => it.deed is :recorded(_))
+      expect Set.of(plantings.map(it => it.group_number)).size == plantings.size
+    }
   }
 }

@@ -236,6 +236,24 @@ fn corrections_are_kept(before: State, after: State, tx: Tx) -> Bool {
   })
 }
 
+fn removals_are_recorded(before: State, after: State, tx: Tx) -> Bool {
+  after.groups.all_changes(before.groups, (id, was, now) => {
+    if was is none or now is not none { return true }
+    kept = after.removed_groups.get(id)
+    kept?.owner == was?.owner
+      and opened(kept)?.group == opened(was)
+      and is_own(opened(kept)?.stamp, tx)
+  })
+}
+
+// One is only added by a removal, and is never edited.
+fn removed_groups_are_kept(before: State, after: State) -> Bool {
+  after.removed_groups.all_changes(before.removed_groups, (id, was, now) => {
+    earlier = opened(was)?.group else return before.groups.has(id) and not after.groups.has(id)
+    now is none and not earlier.has_returned_count() and not after.plots.has(earlier.plot_id)
+  })
+}
+
 pub fn has_own_stamp(payment: Private<Payment>?, tx: Tx) -> Bool {
   is_own(opened(payment)?.recorded, tx)
 }

@@ -11,7 +11,7 @@ import server/store
 import ./roles { Role }
 import ../share/details { PartnerDetails, PlotDetails, Transfer }
 import ../share/words { Name }
-import ./group { Accepted, Correction, Group, Report, Stamp }
+import ./group { Accepted, Correction, Group, RemovedGroup, Report, Stamp }
 import ./today
 import ../share/birthday { Birthday, latest_birthday }
 import ../share/money { Usd }
@@ -41,6 +41,14 @@ pub GroupIndexes is store.Indexes<Text, Private<Group>> {
   }
 }
 
+pub data RemovedGroupIndexes { plot: store.Index<Text> }
+
+pub RemovedGroupIndexes is store.Indexes<Text, Private<RemovedGroup>> {
+  fn add_keys(edit self, _id: Text, stored: Private<RemovedGroup>) {
+    @plot.add(stored.read_for_index(@plot).group.plot_id)
+  }
+}
+
 // What was paid for one birthday of one group. A transfer may cover several.
 pub data Payment { birthday: Birthday, amount: Usd, transfer: Transfer, recorded: Stamp }
 
@@ -54,6 +62,9 @@ pub type State {
   // These are by id, and each row's owner is a partner.
   pub plots: store.Table<Text, Private<Plot>, store.InMemory, PlotIndexes> = store.Table(),
   pub groups: store.Table<Text, Private<Group>, store.InMemory, GroupIndexes> = store.Table(),
+  // These have a table of their own, so that no figure or list can include one by mistake.
+  pub removed_groups: store.Table<Text, Private<RemovedGroup>, store.InMemory, RemovedGroupIndexes> =
+    store.Table(),
 
   // By group id and age in years, so that a birthday has room for only one.
   pub payments: store.Table<(Text, Int), Private<Payment>> = store.Table(),
@@ -62,6 +73,10 @@ pub type State {
 pub State is store.Tables
 
 pub fn State.has_groups(self, plot_id: Str) -> Bool { @groups.count_by(it => it.plot, plot_id) > 0 }
+
+pub fn State.has_removed_groups(self, plot_id: Str) -> Bool {
+  @removed_groups.count_by(it => it.plot, plot_id) > 0
+}
 
 pub fn State.has_replacements(self, group_id: Str) -> Bool {
   @groups.count_by(it => it.replaces, group_id) > 0
@@ -93,7 +108,7 @@ pub State is saved_state.Stored {
   // This runs after every change. The rules are in rules.stet, and state.tests tries to break each.
   fn rules(before: State, after: State, edit tx: Tx) {
     // A new table won't compile until it's listed here, as a reminder to give it rules.
-    State { names, partners, placements, plots: _, groups: _, payments } = after
+    State { names, partners, placements, plots: _, groups: _, removed_groups: _, payments } = after
 
     only_own_name = names.all_changes(before.names, (id, _, _) => id == tx.user_id)
     tx.guard_rule("only an officer can set someone else's name", only_own_name or is_officer(tx))
@@ -183,6 +198,12 @@ pub State is saved_state.Stored {
     )
     proved require kept_corrections
 
+    kept_history = tx.keeps_rule(
+      "a removed group is kept as it was, and only goes with its plot if no count was returned",
+      removals_are_recorded(before, after, tx) and removed_groups_are_kept(before, after),
+    )
+    proved require kept_history
+
     tx.guard_rule("one gap takes one replacement", gaps_are_filled_once(before, after))
   }
 
@@ -200,6 +221,12 @@ pub State is saved_state.Stored {
       groups_are_on_own_plots(before, after),
     )
     proved require kept_plots
+
+    kept_removed_plots = checks.keeps_rule(
+      "a removed group is on a plot of its own partner's",
+      removed_groups_are_on_own_plots(before, after),
+    )
+    proved require kept_removed_plots
 
     // `before` is empty at a start, so that reads every payment. The proof covers later changes.
     checks.guard_rule(

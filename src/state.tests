@@ -35,6 +35,13 @@ fn sample_state() -> State {
   db.groups.put("overfilled", Private("roots", waiting_again()))
   db.groups.put("too many", Private("roots", filling("overfilled", 5_000, "2024-06-01")))
   db.payments.put(("paid", 1), payment_of(400))
+
+  // Each of these plots has only a removed group, which has the same id.
+  for (id, how) in [("cleared", Dismissal.withdrawn), ("disputed", :returned("No."))] {
+    db.plots.put(id, Private("roots", Plot { details: plot_named("Glade") }))
+    db.removed_groups.put(id, removed(Group { ..dismissed_by("ann", how), plot_id: id }))
+  }
+
   db
 }
 
@@ -46,6 +53,10 @@ fn payment_of(
 ) -> Private<Payment> {
   transfer = Transfer { paid_on: Date { year: 2026, month: 1, day: 1 }, reference }
   Private(partner_id, Payment { birthday: :first, amount, transfer, recorded })
+}
+
+fn removed(trees: Group, stamp: Stamp = stamp_of("ann")) -> Private<RemovedGroup> {
+  Private("roots", RemovedGroup { group: trees, stamp })
 }
 
 fn olgas_report() -> Report {
@@ -101,6 +112,13 @@ fn saving(user_id: Str, id: Str, saved: Group) -> Text? {
   editing(user_id, db => db.groups.put(id, Private("roots", saved)))
 }
 
+fn removing(user_id: Str, id: Str, kept: Private<RemovedGroup>) -> Text? {
+  editing(user_id, db => {
+    db.groups.remove(id)
+    db.removed_groups.put(id, kept)
+  })
+}
+
 fn paying(user_id: Str, key: (Text, Int), payment: Private<Payment>) -> Text? {
   editing(user_id, db => db.payments.put(key, payment))
 }
@@ -154,7 +172,7 @@ test "only a partner's own people report its trees" {
   broken: Text? = if user_id == "ann" { none } else { ownership_rule }
   expect saving(user_id, "another", new_group()) == broken
   expect saving(user_id, "new", waiting_group(900)) == broken
-  expect editing(user_id, db => db.groups.remove("new")) == broken
+  expect removing(user_id, "new", removed(new_group())) == broken
 }
 
 test "a group keeps the rates that its partner had at first" {
@@ -428,6 +446,40 @@ test "no correction vanishes from a group's history, or is made up for it" {
   forgotten = Group { ..corrected_group(), corrections: [] }
   expect saving(each("ann", "olga"), "corrected", forgotten) == correction_rule
   expect saving("ann", "another", corrected_group()) == correction_rule
+}
+
+const history_rule =
+  "a removed group is kept as it was, and only goes with its plot if no count was returned"
+
+test "a removed group is kept as it was, with who removed it and when" {
+  withdrawn = dismissed_by("ann", :withdrawn)
+  expect removing("ann", "withdrawn", removed(withdrawn)) is none
+  expect editing("ann", db => db.groups.remove("withdrawn")) == history_rule
+  expect removing("ann", "withdrawn", removed(new_group())) == history_rule
+  for stamp in false_stamps("ann") {
+    expect removing("ann", "withdrawn", removed(withdrawn, stamp)) == history_rule
+  }
+
+  given_away = Private("canopy", RemovedGroup { group: withdrawn, stamp: stamp_of("ann") })
+  expect removing("ann", "withdrawn", given_away) == history_rule
+}
+
+test "a removed group isn't edited or made up" {
+  id = each("disputed", "new", "another")
+  expect editing("ann", db => db.removed_groups.put(id, removed(new_group()))) == history_rule
+}
+
+test "a removed group only goes with its plot, and only if no count was returned" {
+  id = each("cleared", "disputed")
+  broken: Text? = if id == "cleared" { none } else { history_rule }
+  expect editing("ann", db => {
+    db.removed_groups.remove(id)
+    db.plots.remove(id)
+  }) == broken
+
+  expect editing("ann", db => db.removed_groups.remove(id)) == history_rule
+  expect editing("ann", db => db.plots.remove(id))
+    == "a removed group is on a plot of its own partner's"
 }
 
 test "plots and people belong to partners that exist" {
