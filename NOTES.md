@@ -10,7 +10,6 @@ The brief leaves these open. Each has the answer that the app gives today.
 - **Should filled gaps lower "Could still earn" before a count shows them?** They don't. A group of 1,000 with 200 replacements and no count is taken to have 1,000 standing, though its next count can be at most 800.
 - **Can a payment that was recorded by mistake be undone?** No, and nor can its reference be corrected.
 - **Do replacements earn as first plantings do?** Yes, at their own three birthdays. A grant has no overall ceiling.
-- **May a partner remove a group whose count was returned?** Yes, so that a group that was recorded by mistake can go. Its returned and withdrawn counts go with it, and so do the officer's reasons. The partner can then record the same trees again, with a clean history and at today's rates.
 - **Which rates do corrected plantings get?** Those that the group was first recorded with. So a partner could record one tree before its rates are cut, and correct that to thousands afterward. The history shows the correction.
 - **Does "could still earn" include a birthday whose year has passed with no count?** Yes, since a count that was made in that year can still be handed in. If none was made, the figure is too high until a later count is accepted.
 - **Should paying take two officers?** It takes one. An officer could invite a second address of their own to a partner, report from that, and accept and pay the count.
@@ -25,11 +24,12 @@ Who may see and do what:
 - An admin is an officer who also gives out roles.
 - An officer is placed with no partner. A change of role ends someone's placement.
 - Nobody accepts a count that they handed in, even after a promotion.
-- Each planting, correction, count, decision and payment bears the name of whoever recorded it, and the time. A correction keeps what the planting was before.
+- Each planting, correction, removal, count, decision and payment bears the name of whoever recorded it, and the time. A correction keeps what the planting was before.
 
 Trees and money:
 - A group's accepted count is never more than its previous one, or than the number planted.
-- A count is never edited or swapped, so an officer accepts the number that they saw. It stays in its group's history for as long as the group exists.
+- A count is never edited or swapped, so an officer accepts the number that they saw. It stays in its plot's history for as long as the plot exists.
+- Nothing that a partner does erases a returned count or its reason. So a plot whose history has one can't be removed.
 - No birthday is counted before the trees have reached it.
 - Each birthday is paid once: its own accepted count, times that birthday's rate.
 - A payment is never changed or removed, and nor is the count that it was for.
@@ -51,5 +51,6 @@ Trees and money:
 - An officer can take back a group's latest accepted count, unless it's paid or a later one is waiting. It then counts as returned.
 - A date is "in the future" until it has begun in some time zone. What's due goes by the date in UTC.
 - A group that has replacements can't be removed or given another date, and a plot that has groups can't be removed. A partner can never be removed.
+- A removed group leaves every figure, chart and list, and its photos are no longer shown. All its lines stay in the plot's history, with one for the removal, and its number isn't used again on that plot. Removing a plot removes its history.
 - Partners' names differ, and so do the names of one partner's plots.
 - A count may have one photo, of up to 10 MB. It's kept as it came, with any location that's in it, and only its partner and the officers see it.

@@ -6,7 +6,7 @@ import server/private_rows { Private }
 import ./privacy
 import ./roles { Role }
 import ./state { Partner, Payment, Plot, State }
-import ./group { Group }
+import ./group { Group, RemovedGroup }
 import ../share/birthday { Birthday }
 import ../share/details { Planting }
 
@@ -101,6 +101,11 @@ pub fn groups_on(db: State, user: User, plot_id: Str) -> List<Found<Group>> {
 
   ids = db.groups.all_with_key(it => it.plot, plot_id).keys()
   ids.filter_map(id => found(db, user, id, db.groups.get(id)))
+}
+
+pub fn removed_groups_on(db: State, user: User, plot_id: Str) -> List<Found<RemovedGroup>> {
+  ids = db.removed_groups.all_with_key(it => it.plot, plot_id).keys()
+  ids.filter_map(id => found(db, user, id, db.removed_groups.get(id)))
 }
 
 // The group whose gaps these trees fill, if they do.

@@ -60,6 +60,7 @@ fn plant_and_be_paid(cast: Cast, plot_name: Name, trees: Planted) -> Reply {
     Server.counts.hand_in(id, count_of(:first, trees, "2027-01-10"), photo_named(plot_name))
   cast.olga.send(Server.review.accept(id, cast.ann.send(handing_in)))
   cast.olga.send(paying(cast.roots, [(id, :first, usual_terms("Roots").rates.first * trees)]))
+  cast.remove(cast.plant(trees, "2026-02-10"), acacias(trees, "2026-02-10"))
   _ = add_plot(cast.ann, plot_name)
   cast.ann.post_call(Server.plots.one(cast.ridge))
 }

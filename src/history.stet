@@ -16,26 +16,35 @@ pub type Deed =
   | returned(count: Count, reason: Text)
   | withdrew(Count)
   | paid(birthday: Birthday, amount: Usd)
+  | removed
 
 pub data Event { at: Moment, by: Text, group_number: Int, deed: Deed }
 
 // Gives the newest first.
 export query of_plot(user: User, db: State, id: Text) -> List<Event> {
+  plot_id = access.plot(db, user, id).id
   var events = List<Event>()
-  for found in access.groups_on(db, user, access.plot(db, user, id).id) {
+  for found in access.groups_on(db, user, plot_id) {
     payments = Birthday.all.filter_map(birthday => access.payment(db, user, found.id, birthday))
     paid = payments.map(it => (it.recorded, Deed.paid(it.birthday, it.amount)))
-    for (stamp, deed) in deeds_of(found.row) + paid {
-      events.push(Event {
-        at: stamp.at,
-        by: account.name_of(db, stamp.by),
-        group_number: found.row.number,
-        deed,
-      })
-    }
+    events.append(events_of(db, found.row, paid))
+  }
+
+  for found in access.removed_groups_on(db, user, plot_id) {
+    events.append(events_of(db, found.row.group, [(found.row.stamp, Deed.removed)]))
   }
 
   events.sorted_by(event => event.at).reversed()
+}
+
+// `later` has the deeds that aren't stamped on the group itself.
+fn events_of(db: State, trees: Group, later: [(Stamp, Deed)]) -> List<Event> {
+  (deeds_of(trees) + later).map(((stamp, deed)) => Event {
+    at: stamp.at,
+    by: account.name_of(db, stamp.by),
+    group_number: trees.number,
+    deed,
+  })
 }
 
 fn deeds_of(trees: Group) -> List<(Stamp, Deed)> {

@@ -4,7 +4,7 @@ import server/backend { Tx, User }
 import server/private_rows { Private }
 import ../share/details { Planting }
 import ./access
-import ./group { Correction, Group, Stamp }
+import ./group { Correction, Group, RemovedGroup, Stamp }
 import ./state { State }
 import ./today
 
@@ -19,10 +19,9 @@ export mutation record(
   planting: Planting,
 ) -> Text {
   partner_id = access.own_plot(db, user, plot_id).partner_id
-  last_number = access.groups_on(db, user, plot_id).map(it => it.row.number).max() else 0
   new_group = Group {
     plot_id,
-    number: last_number + 1,
+    number: next_number(db, user, plot_id),
     replaces,
     planting,
     rates: access.partner(db, user, partner_id).details.rates,
@@ -64,10 +63,20 @@ export mutation correct(
   planting
 }
 
-export mutation remove(user: User, edit db: State, id: Text, seen: Seen<Planting>) {
-  seen.check_unchanged(uncounted_group(db, user, id).row.planting)
+export mutation remove(user: User, edit db: State, edit tx: Tx, id: Text, seen: Seen<Planting>) {
+  saved = uncounted_group(db, user, id)
+  seen.check_unchanged(saved.row.planting)
   check_has_no_replacements(db, id)
+  removed = RemovedGroup { group: saved.row, stamp: Stamp { by: tx.user_id, at: tx.now } }
   db.groups.remove(id)
+  db.removed_groups.insert(id, Private(saved.partner_id, removed))
+}
+
+// The history still knows a removed group by its number.
+fn next_number(db: State, user: User, plot_id: Str) -> Int {
+  used = access.groups_on(db, user, plot_id).map(it => it.row.number)
+    + access.removed_groups_on(db, user, plot_id).map(it => it.row.group.number)
+  (used.max() else 0) + 1
 }
 
 fn uncounted_group(db: State, user: User, id: Str) -> access.Found<Group> {

@@ -63,6 +63,14 @@ export mutation remove(user: User, edit db: State, id: Text, seen: Seen<PlotDeta
     fail calls.invalid("Trees have been recorded on this plot, so it can't be removed.")
   }
 
+  for removed in access.removed_groups_on(db, user, id) {
+    if removed.row.group.has_returned_count() {
+      fail calls.invalid("This plot's history has a returned count, so it can't be removed.")
+    }
+
+    db.removed_groups.remove(removed.id)
+  }
+
   db.plots.remove(id)
 }
 

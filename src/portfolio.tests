@@ -157,7 +157,7 @@ fn remove(edit groups: List<ModelGroup>, position: Int) {
   if not is_allowed { return }
   groups.retain(it => it.id != trees.id)
   later = person.send(reading)
-  expect later.size == lines.size + 1 and later[1..] == lines
+  expect later[0].deed is :removed and later[1..] == lines
 }
 
 table Step  | weight: F64 {

@@ -41,6 +41,7 @@ view GroupButtons(plot_id: Text, group: ShownGroup) {
 
     if await dialog.confirm(
       "Remove Group {group.number}?",
+      detail: "It stays in the plot's history.",
       accept: "Remove",
       is_destructive: true,
     ) {

@@ -38,6 +38,7 @@ fn deed_text(deed: Deed) -> Text {
     :returned(count, _) => "returned {count_text(count)}."
     :withdrew(count) => "withdrew {count_text(count)}."
     :paid(birthday, amount) => "paid {dollars(amount)} for the {birthday.ordinal} birthday."
+    :removed => "removed the group."
   }
 }
 

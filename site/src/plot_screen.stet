@@ -23,20 +23,21 @@ view PlotScreen(id: Text) at "/plots/{id}" in Shell {
   live plot = await Server.plots.one(id)
   live events = await Server.history.of_plot(id)
   live whereabouts = [@plot.partner_name, @plot.details.place].filter(it => not it.is_blank())
+  live is_removable = @plot.groups.is_empty() and not @events.any(it => it.deed is :returned(_, _))
 
   <title>{@plot.details.name}</title>
   <header>
     <hgroup><h1>{@plot.details.name}</h1><p>{@whereabouts.join(" · ")}</p></hgroup>
-    if not @me.is_officer { <PlotButtons plot={@plot}/> }
+    if not @me.is_officer { <PlotButtons plot={@plot} is_removable={@is_removable}/> }
   </header>
-  if @plot.groups.is_empty() {
+  if @plot.groups.is_empty() and @events.is_empty() {
     <div class="empty">
       <Icon name={icons.shovel}/>
       <p>"No trees have been recorded here yet."</p>
     </div>
   } else {
     <KeyFigures totals={@plot.totals}/>
-    <Survival groups={@plot.groups}/>
+    if not @plot.groups.is_empty() { <Survival groups={@plot.groups}/> }
     for group in @plot.groups {
       <GroupCard plot_id={id} group={group} is_officer={@me.is_officer}/>
     }
@@ -72,7 +73,7 @@ view Survival(groups: [ShownGroup]) {
   </div>
 }
 
-view PlotButtons(plot: ShownPlot) {
+view PlotButtons(plot: ShownPlot, is_removable: Bool) {
   live decision = calls.deciding_on(plot.details)
   var is_planting = false
   var is_editing = false
@@ -93,7 +94,7 @@ view PlotButtons(plot: ShownPlot) {
     <Menu class="ghost icon" aria-label="Change the plot">
       view label() { <Icon name={icons.ellipsis}/> }
       <MenuItem on.click={@is_editing = true}>"Edit its name or place"</MenuItem>
-      if plot.groups.is_empty() { <MenuItem on.click={remove()}>"Remove the plot"</MenuItem> }
+      if is_removable { <MenuItem on.click={remove()}>"Remove the plot"</MenuItem> }
     </Menu>
   </div>
   if @is_planting {
