@@ -71,7 +71,7 @@ test "the server accepts what a plain model does, and has the same totals" (seed
         position = rng.below(groups.size)
         match rng.below(15) {
           0 => fill_gaps(both, edit groups, position, edit rng)
-          1 | 2 | 3 => correct(edit groups, position, edit rng)
+          1 | 2 | 3 => correct(both, edit groups, position, edit rng)
           4 => if groups.size > 1 { remove(edit groups, position) }
           else => take_step(cast.olga, edit groups[position], copy groups, edit rng)
         }
@@ -131,7 +131,7 @@ fn current(both: [ModelPartner], partner: ModelPartner) -> ModelPartner {
   both.first_where(it => it.id == partner.id) else panic("there are only those two")
 }
 
-fn correct(edit groups: List<ModelGroup>, position: Int, edit rng: Rng) {
+fn correct(both: [ModelPartner], edit groups: List<ModelGroup>, position: Int, edit rng: Rng) {
   was = copy groups[position]
   now = ModelGroup {
     ..was,
@@ -142,6 +142,7 @@ fn correct(edit groups: List<ModelGroup>, position: Int, edit rng: Rng) {
   corrected = groups.map(it => if it.id == was.id { now } else { it })
   is_allowed = not was.has_counts()
     and (now.year == was.year or was.replanted_by(2027, groups) == 0)
+    and (now.planted <= was.planted or current(both, was.partner).cents == was.partner.cents)
     and replacements_fit(corrected)
   call = Server.plantings.correct(was.id, Edit.of(was.planting(), now.planting()))
   if attempt(is_allowed, was.partner.person, call) is not none { groups = corrected }

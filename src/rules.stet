@@ -44,6 +44,14 @@ fn rates_are_kept(before: State, after: State) -> Bool {
   })
 }
 
+fn added_trees_have_current_rates(before: State, after: State) -> Bool {
+  after.groups.all_changes(before.groups, (_, was, now) => {
+    (some(stored), some(later)) = (now, opened(now)) else return true
+    later.planting.trees <= (opened(was)?.planting.trees else 0)
+      or later.rates == before.partners.get(stored.owner)?.details.rates
+  })
+}
+
 fn counted_plantings_are_kept(before: State, after: State) -> Bool {
   after.groups.all_changes(before.groups, (_, was, now) => {
     earlier = opened(was) else return true

@@ -132,6 +132,12 @@ pub State is saved_state.Stored {
     kept_rates = tx.keeps_rule("a group keeps its first rates", rates_are_kept(before, after))
     proved require kept_rates
 
+    kept_terms = tx.keeps_rule(
+      "trees are only added at their partner's current rates",
+      added_trees_have_current_rates(before, after),
+    )
+    proved require kept_terms
+
     kept_planting = tx.keeps_rule(
       "a planting that has counts doesn't change",
       counted_plantings_are_kept(before, after),

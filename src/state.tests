@@ -20,6 +20,7 @@ fn sample_state() -> State {
   db.plots.put("lagoon", Private("canopy", Plot { details: plot_named("Lagoon") }))
   db.groups.put("new", Private("roots", new_group()))
   db.groups.put("corrected", Private("roots", corrected_group()))
+  db.groups.put("on old terms", Private("roots", group_on_old_terms()))
   db.groups.put("counted", Private("roots", counted_group([(:first, 800)])))
   db.groups.put("replaced", Private("roots", new_group()))
   db.groups.put("young", Private("roots", replacement("2024-06-01")))
@@ -75,6 +76,12 @@ fn corrected(trees: Group, planting: Planting, stamp: Stamp = stamp_of("ann")) -
 }
 
 fn corrected_group() -> Group { corrected(new_group(), acacias(900, "2024-01-10")) }
+
+fn group_on_old_terms() -> Group {
+  var trees = new_group()
+  trees.rates.second = 9
+  trees
+}
 
 fn waiting_group(alive: Alive) -> Group {
   Group { ..new_group(), waiting: report_of(:first, alive) }
@@ -182,6 +189,12 @@ test "a group keeps the rates that its partner had at first" {
   expect saving("ann", each("new", "another"), richer) == rule
   expect saving("olga", "new", richer) == rule
   expect saving("olga", "another", richer) == ownership_rule
+}
+
+test "trees are only added at their partner's current rates" {
+  (trees, rule) = (group_on_old_terms(), "trees are only added at their partner's current rates")
+  expect saving("ann", "on old terms", corrected(trees, acacias(1_000, "2024-01-11"))) is none
+  expect saving("ann", "on old terms", corrected(trees, acacias(1_001, "2024-01-10"))) == rule
 }
 
 test "a planting that has counts doesn't change" {
