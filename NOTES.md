@@ -10,7 +10,6 @@ The brief leaves these open. Each has the answer that the app gives today.
 - **Should filled gaps lower "Could still earn" before a count shows them?** They don't. A group of 1,000 with 200 replacements and no count is taken to have 1,000 standing, though its next count can be at most 800.
 - **Can a payment that was recorded by mistake be undone?** No, and nor can its reference be corrected.
 - **Do replacements earn as first plantings do?** Yes, at their own three birthdays. A grant has no overall ceiling.
-- **Which rates do corrected plantings get?** Those that the group was first recorded with. So a partner could record one tree before its rates are cut, and correct that to thousands afterward. The history shows the correction.
 - **Does "could still earn" include a birthday whose year has passed with no count?** Yes, since a count that was made in that year can still be handed in. If none was made, the figure is too high until a later count is accepted.
 - **Should paying take two officers?** It takes one. An officer could invite a second address of their own to a partner, report from that, and accept and pay the count.
 - **Is there a limit on what a partner stores?** No. Each count that's withdrawn or returned keeps its photo, so one partner could fill the disk, and nobody could then add a photo.
@@ -33,7 +32,7 @@ Trees and money:
 - No birthday is counted before the trees have reached it.
 - Each birthday is paid once: its own accepted count, times that birthday's rate.
 - A payment is never changed or removed, and nor is the count that it was for.
-- A group keeps the rates that its partner had when it was recorded.
+- A group keeps the rates that its partner had when it was recorded. A correction can't raise its number of trees while any of the partner's rates differs from those.
 - A group is on a plot of its own partner's. It never moves to another, and what it replaces never changes.
 - Replacements are a new group on the same plot, planted later than the group whose gaps they fill. Their birthdays run from their own planting date.
 - One gap takes one replacement. A group's direct replacements, added together, are no more than the trees planted in it. Nor is any of its waiting or accepted counts, plus its replacements dated on or before that count's day. Data that was saved in breach of this never gets worse, and its accepted counts and payments stand.

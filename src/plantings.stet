@@ -52,6 +52,8 @@ export mutation correct(
   corrected = Group { ..saved.row, planting, corrections: saved.row.corrections + [correction] }
   check_date(db, user, corrected, tx.now)
 
+  if planting.trees > was.trees { check_has_current_rates(db, user, saved) }
+
   // Each limit is only tested by a correction that moves toward it, so that a group which an
   // earlier release saved beyond it can still be mended.
   if planting.trees < was.trees { check_covers_replacements(db, user, id, planting) }
@@ -93,6 +95,15 @@ fn uncounted_group(db: State, user: User, id: Str) -> access.Found<Group> {
 fn check_has_no_replacements(db: State, id: Str) {
   if db.has_replacements(id) {
     fail calls.invalid("This group has replacements, so it can't be removed or given another date.")
+  }
+}
+
+fn check_has_current_rates(db: State, user: User, saved: access.Found<Group>) {
+  if saved.row.rates != access.partner(db, user, saved.partner_id).details.rates {
+    fail calls.invalid(
+      "Your rates have changed since this group was recorded, so it can't grow. Record the added trees as a new group.",
+      field: "trees",
+    )
   }
 }
 
