@@ -1,0 +1,91 @@
+// A birthday whose year has passed with no count is no longer promised.
+import test_tabs { css }
+import server/scenarios { wait }
+import ../share/money { Usd }
+import ./cast { Cast }
+import ./counts
+import ./main { play }
+import ./overview
+import ./review
+
+with scenarios, test_tabs
+
+// What Ridge's birthdays show, the birthdays in Next counts, and what's earned, could still be
+// earned and is out of reach.
+data Outlook { badges: List<Text>, next: List<Int>, amounts: (Usd, Usd, Usd) }
+
+fn outlook(cast: Cast) -> Outlook {
+  tab = cast.ann.open_tab("/plots/{cast.ridge}")
+  badges = tab.texts(css(".birthday .badge"))
+  tab.close()
+  summary = cast.ann.send(Server.overview.summary(none))
+  Outlook {
+    badges,
+    next: summary.next_counts.map(it => it.milestone.birthday.years),
+    amounts: (summary.totals.earned, summary.totals.attainable, summary.totals.lost),
+  }
+}
+
+test "a missed birthday is out of reach, until a count that was made in its year comes in" {
+  play(() => {
+    cast = Cast()
+    trees = cast.plant(500, "2024-11-01")
+    missed = outlook(cast)
+    expect missed == Outlook {
+      badges: ["Missed", "Count overdue", "Still growing"],
+      next: [2],
+      amounts: (0, 1_000, 250),
+    }
+
+    id = cast.hand_in(trees, :first, 400, "2025-11-15")
+    expect outlook(cast).amounts == (0, 1_250, 0)
+    cast.ann.send(Server.counts.withdraw(trees, id))
+    expect outlook(cast) == missed
+
+    again = cast.hand_in(trees, :first, 400, "2025-11-15")
+    cast.olga.send(Server.review.send_back(trees, again, "Send the tally sheet."))
+    expect outlook(cast) == Outlook {
+      badges: ["Returned", "Count overdue", "Still growing"],
+      next: [1, 2],
+      amounts: (0, 1_250, 0),
+    }
+
+    cast.count(trees, :first, 400, "2025-11-15")
+    expect outlook(cast).amounts == (200, 800, 250)
+  })
+}
+
+test "a birthday is missed from the day of the next one, and the 3rd never is" {
+  play(() => {
+    cast = Cast()
+    _ = cast.plant(500, "2024-03-02")
+    expect outlook(cast) == Outlook {
+      badges: ["Missed", "Count overdue", "Still growing"],
+      next: [2],
+      amounts: (0, 1_000, 250),
+    }
+
+    wait(15h)
+    expect outlook(cast)
+      == Outlook { badges: ["Missed", "Missed", "Count due"], next: [3], amounts: (0, 625, 625) }
+    _ = cast.plant(100, "2010-01-01")
+    expect outlook(cast).badges[3..] == ["Missed", "Missed", "Count overdue"]
+  })
+}
+
+test "a missed birthday's count can still be handed in from its group" {
+  play(() => {
+    cast = Cast()
+    _ = cast.plant(500, "2024-11-01")
+    expect cast.ann.open_tab("/").texts(css(".grant-parts dd"))[2..] == ["$1,000.00", "$250.00"]
+    expect cast.ann.open_tab("/plots").texts(css("tbody td"))[4..] == ["$1,000.00", "Count overdue"]
+
+    tab = cast.ann.open_tab("/plots/{cast.ridge}")
+    expect tab.texts(css(".worth"))[0] == "Only a count that was made in its year can still earn."
+    tab.click("Hand in Group 1's 1st count")
+    tab.type("Trees alive", "400")
+    tab.type("Counted on", "2025-11-15")
+    tab.click("Hand in")
+    expect tab.is_visible("$200.00 if it's accepted")
+  })
+}
