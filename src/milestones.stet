@@ -39,6 +39,11 @@ pub fn Milestone.new(
     }
   }
 
+  // Nobody is promised money, or asked for a count, once it's too late to make one.
+  claim if result.report is none and (result.amount > 0 or result.stage.needs_count) {
+    (latest_birthday(trees.planting.planted_on, today)?.years else 0) <= birthday.years
+  }
+
   stage = if payment is none { unpaid_stage(trees, birthday, today) } else { Stage.paid }
   returned = if stage is :returned { last_dismissed(trees, birthday) } else { none }
   waiting = if stage is :waiting { trees.waiting } else { none }

@@ -18,7 +18,7 @@ import ./plantings
 import ./review
 
 data ModelPartner { id: Text, person: TestClient, plot_ids: List<Text>, cents: List<Int> }
-data ModelCount { id: Text, age: Int, alive: Int, is_paid: Bool = false }
+data ModelCount { id: Text, age: Int, year: Int, alive: Int, is_paid: Bool = false }
 
 data ModelGroup {
   id: Text,
@@ -29,13 +29,21 @@ data ModelGroup {
   planted: Int,
   accepted: List<ModelCount> = [],
   waiting: ModelCount? = none,
-  latest_id: Text? = none,  // of the last count that was handed in, whatever became of it
+  returned: List<ModelCount> = [],  // until another is handed in for that age
+  latest_id: Text? = none,          // of the last count that was handed in, whatever became of it
 }
 
 fn ModelGroup.alive(self) -> Int { @accepted.last()?.alive else @planted }
 fn ModelGroup.age(self) -> Int { @accepted.last()?.age else 0 }
 fn ModelGroup.planting(self) -> Planting { acacias(Planted(@planted), "{@year}-01-10") }
 fn ModelGroup.has_counts(self) -> Bool { @waiting is not none or @age() > 0 }
+
+// Whether the year of a birthday that's still to be counted has passed, with no count to show.
+fn ModelGroup.has_missed(self, age: Int) -> Bool {
+  is_returned =
+    @returned.any(it => it.age == age and it.year == @year + age and it.alive <= @planted)
+  age < 3 and @year + age + 1 <= 2027 and @waiting?.age != age and not is_returned
+}
 
 // The trees that had been planted in this group's gaps by a year's January 10.
 fn ModelGroup.replanted_by(self, year: Int, groups: [ModelGroup]) -> Int {
@@ -186,12 +194,12 @@ fn take_step(officer: TestClient, edit trees: ModelGroup, groups: [ModelGroup], 
     }
     :send_back => {
       _ = attempt(is_waiting, officer, Server.review.send_back(trees.id, id, "No."))
-      trees.waiting = none
+      if trees.waiting.take() is some(count) { trees.returned.push(count) }
     }
     :take_back => if rng.choice(trees.accepted) is some(count) {
       is_allowed = count.age == trees.age() and not count.is_paid and not is_waiting
       _ = attempt(is_allowed, officer, Server.review.take_back(trees.id, count.id, "No."))
-      if is_allowed { _ = trees.accepted.pop() }
+      if is_allowed and trees.accepted.pop() is some(latest) { trees.returned.push(latest) }
     }
   }
 }
@@ -207,7 +215,8 @@ fn hand_in(edit trees: ModelGroup, groups: [ModelGroup], edit rng: Rng) {
     and trees.has_room(age, alive, groups)
   count = count_of(Birthday.all[age - 1], Alive(alive), "{year}-01-10")
   if attempt(is_allowed, trees.partner.person, Server.counts.hand_in(trees.id, count)) is some(id) {
-    trees.waiting = ModelCount { id, age, alive }
+    trees.waiting = ModelCount { id, age, year, alive }
+    trees.returned.retain(it => it.age != age)
     trees.latest_id = id
   }
 }
@@ -243,7 +252,7 @@ fn model_totals(groups: [ModelGroup]) -> Totals {
         totals.earned += Usd.units(cents * count.alive)
         totals.lost += Usd.units(cents * (trees.planted - count.alive))
         if count.is_paid { totals.paid += Usd.units(cents * count.alive) }
-      } else if age < trees.age() {
+      } else if age < trees.age() or trees.has_missed(age) {
         totals.lost += Usd.units(cents * trees.planted)
       } else {
         totals.attainable += Usd.units(cents * trees.alive())
@@ -255,12 +264,13 @@ fn model_totals(groups: [ModelGroup]) -> Totals {
   totals
 }
 
-// The group and the age of each count that could be handed in now.
+// The group and the age of each count that's asked for now.
 fn model_needed_counts(groups: [ModelGroup]) -> List<(Text, Int)> {
   var needed = List<(Text, Int)>()
   for trees in groups {
     if trees.waiting is not none or trees.alive() == 0 { continue }
     for age in 1..=3 {
+      if trees.has_missed(age) { continue }
       if age > trees.age() and trees.year + age <= 2027 { needed.push((trees.id, age)) }
     }
   }
