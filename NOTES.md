@@ -10,7 +10,6 @@ The brief leaves these open. Each has the answer that the app gives today.
 - **Should filled gaps lower "Could still earn" before a count shows them?** They don't. A group of 1,000 with 200 replacements and no count is taken to have 1,000 standing, though its next count can be at most 800.
 - **Can a payment that was recorded by mistake be undone?** No, and nor can its reference be corrected.
 - **Do replacements earn as first plantings do?** Yes, at their own three birthdays. A grant has no overall ceiling.
-- **Does "could still earn" include a birthday whose year has passed with no count?** Yes, since a count that was made in that year can still be handed in. If none was made, the figure is too high until a later count is accepted.
 - **Should paying take two officers?** It takes one. An officer could invite a second address of their own to a partner, report from that, and accept and pay the count.
 - **Is there a limit on what a partner stores?** No. Each count that's withdrawn or returned keeps its photo, so one partner could fill the disk, and nobody could then add a photo.
 
@@ -31,6 +30,7 @@ Trees and money:
 - Nothing that a partner does erases a returned count or its reason. So a plot whose history has one can't be removed.
 - No birthday is counted before the trees have reached it.
 - Each birthday is paid once: its own accepted count, times that birthday's rate.
+- Earned, could still earn and out of reach add up to what every tree living would earn.
 - A payment is never changed or removed, and nor is the count that it was for.
 - A group keeps the rates that its partner had when it was recorded. A correction can't raise its number of trees while any of the partner's rates differs from those.
 - A group is on a plot of its own partner's. It never moves to another, and what it replaces never changes.
@@ -41,7 +41,8 @@ Trees and money:
 ## Other rules that a user would notice
 - Money is in US dollars. The app records payments, and doesn't send them. A payment is dated no earlier than its counts.
 - A group has one count waiting at a time, and isn't asked for another until that's decided. Otherwise the overview lists every count that it needs. A count is shown as overdue 90 days after its birthday.
-- "Could still earn" assumes that no more trees die, and ignores a count until it's accepted.
+- "Could still earn" assumes that no more trees die, and ignores a count's number until it's accepted.
+- A birthday that would be overdue is "Missed" from the day of the group's next birthday, so the 3rd never is. It leaves Next counts, and its amount is out of reach. A count that was made in its year can still be handed in from the group, and is the only kind that may earn more than "Could still earn" said. The birthday isn't missed while that count is waiting or returned.
 - A group that has no accepted count is taken to be all standing.
 - Gaps may be filled before a count has shown them. A planting, correction or count that has too many trees for the gaps is told how many would fit.
 - The review of a count of replacements says which group they replace.

@@ -11,7 +11,11 @@ pub table Stage | label: Str       | tone: Literal | needs_count: Bool | is_acce
   paid          | "Paid"           | "success"     | false             | true
   settled       | "Nothing earned" | "quiet"       | false             | true
   skipped       | "Skipped"        | "quiet"       | false             | false
+  missed        | "Missed"         | "quiet"       | false             | false
 }
+
+// A missed birthday isn't asked for a count, but still takes one that was made in its year.
+pub fn Stage.takes_count(self) -> Bool { @needs_count or self is :missed }
 
 // A count is overdue this long after its birthday, and a record is late this long after its date.
 pub const grace_days = 90

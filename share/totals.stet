@@ -8,7 +8,7 @@ pub data Totals {
   earned: Usd = 0,
   paid: Usd = 0,
   attainable: Usd = 0,  // what could still be earned, if no more trees die
-  lost: Usd = 0,        // what dead trees and skipped birthdays would have earned
+  lost: Usd = 0,        // what dead trees and skipped or missed birthdays would have earned
 }
 
 pub fn Totals.owed(self) -> Usd {

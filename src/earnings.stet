@@ -17,22 +17,54 @@ pub fn Group.earned_at(self, birthday: Birthday) -> Usd {
   @rates.at(birthday) * (@accepted_at(birthday)?.report.count.alive else 0)
 }
 
+// Whether a birthday's year has passed with no count to show for it. One that was made in that year
+// can still be handed in.
+pub fn Group.has_missed(self, birthday: Birthday, today: Date) -> Bool {
+  // The third has no next birthday, so it's never missed.
+  spec is_over = any next: Birthday {
+    next.years == birthday.years + 1 and next.date(@planting.planted_on) <= today
+  }
+
+  claim result
+    == (is_over
+      and (every it in @accepted { it.report.count.birthday.years < birthday.years })
+      and @waiting?.count.birthday != birthday
+      and @returned_at(birthday) is none)
+
+  age = latest_birthday(@planting.planted_on, today)?.years else 0
+  @counted_years() < birthday.years < age
+    and @waiting?.count.birthday != birthday
+    and @returned_at(birthday) is none
+}
+
 // What a birthday that's still to be counted would earn if no more trees died.
-pub fn Group.attainable_at(self, birthday: Birthday) -> Usd {
+pub fn Group.attainable_at(self, birthday: Birthday, today: Date) -> Usd {
   // A birthday that has been counted or skipped can earn nothing more.
   spec is_past = any it in @accepted { it.report.count.birthday.years >= birthday.years }
-  claim if is_past { result == 0 } else { result == @rates.at(birthday) * @standing() }
+  claim if is_past or @has_missed(birthday, today) {
+    result == 0
+  } else {
+    result == @rates.at(birthday) * @standing()
+  }
 
-  if birthday.years > @counted_years() { @rates.at(birthday) * @standing() } else { 0 }
+  if birthday.years <= @counted_years() or @has_missed(birthday, today) { return 0 }
+  @rates.at(birthday) * @standing()
 }
 
 // No count that could be accepted earns more than the partner was told to hope for, and one that
-// finds every tree still standing earns just that.
-pub fn attainable_is_the_most(group: Group, count: Count, replacements: [Planting]) -> Bool {
+// finds every tree still standing earns just that. The one exception is a count for a missed
+// birthday, which has to have been made already.
+pub fn attainable_is_the_most(
+  group: Group,
+  count: Count,
+  replacements: [Planting],
+  today: Date,
+) -> Bool {
   claim result
 
   group.check_count(count, replacements) catch _ { return true }
+  if group.has_missed(count.birthday, today) { return count.counted_on < today }
   (grant, most) =
-    (group.rates.at(count.birthday) * count.alive, group.attainable_at(count.birthday))
+    (group.rates.at(count.birthday) * count.alive, group.attainable_at(count.birthday, today))
   if count.alive == group.standing() { grant == most } else { grant <= most }
 }

@@ -102,6 +102,16 @@ pub fn Group.accepted_at(self, birthday: Birthday) -> Accepted? {
   @accepted.first_where(accepted => accepted.report.count.birthday == birthday)
 }
 
+// A birthday's last dismissed count, if that was returned. If a correction to the planting has made
+// nonsense of it, it's left to the history.
+pub fn Group.returned_at(self, birthday: Birthday) -> Dismissed? {
+  last = try @dismissed.last_where(it => it.report.count.birthday == birthday)
+  count = last.report.count
+  fits = count.alive <= @planting.trees
+    and latest_birthday(@planting.planted_on, count.counted_on) == birthday
+  if fits and last.how is :returned(_) { last } else { none }
+}
+
 // Whether a count may come next. It has no more trees than were planted or are in any accepted
 // count, it leaves room for the replacements, it's for a later birthday than those counts, and it
 // was made at that age.

@@ -99,12 +99,12 @@ test "nobody accepts a count that they handed in" {
 test "each birthday earns its own count at its own rate" {
   group = counted_group([(:first, 800), (:second, 701)])
   expect Birthday.all.map(it => group.earned_at(it)) == [400.00, 525.75, 0]
-  expect Birthday.all.map(it => group.attainable_at(it)) == [0, 0, 876.25]
+  expect Birthday.all.map(it => group.attainable_at(it, date("2027-03-01"))) == [0, 0, 876.25]
 }
 
 test "a skipped birthday earns nothing, and a waiting count changes nothing" {
   var group = counted_group([(:second, 600)])
   group.hand_in(report_of(:third, 100), [])
   expect Birthday.all.map(it => group.earned_at(it)) == [0, 450.00, 0]
-  expect Birthday.all.map(it => group.attainable_at(it)) == [0, 0, 750.00]
+  expect Birthday.all.map(it => group.attainable_at(it, date("2027-03-01"))) == [0, 0, 750.00]
 }

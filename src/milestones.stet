@@ -4,7 +4,7 @@ import ../share/birthday { Birthday, latest_birthday }
 import ../share/details { Count, Transfer }
 import ../share/money { Usd }
 import ../share/stage { Stage, grace_days }
-import ./group { Dismissed, Group, Report }
+import ./group { Group, Report }
 import ./state { Payment }
 
 pub data ShownCount { id: Text, count: Count, has_photo: Bool }
@@ -18,9 +18,9 @@ pub data Milestone {
   date: Date,
   stage: Stage,
   rate: Usd,
-  amount: Usd,          // what its accepted or waiting count earns, or else the most that one could
+  amount: Usd,  // what its accepted or waiting count earns, or else what it could still earn
   report: ShownCount?,  // the count that's accepted, waiting or returned
-  reason: Text?,        // why that was returned
+  reason: Text?,  // why that was returned
   transfer: Transfer?,
 }
 
@@ -40,12 +40,14 @@ pub fn Milestone.new(
   }
 
   // Nobody is promised money, or asked for a count, once it's too late to make one.
-  claim if result.report is none and (result.amount > 0 or result.stage.needs_count) {
+  claim if payment is none
+      and result.report is none
+      and (result.amount > 0 or result.stage.needs_count) {
     (latest_birthday(trees.planting.planted_on, today)?.years else 0) <= birthday.years
   }
 
   stage = if payment is none { unpaid_stage(trees, birthday, today) } else { Stage.paid }
-  returned = if stage is :returned { last_dismissed(trees, birthday) } else { none }
+  returned = if stage is :returned { trees.returned_at(birthday) } else { none }
   waiting = if stage is :waiting { trees.waiting } else { none }
   report = trees.accepted_at(birthday)?.report else waiting else returned?.report
   rate = trees.rates.at(birthday)
@@ -55,7 +57,7 @@ pub fn Milestone.new(
     stage,
     rate,
     amount: waiting.map(it => rate * it.count.alive)
-      else (trees.earned_at(birthday) + trees.attainable_at(birthday)),
+      else (trees.earned_at(birthday) + trees.attainable_at(birthday, today)),
     report: report.map(it => ShownCount(it)),
     reason: if returned?.how is some(:returned(reason)) { reason } else { none },
     transfer: payment?.transfer,
@@ -68,17 +70,9 @@ fn unpaid_stage(trees: Group, birthday: Birthday, today: Date) -> Stage {
   if birthday.years < trees.counted_years() { return :skipped }
   if trees.waiting?.count.birthday == birthday { return :waiting }
   if trees.standing() == 0 { return :ended }
-  if last_dismissed(trees, birthday)?.how is some(:returned(_)) { return :returned }
+  if trees.returned_at(birthday) is not none { return :returned }
+  if trees.has_missed(birthday, today) { return :missed }
 
   days_since = time.days_between(birthday.date(trees.planting.planted_on), today)
   if days_since < 0 { :upcoming } else if days_since <= grace_days { :due } else { :overdue }
-}
-
-// If a correction to the planting has made nonsense of that count, it's left to the history.
-fn last_dismissed(trees: Group, birthday: Birthday) -> Dismissed? {
-  last = try trees.dismissed.last_where(it => it.report.count.birthday == birthday)
-  (count, planting) = (last.report.count, trees.planting)
-  fits = count.alive <= planting.trees
-    and latest_birthday(planting.planted_on, count.counted_on) == birthday
-  if fits { last } else { none }
 }

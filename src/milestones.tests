@@ -1,4 +1,5 @@
 import ../share/birthday { date }
+import ./cast { acacias }
 import ./group { counted_group, new_group, report_of, stamp_of }
 
 fn stages(trees: Group, today: Str) -> List<Stage> {
@@ -9,6 +10,17 @@ test "a count is due from its birthday, and overdue after 90 days" {
   expect stages(new_group(), "2025-01-09") == [:upcoming, :upcoming, :upcoming]
   expect stages(new_group(), each("2025-01-10", "2025-04-10")) == [:due, :upcoming, :upcoming]
   expect stages(new_group(), "2025-04-11") == [:overdue, :upcoming, :upcoming]
+}
+
+test "an overdue birthday is missed from the day of the next one" {
+  trees = Group { ..new_group(), planting: acacias(500, "2024-11-01") }
+  (today, shown, attainable) = each(
+    ("2026-10-31", [Stage.overdue, :upcoming, :upcoming], 1_250),
+    ("2026-11-01", [Stage.missed, :due, :upcoming], 1_000),
+    ("9000-12-31", [Stage.missed, :missed, :overdue], 625),
+  )
+  expect stages(trees, today) == shown
+  expect Birthday.all.sum(it => trees.attainable_at(it, date(today))).units == 100 * attainable
 }
 
 test "no count is asked for once it's been skipped, or every tree has died" {

@@ -6,6 +6,7 @@ import ./cast { Cast, acacias }
 import ./main { play }
 import ./plantings
 import ./plot_screen { place_of }
+import ./review
 
 with scenarios, test_tabs
 
@@ -97,12 +98,17 @@ test "the next counts are all those that are needed, and the five that come soon
   })
 }
 
-test "a birthday that was missed doesn't hide the count that's due now" {
+test "a birthday that was missed or returned doesn't hide the count that's due now" {
   play(() => {
     cast = Cast()
-    _ = cast.plant(100, "2025-02-10")
+    trees = cast.plant(100, "2025-02-10")
+    expect cast.ann.open_tab("/").texts(css(".next-counts li"))
+      == ["Ridge, Group 1 2nd birthday, Feb 10, 2027 Count due"]
+
+    id = cast.hand_in(trees, :first, 90, "2026-02-10")
+    cast.olga.send(Server.review.send_back(trees, id, "Send the tally sheet."))
     expect cast.ann.open_tab("/").texts(css(".next-counts li")) == [
-      "Ridge, Group 1 1st birthday, Feb 10, 2026 Count overdue",
+      "Ridge, Group 1 1st birthday, Feb 10, 2026 Returned",
       "Ridge, Group 1 2nd birthday, Feb 10, 2027 Count due",
     ]
   })

@@ -1,6 +1,6 @@
 // The plots that someone may see, with the progress of their groups. Every screen's figures come
 // from here, so that they agree.
-import time
+import time { Date }
 import server/backend { User }
 import server/private_rows { Private }
 import ../share/birthday { Birthday }
@@ -66,7 +66,7 @@ pub fn show_group(db: State, user: User, found: Found<Group>, now: Moment) -> Sh
   proved require db.groups.row(found.id) == Private(found.partner_id, found.row)
   claim if db.pays_only_earnings() { result.totals.are_sound() }
 
-  trees = found.row
+  (trees, today) = (found.row, time.date(now))
   payments = payments_for(db, user, found)
   ShownGroup {
     id: found.id,
@@ -75,9 +75,9 @@ pub fn show_group(db: State, user: User, found: Found<Group>, now: Moment) -> Sh
     replanted: access.replacements_for(db, user, found.id).sum(it => it.trees),
     planting: trees.planting,
     has_counts: trees.has_counts(),
-    milestones: Birthday.all.map(it => Milestone(trees, it, payments[Int(it)], time.date(now))),
+    milestones: Birthday.all.map(it => Milestone(trees, it, payments[Int(it)], today)),
     curve: curve_of(trees),
-    totals: totals_of(trees, paid: payments.sum(it => it?.amount else 0)),
+    totals: totals_of(trees, today, paid: payments.sum(it => it?.amount else 0)),
   }
 }
 
@@ -107,14 +107,16 @@ fn curve_of(trees: Group) -> Curve {
   }
 }
 
-fn totals_of(trees: Group, paid: Usd) -> Totals {
+fn totals_of(trees: Group, today: Date, paid: Usd) -> Totals {
   spec rates = trees.rates
   claim result.earned
     == trees.accepted.sum(it => rates.at(it.report.count.birthday) * it.report.count.alive)
   claim result.earned
     == trees.earned_at(:first) + trees.earned_at(:second) + trees.earned_at(:third)
   claim result.attainable
-    == trees.attainable_at(:first) + trees.attainable_at(:second) + trees.attainable_at(:third)
+    == trees.attainable_at(:first, today)
+      + trees.attainable_at(:second, today)
+      + trees.attainable_at(:third, today)
 
   // Each cent of the most that the group could have earned is counted once.
   claim result.earned + result.attainable + result.lost
@@ -122,7 +124,7 @@ fn totals_of(trees: Group, paid: Usd) -> Totals {
   claim if 0 <= paid <= result.earned { result.are_sound() }
 
   earned = Birthday.all.sum(it => trees.earned_at(it))
-  attainable = Birthday.all.sum(it => trees.attainable_at(it))
+  attainable = Birthday.all.sum(it => trees.attainable_at(it, today))
   if_all_lived = Birthday.all.sum(it => trees.rates.at(it) * trees.planting.trees)
   Totals {
     planted: trees.planting.trees,

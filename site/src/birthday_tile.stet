@@ -69,8 +69,13 @@ view PartnerStep(group: ShownGroup, milestone: Milestone) {
     }
   }
 
-  if milestone.stage.needs_count and not group.milestones.any(it => it.stage is :waiting) {
-    <button class="small primary" aria-label="Hand in {@name}" on.click={@is_counting = true}>
+  if milestone.stage.takes_count() and not group.milestones.any(it => it.stage is :waiting) {
+    <button
+      class="small"
+      class.primary={milestone.stage.needs_count}
+      aria-label="Hand in {@name}"
+      on.click={@is_counting = true}
+    >
       "Hand in a count"
     </button>
   }
@@ -122,6 +127,7 @@ fn worth_text(milestone: Milestone, standing: Int) -> Text {
     :waiting => "{amount} if it's accepted"
     :upcoming | :due | :overdue | :returned => "Up to {amount}: {standing.with_commas()} × {rate}"
     :skipped => "This birthday had no accepted count, so it isn't paid."
+    :missed => "Only a count that was made in its year can still earn."
     :ended => "There's nothing more to count."
   }
 }

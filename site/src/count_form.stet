@@ -68,7 +68,7 @@ pub view CountDialog(group: ShownGroup, milestone: Milestone, on.close) {
 
 // Names the earlier birthdays that accepting this one's count would skip.
 pub view SkipWarning(group: ShownGroup, milestone: Milestone) {
-  for earlier in group.milestones if earlier.date < milestone.date and earlier.stage.needs_count {
+  for earlier in group.milestones if earlier.date < milestone.date and earlier.stage.takes_count() {
     <p class="alert warning">
       "The {earlier.birthday.ordinal} birthday has no accepted count. Once this one is accepted, it can't be paid."
     </p>
