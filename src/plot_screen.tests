@@ -201,6 +201,22 @@ test "each group's curve starts at its own planting, and has only its accepted c
   })
 }
 
+test "the groups come before the chart, whose legend has only those with a line" {
+  play(() => {
+    cast = Cast()
+    _ = cast.plant(100, "2026-12-01")
+    cast.count(cast.plant(1_000, "2026-01-10"), :first, 800, "2027-01-10")
+    tab = cast.ann.open_tab("/plots/{cast.ridge}")
+    expect tab.texts(css("main h2"))
+      == ["Group 1 · Acacia", "Group 2 · Acacia", "Survival", "History"]
+    for axis in ["By age", "By date"] {
+      tab.click(axis)
+      expect tab.texts(css(".key")) == ["Group 2"]
+      expect tab.count(css(".key.series-1")) == 1 and tab.count(css(".series-1 line")) == 1
+    }
+  })
+}
+
 test "a late count is drawn on its own day, and is the limit that the next form shows" {
   play(() => {
     cast = Cast()

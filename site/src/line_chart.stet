@@ -26,7 +26,8 @@ pub view LineChart(chart: Chart) {
       for i, line in chart.lines key i { <Series line={line} color={i % color_count}/> }
     </svg>
     <figcaption class="row">
-      for i, line in chart.lines key i {
+      // A lone dot has no line yet, and its own tip says whose it is.
+      for i, line in chart.lines if line.dots.size > 1 key i {
         <span class="key series-{i % color_count}" class.dashed={line.is_dashed}>{line.label}</span>
       }
     </figcaption>

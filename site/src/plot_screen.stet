@@ -37,10 +37,10 @@ view PlotScreen(id: Text) at "/plots/{id}" in Shell {
     </div>
   } else {
     <KeyFigures totals={@plot.totals}/>
-    if not @plot.groups.is_empty() { <Survival groups={@plot.groups}/> }
     for group in @plot.groups {
       <GroupCard plot_id={id} group={group} is_officer={@me.is_officer}/>
     }
+    if not @plot.groups.is_empty() { <Survival groups={@plot.groups}/> }
     <PlotHistory events={@events}/>
   }
 }
