@@ -104,6 +104,11 @@ pub fn groups_on(db: State, user: User, plot_id: Str) -> List<Found<Group>> {
 }
 
 pub fn removed_groups_on(db: State, user: User, plot_id: Str) -> List<Found<RemovedGroup>> {
+  claim every it in result {
+    db.removed_groups.row(it.id) == Private(it.partner_id, it.row)
+      and it.row.group.plot_id == plot_id
+  }
+
   ids = db.removed_groups.all_with_key(it => it.plot, plot_id).keys()
   ids.filter_map(id => found(db, user, id, db.removed_groups.get(id)))
 }
@@ -120,8 +125,14 @@ pub fn replacements_for(
   group_id: Str,
   except: Str? = none,
 ) -> List<Planting> {
-  ids = db.groups.all_with_key(it => it.replaces, group_id).keys().filter(id => id != except)
-  ids.filter_map(id => found(db, user, id, db.groups.get(id))?.row.planting)
+  var plantings = List<Planting>()
+  for row in db.groups.all_with_key(it => it.replaces, group_id) {
+    if row.key() != except and open(db, user, row.value()) is some(trees) {
+      plantings.push(trees.planting)
+    }
+  }
+
+  plantings
 }
 
 // The groups that have a count waiting, from the one that has waited longest.

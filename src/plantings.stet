@@ -69,6 +69,7 @@ export mutation remove(user: User, edit db: State, edit tx: Tx, id: Text, seen: 
   saved = uncounted_group(db, user, id)
   seen.check_unchanged(saved.row.planting)
   check_has_no_replacements(db, id)
+  _ = access.own_plot(db, user, saved.row.plot_id)  // which will show its history
   removed = RemovedGroup { group: saved.row, stamp: Stamp { by: tx.user_id, at: tx.now } }
   db.groups.remove(id)
   db.removed_groups.insert(id, Private(saved.partner_id, removed))

@@ -63,14 +63,23 @@ export mutation remove(user: User, edit db: State, id: Text, seen: Seen<PlotDeta
     fail calls.invalid("Trees have been recorded on this plot, so it can't be removed.")
   }
 
-  for removed in access.removed_groups_on(db, user, id) {
-    if removed.row.group.has_returned_count() {
-      fail calls.invalid("This plot's history has a returned count, so it can't be removed.")
+  history = access.removed_groups_on(db, user, id)
+  if history.any(it => it.row.group.has_returned_count()) {
+    fail calls.invalid("This plot's history has a returned count, so it can't be removed.")
+  }
+
+  spec earlier = db.removed_groups
+  for removed in history {
+    // So far, the loop has only dropped groups that may go with this plot.
+    invariant every key: Text {
+      db.removed_groups.row(key) == earlier.row(key)
+        or (db.removed_groups.row(key) is none and state.may_go_with(earlier.row(key), id))
     }
 
     db.removed_groups.remove(removed.id)
   }
 
+  if db.has_removed_groups(id) { panic("a plot's removed groups are all its own partner's") }
   db.plots.remove(id)
 }
 

@@ -257,9 +257,15 @@ fn removals_are_recorded(before: State, after: State, tx: Tx) -> Bool {
 // One is only added by a removal, and is never edited.
 fn removed_groups_are_kept(before: State, after: State) -> Bool {
   after.removed_groups.all_changes(before.removed_groups, (id, was, now) => {
-    earlier = opened(was)?.group else return before.groups.has(id) and not after.groups.has(id)
-    now is none and not earlier.has_returned_count() and not after.plots.has(earlier.plot_id)
+    plot_id =
+      opened(was)?.group.plot_id else return before.groups.has(id) and not after.groups.has(id)
+    now is none and may_go_with(was, plot_id) and not after.plots.has(plot_id)
   })
+}
+
+pub fn may_go_with(removed: Private<RemovedGroup>?, plot_id: Str) -> Bool {
+  trees = opened(removed)?.group else return false
+  trees.plot_id == plot_id and not trees.has_returned_count()
 }
 
 pub fn has_own_stamp(payment: Private<Payment>?, tx: Tx) -> Bool {

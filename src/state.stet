@@ -235,10 +235,9 @@ pub State is saved_state.Stored {
     proved require kept_removed_plots
 
     // `before` is empty at a start, so that reads every payment. The proof covers later changes.
-    checks.guard_rule(
-      "every payment is what its birthday has earned",
-      before.payments.size() > 0 or after.has_only_earned_payments(),
-    )
+    are_earned = before.payments.size() > 0 or after.has_only_earned_payments()
+    prove if before.payments.size() == 0 and are_earned { after.pays_only_earnings() }
+    checks.guard_rule("every payment is what its birthday has earned", are_earned)
     proved require if before.pays_only_earnings() and checks.have_passed() {
       after.pays_only_earnings()
     }
