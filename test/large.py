@@ -11,6 +11,7 @@ import uuid
 
 GROUPS = 2_000  # on one plot
 PLOTS = 500  # more, with one group each
+REMOVED = 1_000  # groups, on one more
 LIMIT_SECONDS = 5
 PASSWORD = "a-long-password"
 
@@ -110,6 +111,20 @@ def check():
     ]
     transfer = {"paid_on": "2021-08-01", "reference": "TR-1"}
     admin.call_quickly("payments/record", partner_id=partner_id, lines=lines, transfer=transfer)
+    check_removals(ann)
+
+
+def check_removals(partner):
+    plot_id = add_plot(partner, "Cleared")
+    planting = {"species": "Acacia", "planted_on": "2020-06-01", "trees": 100}
+    for _ in range(REMOVED):
+        group_id = partner.call_quickly(
+            "plantings/record", plot_id=plot_id, replaces=None, planting=planting
+        )
+        partner.call_quickly("plantings/remove", id=group_id, seen=planting)
+
+    assert len(partner.call_quickly("history/of_plot", id=plot_id)) == 2 * REMOVED
+    partner.call_quickly("plots/remove", id=plot_id, seen={"name": "Cleared", "place": ""})
 
 
 settings = {"SMTP": "log", "ADMIN_EMAIL": "admin@example.com", "ADMIN_PASSWORD": PASSWORD}
