@@ -3,15 +3,9 @@
 ## Open questions about the spec
 The brief leaves these open. Each has the answer that the app gives today.
 
-- **Who vouches for a planting date?** The partner's word is taken, and old plantings may be entered. So a partner could date replacements the day after a count that included them, or record them as a first planting, which may have any past date. The officer is warned on each count of a group that was recorded or corrected more than 90 days after its date.
-- **Is there a deadline for a count?** There's one for making it, and none for handing it in. A count belongs to the latest birthday that the trees had reached on the day it was made. So the third has no deadline at all, and trees from 2010 can still earn it. The officer is warned if it came in more than 90 days later.
-- **Is a skipped birthday paid from a later count?** No, since each is paid "on that count alone". It's lost when a later count is accepted.
-- **What becomes of replacements that were saved with no gaps for them?** They stay, and their own counts can still be accepted and paid. A waiting count of the older group that leaves no room for them can only be returned or withdrawn. They can be corrected to fewer trees, a later day or another species, even if they still don't fit.
+- **What becomes of replacements that were saved with no gaps for them?** They stay, and their own counts can still be accepted and paid. They can be corrected to fewer trees, a later day or another species, even if they still don't fit. A waiting count of the older group that leaves no room for them isn't accepted. So if they outnumber that group and are already paid, it takes no count that's made on or after their day.
 - **Should filled gaps lower "Could still earn" before a count shows them?** They don't. A group of 1,000 with 200 replacements and no count is taken to have 1,000 standing, though its next count can be at most 800.
-- **Can a payment that was recorded by mistake be undone?** No, and nor can its reference be corrected.
-- **Do replacements earn as first plantings do?** Yes, at their own three birthdays. A grant has no overall ceiling.
-- **Should paying take two officers?** It takes one. An officer could invite a second address of their own to a partner, report from that, and accept and pay the count.
-- **Is there a limit on what a partner stores?** No. Each count that's withdrawn or returned keeps its photo, so one partner could fill the disk, and nobody could then add a photo.
+- **Should a correction to a later date keep rates that have ended?** It does. A partner could record 9,000 trees before a cut, plant them afterward, and correct the date. The history shows the correction.
 
 ## Rules that must always hold
 Who may see and do what:
@@ -39,6 +33,12 @@ Trees and money:
 - A planting can't be changed or removed while it has a count that's waiting or accepted.
 
 ## Other rules that a user would notice
+- Dates are the partner's word, and old plantings may be entered. The officer is warned on each count of a group that was recorded or corrected more than 90 days after its date.
+- A count belongs to the latest birthday that the trees had reached on the day it was made. There's no deadline for handing it in, and none at all for the 3rd birthday. The officer is warned if it came in more than 90 days later.
+- A birthday is skipped when a later count is accepted, and isn't paid.
+- Replacements earn as first plantings do, at their own three birthdays.
+- One officer may accept a count and pay it. A payment that was recorded by mistake can't be undone or corrected.
+- There's no limit on a partner's grants, or on what it stores.
 - Money is in US dollars. The app records payments, and doesn't send them. A payment is dated no earlier than its counts.
 - A group has one count waiting at a time, and isn't asked for another until that's decided. Otherwise the overview lists every count that it needs. A count is shown as overdue 90 days after its birthday.
 - "Could still earn" assumes that no more trees die, and ignores a count's number until it's accepted.
