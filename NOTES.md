@@ -1,30 +1,39 @@
 # Notes
 
 ## Open questions about the spec
-The brief leaves these open. Each has the answer that the app gives today.
+Each has the answer that the app gives today.
 
-- **What becomes of replacements that were saved with no gaps for them?** They stay, and their own counts can still be accepted and paid. They can be corrected to fewer trees, a later day or another species, even if they still don't fit. A waiting count of the older group that leaves no room for them isn't accepted. So if they outnumber that group and are already paid, it takes no count that's made on or after their day.
-- **Should filled gaps lower "Could still earn" before a count shows them?** They don't. A group of 1,000 with 200 replacements and no count is taken to have 1,000 standing, though its next count can be at most 800.
-- **Should a correction to a later date keep rates that have ended?** It does. A partner could record 9,000 trees before a cut, plant them afterward, and correct the date. The history shows the correction.
+- **Do approved replacements stay approved when the group that they replace is returned or corrected?** They do, and still take counts and commit money. An officer can return them too, until they have a count.
+- **Is the oldest planting in Review the one that was recorded first?** It's the one that has waited longest, as with counts. A correction, or sending it again, puts it at the back.
+- **May someone approve a planting that they only sent again, before a promotion?** They may. Only recording or correcting it rules them out.
 
 ## Rules that must always hold
 Who may see and do what:
 - A visitor sees only the sign-in form. Someone who has joined sees no plot or partner until an officer places them with a partner.
-- A partner is an organization, for which several people may work. They see their own plots, counts, rates and grants, and no other partner's.
-- Only a partner's own people add its plots, record its plantings, and hand in or withdraw its counts.
-- Program officers see every partner. Only they add partners, set rates, place people, accept or return counts and record payments. They don't report for a partner.
+- A partner is an organization, for which several people may work. They see their own plots, counts, rates, budget and grants, and no other partner's.
+- Only a partner's own people add its plots, record its plantings or send them again, and hand in or withdraw its counts.
+- Program officers see every partner. Only they add partners, set rates and budgets, place people, approve or return plantings, accept or return counts and record payments. They don't report for a partner.
 - An admin is an officer who also gives out roles.
 - An officer is placed with no partner. A change of role ends someone's placement.
-- Nobody accepts a count that they handed in, even after a promotion.
-- Each planting, correction, removal, count, decision and payment bears the name of whoever recorded it, and the time. A correction keeps what the planting was before.
+- Nobody accepts a count that they handed in, or approves a planting that they recorded or corrected, even after a promotion.
+- Each planting, correction, removal, sending again, count, decision and payment bears the name of whoever recorded it, and the time. A correction keeps what the planting was before.
+
+Approval and budgets:
+- A count is only taken for a planting that's approved just as it stands. Every new planting awaits approval, and so does every corrected one. Groups that were saved before there were approvals count as approved.
+- A decision on a planting that has changed since the officer saw it is refused.
+- Replacements can't be approved while the group that they replace isn't.
+- A planting can't be returned while it has a count that's waiting or accepted.
+- A partner's Committed never exceeds its budget, so it's never paid more than that.
+- Committed is the most that a partner's approved groups could cost. Each commits what it has earned, paid or not, plus its standing trees times the rates of the birthdays after its latest accepted count, even missed ones.
+- A budget never stops a planting being recorded, or a count being handed in, accepted or paid.
 
 Trees and money:
 - A group's accepted count is never more than its previous one, or than the number planted.
 - A count is never edited or swapped, so an officer accepts the number that they saw. It stays in its plot's history for as long as the plot exists.
-- Nothing that a partner does erases a returned count or its reason. So a plot whose history has one can't be removed.
+- Nothing that a partner does erases a returned count or planting, or its reason. So a plot whose history has one can't be removed.
 - No birthday is counted before the trees have reached it.
 - Each birthday is paid once: its own accepted count, times that birthday's rate.
-- Earned, could still earn and out of reach add up to what every tree living would earn.
+- Earned, could still earn and out of reach add up to what every approved tree living would earn.
 - A payment is never changed or removed, and nor is the count that it was for.
 - A group keeps the rates that its partner had when it was recorded. A correction can't raise its number of trees while any of the partner's rates differs from those.
 - A group is on a plot of its own partner's. It never moves to another, and what it replaces never changes.
@@ -33,22 +42,30 @@ Trees and money:
 - A planting can't be changed or removed while it has a count that's waiting or accepted.
 
 ## Other rules that a user would notice
-- Dates are the partner's word, and old plantings may be entered. The officer is warned on each count of a group that was recorded or corrected more than 90 days after its date.
+- Dates are the partner's word, and old plantings may be entered. The officer is warned on the planting, and on each count, of a group that was recorded or corrected more than 90 days after its date.
+- Review lists the plantings that await approval and then the counts, and its number includes both. A planting shows any group that it replaces, what it would commit and what's left, and warns of rates that are no longer the partner's.
+- An officer returns a waiting or approved planting with a reason. The partner can correct it, send it again unchanged or remove it, and until then it can't be approved. Saving a planting with no change isn't a correction.
+- An unapproved group shows its state and any reason in place of its birthdays, and the list of plots marks its plot. It's left out of every figure and chart, and of Next counts. It still uses up gaps, and can be given replacements. Its birthdays and rates don't depend on when it's approved.
+- A budget is one total for all time, from $0 to $1,000,000,000 in whole cents. With none there's no ceiling. Left is the budget less Committed, and an approval, a taking back or a budget that would put it below zero is told by how much it's short.
+- Officers see Budget, Committed and Left in the list of partners, and a partner's people see their own on their overview.
 - A count belongs to the latest birthday that the trees had reached on the day it was made. There's no deadline for handing it in, and none at all for the 3rd birthday. The officer is warned if it came in more than 90 days later.
 - A birthday is skipped when a later count is accepted, and isn't paid.
 - Replacements earn as first plantings do, at their own three birthdays.
 - One officer may accept a count and pay it. A payment that was recorded by mistake can't be undone or corrected.
-- There's no limit on a partner's grants, or on what it stores.
+- There's no limit on what a partner stores.
 - Money is in US dollars. The app records payments, and doesn't send them. A payment is dated no earlier than its counts.
 - A group has one count waiting at a time, and isn't asked for another until that's decided. Otherwise the overview lists every count that it needs. A count is shown as overdue 90 days after its birthday.
-- "Could still earn" assumes that no more trees die, and ignores a count's number until it's accepted.
+- "Could still earn" assumes that no more trees die, and ignores a count's number until it's accepted. Filled gaps don't lower it before a count shows them.
 - A birthday that would be overdue is "Missed" from the day of the group's next birthday, so the 3rd never is. It leaves Next counts, and its amount is out of reach. A count that was made in its year can still be handed in from the group, and is the only kind that may earn more than "Could still earn" said. The birthday isn't missed while that count is waiting or returned.
 - A group that has no accepted count is taken to be all standing.
 - Gaps may be filled before a count has shown them. A planting, correction or count that has too many trees for the gaps is told how many would fit.
+- The count form's "At most" leaves room for the replacements that were planted by the chosen day, or by the birthday until a day is chosen.
+- Replacements that were saved with no gaps for them stay, and their own counts can still be accepted and paid. They can be corrected to fewer trees, a later day or another species, even if they still don't fit. A waiting count of the older group that leaves no room for them isn't accepted. So if they outnumber that group and are already paid, it takes no count that's made on or after their day.
+- A correction to a later date keeps the group's rates, even if those have ended.
 - The review of a count of replacements says which group they replace.
-- A returned count is shown on its birthday until another is handed in, or a correction to the planting means that it no longer fits.
+- While its group is approved, a returned count is shown on its birthday until another is handed in, or a correction to the planting means that it no longer fits.
 - Trees that were planted on February 29 have their birthdays on February 28.
-- An officer can take back a group's latest accepted count, unless it's paid or a later one is waiting. It then counts as returned.
+- An officer can take back a group's latest accepted count, unless it's paid, a later one is waiting or the budget would be short. It then counts as returned.
 - A date is "in the future" until it has begun in some time zone. What's due goes by the date in UTC.
 - A group that has replacements can't be removed or given another date, and a plot that has groups can't be removed. A partner can never be removed.
 - A removed group leaves every figure, chart and list, and its photos are no longer shown. All its lines stay in the plot's history, with one for the removal, and its number isn't used again on that plot. Removing a plot removes its history.
