@@ -16,3 +16,10 @@ pub type Alive = Int where 0 <= it <= max_trees, "Enter a number from 0 to 10,00
 pub data Planting { species: Name, planted_on: PlantingDate, trees: Planted }
 pub data Count { birthday: Birthday, counted_on: Date, alive: Alive, note: Note = "" }
 pub data Transfer { paid_on: Date, reference: Reference }
+
+// How many of these trees had not been replaced by a day. It's none if an earlier release saved
+// more replacements than there were trees.
+pub fn Planting.unreplaced_on(self, day: Date, replacements: [Planting]) -> Alive? {
+  replaced = replacements.sum(it => i128(if it.planted_on <= day { it.trees } else { 0 }))
+  if replaced > @trees { none } else { Alive(@trees - replaced) }
+}

@@ -15,13 +15,6 @@ pub spec fn Group.has_gaps_for(self, replacements: [Planting]) -> Bool {
     and every it in @accepted { @fits_beside(it.report.count, replacements) }
 }
 
-// How many of the group's trees had not been replaced by a day. It's none if an earlier release
-// saved more replacements than there were trees.
-fn Group.unreplaced_on(self, day: Date, replacements: [Planting]) -> Alive? {
-  replaced = replacements.sum(it => i128(if it.planted_on <= day { it.trees } else { 0 }))
-  if replaced > @planting.trees { none } else { Alive(@planting.trees - replaced) }
-}
-
 pub fn Group.check_has_room(self, added: Planting, others: [Planting]) {
   claim if succeeds and @has_gaps_for(others) { @has_gaps_for(others + [added]) }
   claim if @has_gaps_for(others + [added]) { succeeds }
@@ -45,5 +38,5 @@ pub fn Group.check_has_room(self, added: Planting, others: [Planting]) {
 // after it was made.
 fn Group.room_beside(self, count: Count, day: Date, others: [Planting]) -> Int {
   if count.counted_on < day { return @planting.trees }
-  (@unreplaced_on(count.counted_on, others) else 0) - count.alive
+  (@planting.unreplaced_on(count.counted_on, others) else 0) - count.alive
 }

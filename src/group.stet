@@ -151,7 +151,7 @@ fn Group.check_count(self, count: Count, replacements: [Planting]) {
     fail calls.invalid(@wrong_date_message(count), field: "counted_on")
   }
 
-  unreplaced = @unreplaced_on(count.counted_on, replacements) else fail calls.invalid(
+  unreplaced = @planting.unreplaced_on(count.counted_on, replacements) else fail calls.invalid(
     "By that day this group had more replacements than trees, so no count fits. They have to be corrected first."
   )
 

@@ -17,7 +17,8 @@ pub data ShownGroup {
   key id: Text,
   number: Int,
   replaces: Int?,  // the number of the group whose gaps it fills
-  replanted: Int,  // how many trees have been planted in its own gaps
+  replacements: List<Planting>,  // what has been planted in its own gaps
+  replanted: Int,  // how many trees that is
   planting: Planting,
   has_counts: Bool,
   milestones: List<Milestone>,
@@ -68,11 +69,13 @@ pub fn show_group(db: State, user: User, found: Found<Group>, now: Moment) -> Sh
 
   (trees, today) = (found.row, time.date(now))
   payments = payments_for(db, user, found)
+  replacements = access.replacements_for(db, user, found.id)
   ShownGroup {
     id: found.id,
     number: trees.number,
     replaces: access.replaced_group(db, user, trees)?.number,
-    replanted: access.replacements_for(db, user, found.id).sum(it => it.trees),
+    replanted: replacements.sum(it => it.trees),
+    replacements,
     planting: trees.planting,
     has_counts: trees.has_counts(),
     milestones: Birthday.all.map(it => Milestone(trees, it, payments[Int(it)], today)),

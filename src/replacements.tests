@@ -98,3 +98,30 @@ test "the form for replacements says how many would fit" {
     expect tab.has_text(css(".field-error"), "Group 1 room for 100 trees planted on that day.")
   })
 }
+
+test "the count form's limit leaves room for the replacements planted by the chosen day" {
+  play(() => {
+    cast = Cast()
+    older = cast.plant(1_000, "2025-01-10")
+    _ = cast.plant(50, "2026-01-10", replaces: older)
+    _ = cast.plant(150, "2026-06-01", replaces: older)
+    _ = cast.plant(100, "2027-02-01", replaces: older)
+    tab = cast.ann.open_tab("/plots/{cast.ridge}")
+    tab.click("Hand in Group 1's 1st count")
+    expect tab.value("Counted on") == "" and tab.is_visible("At most 950.")
+    tab.type("Counted on", "2026-06-01")
+    expect tab.is_visible("At most 800.")
+    tab.type("Trees alive", "900")
+    expect tab.is_visible("At most 800.")
+    tab.type("Counted on", "2026-05-31")
+    expect tab.is_visible("90% alive would earn $450.00.")
+    tab.click("Cancel")
+
+    cast.count(older, :first, 750, "2026-06-01")
+    tab.reload()
+    tab.click("Hand in Group 1's 2nd count")
+    expect tab.value("Counted on") == "2027-03-01" and tab.is_visible("At most 700.")
+    tab.type("Counted on", "2027-01-31")
+    expect tab.is_visible("At most 750.")
+  })
+}

@@ -12,6 +12,11 @@ import ./wording { dollars, percent }
 pub view CountDialog(group: ShownGroup, milestone: Milestone, on.close) {
   var today = locale.local_date(Clock.now())
   var typed_alive = ""
+  var typed_date: Text? = none
+  live suggested = suggested_date(group, milestone, @today)
+
+  // Until a day is chosen, the limit is that of the first day that could be.
+  live counted_on = Date.parse(@typed_date else @suggested) else milestone.date
 
   <FormDialog
     title="Group {group.number} at its {milestone.birthday.ordinal} birthday"
@@ -33,7 +38,7 @@ pub view CountDialog(group: ShownGroup, milestone: Milestone, on.close) {
       <div class="side-by-side">
         <Field
           label="Trees alive"
-          hint={alive_hint(group, milestone, @typed_alive)}
+          hint={alive_hint(group, milestone, @counted_on, @typed_alive)}
           name="alive"
           inputmode="numeric"
           autocomplete="off"
@@ -46,8 +51,9 @@ pub view CountDialog(group: ShownGroup, milestone: Milestone, on.close) {
           hint={date_hint(group, milestone)}
           name="counted_on"
           type="date"
-          value={suggested_date(group, milestone, @today)}
+          value={@suggested}
           required
+          on.input={@typed_date = value}
         />
       </div>
       <label>
@@ -75,13 +81,15 @@ pub view SkipWarning(group: ShownGroup, milestone: Milestone) {
   }
 }
 
-fn alive_hint(group: ShownGroup, milestone: Milestone, typed: Str) -> Text {
-  standing = group.totals.standing
-  if typed.trim().to_int() is some(alive) and 0 <= alive <= standing {
+fn alive_hint(group: ShownGroup, milestone: Milestone, day: Date, typed: Str) -> Text {
+  unreplaced = group.planting.unreplaced_on(day, group.replacements)
+    else return "By that day this group had more replacements than trees."
+  most = min(group.totals.standing, unreplaced)
+  if typed.trim().to_int() is some(alive) and 0 <= alive <= most {
     return "{percent(alive, group.planting.trees)} alive would earn {dollars(milestone.rate * alive)}."
   }
 
-  "At most {standing.with_commas()}."
+  "At most {most.with_commas()}."
 }
 
 fn date_hint(group: ShownGroup, milestone: Milestone) -> Text {
