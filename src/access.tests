@@ -7,7 +7,7 @@ import ./account { joined, signed_in }
 import ./main { play }
 import ./people { Placement, invited, still_invited }
 import ./partners { add_partner, usual_terms }
-import ./cast { Cast, acacias, add_plot, count_of, plot_named }
+import ./cast { Cast, acacias, add_plot, approve, count_of, plot_named, seen_by }
 import ./plots
 import ./plantings
 import ./counts
@@ -94,6 +94,7 @@ fn pry(outsider: TestClient, plot: Reply, position: Int) {
   _ = outsider.post_call(Server.counts.withdraw(id, report_id))
   _ = outsider.post_call(Server.counts.hand_in(id, count_of(:first, 100, "2027-01-10")))
   _ = outsider.post_call(Server.plantings.correct(id, Edit.of(planting, planting)))
+  _ = outsider.post_call(Server.plantings.send_again(id, Seen.of(1)))
   _ = outsider.post_call(Server.plantings.remove(id, Seen.of(planting)))
 }
 
@@ -176,6 +177,11 @@ fn report_everything(user: TestClient, officer: TestClient, partner_id: Str, nam
   _ = user.send(Server.plots.update(plot_id, Edit.of(plot, plot)))
 
   first = user.send(Server.plantings.record(plot_id, none, acacias(900, "2024-01-10")))
+  officer.send(
+    Server.review.return_planting(first, seen_by(officer, plot_id, first), "No, {name}.")
+  )
+  user.send(Server.plantings.send_again(first, seen_by(user, plot_id, first)))
+  approve(officer, plot_id, first)
   second = user.send(Server.plantings.record(plot_id, first, planting))
   _ = user.send(Server.plantings.correct(second, Edit.of(planting, planting)))
   user.send(Server.plantings.remove(second, Seen.of(planting)))

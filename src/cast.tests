@@ -4,7 +4,7 @@ import calls { Edit, Seen }
 import server/scenarios { TestClient }
 import ../share/birthday { Birthday, date }
 import ../share/details { Alive, Count, Planted, Planting, PlotDetails }
-import ../share/words { Name }
+import ../share/words { Name, Reason }
 import ./partners { add_partner }
 import ./people { invited }
 import ./plantings
@@ -34,8 +34,34 @@ pub fn acacias(trees: Planted, planted_on: Str) -> Planting {
 }
 
 // Ann records a group on Ridge, and this returns its id.
-pub fn Cast.plant(self, trees: Planted, planted_on: Str, replaces: Text? = none) -> Text {
+pub fn Cast.record(self, trees: Planted, planted_on: Str, replaces: Text? = none) -> Text {
   @ann.send(Server.plantings.record(@ridge, replaces, acacias(trees, planted_on)))
+}
+
+pub fn Cast.plant(self, trees: Planted, planted_on: Str, replaces: Text? = none) -> Text {
+  @record(trees, planted_on, replaces: replaces)
+}
+
+// The revision of a group that someone would see if they opened its plot now.
+pub fn seen_by(person: TestClient, plot_id: Str, group_id: Str) -> Seen<Int> {
+  groups = person.send(Server.plots.one(plot_id)).groups
+  Seen.of(groups.first_where(it => it.id == group_id)?.revision else panic("it's on that plot"))
+}
+
+pub fn approve(officer: TestClient, plot_id: Str, group_id: Str) {
+  officer.send(Server.review.approve_planting(group_id, seen_by(officer, plot_id, group_id)))
+}
+
+pub fn Cast.seen(self, group_id: Str) -> Seen<Int> { seen_by(@olga, @ridge, group_id) }
+
+pub fn Cast.approve(self, group_id: Str) { approve(@olga, @ridge, group_id) }
+
+pub fn Cast.return_planting(self, group_id: Str, reason: Reason) {
+  @olga.send(Server.review.return_planting(group_id, @seen(group_id), reason))
+}
+
+pub fn Cast.send_again(self, group_id: Str) {
+  @ann.send(Server.plantings.send_again(group_id, @seen(group_id)))
 }
 
 pub fn Cast.correct(self, group_id: Str, was: Planting, now: Planting) {

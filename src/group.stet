@@ -1,11 +1,13 @@
 // A group is the trees that were planted together, which share their birthdays. This file has the
 // life of its counts, and knows nothing of the store or of who is asking.
+part approving
 part earnings
 part gaps
 
 import calls
 import time { Date }
 import server/backend_uploads { SavedFile }
+import ../share/approval { Approval }
 import ../share/birthday { Birthday, latest_birthday }
 import ../share/details { Alive, Count, Planting }
 import ../share/money { Rates, Usd }
@@ -27,6 +29,9 @@ pub data Dismissed { report: Report, how: Dismissal, stamp: Stamp, acceptance: S
 // `was` is the planting as it had been until then.
 pub data Correction { was: Planting, stamp: Stamp }
 
+// A planting being approved, returned or sent again. `version` is how many corrections it had had.
+pub data ApprovalStep { to: Approval, version: Int, stamp: Stamp }
+
 pub data Group {
   plot_id: Text,
   number: Int,      // People know it by this, as in "Group 2".
@@ -38,6 +43,8 @@ pub data Group {
   accepted: List<Accepted> = [],
   waiting: Report? = none,
   dismissed: List<Dismissed> = [],
+  approval: Approval = :approved,  // The default is for groups that an earlier release saved.
+  approval_steps: List<ApprovalStep> = [],
 } where only_dwindles(planting.trees, accepted)
 
 // A group as it was when it was removed, which only its plot's history shows.
@@ -79,11 +86,19 @@ pub fn Group.standing(self) -> Alive {
 // The age in years at the latest accepted count, or 0 if there hasn't been one.
 pub fn Group.counted_years(self) -> Int { @accepted.last()?.report.count.birthday.years else 0 }
 
-pub fn Group.first_recorded(self) -> Planting { @corrections.first()?.was else @planting }
+// The planting as it was after this many corrections.
+pub fn Group.planting_at(self, version: Int) -> Planting {
+  @corrections.get(version)?.was else @planting
+}
+
+pub fn Group.first_recorded(self) -> Planting { @planting_at(0) }
 
 pub fn Group.has_counts(self) -> Bool { @waiting is not none or not @accepted.is_empty() }
 
-pub fn Group.has_returned_count(self) -> Bool { @dismissed.any(it => it.how is :returned(_)) }
+// Whether an officer has ever returned the planting, or one of its counts.
+pub fn Group.has_returns(self) -> Bool {
+  @dismissed.any(it => it.how is :returned(_)) or @approval_steps.any(it => it.to is :returned(_))
+}
 
 // Every count that has been handed in, whatever became of it.
 pub fn Group.reports(self) -> List<Report> {

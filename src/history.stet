@@ -11,6 +11,9 @@ import ./state { State }
 pub type Deed =
   | recorded(Planting)
   | corrected(was: Planting, now: Planting)
+  | approved(Planting)
+  | returned_planting(planting: Planting, reason: Text)
+  | sent_again
   | handed_in(Count)
   | accepted(Count)
   | returned(count: Count, reason: Text)
@@ -47,13 +50,34 @@ fn events_of(db: State, trees: Group, later: [(Stamp, Deed)]) -> List<Event> {
   })
 }
 
-fn deeds_of(trees: Group) -> List<(Stamp, Deed)> {
-  var deeds: List<(Stamp, Deed)> = [(trees.recorded, :recorded(trees.first_recorded()))]
+// These go by the planting's versions, so that those of one moment stay in order.
+fn planting_deeds(trees: Group) -> List<(Stamp, Deed)> {
+  var deeds: List<(Int, Stamp, Deed)> = [(0, trees.recorded, :recorded(trees.first_recorded()))]
   for position, correction in trees.corrections {
-    next = trees.corrections.get(position + 1)?.was else trees.planting
-    deeds.push((correction.stamp, :corrected(correction.was, next)))
+    version = position + 1
+    deeds.push((version, correction.stamp, :corrected(correction.was, trees.planting_at(version))))
   }
 
+  for step in trees.approval_steps {
+    planting = trees.planting_at(step.version)
+    deeds.push(
+      (
+        step.version,
+        step.stamp,
+        match step.to {
+          :approved => :approved(planting)
+          :returned(reason) => :returned_planting(planting, reason)
+          :awaiting => :sent_again
+        },
+      )
+    )
+  }
+
+  deeds.sorted_by(it => it.0).map(((_, stamp, deed)) => (stamp, deed))
+}
+
+fn deeds_of(trees: Group) -> List<(Stamp, Deed)> {
+  var deeds = planting_deeds(trees)
   for dismissed in trees.dismissed {
     count = dismissed.report.count
     deeds.push((dismissed.report.handed_in, :handed_in(count)))

@@ -26,6 +26,7 @@ export mutation record(
     planting,
     rates: access.partner(db, user, partner_id).details.rates,
     recorded: Stamp { by: tx.user_id, at: tx.now },
+    approval: :awaiting,
   }
 
   check_date(db, user, new_group, tx.now)
@@ -49,7 +50,8 @@ export mutation correct(
   if planting.planted_on != was.planted_on { check_has_no_replacements(db, id) }
 
   correction = Correction { was, stamp: Stamp { by: tx.user_id, at: tx.now } }
-  corrected = Group { ..saved.row, planting, corrections: saved.row.corrections + [correction] }
+  corrections = saved.row.corrections + [correction]
+  corrected = Group { ..saved.row, planting, corrections, approval: :awaiting }
   check_date(db, user, corrected, tx.now)
 
   if planting.trees > was.trees { check_has_current_rates(db, user, saved) }
@@ -63,6 +65,14 @@ export mutation correct(
 
   db.groups.put(id, Private(saved.partner_id, corrected))
   planting
+}
+
+// Asks again for approval of a returned planting, unchanged. `seen` is the group's revision.
+export mutation send_again(user: User, edit db: State, edit tx: Tx, id: Text, seen: Seen<Int>) {
+  var found = access.own_group(db, user, id)
+  seen.check_unchanged(found.row.revision())
+  found.row.send_again(Stamp { by: tx.user_id, at: tx.now })
+  db.groups.put(id, Private(found.partner_id, found.row))
 }
 
 export mutation remove(user: User, edit db: State, edit tx: Tx, id: Text, seen: Seen<Planting>) {

@@ -64,8 +64,10 @@ export mutation remove(user: User, edit db: State, id: Text, seen: Seen<PlotDeta
   }
 
   history = access.removed_groups_on(db, user, id)
-  if history.any(it => it.row.group.has_returned_count()) {
-    fail calls.invalid("This plot's history has a returned count, so it can't be removed.")
+  if history.any(it => it.row.group.has_returns()) {
+    fail calls.invalid(
+      "This plot's history has a returned count or planting, so it can't be removed."
+    )
   }
 
   spec earlier = db.removed_groups

@@ -3,6 +3,7 @@
 import time { Date }
 import server/backend { User }
 import server/private_rows { Private }
+import ../share/approval { Approval }
 import ../share/birthday { Birthday }
 import ../share/details { Planting, PlotDetails }
 import ../share/money { Usd }
@@ -16,10 +17,12 @@ import ../share/survival { Curve, Point }
 pub data ShownGroup {
   key id: Text,
   number: Int,
-  replaces: Int?,  // the number of the group whose gaps it fills
+  replaces: Int?,                // the number of the group whose gaps it fills
   replacements: List<Planting>,  // what has been planted in its own gaps
-  replanted: Int,  // how many trees that is
+  replanted: Int,                // how many trees that is
   planting: Planting,
+  approval: Approval,
+  revision: Int,
   has_counts: Bool,
   milestones: List<Milestone>,
   curve: Curve,
@@ -77,6 +80,8 @@ pub fn show_group(db: State, user: User, found: Found<Group>, now: Moment) -> Sh
     replanted: replacements.sum(it => it.trees),
     replacements,
     planting: trees.planting,
+    approval: trees.approval,
+    revision: trees.revision(),
     has_counts: trees.has_counts(),
     milestones: Birthday.all.map(it => Milestone(trees, it, payments[Int(it)], today)),
     curve: curve_of(trees),

@@ -1,6 +1,5 @@
-// An officer's side of a count: accepting or returning it. These take the count's id, and need no
-// `Seen`, since neither a waiting count nor what it would earn can change.
-import calls
+// An officer's decisions on counts and plantings.
+import calls { Seen }
 import time { Date }
 import server/backend { Now, Staff, Tx, User }
 import server/private_rows { Private }
@@ -12,6 +11,10 @@ import ./state { State }
 import ./account
 import ./milestones { Milestone, ShownCount }
 import ./portfolio { ShownGroup }
+
+// ## Counts
+// These take the count's id, and need no `Seen`, since neither a waiting count nor what it would
+// earn can change.
 
 pub data WaitingCount {
   report: ShownCount,
@@ -96,4 +99,36 @@ export mutation take_back(
   }
 
   db.groups.put(group_id, Private(found.partner_id, found.row))
+}
+
+// ## Plantings
+// A planting can change while it waits, so `seen` is the revision that the officer had open.
+
+export mutation approve_planting(
+  staff: Staff,
+  edit db: State,
+  edit tx: Tx,
+  id: Text,
+  seen: Seen<Int>,
+) {
+  officer = User.of_staff(staff)
+  var found = access.group(db, officer, id)
+  seen.check_unchanged(found.row.revision())
+  replaced = found.row.replaces.map(older => access.group(db, officer, older).row)
+  found.row.approve(replaced, Stamp { by: tx.user_id, at: tx.now })
+  db.groups.put(id, Private(found.partner_id, found.row))
+}
+
+export mutation return_planting(
+  staff: Staff,
+  edit db: State,
+  edit tx: Tx,
+  id: Text,
+  seen: Seen<Int>,
+  reason: Reason,
+) {
+  var found = access.group(db, User.of_staff(staff), id)
+  seen.check_unchanged(found.row.revision())
+  found.row.return_planting(reason, Stamp { by: tx.user_id, at: tx.now })
+  db.groups.put(id, Private(found.partner_id, found.row))
 }

@@ -265,7 +265,7 @@ fn removed_groups_are_kept(before: State, after: State) -> Bool {
 
 pub fn may_go_with(removed: Private<RemovedGroup>?, plot_id: Str) -> Bool {
   trees = opened(removed)?.group else return false
-  trees.plot_id == plot_id and not trees.has_returned_count()
+  trees.plot_id == plot_id and not trees.has_returns()
 }
 
 pub fn has_own_stamp(payment: Private<Payment>?, tx: Tx) -> Bool {

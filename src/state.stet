@@ -205,7 +205,7 @@ pub State is saved_state.Stored {
     proved require kept_corrections
 
     kept_history = tx.keeps_rule(
-      "a removed group is kept as it was, and only goes with its plot if no count was returned",
+      "a removed group is kept as it was, and only goes with its plot if nothing was returned",
       removals_are_recorded(before, after, tx) and removed_groups_are_kept(before, after),
     )
     proved require kept_history

@@ -462,7 +462,7 @@ test "no correction vanishes from a group's history, or is made up for it" {
 }
 
 const history_rule =
-  "a removed group is kept as it was, and only goes with its plot if no count was returned"
+  "a removed group is kept as it was, and only goes with its plot if nothing was returned"
 
 test "a removed group is kept as it was, with who removed it and when" {
   withdrawn = dismissed_by("ann", :withdrawn)

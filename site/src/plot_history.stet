@@ -33,6 +33,10 @@ fn deed_text(deed: Deed) -> Text {
     :recorded(planting) => "recorded {planting.trees.with_noun("tree", "trees")}."
     :corrected(was, now) =>
       "corrected the planting from {planting_text(was)} to {planting_text(now)}."
+    :approved(planting) => "approved the planting of {planting.trees.with_noun("tree", "trees")}."
+    :returned_planting(planting, _) =>
+      "returned the planting of {planting.trees.with_noun("tree", "trees")}."
+    :sent_again => "sent the planting again."
     :handed_in(count) => "handed in {count_text(count)}."
     :accepted(count) => "accepted {count_text(count)}."
     :returned(count, _) => "returned {count_text(count)}."
@@ -49,7 +53,7 @@ fn count_text(count: Count) -> Text {
 fn remark(deed: Deed) -> Text? {
   match deed {
     :handed_in(count) if not count.note.is_blank() => count.note
-    :returned(_, reason) => reason
+    :returned(_, reason) | :returned_planting(_, reason) => reason
     else => none
   }
 }

@@ -23,7 +23,8 @@ view PlotScreen(id: Text) at "/plots/{id}" in Shell {
   live plot = await Server.plots.one(id)
   live events = await Server.history.of_plot(id)
   live whereabouts = [@plot.partner_name, @plot.details.place].filter(it => not it.is_blank())
-  live is_removable = @plot.groups.is_empty() and not @events.any(it => it.deed is :returned(_, _))
+  live is_removable = @plot.groups.is_empty()
+    and not @events.any(it => it.deed is :returned(_, _) | :returned_planting(_, _))
 
   <title>{@plot.details.name}</title>
   <header>

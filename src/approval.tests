@@ -1,0 +1,158 @@
+// A planting is approved or returned by an officer, and sent again by its partner.
+import calls { Edit, Seen }
+import tasks
+import test_tabs { css }
+import server/scenarios { kill, start }
+import ../share/approval { Approval }
+import ../share/details { Planting }
+import ./account { signed_in }
+import ./cast { Cast, acacias, plot_named }
+import ./main { play }
+import ./people { invited }
+import ./plantings
+import ./plots
+import ./review
+
+with scenarios, test_tabs
+
+fn approvals(cast: Cast) -> List<Approval> {
+  cast.ann.send(Server.plots.one(cast.ridge)).groups.map(it => it.approval)
+}
+
+test "each step of a planting is a signed line in the history, even after a restart" {
+  play(() => {
+    (cast, day) = (Cast(), "2027-02-01")
+    id = cast.record(201, day)
+    expect approvals(cast) == [:awaiting]
+    cast.return_planting(id, "Only 200 fit.")
+    expect approvals(cast) == [:returned("Only 200 fit.")]
+    cast.send_again(id)
+    cast.return_planting(id, "No, really.")
+    cast.correct(id, acacias(201, day), acacias(200, day))
+    cast.approve(id)
+    kill()
+    start([])
+
+    expect approvals(cast) == [:approved]
+    expect cast.ann.open_tab("/plots/{cast.ridge}").texts(css(".history p")) == [
+      "olga approved the planting of 200 trees.",
+      "ann corrected the planting from 201 Acacia on Feb 1, 2027 to 200 Acacia on Feb 1, 2027.",
+      "olga returned the planting of 201 trees.",
+      "No, really.",
+      "ann sent the planting again.",
+      "olga returned the planting of 201 trees.",
+      "Only 200 fit.",
+      "ann recorded 201 trees.",
+    ]
+  })
+}
+
+test "any correction needs approval again, but a save that changes nothing doesn't" {
+  play(() => {
+    (cast, planting) = (Cast(), acacias(100, "2026-01-10"))
+    id = cast.record(100, "2026-01-10")
+    cast.approve(id)
+    cast.correct(id, planting, planting)
+    expect approvals(cast) == [:approved]
+    expect cast.approve(id) fails e and e.message.contains("isn't awaiting approval")
+    expect cast.send_again(id) fails e and e.message.contains("has been returned")
+
+    cast.correct(id, planting, Planting { ..planting, species: "Fig" })
+    expect approvals(cast) == [:awaiting]
+    cast.return_planting(id, "No figs.")
+    expect cast.approve(id) fails e and e.message.contains("isn't awaiting approval")
+    expect cast.return_planting(id, "None.") fails e and e.message.contains("already been returned")
+  })
+}
+
+test "a decision is refused once the planting has changed, even if it was changed back" {
+  play(() => {
+    (cast, day) = (Cast(), "2026-01-10")
+    id = cast.record(100, day)
+    seen = cast.seen(id)
+    cast.correct(id, acacias(100, day), acacias(9_000, day))
+    cast.correct(id, acacias(9_000, day), acacias(100, day))
+    expect cast.olga.send(Server.review.approve_planting(id, seen)) fails e
+      and e.code == "changed_elsewhere"
+    expect cast.olga.send(Server.review.return_planting(id, seen, "No.")) fails e
+      and e.code == "changed_elsewhere"
+    expect approvals(cast) == [:awaiting]
+  })
+}
+
+test "of an approval and a return of the same planting at once, just one is taken" {
+  play(() => {
+    (cast, admin) = (Cast(), signed_in("admin"))
+    id = cast.record(100, "2026-01-10")
+    racing = [
+      cast.olga.new_call(Server.review.approve_planting(id, cast.seen(id))),
+      admin.new_call(Server.review.return_planting(id, cast.seen(id), "No.")),
+    ]
+
+    simulate(only: [], () => {
+      replies = tasks.map_index(racing.size, i => racing[i].send())
+      expect replies.count(reply => reply.status() == 200) == 1
+      expect replies.count(reply => reply.contains("changed_elsewhere")) == 1
+      expect (approvals(cast) == [:approved]) == (replies[0].status() == 200)
+    })
+  })
+}
+
+test "only an officer decides on a planting, and only its partner sends it again" {
+  play(() => {
+    cast = Cast()
+    id = cast.record(100, "2026-01-10")
+    for partner in [cast.ann, cast.bo] {
+      expect partner.post_call(Server.review.approve_planting(id, cast.seen(id))).status() == 403
+      expect partner.post_call(Server.review.return_planting(id, cast.seen(id), "No.")).status()
+        == 403
+    }
+
+    cast.return_planting(id, "No.")
+    for (outsider, status) in [(cast.bo, 404), (cast.olga, 403)] {
+      expect outsider.post_call(Server.plantings.send_again(id, cast.seen(id))).status() == status
+    }
+  })
+}
+
+test "someone who is promoted can't approve a planting that they ever corrected" {
+  play(() => {
+    (cast, day) = (Cast(), "2026-01-10")
+    (id, (cy, cy_id)) = (cast.record(100, day), invited("cy", partner_id: cast.roots))
+    _ = cy.send(Server.plantings.correct(id, Edit.of(acacias(100, day), acacias(900, day))))
+    cast.correct(id, acacias(900, day), acacias(901, day))
+    signed_in("admin").send(Server.people.set_role(cy_id, :officer))
+    expect signed_in("cy").send(Server.review.approve_planting(id, cast.seen(id))) fails e
+      and e.message.contains("another officer")
+  })
+}
+
+test "replacements wait for their group's approval, and then keep their own" {
+  play(() => {
+    cast = Cast()
+    older = cast.record(1_000, "2025-06-01")
+    younger = cast.record(200, "2025-11-01", replaces: older)
+    expect cast.approve(younger) fails e and e.message.contains("Group 1, which has to be approved")
+    cast.approve(older)
+    cast.approve(younger)
+    cast.return_planting(older, "Check the date.")
+    expect approvals(cast) == [:returned("Check the date."), :approved]
+  })
+}
+
+test "a plot can't be removed if a planting was ever returned, though that was then approved" {
+  play(() => {
+    cast = Cast()
+    id = cast.record(100, "2026-01-10")
+    cast.return_planting(id, "We found none.")
+    cast.send_again(id)
+    cast.approve(id)
+    cast.remove(id, acacias(100, "2026-01-10"))
+    expect cast.ann.send(Server.plots.remove(cast.ridge, Seen.of(plot_named("Ridge")))) fails e
+      and e.message.contains("has a returned count or planting")
+
+    tab = cast.ann.open_tab("/plots/{cast.ridge}")
+    tab.click("Change the plot")
+    expect tab.is_visible("We found none.") and not tab.is_visible("Remove the plot")
+  })
+}

@@ -1,0 +1,66 @@
+// The life of a planting: it's approved or returned, and may be sent again or corrected.
+part of group
+
+pub fn Group.is_approved(self) -> Bool { @approval is :approved }
+
+// This rises with each correction and each step, so a decision names the one that was seen.
+pub fn Group.revision(self) -> Int { @corrections.size + @approval_steps.size }
+
+// Whether someone recorded the planting, or has ever corrected it.
+pub fn Group.is_work_of(self, user_id: Str) -> Bool {
+  claim result == (@recorded.by == user_id or any it in @corrections { it.stamp.by == user_id })
+
+  @recorded.by == user_id or @corrections.any(it => it.stamp.by == user_id)
+}
+
+// `replaced` is the group whose gaps these trees fill, if they do.
+pub fn Group.approve(edit self, replaced: Group?, stamp: Stamp) {
+  claim succeeds
+    == (old @approval is :awaiting
+      and not (old self).is_work_of(stamp.by)
+      and (if replaced is some(older) { older.approval is :approved }))
+
+  if @approval is not :awaiting { fail calls.invalid("That planting isn't awaiting approval.") }
+  if @is_work_of(stamp.by) {
+    fail calls.forbidden(
+      "You recorded or corrected this planting, so another officer has to approve it."
+    )
+  }
+
+  if replaced is some(older) and not older.is_approved() {
+    fail calls.invalid("These trees replace Group {older.number}, which has to be approved first.")
+  }
+
+  @step_to(:approved, stamp)
+}
+
+pub fn Group.return_planting(edit self, reason: Reason, stamp: Stamp) {
+  claim succeeds == (old @approval is not :returned(_) and not (old self).has_counts())
+
+  if @approval is :returned(_) {
+    fail calls.invalid("That planting has already been returned.")
+  }
+
+  if @has_counts() {
+    fail calls.invalid(
+      "This group has a count that's waiting or accepted, so its planting can't be returned."
+    )
+  }
+
+  @step_to(:returned(reason), stamp)
+}
+
+pub fn Group.send_again(edit self, stamp: Stamp) {
+  claim succeeds == (old @approval is :returned(_))
+
+  if @approval is not :returned(_) {
+    fail calls.invalid("Only a planting that has been returned can be sent again.")
+  }
+
+  @step_to(:awaiting, stamp)
+}
+
+fn Group.step_to(edit self, approval: Approval, stamp: Stamp) {
+  @approval_steps.push(ApprovalStep { to: approval, version: @corrections.size, stamp })
+  @approval = approval
+}
