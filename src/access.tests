@@ -204,6 +204,7 @@ fn report_everything(user: TestClient, officer: TestClient, partner_id: Str, nam
   photo = photo_named(name)
   for is_accepted in [true, false] {
     id = user.send(Server.plantings.record(plot_id, none, planting))
+    approve(officer, plot_id, id)
     report_id = user.send(Server.counts.hand_in(id, count_of(:first, 90, "2026-01-10"), photo))
     expect user.get("/photos/{id}/{report_id}").status() == 200
     if is_accepted { officer.send(Server.review.accept(id, report_id)) }

@@ -5,9 +5,12 @@ import test_tabs { css }
 import server/scenarios { kill, start }
 import ../share/approval { Approval }
 import ../share/details { Planting }
+import ../share/totals { Totals }
 import ./account { signed_in }
-import ./cast { Cast, acacias, plot_named }
+import ./cast { Cast, acacias, count_of, plot_named }
+import ./counts
 import ./main { play }
+import ./overview
 import ./people { invited }
 import ./plantings
 import ./plots
@@ -154,5 +157,82 @@ test "a plot can't be removed if a planting was ever returned, though that was t
     tab = cast.ann.open_tab("/plots/{cast.ridge}")
     tab.click("Change the plot")
     expect tab.is_visible("We found none.") and not tab.is_visible("Remove the plot")
+  })
+}
+
+test "an unapproved group takes no count, and is in no figure or chart until it's approved" {
+  is_returned = each(false, true)
+  play(() => {
+    cast = Cast()
+    id = cast.record(1_000, "2026-01-10")
+    if is_returned { cast.return_planting(id, "No.") }
+    expect cast.hand_in(id, :first, 800, "2027-01-10") fails e
+      and e.message == "This planting has to be approved before it takes a count."
+    summary = cast.ann.send(Server.overview.summary(none))
+    expect summary.totals == Totals {} and summary.next_counts.is_empty()
+    tab = cast.ann.open_tab("/plots/{cast.ridge}")
+    expect tab.texts(css(".stats dd:first-of-type")) == ["0", "$0.00", "$0.00", "$0.00"]
+    expect tab.texts(css("main h2")) == ["Group 1 · Acacia", "History"]
+    expect tab.count(css(".birthday")) == 0
+
+    if is_returned { cast.send_again(id) }
+    cast.approve(id)
+    _ = cast.record(5_000, "2026-01-10")
+    tab.reload()
+    expect tab.texts(css(".stats dd:first-of-type")) == ["1,000", "$0.00", "$0.00", "$2,500.00"]
+    expect tab.texts(css(".birthday .badge")) == ["Count due", "Still growing", "Still growing"]
+    for axis in ["By age", "By date"] {
+      tab.click(axis)
+      expect tab.count(css(".series circle")) == 1
+    }
+  })
+}
+
+test "an unapproved group uses up gaps, and a planting with a count can't be returned" {
+  play(() => {
+    cast = Cast()
+    older = cast.record(1_000, "2025-06-01")
+    younger = cast.record(200, "2025-11-01", replaces: older)
+    cast.approve(older)
+    cast.return_planting(younger, "No.")
+    expect cast.record(801, "2025-11-01", replaces: older) fails e
+      and e.message.contains("room for 800 ")
+    tab = cast.ann.open_tab("/plots/{cast.ridge}")
+    tab.click("Hand in Group 1's 1st count")
+    tab.type("Counted on", "2026-06-01")
+    expect tab.is_visible("At most 800.")
+    expect cast.hand_in(older, :first, 801, "2026-06-01") fails e
+      and e.message.contains("at most 800 ")
+
+    waiting = cast.hand_in(older, :first, 800, "2026-06-01")
+    expect cast.return_planting(older, "No.") fails e and e.message.contains("can't be returned")
+    cast.olga.send(Server.review.accept(older, waiting))
+    expect cast.return_planting(older, "No.") fails e and e.message.contains("can't be returned")
+    cast.olga.send(Server.review.take_back(older, waiting, "No."))
+    cast.return_planting(older, "No.")
+  })
+}
+
+test "of a count and a correction or a return at once, the count never outlives the approval" {
+  is_corrected = each(true, false)
+  play(() => {
+    (cast, day) = (Cast(), "2026-01-10")
+    id = cast.plant(100, day)
+    racing = [
+      cast.ann.new_call(Server.counts.hand_in(id, count_of(:first, 90, "2027-01-10"))),
+      if is_corrected {
+        cast.ann.new_call(
+          Server.plantings.correct(id, Edit.of(acacias(100, day), acacias(900, day)))
+        )
+      } else {
+        cast.olga.new_call(Server.review.return_planting(id, cast.seen(id), "No."))
+      },
+    ]
+
+    simulate(only: [], () => {
+      replies = tasks.map_index(racing.size, i => racing[i].send())
+      expect replies.map(it => it.status()).sorted() == [200, 400]
+      expect (approvals(cast) == [:approved]) == (replies[0].status() == 200)
+    })
   })
 }

@@ -38,8 +38,11 @@ pub fn Cast.record(self, trees: Planted, planted_on: Str, replaces: Text? = none
   @ann.send(Server.plantings.record(@ridge, replaces, acacias(trees, planted_on)))
 }
 
+// Ann records a group on Ridge, and Olga approves it.
 pub fn Cast.plant(self, trees: Planted, planted_on: Str, replaces: Text? = none) -> Text {
-  @record(trees, planted_on, replaces: replaces)
+  id = @record(trees, planted_on, replaces: replaces)
+  @approve(id)
+  id
 }
 
 // The revision of a group that someone would see if they opened its plot now.
@@ -99,7 +102,9 @@ pub fn Cast.grow(self) -> (Text, Text) {
   @olga.send(paying(@roots, [(older, :first, 400)]))
 
   mangroves = Planting { ..acacias(300, "2025-06-01"), species: "Mangrove" }
-  id = @bo.send(Server.plantings.record(add_plot(@bo, "Lagoon"), none, mangroves))
+  lagoon = add_plot(@bo, "Lagoon")
+  id = @bo.send(Server.plantings.record(lagoon, none, mangroves))
+  approve(@olga, lagoon, id)
   report_id = @bo.send(Server.counts.hand_in(id, count_of(:first, 150, "2026-06-01")))
   @olga.send(Server.review.accept(id, report_id))
   (older, @plant(200, "2026-02-01", replaces: older))

@@ -45,7 +45,9 @@ pub data Group {
   dismissed: List<Dismissed> = [],
   approval: Approval = :approved,  // The default is for groups that an earlier release saved.
   approval_steps: List<ApprovalStep> = [],
-} where only_dwindles(planting.trees, accepted)
+}
+  where only_dwindles(planting.trees, accepted)
+    and (approval is :approved or (waiting is none and accepted.is_empty()))
 
 // A group as it was when it was removed, which only its plot's history shows.
 pub data RemovedGroup { group: Group, stamp: Stamp }
@@ -141,10 +143,17 @@ pub spec fn Group.allows(self, count: Count, replacements: [Planting]) -> Bool {
 }
 
 pub fn Group.hand_in(edit self, report: Report, replacements: [Planting]) {
-  claim succeeds == (old @waiting is none and (old self).allows(report.count, replacements))
+  claim succeeds
+    == (old @approval is :approved
+      and old @waiting is none
+      and (old self).allows(report.count, replacements))
   claim identical(self, Group { ..old self, waiting: @waiting })
   claim identical(@waiting, if succeeds { some(report) } else { old @waiting })
   claim every birthday: Birthday { @earned_at(birthday) == (old self).earned_at(birthday) }
+
+  if not @is_approved() {
+    fail calls.invalid("This planting has to be approved before it takes a count.")
+  }
 
   if @waiting is not none {
     fail calls.invalid("This group already has a count waiting for review.")

@@ -18,13 +18,13 @@ test "a plot's history keeps every count and decision, the newest first" with sc
     cast.olga.send(Server.review.accept(trees, mistaken))
     cast.olga.send(Server.review.take_back(trees, mistaken, "Is a zero missing?"))
     wait(1m)
-    _ = cast.plant(1, "2027-02-01", replaces: trees)
+    _ = cast.record(1, "2027-02-01", replaces: trees)
     wait(1m)
     cast.count(trees, :first, 800, "2027-01-10")
     cast.olga.send(paying(cast.roots, [(trees, :first, 400)]))
 
     tab = cast.ann.open_tab("/plots/{cast.ridge}")
-    tab.click("Show all 10")
+    tab.click("Show all 11")
     expect tab.texts(css(".history p")) == [
       "olga paid $400.00 for the 1st birthday.",
       "olga accepted a count of 800 for the 1st birthday.",
@@ -36,6 +36,7 @@ test "a plot's history keeps every count and decision, the newest first" with sc
       "ann handed in a count of 80 for the 1st birthday.",
       "ann withdrew a count of 8 for the 1st birthday.",
       "ann handed in a count of 8 for the 1st birthday.",
+      "olga approved the planting of 1,000 trees.",
       "ann recorded 1,000 trees.",
     ]
   })
@@ -44,7 +45,7 @@ test "a plot's history keeps every count and decision, the newest first" with sc
 test "a correction is in the name of whoever made it" with scenarios, test_tabs {
   play(() => {
     cast = Cast()
-    (trees, (cy, _)) = (cast.plant(1, "2027-02-01"), invited("cy", partner_id: cast.roots))
+    (trees, (cy, _)) = (cast.record(1, "2027-02-01"), invited("cy", partner_id: cast.roots))
     wait(48h)
     raising = Edit.of(acacias(1, "2027-02-01"), acacias(5_000, "2027-01-01"))
     _ = cy.send(Server.plantings.correct(trees, raising))
@@ -59,7 +60,7 @@ test "each correction shows its own change, and a save that changes nothing isn'
     with scenarios {
   play(() => {
     (cast, day) = (Cast(), "2026-01-10")
-    trees = cast.plant(1, day)
+    trees = cast.record(1, day)
     (one, two, three) = (acacias(1, day), acacias(2, day), acacias(3, day))
     for (was, now) in [(one, two), (two, two), (two, three)] {
       _ = cast.ann.send(Server.plantings.correct(trees, Edit.of(was, now)))

@@ -34,12 +34,9 @@ test "the program's curves weigh groups by their trees, and leave out those not 
     cast = Cast()
     cast.count(cast.grow().1, :first, 180, "2027-02-01")
     lower_case = Planting { ..acacias(100, "2026-01-01"), species: "acacia" }
-    cast.count(
-      cast.ann.send(Server.plantings.record(cast.ridge, none, lower_case)),
-      :first,
-      30,
-      "2027-01-01",
-    )
+    id = cast.ann.send(Server.plantings.record(cast.ridge, none, lower_case))
+    cast.approve(id)
+    cast.count(id, :first, 30, "2027-01-01")
     _ = cast.plant(5_000, "2027-01-01")
 
     tab = cast.olga.open_tab("/")

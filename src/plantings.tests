@@ -68,6 +68,7 @@ test "a correction adds no trees while any rate differs from the group's, and ma
 
     figs = Planting { ..acacias(90, day), species: "Fig" }
     cast.correct(id, acacias(100, day), figs)
+    cast.approve(id)
     expect cast.ann.send(Server.overview.summary(none)).totals.attainable == 225
     cast.correct(id, figs, acacias(90, "2026-12-02"))
 

@@ -3,6 +3,7 @@ import test_tabs { BrowserTab, css }
 import server/scenarios
 import ./cast { Cast }
 import ./main { play }
+import ./plots
 import ./review
 
 with scenarios, test_tabs
@@ -90,6 +91,8 @@ test "replacements get their own birthdays and today's rates, and older groups k
     expect tab.has_text(css(".field-error"), "Replacements start at their own age.")
     save_planting(tab, "100", "2027-02-15")
     expect tab.is_visible("100 planted on Feb 15, 2027, to fill gaps in Group 1")
+    cast.approve(cast.ann.send(Server.plots.one(cast.ridge)).groups[2].id)
+    tab.reload()
     expect tab.texts(css(".birthday .titled small"))[6..]
       == ["Feb 15, 2028", "Feb 15, 2029", "Feb 15, 2030"]
     expect tab.is_visible("Up to $200.00: 100 × $2.00")
@@ -152,6 +155,8 @@ test "a returned count stays on its birthday only while it fits the corrected pl
     tab.click("Change Group 1")
     tab.click("Correct the planting")
     save_planting(tab, trees, planted_on)
+    cast.approve(id)
+    tab.reload()
     expect tab.texts(css(".birthday"))[0] == "1st birthday {shown}"
     expect tab.has_text(css(".history"), "Check the planting.")
   })

@@ -24,7 +24,7 @@ pub data ShownGroup {
   approval: Approval,
   revision: Int,
   has_counts: Bool,
-  milestones: List<Milestone>,
+  milestones: List<Milestone>,  // empty until it's approved
   curve: Curve,
   totals: Totals,
 }
@@ -69,10 +69,15 @@ fn show_plot(db: State, user: User, found: Found<Plot>, now: Moment) -> ShownPlo
 pub fn show_group(db: State, user: User, found: Found<Group>, now: Moment) -> ShownGroup {
   proved require db.groups.row(found.id) == Private(found.partner_id, found.row)
   claim if db.pays_only_earnings() { result.totals.are_sound() }
+  claim if found.row.approval is not :approved {
+    result.totals == Totals {} and result.milestones.is_empty() and result.curve.points.is_empty()
+  }
 
   (trees, today) = (found.row, time.date(now))
   payments = payments_for(db, user, found)
   replacements = access.replacements_for(db, user, found.id)
+  birthdays: [Birthday] = if trees.is_approved() { Birthday.all } else { [] }
+  paid = payments.sum(it => it?.amount else 0)
   ShownGroup {
     id: found.id,
     number: trees.number,
@@ -83,9 +88,9 @@ pub fn show_group(db: State, user: User, found: Found<Group>, now: Moment) -> Sh
     approval: trees.approval,
     revision: trees.revision(),
     has_counts: trees.has_counts(),
-    milestones: Birthday.all.map(it => Milestone(trees, it, payments[Int(it)], today)),
+    milestones: birthdays.map(it => Milestone(trees, it, payments[Int(it)], today)),
     curve: curve_of(trees),
-    totals: totals_of(trees, today, paid: payments.sum(it => it?.amount else 0)),
+    totals: if trees.is_approved() { totals_of(trees, today, paid) } else { Totals {} },
   }
 }
 

@@ -7,7 +7,7 @@ import sim
 import server/scenarios { TestClient, kill, start }
 import ../share/details { Alive, PartnerDetails, Planted, Planting }
 import ../share/money { Rates }
-import ./cast { Cast, acacias, add_plot, count_of }
+import ./cast { Cast, acacias, add_plot, count_of, seen_by }
 import ./counts
 import ./history
 import ./main { play }
@@ -20,6 +20,8 @@ import ./review
 data ModelPartner { id: Text, person: TestClient, plot_ids: List<Text>, cents: List<Int> }
 data ModelCount { id: Text, age: Int, year: Int, alive: Int, is_paid: Bool = false }
 
+type ModelState = awaiting | approved | returned
+
 data ModelGroup {
   id: Text,
   partner: ModelPartner,  // as it was when the group was recorded
@@ -27,6 +29,7 @@ data ModelGroup {
   replaces: Text? = none,
   year: Int,
   planted: Int,
+  state: ModelState = :awaiting,
   accepted: List<ModelCount> = [],
   waiting: ModelCount? = none,
   returned: List<ModelCount> = [],  // until another is handed in for that age
@@ -74,13 +77,17 @@ test "the server accepts what a plain model does, and has the same totals" (seed
     for round in 0..6 {
       if round == 3 { change_rates(cast.olga, edit both[rng.below(2)]) }
       groups.push(plant(both[rng.below(2)], edit rng))
+      if rng.below(4) > 0 { approve(cast.olga, edit groups, groups.size - 1) }
       compare_needed_counts(cast.olga, groups)
-      for _ in 0..35 {
+      for _ in 0..45 {
         position = rng.below(groups.size)
-        match rng.below(15) {
+        match rng.below(20) {
           0 => fill_gaps(both, edit groups, position, edit rng)
           1 | 2 | 3 => correct(both, edit groups, position, edit rng)
           4 => if groups.size > 1 { remove(edit groups, position) }
+          5 | 6 | 7 => approve(cast.olga, edit groups, position)
+          8 => return_planting(cast.olga, edit groups[position])
+          9 => send_again(edit groups[position])
           else => take_step(cast.olga, edit groups[position], copy groups, edit rng)
         }
       }
@@ -141,12 +148,13 @@ fn current(both: [ModelPartner], partner: ModelPartner) -> ModelPartner {
 
 fn correct(both: [ModelPartner], edit groups: List<ModelGroup>, position: Int, edit rng: Rng) {
   was = copy groups[position]
-  now = ModelGroup {
+  var now = ModelGroup {
     ..was,
     year: min(was.year + [-1, 0, 0, 1][rng.below(4)], 2027),
     planted: max(was.planted + rng.between(-3, 3), 1),
   }
 
+  if now.planting() != was.planting() { now.state = :awaiting }
   corrected = groups.map(it => if it.id == was.id { now } else { it })
   is_allowed = not was.has_counts()
     and (now.year == was.year or was.replanted_by(2027, groups) == 0)
@@ -154,6 +162,29 @@ fn correct(both: [ModelPartner], edit groups: List<ModelGroup>, position: Int, e
     and replacements_fit(corrected)
   call = Server.plantings.correct(was.id, Edit.of(was.planting(), now.planting()))
   if attempt(is_allowed, was.partner.person, call) is not none { groups = corrected }
+}
+
+fn approve(officer: TestClient, edit groups: List<ModelGroup>, position: Int) {
+  trees = copy groups[position]
+  is_allowed =
+    trees.state is :awaiting and groups.all(it => it.id != trees.replaces or it.state is :approved)
+  call = Server.review.approve_planting(trees.id, seen_by(officer, trees.plot_id, trees.id))
+  _ = attempt(is_allowed, officer, call)
+  if is_allowed { groups[position].state = :approved }
+}
+
+fn return_planting(officer: TestClient, edit trees: ModelGroup) {
+  is_allowed = trees.state is not :returned and not trees.has_counts()
+  call = Server.review.return_planting(trees.id, seen_by(officer, trees.plot_id, trees.id), "No.")
+  _ = attempt(is_allowed, officer, call)
+  if is_allowed { trees.state = :returned }
+}
+
+fn send_again(edit trees: ModelGroup) {
+  (person, is_allowed) = (copy trees.partner.person, trees.state is :returned)
+  call = Server.plantings.send_again(trees.id, seen_by(person, trees.plot_id, trees.id))
+  _ = attempt(is_allowed, person, call)
+  if is_allowed { trees.state = :awaiting }
 }
 
 // The plot's history has to keep every line, and gain one.
@@ -208,7 +239,8 @@ fn hand_in(edit trees: ModelGroup, groups: [ModelGroup], edit rng: Rng) {
   (age, alive) =
     (rng.between(1, min(trees.age() + 2, 3)), max(trees.alive() + rng.between(-2, 1), 0))
   year = trees.year + age
-  is_allowed = trees.waiting is none
+  is_allowed = trees.state is :approved
+    and trees.waiting is none
     and age > trees.age()
     and alive <= trees.alive()
     and year <= 2027
@@ -243,6 +275,7 @@ fn attempt<T: Owned>(is_allowed: Bool, client: TestClient, call: ExportCall<T>) 
 fn model_totals(groups: [ModelGroup]) -> Totals {
   var totals = Totals {}
   for trees in groups {
+    if trees.state is not :approved { continue }
     totals.planted += trees.planted
     totals.standing += trees.alive()
     if trees.age() == 0 { totals.uncounted += trees.planted }
@@ -268,7 +301,7 @@ fn model_totals(groups: [ModelGroup]) -> Totals {
 fn model_needed_counts(groups: [ModelGroup]) -> List<(Text, Int)> {
   var needed = List<(Text, Int)>()
   for trees in groups {
-    if trees.waiting is not none or trees.alive() == 0 { continue }
+    if trees.state is not :approved or trees.waiting is not none or trees.alive() == 0 { continue }
     for age in 1..=3 {
       if trees.has_missed(age) { continue }
       if age > trees.age() and trees.year + age <= 2027 { needed.push((trees.id, age)) }

@@ -34,6 +34,7 @@ test "a removed group's history stays, with what the officer said" {
         "ann removed the group. Group 1 · Mar 2, 2027",
         "olga returned a count of 990 for the 1st birthday. We visited, and found 200. Group 1 · Mar 1, 2027",
         "ann handed in a count of 990 for the 1st birthday. Group 1 · Mar 1, 2027",
+        "olga approved the planting of 1,000 trees. Group 1 · Mar 1, 2027",
         "ann recorded 1,000 trees. Group 1 · Mar 1, 2027",
       ]
       expect tab.texts(css(".stats dd:first-of-type")) == ["0", "$0.00", "$0.00", "$0.00"]

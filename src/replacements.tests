@@ -59,6 +59,7 @@ test "a group keeps room for its direct replacements, until they're removed" {
     expect cast.correct(first, acacias(1_000, "2025-06-01"), acacias(199, "2025-06-01")) fails e
       and e.message.contains("at least 200 ")
     cast.correct(first, acacias(1_000, "2025-06-01"), acacias(200, "2025-06-01"))
+    cast.approve(first)
     third = cast.plant(50, "2026-03-01", replaces: second)
 
     cast.remove(third, acacias(50, "2026-03-01"))

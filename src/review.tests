@@ -3,7 +3,7 @@ import codec
 import test_tabs { css }
 import server/scenarios { anonymous, becomes_true, wait }
 import ./account { signed_in }
-import ./cast { Cast, acacias, count_of }
+import ./cast { Cast, acacias, approve, count_of }
 import ./counts
 import ./main { play }
 import ./plantings
@@ -81,6 +81,7 @@ test "trees that are added to an old planting by a late correction come with a w
     _ = ann.send(Server.plantings.correct(late, mending))  // This doesn't hide the first figure.
     wait(24h * 280)
     for id in [early, late] {
+      approve(signed_in("olga"), cast.ridge, id)
       _ = signed_in("ann").send(Server.counts.hand_in(id, count_of(:first, 5_000, "2028-03-01")))
     }
 

@@ -73,10 +73,11 @@ def add_plot(partner, name):
 
 
 # Returns the ids of the group and of its count, which is waiting.
-def plant_and_count(partner, plot_id, replaces=None, trees=100):
+def plant_and_count(partner, officer, plot_id, replaces=None, trees=100):
     planted_on = "2020-07-01" if replaces else "2020-06-01"
     planting = {"species": "Acacia", "planted_on": planted_on, "trees": trees}
     group_id = partner.call("plantings/record", plot_id=plot_id, replaces=replaces, planting=planting)
+    officer.call_quickly("review/approve_planting", id=group_id, seen=0)
     count = {"birthday": "first", "counted_on": "2021-07-01", "alive": 90}
     return group_id, partner.call("counts/hand_in", group_id=group_id, count=count)
 
@@ -86,12 +87,12 @@ def check():
     admin = signed_in("admin")
     ann, partner_id = invite_partner(admin)
     ridge = add_plot(ann, "Ridge")
-    oldest, _ = plant_and_count(ann, ridge, trees=100 * GROUPS)  # with room for its replacements
+    oldest, _ = plant_and_count(ann, admin, ridge, trees=100 * GROUPS)  # with room for replacements
     for number in range(1, GROUPS):
-        plant_and_count(ann, ridge, replaces=oldest if number % 2 == 0 else None)
+        plant_and_count(ann, admin, ridge, replaces=oldest if number % 2 == 0 else None)
 
     for number in range(PLOTS):
-        group_id, count_id = plant_and_count(ann, add_plot(ann, f"Farm {number}"))
+        group_id, count_id = plant_and_count(ann, admin, add_plot(ann, f"Farm {number}"))
         admin.call("review/accept", group_id=group_id, id=count_id)
 
     for client in [ann, admin]:
@@ -99,7 +100,7 @@ def check():
         client.call_quickly("overview/summary", partner_id=None)
         assert len(client.call_quickly("plots/list")) == PLOTS + 1
         assert len(client.call_quickly("plots/one", id=ridge)["groups"]) == GROUPS
-        assert len(client.call_quickly("history/of_plot", id=ridge)) == 2 * GROUPS
+        assert len(client.call_quickly("history/of_plot", id=ridge)) == 3 * GROUPS
         assert len(client.call_quickly("payments/ledger")) == PLOTS
 
     assert len(admin.call_quickly("partners/list")) == 1

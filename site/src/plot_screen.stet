@@ -23,6 +23,7 @@ view PlotScreen(id: Text) at "/plots/{id}" in Shell {
   live plot = await Server.plots.one(id)
   live events = await Server.history.of_plot(id)
   live whereabouts = [@plot.partner_name, @plot.details.place].filter(it => not it.is_blank())
+  live approved = @plot.groups.filter(it => it.approval is :approved)
   live is_removable = @plot.groups.is_empty()
     and not @events.any(it => it.deed is :returned(_, _) | :returned_planting(_, _))
 
@@ -41,7 +42,7 @@ view PlotScreen(id: Text) at "/plots/{id}" in Shell {
     for group in @plot.groups {
       <GroupCard plot_id={id} group={group} is_officer={@me.is_officer}/>
     }
-    if not @plot.groups.is_empty() { <Survival groups={@plot.groups}/> }
+    if not @approved.is_empty() { <Survival groups={@approved}/> }
     <PlotHistory events={@events}/>
   }
 }
