@@ -7,7 +7,7 @@ pub fn stamp_of(user_id: Str) -> Stamp {
   Stamp { by: user_id, at: date("2026-06-01").start_of_day() }
 }
 
-// A thousand trees, planted on 2024-01-10, at $0.50, $0.75 and $1.25.
+// A thousand approved trees, planted on 2024-01-10, at $0.50, $0.75 and $1.25.
 pub fn new_group() -> Group {
   Group {
     plot_id: "ridge",

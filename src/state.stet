@@ -11,7 +11,7 @@ import server/store
 import ./roles { Role }
 import ../share/details { PartnerDetails, PlotDetails, Transfer }
 import ../share/words { Name }
-import ./group { Accepted, Correction, Group, RemovedGroup, Report, Stamp }
+import ./group { Accepted, ApprovalStep, Correction, Group, RemovedGroup, Report, Stamp }
 import ./today
 import ../share/birthday { Birthday, latest_birthday }
 import ../share/money { Usd }
@@ -211,6 +211,18 @@ pub State is saved_state.Stored {
     proved require kept_history
 
     tx.guard_rule("one gap takes one replacement", gaps_are_filled_once(before, after))
+
+    kept_approval = tx.keeps_rule(
+      "a planting is only approved as it stands, by an officer who didn't record or correct it",
+      plantings_are_reviewed(before, after, tx),
+    )
+    proved require kept_approval
+
+    kept_steps = tx.keeps_rule(
+      "each approval, return and sending again is kept, with who did it and when",
+      approval_steps_are_kept(before, after, tx),
+    )
+    proved require kept_steps
   }
 
   // This runs after every change too, and on all the rows when a new release starts on them. The

@@ -4,6 +4,7 @@
 import ./cast { acacias, plot_named }
 import ./group { Dismissal, Dismissed, Report, counted_group, new_group, report_of, stamp_of }
 import ./partners { usual_terms }
+import ../share/approval { Approval }
 import ../share/details { Alive, Planted, Planting }
 import ../share/words { Reference }
 
@@ -31,6 +32,8 @@ fn sample_state() -> State {
   db.groups.put("waiting again", Private("roots", waiting_again()))
   db.groups.put("dead", Private("roots", counted_group([(:first, 0)])))
   db.groups.put("paid", Private("roots", counted_group([(:first, 800)])))
+  db.groups.put("awaiting", Private("roots", unapproved_group()))
+  db.groups.put("returned", Private("roots", returned_group()))
 
   // An earlier release saved these, which have more replacements than gaps.
   db.groups.put("overfilled", Private("roots", waiting_again()))
@@ -43,6 +46,8 @@ fn sample_state() -> State {
     db.removed_groups.put(id, removed(Group { ..dismissed_by("ann", how), plot_id: id }))
   }
 
+  db.plots.put("refused", Private("roots", Plot { details: plot_named("Glade") }))
+  db.removed_groups.put("refused", removed(Group { ..returned_group(), plot_id: "refused" }))
   db
 }
 
@@ -64,15 +69,24 @@ fn olgas_report() -> Report {
   Report { ..report_of(:first, 900), handed_in: stamp_of("olga") }
 }
 
+fn unapproved_group() -> Group { Group { ..new_group(), approval: :awaiting } }
+
+fn stepped(trees: Group, to: Approval, stamp: Stamp = stamp_of("olga")) -> Group {
+  step = ApprovalStep { to, version: trees.corrections.size, stamp }
+  Group { ..trees, approval: to, approval_steps: trees.approval_steps + [step] }
+}
+
+fn returned_group() -> Group { stepped(unapproved_group(), :returned("No.")) }
+
 fn filling(older_id: Str, trees: Planted, planted_on: Str) -> Group {
-  Group { ..new_group(), replaces: older_id, planting: acacias(trees, planted_on) }
+  Group { ..unapproved_group(), replaces: older_id, planting: acacias(trees, planted_on) }
 }
 
 fn replacement(planted_on: Str) -> Group { filling("replaced", 50, planted_on) }
 
 fn corrected(trees: Group, planting: Planting, stamp: Stamp = stamp_of("ann")) -> Group {
   corrections = trees.corrections + [Correction { was: trees.planting, stamp }]
-  Group { ..trees, planting, corrections }
+  Group { ..trees, planting, corrections, approval: :awaiting }
 }
 
 fn corrected_group() -> Group { corrected(new_group(), acacias(900, "2024-01-10")) }
@@ -107,8 +121,12 @@ fn taken_back_by(user_id: Str) -> Group {
 
 // Returns the first rule that someone would break by this edit. Olga is an officer.
 fn editing(user_id: Str, make_edit: fn(edit State)) -> Text? {
+  editing_from(sample_state(), user_id, make_edit)
+}
+
+fn editing_from(before: State, user_id: Str, make_edit: fn(edit State)) -> Text? {
   role = if user_id == "olga" { Role.officer } else { Role.partner }
-  (before, now) = (sample_state(), stamp_of(user_id).at)
+  now = stamp_of(user_id).at
   var after = copy before, tx = saved_state.fake_tx(user_id, now, role.rank())
   make_edit(edit after)
   saved_state.run_rules(before, after, edit tx)
@@ -177,7 +195,7 @@ test "only a partner's own people change its plots" {
 test "only a partner's own people report its trees" {
   user_id = each("ann", "bo", "olga")
   broken: Text? = if user_id == "ann" { none } else { ownership_rule }
-  expect saving(user_id, "another", new_group()) == broken
+  expect saving(user_id, "another", unapproved_group()) == broken
   expect saving(user_id, "new", waiting_group(900)) == broken
   expect removing(user_id, "new", removed(new_group())) == broken
 }
@@ -461,6 +479,68 @@ test "no correction vanishes from a group's history, or is made up for it" {
   expect saving("ann", "another", corrected_group()) == correction_rule
 }
 
+const approval_rule =
+  "a planting is only approved as it stands, by an officer who didn't record or correct it"
+
+test "a new or corrected planting awaits approval" {
+  approval = each(Approval.approved, Approval.returned("No."))
+  expect saving("ann", "another", Group { ..new_group(), approval }) == approval_rule
+  for (id, trees) in [("new", new_group()), ("returned", returned_group())] {
+    changed = corrected(trees, acacias(999, "2024-01-10"))
+    expect saving("ann", id, changed) is none
+    expect saving("ann", id, Group { ..changed, approval }) == approval_rule
+  }
+}
+
+test "only an officer approves or returns a planting, and only its partner sends it again" {
+  user_id = each("ann", "olga")
+  steps: [(Str, Group, Approval, Str)] = [
+    ("awaiting", unapproved_group(), :approved, "olga"),
+    ("awaiting", unapproved_group(), :returned("No."), "olga"),
+    ("new", new_group(), :returned("No."), "olga"),
+    ("returned", returned_group(), :awaiting, "ann"),
+    ("returned", returned_group(), :approved, "nobody"),
+    ("returned", returned_group(), :returned("Fine."), "nobody"),
+    ("new", new_group(), :awaiting, "nobody"),
+  ]
+
+  for (id, trees, to, allowed) in steps {
+    broken: Text? = if user_id == allowed { none } else { approval_rule }
+    expect saving(user_id, id, stepped(trees, to, stamp_of(user_id))) == broken
+  }
+}
+
+test "nobody approves their own planting, or replacements for one that isn't approved" {
+  corrections: List<Correction> =
+    ["olga", "ann"].map(it => Correction { was: acacias(1, "2024-01-10"), stamp: stamp_of(it) })
+
+  cases: [(Group, Text?)] = [
+    (filling("new", 50, "2024-06-01"), none),
+    (filling(each("awaiting", "returned"), 50, "2024-06-01"), approval_rule),
+    (Group { ..unapproved_group(), recorded: stamp_of("olga") }, approval_rule),
+    (Group { ..unapproved_group(), corrections }, approval_rule),
+  ]
+
+  for (trees, broken) in cases {
+    var before = sample_state()
+    before.groups.put("another", Private("roots", trees))
+    approved = Private("roots", stepped(trees, :approved))
+    expect editing_from(before, "olga", db => db.groups.put("another", approved)) == broken
+  }
+}
+
+test "no step of an approval vanishes from a group's history, or is made up for it" {
+  rule = "each approval, return and sending again is kept, with who did it and when"
+  expect saving("olga", "awaiting", new_group()) == rule
+  expect saving("ann", "returned", Group { ..returned_group(), approval_steps: [] }) == rule
+  expect saving("ann", "returned", stepped(unapproved_group(), :awaiting, stamp_of("ann"))) == rule
+  expect saving("ann", "returned", corrected(new_group(), acacias(9, "2024-01-10"))) == rule
+  expect saving("ann", each("awaiting", "another"), stepped(returned_group(), :awaiting)) == rule
+  for stamp in false_stamps("olga") {
+    expect saving("olga", "awaiting", stepped(unapproved_group(), :approved, stamp)) == rule
+  }
+}
+
 const history_rule =
   "a removed group is kept as it was, and only goes with its plot if nothing was returned"
 
@@ -482,8 +562,8 @@ test "a removed group isn't edited or made up" {
   expect editing("ann", db => db.removed_groups.put(id, removed(new_group()))) == history_rule
 }
 
-test "a removed group only goes with its plot, and only if no count was returned" {
-  id = each("cleared", "disputed")
+test "a removed group only goes with its plot, and only if nothing was returned" {
+  id = each("cleared", "disputed", "refused")
   broken: Text? = if id == "cleared" { none } else { history_rule }
   expect editing("ann", db => {
     db.removed_groups.remove(id)
@@ -505,12 +585,15 @@ test "plots and people belong to partners that exist" {
 
 test "a group is on a plot of its own partner's" {
   rule = "a group is on a plot of its own partner's"
-  expect saving("ann", "another", Group { ..new_group(), plot_id: "valley" }) is none
-  expect saving("ann", "another", Group { ..new_group(), plot_id: each("lagoon", "nowhere") })
-    == rule
+  expect saving("ann", "another", Group { ..unapproved_group(), plot_id: "valley" }) is none
+  expect saving("ann", "another", Group {
+    ..unapproved_group(),
+    plot_id: each("lagoon", "nowhere"),
+  }) == rule
+
   expect editing("ann", db => db.plots.remove("ridge")) == rule
   expect editing("ann", db => {
-    db.groups.put("another", Private("roots", Group { ..new_group(), plot_id: "valley" }))
+    db.groups.put("another", Private("roots", Group { ..unapproved_group(), plot_id: "valley" }))
     db.plots.remove("valley")
   }) == rule
 }
