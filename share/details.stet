@@ -2,10 +2,10 @@
 // may set.
 import time { Date }
 import ./birthday { Birthday, PlantingDate }
-import ./money { Rates }
+import ./money { Budget, Rates }
 import ./words { Name, Note, Place, Reference }
 
-pub data PartnerDetails { name: Name, region: Place, rates: Rates }
+pub data PartnerDetails { name: Name, region: Place, rates: Rates, budget: Budget? = none }
 pub data PlotDetails { name: Name, place: Place }
 
 const max_trees = 10_000_000

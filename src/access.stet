@@ -9,6 +9,7 @@ import ./state { Partner, Payment, Plot, State }
 import ./group { Group, RemovedGroup }
 import ../share/birthday { Birthday }
 import ../share/details { Planting }
+import ../share/funds { Funds }
 
 pub fn is_officer(user: User) -> Bool { user.role >= Role.officer.rank() }
 
@@ -24,6 +25,17 @@ fn may_see(db: State, user: User, partner_id: Str) -> Bool {
 pub fn partner(db: State, user: User, id: Str) -> Partner {
   if may_see(db, user, id) and db.partners.get(id) is some(found) { return found }
   fail calls.not_found("There's no such partner.")
+}
+
+// Another partner's funds are none, as are those of one that doesn't exist.
+pub fn funds(db: State, user: User, partner_id: Str) -> Funds? {
+  claim if result is not none { privacy.may_know(db, user, partner_id) }
+
+  if may_see(db, user, partner_id) and db.partners.has(partner_id) {
+    db.funds(partner_id)
+  } else {
+    none
+  }
 }
 
 // Returns the id of the partner that this person may report for, or tells them why there's none.

@@ -1,4 +1,4 @@
-// What a group has earned, and what it still could.
+// What a group has earned, what it still could, and what it commits of its partner's budget.
 part of group
 
 // A birthday earns nothing until its own count is accepted.
@@ -67,4 +67,23 @@ pub fn attainable_is_the_most(
   (grant, most) =
     (group.rates.at(count.birthday) * count.alive, group.attainable_at(count.birthday, today))
   if count.alive == group.standing() { grant == most } else { grant <= most }
+}
+
+// The most that these trees could cost in all. That includes missed birthdays, since a late count
+// can still be paid.
+pub fn Group.greatest_cost(self) -> Usd {
+  claim result >= @earned_at(:first) + @earned_at(:second) + @earned_at(:third) >= 0
+
+  Birthday.all.sum(it => {
+    if it.years > @counted_years() { @rates.at(it) * @standing() } else { @earned_at(it) }
+  })
+}
+
+pub fn Group.committed(self) -> Usd {
+  claim result == if @approval is :approved { @greatest_cost() } else { 0 }
+
+  // Nobody earns money that wasn't set aside for them.
+  claim result >= @earned_at(:first) + @earned_at(:second) + @earned_at(:third) >= 0
+
+  if @is_approved() { @greatest_cost() } else { 0 }
 }

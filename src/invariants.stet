@@ -32,6 +32,21 @@ fn removed_groups_are_on_own_plots(before: State, after: State) -> Bool {
     })
 }
 
+// A budget can only be exceeded by changing it, or by having a group commit more.
+fn budgets_are_kept(before: State, after: State) -> Bool {
+  after.partners.all_changes(before.partners, (id, _, _) => after.is_within_budget(id))
+    and after.groups.all_changes(before.groups, (_, was, now) => {
+      (some(stored), some(later)) = (now, opened(now)) else return true
+      earlier = if was?.owner == stored.owner { opened(was) } else { none }
+      later.committed() <= (earlier?.committed() else 0) or after.is_within_budget(stored.owner)
+    })
+}
+
+fn State.is_within_budget(self, partner_id: Str) -> Bool {
+  Funds { budget, committed } = @funds(partner_id)
+  committed <= (budget else return true)
+}
+
 // This is true at all times, and it's why no partner is ever owed less than nothing.
 pub spec fn State.pays_only_earnings(self) -> Bool {
   every key: (Text, Int) {

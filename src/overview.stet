@@ -1,8 +1,10 @@
 // The totals, curves and next counts for the first screen.
 import unicode
 import server/backend { Now, User }
+import ../share/funds { Funds }
 import ../share/survival { Curve, pooled }
 import ../share/totals { Totals }
+import ./access
 import ./milestones { Milestone }
 import ./portfolio { Entry, ShownGroup, ShownPlot }
 import ./state { State }
@@ -13,7 +15,12 @@ pub type Facet = planting | partner | plot | species | year
 // The curves that rest on the most trees come first.
 pub data Comparison { facet: Facet, curves: List<Curve> }
 
-pub data Overview { totals: Totals, next_counts: List<Entry>, comparisons: List<Comparison> }
+pub data Overview {
+  totals: Totals,
+  funds: Funds?,  // if it's of one partner
+  next_counts: List<Entry>,
+  comparisons: List<Comparison>,
+}
 
 // This covers all the plots that the user may see, or just one partner's among those.
 export query summary(user: User, db: State, now: Now, partner_id: Text?) -> Overview {
@@ -21,8 +28,10 @@ export query summary(user: User, db: State, now: Now, partner_id: Text?) -> Over
 
   plots =
     portfolio.plots(db, user, now).filter(it => partner_id is none or it.partner_id == partner_id)
+  whose = partner_id else access.own_partner(db, user)
   Overview {
     totals: Totals.of(plots.map(plot => plot.totals)),
+    funds: if whose is some(id) { access.funds(db, user, id) } else { none },
     next_counts: next_counts(plots),
     comparisons: Facet.all.map(facet => Comparison { facet, curves: curves_by(facet, plots) }),
   }

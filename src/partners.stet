@@ -1,4 +1,4 @@
-// The organizations that plant trees, and the rates that have been agreed with each.
+// The organizations that plant trees, and the rates and budget that have been agreed with each.
 import calls { Edit }
 import unicode
 import server/backend { Now, Staff, Tx, User }
@@ -29,6 +29,7 @@ export mutation add(_: Staff, edit db: State, edit tx: Tx, details: PartnerDetai
   id = tx.new_id()
   check_name_is_free(db, id, details.name)
   db.partners.insert(id, Partner { details })
+  check_within_budget(db, id)
   id
 }
 
@@ -42,7 +43,19 @@ export mutation update(
   details = change.over(saved.details)
   check_name_is_free(db, id, details.name)
   db.partners.put(id, Partner { details })
+  check_within_budget(db, id)
   details
+}
+
+// An officer's mutation calls this once it has made its edits, which a refusal undoes.
+pub fn check_within_budget(db: State, id: Str) {
+  left = db.funds(id).left() else return
+  if left < 0 {
+    cents = -left.units
+    fail calls.invalid(
+      "The budget would be ${(cents / 100).with_commas()}.{(cents % 100).zero_pad(2)} short."
+    )
+  }
 }
 
 fn check_name_is_free(db: State, id: Str, name: Str) {

@@ -1,6 +1,6 @@
 import test_tabs { css }
 import server/scenarios { TestClient }
-import ../share/money { Rates }
+import ../share/money { Budget, Rates }
 import ../share/words { Name }
 import ./account { joined, signed_in }
 import ./main { play }
@@ -12,6 +12,11 @@ pub fn usual_terms(name: Name) -> PartnerDetails {
 
 pub fn add_partner(officer: TestClient, name: Name) -> Text {
   officer.send(Server.partners.add(usual_terms(name)))
+}
+
+pub fn set_budget(officer: TestClient, id: Str, budget: Budget?) {
+  terms = officer.send(Server.partners.one(id))
+  _ = officer.send(Server.partners.update(id, Edit.of(terms, PartnerDetails { ..terms, budget })))
 }
 
 test "an officer adds a partner, and is told of a rate that makes no sense"

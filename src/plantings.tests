@@ -46,7 +46,7 @@ test "replacements go on the same plot" {
   })
 }
 
-fn set_rates(cast: Cast, rates: Rates) {
+pub fn set_rates(cast: Cast, rates: Rates) {
   terms = cast.olga.send(Server.partners.one(cast.roots))
   change = Edit.of(terms, PartnerDetails { ..terms, rates })
   _ = cast.olga.send(Server.partners.update(cast.roots, change))

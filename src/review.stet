@@ -10,6 +10,7 @@ import ./group { Group, Stamp }
 import ./state { State }
 import ./account
 import ./milestones { Milestone, ShownCount }
+import ./partners
 import ./portfolio { ShownGroup }
 
 // ## Counts
@@ -99,6 +100,7 @@ export mutation take_back(
   }
 
   db.groups.put(group_id, Private(found.partner_id, found.row))
+  partners.check_within_budget(db, found.partner_id)
 }
 
 // ## Plantings
@@ -117,6 +119,7 @@ export mutation approve_planting(
   replaced = found.row.replaces.map(older => access.group(db, officer, older).row)
   found.row.approve(replaced, Stamp { by: tx.user_id, at: tx.now })
   db.groups.put(id, Private(found.partner_id, found.row))
+  partners.check_within_budget(db, found.partner_id)
 }
 
 export mutation return_planting(

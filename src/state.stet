@@ -10,6 +10,7 @@ import server/saved_state { Tx }
 import server/store
 import ./roles { Role }
 import ../share/details { PartnerDetails, PlotDetails, Transfer }
+import ../share/funds { Funds }
 import ../share/words { Name }
 import ./group { Accepted, ApprovalStep, Correction, Group, RemovedGroup, Report, Stamp }
 import ./today
@@ -31,6 +32,7 @@ pub data GroupIndexes {
   plot: store.Index<Text>,
   replaces: store.Index<Text>,
   waiting: store.Index<Moment>,
+  committed: store.Index<Text>,  // adds up the cents that each partner's groups commit
 }
 
 pub GroupIndexes is store.Indexes<Text, Private<Group>> {
@@ -38,6 +40,7 @@ pub GroupIndexes is store.Indexes<Text, Private<Group>> {
     @plot.add(stored.read_for_index(@plot).plot_id)
     if stored.read_for_index(@replaces).replaces is some(older) { @replaces.add(older) }
     if stored.read_for_index(@waiting).waiting is some(report) { @waiting.add(report.handed_in.at) }
+    @committed.add_amount(stored.owner, Size(stored.read_for_index(@committed).committed().units))
   }
 }
 
@@ -86,6 +89,14 @@ pub fn State.is_paid(self, group_id: Str, birthday: Birthday) -> Bool {
   @payments.has((group_id, birthday.years))
 }
 
+// This doesn't ask who wants to know, so a query uses `access.funds`.
+pub fn State.funds(self, partner_id: Str) -> Funds {
+  Funds {
+    budget: @partners.get(partner_id)?.details.budget,
+    committed: Usd.units(@groups.sum_by(it => it.committed, partner_id)),
+  }
+}
+
 pub const database = saved_state.Database<State>.new()
 
 // Users sign in with an email address that they've shown is theirs. Their session is in a cookie.
@@ -116,7 +127,7 @@ pub State is saved_state.Stored {
     tx.guard_rule("an officer works for no partner", officers_are_unplaced(before, after, tx))
 
     kept_office = tx.keeps_rule(
-      "only an officer sets a partner's rates, or places someone with it",
+      "only an officer sets a partner's rates or budget, or places someone with it",
       is_officer(tx)
         or (partners.all_changes(before.partners, (_, _, _) => false)
           and placements.all_changes(before.placements, (_, _, _) => false)),
@@ -245,6 +256,12 @@ pub State is saved_state.Stored {
       removed_groups_are_on_own_plots(before, after),
     )
     proved require kept_removed_plots
+
+    kept_budgets = checks.keeps_rule(
+      "a partner's groups commit no more than its budget",
+      budgets_are_kept(before, after),
+    )
+    proved require kept_budgets
 
     // `before` is empty at a start, so that reads every payment. The proof covers later changes.
     are_earned = before.payments.size() > 0 or after.has_only_earned_payments()

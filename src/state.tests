@@ -6,6 +6,7 @@ import ./group { Dismissal, Dismissed, Report, counted_group, new_group, report_
 import ./partners { usual_terms }
 import ../share/approval { Approval }
 import ../share/details { Alive, Planted, Planting }
+import ../share/money { Budget }
 import ../share/words { Reference }
 
 // Ann works for Roots, and Bo for Canopy. Roots has a group at each stage, which its id names.
@@ -154,11 +155,11 @@ test "only an officer can set someone else's name" {
   expect editing("bo", db => db.names.put("ann", "Ann")) == rule
 }
 
-const office_rule = "only an officer sets a partner's rates, or places someone with it"
+const office_rule = "only an officer sets a partner's rates or budget, or places someone with it"
 
-test "only an officer sets a partner's rates" {
+test "only an officer sets a partner's rates or budget" {
   var roots = Partner { details: usual_terms("Roots") }
-  roots.details.rates.first = 9
+  if each(true, false) { roots.details.rates.first = 9 } else { roots.details.budget = 1_000_000 }
   expect editing("olga", db => db.partners.put("roots", roots)) is none
   expect editing("ann", db => db.partners.put("roots", roots)) == office_rule
 }
@@ -596,6 +597,27 @@ test "a group is on a plot of its own partner's" {
     db.groups.put("another", Private("roots", Group { ..unapproved_group(), plot_id: "valley" }))
     db.plots.remove("valley")
   }) == rule
+}
+
+test "a partner's groups commit no more than its budget" {
+  rule = "a partner's groups commit no more than its budget"
+  var full = sample_state(), roots = Partner { details: usual_terms("Roots") }
+  committed = full.funds("roots").committed
+  roots.details.budget = Budget(committed - 0.01)
+  expect editing("olga", db => db.partners.put("roots", roots)) == rule
+  roots.details.budget = Budget(committed)
+  expect editing("olga", db => db.partners.put("roots", roots)) is none
+
+  full.partners.put("roots", roots)
+  cases: [(Str, Group, Text?)] = [
+    ("awaiting", stepped(unapproved_group(), :approved), rule),
+    ("counted", taken_back_by("olga"), rule),
+    ("waiting", counted_group([(:first, 900)]), none),
+  ]
+
+  for (id, trees, broken) in cases {
+    expect editing_from(full, "olga", db => db.groups.put(id, Private("roots", trees))) == broken
+  }
 }
 
 test "a release wouldn't start on a payment that its group hasn't earned" {
