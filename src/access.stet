@@ -154,6 +154,12 @@ pub fn waiting_groups(db: State, user: User) -> List<Found<Group>> {
   db.groups.all_by(it => it.waiting).keys().filter_map(id => found(db, user, id, db.groups.get(id)))
 }
 
+// The same for the groups whose planting awaits approval.
+pub fn groups_awaiting_approval(db: State, user: User) -> List<Found<Group>> {
+  ids = db.groups.all_by(it => it.awaiting_approval).keys()
+  ids.filter_map(id => found(db, user, id, db.groups.get(id)))
+}
+
 pub fn payment(db: State, user: User, group_id: Str, birthday: Birthday) -> Payment? {
   open(db, user, try db.payments.get((group_id, birthday.years)))
 }

@@ -17,6 +17,7 @@ pub data Me {
   is_officer: Bool,
   is_admin: Bool,
   partner: PartnerDetails?,
+  plantings_to_review: Int,
   counts_to_review: Int,
 }
 
@@ -26,6 +27,11 @@ export query me(user: User, db: State) -> Me {
     is_officer: access.is_officer(user),
     is_admin: user.role >= Role.admin.rank(),
     partner: access.own_partner(db, user).map(id => access.partner(db, user, id).details),
+    plantings_to_review: if access.is_officer(user) {
+      access.groups_awaiting_approval(db, user).size
+    } else {
+      0
+    },
     counts_to_review: if access.is_officer(user) {
       access.waiting_groups(db, user).size
     } else {

@@ -13,6 +13,12 @@ pub fn Group.is_work_of(self, user_id: Str) -> Bool {
   @recorded.by == user_id or @corrections.any(it => it.stamp.by == user_id)
 }
 
+// Who last recorded or corrected the planting, or sent it again, and when.
+pub fn Group.last_sent(self) -> Stamp {
+  step = @approval_steps.last_where(it => it.to is :awaiting and it.version == @corrections.size)
+  step?.stamp else @corrections.last()?.stamp else @recorded
+}
+
 // `replaced` is the group whose gaps these trees fill, if they do.
 pub fn Group.approve(edit self, replaced: Group?, stamp: Stamp) {
   claim succeeds

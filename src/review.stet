@@ -4,6 +4,8 @@ import time { Date }
 import server/backend { Now, Staff, Tx, User }
 import server/private_rows { Private }
 import ../share/details { Planting }
+import ../share/funds { Funds }
+import ../share/money { Rates, Usd }
 import ../share/words { Reason }
 import ./access { Found }
 import ./group { Group, Stamp }
@@ -12,6 +14,22 @@ import ./account
 import ./milestones { Milestone, ShownCount }
 import ./partners
 import ./portfolio { ShownGroup }
+
+// How long after its date a planting was reported.
+pub data Recording {
+  first_recorded: Planting,
+  days_to_record: Int,
+  days_to_correct: Int,  // until its last correction, or 0 if it had none
+}
+
+fn recording_of(trees: Group) -> Recording {
+  planted_on = trees.planting.planted_on
+  Recording {
+    first_recorded: trees.first_recorded(),
+    days_to_record: days_until(planted_on, trees.recorded),
+    days_to_correct: trees.corrections.last().map(it => days_until(planted_on, it.stamp)) else 0,
+  }
+}
 
 // ## Counts
 // These take the count's id, and need no `Seen`, since neither a waiting count nor what it would
@@ -24,12 +42,10 @@ pub data WaitingCount {
   partner_name: Text,
   group: ShownGroup,
   milestone: Milestone,
-  first_recorded: Planting,
+  recording: Recording,
   handed_in_by: Text,
   handed_in_at: Moment,
   is_own: Bool,          // The officer handed it in, while they worked for the partner.
-  days_to_record: Int,   // from the planting's date until it was recorded
-  days_to_correct: Int,  // from the planting's date until its last correction, or 0 if it had none
   days_to_hand_in: Int,  // from the count's date until it was handed in
 }
 
@@ -41,7 +57,7 @@ export query queue(staff: Staff, db: State, now: Now) -> List<WaitingCount> {
 fn describe(db: State, officer: User, found: Found<Group>, now: Moment) -> WaitingCount {
   proved require db.groups.row(found.id) == Private(found.partner_id, found.row)
 
-  Group { plot_id, planting, recorded, corrections, waiting, .. } = found.row
+  Group { plot_id, waiting, .. } = found.row
   report = waiting else panic("the queue has only groups that are waiting")
   shown = portfolio.show_group(db, officer, found, now)
   WaitingCount {
@@ -51,12 +67,10 @@ fn describe(db: State, officer: User, found: Found<Group>, now: Moment) -> Waiti
     partner_name: access.partner(db, officer, found.partner_id).details.name,
     group: shown,
     milestone: shown.milestones[Int(report.count.birthday)],
-    first_recorded: found.row.first_recorded(),
+    recording: recording_of(found.row),
     handed_in_by: account.name_of(db, report.handed_in.by),
     handed_in_at: report.handed_in.at,
     is_own: report.handed_in.by == officer.id,
-    days_to_record: days_until(planting.planted_on, recorded),
-    days_to_correct: corrections.last().map(it => days_until(planting.planted_on, it.stamp)) else 0,
     days_to_hand_in: days_until(report.count.counted_on, report.handed_in),
   }
 }
@@ -105,6 +119,59 @@ export mutation take_back(
 
 // ## Plantings
 // A planting can change while it waits, so `seen` is the revision that the officer had open.
+
+pub data ReplacedGroup { number: Int, planting: Planting, is_approved: Bool }
+
+pub data WaitingPlanting {
+  key id: Text,
+  revision: Int,
+  number: Int,
+  plot_id: Text,
+  plot_name: Text,
+  partner_name: Text,
+  planting: Planting,
+  replaces: ReplacedGroup?,
+  rates: Rates,
+  partner_rates: Rates,  // what a planting that was recorded today would get
+  would_commit: Usd,
+  funds: Funds,
+  recording: Recording,
+  sent_by: Text,
+  sent_at: Moment,
+  is_own: Bool,  // The officer recorded or corrected it, while they worked for the partner.
+}
+
+export query planting_queue(staff: Staff, db: State) -> List<WaitingPlanting> {
+  officer = User.of_staff(staff)
+  access.groups_awaiting_approval(db, officer).map(found => describe_planting(db, officer, found))
+}
+
+fn describe_planting(db: State, officer: User, found: Found<Group>) -> WaitingPlanting {
+  (trees, sent) = (found.row, found.row.last_sent())
+  partner = access.partner(db, officer, found.partner_id).details
+  WaitingPlanting {
+    id: found.id,
+    revision: trees.revision(),
+    number: trees.number,
+    plot_id: trees.plot_id,
+    plot_name: access.plot(db, officer, trees.plot_id).row.details.name,
+    partner_name: partner.name,
+    planting: trees.planting,
+    replaces: access.replaced_group(db, officer, trees).map(older => ReplacedGroup {
+      number: older.number,
+      planting: older.planting,
+      is_approved: older.is_approved(),
+    }),
+    rates: trees.rates,
+    partner_rates: partner.rates,
+    would_commit: trees.greatest_cost(),
+    funds: access.funds(db, officer, found.partner_id) else panic("its partner has just been read"),
+    recording: recording_of(trees),
+    sent_by: account.name_of(db, sent.by),
+    sent_at: sent.at,
+    is_own: trees.is_work_of(officer.id),
+  }
+}
 
 export mutation approve_planting(
   staff: Staff,

@@ -21,7 +21,8 @@ test "an officer returns a count, and accepts the one that the partner makes nex
     office.click("Return Ridge, Group 1")
     office.type("What should the partner do?", "Leave out the wild seedlings.")
     office.click("Return it")
-    expect office.is_visible("No counts are waiting.") and office.count(css("nav .badge")) == 0
+    expect office.is_visible("No plantings or counts are waiting.")
+      and office.count(css("nav .badge")) == 0
 
     expect becomes_true(15s, () => field.is_visible("Leave out the wild seedlings."))
     field.click("Hand in Group 1's 2nd count")

@@ -32,6 +32,7 @@ pub data GroupIndexes {
   plot: store.Index<Text>,
   replaces: store.Index<Text>,
   waiting: store.Index<Moment>,
+  awaiting_approval: store.Index<Moment>,
   committed: store.Index<Text>,  // adds up the cents that each partner's groups commit
 }
 
@@ -40,6 +41,10 @@ pub GroupIndexes is store.Indexes<Text, Private<Group>> {
     @plot.add(stored.read_for_index(@plot).plot_id)
     if stored.read_for_index(@replaces).replaces is some(older) { @replaces.add(older) }
     if stored.read_for_index(@waiting).waiting is some(report) { @waiting.add(report.handed_in.at) }
+    if stored.read_for_index(@awaiting_approval).approval is :awaiting {
+      @awaiting_approval.add(stored.read_for_index(@awaiting_approval).last_sent().at)
+    }
+
     @committed.add_amount(stored.owner, Size(stored.read_for_index(@committed).committed().units))
   }
 }

@@ -39,6 +39,7 @@ pub view Masthead(children: view()) {
 // Goes around the screens that need an account.
 pub view Shell(children: view()) in Layout {
   live me = await Server.account.me()
+  live to_review = @me.plantings_to_review + @me.counts_to_review
 
   task live { await Server.follow_changes() }
 
@@ -53,8 +54,8 @@ pub view Shell(children: view()) in Layout {
           <NavLink section="review">
             <Icon name={icons.clipboard_check}/>
             "Review"
-            if @me.counts_to_review > 0 {
-              <span class="badge primary">"{@me.counts_to_review}"</span>
+            if @to_review > 0 {
+              <span class="badge primary">"{@to_review}"</span>
             }
           </NavLink>
           <NavLink section="partners"><Icon name={icons.handshake}/>"Partners"</NavLink>

@@ -10,6 +10,7 @@ import ./wording { rates_sentence }
 view OverviewScreen() at "/" in Shell {
   live me = await Server.account.me()
   live summary = await Server.overview.summary(none)
+  live to_review = waiting_work(@me)
 
   <header>
     if @me.partner is some(partner) {
@@ -19,10 +20,8 @@ view OverviewScreen() at "/" in Shell {
     } else {
       <h1>"Welcome, {@me.name}"</h1>
     }
-    if @me.counts_to_review > 0 {
-      <a class="button primary" href="/review">
-        "Review {@me.counts_to_review.with_noun("count", "counts")}"
-      </a>
+    if not @to_review.is_empty() {
+      <a class="button primary" href="/review">"Review {@to_review.join(" and ")}"</a>
     }
   </header>
   if @summary.totals.planted == 0 {
@@ -30,6 +29,16 @@ view OverviewScreen() at "/" in Shell {
   } else {
     <Dashboard summary={@summary} mixes_partners={@me.is_officer}/>
   }
+}
+
+fn waiting_work(me: Me) -> List<Text> {
+  var kinds = List<Text>()
+  if me.plantings_to_review > 0 {
+    kinds.push(me.plantings_to_review.with_noun("planting", "plantings"))
+  }
+
+  if me.counts_to_review > 0 { kinds.push(me.counts_to_review.with_noun("count", "counts")) }
+  kinds
 }
 
 view FirstSteps(me: Me) {

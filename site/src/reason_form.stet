@@ -1,4 +1,4 @@
-// The dialog in which an officer says why a count is going back to its partner.
+// The dialog in which an officer says why a count or a planting is going back to its partner.
 import ../../share/words { Reason }
 import ./forms { FormButtons, FormDialog }
 

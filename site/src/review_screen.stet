@@ -1,4 +1,4 @@
-// The counts that are waiting for an officer.
+// The plantings and counts that are waiting for an officer.
 import icons { Icon }
 import locale
 import widgets/dialog
@@ -7,23 +7,29 @@ import ../../share/stage { grace_days }
 import ../../src/review { WaitingCount }
 import ./count_form { SkipWarning }
 import ./figures { Figure }
+import ./late_recording { LateRecording }
 import ./layout { Shell }
+import ./planting_review { PlantingCard }
 import ./reason_form { ReasonDialog }
-import ./wording { dollars, percent, planting_text }
+import ./wording { dollars, percent }
 import ./count_photo { CountPhoto }
 
 view ReviewScreen() at "/review" in Shell {
+  live plantings = await Server.review.planting_queue()
   live queue = await Server.review.queue()
 
   <title>"Review"</title>
   <header>
     <hgroup>
-      <h1>"Review"</h1><p>"Counts that are waiting for a decision, the oldest first."</p>
+      <h1>"Review"</h1><p>"Plantings to approve and then counts to accept, the oldest first."</p>
     </hgroup>
   </header>
-  if @queue.is_empty() {
-    <div class="empty"><Icon name={icons.clipboard_check}/><p>"No counts are waiting."</p></div>
+  if @plantings.is_empty() and @queue.is_empty() {
+    <div class="empty">
+      <Icon name={icons.clipboard_check}/><p>"No plantings or counts are waiting."</p>
+    </div>
   }
+  for waiting in @plantings { <PlantingCard waiting={waiting}/> }
   for waiting in @queue key waiting.report.id { <ReviewCard waiting={waiting}/> }
 }
 
@@ -79,16 +85,7 @@ view Cautions(waiting: WaitingCount) {
     <p class="alert">"These trees are replacements for Group {older}."</p>
   }
   <SkipWarning group={waiting.group} milestone={waiting.milestone}/>
-  if waiting.days_to_record > grace_days {
-    <p class="alert warning">
-      "This planting was recorded {waiting.days_to_record.with_commas()} days after its date. Check that the trees are as old as it says."
-    </p>
-  }
-  if waiting.days_to_correct > grace_days {
-    <p class="alert warning">
-      "This planting was corrected {waiting.days_to_correct.with_commas()} days after its date. It was first recorded as {planting_text(waiting.first_recorded)}. Check that the trees are as old as it says."
-    </p>
-  }
+  <LateRecording recording={waiting.recording}/>
   if waiting.days_to_hand_in > grace_days {
     <p class="alert warning">
       "This count was handed in {waiting.days_to_hand_in.with_commas()} days after it was made."

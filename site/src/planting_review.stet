@@ -1,0 +1,102 @@
+// A planting that awaits approval, on the officers' review screen.
+import calls
+import locale
+import widgets/dialog
+import widgets/toasts
+import ../../src/review { WaitingPlanting }
+import ./figures { Figure }
+import ./late_recording { LateRecording }
+import ./reason_form { ReasonDialog }
+import ./wording { dollars, planting_text, rates_text }
+
+pub view PlantingCard(waiting: WaitingPlanting) {
+  <article class="card stack review">
+    <hgroup>
+      <h2><a href="/plots/{waiting.plot_id}#group-{waiting.id}">{title_of(waiting)}</a></h2>
+      <p>"{waiting.partner_name} · {waiting.planting.species} · Planting to approve"</p>
+    </hgroup>
+    <Cost waiting={waiting}/>
+    <Cautions waiting={waiting}/>
+    <div class="row">
+      <small class="muted">
+        "Sent for approval by {waiting.sent_by} on {locale.moment_date(waiting.sent_at)}."
+      </small>
+      <Decision waiting={waiting}/>
+    </div>
+  </article>
+}
+
+fn title_of(waiting: WaitingPlanting) -> Text { "{waiting.plot_name}, Group {waiting.number}" }
+
+view Cost(waiting: WaitingPlanting) {
+  <dl class="stats">
+    <Figure label="Planted" value={waiting.planting.trees.with_commas()}>
+      "on {locale.date(waiting.planting.planted_on)}"
+    </Figure>
+    <Figure label="Would commit" value={dollars(waiting.would_commit)}>
+      "at {rates_text(waiting.rates)} a tree"
+    </Figure>
+    <Figure label="Left" value={waiting.funds.left().map(dollars) else "No ceiling"}>
+      if waiting.funds.budget is some(budget) {
+        "of a budget of {dollars(budget)}"
+      } else {
+        "This partner has no budget."
+      }
+    </Figure>
+  </dl>
+}
+
+view Cautions(waiting: WaitingPlanting) {
+  if waiting.replaces is some(older) {
+    <p class="alert" class.warning={not older.is_approved}>
+      "These trees are replacements for Group {older.number}: {planting_text(older.planting)}."
+      if not older.is_approved { " That group has to be approved first." }
+    </p>
+  }
+  <LateRecording recording={waiting.recording}/>
+  if waiting.rates != waiting.partner_rates {
+    <p class="alert warning">
+      "These rates are no longer the partner's, which are now {rates_text(waiting.partner_rates)}."
+    </p>
+  }
+  if waiting.funds.left() is some(left) and left < waiting.would_commit {
+    <p class="alert danger">"That's {dollars(waiting.would_commit - left)} more than is left."</p>
+  }
+}
+
+view Decision(waiting: WaitingPlanting) {
+  live decision = calls.deciding_on(waiting.revision)
+  var is_returning = false
+
+  // The list may move just as the officer clicks, so the question repeats what they're approving.
+  action approve() {
+    skip if running
+
+    question = "Approve {planting_text(waiting.planting)} as {title_of(waiting)}?"
+    cost = "That commits {dollars(waiting.would_commit)} to {waiting.partner_name}."
+    if await dialog.confirm(question, detail: cost, accept: "Approve it") {
+      await Server.review.approve_planting(waiting.id, @decision.seen)
+      toasts.show("Approved. {cost}", kind: :success)
+    }
+  }
+
+  <div class="row end">
+    <button aria-label="Return {title_of(waiting)}" on.click={@is_returning = true}>
+      "Return"
+    </button>
+    if waiting.is_own {
+      <span class="muted">"Another officer has to approve your planting."</span>
+    } else {
+      <button class="primary" aria-label="Approve {title_of(waiting)}" on.click={approve()}>
+        "Approve"
+      </button>
+    }
+  </div>
+  if @is_returning {
+    <ReasonDialog
+      title="Return this planting"
+      on.send={await Server.review.return_planting(waiting.id, @decision.seen, value)}
+      on.close={@is_returning = false}
+    />
+  }
+}
