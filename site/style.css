@@ -25,6 +25,7 @@
 
 /* A name, with a line of small print under it */
 .titled { display: grid; justify-items: start }
+.titled .badge { margin-block-start: .25rem }
 .titled small { color: var(--muted-foreground); font-weight: normal }
 
 /* A group and its three birthdays */
@@ -33,6 +34,8 @@
 .birthday.accepted { border-color: transparent; background: color-mix(in oklab, var(--primary) 8%, var(--card)) }
 .birthday > .row { align-self: stretch; align-items: start; justify-content: space-between; margin-block-end: .25rem }
 .birthday > button { margin-block-start: auto }
+.approval { display: grid; justify-items: start; gap: .5rem }
+.approval > p { margin: 0 }
 .group { scroll-margin-block: 4.5rem }
 .grove { display: flex; gap: 1px; color: var(--border) }
 .grove svg { width: 1.125rem; height: 1.125rem; fill: currentColor }

@@ -7,6 +7,7 @@ import ../share/approval { Approval }
 import ../share/details { Planting }
 import ../share/totals { Totals }
 import ./account { signed_in }
+import ./budget { committed_and_left }
 import ./cast { Cast, acacias, count_of, plot_named }
 import ./counts
 import ./main { play }
@@ -234,5 +235,66 @@ test "of a count and a correction or a return at once, the count never outlives 
       expect replies.map(it => it.status()).sorted() == [200, 400]
       expect (approvals(cast) == [:approved]) == (replies[0].status() == 200)
     })
+  })
+}
+
+test "an officer returns an approved planting, and its partner sees why and sends it again" {
+  play(() => {
+    cast = Cast()
+    older = cast.plant(1_000, "2025-06-01")
+    younger = cast.record(200, "2025-11-01", replaces: older)
+    cast.return_planting(younger, "We saw no gaps.")
+    count_id = cast.hand_in(older, :first, 800, "2026-06-01")
+    office = cast.olga.open_tab("/plots/{cast.ridge}")
+    expect office.count(css(".group button")) == 0
+
+    cast.ann.send(Server.counts.withdraw(older, count_id))
+    office.reload()
+    office.click("Return Group 1's planting")
+    office.type("What should the partner do?", "Check the date.")
+    office.click("Return it")
+    expect committed_and_left(cast) == (0, none)
+
+    field = cast.ann.open_tab("/plots/{cast.ridge}")
+    expect field.texts(css(".group .badge")) == ["Planting returned", "Planting returned"]
+    expect field.texts(css(".group .quoted")) == ["Check the date.", "We saw no gaps."]
+    field.click("Send Group 1 again")
+    expect field.texts(css(".group .badge")) == ["Awaiting approval", "Planting returned"]
+    expect field.is_visible("Your planting is with the program officer.")
+    expect cast.olga.send(Server.review.planting_queue()).map(it => it.id) == [older]
+
+    for number in [2, 1] {
+      field.click("Change Group {number}")
+      field.click("Remove the group")
+      field.click("Remove")
+    }
+
+    expect cast.olga.send(Server.review.planting_queue()).is_empty()
+    expect cast.ann.send(Server.plots.remove(cast.ridge, Seen.of(plot_named("Ridge")))) fails e
+      and e.message.contains("has a returned count or planting")
+  })
+}
+
+test "the list of plots marks one with an unapproved group, and the overview says it's left out" {
+  play(() => {
+    cast = Cast()
+    first = cast.record(1_000, "2026-01-10")
+    (list, home) = (cast.ann.open_tab("/plots"), cast.ann.open_tab("/"))
+    expect list.texts(css("tbody td"))
+      == ["Ridge Nyeri Awaiting approval", "0", "0", "$0.00", "$0.00", "Not approved"]
+    expect home.is_visible("These figures leave out 1 planting that isn't approved.")
+    expect home.is_visible("There's nothing to count.")
+
+    cast.approve(first)
+    for tab in [list, home] { tab.reload() }
+    expect list.texts(css("tbody .badge")) == ["Count due"] and home.count(css(".alert")) == 0
+
+    cast.return_planting(cast.record(5, "2027-02-01"), "No.")
+    _ = cast.record(5, "2027-02-01")
+    expect cast.olga.open_tab("/plots").texts(css("tbody .badge"))
+      == ["Planting returned", "Awaiting approval", "Count due"]
+    expect cast.olga.open_tab("/partners/{cast.roots}").texts(css(".alert"))
+      == ["These figures leave out 2 plantings that aren't approved."]
+    expect cast.bo.open_tab("/").count(css(".alert")) == 0
   })
 }

@@ -17,7 +17,8 @@ pub data Comparison { facet: Facet, curves: List<Curve> }
 
 pub data Overview {
   totals: Totals,
-  funds: Funds?,  // if it's of one partner
+  unapproved: Int,  // how many groups are left out of everything else here
+  funds: Funds?,    // if it's of one partner
   next_counts: List<Entry>,
   comparisons: List<Comparison>,
 }
@@ -31,6 +32,7 @@ export query summary(user: User, db: State, now: Now, partner_id: Text?) -> Over
   whose = partner_id else access.own_partner(db, user)
   Overview {
     totals: Totals.of(plots.map(plot => plot.totals)),
+    unapproved: plots.sum(plot => plot.groups.count(it => it.approval is not :approved)),
     funds: if whose is some(id) { access.funds(db, user, id) } else { none },
     next_counts: next_counts(plots),
     comparisons: Facet.all.map(facet => Comparison { facet, curves: curves_by(facet, plots) }),

@@ -10,19 +10,29 @@ import ../share/stage { Stage }
 import ../share/totals { Totals }
 import ./portfolio { ShownPlot }
 
-// `stage` is the most pressing of its birthdays', or none if nothing has been planted.
+// `stage` is the most pressing of its birthdays', or none if it has no approved group.
 pub data ListedPlot {
   key id: Text,
   details: PlotDetails,
   partner_name: Text,
   totals: Totals,
   stage: Stage?,
+  has_awaiting_planting: Bool,
+  has_returned_planting: Bool,
 }
 
 export query list(user: User, db: State, now: Now) -> List<ListedPlot> {
   portfolio.plots(db, user, now).map(plot => {
     ShownPlot { id, details, partner_name, totals, .. } = plot
-    ListedPlot { id, details, partner_name, totals, stage: most_pressing_stage(plot) }
+    ListedPlot {
+      id,
+      details,
+      partner_name,
+      totals,
+      stage: most_pressing_stage(plot),
+      has_awaiting_planting: plot.groups.any(it => it.approval is :awaiting),
+      has_returned_planting: plot.groups.any(it => it.approval is :returned(_)),
+    }
   })
 }
 

@@ -11,6 +11,11 @@ import ./survival_charts
 import ./wording { dollars }
 
 pub view Dashboard(summary: Overview, mixes_partners: Bool) {
+  if summary.unapproved > 0 {
+    <p class="alert">
+      "These figures leave out {summary.unapproved.with_noun("planting that isn't", "plantings that aren't")} approved."
+    </p>
+  }
   <KeyFigures totals={summary.totals}/>
   <div class="dashboard">
     <NextCounts entries={summary.next_counts} mixes_partners={mixes_partners}/>

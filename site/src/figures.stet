@@ -5,6 +5,15 @@ import ./wording { dollars }
 
 pub view StageBadge(stage: Stage) { <span class="badge {stage.tone}">{stage.label}</span> }
 
+// Marks a planting that isn't approved.
+pub view ApprovalBadge(is_returned: Bool) {
+  if is_returned {
+    <span class="badge danger">"Planting returned"</span>
+  } else {
+    <span class="badge hue-1">"Awaiting approval"</span>
+  }
+}
+
 pub view KeyFigures(totals: Totals) {
   <dl class="stats">
     <Figure label="Trees standing" value={totals.standing.with_commas()}>

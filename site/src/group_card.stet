@@ -7,6 +7,7 @@ import widgets/menus { Menu, MenuItem }
 import ../../src/plantings
 import ../../src/portfolio { ShownGroup }
 import ./birthday_tile { BirthdayTile }
+import ./group_approval { ApprovalNotice, ReturnPlanting }
 import ./planting_forms { CorrectPlantingDialog, NewPlantingDialog }
 
 pub view GroupCard(plot_id: Text, group: ShownGroup, is_officer: Bool) {
@@ -21,13 +22,21 @@ pub view GroupCard(plot_id: Text, group: ShownGroup, is_officer: Bool) {
           if group.replaces is some(older) { ", to fill gaps in Group {older}" }
         </p>
       </hgroup>
-      if not is_officer { <GroupButtons plot_id={plot_id} group={group}/> }
-    </div>
-    <ol class="birthdays">
-      for milestone in group.milestones {
-        <BirthdayTile group={group} milestone={milestone} is_officer={is_officer}/>
+      if not is_officer {
+        <GroupButtons plot_id={plot_id} group={group}/>
+      } else if group.approval is :approved and not group.has_counts {
+        <ReturnPlanting group={group}/>
       }
-    </ol>
+    </div>
+    if group.approval is :approved {
+      <ol class="birthdays">
+        for milestone in group.milestones {
+          <BirthdayTile group={group} milestone={milestone} is_officer={is_officer}/>
+        }
+      </ol>
+    } else {
+      <ApprovalNotice group={group} is_officer={is_officer}/>
+    }
   </article>
 }
 

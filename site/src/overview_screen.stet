@@ -24,7 +24,7 @@ view OverviewScreen() at "/" in Shell {
       <a class="button primary" href="/review">"Review {@to_review.join(" and ")}"</a>
     }
   </header>
-  if @summary.totals.planted == 0 {
+  if @summary.totals.planted == 0 and @summary.unapproved == 0 {
     <FirstSteps me={@me}/>
   } else {
     <Dashboard summary={@summary} mixes_partners={@me.is_officer}/>
@@ -72,7 +72,7 @@ view PartnerScreen(id: Text) at "/partners/{id}" in Shell {
 
   <title>{@partner.name}</title>
   <header><hgroup><h1>{@partner.name}</h1><p>{rates_sentence(@partner.rates)}</p></hgroup></header>
-  if @summary.totals.planted == 0 {
+  if @summary.totals.planted == 0 and @summary.unapproved == 0 {
     <p class="empty">"This partner hasn't recorded any trees yet."</p>
   } else {
     <Dashboard summary={@summary} mixes_partners={false}/>

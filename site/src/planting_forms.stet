@@ -51,6 +51,7 @@ pub view CorrectPlantingDialog(group: ShownGroup, on.close) {
         on.close()
       }
     >
+      <p class="muted">"A corrected planting has to be approved before it takes a count."</p>
       <PlantingFields planting={edit @draft}/>
       <FormButtons on.cancel={on.close()}/>
     </form>

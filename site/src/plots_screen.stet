@@ -5,7 +5,7 @@ import extra/data_table { DataTable, column }
 import ../../share/money { Usd }
 import ../../src/account
 import ../../src/plots { ListedPlot }
-import ./figures { StageBadge }
+import ./figures { ApprovalBadge, StageBadge }
 import ./layout { Shell }
 import ./plot_forms { NewPlotDialog }
 import ./wording { dollars }
@@ -25,6 +25,7 @@ data PlotRow {
 PlotRow is fields.Fields
 
 fn PlotRow.new(plot: ListedPlot) -> PlotRow {
+  has_unapproved = plot.has_awaiting_planting or plot.has_returned_planting
   PlotRow {
     name: plot.details.name,
     place: plot.details.place,
@@ -33,7 +34,7 @@ fn PlotRow.new(plot: ListedPlot) -> PlotRow {
     standing: plot.totals.standing,
     earned: plot.totals.earned,
     attainable: plot.totals.attainable,
-    status: plot.stage?.label else "Not planted",
+    status: plot.stage?.label else if has_unapproved { "Not approved" } else { "Not planted" },
     plot,
   }
 }
@@ -85,6 +86,8 @@ view PlotCell(row: PlotRow, field: Str) {
   match field {
     "name" => <div class="titled">
       <a class="row-link" href="/plots/{row.plot.id}">{row.name}</a><small>{row.place}</small>
+      if row.plot.has_returned_planting { <ApprovalBadge is_returned={true}/> }
+      if row.plot.has_awaiting_planting { <ApprovalBadge is_returned={false}/> }
     </div>
     "partner" => "{row.partner}"
     "planted" => "{row.planted.with_commas()}"
