@@ -51,7 +51,14 @@
 .photo-frame { position: relative; height: 65dvh }
 .history .quoted { margin-block-start: .375rem }
 
+/* The list of partners has many columns, and its Edit buttons stay in sight if it has to scroll */
+@media (min-width: 48rem) {
+  .partners :is(th, td):not(:first-child) { padding-inline: .375rem }
+  .partners :is(th, td):last-child { position: sticky; inset-inline-end: 0; background: var(--background) }
+}
+
 /* The overview */
+.flow > .alert { max-width: none; margin-block-end: 1.25rem }
 .dashboard { display: grid; gap: 1rem; align-items: start }
 .dashboard > .stack { --gap: 1rem; min-width: 0 }
 @media (min-width: 68rem) {

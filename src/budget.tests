@@ -1,7 +1,7 @@
 // What a partner's approved groups could cost stays within its budget.
 import calls { Edit }
 import tasks
-import test_tabs { css }
+import test_tabs { BrowserTab, css }
 import server/scenarios { kill, start }
 import ../share/details { PartnerDetails }
 import ../share/funds { Funds }
@@ -175,4 +175,53 @@ test "a partner's funds are shown to its people and the officers, and to nobody 
 
     for outsider in [cast.bo, joined("newcomer")] { expect outsider.send(asking).funds is none }
   })
+}
+
+test "an officer sets, changes and clears a budget, and both sides see the same three figures" {
+  play(() => {
+    cast = Cast()
+    office = cast.olga.open_tab("/partners")
+    save_budget(office, "1000000000")
+    expect cast.ann.open_tab("/").texts(css(".funds dd:first-of-type"))
+      == ["$1,000,000,000.00", "$0.00", "$1,000,000,000.00"]
+
+    _ = cast.grow()
+    steps: [(Str, List<Text>)] = [
+      ("2300.01", ["$2,300.01", "$2,300.00", "$0.01"]),
+      ("", ["None", "$2,300.00", "No ceiling"]),
+    ]
+
+    for (typed, shown) in steps {
+      save_budget(office, typed)
+      cells = office.texts(css("tbody td"))
+      expect cells[16..19] == shown and cells[6..9] == ["None", "$375.00", "No ceiling"]
+      for tab in [cast.ann.open_tab("/"), cast.olga.open_tab("/partners/{cast.roots}")] {
+        expect tab.texts(css(".funds dd:first-of-type")) == shown
+      }
+    }
+
+    expect cast.olga.open_tab("/").count(css(".funds")) == 0
+  })
+}
+
+test "a budget is in whole cents, within its limits, and no less than is committed" {
+  (typed, refusal) = each(
+    ("-0.01", "Enter an amount from 0 to 1,000,000,000 dollars."),
+    ("1000000000.01", "Enter an amount from 0 to 1,000,000,000 dollars."),
+    ("3000.001", "2 decimal places"),
+    ("2499.99", "The budget would be $0.01 short."),
+  )
+  play(() => {
+    cast = cast_with_budget(2_500)
+    _ = cast.plant(1_000, "2026-01-10")
+    tab = cast.olga.open_tab("/partners")
+    save_budget(tab, typed)
+    expect tab.has_text(css("dialog"), refusal) and committed_and_left(cast) == (2_500, 0)
+  })
+}
+
+fn save_budget(tab: BrowserTab, typed: Str) {
+  tab.click("Edit Roots")
+  tab.type("Budget", typed)
+  tab.click("Save")
 }

@@ -77,7 +77,8 @@ test "the list of partners has each one's totals" {
     _ = cast.grow()
     cells = cast.olga.open_tab("/partners").texts(css("tbody td"))
     expect cells[0] == "Canopy Kenya" and cells[2..6] == ["150", "$75.00", "$75.00", "$300.00"]
-    expect cells[7] == "Roots Kenya" and cells[9..13] == ["900", "$925.00", "$525.00", "$1,375.00"]
+    expect cells[10] == "Roots Kenya"
+      and cells[12..16] == ["900", "$925.00", "$525.00", "$1,375.00"]
   })
 }
 

@@ -4,18 +4,21 @@ import unicode
 import server/backend { Now, Staff, Tx, User }
 import ./state { Partner, State }
 import ../share/details { PartnerDetails }
+import ../share/funds { Funds }
 import ./access
 import ../share/totals { Totals }
 import ./portfolio
 
-pub data ListedPartner { key id: Text, details: PartnerDetails, totals: Totals }
+pub data ListedPartner { key id: Text, details: PartnerDetails, totals: Totals, funds: Funds }
 
 export query list(staff: Staff, db: State, now: Now) -> List<ListedPartner> {
-  plots = portfolio.plots(db, User.of_staff(staff), now)
+  officer = User.of_staff(staff)
+  plots = portfolio.plots(db, officer, now)
   listed = db.partners.all().map(row => {
     id = row.key()
     totals = Totals.of(plots.filter(plot => plot.partner_id == id).map(plot => plot.totals))
-    ListedPartner { id, details: row.value().details, totals }
+    funds = access.funds(db, officer, id) else panic("an officer sees every partner")
+    ListedPartner { id, details: row.value().details, totals, funds }
   })
 
   listed.sorted_by(partner => unicode.name_key(partner.details.name))

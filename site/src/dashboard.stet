@@ -5,7 +5,7 @@ import ../../share/money { Usd }
 import ../../share/totals { Totals }
 import ../../src/overview { Comparison, Facet, Overview }
 import ../../src/portfolio { Entry }
-import ./figures { KeyFigures, StageBadge }
+import ./figures { BudgetFigures, KeyFigures, StageBadge }
 import ./line_chart { LineChart, color_count, position }
 import ./survival_charts
 import ./wording { dollars }
@@ -17,6 +17,7 @@ pub view Dashboard(summary: Overview, mixes_partners: Bool) {
     </p>
   }
   <KeyFigures totals={summary.totals}/>
+  if summary.funds is some(funds) { <BudgetFigures funds={funds}/> }
   <div class="dashboard">
     <NextCounts entries={summary.next_counts} mixes_partners={mixes_partners}/>
     <div class="stack">

@@ -1,7 +1,8 @@
 // The figures and badges that several screens show.
+import ../../share/funds { Funds }
 import ../../share/stage { Stage }
 import ../../share/totals { Totals }
-import ./wording { dollars }
+import ./wording { budget_text, dollars, left_text }
 
 pub view StageBadge(stage: Stage) { <span class="badge {stage.tone}">{stage.label}</span> }
 
@@ -25,6 +26,16 @@ pub view KeyFigures(totals: Totals) {
     <Figure label="Could still earn" value={dollars(totals.attainable)}>
       "if no more trees die"
     </Figure>
+  </dl>
+}
+
+pub view BudgetFigures(funds: Funds) {
+  <dl class="stats funds">
+    <Figure label="Budget" value={budget_text(funds.budget)}>"one total for all time"</Figure>
+    <Figure label="Committed" value={dollars(funds.committed)}>
+      "the most that approved trees could cost"
+    </Figure>
+    <Figure label="Left" value={left_text(funds.left())}>"for new planting"</Figure>
   </dl>
 }
 

@@ -4,6 +4,7 @@ import ../../src/account { Me }
 import ../../src/overview
 import ../../src/partners
 import ./dashboard { Dashboard }
+import ./figures { BudgetFigures }
 import ./layout { Shell }
 import ./wording { rates_sentence }
 
@@ -25,6 +26,7 @@ view OverviewScreen() at "/" in Shell {
     }
   </header>
   if @summary.totals.planted == 0 and @summary.unapproved == 0 {
+    if @summary.funds is some(funds) { <BudgetFigures funds={funds}/> }
     <FirstSteps me={@me}/>
   } else {
     <Dashboard summary={@summary} mixes_partners={@me.is_officer}/>
@@ -73,6 +75,7 @@ view PartnerScreen(id: Text) at "/partners/{id}" in Shell {
   <title>{@partner.name}</title>
   <header><hgroup><h1>{@partner.name}</h1><p>{rates_sentence(@partner.rates)}</p></hgroup></header>
   if @summary.totals.planted == 0 and @summary.unapproved == 0 {
+    if @summary.funds is some(funds) { <BudgetFigures funds={funds}/> }
     <p class="empty">"This partner hasn't recorded any trees yet."</p>
   } else {
     <Dashboard summary={@summary} mixes_partners={false}/>

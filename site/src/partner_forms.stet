@@ -1,4 +1,4 @@
-// The dialogs in which an officer adds a partner, or changes its name or rates.
+// The dialogs in which an officer adds a partner, or changes its name, rates or budget.
 import editing { Draft }
 import ../../src/partners
 import ../../share/details { PartnerDetails }
@@ -52,4 +52,10 @@ view PartnerFields(edit partner: Draft<PartnerDetails>) {
     </div>
     <small class="muted">"Trees that are already recorded keep the rates that they had."</small>
   </fieldset>
+  <Field
+    label="Budget"
+    hint="One total in dollars, for all time. Leave it blank for no ceiling."
+    inputmode="decimal"
+    value={edit @partner.budget}
+  />
 }

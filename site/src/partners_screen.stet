@@ -5,7 +5,7 @@ import extra/data_table { DataTable, column }
 import ../../src/partners { ListedPartner }
 import ./layout { Shell }
 import ./partner_forms { EditPartnerDialog, NewPartnerDialog }
-import ./wording { dollars, rates_text }
+import ./wording { budget_text, dollars, left_text, rates_text }
 import ../../share/money { Usd }
 
 data PartnerRow {
@@ -17,12 +17,15 @@ data PartnerRow {
   earned: Usd,
   owed: Usd,
   attainable: Usd,
+  budget: Usd?,
+  committed: Usd,
+  left: Usd?,
 }
 
 PartnerRow is fields.Fields
 
 fn PartnerRow.new(partner: ListedPartner) -> PartnerRow {
-  ListedPartner { id, details, totals } = partner
+  ListedPartner { id, details, totals, funds } = partner
   PartnerRow {
     id,
     name: details.name,
@@ -32,6 +35,9 @@ fn PartnerRow.new(partner: ListedPartner) -> PartnerRow {
     earned: totals.earned,
     owed: totals.owed(),
     attainable: totals.attainable,
+    budget: funds.budget,
+    committed: funds.committed,
+    left: funds.left(),
   }
 }
 
@@ -44,6 +50,9 @@ view PartnersScreen() at "/partners" in Shell {
     column("earned", "Earned"),
     column("owed", "Owed"),
     column("attainable", "Could still earn"),
+    column("budget", "Budget"),
+    column("committed", "Committed"),
+    column("left", "Left"),
     data_table.actions_column("Edit"),
   ]
   live table = data_table.table(@listed.map(it => PartnerRow(it)), row => row.id, @columns)
@@ -57,27 +66,32 @@ view PartnersScreen() at "/partners" in Shell {
       <Icon name={icons.plus}/>"Add a partner"
     </button>
   </header>
-  <DataTable table={@table} label="Partners" empty="There are no partners yet.">
-    view cell(row, field) {
-      match field {
-        "name" => <div class="titled">
-          <a class="row-link" href="/partners/{row.id}">{row.name}</a><small>{row.region}</small>
-        </div>
-        "standing" => "{row.standing.with_commas()}"
-        "earned" => "{dollars(row.earned)}"
-        "owed" => "{dollars(row.owed)}"
-        "attainable" => "{dollars(row.attainable)}"
-        "actions" => <button
-          class="ghost icon"
-          aria-label="Edit {row.name}"
-          on.click={@editing_id = row.id}
-        >
-          <Icon name={icons.pencil}/>
-        </button>
-        else => "{@table.cell_text(row, field)}"
+  <div class="partners">
+    <DataTable table={@table} label="Partners" empty="There are no partners yet.">
+      view cell(row, field) {
+        match field {
+          "name" => <div class="titled">
+            <a class="row-link" href="/partners/{row.id}">{row.name}</a><small>{row.region}</small>
+          </div>
+          "standing" => "{row.standing.with_commas()}"
+          "earned" => "{dollars(row.earned)}"
+          "owed" => "{dollars(row.owed)}"
+          "attainable" => "{dollars(row.attainable)}"
+          "budget" => "{budget_text(row.budget)}"
+          "committed" => "{dollars(row.committed)}"
+          "left" => "{left_text(row.left)}"
+          "actions" => <button
+            class="ghost icon"
+            aria-label="Edit {row.name}"
+            on.click={@editing_id = row.id}
+          >
+            <Icon name={icons.pencil}/>
+          </button>
+          else => "{@table.cell_text(row, field)}"
+        }
       }
-    }
-  </DataTable>
+    </DataTable>
+  </div>
   if @is_adding { <NewPartnerDialog on.close={@is_adding = false}/> }
   if @listed.first_where(it => it.id == @editing_id) is some(partner) {
     <EditPartnerDialog id={partner.id} partner={partner.details} on.close={@editing_id = none}/>

@@ -7,7 +7,7 @@ import ../../src/review { WaitingPlanting }
 import ./figures { Figure }
 import ./late_recording { LateRecording }
 import ./reason_form { ReasonDialog }
-import ./wording { dollars, planting_text, rates_text }
+import ./wording { dollars, left_text, planting_text, rates_text }
 
 pub view PlantingCard(waiting: WaitingPlanting) {
   <article class="card stack review">
@@ -36,7 +36,7 @@ view Cost(waiting: WaitingPlanting) {
     <Figure label="Would commit" value={dollars(waiting.would_commit)}>
       "at {rates_text(waiting.rates)} a tree"
     </Figure>
-    <Figure label="Left" value={waiting.funds.left().map(dollars) else "No ceiling"}>
+    <Figure label="Left" value={left_text(waiting.funds.left())}>
       if waiting.funds.budget is some(budget) {
         "of a budget of {dollars(budget)}"
       } else {

@@ -5,6 +5,10 @@ import ../../share/money { Rates, Usd }
 
 pub fn dollars(amount: Usd) -> Text { locale.money(amount, "USD") }
 
+pub fn budget_text(budget: Usd?) -> Text { budget.map(dollars) else "None" }
+
+pub fn left_text(left: Usd?) -> Text { left.map(dollars) else "No ceiling" }
+
 pub fn rates_text(rates: Rates) -> Text {
   "{dollars(rates.first)} · {dollars(rates.second)} · {dollars(rates.third)}"
 }
