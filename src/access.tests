@@ -6,7 +6,7 @@ import server/two_worlds
 import ./account { joined, signed_in }
 import ./main { play }
 import ./people { Placement, invited, still_invited }
-import ./partners { add_partner, usual_terms }
+import ./partners { add_partner, set_budget, usual_terms }
 import ./cast { Cast, acacias, add_plot, approve, count_of, plot_named, seen_by }
 import ./plots
 import ./plantings
@@ -15,6 +15,7 @@ import ./review { tiny_png }
 import ./payments { paying }
 import ../share/birthday { Birthday }
 import ../share/details { Planted }
+import ../share/money { Budget, Usd }
 import ../share/words { Name }
 import ./reset
 import ./roles { Role }
@@ -37,7 +38,8 @@ test "no request breaks a rule or ends in an error of the server's" (seed: reque
 
 // The next tests play a scene twice, changing only a secret, and fail if any route then sends an
 // outsider something different.
-test "nobody outside a partner can tell what it has planted, counted or been paid" with scenarios {
+test "nobody outside a partner can tell its budget, or what it has planted, counted or been paid"
+    with scenarios {
   set_time_limit(5m)
   two_worlds.run(play, worlds => {
     (cast, newcomer) = (Cast(), joined("newcomer"))
@@ -55,12 +57,15 @@ test "nobody outside a partner can tell what it has planted, counted or been pai
 }
 
 fn plant_and_be_paid(cast: Cast, plot_name: Name, trees: Planted) -> Reply {
+  set_budget(cast.olga, cast.roots, Budget(Usd.units(10_000 * trees)))
   id = cast.plant(trees, "2026-01-10")
   handing_in =
     Server.counts.hand_in(id, count_of(:first, trees, "2027-01-10"), photo_named(plot_name))
   cast.olga.send(Server.review.accept(id, cast.ann.send(handing_in)))
   cast.olga.send(paying(cast.roots, [(id, :first, usual_terms("Roots").rates.first * trees)]))
   cast.remove(cast.plant(trees, "2026-02-10"), acacias(trees, "2026-02-10"))
+  cast.return_planting(cast.record(trees, "2026-03-10"), "Not {plot_name}.")
+  _ = cast.record(trees, "2026-04-10")
   _ = add_plot(cast.ann, plot_name)
   cast.ann.post_call(Server.plots.one(cast.ridge))
 }
@@ -131,6 +136,7 @@ fn set_up_users(name: Str) -> Customer {
   _ = admin.send(Server.people.place(mover_id, placing))
   unplacing = Edit.of(Placement { partner_id }, Placement { partner_id: none })
   invite_and_think_again(admin, name)
+  set_budget(admin, partner_id, 3_000)
   report_everything(user, admin, partner_id, name)
   Customer {
     people: [user],
@@ -199,6 +205,9 @@ fn report_everything(user: TestClient, officer: TestClient, partner_id: Str, nam
       (first, birthday, usual_terms("Any").rates.at(birthday) * 800),
     ]))
   }
+
+  // This is left awaiting approval.
+  _ = user.send(Server.plantings.record(plot_id, none, planting))
 
   // One count is left accepted but unpaid, and another waiting.
   photo = photo_named(name)

@@ -1,12 +1,13 @@
 // Compares the server with a plain model, which is written from NOTES.md and counts in cents. A
 // step has to be accepted exactly when the model allows it, and everyone's totals have to be the
-// model's. So do the counts that are asked for.
+// model's. So do the counts that are asked for, the plantings in Review and what's committed.
 import calls { Edit, ExportCall, Seen }
 import random { Rng }
 import sim
 import server/scenarios { TestClient, kill, start }
 import ../share/details { Alive, PartnerDetails, Planted, Planting }
-import ../share/money { Rates }
+import ../share/funds { Funds }
+import ../share/money { Budget, Rates }
 import ./cast { Cast, acacias, add_plot, count_of, seen_by }
 import ./counts
 import ./history
@@ -17,7 +18,14 @@ import ./payments { paying }
 import ./plantings
 import ./review
 
-data ModelPartner { id: Text, person: TestClient, plot_ids: List<Text>, cents: List<Int> }
+data ModelPartner {
+  id: Text,
+  person: TestClient,
+  plot_ids: List<Text>,
+  cents: List<Int>,
+  budget: Int? = none,
+}
+
 data ModelCount { id: Text, age: Int, year: Int, alive: Int, is_paid: Bool = false }
 
 type ModelState = awaiting | approved | returned
@@ -57,6 +65,23 @@ fn ModelGroup.has_room(self, age: Int, alive: Int, groups: [ModelGroup]) -> Bool
   alive + @replanted_by(@year + age, groups) <= @planted
 }
 
+fn ModelGroup.committed(self) -> Int {
+  if @state is not :approved { return 0 }
+  earned = @accepted.sum(it => it.alive * @partner.cents[it.age - 1])
+  earned + @alive() * @partner.cents[@age()..].sum()
+}
+
+fn ModelPartner.committed(self, groups: [ModelGroup]) -> Int {
+  groups.filter(it => it.partner.id == @id).sum(it => it.committed())
+}
+
+// Whether a group's partner would be within its budget if the group became `changed`.
+fn is_affordable(changed: ModelGroup, both: [ModelPartner], groups: [ModelGroup]) -> Bool {
+  partner = current(both, changed.partner)
+  partner.committed(groups.map(it => if it.id == changed.id { changed } else { it }))
+    <= (partner.budget else return true)
+}
+
 // Whether all replacements are younger than their group, and each has a gap of its own.
 fn replacements_fit(groups: [ModelGroup]) -> Bool {
   groups.all(trees => {
@@ -77,18 +102,19 @@ test "the server accepts what a plain model does, and has the same totals" (seed
     for round in 0..6 {
       if round == 3 { change_rates(cast.olga, edit both[rng.below(2)]) }
       groups.push(plant(both[rng.below(2)], edit rng))
-      if rng.below(4) > 0 { approve(cast.olga, edit groups, groups.size - 1) }
+      if rng.below(4) > 0 { approve(cast.olga, both, edit groups, groups.size - 1) }
       compare_needed_counts(cast.olga, groups)
-      for _ in 0..45 {
+      for _ in 0..50 {
         position = rng.below(groups.size)
-        match rng.below(20) {
+        match rng.below(22) {
           0 => fill_gaps(both, edit groups, position, edit rng)
           1 | 2 | 3 => correct(both, edit groups, position, edit rng)
           4 => if groups.size > 1 { remove(edit groups, position) }
-          5 | 6 | 7 => approve(cast.olga, edit groups, position)
+          5 | 6 | 7 => approve(cast.olga, both, edit groups, position)
           8 => return_planting(cast.olga, edit groups[position])
           9 => send_again(edit groups[position])
-          else => take_step(cast.olga, edit groups[position], copy groups, edit rng)
+          10 | 11 => change_budget(cast.olga, edit both[rng.below(2)], groups, edit rng)
+          else => take_step(cast.olga, both, edit groups[position], copy groups, edit rng)
         }
       }
 
@@ -115,6 +141,23 @@ fn change_rates(officer: TestClient, edit partner: ModelPartner) {
   changed = PartnerDetails { ..terms, rates: Rates { first: 0, second: 3.01, third: 7.07 } }
   _ = officer.send(Server.partners.update(partner.id, Edit.of(terms, changed)))
   partner.cents = [0, 301, 707]
+}
+
+// The amounts are close to what's committed, so that a budget is often what decides a step.
+fn change_budget(
+  officer: TestClient,
+  edit partner: ModelPartner,
+  groups: [ModelGroup],
+  edit rng: Rng,
+) {
+  margins: [Int?] = [none, -1, 0, 250, 1_000, 3_000]
+  committed = partner.committed(groups)
+  cents = margins[rng.below(margins.size)].map(margin => max(committed + margin, 0))
+  terms = officer.send(Server.partners.one(partner.id))
+  changed = PartnerDetails { ..terms, budget: cents.map(it => Budget(Usd.units(it))) }
+  is_allowed = (cents else committed) >= committed
+  _ = attempt(is_allowed, officer, Server.partners.update(partner.id, Edit.of(terms, changed)))
+  if is_allowed { partner.budget = cents }
 }
 
 fn plant(partner: ModelPartner, edit rng: Rng) -> ModelGroup {
@@ -164,10 +207,16 @@ fn correct(both: [ModelPartner], edit groups: List<ModelGroup>, position: Int, e
   if attempt(is_allowed, was.partner.person, call) is not none { groups = corrected }
 }
 
-fn approve(officer: TestClient, edit groups: List<ModelGroup>, position: Int) {
+fn approve(
+  officer: TestClient,
+  both: [ModelPartner],
+  edit groups: List<ModelGroup>,
+  position: Int,
+) {
   trees = copy groups[position]
-  is_allowed =
-    trees.state is :awaiting and groups.all(it => it.id != trees.replaces or it.state is :approved)
+  is_allowed = trees.state is :awaiting
+    and groups.all(it => it.id != trees.replaces or it.state is :approved)
+    and is_affordable(ModelGroup { ..trees, state: :approved }, both, groups)
   call = Server.review.approve_planting(trees.id, seen_by(officer, trees.plot_id, trees.id))
   _ = attempt(is_allowed, officer, call)
   if is_allowed { groups[position].state = :approved }
@@ -209,7 +258,13 @@ table Step  | weight: F64 {
   take_back | 1.0
 }
 
-fn take_step(officer: TestClient, edit trees: ModelGroup, groups: [ModelGroup], edit rng: Rng) {
+fn take_step(
+  officer: TestClient,
+  both: [ModelPartner],
+  edit trees: ModelGroup,
+  groups: [ModelGroup],
+  edit rng: Rng,
+) {
   id = copy trees.latest_id else return hand_in(edit trees, groups, edit rng)
   is_waiting = trees.waiting is not none
   match Step.all[rng.weighted(Step.all.map(it => it.weight)) else panic("each has a weight")] {
@@ -228,7 +283,11 @@ fn take_step(officer: TestClient, edit trees: ModelGroup, groups: [ModelGroup], 
       if trees.waiting.take() is some(count) { trees.returned.push(count) }
     }
     :take_back => if rng.choice(trees.accepted) is some(count) {
-      is_allowed = count.age == trees.age() and not count.is_paid and not is_waiting
+      undone = ModelGroup { ..trees, accepted: trees.accepted.filter(it => it.id != count.id) }
+      is_allowed = count.age == trees.age()
+        and not count.is_paid
+        and not is_waiting
+        and is_affordable(undone, both, groups)
       _ = attempt(is_allowed, officer, Server.review.take_back(trees.id, count.id, "No."))
       if is_allowed and trees.accepted.pop() is some(latest) { trees.returned.push(latest) }
     }
@@ -321,11 +380,23 @@ fn compare_needed_counts(officer: TestClient, groups: [ModelGroup]) {
 fn compare_totals(officer: TestClient, both: [ModelPartner], groups: [ModelGroup]) {
   expect officer.send(Server.overview.summary(none)).totals == model_totals(groups)
   listed = officer.send(Server.partners.list())
-  for ModelPartner { id, person, .. } in both {
+  expect officer.send(Server.review.planting_queue()).map(it => it.id).sorted()
+    == groups.filter(it => it.state is :awaiting).map(it => it.id).sorted()
+  for partner in both {
+    ModelPartner { id, person, .. } = partner
     expected = model_totals(groups.filter(it => it.partner.id == id))
     expect listed.first_where(it => it.id == id)?.totals == expected
     expect officer.send(Server.overview.summary(id)).totals == expected
     expect person.send(Server.overview.summary(none)).totals == expected
+
+    funds = Funds {
+      budget: partner.budget.map(it => Budget(Usd.units(it))),
+      committed: Usd.units(partner.committed(groups)),
+    }
+
+    expect listed.first_where(it => it.id == id)?.funds == funds
+    expect person.send(Server.overview.summary(none)).funds == funds
+    expect expected.earned + expected.attainable <= (funds.budget else funds.committed)
 
     ledger = person.send(Server.payments.ledger()).map(it => it.milestone)
     expect ledger.sum(it => it.amount) == expected.earned

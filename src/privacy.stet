@@ -58,7 +58,7 @@ pub fn others_groups_are_hidden(
   proof_only(identical(before, after))
 }
 
-// A partner's row isn't `Private`, so the compiler doesn't guard its name and rates.
+// A partner's row isn't `Private`, so the compiler doesn't guard its name, rates and budget.
 pub fn others_terms_are_hidden(
   edit db: State,
   user: User,
