@@ -12,6 +12,7 @@ import uuid
 GROUPS = 2_000  # on one plot
 PLOTS = 500  # more, with one group each
 REMOVED = 1_000  # groups, on one more
+AWAITING = 2_000  # groups, on another, each of the most trees that are allowed
 LIMIT_SECONDS = 5
 PASSWORD = "a-long-password"
 
@@ -60,7 +61,8 @@ def signed_in(name):
 
 def invite_partner(admin):
     rates = {"first": "0.50", "second": "0.75", "third": "1.25"}
-    partner_id = admin.call("partners/add", details={"name": "Roots", "region": "", "rates": rates})
+    details = {"name": "Roots", "region": "", "rates": rates, "budget": "1000000000.00"}
+    partner_id = admin.call("partners/add", details=details)
     admin.call(
         "people/invite", name="Ann", email="ann@example.com", role="partner", partner_id=partner_id
     )
@@ -113,6 +115,7 @@ def check():
     transfer = {"paid_on": "2021-08-01", "reference": "TR-1"}
     admin.call_quickly("payments/record", partner_id=partner_id, lines=lines, transfer=transfer)
     check_removals(ann)
+    check_approvals(ann, admin)
 
 
 def check_removals(partner):
@@ -126,6 +129,25 @@ def check_removals(partner):
 
     assert len(partner.call_quickly("history/of_plot", id=plot_id)) == 2 * REMOVED
     partner.call_quickly("plots/remove", id=plot_id, seen={"name": "Cleared", "place": ""})
+
+
+def check_approvals(partner, officer):
+    plot_id = add_plot(partner, "Proposed")
+    planting = {"species": "Acacia", "planted_on": "2020-06-01", "trees": 10_000_000}
+    for _ in range(AWAITING):
+        partner.call_quickly("plantings/record", plot_id=plot_id, replaces=None, planting=planting)
+
+    assert officer.call_quickly("account/me")["plantings_to_review"] == AWAITING
+    assert partner.call_quickly("overview/summary", partner_id=None)["unapproved"] == AWAITING
+    queue = officer.call_quickly("review/planting_queue")
+    assert len(queue) == AWAITING
+
+    group_id = queue[0]["id"]
+    officer.call_quickly("review/return_planting", id=group_id, seen=0, reason="Too many.")
+    partner.call_quickly("plantings/send_again", id=group_id, seen=1)
+    officer.call_quickly("review/approve_planting", id=group_id, seen=2)
+    trees = 10_000_000 + 100 * GROUPS + 100 * (GROUPS - 1) + 90 * PLOTS
+    assert float(officer.call_quickly("partners/list")[0]["funds"]["committed"]) == 2.5 * trees
 
 
 settings = {"SMTP": "log", "ADMIN_EMAIL": "admin@example.com", "ADMIN_PASSWORD": PASSWORD}
