@@ -7,7 +7,6 @@ import server/http
 import server/private_rows { Private }
 import ../share/details { Count }
 import ./access
-import ../share/birthday { latest_birthday }
 import ./group { Group, Report, Stamp }
 import ./state { database, State }
 import ./today
@@ -44,7 +43,7 @@ HandIn is backend_uploads.Change {
 
     // The proofs of the rules about age need these two facts spelled out.
     prove identical(found.row, Group { ..earlier, waiting: found.row.waiting })
-    prove latest_birthday(found.row.planting.planted_on, @count.counted_on) == @count.birthday
+    prove state.is_timely(found.row.planting, @count, tx.now)
     db.groups.put(@group_id, Private(found.partner_id, found.row))
     @id
   }

@@ -72,18 +72,45 @@ pub fn attainable_is_the_most(
 // The most that these trees could cost in all. That includes missed birthdays, since a late count
 // can still be paid.
 pub fn Group.greatest_cost(self) -> Usd {
-  claim result >= @earned_at(:first) + @earned_at(:second) + @earned_at(:third) >= 0
-
   Birthday.all.sum(it => {
     if it.years > @counted_years() { @rates.at(it) * @standing() } else { @earned_at(it) }
   })
 }
 
 pub fn Group.committed(self) -> Usd {
-  claim result == if @approval is :approved { @greatest_cost() } else { 0 }
-
-  // Nobody earns money that wasn't set aside for them.
-  claim result >= @earned_at(:first) + @earned_at(:second) + @earned_at(:third) >= 0
-
   if @is_approved() { @greatest_cost() } else { 0 }
+}
+
+// These stand apart from `committed`, where they would slow the proofs of the store's rules.
+pub proof fn commits_what_it_could_cost(group: Group, today: Date) {
+  spec earned = group.earned_at(:first) + group.earned_at(:second) + group.earned_at(:third)
+  spec rates_to_come = Birthday.all.sum(later => {
+    if every it in group.accepted { it.report.count.birthday.years < later.years } {
+      group.rates.at(later)
+    } else {
+      0
+    }
+  })
+
+  claim group.committed()
+    == if group.approval is :approved { earned + rates_to_come * group.standing() } else { 0 }
+
+  // Nobody earns, or is told to hope for, money that wasn't set aside for them.
+  claim group.committed() >= earned >= 0
+  claim if group.approval is :approved {
+    group.committed() >= earned + Birthday.all.sum(it => group.attainable_at(it, today))
+  }
+}
+
+pub fn Group.commits_more_than(self, earlier: Group) -> Bool {
+  claim result == not @commits_no_more_than(earlier)
+
+  @committed() > earlier.committed()
+}
+
+// This is opaque so that its arithmetic stays out of the proofs of the store's other rules.
+pub spec fn Group.commits_no_more_than(self, earlier: Group) -> Bool {
+  opaque
+
+  @committed() <= earlier.committed()
 }

@@ -148,6 +148,7 @@ pub fn Group.hand_in(edit self, report: Report, replacements: [Planting]) {
       and old @waiting is none
       and (old self).allows(report.count, replacements))
   claim identical(self, Group { ..old self, waiting: @waiting })
+  claim @commits_no_more_than(old self)
   claim identical(@waiting, if succeeds { some(report) } else { old @waiting })
   claim every birthday: Birthday { @earned_at(birthday) == (old self).earned_at(birthday) }
 
@@ -209,6 +210,9 @@ pub fn Group.accept(edit self, report_id: Str, replacements: [Planting], stamp: 
   // This shows that the `where` on Group is never what stops a count.
   claim never panics
   claim @standing() <= old @standing()
+
+  // So a budget never has to stop a count being accepted.
+  claim @commits_no_more_than(old self)
   claim succeeds
     == (old @waiting is some(report)
       and report.id == report_id
@@ -238,6 +242,7 @@ pub fn Group.accept(edit self, report_id: Str, replacements: [Planting], stamp: 
 pub fn Group.dismiss(edit self, report_id: Str, how: Dismissal, stamp: Stamp) {
   claim succeeds == ((old @waiting)?.id == report_id)
   claim identical(self, Group { ..old self, waiting: @waiting, dismissed: @dismissed })
+  claim @commits_no_more_than(old self)
   claim every birthday: Birthday { @earned_at(birthday) == (old self).earned_at(birthday) }
 
   @dismissed.push(Dismissed { report: @waiting_report(report_id), how, stamp })
@@ -248,7 +253,7 @@ pub fn Group.dismiss(edit self, report_id: Str, how: Dismissal, stamp: Stamp) {
 pub fn Group.take_back(edit self, report_id: Str, reason: Reason, stamp: Stamp) -> Birthday {
   spec counted = (old @accepted).last()?.report
   claim succeeds == (counted?.id == report_id and old @waiting is none)
-  claim if succeeds { counted?.count.birthday == result }
+  claim if succeeds { counted?.count.birthday == result and @waiting is none }
   claim identical(self, Group { ..old self, accepted: @accepted, dismissed: @dismissed })
   claim if succeeds {
     every other: Birthday {

@@ -37,8 +37,12 @@ fn budgets_are_kept(before: State, after: State) -> Bool {
   after.partners.all_changes(before.partners, (id, _, _) => after.is_within_budget(id))
     and after.groups.all_changes(before.groups, (_, was, now) => {
       (some(stored), some(later)) = (now, opened(now)) else return true
-      earlier = if was?.owner == stored.owner { opened(was) } else { none }
-      later.committed() <= (earlier?.committed() else 0) or after.is_within_budget(stored.owner)
+      has_grown = match opened(was) {
+        some(earlier) if was?.owner == stored.owner => later.commits_more_than(earlier)
+        else => true
+      }
+
+      not later.is_approved() or not has_grown or after.is_within_budget(stored.owner)
     })
 }
 

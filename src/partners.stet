@@ -32,7 +32,7 @@ export mutation add(_: Staff, edit db: State, edit tx: Tx, details: PartnerDetai
   id = tx.new_id()
   check_name_is_free(db, id, details.name)
   db.partners.insert(id, Partner { details })
-  check_within_budget(db, id)
+  check_within_budget(db, id)  // A proof can't tell that a new id has no groups.
   id
 }
 
@@ -52,6 +52,8 @@ export mutation update(
 
 // An officer's mutation calls this once it has made its edits, which a refusal undoes.
 pub fn check_within_budget(db: State, id: Str) {
+  claim fails == (db.funds(id).budget is some(budget) and db.funds(id).committed > budget)
+
   left = db.funds(id).left() else return
   if left < 0 {
     cents = -left.units

@@ -81,7 +81,9 @@ export mutation accept(staff: Staff, edit db: State, edit tx: Tx, group_id: Text
   officer = User.of_staff(staff)
   var found = access.group(db, officer, group_id)
   replacements = access.replacements_for(db, officer, group_id)
+  spec earlier = found.row
   found.row.accept(id, replacements, Stamp { by: tx.user_id, at: tx.now })
+  prove found.row.planting == earlier.planting  // for the proof of the rule about age
   db.groups.put(group_id, Private(found.partner_id, found.row))
 }
 

@@ -121,11 +121,13 @@ fn counts_are_timely(before: State, after: State, tx: Tx) -> Bool {
   after.groups.all_changes(before.groups, (_, was, now) => {
     later = opened(now) else return true
     report = later.waiting else return true
-    count = report.count
-    opened(was)?.waiting == report
-      or (latest_birthday(later.planting.planted_on, count.counted_on) == count.birthday
-        and not today.is_in_future(count.counted_on, tx.now))
+    opened(was)?.waiting == report or is_timely(later.planting, report.count, tx.now)
   })
+}
+
+pub fn is_timely(planting: Planting, count: Count, now: Moment) -> Bool {
+  latest_birthday(planting.planted_on, count.counted_on) == count.birthday
+    and not today.is_in_future(count.counted_on, now)
 }
 
 fn counts_are_reviewed(before: State, after: State, tx: Tx) -> Bool {

@@ -9,7 +9,7 @@ import server/private_rows { Private }
 import server/saved_state { Tx }
 import server/store
 import ./roles { Role }
-import ../share/details { PartnerDetails, PlotDetails, Transfer }
+import ../share/details { Count, PartnerDetails, Planting, PlotDetails, Transfer }
 import ../share/funds { Funds }
 import ../share/words { Name }
 import ./group { Accepted, ApprovalStep, Correction, Group, RemovedGroup, Report, Stamp }
