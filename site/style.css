@@ -15,6 +15,7 @@
 .flow > .stats { margin-block-end: 1.75rem }
 .card.stack > p, .review > .stats, .birthday > p { max-width: none; margin: 0 }
 .review { --gap: .75rem }
+.funds { grid-template-columns: repeat(auto-fit, minmax(min(15rem, 100%), 1fr)) } /* with room for a billion dollars */
 
 /* Forms */
 .form-dialog { width: 32rem }

@@ -29,7 +29,7 @@ pub view PlantingCard(waiting: WaitingPlanting) {
 fn title_of(waiting: WaitingPlanting) -> Text { "{waiting.plot_name}, Group {waiting.number}" }
 
 view Cost(waiting: WaitingPlanting) {
-  <dl class="stats">
+  <dl class="stats funds">
     <Figure label="Planted" value={waiting.planting.trees.with_commas()}>
       "on {locale.date(waiting.planting.planted_on)}"
     </Figure>
