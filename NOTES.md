@@ -45,7 +45,7 @@ Trees and money:
 - Dates are the partner's word, and old plantings may be entered. The officer is warned on the planting, and on each count, of a group that was recorded or corrected more than 90 days after its date.
 - Review lists the plantings that await approval and then the counts, and its number includes both. A planting shows any group that it replaces, what it would commit and what's left, and warns of rates that are no longer the partner's.
 - An officer returns a waiting or approved planting with a reason. The partner can correct it, send it again unchanged or remove it, and until then it can't be approved. Saving a planting with no change isn't a correction.
-- An unapproved group shows its state and any reason in place of its birthdays, and the list of plots marks its plot. It's left out of every figure and chart, and of Next counts. It still uses up gaps, and can be given replacements. Its birthdays and rates don't depend on when it's approved.
+- An unapproved group shows its state and any reason in place of its birthdays, and the list of plots marks its plot. It's left out of every figure and chart, and of Next counts, and the overview says how many are. It still uses up gaps, and can be given replacements. Its birthdays and rates don't depend on when it's approved.
 - A budget is one total for all time, from $0 to $1,000,000,000 in whole cents. With none there's no ceiling. Left is the budget less Committed, and an approval, a taking back or a budget that would put it below zero is told by how much it's short.
 - Officers see Budget, Committed and Left in the list of partners, and a partner's people see their own on their overview.
 - A count belongs to the latest birthday that the trees had reached on the day it was made. There's no deadline for handing it in, and none at all for the 3rd birthday. The officer is warned if it came in more than 90 days later.

@@ -3,8 +3,8 @@
 A web app for a conservation program that pays its planting partners for the trees that survive.
 
 - **Partners** record their plots and plantings, and hand in a count, with a photo if they like, at each group's first, second and third birthday. Trees that fill gaps are a new group, with birthdays of their own.
-- **Program officers** agree each partner's rates, accept or return the counts, and record payments.
-- **Both** see survival curves, the counts that are due, and what has been earned, paid and could still be earned. A partner sees only its own.
+- **Program officers** agree each partner's rates and budget, approve or return its plantings, accept or return the counts, and record payments. A planting takes no count, and is in no figure, until it's approved.
+- **Both** see survival curves, the counts that are due, and what has been earned, paid and could still be earned, and how much of a budget is committed and left. A partner sees only its own.
 
 One gap takes one replacement, but **the dates are the partner's word.** Replacements that are dated after a count which included them, or recorded as a first planting, get past that rule. The officer is warned of a planting that was recorded or corrected more than 90 days after its date, and only a visit can tell more.
 
@@ -22,52 +22,60 @@ To check a change, run `stet prove --thorough` and `stet test --thorough --scrip
 For every mutation, including any that's added later (`State.rules` and `State.invariants` in src/state.stet):
 - A birthday is paid at most once, by an officer, to the group's partner, for exactly its own accepted count times its rate. The payment and that count then never change.
 - A count is only accepted by an officer who didn't hand it in, and just as it was handed in. Only its partner withdraws it, and only an officer returns it.
+- Every new or corrected planting awaits approval. Only an officer who didn't record or correct it approves it, and replacements only while the group that they replace is approved. Only an officer returns it, and only its partner sends it again.
+- Each approval, return and sending again is kept, with who did it and when.
+- No change to a budget, and none that has a group commit more, leaves its partner's Committed above the budget. Committed is added up by an index of the store's, and that it covers the right groups is only tested.
 - While its group exists, a count is never edited or dropped, and no other count in that group gets its id.
-- A removed group is kept just as it was, with who removed it and when. It only goes when its plot does, and neither goes if one of its counts was returned.
+- A removed group is kept just as it was, with who removed it and when. It only goes when its plot does, and neither goes if its planting or one of its counts was ever returned.
 - Each planting, correction, count, decision and payment bears the name of whoever recorded it, and the time. A planting only changes by a correction, which keeps what it was before.
 - A count is for the latest birthday that its trees had reached on its date, which isn't in the future.
 - Replacements are dated at least a day after the group that they replace, and are on its plot. No group changes its plot or what it replaces.
 - A group is on a plot of its own partner's. Plots and people are only given to a partner that exists, and no partner is removed.
-- Only a partner's own people change its plots and plantings, or hand in its counts. Only officers set rates and place people.
+- Only a partner's own people change its plots and plantings, or hand in its counts. Only officers set rates and budgets, and place people.
 - A group keeps the rates that it began with, and its planting can't change while it has a waiting or accepted count. It only gains trees while those are its partner's rates.
 
-For the life of a count (src/group.stet, src/gaps.stet and share/birthday.stet):
-- A group takes a count exactly when none is waiting, and the count is no more than the planting and every accepted count, leaves room for the replacements planted by its day, is for a later birthday, and was made at that age.
+For the life of a planting and a count (src/approving.stet, src/group.stet, src/gaps.stet and share/birthday.stet):
+- Budget aside, a planting can be approved exactly when it's awaiting that, isn't the officer's own work, and replaces no unapproved group. It can be returned exactly when it hasn't been already and has no waiting or accepted count, and sent again exactly when it's returned.
+- A group takes a count exactly when it's approved, none is waiting, and the count is no more than the planting and every accepted count, leaves room for the replacements planted by its day, is for a later birthday, and was made at that age.
 - It lets such a count be accepted exactly when that's the one waiting, and by someone else. Accepting keeps its counts from rising.
 - If a group's replacements fit, it has room for more exactly when they all still would, in its planting and beside each waiting or accepted count. Finding a group's replacements, here and for a count, is only tested.
 - A birthday falls a whole number of years after the planting date that it's worked out from.
 
-For the totals (src/earnings.stet, src/milestones.stet, src/portfolio.stet and share/totals.stet):
-- A group has earned its accepted counts times their rates. It could still earn its standing trees times the rates of its later birthdays that aren't missed. No count could earn more, except one for a missed birthday that was made before today. Those two and what's out of reach add up to what it would earn if every tree lived.
+For the totals (src/earnings.stet, src/milestones.stet, src/portfolio.stet, share/funds.stet and share/totals.stet):
+- An unapproved group commits nothing, and is sent to the page with no totals, birthdays or points for a curve.
+- An approved group commits what it has earned, plus its standing trees times the rates of the birthdays after its latest accepted count. That's never less than what it has earned and could still earn, so it's never paid more. Handing in, accepting, returning or withdrawing a waiting count never raises it. Left is the budget less Committed.
+- An approved group has earned its accepted counts times their rates. It could still earn its standing trees times the rates of its later birthdays that aren't missed. No count could earn more, except one for a missed birthday that was made before today. Those two and what's out of reach add up to what it would earn if every tree lived.
 - A birthday that's still to be counted is missed exactly when the next has come, and it has no count that's waiting or shown as returned. Which count is shown as returned is only tested.
 - Earned, paid, owed, could still earn and out of reach are never below zero, and no more trees stand than were planted. That holds for a group, a plot and the overview.
 
 For who sees what (src/privacy.stet and src/access.stet):
 - A stored plot, group or payment opens only for an officer or that partner's people. The compiler checks that only the rules and invariants have another way to look inside one.
 - A partner's list of plots has all of its own, and no others.
+- `access.funds`, which gives the screens their Budget, Committed and Left, only answers an officer or that partner's people. That no query goes round it is only tested.
 - Looking up another partner, or its plot, group or photo, gets the same refusal as one that doesn't exist.
 
 The proofs trust Stet's store, and its word for who is calling and in what role. They can't show that a date or a count is true, that trees which were recorded as a first planting aren't really replacements, or that two accounts are two people. The rules about changes say nothing of what an earlier release saved.
 
 ## What's checked as it runs
 - The rules for every mutation are checked again at each change, which saves nothing if it breaks one. Three more are only checked that way: that only an officer sets someone else's name, that an officer isn't placed with a partner, and that no change gives a group more replacements than gaps. What an earlier release saved beyond that may stay, but not grow.
-- A group's type checks that its accepted counts never rise, whichever code changes it.
+- A group's type checks that its accepted counts never rise, and that it only has a waiting or accepted count while it's approved, whichever code changes it.
 - A count's id is random, and each hand-in checks that it's new to the group. The proof about ids rests on that check.
 - Removing a plot checks that none of its removed groups is left behind. The proof that they keep their plot rests on that check.
-- A new release doesn't start on a group, removed or not, that isn't on its own partner's plot, a plot or placement whose partner is missing, or a payment that wasn't earned.
+- A new release doesn't start on a group, removed or not, that isn't on its own partner's plot, a plot or placement whose partner is missing, a payment that wasn't earned, or a partner that's over its budget.
 
 ## What's only tested
-- That the server accepts a valid request, and that its totals cover the right groups and payments. src/portfolio.tests compares both with a plain model, for replacements, corrections, removals, counts and payments.
-- Everything on the page, and the curves, what's due, the officer's warnings, the history, the ledger, the spreadsheet and the list of partners.
+- That the server accepts a valid request, and that its totals cover the right groups and payments. src/portfolio.tests compares both with a plain model, for approvals, budgets, replacements, corrections, removals, counts and payments.
+- Everything on the page, and the curves, what's due, the order of Review, the officer's warnings, the history, the ledger, the spreadsheet and the list of partners.
 - That nothing else in a reply or a refusal tells one partner about another, such as a number or an order. The id of a plot or group does show when it was made, and whether another record was made in the same millisecond.
 - That a planting or a payment isn't dated in the future, that a payment isn't dated before its count, that names differ, and that a group's number isn't used again.
 - Which day counts as today, and the wording of refusals.
-- Out-of-date screens, people acting at once, lost replies, crashes and restarts.
-- That the server answers each screen quickly, with 2,000 groups on one plot, 1,000 removed from another, and 500 other plots (test/large.py).
+- Out-of-date screens, such as a decision on a planting that has since changed, people acting at once, lost replies, crashes and restarts.
+- That data from before approvals opens with its groups approved and no budgets (src/old_data.tests).
+- That the server answers each screen quickly, with 2,000 groups on one plot, 1,000 removed from another, 2,000 awaiting approval on a third, and 500 other plots (test/large.py).
 - Joining, signing in, invitations and giving out roles.
 
 ## Reading the code
-Start with src/group.stet, which has the life of a count, and src/gaps.stet, which limits replacements. src/state.stet, src/rules.stet and src/invariants.stet have the tables and their rules, src/access.stet says who may see what, and src/portfolio.stet works out the figures. The page is in site/src/, and share/ has what both sides use. src/cast.tests has the people and trees that most tests start from.
+Start with src/group.stet, which has the life of a count, src/approving.stet, which has that of a planting, and src/gaps.stet, which limits replacements. src/state.stet, src/rules.stet and src/invariants.stet have the tables and their rules, src/access.stet says who may see what, and src/portfolio.stet works out the figures. The page is in site/src/, and share/ has what both sides use. src/cast.tests has the people and trees that most tests start from.
 
 The page uses Stet's look, data tables, dialogs, menus, tabs, toasts, tooltips, icons and zoomable picture. It draws its own charts, since there's no part for them. It leaves out `uploads`, which sends each file by itself, because a photo has to be saved with its count. It leaves out `combobox`, since its only choices are short lists of roles and partners.
 
