@@ -7,7 +7,7 @@ import ./account { joined, signed_in }
 import ./main { play }
 import ./people { Placement, invited, still_invited }
 import ./partners { add_partner, set_budget, usual_terms }
-import ./cast { Cast, acacias, add_plot, approve, count_of, plot_named, seen_by }
+import ./cast { Cast, acacias, add_plot, count_of, plot_named }
 import ./plots
 import ./plantings
 import ./counts
@@ -175,7 +175,8 @@ fn invite_and_think_again(admin: TestClient, name: Str) {
   admin.send(Server.people.withdraw(id))
 }
 
-// Makes the calls whose inputs have to agree with each other, which the test can't make up.
+// Makes the calls whose inputs have to agree with each other, which the test can't make up. The
+// revisions are written out, since reading each from its plot makes the search slower.
 fn report_everything(user: TestClient, officer: TestClient, partner_id: Str, name: Str) {
   (plot, planting) = (plot_named("Plot of {name}"), acacias(100, "2025-01-10"))
   user.send(Server.plots.remove(add_plot(user, plot.name), Seen.of(plot)))
@@ -183,11 +184,9 @@ fn report_everything(user: TestClient, officer: TestClient, partner_id: Str, nam
   _ = user.send(Server.plots.update(plot_id, Edit.of(plot, plot)))
 
   first = user.send(Server.plantings.record(plot_id, none, acacias(900, "2024-01-10")))
-  officer.send(
-    Server.review.return_planting(first, seen_by(officer, plot_id, first), "No, {name}.")
-  )
-  user.send(Server.plantings.send_again(first, seen_by(user, plot_id, first)))
-  approve(officer, plot_id, first)
+  officer.send(Server.review.return_planting(first, Seen.of(0), "No, {name}."))
+  user.send(Server.plantings.send_again(first, Seen.of(1)))
+  officer.send(Server.review.approve_planting(first, Seen.of(2)))
   second = user.send(Server.plantings.record(plot_id, first, planting))
   _ = user.send(Server.plantings.correct(second, Edit.of(planting, planting)))
   user.send(Server.plantings.remove(second, Seen.of(planting)))
@@ -213,7 +212,7 @@ fn report_everything(user: TestClient, officer: TestClient, partner_id: Str, nam
   photo = photo_named(name)
   for is_accepted in [true, false] {
     id = user.send(Server.plantings.record(plot_id, none, planting))
-    approve(officer, plot_id, id)
+    officer.send(Server.review.approve_planting(id, Seen.of(0)))
     report_id = user.send(Server.counts.hand_in(id, count_of(:first, 90, "2026-01-10"), photo))
     expect user.get("/photos/{id}/{report_id}").status() == 200
     if is_accepted { officer.send(Server.review.accept(id, report_id)) }
