@@ -3,14 +3,16 @@
 part approving
 part earnings
 part gaps
+part raising
 
-import calls
+import calls { Seen }
 import time { Date }
 import server/backend_uploads { SavedFile }
 import ../share/approval { Approval }
 import ../share/birthday { Birthday, latest_birthday }
 import ../share/details { Alive, Count, Planting }
-import ../share/money { Rates, Usd }
+import ../share/money { Rate, Rates, Usd }
+import ../share/raise_offer { RaiseOffer }
 import ../share/words { Reason }
 
 // Who did something, by their user id, and when.
@@ -32,12 +34,14 @@ pub data Correction { was: Planting, stamp: Stamp }
 // A planting being approved, returned or sent again. `version` is how many corrections it had had.
 pub data ApprovalStep { to: Approval, version: Int, stamp: Stamp }
 
+pub data Raise { was: Rates, now: Rates, stamp: Stamp }
+
 pub data Group {
   plot_id: Text,
   number: Int,      // People know it by this, as in "Group 2".
   replaces: Text?,  // the id of the group whose gaps it fills
   planting: Planting,
-  rates: Rates,
+  rates: Rates,  // as raised
   recorded: Stamp,
   corrections: List<Correction> = [],
   accepted: List<Accepted> = [],
@@ -45,6 +49,7 @@ pub data Group {
   dismissed: List<Dismissed> = [],
   approval: Approval = :approved,  // The default is for groups that an earlier release saved.
   approval_steps: List<ApprovalStep> = [],
+  raises: List<Raise> = [],
 }
   where only_dwindles(planting.trees, accepted)
     and (approval is :approved or (waiting is none and accepted.is_empty()))

@@ -108,3 +108,48 @@ test "a skipped birthday earns nothing, and a waiting count changes nothing" {
   expect Birthday.all.map(it => group.earned_at(it)) == [0, 450.00, 0]
   expect Birthday.all.map(it => group.attainable_at(it, date("2027-03-01"))) == [0, 0, 750.00]
 }
+
+// What a group would be offered on a day, if its partner paid $0.60, $0.90 and $1.50.
+fn offer_on(group: Group, day: Str) -> (Rates, Usd)? {
+  offer = try group.raise_offer(Rates { first: 0.60, second: 0.90, third: 1.50 }, date(day))
+  (offer.now, offer.rise)
+}
+
+test "a birthday can be raised until the day before it, whether or not it's then counted" {
+  group = new_group()
+  expect offer_on(group, "2025-01-09") == (Rates { first: 0.60, second: 0.90, third: 1.50 }, 500)
+  expect offer_on(group, "2025-01-10") == (Rates { first: 0.50, second: 0.90, third: 1.50 }, 400)
+  expect offer_on(group, "2027-01-09") == (Rates { first: 0.50, second: 0.75, third: 1.50 }, 250)
+  expect offer_on(group, each("2027-01-10", "9000-01-01")) is none
+}
+
+test "tomorrow's birthday keeps its rate while it has a waiting or accepted count" {
+  var group = new_group()
+  later_ones = Rates { first: 0.50, second: 0.90, third: 1.50 }
+  group.hand_in(report_of(:first, 800), [])
+  expect offer_on(group, "2025-01-09") == (later_ones, 400)
+  group.accept("first", [], stamp_of("olga"))
+  expect offer_on(group, "2025-01-09") == (later_ones, 320)
+  _ = group.take_back("first", "Count again.", stamp_of("olga"))
+  expect offer_on(group, "2025-01-09") == (Rates { ..later_ones, first: 0.60 }, 500)
+}
+
+test "a group with no trees left can be raised, which adds nothing" {
+  expect offer_on(counted_group([(:first, 0)]), "2026-06-01")
+    == (Rates { first: 0.50, second: 0.75, third: 1.50 }, 0)
+}
+
+// Raises a group to `agreed`, as it's offered on the stamp's day.
+pub fn raised(group: Group, agreed: Rates, stamp: Stamp = stamp_of("olga")) -> Group {
+  var trees = copy group
+  offer = trees.raise_offer(agreed, time.date(stamp.at)) else panic("there's a rate to raise")
+  trees.raise(agreed, Seen.of(offer), stamp)
+  trees
+}
+
+test "a raise takes only the higher rates, and keeps what they were" {
+  stamp = Stamp { by: "olga", at: date("2024-06-01").start_of_day() }
+  group = raised(new_group(), Rates { first: 0.40, second: 0.75, third: 2.00 }, stamp)
+  expect group.rates == Rates { first: 0.50, second: 0.75, third: 2.00 }
+  expect group.raises == [Raise { was: new_group().rates, now: group.rates, stamp }]
+}
