@@ -80,6 +80,10 @@ export mutation remove(user: User, edit db: State, id: Text, seen: Seen<PlotDeta
     )
   }
 
+  if history.any(it => not it.row.group.raises.is_empty()) {
+    fail calls.invalid("This plot's history has a raise, so it can't be removed.")
+  }
+
   spec earlier = db.removed_groups
   for removed in history {
     // So far, the loop has only dropped groups that may go with this plot.

@@ -31,16 +31,37 @@ fn only_own_groups(before: State, after: State, tx: Tx) -> Bool {
   })
 }
 
-fn rates_are_kept(before: State, after: State) -> Bool {
+fn rates_never_fall(before: State, after: State) -> Bool {
   after.groups.all_changes(before.groups, (_, was, now) => {
-    stored = now else return true
-    agreed = if was is none {
-      before.partners.get(stored.owner)?.details.rates
-    } else {
-      opened(was)?.rates
-    }
+    (some(stored), some(later)) = (now, opened(now)) else return true
+    earlier =
+      opened(was) else return later.rates == before.partners.get(stored.owner)?.details.rates
+    later.rates.first >= earlier.rates.first
+      and later.rates.second >= earlier.rates.second
+      and later.rates.third >= earlier.rates.third
+  })
+}
 
-    opened(now)?.rates == agreed
+fn raises_are_agreed(before: State, after: State, tx: Tx) -> Bool {
+  after.groups.all_changes(before.groups, (_, was, now) => {
+    (some(stored), some(earlier), some(later)) = (was, opened(was), opened(now)) else return true
+    if later.rates == earlier.rates { return true }
+    agreed = before.partners.get(stored.owner)?.details.rates else return false
+    is_officer(tx) and earlier.is_approved() and later.is_approved() and Birthday.all.all(it => {
+      later.rates.at(it) == earlier.rates.at(it)
+        or (later.rates.at(it) == agreed.at(it) and earlier.has_ahead(it, time.date(tx.now)))
+    })
+  })
+}
+
+fn raises_are_kept(before: State, after: State, tx: Tx) -> Bool {
+  after.groups.all_changes(before.groups, (_, was, now) => {
+    later = opened(now) else return true
+    earlier = opened(was) else return later.raises.is_empty()
+    if later.rates == earlier.rates { return later.raises == earlier.raises }
+    stamp = Stamp { by: tx.user_id, at: tx.now }
+    has_one_more(later.raises, earlier.raises)
+      and later.raises.last() == Raise { was: earlier.rates, now: later.rates, stamp }
   })
 }
 
@@ -303,7 +324,7 @@ fn removed_groups_are_kept(before: State, after: State) -> Bool {
 
 pub fn may_go_with(removed: Private<RemovedGroup>?, plot_id: Str) -> Bool {
   trees = opened(removed)?.group else return false
-  trees.plot_id == plot_id and not trees.has_returns()
+  trees.plot_id == plot_id and not trees.has_returns() and trees.raises.is_empty()
 }
 
 pub fn has_own_stamp(payment: Private<Payment>?, tx: Tx) -> Bool {

@@ -12,7 +12,7 @@ import ./roles { Role }
 import ../share/details { Count, PartnerDetails, Planting, PlotDetails, Transfer }
 import ../share/funds { Funds }
 import ../share/words { Name }
-import ./group { Accepted, ApprovalStep, Correction, Group, RemovedGroup, Report, Stamp }
+import ./group { Accepted, ApprovalStep, Correction, Group, Raise, RemovedGroup, Report, Stamp }
 import ./today
 import ../share/birthday { Birthday, latest_birthday }
 import ../share/money { Usd }
@@ -145,8 +145,23 @@ pub State is saved_state.Stored {
     )
     proved require kept_ownership
 
-    kept_rates = tx.keeps_rule("a group keeps its first rates", rates_are_kept(before, after))
+    kept_rates = tx.keeps_rule(
+      "a group begins at its partner's rates, and they never fall",
+      rates_never_fall(before, after),
+    )
     proved require kept_rates
+
+    kept_raising = tx.keeps_rule(
+      "only an officer raises an approved group's rates, to its partner's, for birthdays to come",
+      raises_are_agreed(before, after, tx),
+    )
+    proved require kept_raising
+
+    kept_raises = tx.keeps_rule(
+      "each raise is kept, with the old and new rates, who made it and when",
+      raises_are_kept(before, after, tx),
+    )
+    proved require kept_raises
 
     kept_terms = tx.keeps_rule(
       "trees are only added at their partner's current rates",
@@ -221,7 +236,7 @@ pub State is saved_state.Stored {
     proved require kept_corrections
 
     kept_history = tx.keeps_rule(
-      "a removed group is kept as it was, and only goes with its plot if nothing was returned",
+      "a removed group is kept as it was, and only goes with its plot if nothing was returned or raised",
       removals_are_recorded(before, after, tx) and removed_groups_are_kept(before, after),
     )
     proved require kept_history

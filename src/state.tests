@@ -6,7 +6,7 @@ import ./group { Dismissal, Dismissed, Report, counted_group, new_group, report_
 import ./partners { usual_terms }
 import ../share/approval { Approval }
 import ../share/details { Alive, Planted, Planting }
-import ../share/money { Budget }
+import ../share/money { Budget, Rates }
 import ../share/words { Reference }
 
 // Ann works for Roots, and Bo for Canopy. Roots has a group at each stage, which its id names.
@@ -49,6 +49,12 @@ fn sample_state() -> State {
 
   db.plots.put("refused", Private("roots", Plot { details: plot_named("Glade") }))
   db.removed_groups.put("refused", removed(Group { ..returned_group(), plot_id: "refused" }))
+  db.plots.put("raised", Private("roots", Plot { details: plot_named("Glade") }))
+  db.removed_groups.put("raised", removed(Group {
+    ..with_raise(new_group(), third_raised),
+    plot_id: "raised",
+  }))
+
   db
 }
 
@@ -201,13 +207,97 @@ test "only a partner's own people report its trees" {
   expect removing(user_id, "new", removed(new_group())) == broken
 }
 
+const floor_rule = "a group begins at its partner's rates, and they never fall"
+
+const raising_rule =
+  "only an officer raises an approved group's rates, to its partner's, for birthdays to come"
+
 test "a group keeps the rates that its partner had at first" {
-  rule = "a group keeps its first rates"
   var richer = new_group()
   richer.rates.third = 9
-  expect saving("ann", each("new", "another"), richer) == rule
-  expect saving("olga", "new", richer) == rule
+  expect saving("ann", "another", richer) == floor_rule
+  expect saving(each("ann", "olga"), "new", richer) == raising_rule
   expect saving("olga", "another", richer) == ownership_rule
+}
+
+test "a group's rates never fall, even to its partner's" {
+  rates = each(
+    Rates { ..higher, first: 0.49 },
+    Rates { ..higher, second: 0.74 },
+    Rates { ..higher, third: 1.24 },
+  )
+  expect saving(each("ann", "olga"), "new", with_raise(new_group(), rates)) == floor_rule
+  expect saving("olga", "on old terms", with_raise(group_on_old_terms(), new_group().rates))
+    == floor_rule
+}
+
+const higher = Rates { first: 0.60, second: 0.90, third: 1.50 }
+
+// On the stamps' day, only a sample group's third birthday is still to come.
+const third_raised = Rates { first: 0.50, second: 0.75, third: 1.50 }
+
+fn with_raise(trees: Group, rates: Rates, stamp: Stamp = stamp_of("olga")) -> Group {
+  Group { ..trees, rates, raises: trees.raises + [Raise { was: trees.rates, now: rates, stamp }] }
+}
+
+// Returns the first rule that a change to a group breaks, once its partner's rates are `higher`.
+fn raising(user_id: Str, was: Group, now: Group) -> Text? {
+  var before = sample_state(), roots = Partner { details: usual_terms("Roots") }
+  roots.details.rates = higher
+  before.partners.put("roots", roots)
+  before.groups.put("another", Private("roots", was))
+  editing_from(before, user_id, db => db.groups.put("another", Private("roots", now)))
+}
+
+test "only an officer raises a group's rates, and only while it's approved" {
+  trees = new_group()
+  expect raising("olga", trees, with_raise(trees, third_raised)) is none
+  expect raising("ann", trees, with_raise(trees, third_raised, stamp_of("ann"))) == raising_rule
+  for was in [unapproved_group(), returned_group()] {
+    expect raising("olga", was, with_raise(was, third_raised)) == raising_rule
+    expect raising("olga", was, with_raise(stepped(was, :approved), third_raised)) == raising_rule
+  }
+
+  expect raising("olga", trees, with_raise(stepped(trees, :returned("No.")), third_raised))
+    == raising_rule
+}
+
+test "a raise is to the partner's rate, for a birthday that has neither come nor been counted" {
+  rates = each(
+    Rates { ..third_raised, third: 1.51 },
+    Rates { ..third_raised, third: 1.49 },
+    Rates { ..third_raised, first: 0.60 },
+    Rates { ..third_raised, second: 0.90 },
+  )
+  expect raising("olga", new_group(), with_raise(new_group(), rates)) == raising_rule
+  for was in [
+    counted_group([(:third, 800)]),
+    Group { ..new_group(), waiting: report_of(:third, 800) },
+  ] {
+    expect raising("olga", was, with_raise(was, third_raised)) == raising_rule
+  }
+}
+
+test "no raise vanishes from a group's history, or is made up for it" {
+  rule = "each raise is kept, with the old and new rates, who made it and when"
+  once = with_raise(new_group(), Rates { ..third_raised, third: 1.30 })
+  twice = with_raise(once, third_raised)
+  expect raising("olga", once, twice) is none
+  expect raising("olga", once, Group { ..once, rates: third_raised }) == rule
+  expect raising("olga", once, with_raise(Group { ..once, raises: [] }, third_raised)) == rule
+  expect raising("olga", once, with_raise(once, once.rates)) == rule
+  expect raising(each("ann", "olga"), once, Group { ..once, raises: [] }) == rule
+  expect saving("ann", "another", Group { ..unapproved_group(), raises: once.raises }) == rule
+  for stamp in false_stamps("olga") {
+    expect raising("olga", once, with_raise(once, third_raised, stamp)) == rule
+  }
+
+  for position in 0..2 {
+    var wrong_old = copy twice, wrong_new = copy twice
+    wrong_old.raises[position].was.third = 1
+    wrong_new.raises[position].now.third = 9
+    for rewritten in [wrong_old, wrong_new] { expect raising("olga", once, rewritten) == rule }
+  }
 }
 
 test "trees are only added at their partner's current rates" {
@@ -543,7 +633,7 @@ test "no step of an approval vanishes from a group's history, or is made up for 
 }
 
 const history_rule =
-  "a removed group is kept as it was, and only goes with its plot if nothing was returned"
+  "a removed group is kept as it was, and only goes with its plot if nothing was returned or raised"
 
 test "a removed group is kept as it was, with who removed it and when" {
   withdrawn = dismissed_by("ann", :withdrawn)
@@ -563,8 +653,8 @@ test "a removed group isn't edited or made up" {
   expect editing("ann", db => db.removed_groups.put(id, removed(new_group()))) == history_rule
 }
 
-test "a removed group only goes with its plot, and only if nothing was returned" {
-  id = each("cleared", "disputed", "refused")
+test "a removed group only goes with its plot, and only if nothing was returned or raised" {
+  id = each("cleared", "disputed", "refused", "raised")
   broken: Text? = if id == "cleared" { none } else { history_rule }
   expect editing("ann", db => {
     db.removed_groups.remove(id)
@@ -618,6 +708,11 @@ test "a partner's groups commit no more than its budget" {
   for (id, trees, broken) in cases {
     expect editing_from(full, "olga", db => db.groups.put(id, Private("roots", trees))) == broken
   }
+
+  roots.details.rates = higher
+  full.partners.put("roots", roots)
+  dearer = Private("roots", with_raise(new_group(), third_raised))
+  expect editing_from(full, "olga", db => db.groups.put("new", dearer)) == rule
 }
 
 test "a release wouldn't start on a payment that its group hasn't earned" {
