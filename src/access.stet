@@ -10,6 +10,7 @@ import ./group { Group, RemovedGroup }
 import ../share/birthday { Birthday }
 import ../share/details { Planting }
 import ../share/funds { Funds }
+import ../share/money { Rates }
 
 pub fn is_officer(user: User) -> Bool { user.role >= Role.officer.rank() }
 
@@ -36,6 +37,11 @@ pub fn funds(db: State, user: User, partner_id: Str) -> Funds? {
   } else {
     none
   }
+}
+
+// The rates that this person may raise a partner's groups to. Only an officer has any.
+pub fn rates_to_offer(db: State, user: User, partner_id: Str) -> Rates? {
+  if is_officer(user) { db.partners.get(partner_id)?.details.rates } else { none }
 }
 
 // Returns the id of the partner that this person may report for, or tells them why there's none.

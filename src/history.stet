@@ -2,7 +2,7 @@
 import server/backend { User }
 import ../share/birthday { Birthday }
 import ../share/details { Count, Planting }
-import ../share/money { Usd }
+import ../share/money { Rates, Usd }
 import ./access
 import ./account
 import ./group { Group, Stamp }
@@ -14,6 +14,7 @@ pub type Deed =
   | approved(Planting)
   | returned_planting(planting: Planting, reason: Text)
   | sent_again
+  | raised(was: Rates, now: Rates)
   | handed_in(Count)
   | accepted(Count)
   | returned(count: Count, reason: Text)
@@ -78,6 +79,7 @@ fn planting_deeds(trees: Group) -> List<(Stamp, Deed)> {
 
 fn deeds_of(trees: Group) -> List<(Stamp, Deed)> {
   var deeds = planting_deeds(trees)
+  for raise in trees.raises { deeds.push((raise.stamp, :raised(raise.was, raise.now))) }
   for dismissed in trees.dismissed {
     count = dismissed.report.count
     deeds.push((dismissed.report.handed_in, :handed_in(count)))

@@ -7,6 +7,7 @@ import ../share/approval { Approval }
 import ../share/birthday { Birthday }
 import ../share/details { Planting, PlotDetails }
 import ../share/money { Usd }
+import ../share/raise_offer { RaiseOffer }
 import ../share/totals { Totals }
 import ./access { Found }
 import ./group { Group }
@@ -24,6 +25,7 @@ pub data ShownGroup {
   approval: Approval,
   revision: Int,
   has_counts: Bool,
+  raise: RaiseOffer?,  // if this person can make one
   milestones: List<Milestone>,  // empty until it's approved
   curve: Curve,
   totals: Totals,
@@ -77,6 +79,7 @@ pub fn show_group(db: State, user: User, found: Found<Group>, now: Moment) -> Sh
   payments = payments_for(db, user, found)
   replacements = access.replacements_for(db, user, found.id)
   birthdays: [Birthday] = if trees.is_approved() { Birthday.all } else { [] }
+  agreed = access.rates_to_offer(db, user, found.partner_id)
   paid = payments.sum(it => it?.amount else 0)
   ShownGroup {
     id: found.id,
@@ -88,6 +91,7 @@ pub fn show_group(db: State, user: User, found: Found<Group>, now: Moment) -> Sh
     approval: trees.approval,
     revision: trees.revision(),
     has_counts: trees.has_counts(),
+    raise: if agreed is some(rates) { trees.raise_offer(rates, today) } else { none },
     milestones: birthdays.map(it => Milestone(trees, it, payments[Int(it)], today)),
     curve: curve_of(trees),
     totals: if trees.is_approved() { totals_of(trees, today, paid) } else { Totals {} },

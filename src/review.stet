@@ -1,4 +1,4 @@
-// An officer's decisions on counts and plantings.
+// An officer's decisions on counts, plantings and raises.
 import calls { Seen }
 import time { Date }
 import server/backend { Now, Staff, Tx, User }
@@ -6,6 +6,7 @@ import server/private_rows { Private }
 import ../share/details { Planting }
 import ../share/funds { Funds }
 import ../share/money { Rates, Usd }
+import ../share/raise_offer { RaiseOffer }
 import ../share/words { Reason }
 import ./access { Found }
 import ./group { Group, Stamp }
@@ -203,4 +204,22 @@ export mutation return_planting(
   seen.check_unchanged(found.row.revision())
   found.row.return_planting(reason, Stamp { by: tx.user_id, at: tx.now })
   db.groups.put(id, Private(found.partner_id, found.row))
+}
+
+// ## Raises
+
+// Passes the partner's higher rates on to a group's birthdays that are still to come.
+export mutation raise_rates(
+  staff: Staff,
+  edit db: State,
+  edit tx: Tx,
+  id: Text,
+  seen: Seen<RaiseOffer>,
+) {
+  officer = User.of_staff(staff)
+  var found = access.group(db, officer, id)
+  agreed = access.partner(db, officer, found.partner_id).details.rates
+  found.row.raise(agreed, seen, Stamp { by: tx.user_id, at: tx.now })
+  db.groups.put(id, Private(found.partner_id, found.row))
+  partners.check_within_budget(db, found.partner_id)
 }

@@ -2,7 +2,7 @@
 import locale
 import ../../share/details { Count }
 import ../../src/history { Deed, Event }
-import ./wording { dollars, planting_text }
+import ./wording { dollars, planting_text, rates_text }
 
 const shown_at_first = 8
 
@@ -37,6 +37,7 @@ fn deed_text(deed: Deed) -> Text {
     :returned_planting(planting, _) =>
       "returned the planting of {planting.trees.with_noun("tree", "trees")}."
     :sent_again => "sent the planting again."
+    :raised(was, now) => "raised the rates from {rates_text(was)} to {rates_text(now)}."
     :handed_in(count) => "handed in {count_text(count)}."
     :accepted(count) => "accepted {count_text(count)}."
     :returned(count, _) => "returned {count_text(count)}."

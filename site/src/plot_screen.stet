@@ -25,7 +25,7 @@ view PlotScreen(id: Text) at "/plots/{id}" in Shell {
   live whereabouts = [@plot.partner_name, @plot.details.place].filter(it => not it.is_blank())
   live approved = @plot.groups.filter(it => it.approval is :approved)
   live is_removable = @plot.groups.is_empty()
-    and not @events.any(it => it.deed is :returned(_, _) | :returned_planting(_, _))
+    and not @events.any(it => it.deed is :returned(_, _) | :returned_planting(_, _) | :raised(_, _))
 
   <title>{@plot.details.name}</title>
   <header>

@@ -1,0 +1,278 @@
+// An officer passes a partner's higher rates on to a group that's already growing.
+import calls { ExportCall, Seen }
+import tasks
+import test_tabs { css }
+import server/scenarios { kill, start, wait }
+import ../share/details { Planting }
+import ../share/money { Rates, Usd }
+import ../share/raise_offer { RaiseOffer }
+import ./account { joined, signed_in }
+import ./budget { committed_and_left }
+import ./cast { Cast, acacias, plot_named }
+import ./history { Deed }
+import ./main { play }
+import ./partners { set_budget }
+import ./payments { paying }
+import ./plantings { set_rates }
+import ./plots
+import ./portfolio { ShownGroup }
+import ./review
+
+with scenarios, test_tabs
+
+pub const usual = Rates { first: 0.50, second: 0.75, third: 1.25 }
+pub const higher = Rates { first: 0.60, second: 0.90, third: 1.50 }
+
+// A group on Ridge, as Olga sees it.
+pub fn shown(cast: Cast, id: Str) -> ShownGroup {
+  groups = cast.olga.send(Server.plots.one(cast.ridge)).groups
+  groups.first_where(it => it.id == id) else panic("it's on Ridge")
+}
+
+fn rates_of(cast: Cast, id: Str) -> List<Usd> { shown(cast, id).milestones.map(it => it.rate) }
+
+pub fn attainable(cast: Cast, id: Str) -> Usd { shown(cast, id).totals.attainable }
+
+// The raise that Olga is offered now, to be sent now or later.
+fn raising(cast: Cast, id: Str) -> ExportCall<()> {
+  Server.review.raise_rates(id, Seen.of(shown(cast, id).raise else panic("a raise is offered")))
+}
+
+pub fn raise(cast: Cast, id: Str) { cast.olga.send(raising(cast, id)) }
+
+// The raises in Ridge's history, the oldest first.
+pub fn raises_made(cast: Cast) -> List<Deed> {
+  deeds = cast.ann.send(Server.history.of_plot(cast.ridge)).map(it => it.deed)
+  deeds.filter(it => it is :raised(_, _)).reversed()
+}
+
+test "a counted birthday keeps its rate, and a later one is earned and paid at the raised rate" {
+  play(() => {
+    cast = Cast()
+    id = cast.plant(1_000, "2026-01-10")
+    cast.count(id, :first, 800, "2027-01-10")
+    set_rates(cast, higher)
+    expect shown(cast, id).raise?.rise == 320
+    raise(cast, id)
+    totals = shown(cast, id).totals
+    expect rates_of(cast, id) == [0.50, 0.90, 1.50]
+    expect (totals.earned, totals.attainable, totals.lost) == (400, 1_920, 580)
+
+    wait(24h * 315)  // until 2028-01-10
+    later = Cast { ..cast, olga: signed_in("olga"), ann: signed_in("ann") }
+    later.count(id, :second, 700, "2028-01-10")
+    later.olga.send(paying(later.roots, [(id, :second, 630)], "2028-01-10"))
+    tab = later.ann.open_tab("/grants")
+    expect tab.texts(css("tbody td"))[1..5] == ["Jan 10, 2028", "700", "$0.90", "$630.00"]
+    tab.click("Download")
+    expect tab.downloads()[0].text().lines()[1..] == [
+      `Roots,"Ridge, Group 1",2nd birthday,2028-01-10,700,0.90,630.00,2028-01-10,TR-17`,
+      `Roots,"Ridge, Group 1",1st birthday,2027-01-10,800,0.50,400.00,,`,
+    ]
+  })
+}
+
+test "a birthday that's today keeps its rate though it has no count, and one in two days doesn't" {
+  play(() => {
+    cast = Cast()
+    (due, nearly) = (cast.plant(500, "2025-03-01"), cast.plant(500, "2025-03-03"))
+    set_rates(cast, higher)
+    expect (attainable(cast, due), attainable(cast, nearly)) == (1_000, 1_250)
+    for id in [due, nearly] { raise(cast, id) }
+    expect rates_of(cast, due) == [0.50, 0.75, 1.50]
+      and rates_of(cast, nearly) == [0.50, 0.90, 1.50]
+    expect (attainable(cast, due), attainable(cast, nearly)) == (1_125, 1_450)
+    cast.count(due, :second, 400, "2027-03-01")
+    expect shown(cast, due).totals.earned == 300
+  })
+}
+
+test "a birthday that was counted and paid before its day began in UTC keeps its rate" {
+  play(() => {
+    cast = Cast()
+    (paid, uncounted) = (cast.plant(100, "2026-03-02"), cast.plant(100, "2026-03-02"))
+    set_rates(cast, higher)
+    wait(2h)
+    cast.count(paid, :first, 80, "2027-03-02")
+    cast.olga.send(paying(cast.roots, [(paid, :first, 40)], "2027-03-02"))
+    for id in [paid, uncounted] { raise(cast, id) }
+    expect rates_of(cast, paid) == [0.50, 0.90, 1.50] and shown(cast, paid).totals.owed() == 0
+    expect rates_of(cast, uncounted) == [0.60, 0.90, 1.50]
+  })
+}
+
+test "a correction keeps the raised rates, and a group can be raised again" {
+  play(() => {
+    (cast, planting) = (Cast(), acacias(1_000, "2026-06-01"))
+    id = cast.plant(1_000, "2026-06-01")
+    set_rates(cast, Rates { first: 0.40, second: 0.75, third: 2.00 })
+    raise(cast, id)
+    expect rates_of(cast, id) == [0.50, 0.75, 2.00] and attainable(cast, id) == 3_250
+
+    expect cast.correct(id, planting, acacias(1_001, "2026-06-01")) fails e
+      and e.message.contains("so it can't grow")
+    cast.correct(id, planting, Planting { ..planting, species: "Fig" })
+    expect cast.olga.open_tab("/review").is_visible("at $0.50 · $0.75 · $2.00 a tree")
+    cast.approve(id)
+    set_rates(cast, higher)
+    raise(cast, id)
+    expect rates_of(cast, id) == [0.60, 0.90, 2.00]
+    expect cast.ann.open_tab("/plots/{cast.ridge}").texts(css(".history p")) == [
+      "olga raised the rates from $0.50 · $0.75 · $2.00 to $0.60 · $0.90 · $2.00.",
+      "olga approved the planting of 1,000 trees.",
+      "ann corrected the planting from 1,000 Acacia on Jun 1, 2026 to 1,000 Fig on Jun 1, 2026.",
+      "olga raised the rates from $0.50 · $0.75 · $1.25 to $0.50 · $0.75 · $2.00.",
+      "olga approved the planting of 1,000 trees.",
+      "ann recorded 1,000 trees.",
+    ]
+  })
+}
+
+test "a group that's raised to all its partner's rates can grow, and Review gives no warning" {
+  play(() => {
+    cast = Cast()
+    id = cast.plant(1_000, "2027-02-01")
+    set_rates(cast, higher)
+    raise(cast, id)
+    cast.correct(id, acacias(1_000, "2027-02-01"), acacias(1_001, "2027-02-01"))
+    tab = cast.olga.open_tab("/review")
+    expect tab.is_visible("$3,003.00") and tab.count(css(".alert")) == 0
+  })
+}
+
+test "a raise is neither offered nor taken unless it would raise an approved group's rate" {
+  play(() => {
+    (cast, day) = (Cast(), "2026-06-01")
+    (awaiting, returned) = (cast.record(1_000, day), cast.plant(1_000, day))
+    (grown, growing) = (cast.plant(1_000, "2024-01-10"), cast.plant(1_000, day))
+    cast.return_planting(returned, "No.")
+    set_rates(cast, higher)
+    for id in [awaiting, returned] { check_is_refused(cast, id, "has to be approved") }
+    check_is_refused(cast, grown, "nothing to raise")
+
+    set_rates(cast, Rates { first: 0.10, second: 0.10, third: 0.10 })
+    for id in [awaiting, returned] { check_is_refused(cast, id, "has to be approved") }
+    for id in [grown, growing] { check_is_refused(cast, id, "nothing to raise") }
+    expect raises_made(cast).is_empty()
+  })
+}
+
+fn check_is_refused(cast: Cast, id: Str, why: Str) {
+  before = shown(cast, id)
+  forged = RaiseOffer { revision: before.revision, was: usual, now: higher, rise: 500 }
+  expect cast.olga.send(Server.review.raise_rates(id, Seen.of(forged))) fails e
+    and e.message.contains(why)
+  expect before.raise is none and shown(cast, id) == before
+}
+
+test "only an officer is offered a raise or makes one, and an outsider learns nothing by trying" {
+  play(() => {
+    cast = Cast()
+    id = cast.plant(1_000, "2026-06-01")
+    set_rates(cast, higher)
+    expect cast.ann.send(Server.plots.one(cast.ridge)).groups[0].raise is none
+    seen = Seen.of(shown(cast, id).raise else panic("Olga is offered one"))
+    for person in [cast.ann, cast.bo, joined("newcomer")] {
+      (real, made_up) = (
+        person.post_call(Server.review.raise_rates(id, seen)),
+        person.post_call(Server.review.raise_rates("nothing", seen)),
+      )
+      expect real.status() == 403 and real.body == made_up.body
+    }
+
+    expect attainable(cast, id) == 2_500
+  })
+}
+
+type Change = partners_rate | standing | birthday | planting
+
+test "a raise is refused once it's no longer what the officer saw" {
+  change = each(Change.all)
+  play(() => {
+    (cast, planting) = (Cast(), acacias(1_000, "2025-03-02"))
+    id = cast.plant(1_000, "2025-03-02")
+    set_rates(cast, higher)
+    stale = raising(cast, id)
+    match change {
+      :partners_rate => set_rates(cast, Rates { ..higher, second: 1.00, third: 1.40 })
+      :standing => cast.count(id, :first, 999, "2026-03-02")
+      :birthday => wait(15h)
+      :planting => {
+        cast.correct(id, planting, Planting { ..planting, species: "Fig" })
+        cast.approve(id)
+      }
+    }
+
+    expect cast.olga.send(stale) fails e and e.message.contains("has changed since you saw it")
+    expect rates_of(cast, id) == [0.50, 0.75, 1.25] and raises_made(cast).is_empty()
+    raise(cast, id)
+  })
+}
+
+test "of two officers who confirm the same raise at once, one makes it" {
+  play(() => {
+    (cast, admin) = (Cast(), signed_in("admin"))
+    id = cast.plant(1_000, "2026-06-01")
+    set_rates(cast, Rates { ..higher, third: 5.00 })
+    (officers, call) = ([cast.olga, admin], raising(cast, id))
+    simulate(only: [], () => {
+      replies = tasks.map_index(2, i => officers[i].post_call(call))
+      expect replies.count(reply => reply.status() == 200) == 1
+      expect replies.count(reply => reply.contains("nothing to raise")) == 1
+      expect attainable(cast, id) == 6_500 and raises_made(cast).size == 1
+    })
+  })
+}
+
+test "replacements are raised by themselves, and a raise outlasts its group" {
+  play(() => {
+    cast = Cast()
+    older = cast.plant(1_000, "2026-04-01")
+    younger = cast.plant(200, "2026-10-01", replaces: older)
+    set_rates(cast, higher)
+    raise(cast, older)
+    expect attainable(cast, younger) == 500
+    raise(cast, younger)
+    expect attainable(cast, younger) == 600
+    cast.remove(younger, acacias(200, "2026-10-01"))
+    events = cast.ann.send(Server.history.of_plot(cast.ridge))
+    expect events[..3].map(it => (it.group_number, it.deed))
+      == [(2, :removed), (2, :raised(usual, higher)), (1, :raised(usual, higher))]
+
+    cast.remove(older, acacias(1_000, "2026-04-01"))
+    expect cast.ann.send(Server.plots.remove(cast.ridge, Seen.of(plot_named("Ridge")))) fails e
+      and e.message == "This plot's history has a raise, so it can't be removed."
+    tab = cast.ann.open_tab("/plots/{cast.ridge}")
+    tab.click("Change the plot")
+    expect tab.is_visible("Edit its name or place") and not tab.is_visible("Remove the plot")
+  })
+}
+
+test "a raise commits more, and is refused if the budget would be short" {
+  play(() => {
+    cast = Cast()
+    id = cast.plant(1_000, "2026-06-01")
+    set_rates(cast, higher)
+    set_budget(cast.olga, cast.roots, 2_999.99)
+    expect raise(cast, id) fails e and e.message == "The budget would be $0.01 short."
+    expect committed_and_left(cast) == (2_500, 499.99) and raises_made(cast).is_empty()
+    set_budget(cast.olga, cast.roots, 3_000)
+    raise(cast, id)
+    expect committed_and_left(cast) == (3_000, 0)
+  })
+}
+
+test "of two raises at once that don't both fit in the budget, one is refused" {
+  play(() => {
+    cast = Cast()
+    ids = [cast.plant(1_000, "2026-06-01"), cast.plant(1_000, "2026-06-01")]
+    set_rates(cast, higher)
+    set_budget(cast.olga, cast.roots, 5_900)
+    racing = ids.map(id => cast.olga.new_call(raising(cast, id)))
+    simulate(only: [], () => {
+      replies = tasks.map_index(2, i => racing[i].send())
+      expect replies.count(reply => reply.contains("$100.00 short")) == 1
+      expect committed_and_left(cast) == (5_500, 400)
+    })
+  })
+}
