@@ -37,7 +37,7 @@ pub view ReturnPlanting(group: ShownGroup) {
   var is_returning = false
 
   <button
-    class="small end"
+    class="small"
     aria-label="Return Group {group.number}'s planting"
     on.click={@is_returning = true}
   >

@@ -1,4 +1,4 @@
-// One group on a plot's screen, and what its partner can do to it.
+// One group on a plot's screen, and what its partner or an officer can do to it.
 import calls
 import icons { Icon }
 import locale
@@ -8,6 +8,7 @@ import ../../src/plantings
 import ../../src/portfolio { ShownGroup }
 import ./birthday_tile { BirthdayTile }
 import ./group_approval { ApprovalNotice, ReturnPlanting }
+import ./group_raise { RaiseRates }
 import ./planting_forms { CorrectPlantingDialog, NewPlantingDialog }
 
 pub view GroupCard(plot_id: Text, group: ShownGroup, is_officer: Bool) {
@@ -24,8 +25,11 @@ pub view GroupCard(plot_id: Text, group: ShownGroup, is_officer: Bool) {
       </hgroup>
       if not is_officer {
         <GroupButtons plot_id={plot_id} group={group}/>
-      } else if group.approval is :approved and not group.has_counts {
-        <ReturnPlanting group={group}/>
+      } else {
+        <div class="row end">
+          <RaiseRates group={group}/>
+          if group.approval is :approved and not group.has_counts { <ReturnPlanting group={group}/> }
+        </div>
       }
     </div>
     if group.approval is :approved {
