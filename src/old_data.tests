@@ -2,7 +2,7 @@
 // less the zeros that padded its log. The scene had `Cast()`, 1,000 trees planted on 2025-01-10,
 // and an accepted 1st-birthday count of 800. Its clock was set back ten days, so that the
 // idempotency keys which it saved, and which every scene uses, have expired.
-import server/scenarios
+import server/scenarios { kill, start }
 import ../share/funds { Funds }
 import ../share/totals { Totals }
 import ./account { signed_in }
@@ -12,17 +12,25 @@ import ./main { play }
 import ./overview
 import ./partners { set_budget }
 import ./payments { paying }
+import ./plantings { set_rates }
 import ./plots
+import ./raises { attainable, higher, raise, raises_made }
 import ./review
 
 const old_files = embed "before_approvals/"
 
+// Signs the saved people in, and finds the id of their group.
+fn saved_cast() -> (Cast, Text) {
+  (olga, ann) = (signed_in("olga"), signed_in("ann"))
+  plot = ann.send(Server.plots.one(ann.send(Server.plots.list())[0].id))
+  cast = Cast { olga, ann, bo: signed_in("bo"), roots: plot.partner_id, ridge: plot.id }
+  (cast, plot.groups[0].id)
+}
+
 test "groups that were saved before approvals are approved, and their partners have no budget"
     with scenarios {
   play(files: old_files, () => {
-    (olga, ann) = (signed_in("olga"), signed_in("ann"))
-    plot = ann.send(Server.plots.one(ann.send(Server.plots.list())[0].id))
-    cast = Cast { olga, ann, bo: signed_in("bo"), roots: plot.partner_id, ridge: plot.id }
+    (cast, id) = saved_cast()
     summary = cast.ann.send(Server.overview.summary(none))
     expect summary.totals
       == Totals { planted: 1_000, standing: 800, earned: 400, attainable: 1_600, lost: 500 }
@@ -32,9 +40,20 @@ test "groups that were saved before approvals are approved, and their partners h
 
     expect set_budget(cast.olga, cast.roots, 1_999.99) fails e and e.message.contains("$0.01 short")
     set_budget(cast.olga, cast.roots, 2_000)
-    id = plot.groups[0].id
     cast.count(id, :second, 800, "2027-01-10")
     cast.olga.send(paying(cast.roots, [(id, :second, 600)]))
     expect cast.ann.send(Server.overview.summary(none)).totals.paid == 600
+  })
+}
+
+test "a group that was saved before raises can be raised" with scenarios {
+  play(files: old_files, () => {
+    (cast, id) = saved_cast()
+    set_rates(cast, higher)
+    expect attainable(cast, id) == 1_600 and raises_made(cast).is_empty()
+    raise(cast, id)
+    kill()
+    start([])
+    expect attainable(cast, id) == 1_800 and raises_made(cast).size == 1
   })
 }

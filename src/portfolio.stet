@@ -25,7 +25,7 @@ pub data ShownGroup {
   approval: Approval,
   revision: Int,
   has_counts: Bool,
-  raise: RaiseOffer?,  // if this person can make one
+  raise: RaiseOffer?,           // if this person can make one
   milestones: List<Milestone>,  // empty until it's approved
   curve: Curve,
   totals: Totals,
