@@ -9,13 +9,15 @@ import ./people { Placement, invited, still_invited }
 import ./partners { add_partner, set_budget, usual_terms }
 import ./cast { Cast, acacias, add_plot, count_of, plot_named }
 import ./plots
-import ./plantings
+import ./plantings { set_rates }
+import ./raises { higher, raise, usual }
 import ./counts
 import ./review { tiny_png }
 import ./payments { paying }
 import ../share/birthday { Birthday }
-import ../share/details { Planted }
-import ../share/money { Budget, Usd }
+import ../share/details { PartnerDetails, Planted }
+import ../share/money { Budget, Rate, Rates, Usd }
+import ../share/raise_offer { RaiseOffer }
 import ../share/words { Name }
 import ./reset
 import ./roles { Role }
@@ -66,6 +68,8 @@ fn plant_and_be_paid(cast: Cast, plot_name: Name, trees: Planted) -> Reply {
   cast.remove(cast.plant(trees, "2026-02-10"), acacias(trees, "2026-02-10"))
   cast.return_planting(cast.record(trees, "2026-03-10"), "Not {plot_name}.")
   _ = cast.record(trees, "2026-04-10")
+  set_rates(cast, Rates { ..usual, third: Rate(Usd.units(200 + trees)) })
+  raise(cast, id)
   _ = add_plot(cast.ann, plot_name)
   cast.ann.post_call(Server.plots.one(cast.ridge))
 }
@@ -101,6 +105,8 @@ fn pry(outsider: TestClient, plot: Reply, position: Int) {
   _ = outsider.post_call(Server.plantings.correct(id, Edit.of(planting, planting)))
   _ = outsider.post_call(Server.plantings.send_again(id, Seen.of(1)))
   _ = outsider.post_call(Server.plantings.remove(id, Seen.of(planting)))
+  offer = RaiseOffer { revision: 1, was: usual, now: higher, rise: 50 }
+  _ = outsider.post_call(Server.review.raise_rates(id, Seen.of(offer)))
 }
 
 test "only officers can tell what someone's email address is" with scenarios {
@@ -136,8 +142,8 @@ fn set_up_users(name: Str) -> Customer {
   _ = admin.send(Server.people.place(mover_id, placing))
   unplacing = Edit.of(Placement { partner_id }, Placement { partner_id: none })
   invite_and_think_again(admin, name)
-  set_budget(admin, partner_id, 3_000)
-  report_everything(user, admin, partner_id, name)
+  growing = report_everything(user, admin, partner_id, name)
+  agree_more(admin, partner_id, name, growing)
   Customer {
     people: [user],
     staff: [copy admin, copy clerk],  // They may see every user's data.
@@ -176,8 +182,9 @@ fn invite_and_think_again(admin: TestClient, name: Str) {
 }
 
 // Makes the calls whose inputs have to agree with each other, which the test can't make up. The
-// revisions are written out, since reading each from its plot makes the search slower.
-fn report_everything(user: TestClient, officer: TestClient, partner_id: Str, name: Str) {
+// revisions are written out, since reading each from its plot makes the search slower. This
+// returns the id of a group that's still growing.
+fn report_everything(user: TestClient, officer: TestClient, partner_id: Str, name: Str) -> Text {
   (plot, planting) = (plot_named("Plot of {name}"), acacias(100, "2025-01-10"))
   user.send(Server.plots.remove(add_plot(user, plot.name), Seen.of(plot)))
   plot_id = add_plot(user, plot.name)
@@ -210,6 +217,7 @@ fn report_everything(user: TestClient, officer: TestClient, partner_id: Str, nam
 
   // One count is left accepted but unpaid, and another waiting.
   photo = photo_named(name)
+  var id = ""
   for is_accepted in [true, false] {
     id = user.send(Server.plantings.record(plot_id, none, planting))
     officer.send(Server.review.approve_planting(id, Seen.of(0)))
@@ -217,6 +225,17 @@ fn report_everything(user: TestClient, officer: TestClient, partner_id: Str, nam
     expect user.get("/photos/{id}/{report_id}").status() == 200
     if is_accepted { officer.send(Server.review.accept(id, report_id)) }
   }
+
+  id
+}
+
+// Gives a partner a budget and higher rates, and passes those on to one group of 100 trees.
+fn agree_more(officer: TestClient, partner_id: Str, name: Str, group_id: Str) {
+  terms = usual_terms(Name.of("Partner of {name}") else panic("a name is short"))
+  changed = PartnerDetails { ..terms, rates: higher, budget: 3_000 }
+  _ = officer.send(Server.partners.update(partner_id, Edit.of(terms, changed)))
+  offer = RaiseOffer { revision: 1, was: usual, now: Rates { ..usual, third: 1.50 }, rise: 25 }
+  officer.send(Server.review.raise_rates(group_id, Seen.of(offer)))
 }
 
 fn photo_named(name: Str) -> Upload<10_000_000> {

@@ -7,7 +7,8 @@ import sim
 import server/scenarios { TestClient, kill, start }
 import ../share/details { Alive, PartnerDetails, Planted, Planting }
 import ../share/funds { Funds }
-import ../share/money { Budget, Rates }
+import ../share/money { Budget, Rate, Rates }
+import ../share/raise_offer { RaiseOffer }
 import ./cast { Cast, acacias, add_plot, count_of, seen_by }
 import ./counts
 import ./history
@@ -16,6 +17,7 @@ import ./overview
 import ./partners
 import ./payments { paying }
 import ./plantings
+import ./plots
 import ./review
 
 data ModelPartner {
@@ -32,7 +34,7 @@ type ModelState = awaiting | approved | returned
 
 data ModelGroup {
   id: Text,
-  partner: ModelPartner,  // as it was when the group was recorded
+  partner: ModelPartner,  // as it was when the group was recorded, with its cents as raised
   plot_id: Text,
   replaces: Text? = none,
   year: Int,
@@ -100,13 +102,17 @@ test "the server accepts what a plain model does, and has the same totals" (seed
     cast = Cast()
     var rng = random.new(seed), both = model_partners(cast), groups = List<ModelGroup>()
     for round in 0..6 {
-      if round == 3 { change_rates(cast.olga, edit both[rng.below(2)]) }
+      if round == 3 {
+        change_rates(cast.olga, edit both[rng.below(2)], [0, 301, 707])
+      }
+
+      if round > 0 and round != 3 { nudge_rates(cast.olga, edit both[rng.below(2)], edit rng) }
       groups.push(plant(both[rng.below(2)], edit rng))
       if rng.below(4) > 0 { approve(cast.olga, both, edit groups, groups.size - 1) }
       compare_needed_counts(cast.olga, groups)
-      for _ in 0..50 {
+      for _ in 0..57 {
         position = rng.below(groups.size)
-        match rng.below(22) {
+        match rng.below(25) {
           0 => fill_gaps(both, edit groups, position, edit rng)
           1 | 2 | 3 => correct(both, edit groups, position, edit rng)
           4 => if groups.size > 1 { remove(edit groups, position) }
@@ -114,6 +120,7 @@ test "the server accepts what a plain model does, and has the same totals" (seed
           8 => return_planting(cast.olga, edit groups[position])
           9 => send_again(edit groups[position])
           10 | 11 => change_budget(cast.olga, edit both[rng.below(2)], groups, edit rng)
+          12 | 13 | 14 => raise(cast.olga, both, edit groups, position)
           else => take_step(cast.olga, both, edit groups[position], copy groups, edit rng)
         }
       }
@@ -136,11 +143,22 @@ fn model_partners(cast: Cast) -> List<ModelPartner> {
   })
 }
 
-fn change_rates(officer: TestClient, edit partner: ModelPartner) {
+fn in_dollars(cents: [Int]) -> Rates {
+  rates = cents.map(it => Rate(Usd.units(it)))
+  Rates { first: rates[0], second: rates[1], third: rates[2] }
+}
+
+fn change_rates(officer: TestClient, edit partner: ModelPartner, cents: List<Int>) {
   terms = officer.send(Server.partners.one(partner.id))
-  changed = PartnerDetails { ..terms, rates: Rates { first: 0, second: 3.01, third: 7.07 } }
+  changed = PartnerDetails { ..terms, rates: in_dollars(cents) }
   _ = officer.send(Server.partners.update(partner.id, Edit.of(terms, changed)))
-  partner.cents = [0, 301, 707]
+  partner.cents = cents
+}
+
+// Each rate rises, stays or falls by itself, so that a raise often takes only some of them.
+fn nudge_rates(officer: TestClient, edit partner: ModelPartner, edit rng: Rng) {
+  cents = partner.cents.map(it => max(it + [-10, 0, 1, 40][rng.below(4)], 0))
+  change_rates(officer, edit partner, cents)
 }
 
 // The amounts are close to what's committed, so that a budget is often what decides a step.
@@ -234,6 +252,32 @@ fn send_again(edit trees: ModelGroup) {
   call = Server.plantings.send_again(trees.id, seen_by(person, trees.plot_id, trees.id))
   _ = attempt(is_allowed, person, call)
   if is_allowed { trees.state = :awaiting }
+}
+
+// An offer has to be just the model's. Where there should be none, the raise is sent anyway.
+fn raise(officer: TestClient, both: [ModelPartner], edit groups: List<ModelGroup>, position: Int) {
+  was = copy groups[position]
+  agreed = current(both, was.partner).cents
+  var now = copy was
+  for age in 1..=3 {
+    if was.year + age > 2027 {
+      now.partner.cents[age - 1] = max(was.partner.cents[age - 1], agreed[age - 1])
+    }
+  }
+
+  shown = officer.send(Server.plots.one(was.plot_id)).groups.first_where(it => it.id == was.id)
+  offer = RaiseOffer {
+    revision: shown?.revision else panic("it's on that plot"),
+    was: in_dollars(was.partner.cents),
+    now: in_dollars(now.partner.cents),
+    rise: model_totals([now]).attainable - model_totals([was]).attainable,
+  }
+
+  is_offered = was.state is :approved and now.partner.cents != was.partner.cents
+  expect shown?.raise == if is_offered { some(offer) } else { none }
+  is_allowed = is_offered and is_affordable(now, both, groups)
+  _ = attempt(is_allowed, officer, Server.review.raise_rates(was.id, Seen.of(offer)))
+  if is_allowed { groups[position] = now }
 }
 
 // The plot's history has to keep every line, and gain one.
