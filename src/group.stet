@@ -5,7 +5,7 @@ part earnings
 part gaps
 part raising
 
-import calls { Seen }
+import calls
 import time { Date }
 import server/backend_uploads { SavedFile }
 import ../share/approval { Approval }

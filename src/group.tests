@@ -139,17 +139,10 @@ test "a group with no trees left can be raised, which adds nothing" {
     == (Rates { first: 0.50, second: 0.75, third: 1.50 }, 0)
 }
 
-// Raises a group to `agreed`, as it's offered on the stamp's day.
-pub fn raised(group: Group, agreed: Rates, stamp: Stamp = stamp_of("olga")) -> Group {
-  var trees = copy group
-  offer = trees.raise_offer(agreed, time.date(stamp.at)) else panic("there's a rate to raise")
-  trees.raise(agreed, Seen.of(offer), stamp)
-  trees
-}
-
 test "a raise takes only the higher rates, and keeps what they were" {
   stamp = Stamp { by: "olga", at: date("2024-06-01").start_of_day() }
-  group = raised(new_group(), Rates { first: 0.40, second: 0.75, third: 2.00 }, stamp)
+  var group = new_group()
+  group.raise(Rates { first: 0.40, second: 0.75, third: 2.00 }, stamp)
   expect group.rates == Rates { first: 0.50, second: 0.75, third: 2.00 }
   expect group.raises == [Raise { was: new_group().rates, now: group.rates, stamp }]
 }

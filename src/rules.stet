@@ -47,10 +47,10 @@ fn raises_are_agreed(before: State, after: State, tx: Tx) -> Bool {
     (some(stored), some(earlier), some(later)) = (was, opened(was), opened(now)) else return true
     if later.rates == earlier.rates { return true }
     agreed = before.partners.get(stored.owner)?.details.rates else return false
-    is_officer(tx) and earlier.is_approved() and later.is_approved() and Birthday.all.all(it => {
-      later.rates.at(it) == earlier.rates.at(it)
-        or (later.rates.at(it) == agreed.at(it) and earlier.has_ahead(it, time.date(tx.now)))
-    })
+    is_officer(tx)
+      and earlier.is_approved()
+      and later.is_approved()
+      and earlier.may_take(later.rates, agreed, tx.now)
   })
 }
 
@@ -147,6 +147,16 @@ fn counts_are_timely(before: State, after: State, tx: Tx) -> Bool {
 }
 
 pub fn is_timely(planting: Planting, count: Count, now: Moment) -> Bool {
+  claim result == fits_its_dates(planting, count, now)
+
+  latest_birthday(planting.planted_on, count.counted_on) == count.birthday
+    and not today.is_in_future(count.counted_on, now)
+}
+
+// This is opaque so that its dates stay out of the proofs for changes that hand in no count.
+pub spec fn fits_its_dates(planting: Planting, count: Count, now: Moment) -> Bool {
+  opaque
+
   latest_birthday(planting.planted_on, count.counted_on) == count.birthday
     and not today.is_in_future(count.counted_on, now)
 }

@@ -28,7 +28,9 @@ pub view GroupCard(plot_id: Text, group: ShownGroup, is_officer: Bool) {
       } else {
         <div class="row end">
           <RaiseRates group={group}/>
-          if group.approval is :approved and not group.has_counts { <ReturnPlanting group={group}/> }
+          if group.approval is :approved and not group.has_counts {
+            <ReturnPlanting group={group}/>
+          }
         </div>
       }
     </div>

@@ -13,7 +13,11 @@ pub view RaiseRates(group: ShownGroup) {
   var opened_on: RaiseOffer? = none
 
   if group.raise is some(offer) {
-    <button class="small" aria-label="Raise the rates of Group {group.number}" on.click={@opened_on = offer}>
+    <button
+      class="small"
+      aria-label="Raise the rates of Group {group.number}"
+      on.click={@opened_on = offer}
+    >
       "Raise the rates"
     </button>
   }
@@ -38,7 +42,9 @@ view RaiseDialog(group: ShownGroup, offer: RaiseOffer, on.close) {
         for milestone in group.milestones {
           (was, now) = (offer.was.at(milestone.birthday), offer.now.at(milestone.birthday))
           <li>
-            <div>"{milestone.birthday.ordinal} birthday"<small>{locale.date(milestone.date)}</small></div>
+            <div>
+              "{milestone.birthday.ordinal} birthday"<small>{locale.date(milestone.date)}</small>
+            </div>
             if now > was {
               <span class="number">"from {dollars(was)} to "<strong>{dollars(now)}</strong></span>
             } else {

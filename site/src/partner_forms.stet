@@ -50,7 +50,9 @@ view PartnerFields(edit partner: Draft<PartnerDetails>) {
       <Field label="2nd birthday" inputmode="decimal" value={edit @partner.rates.second} required/>
       <Field label="3rd birthday" inputmode="decimal" value={edit @partner.rates.third} required/>
     </div>
-    <small class="muted">"Trees that are already recorded keep the rates that they had, unless you raise them on their plot."</small>
+    <small class="muted">
+      "Trees that are already recorded keep the rates that they had, unless you raise them on their plot."
+    </small>
   </fieldset>
   <Field
     label="Budget"
