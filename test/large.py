@@ -1,6 +1,7 @@
 #!/usr/bin/env python3
 # Fills the built server with thousands of groups, and fails if any screen's query is then slow. Each
 # should take a fraction of a second, so the limit leaves room for a busy machine.
+import datetime
 import http.client
 import json
 import os
@@ -13,6 +14,7 @@ GROUPS = 2_000  # on one plot
 PLOTS = 500  # more, with one group each
 REMOVED = 1_000  # groups, on one more
 AWAITING = 2_000  # groups, on another, each of the most trees that are allowed
+RAISED = 1_000  # groups on one more, the first of which is raised as many times
 LIMIT_SECONDS = 5
 PASSWORD = "a-long-password"
 
@@ -116,6 +118,7 @@ def check():
     admin.call_quickly("payments/record", partner_id=partner_id, lines=lines, transfer=transfer)
     check_removals(ann)
     check_approvals(ann, admin)
+    check_raises(ann, admin, partner_id)
 
 
 def check_removals(partner):
@@ -148,6 +151,34 @@ def check_approvals(partner, officer):
     officer.call_quickly("review/approve_planting", id=group_id, seen=2)
     trees = 10_000_000 + 100 * GROUPS + 100 * (GROUPS - 1) + 90 * PLOTS
     assert float(officer.call_quickly("partners/list")[0]["funds"]["committed"]) == 2.5 * trees
+
+
+def check_raises(partner, officer, partner_id):
+    def set_third_rate(cents):
+        was = officer.call("partners/one", id=partner_id)
+        now = was | {"rates": was["rates"] | {"third": f"{cents / 100:.2f}"}}
+        officer.call("partners/update", id=partner_id, change={"was": was, "now": now})
+        return was["rates"], now["rates"]
+
+    plot_id = add_plot(partner, "Growing")
+    planting = {"species": "Acacia", "planted_on": str(datetime.date.today()), "trees": 100}
+    for _ in range(RAISED):
+        group_id = partner.call("plantings/record", plot_id=plot_id, replaces=None, planting=planting)
+        officer.call("review/approve_planting", id=group_id, seen=0)
+
+    set_third_rate(126)
+    groups = officer.call_quickly("plots/one", id=plot_id)["groups"]
+    for group in groups:
+        officer.call_quickly("review/raise_rates", id=group["id"], seen=group["raise"])
+
+    for step in range(1, RAISED):
+        was, now = set_third_rate(126 + step)
+        offer = groups[0]["raise"] | {"was": was, "now": now}
+        officer.call_quickly("review/raise_rates", id=groups[0]["id"], seen=offer)
+
+    totals = officer.call_quickly("plots/one", id=plot_id)["totals"]
+    assert float(totals["attainable"]) == 251 * RAISED + (RAISED - 1)
+    assert len(partner.call_quickly("history/of_plot", id=plot_id)) == 3 * RAISED + (RAISED - 1)
 
 
 settings = {"SMTP": "log", "ADMIN_EMAIL": "admin@example.com", "ADMIN_PASSWORD": PASSWORD}
