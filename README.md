@@ -3,7 +3,7 @@
 A web app for a conservation program that pays its planting partners for the trees that survive.
 
 - **Partners** record their plots and plantings, and hand in a count, with a photo if they like, at each group's first, second and third birthday. Trees that fill gaps are a new group, with birthdays of their own.
-- **Program officers** agree each partner's rates and budget, approve or return its plantings, accept or return the counts, and record payments. A planting takes no count, and is in no figure, until it's approved.
+- **Program officers** agree each partner's rates and budget, approve or return its plantings, accept or return the counts, and record payments. A planting takes no count, and is in no figure, until it's approved. When a partner's rates rise, they can pass that on to a group's birthdays that are still to come.
 - **Both** see survival curves, the counts that are due, and what has been earned, paid and could still be earned, and how much of a budget is committed and left. A partner sees only its own.
 
 One gap takes one replacement, but **the dates are the partner's word.** Replacements that are dated after a count which included them, or recorded as a first planting, get past that rule. The officer is warned of a planting that was recorded or corrected more than 90 days after its date, and only a visit can tell more.
@@ -26,13 +26,15 @@ For every mutation, including any that's added later (`State.rules` and `State.i
 - Each approval, return and sending again is kept, with who did it and when.
 - No change to a budget, and none that has a group commit more, leaves its partner's Committed above the budget. Committed is added up by an index of the store's, and that it covers the right groups is only tested.
 - While its group exists, a count is never edited or dropped, and no other count in that group gets its id.
-- A removed group is kept just as it was, with who removed it and when. It only goes when its plot does, and neither goes if its planting or one of its counts was ever returned.
+- A removed group is kept just as it was, with who removed it and when. It only goes when its plot does, and neither goes if it was ever raised, or its planting or one of its counts was ever returned.
 - Each planting, correction, count, decision and payment bears the name of whoever recorded it, and the time. A planting only changes by a correction, which keeps what it was before.
 - A count is for the latest birthday that its trees had reached on its date, which isn't in the future.
 - Replacements are dated at least a day after the group that they replace, and are on its plot. No group changes its plot or what it replaces.
 - A group is on a plot of its own partner's. Plots and people are only given to a partner that exists, and no partner is removed.
 - Only a partner's own people change its plots and plantings, or hand in its counts. Only officers set rates and budgets, and place people.
-- A group keeps the rates that it began with, and its planting can't change while it has a waiting or accepted count. It only gains trees while those are its partner's rates.
+- A group begins at its partner's rates, and its rates never fall. Only an officer raises them, while it's approved, and only to its partner's at that time. A birthday that has come in UTC, or has a waiting or accepted count, keeps its rate.
+- Each raise is kept, with the old and new rates, who made it and when.
+- A planting can't change while it has a waiting or accepted count. It only gains trees while its rates, as raised, are its partner's.
 
 For the life of a planting and a count (src/approving.stet, src/group.stet, src/gaps.stet and share/birthday.stet):
 - Budget aside, a planting can be approved exactly when it's awaiting that, isn't the officer's own work, and replaces no unapproved group. It can be returned exactly when it hasn't been already and has no waiting or accepted count, and sent again exactly when it's returned.
@@ -40,6 +42,10 @@ For the life of a planting and a count (src/approving.stet, src/group.stet, src/
 - It lets such a count be accepted exactly when that's the one waiting, and by someone else. Accepting keeps its counts from rising.
 - If a group's replacements fit, it has room for more exactly when they all still would, in its planting and beside each waiting or accepted count. Finding a group's replacements, here and for a count, is only tested.
 - A birthday falls a whole number of years after the planting date that it's worked out from.
+
+For a raise (src/raising.stet):
+- A group offers one exactly when it's approved, and its partner has a higher rate for a birthday that's still to come. Each such birthday takes that rate, and the others keep theirs.
+- Budget aside, a group takes a raise exactly when it offers one. Its rates then go from and to those in the offer, what it could still earn rises by the amount in the offer, and what it has earned doesn't change. That only officers are shown the offer, and that one which has since changed is refused, are only tested.
 
 For the totals (src/earnings.stet, src/milestones.stet, src/portfolio.stet, share/funds.stet and share/totals.stet):
 - An unapproved group commits nothing, and is sent to the page with no totals, birthdays or points for a curve.
@@ -64,20 +70,20 @@ The proofs trust Stet's store, and its word for who is calling and in what role.
 - A new release doesn't start on a group, removed or not, that isn't on its own partner's plot, a plot or placement whose partner is missing, a payment that wasn't earned, or a partner that's over its budget.
 
 ## What's only tested
-- That the server accepts a valid request, and that its totals cover the right groups and payments. src/portfolio.tests compares both with a plain model, for approvals, budgets, replacements, corrections, removals, counts and payments.
+- That the server accepts a valid request, and that its totals cover the right groups and payments. src/portfolio.tests compares both with a plain model, for approvals, budgets, raises, replacements, corrections, removals, counts and payments.
 - Everything on the page, and the curves, what's due, the order of Review, the officer's warnings, the history, the ledger, the spreadsheet and the list of partners.
 - That nothing else in a reply or a refusal tells one partner about another, such as a number or an order. The id of a plot or group does show when it was made, and whether another record was made in the same millisecond.
 - That a planting or a payment isn't dated in the future, that a payment isn't dated before its count, that names differ, and that a group's number isn't used again.
 - Which day counts as today, and the wording of refusals.
 - Out-of-date screens, such as a decision on a planting that has since changed, people acting at once, lost replies, crashes and restarts.
-- That data from before approvals opens with its groups approved and no budgets (src/old_data.tests).
-- That the server answers each screen quickly, with 2,000 groups on one plot, 1,000 removed from another, 2,000 awaiting approval on a third, and 500 other plots (test/large.py).
+- That data from before approvals opens with its groups approved and no budgets, and that those can be raised (src/old_data.tests).
+- That the server answers each screen quickly, with 2,000 groups on one plot, 1,000 removed from another, 2,000 awaiting approval on a third, 1,000 raised on a fourth, and 500 other plots (test/large.py).
 - Joining, signing in, invitations and giving out roles.
 
 ## Reading the code
-Start with src/group.stet, which has the life of a count, src/approving.stet, which has that of a planting, and src/gaps.stet, which limits replacements. src/state.stet, src/rules.stet and src/invariants.stet have the tables and their rules, src/access.stet says who may see what, and src/portfolio.stet works out the figures. The page is in site/src/, and share/ has what both sides use. src/cast.tests has the people and trees that most tests start from.
+Start with src/group.stet, which has the life of a count, src/approving.stet, which has that of a planting, src/gaps.stet, which limits replacements, and src/raising.stet, which raises rates. src/state.stet, src/rules.stet and src/invariants.stet have the tables and their rules, src/access.stet says who may see what, and src/portfolio.stet works out the figures. The page is in site/src/, and share/ has what both sides use. src/cast.tests has the people and trees that most tests start from.
 
-The page uses Stet's look, data tables, dialogs, menus, tabs, toasts, tooltips, icons and zoomable picture. It draws its own charts, since there's no part for them. It leaves out `uploads`, which sends each file by itself, because a photo has to be saved with its count. It leaves out `combobox`, since its only choices are short lists of roles and partners.
+The page uses Stet's look, data tables, dialogs, menus, tabs, toasts, tooltips, icons and zoomable picture. It draws its own charts, since there's no part for them. It leaves out `uploads`, which sends each file by itself, because a photo has to be saved with its count. It leaves out `combobox`, since its only choices are short lists of roles and partners. A raise's three birthdays are a plain list and not a data table, since each is a phrase with nothing to sort or filter.
 
 ## Putting it online
 Stet's pages are experimental, and `stet doc KNOWN.pages` lists their known bugs.
