@@ -22,43 +22,53 @@ To check a change, run `stet prove --thorough` and `stet test --thorough --scrip
 For every mutation, including any that's added later (`State.rules` and `State.invariants` in src/state.stet):
 - A birthday is paid at most once, by an officer, to the group's partner, for exactly its own accepted count times its rate. The payment and that count then never change.
 - A count is only accepted by an officer who didn't hand it in, and just as it was handed in. Only its partner withdraws it, and only an officer returns it.
-- Every new or corrected planting awaits approval. Only an officer who didn't record or correct it approves it, and replacements only while the group that they replace is approved. Only an officer returns it, and only its partner sends it again.
-- Each approval, return and sending again is kept, with who did it and when.
-- No change to a budget, and none that has a group commit more, leaves its partner's Committed above the budget. Committed is added up by an index of the store's, and that it covers the right groups is only tested.
+- Every new or corrected planting awaits approval. Only an officer who didn't record or correct it approves it, and replacements can't be approved while the group that they replace isn't. Only an officer returns a planting, and only its partner sends it again.
+- A group keeps each approval, return and sending again, with who did it and when.
+- No change takes a partner's Committed above its budget, or sets the budget below Committed. That Committed adds up the right groups is only tested.
 - While its group exists, a count is never edited or dropped, and no other count in that group gets its id.
-- A removed group is kept just as it was, with who removed it and when. It only goes when its plot does, and neither goes if it was ever raised, or its planting or one of its counts was ever returned.
+- A removed group is kept just as it was, with who removed it and when. It's only erased when its plot is removed. The plot can't be removed if the group was ever raised, or ever had its planting or a count returned.
 - Each planting, correction, count, decision and payment bears the name of whoever recorded it, and the time. A planting only changes by a correction, which keeps what it was before.
 - A count is for the latest birthday that its trees had reached on its date, which isn't in the future.
 - Replacements are dated at least a day after the group that they replace, and are on its plot. No group changes its plot or what it replaces.
 - A group is on a plot of its own partner's. Plots and people are only given to a partner that exists, and no partner is removed.
 - Only a partner's own people change its plots and plantings, or hand in its counts. Only officers set rates and budgets, and place people.
-- A group begins at its partner's rates, and its rates never fall. Only an officer raises them, while it's approved, and only to its partner's at that time. A birthday that has come in UTC, or has a waiting or accepted count, keeps its rate.
+- A group begins at its partner's rates, and its rates never fall. Only an officer raises them, while it's approved, and only to its partner's at that time.
+- A raise skips any birthday that has come in UTC, or has a waiting or accepted count. But a later correction keeps the raised rates, even if its new date puts their birthdays in the past.
 - Each raise is kept, with the old and new rates, who made it and when.
 - A planting can't change while it has a waiting or accepted count. It only gains trees while its rates, as raised, are its partner's.
 
-For the life of a planting and a count (src/approving.stet, src/group.stet, src/gaps.stet and share/birthday.stet):
-- Budget aside, a planting can be approved exactly when it's awaiting that, isn't the officer's own work, and replaces no unapproved group. It can be returned exactly when it hasn't been already and has no waiting or accepted count, and sent again exactly when it's returned.
-- A group takes a count exactly when it's approved, none is waiting, and the count is no more than the planting and every accepted count, leaves room for the replacements planted by its day, is for a later birthday, and was made at that age.
-- It lets such a count be accepted exactly when that's the one waiting, and by someone else. Accepting keeps its counts from rising.
-- If a group's replacements fit, it has room for more exactly when they all still would, in its planting and beside each waiting or accepted count. Finding a group's replacements, here and for a count, is only tested.
+For the life of a planting and a count (src/approving.stet, src/group.stet, src/gaps.stet and share/birthday.stet). This list and the next say what one group allows. The server may still refuse for another reason, such as the budget, a date in the future or an out-of-date screen.
+- A planting can be approved exactly when it's awaiting that, the officer didn't record or correct it, and it replaces no unapproved group.
+- It can be returned exactly when it isn't returned already and has no waiting or accepted count. It can be sent again exactly when it's returned.
+- An approved group with no count waiting takes a count exactly when that count fits. To fit, it has to:
+  - be no more than the trees planted, or than any accepted count;
+  - leave room for the replacements that were planted by its day;
+  - be for a later birthday than any accepted count, and be made at that age.
+- A waiting count can be accepted exactly when it still fits, and the officer didn't hand it in. So a group's accepted counts never rise.
+- A group with a gap for each of its replacements takes more exactly when there are gaps for those too. That means that its replacements add up to no more than its planting, and each waiting or accepted count still leaves room for them. That these checks are given the right replacements is only tested.
 - A birthday falls a whole number of years after the planting date that it's worked out from.
 
 For a raise (src/raising.stet):
 - A group offers one exactly when it's approved, and its partner has a higher rate for a birthday that's still to come. Each such birthday takes that rate, and the others keep theirs.
-- Budget aside, a group takes a raise exactly when it offers one. Its rates then go from and to those in the offer, what it could still earn rises by the amount in the offer, and what it has earned doesn't change. That only officers are shown the offer, and that one which has since changed is refused, are only tested.
+- A group takes a raise exactly when it offers one. Its rates, and what it could still earn, then rise just as the offer says. What it has earned doesn't change.
+- That only officers are shown the offer, and that one which has since changed is refused, are only tested.
 
-For the totals (src/earnings.stet, src/milestones.stet, src/portfolio.stet, share/funds.stet and share/totals.stet):
+For the totals (src/earnings.stet, src/milestones.stet, src/portfolio.stet, share/funds.stet and share/totals.stet). The proofs cover how a figure is worked out. That an approved group's figures reach the screens, and the amount and status shown for each birthday, are only tested.
 - An unapproved group commits nothing, and is sent to the page with no totals, birthdays or points for a curve.
-- An approved group commits what it has earned, plus its standing trees times the rates of the birthdays after its latest accepted count. That's never less than what it has earned and could still earn, so it's never paid more. Handing in, accepting, returning or withdrawing a waiting count never raises it. Left is the budget less Committed.
-- An approved group has earned its accepted counts times their rates. It could still earn its standing trees times the rates of its later birthdays that aren't missed. No count could earn more, except one for a missed birthday that was made before today. Those two and what's out of reach add up to what it would earn if every tree lived.
+- An approved group commits what it has earned, plus its standing trees times the rates of the birthdays after its latest accepted count. That covers all that it has earned and could still earn.
+- Handing in, accepting, returning or withdrawing a waiting count never makes a group commit more, though taking back an accepted one can. Left is the budget less Committed.
+- An approved group has earned its accepted counts times their rates. It could still earn its standing trees times the rates of its later birthdays that aren't missed. No count could earn more than that, except one that has already been made for a missed birthday.
+- Earned, could still earn and out of reach add up to what an approved group would earn if every tree lived.
 - A birthday that's still to be counted is missed exactly when the next has come, and it has no count that's waiting or shown as returned. Which count is shown as returned is only tested.
 - Earned, paid, owed, could still earn and out of reach are never below zero, and no more trees stand than were planted. That holds for a group, a plot and the overview.
 
 For who sees what (src/privacy.stet and src/access.stet):
-- A stored plot, group or payment opens only for an officer or that partner's people. The compiler checks that only the rules and invariants have another way to look inside one.
+- A stored plot, group or payment opens only for an officer or that partner's people. The compiler checks that only the rules, the invariants and the store's indexes have another way to look inside one.
+- The compiler doesn't guard a partner's name, rates and budget, or what the store's indexes hold, such as its Committed. `access.funds` gives the screens their Budget, Committed and Left, and is proved to answer only an officer or that partner's people. That no query reads any of these another way is only tested.
 - A partner's list of plots has all of its own, and no others.
-- `access.funds`, which gives the screens their Budget, Committed and Left, only answers an officer or that partner's people. That no query goes round it is only tested.
 - Looking up another partner, or its plot, group or photo, gets the same refusal as one that doesn't exist.
+
+Three questions are answered by the same code for the rules and for the app, so a mistake there would get past the proofs. They're only tested: whether a date is in the future, whether a group's counts stop its planting being changed or returned, and whether a removed group ever had anything returned.
 
 The proofs trust Stet's store, and its word for who is calling and in what role. They can't show that a date or a count is true, that trees which were recorded as a first planting aren't really replacements, or that two accounts are two people. The rules about changes say nothing of what an earlier release saved.
 
