@@ -19,7 +19,7 @@ pub fn on_card(tab: BrowserTab, title: Str, selector: Str) -> List<Text> {
 // Review, as an officer other than Olga opens it now.
 pub fn second_look() -> BrowserTab { signed_in("admin").open_tab("/review") }
 
-const removal_warning = "A group that had a planting or a count returned was removed from this plot. The plot's history says why it was returned."
+pub const removal_warning = "A group that had a planting or a count returned was removed from this plot. The plot's history says why it was returned."
 
 test "a count's card shows each of its group's counts that was returned or taken back" {
   play(() => {
