@@ -31,6 +31,7 @@ Trees and money:
 - A group's accepted count is never more than its previous one, or than the number planted.
 - A count is never edited or swapped, so an officer accepts the number that they saw. It stays in its plot's history for as long as the plot exists.
 - Nothing that a partner does erases a raise, or a returned count or planting, or its reason. So a plot whose history has one can't be removed.
+- Nothing that a partner does keeps a group's returned counts off its count's card in Review, or its planting's returns off its planting's card.
 - No birthday is counted before the trees have reached it.
 - Each birthday is paid once: its own accepted count, times that birthday's rate.
 - Earned, could still earn and out of reach add up to what every approved tree living would earn.
@@ -47,6 +48,9 @@ Trees and money:
 ## Other rules that a user would notice
 - Dates are the partner's word, and old plantings may be entered. The officer is warned on the planting, and on each count, of a group that was recorded or corrected more than 90 days after its date.
 - Review lists the plantings that await approval and then the counts, and its number includes both. A planting shows any group that it replaces, what it would commit and what's left, and warns of rates that are no longer the partner's.
+- A count's card shows each of its group's counts that was returned or taken back, for any birthday, and none that was withdrawn. A planting's card shows each earlier return of that planting, even after a correction. Each has its reason, who made it and when, the newest first.
+- A planting's card says if a group that had its planting or a count returned was removed from its plot. The reason is left to the plot's history.
+- Either card, for replacements, says why the group that they replace is returned, until that's corrected or sent again.
 - An officer returns a waiting or approved planting with a reason. The partner can correct it, send it again unchanged or remove it, and until then it can't be approved. Saving a planting with no change isn't a correction.
 - The oldest planting in Review is the one that has waited longest, as with counts. A correction, or sending it again, puts it at the back.
 - Approved replacements stay approved when the group that they replace is returned or corrected, and still take counts and commit money. An officer can return them too, until they have a count.

@@ -53,6 +53,10 @@ For a raise (src/raising.stet):
 - A group takes a raise exactly when it offers one. Its rates, and what it could still earn, then rise just as the offer says. What it has earned doesn't change.
 - That only officers are shown the offer, and that one which has since changed is refused, are only tested.
 
+For Review (src/review.stet):
+- The card that's made for a count has each of its group's counts that was returned or taken back, with the reason and the time. The card for a planting has the reason and the time of each of its returns.
+- Their order, the officers' names, the cards' other warnings and that the page draws all this are only tested.
+
 For the totals (src/earnings.stet, src/milestones.stet, src/portfolio.stet, share/funds.stet and share/totals.stet). The proofs cover how a figure is worked out. That an approved group's figures reach the screens, and the amount and status shown for each birthday, are only tested.
 - An unapproved group commits nothing, and is sent to the page with no totals, birthdays or points for a curve.
 - An approved group commits what it has earned, plus its standing trees times the rates of the birthdays after its latest accepted count. That covers all that it has earned and could still earn.
@@ -81,6 +85,7 @@ The proofs trust Stet's store, and its word for who is calling and in what role.
 
 ## What's only tested
 - That the server accepts a valid request, and that its totals cover the right groups and payments. src/portfolio.tests compares both with a plain model, for approvals, budgets, raises, replacements, corrections, removals, counts and payments.
+- What Review's cards say of returns. src/review_cards.tests compares the page with a plain record of random steps.
 - Everything on the page, and the curves, what's due, the order of Review, the officer's warnings, the history, the ledger, the spreadsheet and the list of partners.
 - That nothing else in a reply or a refusal tells one partner about another, such as a number or an order. The id of a plot or group does show when it was made, and whether another record was made in the same millisecond.
 - That a planting or a payment isn't dated in the future, that a payment isn't dated before its count, that names differ, and that a group's number isn't used again.

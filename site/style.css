@@ -15,6 +15,10 @@
 .flow > .stats { margin-block-end: 1.75rem }
 .card.stack > p, .review > .stats, .birthday > p { max-width: none; margin: 0 }
 .review { --gap: .75rem }
+.returns, .returns > li, .replaced { display: grid; gap: .375rem; max-width: none; margin: 0; list-style: none }
+.returns { gap: .75rem }
+:is(.returns, .replaced) p { max-width: none; margin: 0 }
+:is(.returns, .replaced) .quoted { border-color: var(--warning-mark) }
 .funds { grid-template-columns: repeat(auto-fit, minmax(min(15rem, 100%), 1fr)) } /* with room for a billion dollars */
 
 /* Forms */

@@ -41,14 +41,29 @@ export query of_plot(user: User, db: State, id: Text) -> List<Event> {
   events.sorted_by(event => event.at).reversed()
 }
 
+// A group's counts that were returned or taken back, the newest first.
+pub fn count_returns(db: State, trees: Group) -> List<Event> {
+  trees.dismissed.reversed().filter_map(it => {
+    :returned(reason) = it.how else return none
+    event_of(db, trees, it.stamp, :returned(it.report.count, reason))
+  })
+}
+
+// The same for the returns of its planting, whatever has been corrected since.
+pub fn planting_returns(db: State, trees: Group) -> List<Event> {
+  trees.approval_steps.reversed().filter_map(it => {
+    :returned(reason) = it.to else return none
+    event_of(db, trees, it.stamp, :returned_planting(trees.planting_at(it.version), reason))
+  })
+}
+
 // `later` has the deeds that aren't stamped on the group itself.
 fn events_of(db: State, trees: Group, later: [(Stamp, Deed)]) -> List<Event> {
-  (deeds_of(trees) + later).map(((stamp, deed)) => Event {
-    at: stamp.at,
-    by: account.name_of(db, stamp.by),
-    group_number: trees.number,
-    deed,
-  })
+  (deeds_of(trees) + later).map(((stamp, deed)) => event_of(db, trees, stamp, deed))
+}
+
+fn event_of(db: State, trees: Group, stamp: Stamp, deed: Deed) -> Event {
+  Event { at: stamp.at, by: account.name_of(db, stamp.by), group_number: trees.number, deed }
 }
 
 // These go by the planting's versions, so that those of one moment stay in order.

@@ -3,6 +3,7 @@ import calls { Seen }
 import time { Date }
 import server/backend { Now, Staff, Tx, User }
 import server/private_rows { Private }
+import ../share/approval { Approval }
 import ../share/details { Planting }
 import ../share/funds { Funds }
 import ../share/money { Rates, Usd }
@@ -12,6 +13,7 @@ import ./access { Found }
 import ./group { Group, Stamp }
 import ./state { State }
 import ./account
+import ./history { Event }
 import ./milestones { Milestone, ShownCount }
 import ./partners
 import ./portfolio { ShownGroup }
@@ -32,6 +34,13 @@ fn recording_of(trees: Group) -> Recording {
   }
 }
 
+pub data ReplacedGroup { number: Int, planting: Planting, approval: Approval }
+
+fn replaced_by(db: State, officer: User, trees: Group) -> ReplacedGroup? {
+  Group { number, planting, approval, .. } = try access.replaced_group(db, officer, trees)
+  ReplacedGroup { number, planting, approval }
+}
+
 // ## Counts
 // These take the count's id, and need no `Seen`, since neither a waiting count nor what it would
 // earn can change.
@@ -43,6 +52,8 @@ pub data WaitingCount {
   partner_name: Text,
   group: ShownGroup,
   milestone: Milestone,
+  replaces: ReplacedGroup?,
+  returns: List<Event>,  // of the group's counts, for any birthday
   recording: Recording,
   handed_in_by: Text,
   handed_in_at: Moment,
@@ -58,6 +69,15 @@ export query queue(staff: Staff, db: State, now: Now) -> List<WaitingCount> {
 fn describe(db: State, officer: User, found: Found<Group>, now: Moment) -> WaitingCount {
   proved require db.groups.row(found.id) == Private(found.partner_id, found.row)
 
+  // Nobody is asked to accept a count without being told of each that was returned before it.
+  claim every earlier in found.row.dismissed {
+    if succeeds and earlier.how is :returned(reason) {
+      any it in result.returns {
+        it.deed == :returned(earlier.report.count, reason) and it.at == earlier.stamp.at
+      }
+    }
+  }
+
   Group { plot_id, waiting, .. } = found.row
   report = waiting else panic("the queue has only groups that are waiting")
   shown = portfolio.show_group(db, officer, found, now)
@@ -68,6 +88,8 @@ fn describe(db: State, officer: User, found: Found<Group>, now: Moment) -> Waiti
     partner_name: access.partner(db, officer, found.partner_id).details.name,
     group: shown,
     milestone: shown.milestones[Int(report.count.birthday)],
+    replaces: replaced_by(db, officer, found.row),
+    returns: history.count_returns(db, found.row),
     recording: recording_of(found.row),
     handed_in_by: account.name_of(db, report.handed_in.by),
     handed_in_at: report.handed_in.at,
@@ -123,8 +145,6 @@ export mutation take_back(
 // ## Plantings
 // A planting can change while it waits, so `seen` is the revision that the officer had open.
 
-pub data ReplacedGroup { number: Int, planting: Planting, is_approved: Bool }
-
 pub data WaitingPlanting {
   key id: Text,
   revision: Int,
@@ -134,6 +154,8 @@ pub data WaitingPlanting {
   partner_name: Text,
   planting: Planting,
   replaces: ReplacedGroup?,
+  returns: List<Event>,      // of this planting
+  has_removed_return: Bool,  // A group that had anything returned was removed from its plot.
   rates: Rates,
   partner_rates: Rates,  // what a planting that was recorded today would get
   would_commit: Usd,
@@ -146,10 +168,40 @@ pub data WaitingPlanting {
 
 export query planting_queue(staff: Staff, db: State) -> List<WaitingPlanting> {
   officer = User.of_staff(staff)
-  access.groups_awaiting_approval(db, officer).map(found => describe_planting(db, officer, found))
+  var plots = Map<Text, Neighbors>(), queue = List<WaitingPlanting>()
+  for found in access.groups_awaiting_approval(db, officer) {
+    plot_id = found.row.plot_id
+    if not plots.has(plot_id) { plots[plot_id] = neighbors_on(db, officer, plot_id) }
+    queue.push(describe_planting(db, officer, found, plots[plot_id]))
+  }
+
+  queue
 }
 
-fn describe_planting(db: State, officer: User, found: Found<Group>) -> WaitingPlanting {
+// What a card needs of its plot's other groups. It's read once for all of a plot's cards, since
+// there may be thousands of both.
+data Neighbors { has_removed_return: Bool }
+
+fn neighbors_on(db: State, officer: User, plot_id: Str) -> Neighbors {
+  removed = access.removed_groups_on(db, officer, plot_id)
+  Neighbors { has_removed_return: removed.any(it => it.row.group.has_returns()) }
+}
+
+fn describe_planting(
+  db: State,
+  officer: User,
+  found: Found<Group>,
+  neighbors: Neighbors,
+) -> WaitingPlanting {
+  // Nobody is asked to approve a planting without being told of each time that it was returned.
+  claim every step in found.row.approval_steps {
+    if succeeds and step.to is :returned(reason) {
+      any it in result.returns {
+        it.deed is :returned_planting(_, shown) and shown == reason and it.at == step.stamp.at
+      }
+    }
+  }
+
   (trees, sent) = (found.row, found.row.last_sent())
   partner = access.partner(db, officer, found.partner_id).details
   WaitingPlanting {
@@ -160,11 +212,9 @@ fn describe_planting(db: State, officer: User, found: Found<Group>) -> WaitingPl
     plot_name: access.plot(db, officer, trees.plot_id).row.details.name,
     partner_name: partner.name,
     planting: trees.planting,
-    replaces: access.replaced_group(db, officer, trees).map(older => ReplacedGroup {
-      number: older.number,
-      planting: older.planting,
-      is_approved: older.is_approved(),
-    }),
+    replaces: replaced_by(db, officer, trees),
+    returns: history.planting_returns(db, trees),
+    has_removed_return: neighbors.has_removed_return,
     rates: trees.rates,
     partner_rates: partner.rates,
     would_commit: trees.greatest_cost(),

@@ -4,6 +4,7 @@ import locale
 import widgets/dialog
 import widgets/toasts
 import ../../src/review { WaitingPlanting }
+import ./earlier_returns { EarlierReturns, ReplacedReturn }
 import ./figures { Figure }
 import ./late_recording { LateRecording }
 import ./reason_form { ReasonDialog }
@@ -47,11 +48,18 @@ view Cost(waiting: WaitingPlanting) {
 }
 
 view Cautions(waiting: WaitingPlanting) {
-  if waiting.replaces is some(older) {
-    <p class="alert" class.warning={not older.is_approved}>
-      "These trees are replacements for Group {older.number}: {planting_text(older.planting)}."
-      if not older.is_approved { " That group has to be approved first." }
+  <EarlierReturns returns={waiting.returns}/>
+  if waiting.has_removed_return {
+    <p class="alert warning">
+      "A group that had a planting or a count returned was removed from this plot. The plot's history says why it was returned."
     </p>
+  }
+  if waiting.replaces is some(older) {
+    <p class="alert" class.warning={older.approval is not :approved}>
+      "These trees are replacements for Group {older.number}: {planting_text(older.planting)}."
+      if older.approval is not :approved { " That group has to be approved first." }
+    </p>
+    <ReplacedReturn older={older}/>
   }
   <LateRecording recording={waiting.recording}/>
   if waiting.rates != waiting.partner_rates {

@@ -28,7 +28,7 @@ pub view PlotHistory(events: [Event]) {
   </section>
 }
 
-fn deed_text(deed: Deed) -> Text {
+pub fn deed_text(deed: Deed) -> Text {
   match deed {
     :recorded(planting) => "recorded {planting.trees.with_noun("tree", "trees")}."
     :corrected(was, now) =>
@@ -51,7 +51,7 @@ fn count_text(count: Count) -> Text {
   "a count of {count.alive.with_commas()} for the {count.birthday.ordinal} birthday"
 }
 
-fn remark(deed: Deed) -> Text? {
+pub fn remark(deed: Deed) -> Text? {
   match deed {
     :handed_in(count) if not count.note.is_blank() => count.note
     :returned(_, reason) | :returned_planting(_, reason) => reason

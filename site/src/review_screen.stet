@@ -6,6 +6,7 @@ import widgets/toasts
 import ../../share/stage { grace_days }
 import ../../src/review { WaitingCount }
 import ./count_form { SkipWarning }
+import ./earlier_returns { EarlierReturns, ReplacedReturn }
 import ./figures { Figure }
 import ./late_recording { LateRecording }
 import ./layout { Shell }
@@ -81,8 +82,10 @@ view Comparison(waiting: WaitingCount) {
 
 // What an officer should know before accepting, which the numbers don't show.
 view Cautions(waiting: WaitingCount) {
-  if waiting.group.replaces is some(older) {
-    <p class="alert">"These trees are replacements for Group {older}."</p>
+  <EarlierReturns returns={waiting.returns}/>
+  if waiting.replaces is some(older) {
+    <p class="alert">"These trees are replacements for Group {older.number}."</p>
+    <ReplacedReturn older={older}/>
   }
   <SkipWarning group={waiting.group} milestone={waiting.milestone}/>
   <LateRecording recording={waiting.recording}/>
