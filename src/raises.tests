@@ -1,5 +1,5 @@
 // An officer passes a partner's higher rates on to a group that's already growing.
-import calls { ExportCall, Seen }
+import calls { Edit, ExportCall, Seen }
 import tasks
 import test_tabs { css }
 import server/scenarios { kill, start, wait }
@@ -13,6 +13,7 @@ import ./history { Deed }
 import ./main { play }
 import ./partners { set_budget }
 import ./payments { paying }
+import ./people { invited }
 import ./plantings { set_rates }
 import ./plots
 import ./portfolio { ShownGroup }
@@ -181,6 +182,41 @@ test "only an officer is offered a raise or makes one, and an outsider learns no
     }
 
     expect attainable(cast, id) == 2_500
+  })
+}
+
+test "whoever recorded or corrected a group can't raise it once they're an officer" {
+  play(() => {
+    (cast, planting) = (Cast(), acacias(1_000, "2026-06-01"))
+    names: [Text] = ["cy", "di", "ed"]
+    people = names.map(name => invited(name, partner_id: cast.roots))
+    id = people[0].0.send(Server.plantings.record(cast.ridge, none, planting))
+    mending = Edit.of(planting, Planting { ..planting, species: "Fig" })
+    _ = people[1].0.send(Server.plantings.correct(id, mending))
+    cast.return_planting(id, "No.")
+    people[2].0.send(Server.plantings.send_again(id, cast.seen(id)))
+    cast.approve(id)
+    for (_, user_id) in people {
+      signed_in("admin").send(Server.people.set_role(user_id, :officer))
+    }
+
+    set_rates(cast, higher)
+
+    (address, button) = ("/plots/{cast.ridge}", "Raise the rates of Group 1")
+    for name in ["cy", "di"] {
+      officer = signed_in(name)
+      expect officer.send(raising(cast, id)) fails e
+        and e.kind is :forbidden
+        and e.message
+          == "You recorded or corrected this planting, so another officer has to raise its rates."
+      expect not officer.open_tab(address).is_visible(button)
+    }
+
+    expect attainable(cast, id) == 2_500 and raises_made(cast).is_empty()
+    tab = signed_in("ed").open_tab(address)
+    tab.click(button)
+    tab.click("Raise them")
+    expect attainable(cast, id) == 3_000
   })
 }
 
