@@ -54,6 +54,14 @@ fn raises_are_agreed(before: State, after: State, tx: Tx) -> Bool {
   })
 }
 
+// This goes by who did the work and not by their role, which a promotion changes.
+fn own_groups_keep_rates(before: State, after: State, tx: Tx) -> Bool {
+  after.groups.all_changes(before.groups, (_, was, now) => {
+    (some(earlier), some(later)) = (opened(was), opened(now)) else return true
+    later.rates == earlier.rates or not earlier.is_work_of(tx.user_id)
+  })
+}
+
 fn raises_are_kept(before: State, after: State, tx: Tx) -> Bool {
   after.groups.all_changes(before.groups, (_, was, now) => {
     later = opened(now) else return true

@@ -157,6 +157,12 @@ pub State is saved_state.Stored {
     )
     proved require kept_raising
 
+    kept_distance = tx.keeps_rule(
+      "nobody changes the rates of a group that they recorded or corrected",
+      own_groups_keep_rates(before, after, tx),
+    )
+    proved require kept_distance
+
     kept_raises = tx.keeps_rule(
       "each raise is kept, with the old and new rates, who made it and when",
       raises_are_kept(before, after, tx),

@@ -278,6 +278,21 @@ test "a raise is to the partner's rate, for a birthday that has neither come nor
   }
 }
 
+test "nobody changes the rates of a group that they recorded or corrected" {
+  rule = "nobody changes the rates of a group that they recorded or corrected"
+  olgas = corrected(new_group(), acacias(900, "2024-01-10"), stamp_of("olga"))
+  for was in [
+    Group { ..new_group(), recorded: stamp_of("olga") },
+    stepped(olgas, :approved, stamp_of("admin")),
+    stepped(corrected(olgas, acacias(800, "2024-01-10")), :approved, stamp_of("admin")),
+  ] {
+    expect raising("olga", was, with_raise(was, third_raised)) == rule
+  }
+
+  resent = stepped(stepped(returned_group(), :awaiting, stamp_of("olga")), :approved)
+  expect raising("olga", resent, with_raise(resent, third_raised)) is none
+}
+
 test "no raise vanishes from a group's history, or is made up for it" {
   rule = "each raise is kept, with the old and new rates, who made it and when"
   once = with_raise(new_group(), Rates { ..third_raised, third: 1.30 })
