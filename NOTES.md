@@ -15,7 +15,7 @@ Who may see and do what:
 - Program officers see every partner. Only they add partners, set rates and budgets, raise a group's rates, place people, approve or return plantings, accept or return counts and record payments. They don't report for a partner.
 - An admin is an officer who also gives out roles.
 - An officer is placed with no partner. A change of role ends someone's placement.
-- Nobody accepts a count that they handed in, or approves a planting that they recorded or corrected, even after a promotion.
+- Nobody accepts a count that they handed in, or approves or raises a group that they recorded or corrected, even after a promotion. Raises that an earlier release saved stand.
 - Each planting, correction, removal, sending again, count, decision, raise and payment bears the name of whoever recorded it, and the time. A correction keeps what the planting was before.
 
 Approval and budgets:
@@ -54,12 +54,12 @@ Trees and money:
 - An officer returns a waiting or approved planting with a reason. The partner can correct it, send it again unchanged or remove it, and until then it can't be approved. Saving a planting with no change isn't a correction.
 - The oldest planting in Review is the one that has waited longest, as with counts. A correction, or sending it again, puts it at the back.
 - Approved replacements stay approved when the group that they replace is returned or corrected, and still take counts and commit money. An officer can return them too, until they have a count.
-- Someone who only sent a planting again may approve it after a promotion.
+- Someone who only sent a planting again may approve or raise it after a promotion.
 - An unapproved group shows its state and any reason in place of its birthdays, and the list of plots marks its plot. It's left out of every figure and chart, and of Next counts, and the overview says how many are. It still uses up gaps, and can be given replacements. Its birthdays and rates don't depend on when it's approved.
 - A budget is one total for all time, from $0 to $1,000,000,000 in whole cents. With none there's no ceiling. Left is the budget less Committed, and an approval, a raise, a taking back or a budget that would put it below zero is told by how much it's short.
 - Officers see Budget, Committed and Left in the list of partners, and a partner's people see their own on their overview.
 - Officers are offered "Raise the rates" on a group when it would raise at least one, even if no trees are left. They first see each birthday's old and new rate, and the rise in "Could still earn". It's refused if any of those, or the planting, has since changed.
-- A raised group stays approved. Its replacements aren't raised with it, and any officer may raise it, including one who recorded it.
+- A raised group stays approved. Its replacements aren't raised with it. Whoever recorded or corrected it isn't offered its raise, and is told why if they send one.
 - A count belongs to the latest birthday that the trees had reached on the day it was made. There's no deadline for handing it in, and none at all for the 3rd birthday. The officer is warned if it came in more than 90 days later.
 - A birthday is skipped when a later count is accepted, and isn't paid.
 - Replacements earn as first plantings do, at their own three birthdays.

@@ -32,7 +32,7 @@ For every mutation, including any that's added later (`State.rules` and `State.i
 - Replacements are dated at least a day after the group that they replace, and are on its plot. No group changes its plot or what it replaces.
 - A group is on a plot of its own partner's. Plots and people are only given to a partner that exists, and no partner is removed.
 - Only a partner's own people change its plots and plantings, or hand in its counts. Only officers set rates and budgets, and place people.
-- A group begins at its partner's rates, and its rates never fall. Only an officer raises them, while it's approved, and only to its partner's at that time.
+- A group begins at its partner's rates, and its rates never fall. Only an officer who didn't record or correct it raises them, while it's approved, and only to its partner's at that time.
 - A raise skips any birthday that has come in UTC, or has a waiting or accepted count. But a later correction keeps the raised rates, even if its new date puts their birthdays in the past.
 - Each raise is kept, with the old and new rates, who made it and when.
 - A planting can't change while it has a waiting or accepted count. It only gains trees while its rates, as raised, are its partner's.
@@ -49,8 +49,8 @@ For the life of a planting and a count (src/approving.stet, src/group.stet, src/
 - A birthday falls a whole number of years after the planting date that it's worked out from.
 
 For a raise (src/raising.stet):
-- A group offers one exactly when it's approved, and its partner has a higher rate for a birthday that's still to come. Each such birthday takes that rate, and the others keep theirs.
-- A group takes a raise exactly when it offers one. Its rates, and what it could still earn, then rise just as the offer says. What it has earned doesn't change.
+- A group offers an officer one exactly when it's approved, they didn't record or correct it, and its partner has a higher rate for a birthday that's still to come. Each such birthday takes that rate, and the others keep theirs.
+- A group takes an officer's raise exactly when it offers them one. Its rates, and what it could still earn, then rise just as the offer says. What it has earned doesn't change.
 - That only officers are shown the offer, and that one which has since changed is refused, are only tested.
 
 For Review (src/review.stet):

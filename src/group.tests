@@ -111,7 +111,7 @@ test "a skipped birthday earns nothing, and a waiting count changes nothing" {
 
 // What a group would be offered on a day, if its partner paid $0.60, $0.90 and $1.50.
 fn offer_on(group: Group, day: Str) -> (Rates, Usd)? {
-  offer = try group.raise_offer(Rates { first: 0.60, second: 0.90, third: 1.50 }, date(day))
+  offer = try group.raise_offer(Rates { first: 0.60, second: 0.90, third: 1.50 }, date(day), "olga")
   (offer.now, offer.rise)
 }
 

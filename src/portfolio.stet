@@ -91,7 +91,7 @@ pub fn show_group(db: State, user: User, found: Found<Group>, now: Moment) -> Sh
     approval: trees.approval,
     revision: trees.revision(),
     has_counts: trees.has_counts(),
-    raise: if agreed is some(rates) { trees.raise_offer(rates, today) } else { none },
+    raise: if agreed is some(rates) { trees.raise_offer(rates, today, user.id) } else { none },
     milestones: birthdays.map(it => Milestone(trees, it, payments[Int(it)], today)),
     curve: curve_of(trees),
     totals: if trees.is_approved() { totals_of(trees, today, paid) } else { Totals {} },

@@ -33,9 +33,9 @@ fn Group.raised_rate(self, birthday: Birthday, agreed: Rates, today: Date) -> Ra
   if partners > own and @has_ahead(birthday, today) { partners } else { own }
 }
 
-// What a raise would do, if there's one to make.
-pub fn Group.raise_offer(self, agreed: Rates, today: Date) -> RaiseOffer? {
-  if not @is_approved() { return none }
+// What a raise would do, if there's one for this officer to make.
+pub fn Group.raise_offer(self, agreed: Rates, today: Date, officer_id: Str) -> RaiseOffer? {
+  if @is_work_of(officer_id) or not @is_approved() { return none }
   raised = @raised_rates(agreed, today)
   if raised == @rates { return none }
   RaiseOffer {
@@ -52,6 +52,12 @@ pub fn Group.raise(edit self, agreed: Rates, stamp: Stamp) {
 
   // Nothing is paid at a rate that it wasn't counted at.
   claim every birthday: Birthday { @earned_at(birthday) == (old self).earned_at(birthday) }
+
+  if @is_work_of(stamp.by) {
+    fail calls.forbidden(
+      "You recorded or corrected this planting, so another officer has to raise its rates."
+    )
+  }
 
   if not @is_approved() {
     fail calls.invalid("This planting has to be approved before its rates are raised.")
@@ -94,7 +100,7 @@ pub fn raise_does_as_offered(group: Group, agreed: Rates, stamp: Stamp) -> Bool 
   claim result
 
   today = time.date(stamp.at)
-  offered = group.raise_offer(agreed, today)
+  offered = group.raise_offer(agreed, today, stamp.by)
   var raised = copy group
   raised.raise(agreed, stamp) catch _ { return offered is none }
   offer = offered else return false
@@ -105,9 +111,9 @@ pub fn raise_does_as_offered(group: Group, agreed: Rates, stamp: Stamp) -> Bool 
       == Birthday.all.sum(it => raised.attainable_at(it, today) - group.attainable_at(it, today))
 }
 
-pub proof fn offers_any_higher_rate(group: Group, agreed: Rates, today: Date) {
-  claim (group.raise_offer(agreed, today) is not none)
-    == (group.approval is :approved and any it: Birthday {
+pub proof fn offers_any_higher_rate(group: Group, agreed: Rates, today: Date, officer_id: Str) {
+  claim (group.raise_offer(agreed, today, officer_id) is not none)
+    == (group.approval is :approved and not group.is_work_of(officer_id) and any it: Birthday {
       group.has_ahead(it, today) and agreed.at(it) > group.rates.at(it)
     })
 }

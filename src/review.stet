@@ -269,16 +269,17 @@ export mutation raise_rates(
   officer = User.of_staff(staff)
   var found = access.group(db, officer, id)
   agreed = access.partner(db, officer, found.partner_id).details.rates
-  check_is_as_seen(found.row, agreed, time.date(tx.now), seen)
+  stamp = Stamp { by: tx.user_id, at: tx.now }
+  check_is_as_seen(found.row, agreed, stamp, seen)
   spec earlier = found.row
-  found.row.raise(agreed, Stamp { by: tx.user_id, at: tx.now })
+  found.row.raise(agreed, stamp)
   prove found.row.waiting == earlier.waiting  // for the proof of the rule about age
   db.groups.put(id, Private(found.partner_id, found.row))
   partners.check_within_budget(db, found.partner_id)
 }
 
 // Where there's no offer, `Group.raise` says why.
-fn check_is_as_seen(trees: Group, agreed: Rates, today: Date, seen: Seen<RaiseOffer>) {
-  offer = trees.raise_offer(agreed, today) else return
+fn check_is_as_seen(trees: Group, agreed: Rates, stamp: Stamp, seen: Seen<RaiseOffer>) {
+  offer = trees.raise_offer(agreed, time.date(stamp.at), stamp.by) else return
   seen.check_unchanged(offer, message: "This raise has changed since you saw it. Check it again.")
 }
