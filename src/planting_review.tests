@@ -1,15 +1,17 @@
 // The plantings on the review screen, as an officer uses it.
 import test_tabs { css }
 import server/scenarios { wait }
+import ../share/details { Planting }
 import ../share/money { Rates }
 import ./account { signed_in }
 import ./budget { committed_and_left }
-import ./cast { Cast, acacias }
+import ./cast { Cast, acacias, add_plot }
 import ./main { play }
 import ./partners { set_budget }
 import ./people { invited }
 import ./plantings { set_rates }
 import ./plots
+import ./returns { on_card }
 
 with scenarios, test_tabs
 
@@ -116,5 +118,45 @@ test "someone who is promoted isn't offered their own planting to approve" {
     tab = signed_in("cy").open_tab("/review")
     expect tab.is_visible("Sent for approval by cy on Mar 1, 2027.")
     expect tab.texts(css(".review button")) == ["Return"]
+  })
+}
+
+pub fn twin_warning(number: Int) -> Text {
+  "Group {number} on this plot has the same date, number of trees and species. Check that this isn't the same planting twice."
+}
+
+test "a card names the lowest-numbered group that has the same planting, and can be approved" {
+  play(() => {
+    (cast, planting) = (Cast(), acacias(1_000, "2027-02-01"))
+    first = cast.record(1_000, "2027-02-01")
+    _ = cast.ann.send(Server.plantings.record(cast.ridge, none, Planting {
+      ..planting,
+      species: "acacia",
+    }))
+
+    tab = cast.olga.open_tab("/review")
+    expect on_card(tab, "Ridge, Group 1", ".alert") == [twin_warning(2)]
+    expect on_card(tab, "Ridge, Group 2", ".alert") == [twin_warning(1)]
+
+    cast.approve(first)
+    tab.reload()
+    expect on_card(tab, "Ridge, Group 2", ".alert") == [twin_warning(1)]
+    tab.click("Approve Ridge, Group 2")
+    tab.click("Approve it")
+    expect committed_and_left(cast) == (5_000, none)
+
+    for (plot_id, next) in [
+      (cast.ridge, planting),
+      (cast.ridge, acacias(999, "2027-02-01")),
+      (cast.ridge, Planting { ..planting, species: "Fig" }),
+      (cast.ridge, acacias(1_000, "2027-02-02")),
+      (add_plot(cast.ann, "Vale"), planting),
+    ] {
+      _ = cast.ann.send(Server.plantings.record(plot_id, none, next))
+    }
+
+    tab.reload()
+    expect on_card(tab, "Ridge, Group 3", ".alert") == [twin_warning(1)]
+    expect tab.count(css(".review")) == 5 and tab.count(css(".alert")) == 1
   })
 }
