@@ -9,11 +9,12 @@ import server/scenarios { TestClient, wait }
 import ../share/approval { Approval }
 import ../share/birthday { Birthday }
 import ../share/details { Alive, Count, Planted, Planting }
-import ../share/words { Reason }
+import ../share/words { Name, Reason }
 import ./account { signed_in }
 import ./cast { Cast, acacias, add_plot, approve, count_of, seen_by }
 import ./counts
 import ./main { play }
+import ./planting_review { twin_warning }
 import ./plantings
 import ./returns { on_card, removal_warning }
 import ./review
@@ -42,8 +43,9 @@ data Turn { officer: TestClient, name: Text, day: Int, reason: Reason }
 
 fn Turn.line(self, what: Str) -> Text { "On Mar {@day}, 2027, {@name} returned {what}. {@reason}" }
 
-test "whatever a partner does, each card shows the returns that bear on it" (seed: sim.Seed)
-    with scenarios, test_tabs {
+test "whatever a partner does, each card warns of just the returns and twins that bear on it" (
+  seed: sim.Seed,
+) with scenarios, test_tabs {
   set_time_limit(3m)
   play(() => {
     cast = Cast()
@@ -69,7 +71,9 @@ test "whatever a partner does, each card shows the returns that bear on it" (see
 
 // There are few to choose from, and a correction may leave a returned count too large or too early.
 fn any_planting(year: Int, edit rng: Rng) -> Planting {
-  acacias(Planted([3, 9][rng.below(2)]), "{year}-01-{rng.between(10, 11)}")
+  species: [Name] = ["Érable", "éRABLE", "Érable", "Fig"]
+  planting = acacias(Planted([3, 9][rng.below(2)]), "{year}-01-{rng.between(10, 11)}")
+  Planting { ..planting, species: species[rng.below(species.size)] }
 }
 
 fn record(
@@ -184,11 +188,24 @@ fn compare_cards(tab: BrowserTab, groups: [ModelGroup]) {
         and not (it.count_returns + it.planting_returns).is_empty()
     })
 
-    expect on_card(tab, title, ".alert").has(removal_warning) == (is_planting and has_lost_a_return)
+    warnings = on_card(tab, title, ".alert")
+    expect warnings.has(removal_warning) == (is_planting and has_lost_a_return)
+    twins = groups.filter(it => is_planting and are_twins(it, trees)).map(it => it.number)
+    expect warnings.filter(it => it.contains("the same planting twice")).join("")
+      == (twins.min().map(twin_warning) else "")
     expect on_card(tab, title, ".replaced") == groups.filter_map(older => {
       if older.id != trees.replaces { return none }
       :returned(reason) = older.approval else return none
       "Group {older.number}, which these trees replace, is now returned. {reason}"
     })
   }
+}
+
+fn are_twins(other: ModelGroup, trees: ModelGroup) -> Bool {
+  other.id != trees.id
+    and not other.is_removed
+    and other.plot == trees.plot
+    and other.planting.planted_on == trees.planting.planted_on
+    and other.planting.trees == trees.planting.trees
+    and (other.planting.species == "Fig") == (trees.planting.species == "Fig")
 }
