@@ -51,6 +51,7 @@ Trees and money:
 - A count's card shows each of its group's counts that was returned or taken back, for any birthday, and none that was withdrawn. A planting's card shows each earlier return of that planting, even after a correction. Each has its reason, who made it and when, the newest first.
 - A planting's card says if a group that had its planting or a count returned was removed from its plot. The reason is left to the plot's history.
 - Either card, for replacements, says why the group that they replace is returned, until that's corrected or sent again.
+- A planting's card names the lowest-numbered other group on its plot that has the same date, number of trees and species, ignoring capitals and spaces at the ends. That group may be approved, waiting or returned, but not removed. Neither this warning nor one about returns stops a decision.
 - An officer returns a waiting or approved planting with a reason. The partner can correct it, send it again unchanged or remove it, and until then it can't be approved. Saving a planting with no change isn't a correction.
 - The oldest planting in Review is the one that has waited longest, as with counts. A correction, or sending it again, puts it at the back.
 - Approved replacements stay approved when the group that they replace is returned or corrected, and still take counts and commit money. An officer can return them too, until they have a count.

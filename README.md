@@ -8,6 +8,8 @@ A web app for a conservation program that pays its planting partners for the tre
 
 One gap takes one replacement, but **the dates are the partner's word.** Replacements that are dated after a count which included them, or recorded as a first planting, get past that rule. The officer is warned of a planting that was recorded or corrected more than 90 days after its date, and only a visit can tell more.
 
+Review also shows what was returned before, and warns when another group on the plot has the same date, number of trees and species. Neither stops a decision, and **they can't catch trees that are recorded differently or on another plot.**
+
 NOTES.md has the rules, and the questions that the brief leaves open.
 
 ## Starting it
@@ -85,7 +87,7 @@ The proofs trust Stet's store, and its word for who is calling and in what role.
 
 ## What's only tested
 - That the server accepts a valid request, and that its totals cover the right groups and payments. src/portfolio.tests compares both with a plain model, for approvals, budgets, raises, replacements, corrections, removals, counts and payments.
-- What Review's cards say of returns. src/review_cards.tests compares the page with a plain record of random steps.
+- What Review's cards say of returns, and of the same planting twice. src/review_cards.tests compares the page with a plain record of random steps.
 - Everything on the page, and the curves, what's due, the order of Review, the officer's warnings, the history, the ledger, the spreadsheet and the list of partners.
 - That nothing else in a reply or a refusal tells one partner about another, such as a number or an order. The id of a plot or group does show when it was made, and whether another record was made in the same millisecond.
 - That a planting or a payment isn't dated in the future, that a payment isn't dated before its count, that names differ, and that a group's number isn't used again.

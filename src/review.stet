@@ -1,6 +1,7 @@
 // An officer's decisions on counts, plantings and raises.
 import calls { Seen }
 import time { Date }
+import unicode
 import server/backend { Now, Staff, Tx, User }
 import server/private_rows { Private }
 import ../share/approval { Approval }
@@ -156,6 +157,7 @@ pub data WaitingPlanting {
   replaces: ReplacedGroup?,
   returns: List<Event>,      // of this planting
   has_removed_return: Bool,  // A group that had anything returned was removed from its plot.
+  twin: Int?,  // the lowest number of another group on its plot that has the same planting
   rates: Rates,
   partner_rates: Rates,  // what a planting that was recorded today would get
   would_commit: Usd,
@@ -180,11 +182,30 @@ export query planting_queue(staff: Staff, db: State) -> List<WaitingPlanting> {
 
 // What a card needs of its plot's other groups. It's read once for all of a plot's cards, since
 // there may be thousands of both.
-data Neighbors { has_removed_return: Bool }
+data Neighbors {
+  numbers: Map<PlantingKey, List<Int>>,  // of the groups that have each planting, the lowest first
+  has_removed_return: Bool,
+}
+
+data PlantingKey { planted_on: Date, trees: Int, species: Text }
+
+fn PlantingKey.new(planting: Planting) -> PlantingKey {
+  Planting { planted_on, trees, species } = planting
+  PlantingKey { planted_on, trees, species: unicode.name_key(species) }
+}
 
 fn neighbors_on(db: State, officer: User, plot_id: Str) -> Neighbors {
+  var numbers = Map<PlantingKey, List<Int>>()
+  for found in access.groups_on(db, officer, plot_id).sorted_by(it => it.row.number) {
+    numbers.get_or_insert(PlantingKey(found.row.planting), []).push(found.row.number)
+  }
+
   removed = access.removed_groups_on(db, officer, plot_id)
-  Neighbors { has_removed_return: removed.any(it => it.row.group.has_returns()) }
+  Neighbors { numbers, has_removed_return: removed.any(it => it.row.group.has_returns()) }
+}
+
+fn Neighbors.twin_of(self, trees: Group) -> Int? {
+  @numbers[PlantingKey(trees.planting)].first_where(number => number != trees.number)
 }
 
 fn describe_planting(
@@ -215,6 +236,7 @@ fn describe_planting(
     replaces: replaced_by(db, officer, trees),
     returns: history.planting_returns(db, trees),
     has_removed_return: neighbors.has_removed_return,
+    twin: neighbors.twin_of(trees),
     rates: trees.rates,
     partner_rates: partner.rates,
     would_commit: trees.greatest_cost(),

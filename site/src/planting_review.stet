@@ -54,6 +54,11 @@ view Cautions(waiting: WaitingPlanting) {
       "A group that had a planting or a count returned was removed from this plot. The plot's history says why it was returned."
     </p>
   }
+  if waiting.twin is some(number) {
+    <p class="alert warning">
+      "Group {number} on this plot has the same date, number of trees and species. Check that this isn't the same planting twice."
+    </p>
+  }
   if waiting.replaces is some(older) {
     <p class="alert" class.warning={older.approval is not :approved}>
       "These trees are replacements for Group {older.number}: {planting_text(older.planting)}."
