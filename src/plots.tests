@@ -3,6 +3,7 @@ import server/scenarios
 import ./account { joined }
 import ./cast { Cast, add_plot, plot_named }
 import ./main { play }
+import ./payments { paying }
 
 with scenarios
 
@@ -50,5 +51,35 @@ test "a partner's list has its own plots, and an officer's has everyone's" with 
       == ["Canopy", "300", "150", "$75.00", "$300.00", "Earned"]
     expect own.is_visible("Add a plot") and not all.is_visible("Add a plot")
     expect joined("newcomer").open_tab("/plots").is_visible("There are no plots yet.")
+  })
+}
+
+// What Ann's list says of Ridge's standing trees, and its status.
+fn standing_and_status(cast: Cast) -> (Text, Text) {
+  cells = cast.ann.open_tab("/plots").texts(css("tbody td"))
+  (cells[2], cells[5])
+}
+
+test "a plot whose dead group has paid replacements is listed as paid" with test_tabs {
+  play(() => {
+    cast = Cast()
+    dead = cast.plant(1_000, "2022-06-01")
+    cast.count(dead, :first, 0, "2023-06-01")
+    expect standing_and_status(cast) == ("0", "No trees left")
+
+    id = cast.plant(1_000, "2023-07-01", replaces: dead)
+    cast.count(id, :first, 900, "2024-07-01")
+    cast.count(id, :second, 850, "2025-07-01")
+    cast.count(id, :third, 800, "2026-07-01")
+    expect standing_and_status(cast) == ("800", "Earned")
+
+    cast.olga.send(paying(cast.roots, [
+      (id, :first, 450),
+      (id, :second, 637.50),
+      (id, :third, 1_000),
+    ]))
+    expect standing_and_status(cast) == ("800", "Paid")
+    expect cast.ann.open_tab("/plots/{cast.ridge}").texts(css(".birthday .badge"))
+      == ["Nothing earned", "No trees left", "No trees left", "Paid", "Paid", "Paid"]
   })
 }
