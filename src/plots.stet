@@ -22,6 +22,13 @@ pub data ListedPlot {
 }
 
 export query list(user: User, db: State, now: Now) -> List<ListedPlot> {
+  // A plot with a tree standing never says "No trees left".
+  claim if succeeds {
+    every it in result {
+      if it.totals.standing > 0 { it.stage != :ended }
+    }
+  }
+
   portfolio.plots(db, user, now).map(plot => {
     ShownPlot { id, details, partner_name, totals, .. } = plot
     ListedPlot {
@@ -37,6 +44,20 @@ export query list(user: User, db: State, now: Now) -> List<ListedPlot> {
 }
 
 fn most_pressing_stage(plot: ShownPlot) -> Stage? {
+  // It's the stage of one of the plot's birthdays, and hides none that's more pressing.
+  claim if result is some(stage) {
+    any group in plot.groups {
+      any it in group.milestones { it.stage == stage }
+    }
+  }
+
+  claim every group in plot.groups {
+    every it in group.milestones {
+      (it.stage is :ended and plot.totals.standing > 0)
+        or (result is some(stage) and Int(stage) <= Int(it.stage))
+    }
+  }
+
   Stage.all.first_where(
     stage => plot.groups.any(group => group.milestones.any(it => it.stage == stage))
   )

@@ -155,7 +155,7 @@ pub data WaitingPlanting {
   partner_name: Text,
   planting: Planting,
   replaces: ReplacedGroup?,
-  returns: List<Event>,      // of this planting
+  returns: List<Event>,  // of this planting
   has_removed_return: Bool,  // A group that had anything returned was removed from its plot.
   twin: Int?,  // the lowest number of another group on its plot that has the same planting
   rates: Rates,
