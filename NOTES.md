@@ -34,6 +34,7 @@ Trees and money:
 - Nothing that a partner does keeps a group's returned counts off its count's card in Review, or its planting's returns off its planting's card.
 - No birthday is counted before the trees have reached it.
 - Each birthday is paid once: its own accepted count, times that birthday's rate.
+- A plot with a tree standing never says "No trees left". It takes its next most pressing status.
 - Earned, could still earn and out of reach add up to what every approved tree living would earn.
 - A payment is never changed or removed, and nor is the count that it was for.
 - A group begins with the rates that its partner had when it was recorded. Only a raise changes them, so they never fall.

@@ -66,6 +66,7 @@ For the totals (src/earnings.stet, src/milestones.stet, src/portfolio.stet, shar
 - An approved group has earned its accepted counts times their rates. It could still earn its standing trees times the rates of its later birthdays that aren't missed. No count could earn more than that, except one that has already been made for a missed birthday.
 - Earned, could still earn and out of reach add up to what an approved group would earn if every tree lived.
 - A birthday that's still to be counted is missed exactly when the next has come, and it has no count that's waiting or shown as returned. Which count is shown as returned is only tested.
+- In the list of plots (src/plots.stet), one whose Standing is above zero never has the status "No trees left". Apart from that, a plot's status is the most pressing of its birthdays'.
 - Earned, paid, owed, could still earn and out of reach are never below zero, and no more trees stand than were planted. That holds for a group, a plot and the overview.
 
 For who sees what (src/privacy.stet and src/access.stet):

@@ -10,7 +10,8 @@ import ../share/stage { Stage }
 import ../share/totals { Totals }
 import ./portfolio { ShownPlot }
 
-// `stage` is the most pressing of its birthdays', or none if it has no approved group.
+// `stage` is the most pressing of its birthdays' that's true of the whole plot, or none if it has
+// no approved group.
 pub data ListedPlot {
   key id: Text,
   details: PlotDetails,
@@ -58,9 +59,11 @@ fn most_pressing_stage(plot: ShownPlot) -> Stage? {
     }
   }
 
-  Stage.all.first_where(
-    stage => plot.groups.any(group => group.milestones.any(it => it.stage == stage))
-  )
+  Stage.all.first_where(stage => {
+    // One group may have died out while another stands.
+    if stage is :ended and plot.totals.standing > 0 { return false }
+    plot.groups.any(group => group.milestones.any(it => it.stage == stage))
+  })
 }
 
 export query one(user: User, db: State, now: Now, id: Text) -> ShownPlot {
