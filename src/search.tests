@@ -1,10 +1,12 @@
 // Searching the tables.
-import test_tabs { BrowserTab, css }
+import test_tabs { BrowserTab, css, open_blank_tab }
 import server/scenarios { wait }
-import ./cast { Cast }
+import ./account { signed_in }
+import ./cast { Cast, add_plot }
 import ./main { play }
 import ./partners { set_budget }
 import ./payments { paying }
+import ./people { invited, still_invited }
 
 with scenarios, test_tabs
 
@@ -45,4 +47,45 @@ test "a row is found by an amount, a date or a mark as it's shown, and by its pl
     expect found_by(partners, "$5,000.00", "a") == ["Roots"]
     expect found_by(partners, "No ceiling", "a") == ["Canopy"]
   })
+}
+
+// A search needs every word, so this tries all that a row shows at once. It reads that from the
+// screen, and so covers a column or a mark that's added later.
+test "each row of each table is found by all that it shows" {
+  language = each("en-US", "de", "fr")
+  play(() => {
+    cast = Cast()
+    show_everything(cast)
+    tab = olgas_tab(language)
+    for address in ["/plots", "/grants", "/partners", "/people"] {
+      tab.visit(address)
+      rows = tab.texts(css("tbody tr"))
+      expect rows.size >= 2
+      for row in rows { expect found_by(tab, row, "tr").has(row) }
+    }
+  })
+}
+
+// Gives the tables each of their marks, and figures that are large enough to be grouped.
+fn show_everything(cast: Cast) {
+  _ = cast.grow()
+  cast.count(cast.plant(2_000_000, "2026-01-10"), :first, 1_234_567, "2027-01-10")
+  cast.return_planting(cast.record(10, "2027-02-01"), "No.")
+  _ = cast.record(20, "2027-02-01")
+  _ = add_plot(cast.ann, "Vale")
+  set_budget(cast.olga, cast.roots, 7_654_321.09)
+
+  admin = signed_in("admin")
+  _ = still_invited(admin, "cy", :partner)
+  admin.send(Server.people.set_disabled(invited("di", partner_id: cast.roots).1, true))
+}
+
+fn olgas_tab(language: Str) -> BrowserTab {
+  tab = open_blank_tab()
+  tab.set_language(language)
+  tab.visit("/")
+  tab.type("Email", "olga@example.com")
+  tab.type("Password", "a-password")
+  tab.click("Sign in")
+  tab
 }
