@@ -84,5 +84,6 @@ Trees and money:
 - A group that has replacements can't be removed or given another date, and a plot that has groups can't be removed. A partner can never be removed.
 - A removed group leaves every figure, chart and list, and its photos are no longer shown. All its lines stay in the plot's history, with one for the removal, and its number isn't used again on that plot. Removing a plot removes its history.
 - A plot's screen has its figures, its groups, its chart and its history, in that order. A group joins the chart's legend with its first accepted count, which gives it a line.
+- A table's search finds the rows that have every word typed, each anywhere in the row. That covers each amount, date and mark as the row shows it, and plain figures such as 1000 and 2027-01-10.
 - Partners' names differ, and so do the names of one partner's plots.
 - A count may have one photo, of up to 10 MB. It's kept as it came, with any location that's in it, and only its partner and the officers see it.

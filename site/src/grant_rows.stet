@@ -4,6 +4,7 @@ import fields
 import time { Date }
 import ../../share/money { Usd }
 import ../../src/portfolio { Entry }
+import ./wording { dollars }
 
 pub data GrantRow {
   id: Text,
@@ -18,6 +19,7 @@ pub data GrantRow {
   status: Text,
   paid_on: Date?,
   reference: Text,
+  as_shown: Text,  // its figures as the cells write them, for the search
 }
 
 pub GrantRow is fields.Fields
@@ -38,6 +40,7 @@ pub fn GrantRow.new(entry: Entry) -> GrantRow {
     status: if milestone.transfer is none { "Owed" } else { "Paid" },
     paid_on: milestone.transfer?.paid_on,
     reference: milestone.transfer?.reference else "",
+    as_shown: "{count.alive.with_commas()} {dollars(milestone.rate)} {dollars(milestone.amount)}",
   }
 }
 

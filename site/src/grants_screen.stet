@@ -41,13 +41,13 @@ view Sum(label: Str, entries: [Entry]) {
 
 view Ledger(rows: List<GrantRow>, is_officer: Bool) {
   live columns = [
-    column("title", "Trees", cell_class: "wrap", also_shows: ["birthday"]),
+    column("title", "Trees", cell_class: "wrap", also_shows: ["birthday", "as_shown"]),
     column("partner", "Partner", filter: is_officer, hidden: not is_officer, cell_class: "wrap"),
     column("counted_on", "Counted on"),
     column("alive", "Alive"),
     column("rate", "Rate"),
     column("amount", "Grant"),
-    column("status", "Payment", filter: true, also_shows: ["reference"]),
+    column("status", "Payment", filter: true, also_shows: ["paid_on", "reference"]),
   ]
   live table = data_table.table(rows, row => row.id, @columns, default_sort: "-counted_on")
 

@@ -20,6 +20,7 @@ data PartnerRow {
   budget: Usd?,
   committed: Usd,
   left: Usd?,
+  as_shown: Text,  // its figures as the cells write them, for the search
 }
 
 PartnerRow is fields.Fields
@@ -38,13 +39,22 @@ fn PartnerRow.new(partner: ListedPartner) -> PartnerRow {
     budget: funds.budget,
     committed: funds.committed,
     left: funds.left(),
+    as_shown: [
+      totals.standing.with_commas(),
+      dollars(totals.earned),
+      dollars(totals.owed()),
+      dollars(totals.attainable),
+      budget_text(funds.budget),
+      dollars(funds.committed),
+      left_text(funds.left()),
+    ].join(" "),
   }
 }
 
 view PartnersScreen() at "/partners" in Shell {
   live listed = await Server.partners.list()
   live columns = [
-    column("name", "Partner", cell_class: "wrap", also_shows: ["region"]),
+    column("name", "Partner", cell_class: "wrap", also_shows: ["region", "as_shown"]),
     column("rates", "Rates by birthday", sortable: false),
     column("standing", "Standing"),
     column("earned", "Earned"),

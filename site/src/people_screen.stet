@@ -11,13 +11,32 @@ import ./layout { Shell }
 import ./people_forms { InviteDialog, PlaceDialog }
 import ../../src/partners
 
-data PersonRow { name: Text, email: Text, role: Text, partner: Text, person: Person }
+data PersonRow {
+  name: Text,
+  email: Text,
+  role: Text,
+  partner: Text,
+  as_shown: Text,  // its marks as the cells write them, for the search
+  person: Person,
+}
 
 PersonRow is fields.Fields
 
 fn PersonRow.new(person: Person) -> PersonRow {
   Person { name, email, role, partner_name, .. } = person
-  PersonRow { name, email, role: role.name, partner: partner_name, person }
+  PersonRow { name, email, role: role.name, partner: partner_name, as_shown: as_shown(person), person }
+}
+
+fn as_shown(person: Person) -> Text {
+  var texts: List<Text> = [employer_text(person)]
+  if person.is_invited { texts.push("invited") }
+  if person.is_disabled { texts.push("disabled") }
+  texts.join(" ")
+}
+
+fn employer_text(person: Person) -> Text {
+  if person.role is not :partner { return "The program" }
+  if person.partner_id is none { "Not placed" } else { person.partner_name }
 }
 
 view PeopleScreen() at "/people" in Shell {
@@ -25,7 +44,7 @@ view PeopleScreen() at "/people" in Shell {
   live choices = await Server.partners.list()
   live me = await Server.account.me()
   live columns = [
-    column("name", "Name", also_shows: ["email"]),
+    column("name", "Name", also_shows: ["email", "as_shown"]),
     column("role", "Role", filter: true),
     column("partner", "Works for"),
     data_table.actions_column("Changes"),
@@ -78,9 +97,9 @@ view RoleBadges(person: Person) {
 
 view Employer(person: Person) {
   if person.role is not :partner {
-    <span class="muted">"The program"</span>
+    <span class="muted">{employer_text(person)}</span>
   } else if person.partner_id is none {
-    <span class="status warning">"Not placed"</span>
+    <span class="status warning">{employer_text(person)}</span>
   } else {
     "{person.partner_name}"
   }

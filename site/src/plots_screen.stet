@@ -3,12 +3,13 @@ import fields
 import icons { Icon }
 import extra/data_table { DataTable, column }
 import ../../share/money { Usd }
+import ../../share/totals { Totals }
 import ../../src/account
 import ../../src/plots { ListedPlot }
 import ./figures { ApprovalBadge, StageBadge }
 import ./layout { Shell }
 import ./plot_forms { NewPlotDialog }
-import ./wording { dollars }
+import ./wording { approval_mark, dollars }
 
 data PlotRow {
   name: Text,
@@ -19,6 +20,7 @@ data PlotRow {
   earned: Usd,
   attainable: Usd,
   status: Text,
+  as_shown: Text,  // its figures and marks as the cells write them, for the search
   plot: ListedPlot,
 }
 
@@ -35,15 +37,24 @@ fn PlotRow.new(plot: ListedPlot) -> PlotRow {
     earned: plot.totals.earned,
     attainable: plot.totals.attainable,
     status: plot.stage?.label else if has_unapproved { "Not approved" } else { "Not planted" },
+    as_shown: as_shown(plot),
     plot,
   }
+}
+
+fn as_shown(plot: ListedPlot) -> Text {
+  Totals { planted, standing, earned, attainable, .. } = plot.totals
+  var texts: List<Text> = [planted.with_commas(), standing.with_commas(), dollars(earned), dollars(attainable)]
+  if plot.has_returned_planting { texts.push(approval_mark(true)) }
+  if plot.has_awaiting_planting { texts.push(approval_mark(false)) }
+  texts.join(" ")
 }
 
 view PlotsScreen() at "/plots" in Shell {
   live me = await Server.account.me()
   live listed = await Server.plots.list()
   live columns = [
-    column("name", "Plot", cell_class: "wrap", also_shows: ["place"]),
+    column("name", "Plot", cell_class: "wrap", also_shows: ["place", "as_shown"]),
     column(
       "partner",
       "Partner",
