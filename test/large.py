@@ -15,6 +15,8 @@ PLOTS = 500  # more, with one group each
 REMOVED = 1_000  # groups, on one more
 AWAITING = 2_000  # groups, on another, each of the most trees that are allowed
 RAISED = 1_000  # groups on one more, the first of which is raised as many times
+RETURNED = 200  # times, for one planting and for its group's counts, each with the longest reason
+REPLACEMENTS = 200  # for that group
 LIMIT_SECONDS = 5
 PASSWORD = "a-long-password"
 
@@ -119,6 +121,7 @@ def check():
     check_removals(ann)
     check_approvals(ann, admin)
     check_raises(ann, admin, partner_id)
+    check_returns(ann, admin)
 
 
 def check_removals(partner):
@@ -143,7 +146,7 @@ def check_approvals(partner, officer):
     assert officer.call_quickly("account/me")["plantings_to_review"] == AWAITING
     assert partner.call_quickly("overview/summary", partner_id=None)["unapproved"] == AWAITING
     queue = officer.call_quickly("review/planting_queue")
-    assert len(queue) == AWAITING
+    assert [card["twin"] for card in queue] == [2] + [1] * (AWAITING - 1)
 
     group_id = queue[0]["id"]
     officer.call_quickly("review/return_planting", id=group_id, seen=0, reason="Too many.")
@@ -179,6 +182,47 @@ def check_raises(partner, officer, partner_id):
     totals = officer.call_quickly("plots/one", id=plot_id)["totals"]
     assert float(totals["attainable"]) == 251 * RAISED + (RAISED - 1)
     assert len(partner.call_quickly("history/of_plot", id=plot_id)) == 3 * RAISED + (RAISED - 1)
+
+
+# The plot also gets many removed groups, and many replacements that await approval.
+def check_returns(partner, officer):
+    plot_id = add_plot(partner, "Disputed")
+    planting = {"species": "Acacia", "planted_on": "2020-06-01", "trees": 10_000}
+    reason = "é" * 1_000
+
+    def record_and_return():
+        group_id = partner.call("plantings/record", plot_id=plot_id, replaces=None, planting=planting)
+        officer.call("review/return_planting", id=group_id, seen=0, reason=reason)
+        return group_id
+
+    def cards(export):
+        return [card for card in officer.call_quickly(export) if card["plot_id"] == plot_id]
+
+    for _ in range(REMOVED):
+        partner.call("plantings/remove", id=record_and_return(), seen=planting)
+
+    group_id = record_and_return()
+    partner.call("plantings/send_again", id=group_id, seen=1)
+    for step in range(1, RETURNED):
+        officer.call("review/return_planting", id=group_id, seen=2 * step, reason=reason)
+        partner.call("plantings/send_again", id=group_id, seen=2 * step + 1)
+
+    assert len(cards("review/planting_queue")[0]["returns"]) == RETURNED
+    officer.call("review/approve_planting", id=group_id, seen=2 * RETURNED)
+
+    count = {"birthday": "first", "counted_on": "2021-06-01", "alive": 90}
+    for _ in range(RETURNED):
+        count_id = partner.call("counts/hand_in", group_id=group_id, count=count)
+        officer.call("review/send_back", group_id=group_id, id=count_id, reason=reason)
+
+    partner.call("counts/hand_in", group_id=group_id, count=count)
+    assert len(cards("review/queue")[0]["returns"]) == RETURNED
+
+    filling = planting | {"planted_on": "2021-07-01", "trees": 1}
+    for _ in range(REPLACEMENTS):
+        partner.call("plantings/record", plot_id=plot_id, replaces=group_id, planting=filling)
+
+    assert sum(card["has_removed_return"] for card in cards("review/planting_queue")) == REPLACEMENTS
 
 
 settings = {"SMTP": "log", "ADMIN_EMAIL": "admin@example.com", "ADMIN_PASSWORD": PASSWORD}
