@@ -3,9 +3,7 @@
 ## Open questions about the spec
 Each has the answer that the app gives today.
 
-- **May a raise take a partner over its budget?** It may not. It's still offered, and is refused with how much the budget would be short.
-- **Which day is "today" for a raise?** The date in UTC, as for what's due. A partner to the east can count a birthday up to 14 hours before that, so a birthday with a waiting or accepted count keeps its rate even if it's tomorrow.
-- **Can a plot be removed once a raised group has been removed from it?** It can't, since the raise would go with its history.
+- **Do trees whose planting isn't approved count as standing, for a plot's status?** They don't, as in every figure. So a plot whose only living trees await approval shows Standing 0 and "No trees left", beside its "Awaiting approval" mark.
 
 ## Rules that must always hold
 Who may see and do what:
@@ -23,14 +21,14 @@ Approval and budgets:
 - A decision on a planting that has changed since the officer saw it is refused.
 - Replacements can't be approved while the group that they replace isn't.
 - A planting can't be returned while it has a count that's waiting or accepted.
-- A partner's Committed never exceeds its budget, so it's never paid more than that.
+- A partner's Committed never exceeds its budget, so it's never paid more than that. A raise is no exception.
 - Committed is the most that a partner's approved groups could cost. Each commits what it has earned, paid or not, plus its standing trees times the rates of the birthdays after its latest accepted count, even missed ones.
 - A budget never stops a planting being recorded, or a count being handed in, accepted or paid.
 
 Trees and money:
 - A group's accepted count is never more than its previous one, or than the number planted.
 - A count is never edited or swapped, so an officer accepts the number that they saw. It stays in its plot's history for as long as the plot exists.
-- Nothing that a partner does erases a raise, or a returned count or planting, or its reason. So a plot whose history has one can't be removed.
+- Nothing that a partner does erases a raise, or a returned count or planting, or its reason. So a plot whose history has one can't be removed, even once that group has been.
 - Nothing that a partner does keeps a group's returned counts off its count's card in Review, or its planting's returns off its planting's card.
 - No birthday is counted before the trees have reached it.
 - Each birthday is paid once: its own accepted count, times that birthday's rate.
@@ -61,6 +59,8 @@ Trees and money:
 - A budget is one total for all time, from $0 to $1,000,000,000 in whole cents. With none there's no ceiling. Left is the budget less Committed, and an approval, a raise, a taking back or a budget that would put it below zero is told by how much it's short.
 - Officers see Budget, Committed and Left in the list of partners, and a partner's people see their own on their overview.
 - Officers are offered "Raise the rates" on a group when it would raise at least one, even if no trees are left. They first see each birthday's old and new rate, and the rise in "Could still earn". It's refused if any of those, or the planting, has since changed.
+- A raise that would take a partner over its budget is still offered, and is refused with how much the budget would be short.
+- "Today" for a raise is the date in UTC, as for what's due. A partner to the east can count a birthday up to 14 hours before that, so a birthday with a waiting or accepted count keeps its rate even if it's tomorrow.
 - A raised group stays approved. Its replacements aren't raised with it. Whoever recorded or corrected it isn't offered its raise, and is told why if they send one.
 - A count belongs to the latest birthday that the trees had reached on the day it was made. There's no deadline for handing it in, and none at all for the 3rd birthday. The officer is warned if it came in more than 90 days later.
 - A birthday is skipped when a later count is accepted, and isn't paid.

@@ -10,7 +10,12 @@ One gap takes one replacement, but **the dates are the partner's word.** Replace
 
 Review also shows what was returned before, and warns when another group on the plot has the same date, number of trees and species. Neither stops a decision, and **they can't catch trees that are recorded differently or on another plot.**
 
-NOTES.md has the rules, and the questions that the brief leaves open.
+It has three other limits:
+- **A mistyped raise can't be lowered.** Putting the partner's rate right doesn't change a group that has been raised.
+- **A paid count that was too low caps its group for good.** It can't be taken back, and no later count can be higher.
+- **An officer who invites a second account of their own can go from planting to payment alone.** The app takes two accounts for two people.
+
+NOTES.md has the rules, and any question that the brief leaves open.
 
 ## Starting it
 
@@ -96,7 +101,7 @@ The proofs trust Stet's store, and its word for who is calling and in what role.
 - Which day counts as today, and the wording of refusals.
 - Out-of-date screens, such as a decision on a planting that has since changed, people acting at once, lost replies, crashes and restarts.
 - That data from before approvals opens with its groups approved and no budgets, and that those can be raised (src/old_data.tests).
-- That the server answers each screen quickly, with 2,000 groups on one plot, 1,000 removed from another, 2,000 awaiting approval on a third, 1,000 raised on a fourth, and 500 other plots (test/large.py).
+- That the server answers each screen quickly, with 2,000 groups on one plot, 1,000 removed from another, 2,000 awaiting approval on a third, 1,000 raised on a fourth, 400 returns of one group on a fifth, and 500 other plots (test/large.py).
 - Joining, signing in, invitations and giving out roles.
 
 ## Reading the code
