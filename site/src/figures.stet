@@ -8,7 +8,9 @@ pub view StageBadge(stage: Stage) { <span class="badge {stage.tone}">{stage.labe
 
 // Marks a planting that isn't approved.
 pub view ApprovalBadge(is_returned: Bool) {
-  <span class="badge" class.danger={is_returned} class.hue-1={not is_returned}>{approval_mark(is_returned)}</span>
+  <span class="badge" class.danger={is_returned} class.hue-1={not is_returned}>
+    {approval_mark(is_returned)}
+  </span>
 }
 
 pub view KeyFigures(totals: Totals) {

@@ -24,7 +24,14 @@ PersonRow is fields.Fields
 
 fn PersonRow.new(person: Person) -> PersonRow {
   Person { name, email, role, partner_name, .. } = person
-  PersonRow { name, email, role: role.name, partner: partner_name, as_shown: as_shown(person), person }
+  PersonRow {
+    name,
+    email,
+    role: role.name,
+    partner: partner_name,
+    as_shown: as_shown(person),
+    person,
+  }
 }
 
 fn as_shown(person: Person) -> Text {

@@ -44,7 +44,12 @@ fn PlotRow.new(plot: ListedPlot) -> PlotRow {
 
 fn as_shown(plot: ListedPlot) -> Text {
   Totals { planted, standing, earned, attainable, .. } = plot.totals
-  var texts: List<Text> = [planted.with_commas(), standing.with_commas(), dollars(earned), dollars(attainable)]
+  var texts: List<Text> = [
+    planted.with_commas(),
+    standing.with_commas(),
+    dollars(earned),
+    dollars(attainable),
+  ]
   if plot.has_returned_planting { texts.push(approval_mark(true)) }
   if plot.has_awaiting_planting { texts.push(approval_mark(false)) }
   texts.join(" ")
