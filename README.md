@@ -62,7 +62,7 @@ For a raise (src/raising.stet):
 
 For Review (src/review.stet):
 - The card that's made for a count has each of its group's counts that was returned or taken back, with the reason and the time. The card for a planting has the reason and the time of each of its returns.
-- Their order, the officers' names, the cards' other warnings and that the page draws all this are only tested.
+- That Review is given those cards and draws them is only tested. So are the returns' order, the officers' names and the cards' other warnings.
 
 For the totals (src/earnings.stet, src/milestones.stet, src/portfolio.stet, share/funds.stet and share/totals.stet). The proofs cover how a figure is worked out. That an approved group's figures reach the screens, and the amount and status shown for each birthday, are only tested.
 - An unapproved group commits nothing, and is sent to the page with no totals, birthdays or points for a curve.
@@ -71,7 +71,7 @@ For the totals (src/earnings.stet, src/milestones.stet, src/portfolio.stet, shar
 - An approved group has earned its accepted counts times their rates. It could still earn its standing trees times the rates of its later birthdays that aren't missed. No count could earn more than that, except one that has already been made for a missed birthday.
 - Earned, could still earn and out of reach add up to what an approved group would earn if every tree lived.
 - A birthday that's still to be counted is missed exactly when the next has come, and it has no count that's waiting or shown as returned. Which count is shown as returned is only tested.
-- In the list of plots (src/plots.stet), one whose Standing is above zero never has the status "No trees left". Apart from that, a plot's status is the most pressing of its birthdays'.
+- In the list of plots (src/plots.stet), one whose Standing is above zero never has the status "No trees left". Apart from that, the status that's worked out for a plot is the most pressing of its birthdays'. That the list shows that one is only tested.
 - Earned, paid, owed, could still earn and out of reach are never below zero, and no more trees stand than were planted. That holds for a group, a plot and the overview.
 
 For who sees what (src/privacy.stet and src/access.stet):
