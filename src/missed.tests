@@ -89,3 +89,18 @@ test "a missed birthday's count can still be handed in from its group" {
     expect tab.is_visible("$200.00 if it's accepted")
   })
 }
+
+test "trees that were planted on February 29 miss and reach their birthdays on February 28" {
+  play(() => {
+    cast = Cast()
+    id = cast.plant(1_000, "2024-02-29")
+    expect cast.ann.open_tab("/plots/{cast.ridge}").texts(css(".birthday .titled small"))
+      == ["Feb 28, 2025", "Feb 28, 2026", "Feb 28, 2027"]
+    expect outlook(cast).badges == ["Missed", "Missed", "Count due"]
+    expect cast.hand_in(id, :third, 600, "2027-02-27") fails e
+      and e.message.contains("The 3rd birthday is on 2027-02-28.")
+    cast.count(id, :third, 600, "2027-02-28")
+    expect outlook(cast)
+      == Outlook { badges: ["Skipped", "Skipped", "Earned"], next: [], amounts: (750, 0, 1_750) }
+  })
+}

@@ -5,6 +5,7 @@ import ../share/birthday { date }
 import ./account { signed_in }
 import ./cast { Cast }
 import ./main { play }
+import ./overview
 import ./review
 
 with scenarios
@@ -127,5 +128,20 @@ test "a count isn't taken back from under a later one" {
     expect cast.olga.send(taking_back) fails e and e.message.contains("Return that one first")
     cast.olga.send(Server.review.accept(trees, second))
     expect cast.olga.send(taking_back) fails e and e.message.contains("latest accepted count")
+  })
+}
+
+test "a paid count that was too low caps its group for good" {
+  play(() => {
+    cast = Cast()
+    group_id = cast.plant(1_000, "2025-01-10")
+    id = cast.hand_in(group_id, :first, 80, "2026-01-10")
+    cast.olga.send(Server.review.accept(group_id, id))
+    cast.olga.send(paying(cast.roots, [(group_id, :first, 40)]))
+    expect cast.hand_in(group_id, :second, 780, "2027-01-10") fails e
+      and e.message.contains("more than the 80 in the last accepted count")
+    expect cast.olga.send(Server.review.take_back(group_id, id, "Is a zero missing?")) fails e
+      and e.message == "That count has been paid, so it can't be taken back."
+    expect cast.ann.send(Server.overview.summary(none)).totals.attainable == 160
   })
 }

@@ -109,6 +109,18 @@ test "an officer is warned of rates that have ended, and approves only the numbe
   })
 }
 
+test "a planting that's recorded 91 days after its date has a warning, and one at 90 has none" {
+  play(() => {
+    cast = Cast()
+    for day in ["2026-12-01", "2026-11-30"] { _ = cast.record(10, day) }
+    tab = cast.olga.open_tab("/review")
+    expect on_card(tab, "Ridge, Group 1", ".alert").is_empty()
+    expect on_card(tab, "Ridge, Group 2", ".alert") == [
+      "This planting was recorded 91 days after its date. Check that the trees are as old as it says.",
+    ]
+  })
+}
+
 test "someone who is promoted isn't offered their own planting to approve" {
   play(() => {
     cast = Cast()

@@ -129,6 +129,20 @@ test "a correction keeps the raised rates, and a group can be raised again" {
   })
 }
 
+test "a mistyped raise stays when the partner's rate is put right" {
+  play(() => {
+    cast = Cast()
+    id = cast.plant(1_000, "2026-01-10")
+    cast.count(id, :first, 800, "2027-01-10")
+    set_rates(cast, Rates { ..higher, second: 90 })
+    raise(cast, id)
+    expect attainable(cast, id) == 73_200
+    set_rates(cast, higher)
+    expect rates_of(cast, id) == [0.50, 90, 1.50] and attainable(cast, id) == 73_200
+    expect shown(cast, id).raise is none
+  })
+}
+
 test "a group that's raised to all its partner's rates can grow, and Review gives no warning" {
   play(() => {
     cast = Cast()
