@@ -113,7 +113,8 @@ export mutation remove(user: User, edit db: State, id: Text, seen: Seen<PlotDeta
     // So far, the loop has only dropped groups that may go with this plot.
     invariant every key: Text {
       db.removed_groups.row(key) == earlier.row(key)
-        or (db.removed_groups.row(key) is none and state.may_go_with(earlier.row(key), id))
+        or (db.removed_groups.row(key) is none
+          and state.may_be_erased_with_plot(earlier.row(key), id))
     }
 
     db.removed_groups.remove(removed.id)

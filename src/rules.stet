@@ -336,11 +336,11 @@ fn removed_groups_are_kept(before: State, after: State) -> Bool {
   after.removed_groups.all_changes(before.removed_groups, (id, was, now) => {
     plot_id =
       opened(was)?.group.plot_id else return before.groups.has(id) and not after.groups.has(id)
-    now is none and may_go_with(was, plot_id) and not after.plots.has(plot_id)
+    now is none and may_be_erased_with_plot(was, plot_id) and not after.plots.has(plot_id)
   })
 }
 
-pub fn may_go_with(removed: Private<RemovedGroup>?, plot_id: Str) -> Bool {
+pub fn may_be_erased_with_plot(removed: Private<RemovedGroup>?, plot_id: Str) -> Bool {
   trees = opened(removed)?.group else return false
   trees.plot_id == plot_id and not trees.has_returns() and trees.raises.is_empty()
 }

@@ -126,90 +126,63 @@ pub State is saved_state.Stored {
     // A new table won't compile until it's listed here, as a reminder to give it rules.
     State { names, partners, placements, plots: _, groups: _, removed_groups: _, payments } = after
 
+    // ## Permissions
     only_own_name = names.all_changes(before.names, (id, _, _) => id == tx.user_id)
     tx.guard_rule("only an officer can set someone else's name", only_own_name or is_officer(tx))
 
     tx.guard_rule("an officer works for no partner", officers_are_unplaced(before, after, tx))
 
-    kept_office = tx.keeps_rule(
+    kept_officers_setting_terms = tx.keeps_rule(
       "only an officer sets a partner's rates or budget, or places someone with it",
       is_officer(tx)
         or (partners.all_changes(before.partners, (_, _, _) => false)
           and placements.all_changes(before.placements, (_, _, _) => false)),
     )
-    proved require kept_office
+    proved require kept_officers_setting_terms
 
-    kept_ownership = tx.keeps_rule(
+    kept_partners_reporting = tx.keeps_rule(
       "only a partner's own people report its plots and trees",
       only_own_plots(before, after, tx) and only_own_groups(before, after, tx),
     )
-    proved require kept_ownership
+    proved require kept_partners_reporting
 
-    kept_rates = tx.keeps_rule(
+    // ## Rates
+    kept_rates_from_falling = tx.keeps_rule(
       "a group begins at its partner's rates, and they never fall",
       rates_never_fall(before, after),
     )
-    proved require kept_rates
+    proved require kept_rates_from_falling
 
-    kept_raising = tx.keeps_rule(
+    kept_raises_agreed = tx.keeps_rule(
       "only an officer raises an approved group's rates, to its partner's, for birthdays to come",
       raises_are_agreed(before, after, tx),
     )
-    proved require kept_raising
+    proved require kept_raises_agreed
 
-    kept_distance = tx.keeps_rule(
+    kept_own_groups_unraised = tx.keeps_rule(
       "nobody changes the rates of a group that they recorded or corrected",
       own_groups_keep_rates(before, after, tx),
     )
-    proved require kept_distance
+    proved require kept_own_groups_unraised
 
-    kept_raises = tx.keeps_rule(
+    kept_raise_history = tx.keeps_rule(
       "each raise is kept, with the old and new rates, who made it and when",
       raises_are_kept(before, after, tx),
     )
-    proved require kept_raises
+    proved require kept_raise_history
 
-    kept_terms = tx.keeps_rule(
+    kept_added_trees_at_current_rates = tx.keeps_rule(
       "trees are only added at their partner's current rates",
       added_trees_have_current_rates(before, after),
     )
-    proved require kept_terms
+    proved require kept_added_trees_at_current_rates
 
-    kept_planting = tx.keeps_rule(
-      "a planting that has counts doesn't change",
-      counted_plantings_are_kept(before, after),
-    )
-    proved require kept_planting
-
-    kept_age = tx.keeps_rule(
-      "replacements are a younger group on the same plot",
-      replacements_are_younger(before, after),
-    )
-    proved require kept_age
-
-    kept_origin = tx.keeps_rule(
-      "a group keeps its plot, its number, what it replaces and who recorded it",
-      origins_are_kept(before, after),
-    )
-    proved require kept_origin
-
-    kept_timing = tx.keeps_rule(
-      "a count is for the latest birthday that its trees had reached, on a day that has come",
-      counts_are_timely(before, after, tx),
-    )
-    proved require kept_timing
-
-    kept_review = tx.keeps_rule(
-      "a count is only accepted by an officer who didn't hand it in",
-      counts_are_reviewed(before, after, tx),
-    )
-    proved require kept_review
-
-    kept_payments = tx.keeps_rule(
+    // ## Payments
+    kept_payments_earned = tx.keeps_rule(
       "each birthday is paid once, on its own accepted count",
       payments.all_old_rows(before.payments, _ => false) and payments_are_earned(before, after, tx),
     )
-    proved require kept_payments
+    proved require kept_payments_earned
 
     kept_paid_counts = tx.keeps_rule(
       "a count that has been paid doesn't change",
@@ -217,77 +190,111 @@ pub State is saved_state.Stored {
     )
     proved require kept_paid_counts
 
-    kept_counts = tx.keeps_rule(
-      "a count is never edited or dropped, and its id isn't used again",
-      counts_are_kept(before, after),
+    // ## Replacements
+    kept_replacements_younger = tx.keeps_rule(
+      "replacements are a younger group on the same plot",
+      replacements_are_younger(before, after),
     )
-    proved require kept_counts
+    proved require kept_replacements_younger
 
-    kept_dismissal = tx.keeps_rule(
-      "only a partner withdraws a count, and only an officer returns one",
-      dismissals_suit_roles(before, after, tx),
+    kept_group_origins = tx.keeps_rule(
+      "a group keeps its plot, its number, what it replaces and who recorded it",
+      origins_are_kept(before, after),
     )
-    proved require kept_dismissal
-
-    kept_stamps = tx.keeps_rule(
-      "each new stamp says who made the change, and when",
-      stamps_are_true(before, after, tx),
-    )
-    proved require kept_stamps
-
-    kept_corrections = tx.keeps_rule(
-      "a planting only changes by a correction, which keeps what it was, who changed it and when",
-      corrections_are_kept(before, after, tx),
-    )
-    proved require kept_corrections
-
-    kept_history = tx.keeps_rule(
-      "a removed group is kept as it was, and only goes with its plot if nothing was returned or raised",
-      removals_are_recorded(before, after, tx) and removed_groups_are_kept(before, after),
-    )
-    proved require kept_history
+    proved require kept_group_origins
 
     tx.guard_rule("one gap takes one replacement", gaps_are_filled_once(before, after))
 
-    kept_approval = tx.keeps_rule(
+    // ## Counts
+    kept_counted_plantings = tx.keeps_rule(
+      "a planting that has counts doesn't change",
+      counted_plantings_are_kept(before, after),
+    )
+    proved require kept_counted_plantings
+
+    kept_counts_timely = tx.keeps_rule(
+      "a count is for the latest birthday that its trees had reached, on a day that has come",
+      counts_are_timely(before, after, tx),
+    )
+    proved require kept_counts_timely
+
+    kept_counts_reviewed = tx.keeps_rule(
+      "a count is only accepted by an officer who didn't hand it in",
+      counts_are_reviewed(before, after, tx),
+    )
+    proved require kept_counts_reviewed
+
+    kept_count_history = tx.keeps_rule(
+      "a count is never edited or dropped, and its id isn't used again",
+      counts_are_kept(before, after),
+    )
+    proved require kept_count_history
+
+    kept_dismissals_to_roles = tx.keeps_rule(
+      "only a partner withdraws a count, and only an officer returns one",
+      dismissals_suit_roles(before, after, tx),
+    )
+    proved require kept_dismissals_to_roles
+
+    // ## History
+    kept_stamps_true = tx.keeps_rule(
+      "each new stamp says who made the change, and when",
+      stamps_are_true(before, after, tx),
+    )
+    proved require kept_stamps_true
+
+    kept_correction_history = tx.keeps_rule(
+      "a planting only changes by a correction, which keeps what it was, who changed it and when",
+      corrections_are_kept(before, after, tx),
+    )
+    proved require kept_correction_history
+
+    kept_removed_groups = tx.keeps_rule(
+      "a removed group is kept as it was, and only goes with its plot if nothing was returned or raised",
+      removals_are_recorded(before, after, tx) and removed_groups_are_kept(before, after),
+    )
+    proved require kept_removed_groups
+
+    // ## Approvals
+    kept_plantings_reviewed = tx.keeps_rule(
       "a planting is only approved as it stands, by an officer who didn't record or correct it",
       plantings_are_reviewed(before, after, tx),
     )
-    proved require kept_approval
+    proved require kept_plantings_reviewed
 
-    kept_steps = tx.keeps_rule(
+    kept_approval_history = tx.keeps_rule(
       "each approval, return and sending again is kept, with who did it and when",
       approval_steps_are_kept(before, after, tx),
     )
-    proved require kept_steps
+    proved require kept_approval_history
   }
 
   // This runs after every change too, and on all the rows when a new release starts on them. The
   // rules are in invariants.stet.
   fn invariants(before: State, after: State, edit checks: saved_state.Checks) {
-    kept_partners = checks.keeps_rule(
+    kept_partners_existing = checks.keeps_rule(
       "plots and people belong to partners that exist",
       partners_exist(before, after),
     )
-    proved require kept_partners
+    proved require kept_partners_existing
 
-    kept_plots = checks.keeps_rule(
+    kept_groups_on_own_plots = checks.keeps_rule(
       "a group is on a plot of its own partner's",
       groups_are_on_own_plots(before, after),
     )
-    proved require kept_plots
+    proved require kept_groups_on_own_plots
 
-    kept_removed_plots = checks.keeps_rule(
+    kept_removed_groups_on_own_plots = checks.keeps_rule(
       "a removed group is on a plot of its own partner's",
       removed_groups_are_on_own_plots(before, after),
     )
-    proved require kept_removed_plots
+    proved require kept_removed_groups_on_own_plots
 
-    kept_budgets = checks.keeps_rule(
+    kept_within_budgets = checks.keeps_rule(
       "a partner's groups commit no more than its budget",
       budgets_are_kept(before, after),
     )
-    proved require kept_budgets
+    proved require kept_within_budgets
 
     // `before` is empty at a start, so that reads every payment. The proof covers later changes.
     are_earned = before.payments.size() > 0 or after.has_only_earned_payments()
