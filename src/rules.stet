@@ -2,85 +2,6 @@
 // it, and are none where there's no such row.
 part of state
 
-// An officer's placement wouldn't show until they were demoted, and would then let them in. Either
-// a placement or a role could break this.
-fn officers_are_unplaced(before: State, after: State, tx: Tx) -> Bool {
-  after.placements.all_changes(before.placements, (id, _, _) => not after.is_placed_officer(tx, id))
-    and tx.members.new_roles().all(it => not after.is_placed_officer(tx, it.id))
-}
-
-fn State.is_placed_officer(self, tx: Tx, user_id: Str) -> Bool {
-  @placements.has(user_id)
-    and tx.members.get(user_id) is some(member)
-    and member.role >= Role.officer.rank()
-}
-
-fn only_own_plots(before: State, after: State, tx: Tx) -> Bool {
-  after.plots.all_changes(before.plots, (_, was, now) => {
-    before.may_report(tx, was) and before.may_report(tx, now)
-  })
-}
-
-fn only_own_groups(before: State, after: State, tx: Tx) -> Bool {
-  after.groups.all_changes(before.groups, (_, was, now) => {
-    if is_officer(tx) {
-      return was?.owner == now?.owner and reports_nothing(opened(was), opened(now))
-    }
-
-    before.may_report(tx, was) and before.may_report(tx, now)
-  })
-}
-
-fn rates_never_fall(before: State, after: State) -> Bool {
-  after.groups.all_changes(before.groups, (_, was, now) => {
-    (some(stored), some(later)) = (now, opened(now)) else return true
-    earlier =
-      opened(was) else return later.rates == before.partners.get(stored.owner)?.details.rates
-    later.rates.first >= earlier.rates.first
-      and later.rates.second >= earlier.rates.second
-      and later.rates.third >= earlier.rates.third
-  })
-}
-
-fn raises_are_agreed(before: State, after: State, tx: Tx) -> Bool {
-  after.groups.all_changes(before.groups, (_, was, now) => {
-    (some(stored), some(earlier), some(later)) = (was, opened(was), opened(now)) else return true
-    if later.rates == earlier.rates { return true }
-    agreed = before.partners.get(stored.owner)?.details.rates else return false
-    is_officer(tx)
-      and earlier.is_approved()
-      and later.is_approved()
-      and earlier.may_take(later.rates, agreed, tx.now)
-  })
-}
-
-// This goes by who did the work and not by their role, which a promotion changes.
-fn own_groups_keep_rates(before: State, after: State, tx: Tx) -> Bool {
-  after.groups.all_changes(before.groups, (_, was, now) => {
-    (some(earlier), some(later)) = (opened(was), opened(now)) else return true
-    later.rates == earlier.rates or not earlier.is_work_of(tx.user_id)
-  })
-}
-
-fn raises_are_kept(before: State, after: State, tx: Tx) -> Bool {
-  after.groups.all_changes(before.groups, (_, was, now) => {
-    later = opened(now) else return true
-    earlier = opened(was) else return later.raises.is_empty()
-    if later.rates == earlier.rates { return later.raises == earlier.raises }
-    stamp = Stamp { by: tx.user_id, at: tx.now }
-    has_one_more(later.raises, earlier.raises)
-      and later.raises.last() == Raise { was: earlier.rates, now: later.rates, stamp }
-  })
-}
-
-fn added_trees_have_current_rates(before: State, after: State) -> Bool {
-  after.groups.all_changes(before.groups, (_, was, now) => {
-    (some(stored), some(later)) = (now, opened(now)) else return true
-    later.planting.trees <= (opened(was)?.planting.trees else 0)
-      or later.rates == before.partners.get(stored.owner)?.details.rates
-  })
-}
-
 fn counted_plantings_are_kept(before: State, after: State) -> Bool {
   after.groups.all_changes(before.groups, (_, was, now) => {
     earlier = opened(was) else return true
@@ -365,17 +286,6 @@ fn is_officer(tx: Tx) -> Bool { tx.role >= Role.officer.rank() }
 fn opened<T: Copy + Owned>(row: Private<T>?) -> T? {
   stored = try row
   stored.read(private_rows.read_as(stored.owner))
-}
-
-fn State.may_report<T>(self, tx: Tx, row: Private<T>?) -> Bool {
-  stored = row else return true
-  not is_officer(tx) and @placements.get(tx.user_id) == stored.owner
-}
-
-// Whether a change leaves the planting alone, and hands in no count.
-fn reports_nothing(was: Group?, now: Group?) -> Bool {
-  (some(earlier), some(later)) = (was, now) else return false
-  later.planting == earlier.planting and (later.waiting is none or later.waiting == earlier.waiting)
 }
 
 fn State.is_younger_than_replaced(self, planted: Group) -> Bool {

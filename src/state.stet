@@ -2,6 +2,8 @@
 // the reply is sent.
 part invariants
 part rules
+part rules/permissions
+part rules/rates
 
 import time { Date }
 import server/members

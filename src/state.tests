@@ -155,81 +155,9 @@ fn paying(user_id: Str, key: (Text, Int), payment: Private<Payment>) -> Text? {
   editing(user_id, db => db.payments.put(key, payment))
 }
 
-test "only an officer can set someone else's name" {
-  rule = "only an officer can set someone else's name"
-  expect editing(each("ann", "olga"), db => db.names.put("ann", "Ann")) is none
-  expect editing("bo", db => db.names.put("ann", "Ann")) == rule
-}
-
-const office_rule = "only an officer sets a partner's rates or budget, or places someone with it"
-
-test "only an officer sets a partner's rates or budget" {
-  var roots = Partner { details: usual_terms("Roots") }
-  if each(true, false) { roots.details.rates.first = 9 } else { roots.details.budget = 1_000_000 }
-  expect editing("olga", db => db.partners.put("roots", roots)) is none
-  expect editing("ann", db => db.partners.put("roots", roots)) == office_rule
-}
-
-test "only an officer places someone with a partner" {
-  expect editing("olga", db => db.placements.put("bo", "roots")) is none
-  expect editing("bo", db => db.placements.put("bo", "roots")) == office_rule
-}
-
-test "an officer works for no partner" {
-  (role, is_placed_first) = (each(Role.partner, Role.officer, Role.admin), each(true, false))
-  var before = sample_state()
-  var tx = saved_state.fake_tx("olga", stamp_of("olga").at, Role.admin.rank())
-  id = copy members.add_account(edit tx, "di@example.com", members.no_password(), database).id
-  members.set_role(edit tx, id, role.rank(), members.allowed_by_app(), database)
-  var after = copy before
-  after.placements.put(id, "roots")
-  if is_placed_first { before = copy after }
-  saved_state.run_rules(before, after, edit tx)
-  broken: Text? = if role is :partner { none } else { "an officer works for no partner" }
-  expect tx.broken_rule.map(e => Text(e.text())) == broken
-}
-
+// The tests of more than one section expect these two.
 const ownership_rule = "only a partner's own people report its plots and trees"
-
-test "only a partner's own people change its plots" {
-  expect editing("ann", db => db.plots.remove("valley")) is none
-  expect editing(each("bo", "olga"), db => db.plots.remove(each("ridge", "valley")))
-    == ownership_rule
-  taken = Private("canopy", Plot { details: plot_named("Ridge") })
-  expect editing(each("ann", "bo"), db => db.plots.put("ridge", taken)) == ownership_rule
-}
-
-test "only a partner's own people report its trees" {
-  user_id = each("ann", "bo", "olga")
-  broken: Text? = if user_id == "ann" { none } else { ownership_rule }
-  expect saving(user_id, "another", unapproved_group()) == broken
-  expect saving(user_id, "new", waiting_group(900)) == broken
-  expect removing(user_id, "new", removed(new_group())) == broken
-}
-
-const floor_rule = "a group begins at its partner's rates, and they never fall"
-
-const raising_rule =
-  "only an officer raises an approved group's rates, to its partner's, for birthdays to come"
-
-test "a group keeps the rates that its partner had at first" {
-  var richer = new_group()
-  richer.rates.third = 9
-  expect saving("ann", "another", richer) == floor_rule
-  expect saving(each("ann", "olga"), "new", richer) == raising_rule
-  expect saving("olga", "another", richer) == ownership_rule
-}
-
-test "a group's rates never fall, even to its partner's" {
-  rates = each(
-    Rates { ..higher, first: 0.49 },
-    Rates { ..higher, second: 0.74 },
-    Rates { ..higher, third: 1.24 },
-  )
-  expect saving(each("ann", "olga"), "new", with_raise(new_group(), rates)) == floor_rule
-  expect saving("olga", "on old terms", with_raise(group_on_old_terms(), new_group().rates))
-    == floor_rule
-}
+const review_rule = "a count is only accepted by an officer who didn't hand it in"
 
 const higher = Rates { first: 0.60, second: 0.90, third: 1.50 }
 
@@ -238,87 +166,6 @@ const third_raised = Rates { first: 0.50, second: 0.75, third: 1.50 }
 
 fn with_raise(trees: Group, rates: Rates, stamp: Stamp = stamp_of("olga")) -> Group {
   Group { ..trees, rates, raises: trees.raises + [Raise { was: trees.rates, now: rates, stamp }] }
-}
-
-// Returns the first rule that a change to a group breaks, once its partner's rates are `higher`.
-fn raising(user_id: Str, was: Group, now: Group) -> Text? {
-  var before = sample_state(), roots = Partner { details: usual_terms("Roots") }
-  roots.details.rates = higher
-  before.partners.put("roots", roots)
-  before.groups.put("another", Private("roots", was))
-  editing_from(before, user_id, db => db.groups.put("another", Private("roots", now)))
-}
-
-test "only an officer raises a group's rates, and only while it's approved" {
-  trees = new_group()
-  expect raising("olga", trees, with_raise(trees, third_raised)) is none
-  expect raising("ann", trees, with_raise(trees, third_raised, stamp_of("ann"))) == raising_rule
-  for was in [unapproved_group(), returned_group()] {
-    expect raising("olga", was, with_raise(was, third_raised)) == raising_rule
-    expect raising("olga", was, with_raise(stepped(was, :approved), third_raised)) == raising_rule
-  }
-
-  expect raising("olga", trees, with_raise(stepped(trees, :returned("No.")), third_raised))
-    == raising_rule
-}
-
-test "a raise is to the partner's rate, for a birthday that has neither come nor been counted" {
-  rates = each(
-    Rates { ..third_raised, third: 1.51 },
-    Rates { ..third_raised, third: 1.49 },
-    Rates { ..third_raised, first: 0.60 },
-    Rates { ..third_raised, second: 0.90 },
-  )
-  expect raising("olga", new_group(), with_raise(new_group(), rates)) == raising_rule
-  for was in [
-    counted_group([(:third, 800)]),
-    Group { ..new_group(), waiting: report_of(:third, 800) },
-  ] {
-    expect raising("olga", was, with_raise(was, third_raised)) == raising_rule
-  }
-}
-
-test "nobody changes the rates of a group that they recorded or corrected" {
-  rule = "nobody changes the rates of a group that they recorded or corrected"
-  olgas = corrected(new_group(), acacias(900, "2024-01-10"), stamp_of("olga"))
-  for was in [
-    Group { ..new_group(), recorded: stamp_of("olga") },
-    stepped(olgas, :approved, stamp_of("admin")),
-    stepped(corrected(olgas, acacias(800, "2024-01-10")), :approved, stamp_of("admin")),
-  ] {
-    expect raising("olga", was, with_raise(was, third_raised)) == rule
-  }
-
-  resent = stepped(stepped(returned_group(), :awaiting, stamp_of("olga")), :approved)
-  expect raising("olga", resent, with_raise(resent, third_raised)) is none
-}
-
-test "no raise vanishes from a group's history, or is made up for it" {
-  rule = "each raise is kept, with the old and new rates, who made it and when"
-  once = with_raise(new_group(), Rates { ..third_raised, third: 1.30 })
-  twice = with_raise(once, third_raised)
-  expect raising("olga", once, twice) is none
-  expect raising("olga", once, Group { ..once, rates: third_raised }) == rule
-  expect raising("olga", once, with_raise(Group { ..once, raises: [] }, third_raised)) == rule
-  expect raising("olga", once, with_raise(once, once.rates)) == rule
-  expect raising(each("ann", "olga"), once, Group { ..once, raises: [] }) == rule
-  expect saving("ann", "another", Group { ..unapproved_group(), raises: once.raises }) == rule
-  for stamp in false_stamps("olga") {
-    expect raising("olga", once, with_raise(once, third_raised, stamp)) == rule
-  }
-
-  for position in 0..2 {
-    var wrong_old = copy twice, wrong_new = copy twice
-    wrong_old.raises[position].was.third = 1
-    wrong_new.raises[position].now.third = 9
-    for rewritten in [wrong_old, wrong_new] { expect raising("olga", once, rewritten) == rule }
-  }
-}
-
-test "trees are only added at their partner's current rates" {
-  (trees, rule) = (group_on_old_terms(), "trees are only added at their partner's current rates")
-  expect saving("ann", "on old terms", corrected(trees, acacias(1_000, "2024-01-11"))) is none
-  expect saving("ann", "on old terms", corrected(trees, acacias(1_001, "2024-01-10"))) == rule
 }
 
 test "a planting that has counts doesn't change" {
@@ -419,8 +266,6 @@ test "a count is for the latest birthday that its trees had reached, on a day th
   expect saving("ann", "new", Group { ..new_group(), waiting: report_of(:third, 900) }) == rule
   expect saving("ann", "new", Group { ..new_group(), waiting: each(early, late) }) == rule
 }
-
-const review_rule = "a count is only accepted by an officer who didn't hand it in"
 
 test "a count is only accepted by an officer who didn't hand it in" {
   (as_handed_in, raised) = (counted_group([(:first, 900)]), counted_group([(:first, 950)]))
