@@ -9,64 +9,6 @@ fn counted_plantings_are_kept(before: State, after: State) -> Bool {
   })
 }
 
-// A change to either of the two groups could break this. It only has to watch their dates, since
-// `origins_are_kept` lets no group change its plot or what it replaces.
-fn replacements_are_younger(before: State, after: State) -> Bool {
-  after.groups.all_changes(before.groups, (id, was, now) => {
-    later = opened(now) else return was is none or not before.has_replacements(id)
-    earlier = opened(was) else return after.is_younger_than_replaced(later)
-    later.planting.planted_on == earlier.planting.planted_on
-      or (after.is_younger_than_replaced(later) and not before.has_replacements(id))
-  })
-}
-
-// A change to a group or to one of its replacements could break this.
-fn gaps_are_filled_once(before: State, after: State) -> Bool {
-  after.groups.all_changes(before.groups, (id, _, now) => {
-    later = opened(now) else return true
-    is_not_overfilled(before, after, id)
-      and is_not_overfilled(before, after, later.replaces else return true)
-  })
-}
-
-// An earlier release may have saved too many trees. That may stay, but not grow or be accepted.
-fn is_not_overfilled(before: State, after: State, id: Str) -> Bool {
-  (earlier, later) = (opened(before.groups.get(id)), opened(after.groups.get(id)) else return true)
-  if after.excess(id, none) > max(before.excess(id, none), 0) { return false }
-  if later.waiting is some(report) {
-    allowed = if earlier?.waiting == report { max(before.excess(id, report), 0) } else { 0 }
-    if after.excess(id, report) > allowed { return false }
-  }
-
-  later.accepted.all(it => {
-    is_old = (earlier?.accepted else []).has(it)
-    after.excess(id, it.report) <= if is_old { max(before.excess(id, it.report), 0) } else { 0 }
-  })
-}
-
-// By how many trees a count and the replacements up to its day exceed a group's planting. With no
-// count, it's by how many all the replacements do.
-fn State.excess(self, id: Str, report: Report?) -> Int {
-  older = opened(@groups.get(id)) else return 0
-  younger = @groups.all_with_key(it => it.replaces, id).values().filter_map(it => opened(it))
-  there = younger.filter(it => {
-    it.planting.planted_on <= (report?.count.counted_on else return true)
-  })
-
-  (report?.count.alive else 0) + there.sum(it => it.planting.trees) - older.planting.trees
-}
-
-// Otherwise replacements could be cut loose from the older group, and then take its date.
-fn origins_are_kept(before: State, after: State) -> Bool {
-  after.groups.all_changes(before.groups, (_, was, now) => {
-    (some(earlier), some(later)) = (opened(was), opened(now)) else return true
-    later.plot_id == earlier.plot_id
-      and later.number == earlier.number
-      and later.replaces == earlier.replaces
-      and later.recorded == earlier.recorded
-  })
-}
-
 fn counts_are_timely(before: State, after: State, tx: Tx) -> Bool {
   after.groups.all_changes(before.groups, (_, was, now) => {
     later = opened(now) else return true
@@ -111,28 +53,6 @@ fn accepts_waiting_count(earlier: Group, later: Group, tx: Tx) -> Bool {
 // Whether two lists are the same, but for one item at the end of the first.
 fn has_one_more<T: Equal>(longer: [T], shorter: [T]) -> Bool {
   longer.size == shorter.size + 1 and longer[..shorter.size] == shorter
-}
-
-fn payments_are_earned(before: State, after: State, tx: Tx) -> Bool {
-  after.payments.all_changes(before.payments, (key, _, now) => {
-    is_officer(tx) and is_earned(now, after.groups.get(key.0), key.1)
-  })
-}
-
-// Whether a payment is just what a group earned at this age, and goes to the group's partner.
-pub fn is_earned(payment: Private<Payment>?, paid_for: Private<Group>?, years: Int) -> Bool {
-  (some(paid), some(trees)) = (opened(payment), opened(paid_for)) else return false
-  payment?.owner == paid_for?.owner
-    and paid.birthday.years == years
-    and paid.amount > 0
-    and paid.amount == trees.earned_at(paid.birthday)
-}
-
-fn paid_counts_are_kept(before: State, after: State) -> Bool {
-  after.groups.all_changes(before.groups, (id, was, now) => {
-    (earlier, later) = (opened(was)?.accepted else [], opened(now)?.accepted else [])
-    earlier.all(it => not before.is_paid(id, it.report.count.birthday) or later.has(it))
-  })
 }
 
 // An officer decides on a count by its id, so that has to stand for the one that they saw.
@@ -286,9 +206,4 @@ fn is_officer(tx: Tx) -> Bool { tx.role >= Role.officer.rank() }
 fn opened<T: Copy + Owned>(row: Private<T>?) -> T? {
   stored = try row
   stored.read(private_rows.read_as(stored.owner))
-}
-
-fn State.is_younger_than_replaced(self, planted: Group) -> Bool {
-  older = opened(@groups.get(planted.replaces else return true)) else return false
-  older.plot_id == planted.plot_id and older.planting.planted_on < planted.planting.planted_on
 }

@@ -4,6 +4,8 @@ part invariants
 part rules
 part rules/permissions
 part rules/rates
+part rules/payments
+part rules/replacements
 
 import time { Date }
 import server/members
