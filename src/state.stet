@@ -6,6 +6,7 @@ part rules/permissions
 part rules/rates
 part rules/payments
 part rules/replacements
+part rules/counts
 
 import time { Date }
 import server/members
