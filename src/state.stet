@@ -7,6 +7,8 @@ part rules/rates
 part rules/payments
 part rules/replacements
 part rules/counts
+part rules/history
+part rules/approvals
 
 import time { Date }
 import server/members

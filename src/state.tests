@@ -173,151 +173,6 @@ fn false_stamps(user_id: Str) -> List<Stamp> {
   [stamp_of("bo"), Stamp { by: user_id, at: stamp_of(user_id).at - 24h }]
 }
 
-const stamp_rule = "each new stamp says who made the change, and when"
-
-test "a partner does nothing in another's name, or under another date" {
-  for stamp in false_stamps("ann") {
-    forged = Group { ..new_group(), waiting: Report { ..report_of(:first, 900), handed_in: stamp } }
-    expect saving("ann", "new", forged) == stamp_rule
-    expect saving("ann", "another", forged) == stamp_rule
-    expect saving("ann", "another", Group { ..new_group(), recorded: stamp }) == stamp_rule
-
-    var withdrawn = dismissed_by("ann", :withdrawn)
-    withdrawn.dismissed[0].stamp = stamp
-    expect saving("ann", "waiting", withdrawn) == stamp_rule
-  }
-}
-
-test "an officer does nothing in another's name, or under another date" {
-  for stamp in false_stamps("olga") {
-    var accepted = waiting_group(900), returned = waiting_group(900)
-    accepted.accept("first", [], stamp)
-    returned.dismiss("first", :returned("No."), stamp)
-    expect saving("olga", "waiting", accepted) == stamp_rule
-    expect saving("olga", "waiting", returned) == stamp_rule
-    expect paying("olga", ("counted", 1), payment_of(400, recorded: stamp)) == stamp_rule
-  }
-}
-
-const correction_rule =
-  "a planting only changes by a correction, which keeps what it was, who changed it and when"
-
-test "a planting only changes by a correction, which keeps what it was, who changed it and when" {
-  (trees, planting) =
-    (corrected_group(), each(acacias(901, "2024-01-10"), acacias(900, "2024-01-09")))
-  expect saving("ann", "corrected", corrected(trees, planting)) is none
-  expect saving("ann", "corrected", Group { ..trees, planting }) == correction_rule
-  for stamp in false_stamps("ann") {
-    expect saving("ann", "corrected", corrected(trees, planting, stamp)) == correction_rule
-  }
-
-  var rewritten = corrected(trees, planting)
-  rewritten.corrections[each(0, 1)].was.trees = 5
-  expect saving("ann", "corrected", rewritten) == correction_rule
-}
-
-test "no correction vanishes from a group's history, or is made up for it" {
-  forgotten = Group { ..corrected_group(), corrections: [] }
-  expect saving(each("ann", "olga"), "corrected", forgotten) == correction_rule
-  expect saving("ann", "another", corrected_group()) == correction_rule
-}
-
-const approval_rule =
-  "a planting is only approved as it stands, by an officer who didn't record or correct it"
-
-test "a new or corrected planting awaits approval" {
-  approval = each(Approval.approved, Approval.returned("No."))
-  expect saving("ann", "another", Group { ..new_group(), approval }) == approval_rule
-  for (id, trees) in [("new", new_group()), ("returned", returned_group())] {
-    changed = corrected(trees, acacias(999, "2024-01-10"))
-    expect saving("ann", id, changed) is none
-    expect saving("ann", id, Group { ..changed, approval }) == approval_rule
-  }
-}
-
-test "only an officer approves or returns a planting, and only its partner sends it again" {
-  user_id = each("ann", "olga")
-  steps: [(Str, Group, Approval, Str)] = [
-    ("awaiting", unapproved_group(), :approved, "olga"),
-    ("awaiting", unapproved_group(), :returned("No."), "olga"),
-    ("new", new_group(), :returned("No."), "olga"),
-    ("returned", returned_group(), :awaiting, "ann"),
-    ("returned", returned_group(), :approved, "nobody"),
-    ("returned", returned_group(), :returned("Fine."), "nobody"),
-    ("new", new_group(), :awaiting, "nobody"),
-  ]
-
-  for (id, trees, to, allowed) in steps {
-    broken: Text? = if user_id == allowed { none } else { approval_rule }
-    expect saving(user_id, id, stepped(trees, to, stamp_of(user_id))) == broken
-  }
-}
-
-test "nobody approves their own planting, or replacements for one that isn't approved" {
-  corrections: List<Correction> =
-    ["olga", "ann"].map(it => Correction { was: acacias(1, "2024-01-10"), stamp: stamp_of(it) })
-
-  cases: [(Group, Text?)] = [
-    (filling("new", 50, "2024-06-01"), none),
-    (filling(each("awaiting", "returned"), 50, "2024-06-01"), approval_rule),
-    (Group { ..unapproved_group(), recorded: stamp_of("olga") }, approval_rule),
-    (Group { ..unapproved_group(), corrections }, approval_rule),
-  ]
-
-  for (trees, broken) in cases {
-    var before = sample_state()
-    before.groups.put("another", Private("roots", trees))
-    approved = Private("roots", stepped(trees, :approved))
-    expect editing_from(before, "olga", db => db.groups.put("another", approved)) == broken
-  }
-}
-
-test "no step of an approval vanishes from a group's history, or is made up for it" {
-  rule = "each approval, return and sending again is kept, with who did it and when"
-  expect saving("olga", "awaiting", new_group()) == rule
-  expect saving("ann", "returned", Group { ..returned_group(), approval_steps: [] }) == rule
-  expect saving("ann", "returned", stepped(unapproved_group(), :awaiting, stamp_of("ann"))) == rule
-  expect saving("ann", "returned", corrected(new_group(), acacias(9, "2024-01-10"))) == rule
-  expect saving("ann", each("awaiting", "another"), stepped(returned_group(), :awaiting)) == rule
-  for stamp in false_stamps("olga") {
-    expect saving("olga", "awaiting", stepped(unapproved_group(), :approved, stamp)) == rule
-  }
-}
-
-const history_rule =
-  "a removed group is kept as it was, and only goes with its plot if nothing was returned or raised"
-
-test "a removed group is kept as it was, with who removed it and when" {
-  withdrawn = dismissed_by("ann", :withdrawn)
-  expect removing("ann", "withdrawn", removed(withdrawn)) is none
-  expect editing("ann", db => db.groups.remove("withdrawn")) == history_rule
-  expect removing("ann", "withdrawn", removed(new_group())) == history_rule
-  for stamp in false_stamps("ann") {
-    expect removing("ann", "withdrawn", removed(withdrawn, stamp)) == history_rule
-  }
-
-  given_away = Private("canopy", RemovedGroup { group: withdrawn, stamp: stamp_of("ann") })
-  expect removing("ann", "withdrawn", given_away) == history_rule
-}
-
-test "a removed group isn't edited or made up" {
-  id = each("disputed", "new", "another")
-  expect editing("ann", db => db.removed_groups.put(id, removed(new_group()))) == history_rule
-}
-
-test "a removed group only goes with its plot, and only if nothing was returned or raised" {
-  id = each("cleared", "disputed", "refused", "raised")
-  broken: Text? = if id == "cleared" { none } else { history_rule }
-  expect editing("ann", db => {
-    db.removed_groups.remove(id)
-    db.plots.remove(id)
-  }) == broken
-
-  expect editing("ann", db => db.removed_groups.remove(id)) == history_rule
-  expect editing("ann", db => db.plots.remove(id))
-    == "a removed group is on a plot of its own partner's"
-}
-
 test "plots and people belong to partners that exist" {
   rule = "plots and people belong to partners that exist"
   expect editing("olga", db => db.partners.remove(each("roots", "canopy"))) == rule
