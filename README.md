@@ -105,7 +105,7 @@ The proofs trust Stet's store, and its word for who is calling and in what role.
 - Joining, signing in, invitations and giving out roles.
 
 ## Reading the code
-Start with src/group.stet, which has the life of a count, src/approving.stet, which has that of a planting, src/gaps.stet, which limits replacements, and src/raising.stet, which raises rates. src/state.stet, src/rules.stet and src/invariants.stet have the tables and their rules, src/access.stet says who may see what, and src/portfolio.stet works out the figures. The page is in site/src/, and share/ has what both sides use. src/cast.tests has the people and trees that most tests start from.
+Start with src/group.stet, which has the life of a count, src/approving.stet, which has that of a planting, src/gaps.stet, which limits replacements, and src/raising.stet, which raises rates. src/state.stet and src/rules/ have the tables and their rules, src/access.stet says who may see what, and src/portfolio.stet works out the figures. The page is in site/src/, and share/ has what both sides use. src/cast.tests has the people and trees that most tests start from.
 
 The page uses Stet's look, data tables, dialogs, menus, tabs, toasts, tooltips, icons and zoomable picture. It draws its own charts, since there's no part for them. It leaves out `uploads`, which sends each file by itself, because a photo has to be saved with its count. It leaves out `combobox`, since its only choices are short lists of roles and partners. A raise's three birthdays are a plain list and not a data table, since each is a phrase with nothing to sort or filter.
 

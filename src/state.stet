@@ -1,7 +1,5 @@
 // What the server saves. Rows are held in memory, and each change is synced to a log on disk before
 // the reply is sent.
-part invariants
-part rules
 part rules/permissions
 part rules/rates
 part rules/payments
@@ -9,6 +7,8 @@ part rules/replacements
 part rules/counts
 part rules/history
 part rules/approvals
+part rules/invariants
+part rules/helpers
 
 import time { Date }
 import server/members
@@ -128,7 +128,8 @@ pub State is saved_state.Stored {
   keeps_files = true
   staff_role = Role.officer.rank()  // The lowest rank for an export that takes `Staff`.
 
-  // This runs after every change. The rules are in rules.stet, and state.tests tries to break each.
+  // This runs after every change. Each section has a file of its name in rules/, which says what
+  // its rules ask, and tests that try to break them.
   fn rules(before: State, after: State, edit tx: Tx) {
     // A new table won't compile until it's listed here, as a reminder to give it rules.
     State { names, partners, placements, plots: _, groups: _, removed_groups: _, payments } = after
@@ -277,7 +278,7 @@ pub State is saved_state.Stored {
   }
 
   // This runs after every change too, and on all the rows when a new release starts on them. The
-  // rules are in invariants.stet.
+  // rules are in rules/invariants.stet.
   fn invariants(before: State, after: State, edit checks: saved_state.Checks) {
     kept_partners_existing = checks.keeps_rule(
       "plots and people belong to partners that exist",
