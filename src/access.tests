@@ -6,11 +6,14 @@ import server/two_worlds
 import ./account { joined, signed_in }
 import ./main { play }
 import ./people { Placement, invited, still_invited }
-import ./partners { add_partner, set_budget, usual_terms }
-import ./cast { Cast, acacias, add_plot, count_of, plot_named }
+import ./partners
+import ./cast {
+  Cast, acacias, add_partner, add_plot, count_of, higher_rates, plot_named, usual_rates,
+  usual_terms,
+}
 import ./plots
-import ./plantings { set_rates }
-import ./raises { higher, raise, usual }
+import ./plantings
+import ./raises { raise }
 import ./counts
 import ./review { tiny_png }
 import ./payments { paying }
@@ -59,16 +62,16 @@ test "nobody outside a partner can tell its budget, or what it has planted, coun
 }
 
 fn plant_and_be_paid(cast: Cast, plot_name: Name, trees: Planted) -> Reply {
-  set_budget(cast.olga, cast.roots, Budget(Usd.units(10_000 * trees)))
+  cast.set_budget(Budget(Usd.units(10_000 * trees)))
   id = cast.plant(trees, "2026-01-10")
   handing_in =
     Server.counts.hand_in(id, count_of(:first, trees, "2027-01-10"), photo_named(plot_name))
   cast.olga.send(Server.review.accept(id, cast.ann.send(handing_in)))
-  cast.olga.send(paying(cast.roots, [(id, :first, usual_terms("Roots").rates.first * trees)]))
+  cast.olga.send(paying(cast.roots, [(id, :first, usual_rates.first * trees)]))
   cast.remove(cast.plant(trees, "2026-02-10"), acacias(trees, "2026-02-10"))
   cast.return_planting(cast.record(trees, "2026-03-10"), "Not {plot_name}.")
   _ = cast.record(trees, "2026-04-10")
-  set_rates(cast, Rates { ..usual, third: Rate(Usd.units(200 + trees)) })
+  cast.set_rates(Rates { ..usual_rates, third: Rate(Usd.units(200 + trees)) })
   raise(cast, id)
   _ = add_plot(cast.ann, plot_name)
   cast.ann.post_call(Server.plots.one(cast.ridge))
@@ -105,7 +108,7 @@ fn pry(outsider: TestClient, plot: Reply, position: Int) {
   _ = outsider.post_call(Server.plantings.correct(id, Edit.of(planting, planting)))
   _ = outsider.post_call(Server.plantings.send_again(id, Seen.of(1)))
   _ = outsider.post_call(Server.plantings.remove(id, Seen.of(planting)))
-  offer = RaiseOffer { revision: 1, was: usual, now: higher, rise: 50 }
+  offer = RaiseOffer { revision: 1, was: usual_rates, now: higher_rates, rise: 50 }
   _ = outsider.post_call(Server.review.raise_rates(id, Seen.of(offer)))
 }
 
@@ -207,9 +210,7 @@ fn report_everything(user: TestClient, officer: TestClient, partner_id: Str, nam
   for birthday in Birthday.all {
     count = count_of(birthday, 800, "{2024 + birthday.years}-01-10")
     officer.send(Server.review.accept(first, user.send(Server.counts.hand_in(first, count))))
-    officer.send(paying(partner_id, [
-      (first, birthday, usual_terms("Any").rates.at(birthday) * 800),
-    ]))
+    officer.send(paying(partner_id, [(first, birthday, usual_rates.at(birthday) * 800)]))
   }
 
   // This is left awaiting approval.
@@ -232,9 +233,15 @@ fn report_everything(user: TestClient, officer: TestClient, partner_id: Str, nam
 // Gives a partner a budget and higher rates, and passes those on to one group of 100 trees.
 fn agree_more(officer: TestClient, partner_id: Str, name: Str, group_id: Str) {
   terms = usual_terms(Name.of("Partner of {name}") else panic("a name is short"))
-  changed = PartnerDetails { ..terms, rates: higher, budget: 3_000 }
+  changed = PartnerDetails { ..terms, rates: higher_rates, budget: 3_000 }
   _ = officer.send(Server.partners.update(partner_id, Edit.of(terms, changed)))
-  offer = RaiseOffer { revision: 1, was: usual, now: Rates { ..usual, third: 1.50 }, rise: 25 }
+  offer = RaiseOffer {
+    revision: 1,
+    was: usual_rates,
+    now: Rates { ..usual_rates, third: 1.50 },
+    rise: 25,
+  }
+
   officer.send(Server.review.raise_rates(group_id, Seen.of(offer)))
 }
 

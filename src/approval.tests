@@ -7,7 +7,6 @@ import ../share/approval { Approval }
 import ../share/details { Planting }
 import ../share/totals { Totals }
 import ./account { signed_in }
-import ./budget { committed_and_left }
 import ./cast { Cast, acacias, count_of, plot_named }
 import ./counts
 import ./main { play }
@@ -253,7 +252,7 @@ test "an officer returns an approved planting, and its partner sees why and send
     office.click("Return Group 1's planting")
     office.type("What should the partner do?", "Check the date.")
     office.click("Return it")
-    expect committed_and_left(cast) == (0, none)
+    expect cast.committed_and_left() == (0, none)
 
     field = cast.ann.open_tab("/plots/{cast.ridge}")
     expect field.texts(css(".group .badge")) == ["Planting returned", "Planting returned"]

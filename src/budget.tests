@@ -7,45 +7,39 @@ import ../share/details { PartnerDetails }
 import ../share/funds { Funds }
 import ../share/money { Budget, Rates, Usd }
 import ./account { joined, signed_in }
-import ./cast { Cast, acacias }
+import ./cast { Cast, acacias, usual_terms }
 import ./history
 import ./main { play }
 import ./overview
-import ./partners { set_budget, usual_terms }
+import ./partners
 import ./payments { paying }
 import ./people { invited }
-import ./plantings { set_rates }
+import ./plantings
 import ./review
 
 with scenarios, test_tabs
 
 fn cast_with_budget(budget: Budget) -> Cast {
   cast = Cast()
-  set_budget(cast.olga, cast.roots, budget)
+  cast.set_budget(budget)
   cast
-}
-
-// What Ann is told is committed, and left.
-pub fn committed_and_left(cast: Cast) -> (Usd, Usd?) {
-  shown = cast.ann.send(Server.overview.summary(none)).funds else panic("Ann has a partner")
-  (shown.committed, shown.left())
 }
 
 test "approvals use up a budget, accepted losses free it, and taking back a count needs it again" {
   play(() => {
     cast = cast_with_budget(3_000)
     first = cast.record(1_000, "2026-01-10")
-    expect committed_and_left(cast) == (0, 3_000)
+    expect cast.committed_and_left() == (0, 3_000)
     cast.approve(first)
-    expect committed_and_left(cast) == (2_500, 500)
+    expect cast.committed_and_left() == (2_500, 500)
 
     second = cast.record(201, "2027-02-01")
     expect cast.approve(second) fails e and e.message == "The budget would be $2.50 short."
     cast.return_planting(second, "Only 200 fit.")
     cast.correct(second, acacias(201, "2027-02-01"), acacias(200, "2027-02-01"))
     cast.approve(second)
-    expect committed_and_left(cast) == (3_000, 0)
-    expect set_budget(cast.olga, cast.roots, 2_999.99) fails e and e.message.contains("$0.01 short")
+    expect cast.committed_and_left() == (3_000, 0)
+    expect cast.set_budget(2_999.99) fails e and e.message.contains("$0.01 short")
     kill()
     start([])
     lines = cast.ann.send(Server.history.of_plot(cast.ridge)).filter(it => it.group_number == 2)
@@ -58,16 +52,16 @@ test "approvals use up a budget, accepted losses free it, and taking back a coun
     ]
 
     count_id = cast.hand_in(first, :first, 800, "2027-01-10")
-    expect committed_and_left(cast) == (3_000, 0)
+    expect cast.committed_and_left() == (3_000, 0)
     cast.olga.send(Server.review.accept(first, count_id))
-    expect committed_and_left(cast) == (2_500, 500)
+    expect cast.committed_and_left() == (2_500, 500)
     _ = cast.plant(200, "2027-02-01", replaces: first)
-    expect committed_and_left(cast) == (3_000, 0)
+    expect cast.committed_and_left() == (3_000, 0)
     taking_back = Server.review.take_back(first, count_id, "Count again.")
     expect cast.olga.send(taking_back) fails e and e.message.contains("$500.00 short")
-    set_budget(cast.olga, cast.roots, 3_500)
+    cast.set_budget(3_500)
     cast.olga.send(taking_back)
-    expect committed_and_left(cast) == (3_500, 0)
+    expect cast.committed_and_left() == (3_500, 0)
   })
 }
 
@@ -77,11 +71,11 @@ test "a missed birthday is committed until it's skipped, and paying changes noth
     id = cast.plant(500, "2024-11-01")
     expect cast.ann.open_tab("/plots/{cast.ridge}").texts(css(".birthday .badge"))[0] == "Missed"
     expect cast.ann.send(Server.overview.summary(none)).totals.attainable == 1_000
-    expect committed_and_left(cast) == (1_250, 0)
+    expect cast.committed_and_left() == (1_250, 0)
     cast.count(id, :second, 400, "2026-11-01")
-    expect committed_and_left(cast) == (800, 450)
+    expect cast.committed_and_left() == (800, 450)
     cast.olga.send(paying(cast.roots, [(id, :second, 300)]))
-    expect committed_and_left(cast) == (800, 450)
+    expect cast.committed_and_left() == (800, 450)
   })
 }
 
@@ -91,11 +85,11 @@ test "returning, correcting or removing an approved planting frees what it had c
     (returned, corrected, removed) =
       (cast.plant(100, day), cast.plant(200, day), cast.plant(400, day))
     cast.return_planting(returned, "No.")
-    expect committed_and_left(cast) == (1_500, 250)
+    expect cast.committed_and_left() == (1_500, 250)
     cast.correct(corrected, acacias(200, day), acacias(10_000_000, day))
-    expect committed_and_left(cast) == (1_000, 750)
+    expect cast.committed_and_left() == (1_000, 750)
     cast.remove(removed, acacias(400, day))
-    expect committed_and_left(cast) == (0, 1_750)
+    expect cast.committed_and_left() == (0, 1_750)
     expect cast.approve(corrected) fails e and e.message.contains("$24,998,250.00 short")
   })
 }
@@ -104,9 +98,9 @@ test "a budget of nothing is a ceiling, and it outlasts a change of rates" {
   play(() => {
     cast = cast_with_budget(0)
     expect cast.plant(1, "2026-01-10") fails e and e.message.contains("$2.50 short")
-    set_rates(cast, Rates { first: 0, second: 0, third: 0 })
+    cast.set_rates(Rates { first: 0, second: 0, third: 0 })
     _ = cast.plant(1, "2026-01-10")
-    expect committed_and_left(cast) == (0, 0)
+    expect cast.committed_and_left() == (0, 0)
   })
 }
 
@@ -121,7 +115,7 @@ test "of two approvals at once that don't both fit, one is refused" {
     simulate(only: [], () => {
       replies = tasks.map_index(2, i => officers[i].post_call(approving[i]))
       expect replies.count(reply => reply.status() == 200) == 1
-      expect committed_and_left(cast) == (1_500, 1_000)
+      expect cast.committed_and_left() == (1_500, 1_000)
       refused = approving[replies.find_where(it => it.contains("$500.00 short")) else never]
 
       terms = PartnerDetails { ..usual_terms("Roots"), budget: 2_500 }
@@ -133,7 +127,7 @@ test "of two approvals at once that don't both fit, one is refused" {
       _ = promoted.send(clearing)
       expect promoted.send(refused) fails e and e.message.contains("another officer")
       cast.olga.send(refused)
-      expect committed_and_left(cast) == (3_000, none)
+      expect cast.committed_and_left() == (3_000, none)
       expect cast.bo.send(Server.overview.summary(none)).funds
         == Funds { budget: none, committed: 0 }
     })
@@ -159,7 +153,7 @@ test "of an approval, a taking back and a cut that all want the same money, just
       replies = tasks.map_index(racing.size, i => racing[i].send())
       expect replies.count(reply => reply.status() == 200) == 1
       expect replies.count(reply => reply.contains("$500.00 short")) == 2
-      expect committed_and_left(cast).1 == 0
+      expect cast.committed_and_left().1 == 0
     })
   })
 }
@@ -216,7 +210,7 @@ test "a budget is in whole cents, within its limits, and no less than is committ
     _ = cast.plant(1_000, "2026-01-10")
     tab = cast.olga.open_tab("/partners")
     save_budget(tab, typed)
-    expect tab.has_text(css("dialog"), refusal) and committed_and_left(cast) == (2_500, 0)
+    expect tab.has_text(css("dialog"), refusal) and cast.committed_and_left() == (2_500, 0)
   })
 }
 

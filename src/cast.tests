@@ -3,9 +3,11 @@
 import calls { Edit, Seen }
 import server/scenarios { TestClient }
 import ../share/birthday { Birthday, date }
-import ../share/details { Alive, Count, Planted, Planting, PlotDetails }
+import ../share/details { Alive, Count, PartnerDetails, Planted, Planting, PlotDetails }
+import ../share/money { Budget, Rates, Usd }
 import ../share/words { Name, Reason }
-import ./partners { add_partner }
+import ./overview
+import ./partners
 import ./people { invited }
 import ./plantings
 import ./plots
@@ -22,6 +24,39 @@ pub fn Cast.new() -> Cast {
   ((ann, _), (bo, _)) = (invited("ann", partner_id: roots), invited("bo", partner_id: canopy))
   Cast { olga, ridge: add_plot(ann, "Ridge"), ann, bo, roots }
 }
+
+// ## Partners and their terms
+
+// Each birthday has a different rate, so that a test notices if the wrong one is used.
+pub const usual_rates = Rates { first: 0.50, second: 0.75, third: 1.25 }
+pub const higher_rates = Rates { first: 0.60, second: 0.90, third: 1.50 }
+
+pub fn usual_terms(name: Name) -> PartnerDetails {
+  PartnerDetails { name, region: "Kenya", rates: usual_rates }
+}
+
+pub fn add_partner(officer: TestClient, name: Name) -> Text {
+  officer.send(Server.partners.add(usual_terms(name)))
+}
+
+// Olga changes the rates of Roots.
+pub fn Cast.set_rates(self, rates: Rates) {
+  terms = @olga.send(Server.partners.one(@roots))
+  _ = @olga.send(Server.partners.update(@roots, Edit.of(terms, PartnerDetails { ..terms, rates })))
+}
+
+pub fn Cast.set_budget(self, budget: Budget?) {
+  terms = @olga.send(Server.partners.one(@roots))
+  _ = @olga.send(Server.partners.update(@roots, Edit.of(terms, PartnerDetails { ..terms, budget })))
+}
+
+// What Ann is told is committed, and left.
+pub fn Cast.committed_and_left(self) -> (Usd, Usd?) {
+  funds = @ann.send(Server.overview.summary(none)).funds else panic("Ann has a partner")
+  (funds.committed, funds.left())
+}
+
+// ## Plots and plantings
 
 pub fn plot_named(name: Name) -> PlotDetails { PlotDetails { name, place: "Nyeri" } }
 

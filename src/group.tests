@@ -1,6 +1,6 @@
 import ../share/birthday { date }
 import ../share/details { Planted }
-import ./partners { usual_terms }
+import ./cast { higher_rates, usual_rates }
 
 // In the tests that have no server, everything is done at one moment.
 pub fn stamp_of(user_id: Str) -> Stamp {
@@ -14,7 +14,7 @@ pub fn new_group() -> Group {
     number: 1,
     replaces: none,
     planting: Planting { species: "Acacia", planted_on: date("2024-01-10"), trees: 1_000 },
-    rates: usual_terms("Roots").rates,
+    rates: usual_rates,
     recorded: stamp_of("ann"),
   }
 }
@@ -111,13 +111,13 @@ test "a skipped birthday earns nothing, and a waiting count changes nothing" {
 
 // What a group would be offered on a day, if its partner paid $0.60, $0.90 and $1.50.
 fn offer_on(group: Group, day: Str) -> (Rates, Usd)? {
-  offer = try group.raise_offer(Rates { first: 0.60, second: 0.90, third: 1.50 }, date(day), "olga")
+  offer = try group.raise_offer(higher_rates, date(day), "olga")
   (offer.now, offer.rise)
 }
 
 test "a birthday can be raised until the day before it, whether or not it's then counted" {
   group = new_group()
-  expect offer_on(group, "2025-01-09") == (Rates { first: 0.60, second: 0.90, third: 1.50 }, 500)
+  expect offer_on(group, "2025-01-09") == (higher_rates, 500)
   expect offer_on(group, "2025-01-10") == (Rates { first: 0.50, second: 0.90, third: 1.50 }, 400)
   expect offer_on(group, "2027-01-09") == (Rates { first: 0.50, second: 0.75, third: 1.50 }, 250)
   expect offer_on(group, each("2027-01-10", "9000-01-01")) is none

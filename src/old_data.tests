@@ -6,15 +6,13 @@ import server/scenarios { kill, start }
 import ../share/funds { Funds }
 import ../share/totals { Totals }
 import ./account { signed_in }
-import ./cast { Cast }
+import ./cast { Cast, higher_rates }
 import ./history
 import ./main { play }
 import ./overview
-import ./partners { set_budget }
 import ./payments { paying }
-import ./plantings { set_rates }
 import ./plots
-import ./raises { attainable, higher, raise, raises_made }
+import ./raises { attainable, raise, raises_made }
 import ./review
 
 const old_files = embed "before_approvals/"
@@ -38,8 +36,8 @@ test "groups that were saved before approvals are approved, and their partners h
     expect cast.olga.send(Server.review.planting_queue()).is_empty()
     expect cast.ann.send(Server.history.of_plot(cast.ridge)).size == 3
 
-    expect set_budget(cast.olga, cast.roots, 1_999.99) fails e and e.message.contains("$0.01 short")
-    set_budget(cast.olga, cast.roots, 2_000)
+    expect cast.set_budget(1_999.99) fails e and e.message.contains("$0.01 short")
+    cast.set_budget(2_000)
     cast.count(id, :second, 800, "2027-01-10")
     cast.olga.send(paying(cast.roots, [(id, :second, 600)]))
     expect cast.ann.send(Server.overview.summary(none)).totals.paid == 600
@@ -49,7 +47,7 @@ test "groups that were saved before approvals are approved, and their partners h
 test "a group that was saved before raises can be raised" with scenarios {
   play(files: old_files, () => {
     (cast, id) = saved_cast()
-    set_rates(cast, higher)
+    cast.set_rates(higher_rates)
     expect attainable(cast, id) == 1_600 and raises_made(cast).is_empty()
     raise(cast, id)
     kill()

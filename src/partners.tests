@@ -1,23 +1,8 @@
 import test_tabs { css }
-import server/scenarios { TestClient }
-import ../share/money { Budget, Rates }
-import ../share/words { Name }
+import server/scenarios
 import ./account { joined, signed_in }
+import ./cast { add_partner, usual_terms }
 import ./main { play }
-
-// Each birthday has a different rate, so that a test notices if the wrong one is used.
-pub fn usual_terms(name: Name) -> PartnerDetails {
-  PartnerDetails { name, region: "Kenya", rates: Rates { first: 0.50, second: 0.75, third: 1.25 } }
-}
-
-pub fn add_partner(officer: TestClient, name: Name) -> Text {
-  officer.send(Server.partners.add(usual_terms(name)))
-}
-
-pub fn set_budget(officer: TestClient, id: Str, budget: Budget?) {
-  terms = officer.send(Server.partners.one(id))
-  _ = officer.send(Server.partners.update(id, Edit.of(terms, PartnerDetails { ..terms, budget })))
-}
 
 test "an officer adds a partner, and is told of a rate that makes no sense"
     with scenarios, test_tabs {

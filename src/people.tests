@@ -1,13 +1,12 @@
 import test_tabs { css, open_tab }
 import server/scenarios { TestClient, anonymous, checkpoint, stored_rows }
 import ./account { joined, mailed_code, signed_in }
-import ./cast { Cast }
+import ./cast { Cast, add_partner }
 import ./main { play }
 import ./people
 import ./plots
 import ./reset
 import ./roles { Role }
-import ./partners { add_partner }
 
 // Returns someone whom the admin has invited, and their account's id.
 pub fn invited(name: Str, role: Role = :partner, partner_id: Text? = none) -> (TestClient, Text) {

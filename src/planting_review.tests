@@ -4,12 +4,10 @@ import server/scenarios { wait }
 import ../share/details { Planting }
 import ../share/money { Rates }
 import ./account { signed_in }
-import ./budget { committed_and_left }
 import ./cast { Cast, acacias, add_plot }
 import ./main { play }
-import ./partners { set_budget }
 import ./people { invited }
-import ./plantings { set_rates }
+import ./plantings
 import ./plots
 import ./returns { on_card }
 
@@ -18,7 +16,7 @@ with scenarios, test_tabs
 test "an officer sees what a planting would commit, approves it, and returns one that won't fit" {
   play(() => {
     cast = Cast()
-    set_budget(cast.olga, cast.roots, 3_000)
+    cast.set_budget(3_000)
     _ = cast.record(1_000, "2026-01-10")
     tab = cast.olga.open_tab("/review")
     expect tab.texts(css(".stats dd")) == [
@@ -82,9 +80,9 @@ test "an officer is warned of rates that have ended, and approves only the numbe
   play(() => {
     (cast, day) = (Cast(), "2027-02-01")
     id = cast.plant(9_000, "2026-06-01")
-    set_rates(cast, Rates { first: 0.10, second: 0.10, third: 0.10 })
+    cast.set_rates(Rates { first: 0.10, second: 0.10, third: 0.10 })
     cast.correct(id, acacias(9_000, "2026-06-01"), acacias(9_000, day))
-    expect committed_and_left(cast) == (0, none)
+    expect cast.committed_and_left() == (0, none)
     tab = cast.olga.open_tab("/review")
     expect tab.texts(css(".stats dd"))[2] == "$22,500.00"
     expect tab.texts(css(".alert"))
@@ -100,12 +98,12 @@ test "an officer is warned of rates that have ended, and approves only the numbe
     wait(15s)
     tab.set_network(:ok)
     if not is_page_behind { tab.click("Approve it") }
-    expect tab.has_text(css("body"), "has changed") and committed_and_left(cast) == (0, none)
+    expect tab.has_text(css("body"), "has changed") and cast.committed_and_left() == (0, none)
 
     expect tab.texts(css(".stats dd"))[2] == "$20,000.00"
     tab.click("Approve Ridge, Group 1")
     tab.click("Approve it")
-    expect committed_and_left(cast) == (20_000, none)
+    expect cast.committed_and_left() == (20_000, none)
   })
 }
 
@@ -155,7 +153,7 @@ test "a card names the lowest-numbered group that has the same planting, and can
     expect on_card(tab, "Ridge, Group 2", ".alert") == [twin_warning(1)]
     tab.click("Approve Ridge, Group 2")
     tab.click("Approve it")
-    expect committed_and_left(cast) == (5_000, none)
+    expect cast.committed_and_left() == (5_000, none)
 
     for (plot_id, next) in [
       (cast.ridge, planting),

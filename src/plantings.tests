@@ -1,10 +1,8 @@
 import server/scenarios
-import ../share/details { PartnerDetails }
 import ../share/money { Rates }
-import ./cast { Cast, acacias, add_plot }
+import ./cast { Cast, acacias, add_plot, usual_rates }
 import ./main { play }
 import ./overview
-import ./partners { usual_terms }
 
 with scenarios
 
@@ -46,23 +44,16 @@ test "replacements go on the same plot" {
   })
 }
 
-pub fn set_rates(cast: Cast, rates: Rates) {
-  terms = cast.olga.send(Server.partners.one(cast.roots))
-  change = Edit.of(terms, PartnerDetails { ..terms, rates })
-  _ = cast.olga.send(Server.partners.update(cast.roots, change))
-}
-
 test "a correction adds no trees while any rate differs from the group's, and may do all else" {
-  usual = usual_terms("Roots").rates
   changed = each(
-    Rates { ..usual, third: 1.00 },
-    Rates { ..usual, second: 0.76 },
-    Rates { ..usual, first: 1.25, third: 0.50 },
+    Rates { ..usual_rates, third: 1.00 },
+    Rates { ..usual_rates, second: 0.76 },
+    Rates { ..usual_rates, first: 1.25, third: 0.50 },
   )
   play(() => {
     (cast, day) = (Cast(), "2026-12-01")
     id = cast.plant(100, day)
-    set_rates(cast, changed)
+    cast.set_rates(changed)
     expect cast.correct(id, acacias(100, day), acacias(101, day)) fails e
       and e.message.contains("Record the added trees as a new group.")
 
@@ -72,7 +63,7 @@ test "a correction adds no trees while any rate differs from the group's, and ma
     expect cast.ann.send(Server.overview.summary(none)).totals.attainable == 225
     cast.correct(id, figs, acacias(90, "2026-12-02"))
 
-    set_rates(cast, usual)
+    cast.set_rates(usual_rates)
     cast.correct(id, acacias(90, "2026-12-02"), acacias(101, day))
   })
 }

@@ -3,11 +3,9 @@ import test_tabs { BrowserTab, css }
 import server/scenarios { kill, start, wait }
 import ../share/money { Rates }
 import ./account { signed_in }
-import ./cast { Cast }
+import ./cast { Cast, higher_rates }
 import ./main { play }
-import ./partners { set_budget }
-import ./plantings { set_rates }
-import ./raises { attainable, higher, raise, raises_made }
+import ./raises { attainable, raise, raises_made }
 
 with scenarios, test_tabs
 
@@ -16,7 +14,7 @@ const button = "Raise the rates of Group 1"
 // Ridge has 1,000 trees that were planted on 2026-06-01, and this returns their group's id.
 fn plant_before_a_rise(cast: Cast) -> Text {
   id = cast.plant(1_000, "2026-06-01")
-  set_rates(cast, higher)
+  cast.set_rates(higher_rates)
   id
 }
 
@@ -67,7 +65,7 @@ test "the dialog shows the rates that stay, and canceling it changes nothing" {
     cast.count(id, :first, 800, "2027-01-10")
     office = cast.olga.open_tab("/plots/{cast.ridge}")
     expect not office.is_visible(button)
-    set_rates(cast, Rates { first: 0.60, second: 0.70, third: 2.00 })
+    cast.set_rates(Rates { first: 0.60, second: 0.70, third: 2.00 })
     office.reload()
     office.click(button)
     check_dialog(office, ["stays at $0.50", "stays at $0.75", "from $1.25 to $2.00"], "$600.00")
@@ -83,7 +81,7 @@ test "an open raise is refused once a rate changes, whether or not the page has 
     id = plant_before_a_rise(cast)
     office = signed_in("admin").open_tab("/plots/{cast.ridge}")
     office.click(button)
-    set_rates(cast, Rates { ..higher, third: 5.00 })
+    cast.set_rates(Rates { ..higher_rates, third: 5.00 })
     wait(delay)
     office.click("Raise them")
     expect office.has_text(css("dialog"), "changed") and attainable(cast, id) == 2_500
@@ -113,7 +111,7 @@ test "the dialog says why a raise is refused" {
     match obstacle {
       "raised" => raise(cast, id)
       "returned" => cast.return_planting(id, "No.")
-      else => set_budget(cast.olga, cast.roots, 2_500)
+      else => cast.set_budget(2_500)
     }
 
     wait(30s)

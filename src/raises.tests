@@ -7,22 +7,17 @@ import ../share/details { Planting }
 import ../share/money { Rates, Usd }
 import ../share/raise_offer { RaiseOffer }
 import ./account { joined, signed_in }
-import ./budget { committed_and_left }
-import ./cast { Cast, acacias, plot_named }
+import ./cast { Cast, acacias, higher_rates, plot_named, usual_rates }
 import ./history { Deed }
 import ./main { play }
-import ./partners { set_budget }
 import ./payments { paying }
 import ./people { invited }
-import ./plantings { set_rates }
+import ./plantings
 import ./plots
 import ./portfolio { ShownGroup }
 import ./review
 
 with scenarios, test_tabs
-
-pub const usual = Rates { first: 0.50, second: 0.75, third: 1.25 }
-pub const higher = Rates { first: 0.60, second: 0.90, third: 1.50 }
 
 // A group on Ridge, as Olga sees it.
 pub fn shown(cast: Cast, id: Str) -> ShownGroup {
@@ -52,7 +47,7 @@ test "a counted birthday keeps its rate, and a later one is earned and paid at t
     cast = Cast()
     id = cast.plant(1_000, "2026-01-10")
     cast.count(id, :first, 800, "2027-01-10")
-    set_rates(cast, higher)
+    cast.set_rates(higher_rates)
     expect shown(cast, id).raise?.rise == 320
     raise(cast, id)
     totals = shown(cast, id).totals
@@ -77,7 +72,7 @@ test "a birthday that's today keeps its rate though it has no count, and one in 
   play(() => {
     cast = Cast()
     (due, nearly) = (cast.plant(500, "2025-03-01"), cast.plant(500, "2025-03-03"))
-    set_rates(cast, higher)
+    cast.set_rates(higher_rates)
     expect (attainable(cast, due), attainable(cast, nearly)) == (1_000, 1_250)
     for id in [due, nearly] { raise(cast, id) }
     expect rates_of(cast, due) == [0.50, 0.75, 1.50]
@@ -92,7 +87,7 @@ test "a birthday that was counted and paid before its day began in UTC keeps its
   play(() => {
     cast = Cast()
     (paid, uncounted) = (cast.plant(100, "2026-03-02"), cast.plant(100, "2026-03-02"))
-    set_rates(cast, higher)
+    cast.set_rates(higher_rates)
     wait(2h)
     cast.count(paid, :first, 80, "2027-03-02")
     cast.olga.send(paying(cast.roots, [(paid, :first, 40)], "2027-03-02"))
@@ -106,7 +101,7 @@ test "a correction keeps the raised rates, and a group can be raised again" {
   play(() => {
     (cast, planting) = (Cast(), acacias(1_000, "2026-06-01"))
     id = cast.plant(1_000, "2026-06-01")
-    set_rates(cast, Rates { first: 0.40, second: 0.75, third: 2.00 })
+    cast.set_rates(Rates { first: 0.40, second: 0.75, third: 2.00 })
     raise(cast, id)
     expect rates_of(cast, id) == [0.50, 0.75, 2.00] and attainable(cast, id) == 3_250
 
@@ -115,7 +110,7 @@ test "a correction keeps the raised rates, and a group can be raised again" {
     cast.correct(id, planting, Planting { ..planting, species: "Fig" })
     expect cast.olga.open_tab("/review").is_visible("at $0.50 · $0.75 · $2.00 a tree")
     cast.approve(id)
-    set_rates(cast, higher)
+    cast.set_rates(higher_rates)
     raise(cast, id)
     expect rates_of(cast, id) == [0.60, 0.90, 2.00]
     expect cast.ann.open_tab("/plots/{cast.ridge}").texts(css(".history p")) == [
@@ -134,10 +129,10 @@ test "a mistyped raise stays when the partner's rate is put right" {
     cast = Cast()
     id = cast.plant(1_000, "2026-01-10")
     cast.count(id, :first, 800, "2027-01-10")
-    set_rates(cast, Rates { ..higher, second: 90 })
+    cast.set_rates(Rates { ..higher_rates, second: 90 })
     raise(cast, id)
     expect attainable(cast, id) == 73_200
-    set_rates(cast, higher)
+    cast.set_rates(higher_rates)
     expect rates_of(cast, id) == [0.50, 90, 1.50] and attainable(cast, id) == 73_200
     expect shown(cast, id).raise is none
   })
@@ -147,7 +142,7 @@ test "a group that's raised to all its partner's rates can grow, and Review give
   play(() => {
     cast = Cast()
     id = cast.plant(1_000, "2027-02-01")
-    set_rates(cast, higher)
+    cast.set_rates(higher_rates)
     raise(cast, id)
     cast.correct(id, acacias(1_000, "2027-02-01"), acacias(1_001, "2027-02-01"))
     tab = cast.olga.open_tab("/review")
@@ -161,11 +156,11 @@ test "a raise is neither offered nor taken unless it would raise an approved gro
     (awaiting, returned) = (cast.record(1_000, day), cast.plant(1_000, day))
     (grown, growing) = (cast.plant(1_000, "2024-01-10"), cast.plant(1_000, day))
     cast.return_planting(returned, "No.")
-    set_rates(cast, higher)
+    cast.set_rates(higher_rates)
     for id in [awaiting, returned] { check_is_refused(cast, id, "has to be approved") }
     check_is_refused(cast, grown, "nothing to raise")
 
-    set_rates(cast, Rates { first: 0.10, second: 0.10, third: 0.10 })
+    cast.set_rates(Rates { first: 0.10, second: 0.10, third: 0.10 })
     for id in [awaiting, returned] { check_is_refused(cast, id, "has to be approved") }
     for id in [grown, growing] { check_is_refused(cast, id, "nothing to raise") }
     expect raises_made(cast).is_empty()
@@ -174,7 +169,7 @@ test "a raise is neither offered nor taken unless it would raise an approved gro
 
 fn check_is_refused(cast: Cast, id: Str, why: Str) {
   before = shown(cast, id)
-  forged = RaiseOffer { revision: before.revision, was: usual, now: higher, rise: 500 }
+  forged = RaiseOffer { revision: before.revision, was: usual_rates, now: higher_rates, rise: 500 }
   expect cast.olga.send(Server.review.raise_rates(id, Seen.of(forged))) fails e
     and e.message.contains(why)
   expect before.raise is none and shown(cast, id) == before
@@ -184,7 +179,7 @@ test "only an officer is offered a raise or makes one, and an outsider learns no
   play(() => {
     cast = Cast()
     id = cast.plant(1_000, "2026-06-01")
-    set_rates(cast, higher)
+    cast.set_rates(higher_rates)
     expect cast.ann.send(Server.plots.one(cast.ridge)).groups[0].raise is none
     seen = Seen.of(shown(cast, id).raise else panic("Olga is offered one"))
     for person in [cast.ann, cast.bo, joined("newcomer")] {
@@ -214,7 +209,7 @@ test "whoever recorded or corrected a group can't raise it once they're an offic
       signed_in("admin").send(Server.people.set_role(user_id, :officer))
     }
 
-    set_rates(cast, higher)
+    cast.set_rates(higher_rates)
 
     (address, button) = ("/plots/{cast.ridge}", "Raise the rates of Group 1")
     for name in ["cy", "di"] {
@@ -241,10 +236,10 @@ test "a raise is refused once it's no longer what the officer saw" {
   play(() => {
     (cast, planting) = (Cast(), acacias(1_000, "2025-03-02"))
     id = cast.plant(1_000, "2025-03-02")
-    set_rates(cast, higher)
+    cast.set_rates(higher_rates)
     stale = raising(cast, id)
     match change {
-      :partners_rate => set_rates(cast, Rates { ..higher, second: 1.00, third: 1.40 })
+      :partners_rate => cast.set_rates(Rates { ..higher_rates, second: 1.00, third: 1.40 })
       :standing => cast.count(id, :first, 999, "2026-03-02")
       :birthday => wait(15h)
       :planting => {
@@ -263,7 +258,7 @@ test "of two officers who confirm the same raise at once, one makes it" {
   play(() => {
     (cast, admin) = (Cast(), signed_in("admin"))
     id = cast.plant(1_000, "2026-06-01")
-    set_rates(cast, Rates { ..higher, third: 5.00 })
+    cast.set_rates(Rates { ..higher_rates, third: 5.00 })
     (officers, call) = ([cast.olga, admin], raising(cast, id))
     simulate(only: [], () => {
       replies = tasks.map_index(2, i => officers[i].post_call(call))
@@ -279,15 +274,18 @@ test "replacements are raised by themselves, and a raise outlasts its group" {
     cast = Cast()
     older = cast.plant(1_000, "2026-04-01")
     younger = cast.plant(200, "2026-10-01", replaces: older)
-    set_rates(cast, higher)
+    cast.set_rates(higher_rates)
     raise(cast, older)
     expect attainable(cast, younger) == 500
     raise(cast, younger)
     expect attainable(cast, younger) == 600
     cast.remove(younger, acacias(200, "2026-10-01"))
     events = cast.ann.send(Server.history.of_plot(cast.ridge))
-    expect events[..3].map(it => (it.group_number, it.deed))
-      == [(2, :removed), (2, :raised(usual, higher)), (1, :raised(usual, higher))]
+    expect events[..3].map(it => (it.group_number, it.deed)) == [
+      (2, :removed),
+      (2, :raised(usual_rates, higher_rates)),
+      (1, :raised(usual_rates, higher_rates)),
+    ]
 
     cast.remove(older, acacias(1_000, "2026-04-01"))
     expect cast.ann.send(Server.plots.remove(cast.ridge, Seen.of(plot_named("Ridge")))) fails e
@@ -302,13 +300,13 @@ test "a raise commits more, and is refused if the budget would be short" {
   play(() => {
     cast = Cast()
     id = cast.plant(1_000, "2026-06-01")
-    set_rates(cast, higher)
-    set_budget(cast.olga, cast.roots, 2_999.99)
+    cast.set_rates(higher_rates)
+    cast.set_budget(2_999.99)
     expect raise(cast, id) fails e and e.message == "The budget would be $0.01 short."
-    expect committed_and_left(cast) == (2_500, 499.99) and raises_made(cast).is_empty()
-    set_budget(cast.olga, cast.roots, 3_000)
+    expect cast.committed_and_left() == (2_500, 499.99) and raises_made(cast).is_empty()
+    cast.set_budget(3_000)
     raise(cast, id)
-    expect committed_and_left(cast) == (3_000, 0)
+    expect cast.committed_and_left() == (3_000, 0)
   })
 }
 
@@ -316,13 +314,13 @@ test "of two raises at once that don't both fit in the budget, one is refused" {
   play(() => {
     cast = Cast()
     ids = [cast.plant(1_000, "2026-06-01"), cast.plant(1_000, "2026-06-01")]
-    set_rates(cast, higher)
-    set_budget(cast.olga, cast.roots, 5_900)
+    cast.set_rates(higher_rates)
+    cast.set_budget(5_900)
     racing = ids.map(id => cast.olga.new_call(raising(cast, id)))
     simulate(only: [], () => {
       replies = tasks.map_index(2, i => racing[i].send())
       expect replies.count(reply => reply.contains("$100.00 short")) == 1
-      expect committed_and_left(cast) == (5_500, 400)
+      expect cast.committed_and_left() == (5_500, 400)
     })
   })
 }

@@ -4,7 +4,6 @@ import server/scenarios { wait }
 import ./account { signed_in }
 import ./cast { Cast, add_plot }
 import ./main { play }
-import ./partners { set_budget }
 import ./payments { paying }
 import ./people { invited, still_invited }
 
@@ -42,7 +41,7 @@ test "a row is found by an amount, a date or a mark as it's shown, and by its pl
     expect found_by(plots, "Awaiting", "a") == ["Ridge"]
     expect found_by(plots, "Planting returned", "a").is_empty()
 
-    set_budget(cast.olga, cast.roots, 5_000)
+    cast.set_budget(5_000)
     partners = cast.olga.open_tab("/partners")
     expect found_by(partners, "$5,000.00", "a") == ["Roots"]
     expect found_by(partners, "No ceiling", "a") == ["Canopy"]
@@ -73,7 +72,7 @@ fn show_everything(cast: Cast) {
   cast.return_planting(cast.record(10, "2027-02-01"), "No.")
   _ = cast.record(20, "2027-02-01")
   _ = add_plot(cast.ann, "Vale")
-  set_budget(cast.olga, cast.roots, 7_654_321.09)
+  cast.set_budget(7_654_321.09)
 
   admin = signed_in("admin")
   _ = still_invited(admin, "cy", :partner)

@@ -2,9 +2,8 @@
 // on purpose. The mutations never do, so nothing else would notice if a rule were weakened or
 // removed. Each test names the rule that it expects, or another rule that refused the same edit
 // could hide that.
-import ./cast { acacias, plot_named }
+import ./cast { acacias, plot_named, usual_terms }
 import ./group { Dismissal, Report, counted_group, new_group, report_of, stamp_of }
-import ./partners { usual_terms }
 import ../share/approval { Approval }
 import ../share/details { Alive, Planted, Planting }
 import ../share/money { Rates }
@@ -159,8 +158,6 @@ fn paying(user_id: Str, key: (Text, Int), payment: Private<Payment>) -> Text? {
 // The tests of more than one section expect these two.
 const ownership_rule = "only a partner's own people report its plots and trees"
 const review_rule = "a count is only accepted by an officer who didn't hand it in"
-
-const higher = Rates { first: 0.60, second: 0.90, third: 1.50 }
 
 // On the stamps' day, only a sample group's third birthday is still to come.
 const third_raised = Rates { first: 0.50, second: 0.75, third: 1.50 }

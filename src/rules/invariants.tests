@@ -1,6 +1,5 @@
-import ../cast { plot_named }
+import ../cast { higher_rates, plot_named, usual_terms }
 import ../group { counted_group, new_group }
-import ../partners { usual_terms }
 import ../../share/money { Budget }
 
 test "plots and people belong to partners that exist" {
@@ -46,7 +45,7 @@ test "a partner's groups commit no more than its budget" {
     expect editing_from(full, "olga", db => db.groups.put(id, Private("roots", trees))) == broken
   }
 
-  roots.details.rates = higher
+  roots.details.rates = higher_rates
   full.partners.put("roots", roots)
   dearer = Private("roots", with_raise(new_group(), third_raised))
   expect editing_from(full, "olga", db => db.groups.put("new", dearer)) == rule

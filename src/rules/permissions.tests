@@ -1,6 +1,5 @@
-import ../cast { plot_named }
+import ../cast { plot_named, usual_terms }
 import ../group { new_group, stamp_of }
-import ../partners { usual_terms }
 
 test "only an officer can set someone else's name" {
   rule = "only an officer can set someone else's name"

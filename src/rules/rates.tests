@@ -1,6 +1,5 @@
-import ../cast { acacias }
+import ../cast { acacias, higher_rates, usual_terms }
 import ../group { counted_group, new_group, report_of, stamp_of }
-import ../partners { usual_terms }
 import ../../share/money { Rates }
 
 const floor_rule = "a group begins at its partner's rates, and they never fall"
@@ -18,9 +17,9 @@ test "a group keeps the rates that its partner had at first" {
 
 test "a group's rates never fall, even to its partner's" {
   rates = each(
-    Rates { ..higher, first: 0.49 },
-    Rates { ..higher, second: 0.74 },
-    Rates { ..higher, third: 1.24 },
+    Rates { ..higher_rates, first: 0.49 },
+    Rates { ..higher_rates, second: 0.74 },
+    Rates { ..higher_rates, third: 1.24 },
   )
   expect saving(each("ann", "olga"), "new", with_raise(new_group(), rates)) == floor_rule
   expect saving("olga", "on old terms", with_raise(group_on_old_terms(), new_group().rates))
@@ -30,7 +29,7 @@ test "a group's rates never fall, even to its partner's" {
 // Returns the first rule that a change to a group breaks, once its partner's rates are `higher`.
 fn raising(user_id: Str, was: Group, now: Group) -> Text? {
   var before = sample_state(), roots = Partner { details: usual_terms("Roots") }
-  roots.details.rates = higher
+  roots.details.rates = higher_rates
   before.partners.put("roots", roots)
   before.groups.put("another", Private("roots", was))
   editing_from(before, user_id, db => db.groups.put("another", Private("roots", now)))
