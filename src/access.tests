@@ -8,15 +8,13 @@ import ./main { play }
 import ./people { Placement, invited, still_invited }
 import ./partners
 import ./cast {
-  Cast, acacias, add_partner, add_plot, count_of, higher_rates, plot_named, usual_rates,
-  usual_terms,
+  Cast, acacias, add_partner, add_plot, count_of, higher_rates, paying, plot_named, tiny_png,
+  usual_rates, usual_terms,
 }
 import ./plots
 import ./plantings
-import ./raises { raise }
 import ./counts
-import ./review { tiny_png }
-import ./payments { paying }
+import ./review
 import ../share/birthday { Birthday }
 import ../share/details { PartnerDetails, Planted }
 import ../share/money { Budget, Rate, Rates, Usd }
@@ -72,7 +70,7 @@ fn plant_and_be_paid(cast: Cast, plot_name: Name, trees: Planted) -> Reply {
   cast.return_planting(cast.record(trees, "2026-03-10"), "Not {plot_name}.")
   _ = cast.record(trees, "2026-04-10")
   cast.set_rates(Rates { ..usual_rates, third: Rate(Usd.units(200 + trees)) })
-  raise(cast, id)
+  cast.raise(id)
   _ = add_plot(cast.ann, plot_name)
   cast.ann.post_call(Server.plots.one(cast.ridge))
 }

@@ -7,7 +7,7 @@ import ../share/approval { Approval }
 import ../share/details { Planting }
 import ../share/totals { Totals }
 import ./account { signed_in }
-import ./cast { Cast, acacias, count_of, plot_named }
+import ./cast { Cast, acacias, count_of, plot_named, promote }
 import ./counts
 import ./main { play }
 import ./overview
@@ -124,7 +124,7 @@ test "someone who is promoted can't approve a planting that they ever corrected"
     (id, (cy, cy_id)) = (cast.record(100, day), invited("cy", partner_id: cast.roots))
     _ = cy.send(Server.plantings.correct(id, Edit.of(acacias(100, day), acacias(900, day))))
     cast.correct(id, acacias(900, day), acacias(901, day))
-    signed_in("admin").send(Server.people.set_role(cy_id, :officer))
+    promote(cy_id)
     expect signed_in("cy").send(Server.review.approve_planting(id, cast.seen(id))) fails e
       and e.message.contains("another officer")
   })

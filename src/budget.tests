@@ -5,14 +5,13 @@ import test_tabs { BrowserTab, css }
 import server/scenarios { kill, start }
 import ../share/details { PartnerDetails }
 import ../share/funds { Funds }
-import ../share/money { Budget, Rates, Usd }
+import ../share/money { Budget, Rates }
 import ./account { joined, signed_in }
-import ./cast { Cast, acacias, usual_terms }
+import ./cast { Cast, acacias, paying, promote, usual_terms }
 import ./history
 import ./main { play }
 import ./overview
 import ./partners
-import ./payments { paying }
 import ./people { invited }
 import ./plantings
 import ./review
@@ -122,7 +121,7 @@ test "of two approvals at once that don't both fit, one is refused" {
       clearing = Server.partners.update(cast.roots, Edit.of(terms, usual_terms("Roots")))
       expect cy.send(refused) fails e and e.kind is :forbidden
       expect cy.send(clearing) fails e and e.kind is :forbidden
-      admin.send(Server.people.set_role(cy_id, :officer))
+      promote(cy_id)
       promoted = signed_in("cy")
       _ = promoted.send(clearing)
       expect promoted.send(refused) fails e and e.message.contains("another officer")

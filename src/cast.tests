@@ -1,19 +1,25 @@
 // The people and the plot that most scenes begin with, and the steps that they share. A scene
-// starts on 2027-03-01.
-import calls { Edit, Seen }
+// starts on 2027-03-01. For more people, use `invited` in people.tests or `joined` in
+// account.tests.
+import calls { Edit, ExportCall, Seen }
+import codec
+import test_tabs { BrowserTab, css }
 import server/scenarios { TestClient }
 import ../share/birthday { Birthday, date }
-import ../share/details { Alive, Count, PartnerDetails, Planted, Planting, PlotDetails }
+import ../share/details { Alive, Count, PartnerDetails, Planted, Planting, PlotDetails, Transfer }
 import ../share/money { Budget, Rates, Usd }
 import ../share/words { Name, Reason }
+import ./account { signed_in }
+import ./counts
+import ./history { Deed }
 import ./overview
 import ./partners
+import ./payments { PaidLine }
 import ./people { invited }
 import ./plantings
 import ./plots
-import ./counts
+import ./portfolio { ShownGroup }
 import ./review
-import ./payments { paying }
 
 // Olga is an officer. Ann works for Roots, whose plot is Ridge, and Bo works for Canopy.
 pub data Cast { olga: TestClient, ann: TestClient, bo: TestClient, roots: Text, ridge: Text }
@@ -23,6 +29,11 @@ pub fn Cast.new() -> Cast {
   (roots, canopy) = (add_partner(olga, "Roots"), add_partner(olga, "Canopy"))
   ((ann, _), (bo, _)) = (invited("ann", partner_id: roots), invited("bo", partner_id: canopy))
   Cast { olga, ridge: add_plot(ann, "Ridge"), ann, bo, roots }
+}
+
+// The admin makes someone an officer, who then has to sign in again.
+pub fn promote(user_id: Str) {
+  signed_in("admin").send(Server.people.set_role(user_id, :officer))
 }
 
 // ## Partners and their terms
@@ -110,6 +121,32 @@ pub fn Cast.remove(self, group_id: Str, seen: Planting) {
   @ann.send(Server.plantings.remove(group_id, Seen.of(seen)))
 }
 
+// A group on Ridge, as Olga sees it.
+pub fn Cast.shown(self, group_id: Str) -> ShownGroup {
+  groups = @olga.send(Server.plots.one(@ridge)).groups
+  groups.first_where(it => it.id == group_id) else panic("it's on Ridge")
+}
+
+pub fn Cast.attainable(self, group_id: Str) -> Usd { @shown(group_id).totals.attainable }
+
+// ## Raises
+
+// The raise that Olga is offered now, to be sent now or later.
+pub fn Cast.raising(self, group_id: Str) -> ExportCall<()> {
+  offer = @shown(group_id).raise else panic("a raise is offered")
+  Server.review.raise_rates(group_id, Seen.of(offer))
+}
+
+pub fn Cast.raise(self, group_id: Str) { @olga.send(@raising(group_id)) }
+
+// The raises in Ridge's history, the oldest first.
+pub fn Cast.raises_made(self) -> List<Deed> {
+  deeds = @ann.send(Server.history.of_plot(@ridge)).map(it => it.deed)
+  deeds.filter(it => it is :raised(_, _)).reversed()
+}
+
+// ## Counts and payments
+
 pub fn count_of(birthday: Birthday, alive: Alive, counted_on: Str) -> Count {
   Count { birthday, counted_on: date(counted_on), alive }
 }
@@ -122,6 +159,24 @@ pub fn Cast.hand_in(self, group_id: Str, birthday: Birthday, alive: Alive, day: 
 // Ann hands in a count, and Olga accepts it.
 pub fn Cast.count(self, group_id: Str, birthday: Birthday, alive: Alive, day: Str) {
   @olga.send(Server.review.accept(group_id, @hand_in(group_id, birthday, alive, day)))
+}
+
+pub fn tiny_png() -> List<u8> {
+  codec.from_base64(
+    "iVBORw0KGgoAAAANSUhEUgAAAAEAAAABCAYAAAAfFcSJAAAADUlEQVR42mNk+M9QDwADhgGAWjR9awAAAABJRU5ErkJggg=="
+  ) else panic("that's base64")
+}
+
+pub fn paying(
+  partner_id: Str,
+  lines: [(Text, Birthday, Usd)],
+  day: Str = "2027-02-20",
+) -> ExportCall<()> {
+  Server.payments.record(
+    partner_id,
+    lines.map(((group_id, birthday, amount)) => PaidLine { group_id, birthday, amount }),
+    Transfer { paid_on: date(day), reference: "TR-17" },
+  )
 }
 
 // Gives Ridge a history, and returns the ids of its two groups. The rates are $0.50, $0.75 and
@@ -143,4 +198,23 @@ pub fn Cast.grow(self) -> (Text, Text) {
   report_id = @bo.send(Server.counts.hand_in(id, count_of(:first, 150, "2026-06-01")))
   @olga.send(Server.review.accept(id, report_id))
   (older, @plant(200, "2026-02-01", replaces: older))
+}
+
+// ## Reading the page
+
+// The texts of what `selector` matches on Review's card that has this title.
+pub fn on_card(tab: BrowserTab, title: Str, selector: Str) -> List<Text> {
+  position = tab.texts(css(".review h2")).find(title) else panic("no card has that title")
+  tab.texts(css(".review:nth-of-type({position + 1}) {selector}"))
+}
+
+pub const removal_warning = "A group that had a planting or a count returned was removed from this plot. The plot's history says why it was returned."
+
+pub fn twin_warning(number: Int) -> Text {
+  "Group {number} on this plot has the same date, number of trees and species. Check that this isn't the same planting twice."
+}
+
+// Where a chart has drawn a dot, from its left and from its top.
+pub fn place_of(tab: BrowserTab, dot: Str) -> Text {
+  "{tab.attribute(dot, "cx") else ""} {tab.attribute(dot, "cy") else ""}"
 }

@@ -1,6 +1,6 @@
 import tasks
 import server/scenarios { kill, start, wait }
-import ./cast { Cast, acacias, count_of }
+import ./cast { Cast, acacias, count_of, promote }
 import ./main { play }
 import ./people { invited }
 import ./account { signed_in }
@@ -60,7 +60,7 @@ test "someone who is promoted can't accept the count that they handed in" {
     cast = Cast()
     (trees, (cy, cy_id)) = (cast.plant(100, "2026-01-10"), invited("cy", partner_id: cast.roots))
     id = cy.send(Server.counts.hand_in(trees, count_of(:first, 90, "2027-01-10")))
-    signed_in("admin").send(Server.people.set_role(cy_id, :officer))
+    promote(cy_id)
     expect signed_in("cy").send(Server.review.accept(trees, id)) fails e
       and e.message.contains("another officer")
   })

@@ -2,9 +2,8 @@
 import test_tabs { css }
 import server/scenarios { wait }
 import ./account { signed_in }
-import ./cast { Cast }
+import ./cast { Cast, paying }
 import ./main { play }
-import ./payments { paying }
 
 with scenarios, test_tabs
 

@@ -1,10 +1,9 @@
 import calls { Edit }
 import test_tabs { css }
 import server/scenarios { wait }
-import ./cast { Cast, acacias }
+import ./cast { Cast, acacias, paying }
 import ./counts
 import ./main { play }
-import ./payments { paying }
 import ./people { invited }
 import ./plantings
 import ./review

@@ -6,13 +6,11 @@ import server/scenarios { kill, start }
 import ../share/funds { Funds }
 import ../share/totals { Totals }
 import ./account { signed_in }
-import ./cast { Cast, higher_rates }
+import ./cast { Cast, higher_rates, paying }
 import ./history
 import ./main { play }
 import ./overview
-import ./payments { paying }
 import ./plots
-import ./raises { attainable, raise, raises_made }
 import ./review
 
 const old_files = embed "before_approvals/"
@@ -48,10 +46,10 @@ test "a group that was saved before raises can be raised" with scenarios {
   play(files: old_files, () => {
     (cast, id) = saved_cast()
     cast.set_rates(higher_rates)
-    expect attainable(cast, id) == 1_600 and raises_made(cast).is_empty()
-    raise(cast, id)
+    expect cast.attainable(id) == 1_600 and cast.raises_made().is_empty()
+    cast.raise(id)
     kill()
     start([])
-    expect attainable(cast, id) == 1_800 and raises_made(cast).size == 1
+    expect cast.attainable(id) == 1_800 and cast.raises_made().size == 1
   })
 }

@@ -2,10 +2,9 @@ import test_tabs { css }
 import server/scenarios
 import ../share/details { Planting }
 import ./account { joined }
-import ./cast { Cast, acacias }
+import ./cast { Cast, acacias, place_of }
 import ./main { play }
 import ./plantings
-import ./plot_screen { place_of }
 import ./review
 
 with scenarios, test_tabs

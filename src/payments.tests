@@ -1,26 +1,12 @@
-import calls { ExportCall }
 import tasks
 import server/scenarios { stored_rows }
-import ../share/birthday { date }
 import ./account { signed_in }
-import ./cast { Cast }
+import ./cast { Cast, paying }
 import ./main { play }
 import ./overview
 import ./review
 
 with scenarios
-
-pub fn paying(
-  partner_id: Str,
-  lines: [(Text, Birthday, Usd)],
-  day: Str = "2027-02-20",
-) -> ExportCall<()> {
-  Server.payments.record(
-    partner_id,
-    lines.map(((group_id, birthday, amount)) => PaidLine { group_id, birthday, amount }),
-    Transfer { paid_on: date(day), reference: "TR-17" },
-  )
-}
 
 // Returns a group that's owed $400 for its first birthday, and the id of that count.
 fn owed_group(cast: Cast) -> (Text, Text) {

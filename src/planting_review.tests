@@ -4,12 +4,11 @@ import server/scenarios { wait }
 import ../share/details { Planting }
 import ../share/money { Rates }
 import ./account { signed_in }
-import ./cast { Cast, acacias, add_plot }
+import ./cast { Cast, acacias, add_plot, on_card, promote, twin_warning }
 import ./main { play }
 import ./people { invited }
 import ./plantings
 import ./plots
-import ./returns { on_card }
 
 with scenarios, test_tabs
 
@@ -124,15 +123,11 @@ test "someone who is promoted isn't offered their own planting to approve" {
     cast = Cast()
     (cy, cy_id) = invited("cy", partner_id: cast.roots)
     _ = cy.send(Server.plantings.record(cast.ridge, none, acacias(10, "2027-02-01")))
-    signed_in("admin").send(Server.people.set_role(cy_id, :officer))
+    promote(cy_id)
     tab = signed_in("cy").open_tab("/review")
     expect tab.is_visible("Sent for approval by cy on Mar 1, 2027.")
     expect tab.texts(css(".review button")) == ["Return"]
   })
-}
-
-pub fn twin_warning(number: Int) -> Text {
-  "Group {number} on this plot has the same date, number of trees and species. Check that this isn't the same planting twice."
 }
 
 test "a card names the lowest-numbered group that has the same planting, and can be approved" {

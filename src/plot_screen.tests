@@ -1,7 +1,7 @@
 // A plot's screen, as its partner and an officer use it.
 import test_tabs { BrowserTab, css }
 import server/scenarios
-import ./cast { Cast }
+import ./cast { Cast, place_of }
 import ./main { play }
 import ./plots
 import ./review
@@ -173,11 +173,6 @@ test "a planting is recorded once, whatever the network does" {
     scenarios.wait(45s)
     expect tab.texts(css(".group h2")) == ["Group 1 · Fig"]
   })
-}
-
-// Where a chart has drawn a dot, from its left and from its top.
-pub fn place_of(tab: BrowserTab, dot: Str) -> Text {
-  "{tab.attribute(dot, "cx") else ""} {tab.attribute(dot, "cy") else ""}"
 }
 
 test "each group's curve starts at its own planting, and has only its accepted counts" {

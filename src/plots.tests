@@ -1,9 +1,8 @@
 import test_tabs { css }
 import server/scenarios
 import ./account { joined }
-import ./cast { Cast, add_plot, plot_named }
+import ./cast { Cast, add_plot, paying, plot_named }
 import ./main { play }
-import ./payments { paying }
 import ./review
 
 with scenarios

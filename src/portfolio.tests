@@ -9,13 +9,13 @@ import ../share/details { Alive, PartnerDetails, Planted, Planting }
 import ../share/funds { Funds }
 import ../share/money { Budget, Rate, Rates }
 import ../share/raise_offer { RaiseOffer }
-import ./cast { Cast, acacias, add_plot, count_of, seen_by }
+import ./cast { Cast, acacias, add_plot, count_of, paying, seen_by }
 import ./counts
 import ./history
 import ./main { play }
 import ./overview
 import ./partners
-import ./payments { paying }
+import ./payments
 import ./plantings
 import ./plots
 import ./review

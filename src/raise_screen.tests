@@ -5,7 +5,6 @@ import ../share/money { Rates }
 import ./account { signed_in }
 import ./cast { Cast, higher_rates }
 import ./main { play }
-import ./raises { attainable, raise, raises_made }
 
 with scenarios, test_tabs
 
@@ -70,7 +69,7 @@ test "the dialog shows the rates that stay, and canceling it changes nothing" {
     office.click(button)
     check_dialog(office, ["stays at $0.50", "stays at $0.75", "from $1.25 to $2.00"], "$600.00")
     office.click("Cancel")
-    expect office.count(css("dialog")) == 0 and attainable(cast, id) == 1_600
+    expect office.count(css("dialog")) == 0 and cast.attainable(id) == 1_600
   })
 }
 
@@ -84,7 +83,7 @@ test "an open raise is refused once a rate changes, whether or not the page has 
     cast.set_rates(Rates { ..higher_rates, third: 5.00 })
     wait(delay)
     office.click("Raise them")
-    expect office.has_text(css("dialog"), "changed") and attainable(cast, id) == 2_500
+    expect office.has_text(css("dialog"), "changed") and cast.attainable(id) == 2_500
 
     check_dialog(
       office,
@@ -109,14 +108,14 @@ test "the dialog says why a raise is refused" {
     office = signed_in("admin").open_tab("/plots/{cast.ridge}")
     office.click(button)
     match obstacle {
-      "raised" => raise(cast, id)
+      "raised" => cast.raise(id)
       "returned" => cast.return_planting(id, "No.")
       else => cast.set_budget(2_500)
     }
 
     wait(30s)
-    made = raises_made(cast)
+    made = cast.raises_made()
     office.click("Raise them")
-    expect office.has_text(css("dialog"), why) and raises_made(cast) == made
+    expect office.has_text(css("dialog"), why) and cast.raises_made() == made
   })
 }

@@ -1,46 +1,23 @@
 // An officer passes a partner's higher rates on to a group that's already growing.
-import calls { Edit, ExportCall, Seen }
+import calls { Edit, Seen }
 import tasks
 import test_tabs { css }
-import server/scenarios { kill, start, wait }
+import server/scenarios { wait }
 import ../share/details { Planting }
 import ../share/money { Rates, Usd }
 import ../share/raise_offer { RaiseOffer }
 import ./account { joined, signed_in }
-import ./cast { Cast, acacias, higher_rates, plot_named, usual_rates }
-import ./history { Deed }
+import ./cast { Cast, acacias, higher_rates, paying, plot_named, promote, usual_rates }
+import ./history
 import ./main { play }
-import ./payments { paying }
 import ./people { invited }
 import ./plantings
 import ./plots
-import ./portfolio { ShownGroup }
 import ./review
 
 with scenarios, test_tabs
 
-// A group on Ridge, as Olga sees it.
-pub fn shown(cast: Cast, id: Str) -> ShownGroup {
-  groups = cast.olga.send(Server.plots.one(cast.ridge)).groups
-  groups.first_where(it => it.id == id) else panic("it's on Ridge")
-}
-
-fn rates_of(cast: Cast, id: Str) -> List<Usd> { shown(cast, id).milestones.map(it => it.rate) }
-
-pub fn attainable(cast: Cast, id: Str) -> Usd { shown(cast, id).totals.attainable }
-
-// The raise that Olga is offered now, to be sent now or later.
-fn raising(cast: Cast, id: Str) -> ExportCall<()> {
-  Server.review.raise_rates(id, Seen.of(shown(cast, id).raise else panic("a raise is offered")))
-}
-
-pub fn raise(cast: Cast, id: Str) { cast.olga.send(raising(cast, id)) }
-
-// The raises in Ridge's history, the oldest first.
-pub fn raises_made(cast: Cast) -> List<Deed> {
-  deeds = cast.ann.send(Server.history.of_plot(cast.ridge)).map(it => it.deed)
-  deeds.filter(it => it is :raised(_, _)).reversed()
-}
+fn rates_of(cast: Cast, id: Str) -> List<Usd> { cast.shown(id).milestones.map(it => it.rate) }
 
 test "a counted birthday keeps its rate, and a later one is earned and paid at the raised rate" {
   play(() => {
@@ -48,9 +25,9 @@ test "a counted birthday keeps its rate, and a later one is earned and paid at t
     id = cast.plant(1_000, "2026-01-10")
     cast.count(id, :first, 800, "2027-01-10")
     cast.set_rates(higher_rates)
-    expect shown(cast, id).raise?.rise == 320
-    raise(cast, id)
-    totals = shown(cast, id).totals
+    expect cast.shown(id).raise?.rise == 320
+    cast.raise(id)
+    totals = cast.shown(id).totals
     expect rates_of(cast, id) == [0.50, 0.90, 1.50]
     expect (totals.earned, totals.attainable, totals.lost) == (400, 1_920, 580)
 
@@ -73,13 +50,13 @@ test "a birthday that's today keeps its rate though it has no count, and one in 
     cast = Cast()
     (due, nearly) = (cast.plant(500, "2025-03-01"), cast.plant(500, "2025-03-03"))
     cast.set_rates(higher_rates)
-    expect (attainable(cast, due), attainable(cast, nearly)) == (1_000, 1_250)
-    for id in [due, nearly] { raise(cast, id) }
+    expect (cast.attainable(due), cast.attainable(nearly)) == (1_000, 1_250)
+    for id in [due, nearly] { cast.raise(id) }
     expect rates_of(cast, due) == [0.50, 0.75, 1.50]
       and rates_of(cast, nearly) == [0.50, 0.90, 1.50]
-    expect (attainable(cast, due), attainable(cast, nearly)) == (1_125, 1_450)
+    expect (cast.attainable(due), cast.attainable(nearly)) == (1_125, 1_450)
     cast.count(due, :second, 400, "2027-03-01")
-    expect shown(cast, due).totals.earned == 300
+    expect cast.shown(due).totals.earned == 300
   })
 }
 
@@ -91,8 +68,8 @@ test "a birthday that was counted and paid before its day began in UTC keeps its
     wait(2h)
     cast.count(paid, :first, 80, "2027-03-02")
     cast.olga.send(paying(cast.roots, [(paid, :first, 40)], "2027-03-02"))
-    for id in [paid, uncounted] { raise(cast, id) }
-    expect rates_of(cast, paid) == [0.50, 0.90, 1.50] and shown(cast, paid).totals.owed() == 0
+    for id in [paid, uncounted] { cast.raise(id) }
+    expect rates_of(cast, paid) == [0.50, 0.90, 1.50] and cast.shown(paid).totals.owed() == 0
     expect rates_of(cast, uncounted) == [0.60, 0.90, 1.50]
   })
 }
@@ -102,8 +79,8 @@ test "a correction keeps the raised rates, and a group can be raised again" {
     (cast, planting) = (Cast(), acacias(1_000, "2026-06-01"))
     id = cast.plant(1_000, "2026-06-01")
     cast.set_rates(Rates { first: 0.40, second: 0.75, third: 2.00 })
-    raise(cast, id)
-    expect rates_of(cast, id) == [0.50, 0.75, 2.00] and attainable(cast, id) == 3_250
+    cast.raise(id)
+    expect rates_of(cast, id) == [0.50, 0.75, 2.00] and cast.attainable(id) == 3_250
 
     expect cast.correct(id, planting, acacias(1_001, "2026-06-01")) fails e
       and e.message.contains("so it can't grow")
@@ -111,7 +88,7 @@ test "a correction keeps the raised rates, and a group can be raised again" {
     expect cast.olga.open_tab("/review").is_visible("at $0.50 · $0.75 · $2.00 a tree")
     cast.approve(id)
     cast.set_rates(higher_rates)
-    raise(cast, id)
+    cast.raise(id)
     expect rates_of(cast, id) == [0.60, 0.90, 2.00]
     expect cast.ann.open_tab("/plots/{cast.ridge}").texts(css(".history p")) == [
       "olga raised the rates from $0.50 · $0.75 · $2.00 to $0.60 · $0.90 · $2.00.",
@@ -130,11 +107,11 @@ test "a mistyped raise stays when the partner's rate is put right" {
     id = cast.plant(1_000, "2026-01-10")
     cast.count(id, :first, 800, "2027-01-10")
     cast.set_rates(Rates { ..higher_rates, second: 90 })
-    raise(cast, id)
-    expect attainable(cast, id) == 73_200
+    cast.raise(id)
+    expect cast.attainable(id) == 73_200
     cast.set_rates(higher_rates)
-    expect rates_of(cast, id) == [0.50, 90, 1.50] and attainable(cast, id) == 73_200
-    expect shown(cast, id).raise is none
+    expect rates_of(cast, id) == [0.50, 90, 1.50] and cast.attainable(id) == 73_200
+    expect cast.shown(id).raise is none
   })
 }
 
@@ -143,7 +120,7 @@ test "a group that's raised to all its partner's rates can grow, and Review give
     cast = Cast()
     id = cast.plant(1_000, "2027-02-01")
     cast.set_rates(higher_rates)
-    raise(cast, id)
+    cast.raise(id)
     cast.correct(id, acacias(1_000, "2027-02-01"), acacias(1_001, "2027-02-01"))
     tab = cast.olga.open_tab("/review")
     expect tab.is_visible("$3,003.00") and tab.count(css(".alert")) == 0
@@ -163,16 +140,16 @@ test "a raise is neither offered nor taken unless it would raise an approved gro
     cast.set_rates(Rates { first: 0.10, second: 0.10, third: 0.10 })
     for id in [awaiting, returned] { check_is_refused(cast, id, "has to be approved") }
     for id in [grown, growing] { check_is_refused(cast, id, "nothing to raise") }
-    expect raises_made(cast).is_empty()
+    expect cast.raises_made().is_empty()
   })
 }
 
 fn check_is_refused(cast: Cast, id: Str, why: Str) {
-  before = shown(cast, id)
+  before = cast.shown(id)
   forged = RaiseOffer { revision: before.revision, was: usual_rates, now: higher_rates, rise: 500 }
   expect cast.olga.send(Server.review.raise_rates(id, Seen.of(forged))) fails e
     and e.message.contains(why)
-  expect before.raise is none and shown(cast, id) == before
+  expect before.raise is none and cast.shown(id) == before
 }
 
 test "only an officer is offered a raise or makes one, and an outsider learns nothing by trying" {
@@ -181,7 +158,7 @@ test "only an officer is offered a raise or makes one, and an outsider learns no
     id = cast.plant(1_000, "2026-06-01")
     cast.set_rates(higher_rates)
     expect cast.ann.send(Server.plots.one(cast.ridge)).groups[0].raise is none
-    seen = Seen.of(shown(cast, id).raise else panic("Olga is offered one"))
+    seen = Seen.of(cast.shown(id).raise else panic("Olga is offered one"))
     for person in [cast.ann, cast.bo, joined("newcomer")] {
       (real, made_up) = (
         person.post_call(Server.review.raise_rates(id, seen)),
@@ -190,7 +167,7 @@ test "only an officer is offered a raise or makes one, and an outsider learns no
       expect real.status() == 403 and real.body == made_up.body
     }
 
-    expect attainable(cast, id) == 2_500
+    expect cast.attainable(id) == 2_500
   })
 }
 
@@ -205,27 +182,24 @@ test "whoever recorded or corrected a group can't raise it once they're an offic
     cast.return_planting(id, "No.")
     people[2].0.send(Server.plantings.send_again(id, cast.seen(id)))
     cast.approve(id)
-    for (_, user_id) in people {
-      signed_in("admin").send(Server.people.set_role(user_id, :officer))
-    }
-
+    for (_, user_id) in people { promote(user_id) }
     cast.set_rates(higher_rates)
 
     (address, button) = ("/plots/{cast.ridge}", "Raise the rates of Group 1")
     for name in ["cy", "di"] {
       officer = signed_in(name)
-      expect officer.send(raising(cast, id)) fails e
+      expect officer.send(cast.raising(id)) fails e
         and e.kind is :forbidden
         and e.message
           == "You recorded or corrected this planting, so another officer has to raise its rates."
       expect not officer.open_tab(address).is_visible(button)
     }
 
-    expect attainable(cast, id) == 2_500 and raises_made(cast).is_empty()
+    expect cast.attainable(id) == 2_500 and cast.raises_made().is_empty()
     tab = signed_in("ed").open_tab(address)
     tab.click(button)
     tab.click("Raise them")
-    expect attainable(cast, id) == 3_000
+    expect cast.attainable(id) == 3_000
   })
 }
 
@@ -237,7 +211,7 @@ test "a raise is refused once it's no longer what the officer saw" {
     (cast, planting) = (Cast(), acacias(1_000, "2025-03-02"))
     id = cast.plant(1_000, "2025-03-02")
     cast.set_rates(higher_rates)
-    stale = raising(cast, id)
+    stale = cast.raising(id)
     match change {
       :partners_rate => cast.set_rates(Rates { ..higher_rates, second: 1.00, third: 1.40 })
       :standing => cast.count(id, :first, 999, "2026-03-02")
@@ -249,8 +223,8 @@ test "a raise is refused once it's no longer what the officer saw" {
     }
 
     expect cast.olga.send(stale) fails e and e.message.contains("has changed since you saw it")
-    expect rates_of(cast, id) == [0.50, 0.75, 1.25] and raises_made(cast).is_empty()
-    raise(cast, id)
+    expect rates_of(cast, id) == [0.50, 0.75, 1.25] and cast.raises_made().is_empty()
+    cast.raise(id)
   })
 }
 
@@ -259,12 +233,12 @@ test "of two officers who confirm the same raise at once, one makes it" {
     (cast, admin) = (Cast(), signed_in("admin"))
     id = cast.plant(1_000, "2026-06-01")
     cast.set_rates(Rates { ..higher_rates, third: 5.00 })
-    (officers, call) = ([cast.olga, admin], raising(cast, id))
+    (officers, call) = ([cast.olga, admin], cast.raising(id))
     simulate(only: [], () => {
       replies = tasks.map_index(2, i => officers[i].post_call(call))
       expect replies.count(reply => reply.status() == 200) == 1
       expect replies.count(reply => reply.contains("nothing to raise")) == 1
-      expect attainable(cast, id) == 6_500 and raises_made(cast).size == 1
+      expect cast.attainable(id) == 6_500 and cast.raises_made().size == 1
     })
   })
 }
@@ -275,10 +249,10 @@ test "replacements are raised by themselves, and a raise outlasts its group" {
     older = cast.plant(1_000, "2026-04-01")
     younger = cast.plant(200, "2026-10-01", replaces: older)
     cast.set_rates(higher_rates)
-    raise(cast, older)
-    expect attainable(cast, younger) == 500
-    raise(cast, younger)
-    expect attainable(cast, younger) == 600
+    cast.raise(older)
+    expect cast.attainable(younger) == 500
+    cast.raise(younger)
+    expect cast.attainable(younger) == 600
     cast.remove(younger, acacias(200, "2026-10-01"))
     events = cast.ann.send(Server.history.of_plot(cast.ridge))
     expect events[..3].map(it => (it.group_number, it.deed)) == [
@@ -302,10 +276,10 @@ test "a raise commits more, and is refused if the budget would be short" {
     id = cast.plant(1_000, "2026-06-01")
     cast.set_rates(higher_rates)
     cast.set_budget(2_999.99)
-    expect raise(cast, id) fails e and e.message == "The budget would be $0.01 short."
-    expect cast.committed_and_left() == (2_500, 499.99) and raises_made(cast).is_empty()
+    expect cast.raise(id) fails e and e.message == "The budget would be $0.01 short."
+    expect cast.committed_and_left() == (2_500, 499.99) and cast.raises_made().is_empty()
     cast.set_budget(3_000)
-    raise(cast, id)
+    cast.raise(id)
     expect cast.committed_and_left() == (3_000, 0)
   })
 }
@@ -316,7 +290,7 @@ test "of two raises at once that don't both fit in the budget, one is refused" {
     ids = [cast.plant(1_000, "2026-06-01"), cast.plant(1_000, "2026-06-01")]
     cast.set_rates(higher_rates)
     cast.set_budget(5_900)
-    racing = ids.map(id => cast.olga.new_call(raising(cast, id)))
+    racing = ids.map(id => cast.olga.new_call(cast.raising(id)))
     simulate(only: [], () => {
       replies = tasks.map_index(2, i => racing[i].send())
       expect replies.count(reply => reply.contains("$100.00 short")) == 1

@@ -2,7 +2,7 @@
 import test_tabs { BrowserTab, css }
 import server/scenarios { kill, start }
 import ./account { signed_in }
-import ./cast { Cast, acacias, add_plot }
+import ./cast { Cast, acacias, add_plot, on_card, removal_warning }
 import ./counts
 import ./main { play }
 import ./plantings
@@ -10,16 +10,8 @@ import ./review
 
 with scenarios, test_tabs
 
-// The texts of what `selector` matches on the card that has this title.
-pub fn on_card(tab: BrowserTab, title: Str, selector: Str) -> List<Text> {
-  position = tab.texts(css(".review h2")).find(title) else panic("no card has that title")
-  tab.texts(css(".review:nth-of-type({position + 1}) {selector}"))
-}
-
 // Review, as an officer other than Olga opens it now.
-pub fn second_look() -> BrowserTab { signed_in("admin").open_tab("/review") }
-
-pub const removal_warning = "A group that had a planting or a count returned was removed from this plot. The plot's history says why it was returned."
+fn second_look() -> BrowserTab { signed_in("admin").open_tab("/review") }
 
 test "a count's card shows each of its group's counts that was returned or taken back" {
   play(() => {

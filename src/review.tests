@@ -1,9 +1,8 @@
 import calls { Edit }
-import codec
 import test_tabs { css }
 import server/scenarios { anonymous, becomes_true, wait }
 import ./account { signed_in }
-import ./cast { Cast, acacias, approve, count_of }
+import ./cast { Cast, acacias, approve, count_of, tiny_png }
 import ./counts
 import ./main { play }
 import ./plantings
@@ -136,12 +135,6 @@ test "an officer takes back the latest count, unless it's paid" {
     expect tab.texts(css(".birthday .badge"))[..2] == ["Paid", "Returned"]
     expect tab.is_visible("Up to $600.00: 800 × $0.75") and tab.count(css(".birthday button")) == 0
   })
-}
-
-pub fn tiny_png() -> List<u8> {
-  codec.from_base64(
-    "iVBORw0KGgoAAAANSUhEUgAAAAEAAAABCAYAAAAfFcSJAAAADUlEQVR42mNk+M9QDwADhgGAWjR9awAAAABJRU5ErkJggg=="
-  ) else panic("that's base64")
 }
 
 test "a count's photo has to be a picture, and only its partner and the officers get it" {

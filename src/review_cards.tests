@@ -11,12 +11,12 @@ import ../share/birthday { Birthday }
 import ../share/details { Alive, Count, Planted, Planting }
 import ../share/words { Name, Reason }
 import ./account { signed_in }
-import ./cast { Cast, acacias, add_plot, approve, count_of, seen_by }
+import ./cast {
+  Cast, acacias, add_plot, approve, count_of, on_card, removal_warning, seen_by, twin_warning,
+}
 import ./counts
 import ./main { play }
-import ./planting_review { twin_warning }
 import ./plantings
-import ./returns { on_card, removal_warning }
 import ./review
 
 data ModelPlot { id: Text, name: Text }

@@ -2,9 +2,8 @@
 import test_tabs { BrowserTab, css, open_blank_tab }
 import server/scenarios { wait }
 import ./account { signed_in }
-import ./cast { Cast, add_plot }
+import ./cast { Cast, add_plot, paying }
 import ./main { play }
-import ./payments { paying }
 import ./people { invited, still_invited }
 
 with scenarios, test_tabs
