@@ -1,9 +1,13 @@
 // Scenes run the real main on a simulated network, disk and clock. counts.tests has examples.
 import server/scenarios
-import ./account { joined }  // so that stet eval has it
+import ./account { joined, signed_in }  // for `stet eval src/main.stet`, as in `joined("ann")`
+import ./cast { Cast }                  // for the same, as in `Cast().grow()`
 
-// Starts the server and runs a scene. Put any settings that the server needs here, as in "LIMIT=5".
-pub fn play(files: [(Str, [u8])] = [], scene: fn()) {
+// Starts the server and runs a scene. `stet eval` only finds this if a scene is all that it takes.
+pub fn play(scene: fn()) { play_from([], scene) }
+
+// The same, on a disk that has these files. Put any settings that the server needs here.
+pub fn play_from(files: [(Str, [u8])], scene: fn()) {
   settings: [Str] = [
     "ADMIN_EMAIL=admin@example.com",
     "ADMIN_PASSWORD=a-password",

@@ -8,7 +8,7 @@ import ../share/totals { Totals }
 import ./account { signed_in }
 import ./cast { Cast, higher_rates, paying }
 import ./history
-import ./main { play }
+import ./main { play_from }
 import ./overview
 import ./plots
 import ./review
@@ -25,7 +25,7 @@ fn saved_cast() -> (Cast, Text) {
 
 test "groups that were saved before approvals are approved, and their partners have no budget"
     with scenarios {
-  play(files: old_files, () => {
+  play_from(old_files, () => {
     (cast, id) = saved_cast()
     summary = cast.ann.send(Server.overview.summary(none))
     expect summary.totals
@@ -43,7 +43,7 @@ test "groups that were saved before approvals are approved, and their partners h
 }
 
 test "a group that was saved before raises can be raised" with scenarios {
-  play(files: old_files, () => {
+  play_from(old_files, () => {
     (cast, id) = saved_cast()
     cast.set_rates(higher_rates)
     expect cast.attainable(id) == 1_600 and cast.raises_made().is_empty()
