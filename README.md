@@ -60,7 +60,7 @@ For a raise (src/raising.stet):
 - A group takes an officer's raise exactly when it offers them one. Its rates, and what it could still earn, then rise just as the offer says. What it has earned doesn't change.
 - That only officers are shown the offer, and that one which has since changed is refused, are only tested.
 
-For Review (src/review.stet):
+For Review (src/review/):
 - The card that's made for a count has each of its group's counts that was returned or taken back, with the reason and the time. The card for a planting has the reason and the time of each of its returns.
 - That Review is given those cards and draws them is only tested. So are the returns' order, the officers' names and the cards' other warnings.
 

@@ -154,7 +154,7 @@ pub fn replacements_for(
 }
 
 // The groups that have a count waiting, from the one that has waited longest.
-pub fn waiting_groups(db: State, user: User) -> List<Found<Group>> {
+pub fn groups_with_waiting_count(db: State, user: User) -> List<Found<Group>> {
   claim every it in result { db.groups.row(it.id) == Private(it.partner_id, it.row) }
 
   db.groups.all_by(it => it.waiting).keys().filter_map(id => found(db, user, id, db.groups.get(id)))

@@ -33,7 +33,7 @@ export query me(user: User, db: State) -> Me {
       0
     },
     counts_to_review: if access.is_officer(user) {
-      access.waiting_groups(db, user).size
+      access.groups_with_waiting_count(db, user).size
     } else {
       0
     },

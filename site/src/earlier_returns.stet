@@ -1,7 +1,7 @@
 // Tells an officer what has been returned before, on the card of a planting or a count.
 import locale
 import ../../src/history { Event }
-import ../../src/review { ReplacedGroup }
+import ../../src/review/background { ReplacedGroup }
 import ./plot_history { deed_text, remark }
 
 pub view EarlierReturns(returns: [Event]) {

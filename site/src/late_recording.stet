@@ -1,6 +1,6 @@
 // Warns an officer of a planting that was recorded or corrected long after its date.
 import ../../share/stage { grace_days }
-import ../../src/review { Recording }
+import ../../src/review/background { Recording }
 import ./wording { planting_text }
 
 pub view LateRecording(recording: Recording) {

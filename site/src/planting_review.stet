@@ -3,7 +3,8 @@ import calls
 import locale
 import widgets/dialog
 import widgets/toasts
-import ../../src/review { WaitingPlanting }
+import ../../src/review
+import ../../src/review/planting_card { WaitingPlanting }
 import ./earlier_returns { EarlierReturns, ReplacedReturn }
 import ./figures { Figure }
 import ./late_recording { LateRecording }

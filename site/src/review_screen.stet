@@ -4,7 +4,8 @@ import locale
 import widgets/dialog
 import widgets/toasts
 import ../../share/stage { grace_days }
-import ../../src/review { WaitingCount }
+import ../../src/review
+import ../../src/review/count_card { WaitingCount }
 import ./count_form { SkipWarning }
 import ./earlier_returns { EarlierReturns, ReplacedReturn }
 import ./figures { Figure }
