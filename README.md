@@ -93,7 +93,7 @@ The proofs trust Stet's store, and its word for who is calling and in what role.
 
 ## What's only tested
 - That the server accepts a valid request, and that its totals cover the right groups and payments. src/portfolio.tests compares both with a plain model, for approvals, budgets, raises, replacements, corrections, removals, counts and payments.
-- What Review's cards say of returns, and of the same planting twice. src/review_cards.tests compares the page with a plain record of random steps.
+- What Review's cards say of returns, and of the same planting twice. src/review/random_steps.tests compares the page with a plain record of random steps.
 - That each table's search finds a row by all that it shows (src/search.tests).
 - Everything on the page, and the curves, what's due, the order of Review, the officer's warnings, the history, the ledger, the spreadsheet and the list of partners.
 - That nothing else in a reply or a refusal tells one partner about another, such as a number or an order. The id of a plot or group does show when it was made, and whether another record was made in the same millisecond.

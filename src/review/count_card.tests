@@ -1,11 +1,13 @@
+// The counts on the review screen, and what an officer does with them.
 import calls { Edit }
 import test_tabs { css }
 import server/scenarios { anonymous, becomes_true, wait }
-import ./account { signed_in }
-import ./cast { Cast, acacias, approve, count_of, tiny_png }
-import ./counts
-import ./main { play }
-import ./plantings
+import ../account { signed_in }
+import ../cast { Cast, acacias, approve, count_of, tiny_png }
+import ../counts
+import ../main { play }
+import ../plantings
+import ../review
 
 with scenarios, test_tabs
 

@@ -1,12 +1,12 @@
 // What Review's cards say of earlier returns.
 import test_tabs { BrowserTab, css }
 import server/scenarios { kill, start }
-import ./account { signed_in }
-import ./cast { Cast, acacias, add_plot, on_card, removal_warning }
-import ./counts
-import ./main { play }
-import ./plantings
-import ./review
+import ../account { signed_in }
+import ../cast { Cast, acacias, add_plot, on_card, removal_warning }
+import ../counts
+import ../main { play }
+import ../plantings
+import ../review
 
 with scenarios, test_tabs
 

@@ -1,14 +1,14 @@
 // The plantings on the review screen, as an officer uses it.
 import test_tabs { css }
 import server/scenarios { wait }
-import ../share/details { Planting }
-import ../share/money { Rates }
-import ./account { signed_in }
-import ./cast { Cast, acacias, add_plot, on_card, promote, twin_warning }
-import ./main { play }
-import ./people { invited }
-import ./plantings
-import ./plots
+import ../../share/details { Planting }
+import ../../share/money { Rates }
+import ../account { signed_in }
+import ../cast { Cast, acacias, add_plot, on_card, promote, twin_warning }
+import ../main { play }
+import ../people { invited }
+import ../plantings
+import ../plots
 
 with scenarios, test_tabs
 

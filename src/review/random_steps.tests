@@ -6,18 +6,18 @@ import random { Rng }
 import sim
 import test_tabs { BrowserTab, css }
 import server/scenarios { TestClient, wait }
-import ../share/approval { Approval }
-import ../share/birthday { Birthday }
-import ../share/details { Alive, Count, Planted, Planting }
-import ../share/words { Name, Reason }
-import ./account { signed_in }
-import ./cast {
+import ../../share/approval { Approval }
+import ../../share/birthday { Birthday }
+import ../../share/details { Alive, Count, Planted, Planting }
+import ../../share/words { Name, Reason }
+import ../account { signed_in }
+import ../cast {
   Cast, acacias, add_plot, approve, count_of, on_card, removal_warning, seen_by, twin_warning,
 }
-import ./counts
-import ./main { play }
-import ./plantings
-import ./review
+import ../counts
+import ../main { play }
+import ../plantings
+import ../review
 
 data ModelPlot { id: Text, name: Text }
 data ModelCount { id: Text, count: Count }
