@@ -3,9 +3,10 @@ import calls { Edit }
 import test_tabs { css }
 import server/scenarios { anonymous, becomes_true, wait }
 import ../account { signed_in }
-import ../cast { Cast, acacias, approve, count_of, tiny_png }
+import ../cast { Cast, acacias, approve, count_of, promote, tiny_png }
 import ../counts
 import ../main { play }
+import ../people { invited }
 import ../plantings
 import ../review
 
@@ -122,6 +123,20 @@ test "a count that's swapped while the officer is being asked isn't accepted" {
     wait(15s)
     expect not tab.is_visible("Accept it") and tab.is_visible("80% of 1,000 planted")
     expect cast.olga.send(Server.review.queue()).size == 1
+  })
+}
+
+test "someone who is promoted isn't offered their own count to accept, but may return it" {
+  play(() => {
+    cast = Cast()
+    (group_id, (cy, cy_id)) = (cast.plant(100, "2026-01-10"), invited("cy", partner_id: cast.roots))
+    _ = cy.send(Server.counts.hand_in(group_id, count_of(:first, 90, "2027-01-10")))
+    promote(cy_id)
+    tab = signed_in("cy").open_tab("/review")
+    expect tab.texts(css(".review button")) == ["Return"]
+    expect tab.is_visible("Another officer has to accept your count.")
+    tab.click("Return Ridge, Group 1")
+    expect tab.texts(css("dialog h2")) == ["Return this count"]
   })
 }
 

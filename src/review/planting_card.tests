@@ -127,6 +127,7 @@ test "someone who is promoted isn't offered their own planting to approve" {
     tab = signed_in("cy").open_tab("/review")
     expect tab.is_visible("Sent for approval by cy on Mar 1, 2027.")
     expect tab.texts(css(".review button")) == ["Return"]
+    expect tab.is_visible("Another officer has to approve your planting.")
   })
 }
 

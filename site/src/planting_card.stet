@@ -8,10 +8,24 @@ import ../../src/review/planting_card { WaitingPlanting }
 import ./earlier_returns { EarlierReturns, ReplacedReturn }
 import ./figures { Figure }
 import ./late_recording { LateRecording }
-import ./reason_form { ReasonDialog }
+import ./review_buttons { ReviewButtons }
 import ./wording { dollars, left_text, planting_text, rates_text }
 
 pub view PlantingCard(waiting: WaitingPlanting) {
+  live decision = calls.deciding_on(waiting.revision)
+
+  // The list may move just as the officer clicks, so the question repeats what they're approving.
+  action approve() {
+    skip if running
+
+    question = "Approve {planting_text(waiting.planting)} as {title_of(waiting)}?"
+    cost = "That commits {dollars(waiting.would_commit)} to {waiting.partner_name}."
+    if await dialog.confirm(question, detail: cost, accept: "Approve it") {
+      await Server.review.approve_planting(waiting.id, @decision.seen)
+      toasts.show("Approved. {cost}", kind: :success)
+    }
+  }
+
   <article class="card stack review">
     <hgroup>
       <h2><a href="/plots/{waiting.plot_id}#group-{waiting.id}">{title_of(waiting)}</a></h2>
@@ -23,7 +37,13 @@ pub view PlantingCard(waiting: WaitingPlanting) {
       <small class="muted">
         "Sent for approval by {waiting.sent_by} on {locale.moment_date(waiting.sent_at)}."
       </small>
-      <Decision waiting={waiting}/>
+      <ReviewButtons
+        subject={:planting}
+        title={title_of(waiting)}
+        is_own={waiting.is_own}
+        on.agree={approve()}
+        on.send_back={await Server.review.return_planting(waiting.id, @decision.seen, value)}
+      />
     </div>
   </article>
 }
@@ -75,42 +95,5 @@ view Cautions(waiting: WaitingPlanting) {
   }
   if waiting.funds.left() is some(left) and left < waiting.would_commit {
     <p class="alert danger">"That's {dollars(waiting.would_commit - left)} more than is left."</p>
-  }
-}
-
-view Decision(waiting: WaitingPlanting) {
-  live decision = calls.deciding_on(waiting.revision)
-  var is_returning = false
-
-  // The list may move just as the officer clicks, so the question repeats what they're approving.
-  action approve() {
-    skip if running
-
-    question = "Approve {planting_text(waiting.planting)} as {title_of(waiting)}?"
-    cost = "That commits {dollars(waiting.would_commit)} to {waiting.partner_name}."
-    if await dialog.confirm(question, detail: cost, accept: "Approve it") {
-      await Server.review.approve_planting(waiting.id, @decision.seen)
-      toasts.show("Approved. {cost}", kind: :success)
-    }
-  }
-
-  <div class="row end">
-    <button aria-label="Return {title_of(waiting)}" on.click={@is_returning = true}>
-      "Return"
-    </button>
-    if waiting.is_own {
-      <span class="muted">"Another officer has to approve your planting."</span>
-    } else {
-      <button class="primary" aria-label="Approve {title_of(waiting)}" on.click={approve()}>
-        "Approve"
-      </button>
-    }
-  </div>
-  if @is_returning {
-    <ReasonDialog
-      title="Return this planting"
-      on.send={await Server.review.return_planting(waiting.id, @decision.seen, value)}
-      on.close={@is_returning = false}
-    />
   }
 }
