@@ -2,16 +2,9 @@
 import ../../share/funds { Funds }
 import ../../share/stage { Stage }
 import ../../share/totals { Totals }
-import ./wording { approval_mark, budget_text, dollars, left_text }
+import ./wording { budget_text, dollars, left_text }
 
 pub view StageBadge(stage: Stage) { <span class="badge {stage.tone}">{stage.label}</span> }
-
-// Marks a planting that isn't approved.
-pub view ApprovalBadge(is_returned: Bool) {
-  <span class="badge" class.danger={is_returned} class.hue-1={not is_returned}>
-    {approval_mark(is_returned)}
-  </span>
-}
 
 pub view KeyFigures(totals: Totals) {
   <dl class="stats">

@@ -19,8 +19,11 @@ pub data GrantRow {
   status: Text,
   paid_on: Date?,
   reference: Text,
-  as_shown: Text,  // its figures as the cells write them, for the search
+  shown: GrantWording,
 }
+
+// The cells draw these, and the search reads them. It finds a date as it's shown without our help.
+pub data GrantWording { alive: Text, rate: Text, amount: Text }
 
 pub GrantRow is fields.Fields
 
@@ -40,7 +43,11 @@ pub fn GrantRow.new(entry: Entry) -> GrantRow {
     status: if milestone.transfer is none { "Owed" } else { "Paid" },
     paid_on: milestone.transfer?.paid_on,
     reference: milestone.transfer?.reference else "",
-    as_shown: "{count.alive.with_commas()} {dollars(milestone.rate)} {dollars(milestone.amount)}",
+    shown: GrantWording {
+      alive: count.alive.with_commas(),
+      rate: dollars(milestone.rate),
+      amount: dollars(milestone.amount),
+    },
   }
 }
 

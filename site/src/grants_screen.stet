@@ -41,7 +41,7 @@ view Sum(label: Str, entries: [Entry]) {
 
 view Ledger(rows: List<GrantRow>, is_officer: Bool) {
   live columns = [
-    column("title", "Trees", cell_class: "wrap", also_shows: ["birthday", "as_shown"]),
+    column("title", "Trees", cell_class: "wrap", also_shows: ["birthday", "shown"]),
     column("partner", "Partner", filter: is_officer, hidden: not is_officer, cell_class: "wrap"),
     column("counted_on", "Counted on"),
     column("alive", "Alive"),
@@ -59,9 +59,9 @@ view Ledger(rows: List<GrantRow>, is_officer: Bool) {
           <small>{row.birthday}</small>
         </div>
         "counted_on" => "{locale.date(row.counted_on)}"
-        "alive" => "{row.alive.with_commas()}"
-        "rate" => "{dollars(row.rate)}"
-        "amount" => <strong>{dollars(row.amount)}</strong>
+        "alive" => "{row.shown.alive}"
+        "rate" => "{row.shown.rate}"
+        "amount" => <strong>{row.shown.amount}</strong>
         "status" => <PaymentStatus row={row}/>
         else => "{@table.cell_text(row, field)}"
       }
@@ -82,7 +82,7 @@ view Ledger(rows: List<GrantRow>, is_officer: Bool) {
 view PaymentStatus(row: GrantRow) {
   if row.paid_on is some(paid_on) {
     <div class="titled">
-      <span class="status success">"Paid {locale.date(paid_on)}"</span>
+      <span class="status success">"{row.status} {locale.date(paid_on)}"</span>
       <small>{row.reference}</small>
     </div>
   } else {

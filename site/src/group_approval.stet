@@ -4,7 +4,7 @@ import widgets/toasts
 import ../../src/plantings
 import ../../src/portfolio { ShownGroup }
 import ../../src/review
-import ./figures { ApprovalBadge }
+import ./marks { MarkBadge }
 import ./reason_form { ReasonDialog }
 
 // This takes the place of an unapproved group's birthdays.
@@ -12,7 +12,7 @@ pub view ApprovalNotice(group: ShownGroup, is_officer: Bool) {
   live decision = calls.deciding_on(group.revision)
 
   <div class="approval">
-    <ApprovalBadge is_returned={group.approval is :returned(_)}/>
+    <MarkBadge mark={if group.approval is :returned(_) { :planting_returned } else { :awaiting_approval }}/>
     if group.approval is :returned(reason) { <p class="quoted danger">{reason}</p> }
     <p class="muted">"Until it's approved, this group takes no count and isn't in any figure."</p>
     if is_officer and group.approval is :awaiting { <a href="/review">"Go to the review"</a> }

@@ -20,7 +20,18 @@ data PartnerRow {
   budget: Usd?,
   committed: Usd,
   left: Usd?,
-  as_shown: Text,  // its figures as the cells write them, for the search
+  shown: PartnerWording,
+}
+
+// The cells draw these, and the search reads them.
+data PartnerWording {
+  standing: Text,
+  earned: Text,
+  owed: Text,
+  attainable: Text,
+  budget: Text,
+  committed: Text,
+  left: Text,
 }
 
 PartnerRow is fields.Fields
@@ -39,22 +50,22 @@ fn PartnerRow.new(partner: ListedPartner) -> PartnerRow {
     budget: funds.budget,
     committed: funds.committed,
     left: funds.left(),
-    as_shown: [
-      totals.standing.with_commas(),
-      dollars(totals.earned),
-      dollars(totals.owed()),
-      dollars(totals.attainable),
-      budget_text(funds.budget),
-      dollars(funds.committed),
-      left_text(funds.left()),
-    ].join(" "),
+    shown: PartnerWording {
+      standing: totals.standing.with_commas(),
+      earned: dollars(totals.earned),
+      owed: dollars(totals.owed()),
+      attainable: dollars(totals.attainable),
+      budget: budget_text(funds.budget),
+      committed: dollars(funds.committed),
+      left: left_text(funds.left()),
+    },
   }
 }
 
 view PartnersScreen() at "/partners" in Shell {
   live listed = await Server.partners.list()
   live columns = [
-    column("name", "Partner", cell_class: "wrap", also_shows: ["region", "as_shown"]),
+    column("name", "Partner", cell_class: "wrap", also_shows: ["region", "shown"]),
     column("rates", "Rates by birthday", sortable: false),
     column("standing", "Standing"),
     column("earned", "Earned"),
@@ -83,13 +94,13 @@ view PartnersScreen() at "/partners" in Shell {
           "name" => <div class="titled">
             <a class="row-link" href="/partners/{row.id}">{row.name}</a><small>{row.region}</small>
           </div>
-          "standing" => "{row.standing.with_commas()}"
-          "earned" => "{dollars(row.earned)}"
-          "owed" => "{dollars(row.owed)}"
-          "attainable" => "{dollars(row.attainable)}"
-          "budget" => "{budget_text(row.budget)}"
-          "committed" => "{dollars(row.committed)}"
-          "left" => "{left_text(row.left)}"
+          "standing" => "{row.shown.standing}"
+          "earned" => "{row.shown.earned}"
+          "owed" => "{row.shown.owed}"
+          "attainable" => "{row.shown.attainable}"
+          "budget" => "{row.shown.budget}"
+          "committed" => "{row.shown.committed}"
+          "left" => "{row.shown.left}"
           "actions" => <button
             class="ghost icon"
             aria-label="Edit {row.name}"

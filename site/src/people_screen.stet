@@ -8,6 +8,7 @@ import ../../src/account
 import ../../src/people { Person }
 import ../../src/roles { Role }
 import ./layout { Shell }
+import ./marks { Mark, MarkBadge, labels_of }
 import ./people_forms { InviteDialog, PlaceDialog }
 import ../../src/partners
 
@@ -16,29 +17,35 @@ data PersonRow {
   email: Text,
   role: Text,
   partner: Text,
-  as_shown: Text,  // its marks as the cells write them, for the search
+  marks: List<Mark>,
+  shown: PersonWording,
   person: Person,
 }
+
+// The cells draw these, and the search reads them.
+data PersonWording { employer: Text, marks: Text }
 
 PersonRow is fields.Fields
 
 fn PersonRow.new(person: Person) -> PersonRow {
   Person { name, email, role, partner_name, .. } = person
+  marks = marks_of(person)
   PersonRow {
     name,
     email,
     role: role.name,
     partner: partner_name,
-    as_shown: as_shown(person),
+    shown: PersonWording { employer: employer_text(person), marks: labels_of(marks) },
+    marks,
     person,
   }
 }
 
-fn as_shown(person: Person) -> Text {
-  var texts: List<Text> = [employer_text(person)]
-  if person.is_invited { texts.push("invited") }
-  if person.is_disabled { texts.push("disabled") }
-  texts.join(" ")
+fn marks_of(person: Person) -> List<Mark> {
+  var marks = List<Mark>()
+  if person.is_invited { marks.push(:invited) }
+  if person.is_disabled { marks.push(:disabled) }
+  marks
 }
 
 fn employer_text(person: Person) -> Text {
@@ -51,7 +58,7 @@ view PeopleScreen() at "/people" in Shell {
   live choices = await Server.partners.list()
   live me = await Server.account.me()
   live columns = [
-    column("name", "Name", also_shows: ["email", "as_shown"]),
+    column("name", "Name", also_shows: ["email", "shown"]),
     column("role", "Role", filter: true),
     column("partner", "Works for"),
     data_table.actions_column("Changes"),
@@ -76,8 +83,8 @@ view PeopleScreen() at "/people" in Shell {
     view cell(row, field) {
       match field {
         "name" => <div class="titled">{row.name}<small>{row.email}</small></div>
-        "role" => <RoleBadges person={row.person}/>
-        "partner" => <Employer person={row.person}/>
+        "role" => <RoleBadges row={row}/>
+        "partner" => <Employer row={row}/>
         else => <PersonMenu
           person={row.person}
           is_admin={@me.is_admin}
@@ -94,21 +101,20 @@ view PeopleScreen() at "/people" in Shell {
   }
 }
 
-view RoleBadges(person: Person) {
+view RoleBadges(row: PersonRow) {
   <div class="row">
-    <span class="badge" class.primary={person.role is not :partner}>{person.role.name}</span>
-    if person.is_invited { <span class="badge warning">"invited"</span> }
-    if person.is_disabled { <span class="badge danger">"disabled"</span> }
+    <span class="badge" class.primary={row.person.role is not :partner}>{row.role}</span>
+    for mark in row.marks { <MarkBadge mark={mark}/> }
   </div>
 }
 
-view Employer(person: Person) {
-  if person.role is not :partner {
-    <span class="muted">{employer_text(person)}</span>
-  } else if person.partner_id is none {
-    <span class="status warning">{employer_text(person)}</span>
+view Employer(row: PersonRow) {
+  if row.person.role is not :partner {
+    <span class="muted">{row.shown.employer}</span>
+  } else if row.person.partner_id is none {
+    <span class="status warning">{row.shown.employer}</span>
   } else {
-    "{person.partner_name}"
+    "{row.shown.employer}"
   }
 }
 

@@ -6,10 +6,11 @@ import ../../share/money { Usd }
 import ../../share/totals { Totals }
 import ../../src/account
 import ../../src/plots { ListedPlot }
-import ./figures { ApprovalBadge, StageBadge }
+import ./figures { StageBadge }
 import ./layout { Shell }
+import ./marks { Mark, MarkBadge, labels_of }
 import ./plot_forms { NewPlotDialog }
-import ./wording { approval_mark, dollars }
+import ./wording { dollars }
 
 data PlotRow {
   name: Text,
@@ -20,46 +21,53 @@ data PlotRow {
   earned: Usd,
   attainable: Usd,
   status: Text,
-  as_shown: Text,  // its figures and marks as the cells write them, for the search
+  marks: List<Mark>,
+  shown: PlotWording,
   plot: ListedPlot,
 }
+
+// The cells draw these, and the search reads them.
+data PlotWording { planted: Text, standing: Text, earned: Text, attainable: Text, marks: Text }
 
 PlotRow is fields.Fields
 
 fn PlotRow.new(plot: ListedPlot) -> PlotRow {
-  has_unapproved = plot.has_awaiting_planting or plot.has_returned_planting
+  Totals { planted, standing, earned, attainable, .. } = plot.totals
+  marks = marks_of(plot)
   PlotRow {
     name: plot.details.name,
     place: plot.details.place,
     partner: plot.partner_name,
-    planted: plot.totals.planted,
-    standing: plot.totals.standing,
-    earned: plot.totals.earned,
-    attainable: plot.totals.attainable,
-    status: plot.stage?.label else if has_unapproved { "Not approved" } else { "Not planted" },
-    as_shown: as_shown(plot),
+    planted,
+    standing,
+    earned,
+    attainable,
+    status: plot.stage?.label else if marks.is_empty() { "Not planted" } else { "Not approved" },
+    shown: PlotWording {
+      planted: planted.with_commas(),
+      standing: standing.with_commas(),
+      earned: dollars(earned),
+      attainable: dollars(attainable),
+      marks: labels_of(marks),
+    },
+    marks,
     plot,
   }
 }
 
-fn as_shown(plot: ListedPlot) -> Text {
-  Totals { planted, standing, earned, attainable, .. } = plot.totals
-  var texts: List<Text> = [
-    planted.with_commas(),
-    standing.with_commas(),
-    dollars(earned),
-    dollars(attainable),
-  ]
-  if plot.has_returned_planting { texts.push(approval_mark(true)) }
-  if plot.has_awaiting_planting { texts.push(approval_mark(false)) }
-  texts.join(" ")
+// A plot is only marked for a planting that isn't approved.
+fn marks_of(plot: ListedPlot) -> List<Mark> {
+  var marks = List<Mark>()
+  if plot.has_returned_planting { marks.push(:planting_returned) }
+  if plot.has_awaiting_planting { marks.push(:awaiting_approval) }
+  marks
 }
 
 view PlotsScreen() at "/plots" in Shell {
   live me = await Server.account.me()
   live listed = await Server.plots.list()
   live columns = [
-    column("name", "Plot", cell_class: "wrap", also_shows: ["place", "as_shown"]),
+    column("name", "Plot", cell_class: "wrap", also_shows: ["place", "shown"]),
     column(
       "partner",
       "Partner",
@@ -102,14 +110,13 @@ view PlotCell(row: PlotRow, field: Str) {
   match field {
     "name" => <div class="titled">
       <a class="row-link" href="/plots/{row.plot.id}">{row.name}</a><small>{row.place}</small>
-      if row.plot.has_returned_planting { <ApprovalBadge is_returned={true}/> }
-      if row.plot.has_awaiting_planting { <ApprovalBadge is_returned={false}/> }
+      for mark in row.marks { <MarkBadge mark={mark}/> }
     </div>
     "partner" => "{row.partner}"
-    "planted" => "{row.planted.with_commas()}"
-    "standing" => "{row.standing.with_commas()}"
-    "earned" => "{dollars(row.earned)}"
-    "attainable" => "{dollars(row.attainable)}"
+    "planted" => "{row.shown.planted}"
+    "standing" => "{row.shown.standing}"
+    "earned" => "{row.shown.earned}"
+    "attainable" => "{row.shown.attainable}"
     else => {
       if row.plot.stage is some(stage) {
         <StageBadge stage={stage}/>

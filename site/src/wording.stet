@@ -17,10 +17,6 @@ pub fn planting_text(planting: Planting) -> Text {
   "{planting.trees.with_commas()} {planting.species} on {locale.date(planting.planted_on)}"
 }
 
-pub fn approval_mark(is_returned: Bool) -> Text {
-  if is_returned { "Planting returned" } else { "Awaiting approval" }
-}
-
 // This rounds to the nearest, except that only all is 100%, and only none is 0%.
 pub fn percent(part: Int, whole: Int) -> Text {
   if part == 0 { return "0%" }
