@@ -66,6 +66,16 @@ pub fn Group.send_again(edit self, stamp: Stamp) {
   @step_to(:awaiting, stamp)
 }
 
+// Whatever the planting's state, it then has to be approved as it now stands. The correction is its
+// own line in the history, so it adds no step.
+pub fn Group.correct(edit self, planting: Planting, stamp: Stamp) {
+  require not @has_counts() and planting != @planting
+
+  @corrections.push(Correction { was: @planting, stamp })
+  @planting = planting
+  @approval = :awaiting
+}
+
 fn Group.step_to(edit self, approval: Approval, stamp: Stamp) {
   @approval_steps.push(ApprovalStep { to: approval, version: @corrections.size, stamp })
   @approval = approval

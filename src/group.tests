@@ -96,6 +96,15 @@ test "nobody accepts a count that they handed in" {
   expect group.accept("first", [], stamp_of("ann")) fails e and e.kind is :forbidden
 }
 
+test "a correction keeps what the planting was, and has it await approval" {
+  var group = new_group()
+  if each(true, false) { group.return_planting("No.", stamp_of("olga")) }
+  (before, planting) = (copy group, Planting { ..group.planting, trees: 900 })
+  group.correct(planting, stamp_of("cy"))
+  corrections: List<Correction> = [Correction { was: before.planting, stamp: stamp_of("cy") }]
+  expect group == Group { ..before, planting, corrections, approval: :awaiting }
+}
+
 test "each birthday earns its own count at its own rate" {
   group = counted_group([(:first, 800), (:second, 701)])
   expect Birthday.all.map(it => group.earned_at(it)) == [400.00, 525.75, 0]

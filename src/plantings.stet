@@ -3,8 +3,8 @@ import calls { Edit, Seen }
 import server/backend { Tx, User }
 import server/private_rows { Private }
 import ../share/details { Planting }
-import ./access
-import ./group { Correction, Group, RemovedGroup, Stamp }
+import ./access { Found }
+import ./group { Group, RemovedGroup, Stamp }
 import ./state { State }
 import ./today
 
@@ -43,28 +43,30 @@ export mutation correct(
   id: Text,
   change: Edit<Planting>,
 ) -> Planting {
-  saved = uncounted_group(db, user, id)
-  was = saved.row.planting
+  var found = uncounted_group(db, user, id)
+  was = copy found.row.planting
   planting = change.over(was)
   if planting == was { return planting }
+
+  found.row.correct(planting, Stamp { by: tx.user_id, at: tx.now })
+  check_correction(db, user, found, was, tx.now)
+  db.groups.put(id, Private(found.partner_id, found.row))
+  planting
+}
+
+// What the store asks of a group that has just been corrected from `was`.
+fn check_correction(db: State, user: User, corrected: Found<Group>, was: Planting, now: Moment) {
+  (id, planting) = (corrected.id, corrected.row.planting)
   if planting.planted_on != was.planted_on { check_has_no_replacements(db, id) }
-
-  correction = Correction { was, stamp: Stamp { by: tx.user_id, at: tx.now } }
-  corrections = saved.row.corrections + [correction]
-  corrected = Group { ..saved.row, planting, corrections, approval: :awaiting }
-  check_date(db, user, corrected, tx.now)
-
-  if planting.trees > was.trees { check_has_current_rates(db, user, saved) }
+  check_date(db, user, corrected.row, now)
+  if planting.trees > was.trees { check_has_current_rates(db, user, corrected) }
 
   // Each limit is only tested by a correction that moves toward it, so that a group which an
   // earlier release saved beyond it can still be mended.
   if planting.trees < was.trees { check_covers_replacements(db, user, id, planting) }
   if planting.trees > was.trees or planting.planted_on < was.planted_on {
-    check_has_gaps(db, user, id, corrected)
+    check_has_gaps(db, user, id, corrected.row)
   }
-
-  db.groups.put(id, Private(saved.partner_id, corrected))
-  planting
 }
 
 // Asks again for approval of a returned planting, unchanged. `seen` is the group's revision.
@@ -92,7 +94,7 @@ fn next_number(db: State, user: User, plot_id: Str) -> Int {
   (used.max() else 0) + 1
 }
 
-fn uncounted_group(db: State, user: User, id: Str) -> access.Found<Group> {
+fn uncounted_group(db: State, user: User, id: Str) -> Found<Group> {
   saved = access.own_group(db, user, id)
   if saved.row.has_counts() {
     fail calls.invalid(
@@ -109,7 +111,7 @@ fn check_has_no_replacements(db: State, id: Str) {
   }
 }
 
-fn check_has_current_rates(db: State, user: User, saved: access.Found<Group>) {
+fn check_has_current_rates(db: State, user: User, saved: Found<Group>) {
   if saved.row.rates != access.partner(db, user, saved.partner_id).details.rates {
     fail calls.invalid(
       "Your rates have changed since this group was recorded, so it can't grow. Record the added trees as a new group.",
