@@ -1,12 +1,12 @@
 // Who may see and do what. Queries and mutations get their rows from these functions, and don't
 // test the user themselves. What only officers may do takes `Staff`.
 import calls
-import server/backend { User }
+import server/backend { Tx, User }
 import server/private_rows { Private }
 import ./privacy
 import ./roles { Role }
 import ./state { Partner, Payment, Plot, State }
-import ./group { Group, RemovedGroup }
+import ./group { Group, RemovedGroup, Stamp }
 import ../share/birthday { Birthday }
 import ../share/details { Planting }
 import ../share/funds { Funds }
@@ -53,6 +53,9 @@ pub fn reporting_for(db: State, user: User) -> Text {
   own_partner(db, user)
     else fail calls.forbidden("A program officer has to place you with a partner first.")
 }
+
+// Who is making this change, and when. The store's rules check it with stamps of their own.
+pub fn stamp(tx: Tx) -> Stamp { Stamp { by: tx.user_id, at: tx.now } }
 
 // ## Private rows
 

@@ -7,7 +7,7 @@ import server/http
 import server/private_rows { Private }
 import ../share/details { Count }
 import ./access
-import ./group { Group, Report, Stamp }
+import ./group { Group, Report }
 import ./state { database, State }
 import ./today
 
@@ -36,7 +36,7 @@ HandIn is backend_uploads.Change {
       fail calls.invalid("Choose a JPEG, PNG or WebP picture.", field: "photo")
     }
 
-    handed_in = Stamp { by: tx.user_id, at: tx.now }
+    handed_in = access.stamp(tx)
     replacements = access.replacements_for(db, user, @group_id)
     spec earlier = found.row
     found.row.hand_in(Report { id: @id, count: @count, handed_in, photo }, replacements)
@@ -51,7 +51,7 @@ HandIn is backend_uploads.Change {
 
 export mutation withdraw(user: User, edit db: State, edit tx: Tx, group_id: Text, id: Text) {
   var found = access.own_group(db, user, group_id)
-  found.row.dismiss(id, :withdrawn, Stamp { by: tx.user_id, at: tx.now })
+  found.row.dismiss(id, :withdrawn, access.stamp(tx))
   db.groups.put(group_id, Private(found.partner_id, found.row))
 }
 

@@ -7,7 +7,6 @@ import ../share/birthday { Birthday }
 import ../share/details { Transfer }
 import ../share/money { Usd }
 import ./access
-import ./group { Stamp }
 import ./state { Payment, State }
 import ./today
 import ./portfolio { Entry }
@@ -45,7 +44,7 @@ export mutation record(
     fail calls.invalid("That day hasn't come yet.", field: "paid_on")
   }
 
-  recorded = Stamp { by: tx.user_id, at: tx.now }
+  recorded = access.stamp(tx)
   spec earlier = db.payments
   for line in lines {
     // So far, the loop has only added payments that were earned.

@@ -4,7 +4,7 @@ import server/backend { Tx, User }
 import server/private_rows { Private }
 import ../share/details { Planting }
 import ./access { Found }
-import ./group { Group, RemovedGroup, Stamp }
+import ./group { Group, RemovedGroup }
 import ./state { State }
 import ./today
 
@@ -25,7 +25,7 @@ export mutation record(
     replaces,
     planting,
     rates: access.partner(db, user, partner_id).details.rates,
-    recorded: Stamp { by: tx.user_id, at: tx.now },
+    recorded: access.stamp(tx),
     approval: :awaiting,
   }
 
@@ -48,7 +48,7 @@ export mutation correct(
   planting = change.over(was)
   if planting == was { return planting }
 
-  found.row.correct(planting, Stamp { by: tx.user_id, at: tx.now })
+  found.row.correct(planting, access.stamp(tx))
   check_correction(db, user, found, was, tx.now)
   db.groups.put(id, Private(found.partner_id, found.row))
   planting
@@ -73,7 +73,7 @@ fn check_correction(db: State, user: User, corrected: Found<Group>, was: Plantin
 export mutation send_again(user: User, edit db: State, edit tx: Tx, id: Text, seen: Seen<Int>) {
   var found = access.own_group(db, user, id)
   seen.check_unchanged(found.row.revision())
-  found.row.send_again(Stamp { by: tx.user_id, at: tx.now })
+  found.row.send_again(access.stamp(tx))
   db.groups.put(id, Private(found.partner_id, found.row))
 }
 
@@ -82,7 +82,7 @@ export mutation remove(user: User, edit db: State, edit tx: Tx, id: Text, seen: 
   seen.check_unchanged(saved.row.planting)
   check_has_no_replacements(db, id)
   _ = access.own_plot(db, user, saved.row.plot_id)  // which will show its history
-  removed = RemovedGroup { group: saved.row, stamp: Stamp { by: tx.user_id, at: tx.now } }
+  removed = RemovedGroup { group: saved.row, stamp: access.stamp(tx) }
   db.groups.remove(id)
   db.removed_groups.insert(id, Private(saved.partner_id, removed))
 }

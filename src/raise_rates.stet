@@ -13,7 +13,7 @@ export mutation raise_rates(
   officer = User.of_staff(staff)
   var found = access.group(db, officer, id)
   agreed = access.partner(db, officer, found.partner_id).details.rates
-  stamp = Stamp { by: tx.user_id, at: tx.now }
+  stamp = access.stamp(tx)
   check_is_as_seen(found.row, agreed, stamp, seen)
   spec earlier = found.row
   found.row.raise(agreed, stamp)

@@ -31,7 +31,7 @@ export mutation accept(staff: Staff, edit db: State, edit tx: Tx, group_id: Text
   var found = access.group(db, officer, group_id)
   replacements = access.replacements_for(db, officer, group_id)
   spec earlier = found.row
-  found.row.accept(id, replacements, Stamp { by: tx.user_id, at: tx.now })
+  found.row.accept(id, replacements, access.stamp(tx))
   prove found.row.planting == earlier.planting  // for the proof of the rule about age
   db.groups.put(group_id, Private(found.partner_id, found.row))
 }
@@ -45,7 +45,7 @@ export mutation send_back(
   reason: Reason,
 ) {
   var found = access.group(db, User.of_staff(staff), group_id)
-  found.row.dismiss(id, :returned(reason), Stamp { by: tx.user_id, at: tx.now })
+  found.row.dismiss(id, :returned(reason), access.stamp(tx))
   db.groups.put(group_id, Private(found.partner_id, found.row))
 }
 
@@ -59,7 +59,7 @@ export mutation take_back(
   reason: Reason,
 ) {
   var found = access.group(db, User.of_staff(staff), group_id)
-  birthday = found.row.take_back(id, reason, Stamp { by: tx.user_id, at: tx.now })
+  birthday = found.row.take_back(id, reason, access.stamp(tx))
   if db.is_paid(group_id, birthday) {
     fail calls.invalid("That count has been paid, so it can't be taken back.")
   }
@@ -94,7 +94,7 @@ export mutation approve_planting(
   var found = access.group(db, officer, id)
   seen.check_unchanged(found.row.revision())
   replaced = found.row.replaces.map(older => access.group(db, officer, older).row)
-  found.row.approve(replaced, Stamp { by: tx.user_id, at: tx.now })
+  found.row.approve(replaced, access.stamp(tx))
   db.groups.put(id, Private(found.partner_id, found.row))
   partners.check_within_budget(db, found.partner_id)
 }
@@ -109,6 +109,6 @@ export mutation return_planting(
 ) {
   var found = access.group(db, User.of_staff(staff), id)
   seen.check_unchanged(found.row.revision())
-  found.row.return_planting(reason, Stamp { by: tx.user_id, at: tx.now })
+  found.row.return_planting(reason, access.stamp(tx))
   db.groups.put(id, Private(found.partner_id, found.row))
 }
