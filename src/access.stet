@@ -135,8 +135,8 @@ pub fn removed_groups_on(db: State, user: User, plot_id: Str) -> List<Found<Remo
 }
 
 // The group whose gaps these trees fill, if they do.
-pub fn replaced_group(db: State, user: User, trees: Group) -> Group? {
-  open(db, user, try db.groups.get(try trees.replaces))
+pub fn replaced_group(db: State, user: User, group: Group) -> Group? {
+  open(db, user, try db.groups.get(try group.replaces))
 }
 
 // What was planted in one group's gaps, leaving out the group whose id is `except`.
@@ -148,8 +148,8 @@ pub fn replacements_for(
 ) -> List<Planting> {
   var plantings = List<Planting>()
   for row in db.groups.all_with_key(it => it.replaces, group_id) {
-    if row.key() != except and open(db, user, row.value()) is some(trees) {
-      plantings.push(trees.planting)
+    if row.key() != except and open(db, user, row.value()) is some(group) {
+      plantings.push(group.planting)
     }
   }
 

@@ -42,40 +42,40 @@ export query of_plot(user: User, db: State, id: Text) -> List<Event> {
 }
 
 // A group's counts that were returned or taken back, the newest first.
-pub fn count_returns(db: State, trees: Group) -> List<Event> {
-  trees.dismissed.reversed().filter_map(it => {
+pub fn count_returns(db: State, group: Group) -> List<Event> {
+  group.dismissed.reversed().filter_map(it => {
     :returned(reason) = it.how else return none
-    event_of(db, trees, it.stamp, :returned(it.report.count, reason))
+    event_of(db, group, it.stamp, :returned(it.report.count, reason))
   })
 }
 
 // The same for the returns of its planting, whatever has been corrected since.
-pub fn planting_returns(db: State, trees: Group) -> List<Event> {
-  trees.approval_steps.reversed().filter_map(it => {
+pub fn planting_returns(db: State, group: Group) -> List<Event> {
+  group.approval_steps.reversed().filter_map(it => {
     :returned(reason) = it.to else return none
-    event_of(db, trees, it.stamp, :returned_planting(trees.planting_at(it.version), reason))
+    event_of(db, group, it.stamp, :returned_planting(group.planting_at(it.version), reason))
   })
 }
 
 // `later` has the deeds that aren't stamped on the group itself.
-fn events_of(db: State, trees: Group, later: [(Stamp, Deed)]) -> List<Event> {
-  (deeds_of(trees) + later).map(((stamp, deed)) => event_of(db, trees, stamp, deed))
+fn events_of(db: State, group: Group, later: [(Stamp, Deed)]) -> List<Event> {
+  (deeds_of(group) + later).map(((stamp, deed)) => event_of(db, group, stamp, deed))
 }
 
-fn event_of(db: State, trees: Group, stamp: Stamp, deed: Deed) -> Event {
-  Event { at: stamp.at, by: account.name_of(db, stamp.by), group_number: trees.number, deed }
+fn event_of(db: State, group: Group, stamp: Stamp, deed: Deed) -> Event {
+  Event { at: stamp.at, by: account.name_of(db, stamp.by), group_number: group.number, deed }
 }
 
 // These go by the planting's versions, so that those of one moment stay in order.
-fn planting_deeds(trees: Group) -> List<(Stamp, Deed)> {
-  var deeds: List<(Int, Stamp, Deed)> = [(0, trees.recorded, :recorded(trees.first_recorded()))]
-  for position, correction in trees.corrections {
+fn planting_deeds(group: Group) -> List<(Stamp, Deed)> {
+  var deeds: List<(Int, Stamp, Deed)> = [(0, group.recorded, :recorded(group.first_recorded()))]
+  for position, correction in group.corrections {
     version = position + 1
-    deeds.push((version, correction.stamp, :corrected(correction.was, trees.planting_at(version))))
+    deeds.push((version, correction.stamp, :corrected(correction.was, group.planting_at(version))))
   }
 
-  for step in trees.approval_steps {
-    planting = trees.planting_at(step.version)
+  for step in group.approval_steps {
+    planting = group.planting_at(step.version)
     deeds.push(
       (
         step.version,
@@ -92,10 +92,10 @@ fn planting_deeds(trees: Group) -> List<(Stamp, Deed)> {
   deeds.sorted_by(it => it.0).map(((_, stamp, deed)) => (stamp, deed))
 }
 
-fn deeds_of(trees: Group) -> List<(Stamp, Deed)> {
-  var deeds = planting_deeds(trees)
-  for raise in trees.raises { deeds.push((raise.stamp, :raised(raise.was, raise.now))) }
-  for dismissed in trees.dismissed {
+fn deeds_of(group: Group) -> List<(Stamp, Deed)> {
+  var deeds = planting_deeds(group)
+  for raise in group.raises { deeds.push((raise.stamp, :raised(raise.was, raise.now))) }
+  for dismissed in group.dismissed {
     count = dismissed.report.count
     deeds.push((dismissed.report.handed_in, :handed_in(count)))
     if dismissed.acceptance is some(stamp) { deeds.push((stamp, :accepted(count))) }
@@ -105,11 +105,11 @@ fn deeds_of(trees: Group) -> List<(Stamp, Deed)> {
     }
   }
 
-  for accepted in trees.accepted {
+  for accepted in group.accepted {
     deeds.push((accepted.report.handed_in, :handed_in(accepted.report.count)))
     deeds.push((accepted.stamp, :accepted(accepted.report.count)))
   }
 
-  if trees.waiting is some(report) { deeds.push((report.handed_in, :handed_in(report.count))) }
+  if group.waiting is some(report) { deeds.push((report.handed_in, :handed_in(report.count))) }
   deeds
 }

@@ -25,7 +25,7 @@ pub data Milestone {
 }
 
 pub fn Milestone.new(
-  trees: Group,
+  group: Group,
   birthday: Birthday,
   payment: Payment?,
   today: Date,
@@ -34,7 +34,7 @@ pub fn Milestone.new(
   // survivors than were planted, or asked to count for a birthday that hasn't come.
   claim if result.stage.needs_count {
     match result.report?.count {
-      some(count) => count.alive <= trees.planting.trees and result.date <= count.counted_on
+      some(count) => count.alive <= group.planting.trees and result.date <= count.counted_on
       none => result.date <= today
     }
   }
@@ -43,36 +43,36 @@ pub fn Milestone.new(
   claim if payment is none
       and result.report is none
       and (result.amount > 0 or result.stage.needs_count) {
-    (latest_birthday(trees.planting.planted_on, today)?.years else 0) <= birthday.years
+    (latest_birthday(group.planting.planted_on, today)?.years else 0) <= birthday.years
   }
 
-  stage = if payment is none { unpaid_stage(trees, birthday, today) } else { Stage.paid }
-  returned = if stage is :returned { trees.returned_at(birthday) } else { none }
-  waiting = if stage is :waiting { trees.waiting } else { none }
-  report = trees.accepted_at(birthday)?.report else waiting else returned?.report
-  rate = trees.rates.at(birthday)
+  stage = if payment is none { unpaid_stage(group, birthday, today) } else { Stage.paid }
+  returned = if stage is :returned { group.returned_at(birthday) } else { none }
+  waiting = if stage is :waiting { group.waiting } else { none }
+  report = group.accepted_at(birthday)?.report else waiting else returned?.report
+  rate = group.rates.at(birthday)
   Milestone {
     birthday,
-    date: birthday.date(trees.planting.planted_on),
+    date: birthday.date(group.planting.planted_on),
     stage,
     rate,
     amount: waiting.map(it => rate * it.count.alive)
-      else (trees.earned_at(birthday) + trees.attainable_at(birthday, today)),
+      else (group.earned_at(birthday) + group.attainable_at(birthday, today)),
     report: report.map(it => ShownCount(it)),
     reason: if returned?.how is some(:returned(reason)) { reason } else { none },
     transfer: payment?.transfer,
   }
 }
 
-fn unpaid_stage(trees: Group, birthday: Birthday, today: Date) -> Stage {
-  if trees.earned_at(birthday) > 0 { return :owed }
-  if trees.accepted_at(birthday) is not none { return :settled }
-  if birthday.years < trees.counted_years() { return :skipped }
-  if trees.waiting?.count.birthday == birthday { return :waiting }
-  if trees.standing() == 0 { return :ended }
-  if trees.returned_at(birthday) is not none { return :returned }
-  if trees.has_missed(birthday, today) { return :missed }
+fn unpaid_stage(group: Group, birthday: Birthday, today: Date) -> Stage {
+  if group.earned_at(birthday) > 0 { return :owed }
+  if group.accepted_at(birthday) is not none { return :settled }
+  if birthday.years < group.counted_years() { return :skipped }
+  if group.waiting?.count.birthday == birthday { return :waiting }
+  if group.standing() == 0 { return :ended }
+  if group.returned_at(birthday) is not none { return :returned }
+  if group.has_missed(birthday, today) { return :missed }
 
-  days_since = time.days_between(birthday.date(trees.planting.planted_on), today)
+  days_since = time.days_between(birthday.date(group.planting.planted_on), today)
   if days_since < 0 { :upcoming } else if days_since <= grace_days { :due } else { :overdue }
 }

@@ -131,20 +131,20 @@ fn check_covers_replacements(db: State, user: User, id: Str, planting: Planting)
 }
 
 // If these trees are replacements, the older group has to have room for them.
-fn check_has_gaps(db: State, user: User, id: Str, planted: Group) {
-  older = access.group(db, user, planted.replaces else return)
+fn check_has_gaps(db: State, user: User, id: Str, group: Group) {
+  older = access.group(db, user, group.replaces else return)
   others = access.replacements_for(db, user, older.id, except: id)
-  older.row.check_has_room(planted.planting, others)
+  older.row.check_has_room(group.planting, others)
 }
 
-fn check_date(db: State, user: User, planted: Group, now: Moment) {
-  planted_on = planted.planting.planted_on
+fn check_date(db: State, user: User, group: Group, now: Moment) {
+  planted_on = group.planting.planted_on
   if today.is_in_future(planted_on, now) {
     fail calls.invalid("That day hasn't come yet.", field: "planted_on")
   }
 
-  older = access.group(db, user, planted.replaces else return).row
-  if older.plot_id != planted.plot_id {
+  older = access.group(db, user, group.replaces else return).row
+  if older.plot_id != group.plot_id {
     fail calls.invalid("Replacements go on the same plot as the trees that they replace.")
   }
 

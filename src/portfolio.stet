@@ -75,26 +75,26 @@ pub fn show_group(db: State, user: User, found: Found<Group>, now: Moment) -> Sh
     result.totals == Totals {} and result.milestones.is_empty() and result.curve.points.is_empty()
   }
 
-  (trees, today) = (found.row, time.date(now))
+  (group, today) = (found.row, time.date(now))
   payments = payments_for(db, user, found)
   replacements = access.replacements_for(db, user, found.id)
-  birthdays: [Birthday] = if trees.is_approved() { Birthday.all } else { [] }
+  birthdays: [Birthday] = if group.is_approved() { Birthday.all } else { [] }
   agreed = access.rates_to_offer(db, user, found.partner_id)
   paid = payments.sum(it => it?.amount else 0)
   ShownGroup {
     id: found.id,
-    number: trees.number,
-    replaces: access.replaced_group(db, user, trees)?.number,
+    number: group.number,
+    replaces: access.replaced_group(db, user, group)?.number,
     replanted: replacements.sum(it => it.trees),
     replacements,
-    planting: trees.planting,
-    approval: trees.approval,
-    revision: trees.revision(),
-    has_counts: trees.has_counts(),
-    raise: if agreed is some(rates) { trees.raise_offer(rates, today, user.id) } else { none },
-    milestones: birthdays.map(it => Milestone(trees, it, payments[Int(it)], today)),
-    curve: curve_of(trees),
-    totals: if trees.is_approved() { totals_of(trees, today, paid) } else { Totals {} },
+    planting: group.planting,
+    approval: group.approval,
+    revision: group.revision(),
+    has_counts: group.has_counts(),
+    raise: if agreed is some(rates) { group.raise_offer(rates, today, user.id) } else { none },
+    milestones: birthdays.map(it => Milestone(group, it, payments[Int(it)], today)),
+    curve: curve_of(group),
+    totals: if group.is_approved() { totals_of(group, today, paid) } else { Totals {} },
   }
 }
 
@@ -111,42 +111,42 @@ fn payments_for(db: State, user: User, found: Found<Group>) -> List<Payment?> {
   Birthday.all.map(birthday => access.payment(db, user, found.id, birthday))
 }
 
-fn curve_of(trees: Group) -> Curve {
-  counts = trees.accepted.map(it => it.report.count)
+fn curve_of(group: Group) -> Curve {
+  counts = group.accepted.map(it => it.report.count)
   Curve {
-    label: "Group {trees.number}",
-    is_replacement: trees.replaces is not none,
+    label: "Group {group.number}",
+    is_replacement: group.replaces is not none,
     points: counts.map(it => Point {
       birthday: it.birthday,
-      planted: trees.planting.trees,
+      planted: group.planting.trees,
       alive: it.alive,
     }),
   }
 }
 
-fn totals_of(trees: Group, today: Date, paid: Usd) -> Totals {
-  spec rates = trees.rates
+fn totals_of(group: Group, today: Date, paid: Usd) -> Totals {
+  spec rates = group.rates
   claim result.earned
-    == trees.accepted.sum(it => rates.at(it.report.count.birthday) * it.report.count.alive)
+    == group.accepted.sum(it => rates.at(it.report.count.birthday) * it.report.count.alive)
   claim result.earned
-    == trees.earned_at(:first) + trees.earned_at(:second) + trees.earned_at(:third)
+    == group.earned_at(:first) + group.earned_at(:second) + group.earned_at(:third)
   claim result.attainable
-    == trees.attainable_at(:first, today)
-      + trees.attainable_at(:second, today)
-      + trees.attainable_at(:third, today)
+    == group.attainable_at(:first, today)
+      + group.attainable_at(:second, today)
+      + group.attainable_at(:third, today)
 
   // Each cent of the most that the group could have earned is counted once.
   claim result.earned + result.attainable + result.lost
-    == (rates.first + rates.second + rates.third) * trees.planting.trees
+    == (rates.first + rates.second + rates.third) * group.planting.trees
   claim if 0 <= paid <= result.earned { result.are_sound() }
 
-  earned = Birthday.all.sum(it => trees.earned_at(it))
-  attainable = Birthday.all.sum(it => trees.attainable_at(it, today))
-  if_all_lived = Birthday.all.sum(it => trees.rates.at(it) * trees.planting.trees)
+  earned = Birthday.all.sum(it => group.earned_at(it))
+  attainable = Birthday.all.sum(it => group.attainable_at(it, today))
+  if_all_lived = Birthday.all.sum(it => group.rates.at(it) * group.planting.trees)
   Totals {
-    planted: trees.planting.trees,
-    standing: trees.standing(),
-    uncounted: if trees.accepted.is_empty() { trees.planting.trees } else { 0 },
+    planted: group.planting.trees,
+    standing: group.standing(),
+    uncounted: if group.accepted.is_empty() { group.planting.trees } else { 0 },
     earned,
     paid,
     attainable,

@@ -23,7 +23,7 @@ export mutation raise_rates(
 }
 
 // Where there's no offer, `Group.raise` says why.
-fn check_is_as_seen(trees: Group, agreed: Rates, stamp: Stamp, seen: Seen<RaiseOffer>) {
-  offer = trees.raise_offer(agreed, time.date(stamp.at), stamp.by) else return
+fn check_is_as_seen(group: Group, agreed: Rates, stamp: Stamp, seen: Seen<RaiseOffer>) {
+  offer = group.raise_offer(agreed, time.date(stamp.at), stamp.by) else return
   seen.check_unchanged(offer, message: "This raise has changed since you saw it. Check it again.")
 }

@@ -15,12 +15,12 @@ pub data Recording {
   days_to_correct: Int,  // until its last correction, or 0 if it had none
 }
 
-pub fn Recording.new(trees: Group) -> Recording {
-  planted_on = trees.planting.planted_on
+pub fn Recording.new(group: Group) -> Recording {
+  planted_on = group.planting.planted_on
   Recording {
-    first_recorded: trees.first_recorded(),
-    days_to_record: days_until(planted_on, trees.recorded),
-    days_to_correct: trees.corrections.last().map(it => days_until(planted_on, it.stamp)) else 0,
+    first_recorded: group.first_recorded(),
+    days_to_record: days_until(planted_on, group.recorded),
+    days_to_correct: group.corrections.last().map(it => days_until(planted_on, it.stamp)) else 0,
   }
 }
 
@@ -28,7 +28,7 @@ pub fn days_until(day: Date, stamp: Stamp) -> Int { time.days_between(day, time.
 
 pub data ReplacedGroup { number: Int, planting: Planting, approval: Approval }
 
-pub fn replaced_by(db: State, officer: User, trees: Group) -> ReplacedGroup? {
-  Group { number, planting, approval, .. } = try access.replaced_group(db, officer, trees)
+pub fn replaced_by(db: State, officer: User, group: Group) -> ReplacedGroup? {
+  Group { number, planting, approval, .. } = try access.replaced_group(db, officer, group)
   ReplacedGroup { number, planting, approval }
 }

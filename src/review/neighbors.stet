@@ -31,6 +31,6 @@ pub fn Neighbors.new(db: State, officer: User, plot_id: Str) -> Neighbors {
 }
 
 // The lowest number of another group that has the same planting.
-pub fn Neighbors.twin_of(self, trees: Group) -> Int? {
-  @numbers[PlantingKey(trees.planting)].first_where(number => number != trees.number)
+pub fn Neighbors.twin_of(self, group: Group) -> Int? {
+  @numbers[PlantingKey(group.planting)].first_where(number => number != group.number)
 }

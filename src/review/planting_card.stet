@@ -48,27 +48,27 @@ pub fn WaitingPlanting.new(
     }
   }
 
-  (trees, sent) = (found.row, found.row.last_sent())
+  (group, sent) = (found.row, found.row.last_sent())
   partner = access.partner(db, officer, found.partner_id).details
   WaitingPlanting {
     id: found.id,
-    revision: trees.revision(),
-    number: trees.number,
-    plot_id: trees.plot_id,
-    plot_name: access.plot(db, officer, trees.plot_id).row.details.name,
+    revision: group.revision(),
+    number: group.number,
+    plot_id: group.plot_id,
+    plot_name: access.plot(db, officer, group.plot_id).row.details.name,
     partner_name: partner.name,
-    planting: trees.planting,
-    replaces: replaced_by(db, officer, trees),
-    returns: history.planting_returns(db, trees),
+    planting: group.planting,
+    replaces: replaced_by(db, officer, group),
+    returns: history.planting_returns(db, group),
     has_removed_return: neighbors.has_removed_return,
-    twin: neighbors.twin_of(trees),
-    rates: trees.rates,
+    twin: neighbors.twin_of(group),
+    rates: group.rates,
     partner_rates: partner.rates,
-    would_commit: trees.greatest_cost(),
+    would_commit: group.greatest_cost(),
     funds: access.funds(db, officer, found.partner_id) else panic("its partner has just been read"),
-    recording: Recording(trees),
+    recording: Recording(group),
     sent_by: account.name_of(db, sent.by),
     sent_at: sent.at,
-    is_own: trees.is_work_of(officer.id),
+    is_own: group.is_work_of(officer.id),
   }
 }

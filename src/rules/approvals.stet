@@ -17,8 +17,8 @@ fn plantings_are_reviewed(before: State, after: State, tx: Tx) -> Bool {
   })
 }
 
-fn State.replaces_approved(self, planted: Group) -> Bool {
-  opened(@groups.get(planted.replaces else return true))?.approval is some(:approved)
+fn State.replaces_approved(self, group: Group) -> Bool {
+  opened(@groups.get(group.replaces else return true))?.approval is some(:approved)
 }
 
 // A correction is its own line in the history, so it adds no step.

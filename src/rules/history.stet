@@ -57,6 +57,6 @@ fn removed_groups_are_kept(before: State, after: State) -> Bool {
 }
 
 pub fn may_be_erased_with_plot(removed: Private<RemovedGroup>?, plot_id: Str) -> Bool {
-  trees = opened(removed)?.group else return false
-  trees.plot_id == plot_id and not trees.has_returns() and trees.raises.is_empty()
+  group = opened(removed)?.group else return false
+  group.plot_id == plot_id and not group.has_returns() and group.raises.is_empty()
 }

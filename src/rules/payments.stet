@@ -9,11 +9,11 @@ fn payments_are_earned(before: State, after: State, tx: Tx) -> Bool {
 
 // Whether a payment is just what a group earned at this age, and goes to the group's partner.
 pub fn is_earned(payment: Private<Payment>?, paid_for: Private<Group>?, years: Int) -> Bool {
-  (some(paid), some(trees)) = (opened(payment), opened(paid_for)) else return false
+  (some(paid), some(group)) = (opened(payment), opened(paid_for)) else return false
   payment?.owner == paid_for?.owner
     and paid.birthday.years == years
     and paid.amount > 0
-    and paid.amount == trees.earned_at(paid.birthday)
+    and paid.amount == group.earned_at(paid.birthday)
 }
 
 fn paid_counts_are_kept(before: State, after: State) -> Bool {

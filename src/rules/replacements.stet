@@ -12,9 +12,9 @@ fn replacements_are_younger(before: State, after: State) -> Bool {
   })
 }
 
-fn State.is_younger_than_replaced(self, planted: Group) -> Bool {
-  older = opened(@groups.get(planted.replaces else return true)) else return false
-  older.plot_id == planted.plot_id and older.planting.planted_on < planted.planting.planted_on
+fn State.is_younger_than_replaced(self, group: Group) -> Bool {
+  older = opened(@groups.get(group.replaces else return true)) else return false
+  older.plot_id == group.plot_id and older.planting.planted_on < group.planting.planted_on
 }
 
 // Otherwise replacements could be cut loose from the older group, and then take its date.
