@@ -12,13 +12,13 @@ with scenarios
 test "a count can't be handed in until the birthday has come" {
   play(() => {
     cast = Cast()
-    trees = cast.plant(100, "2026-03-02")
-    expect cast.hand_in(trees, :first, 90, "2027-03-01") fails e
+    group_id = cast.plant(100, "2026-03-02")
+    expect cast.hand_in(group_id, :first, 90, "2027-03-01") fails e
       and e.message.contains("birthday is on 2027-03-02")
-    expect cast.hand_in(trees, :first, 90, "2027-03-02") fails e
+    expect cast.hand_in(group_id, :first, 90, "2027-03-02") fails e
       and e.message == "That day hasn't come yet."
     wait(24h)
-    _ = cast.hand_in(trees, :first, 90, "2027-03-02")
+    _ = cast.hand_in(group_id, :first, 90, "2027-03-02")
   })
 }
 
@@ -39,17 +39,17 @@ test "replacements are counted at their own birthdays, and don't raise the older
 test "only the partner hands in or withdraws a count, and only an officer decides on it" {
   play(() => {
     cast = Cast()
-    trees = cast.plant(100, "2026-01-10")
-    id = cast.hand_in(trees, :first, 90, "2027-01-10")
+    group_id = cast.plant(100, "2026-01-10")
+    id = cast.hand_in(group_id, :first, 90, "2027-01-10")
     for (outsider, status) in [(cast.bo, 404), (cast.olga, 403)] {
-      handing_in = Server.counts.hand_in(trees, count_of(:first, 5, "2027-01-10"))
+      handing_in = Server.counts.hand_in(group_id, count_of(:first, 5, "2027-01-10"))
       expect outsider.post_call(handing_in).status() == status
-      expect outsider.post_call(Server.counts.withdraw(trees, id)).status() == status
+      expect outsider.post_call(Server.counts.withdraw(group_id, id)).status() == status
     }
 
     for partner in [cast.ann, cast.bo] {
-      expect partner.send(Server.review.accept(trees, id)) fails e and e.kind is :forbidden
-      expect partner.send(Server.review.send_back(trees, id, "No.")) fails e
+      expect partner.send(Server.review.accept(group_id, id)) fails e and e.kind is :forbidden
+      expect partner.send(Server.review.send_back(group_id, id, "No.")) fails e
         and e.kind is :forbidden
     }
   })
@@ -58,10 +58,10 @@ test "only the partner hands in or withdraws a count, and only an officer decide
 test "someone who is promoted can't accept the count that they handed in" {
   play(() => {
     cast = Cast()
-    (trees, (cy, cy_id)) = (cast.plant(100, "2026-01-10"), invited("cy", partner_id: cast.roots))
-    id = cy.send(Server.counts.hand_in(trees, count_of(:first, 90, "2027-01-10")))
+    (group_id, (cy, cy_id)) = (cast.plant(100, "2026-01-10"), invited("cy", partner_id: cast.roots))
+    id = cy.send(Server.counts.hand_in(group_id, count_of(:first, 90, "2027-01-10")))
     promote(cy_id)
-    expect signed_in("cy").send(Server.review.accept(trees, id)) fails e
+    expect signed_in("cy").send(Server.review.accept(group_id, id)) fails e
       and e.message.contains("another officer")
   })
 }
@@ -69,11 +69,11 @@ test "someone who is promoted can't accept the count that they handed in" {
 test "accepting a count that was withdrawn doesn't accept the one that took its place" {
   play(() => {
     cast = Cast()
-    trees = cast.plant(1_000, "2026-01-10")
-    seen = cast.hand_in(trees, :first, 80, "2027-01-10")
-    cast.ann.send(Server.counts.withdraw(trees, seen))
-    _ = cast.hand_in(trees, :first, 800, "2027-01-10")
-    expect cast.olga.send(Server.review.accept(trees, seen)) fails e
+    group_id = cast.plant(1_000, "2026-01-10")
+    seen = cast.hand_in(group_id, :first, 80, "2027-01-10")
+    cast.ann.send(Server.counts.withdraw(group_id, seen))
+    _ = cast.hand_in(group_id, :first, 800, "2027-01-10")
+    expect cast.olga.send(Server.review.accept(group_id, seen)) fails e
       and e.message == "That count has been withdrawn."
   })
 }
@@ -81,12 +81,12 @@ test "accepting a count that was withdrawn doesn't accept the one that took its 
 test "of three people who act on a count at once, exactly one succeeds" {
   play(() => {
     (cast, admin) = (Cast(), signed_in("admin"))
-    trees = cast.plant(100, "2026-01-10")
-    id = cast.hand_in(trees, :first, 90, "2027-01-10")
+    group_id = cast.plant(100, "2026-01-10")
+    id = cast.hand_in(group_id, :first, 90, "2027-01-10")
     racing = [
-      cast.olga.new_call(Server.review.accept(trees, id)),
-      admin.new_call(Server.review.send_back(trees, id, "Count again.")),
-      cast.ann.new_call(Server.counts.withdraw(trees, id)),
+      cast.olga.new_call(Server.review.accept(group_id, id)),
+      admin.new_call(Server.review.send_back(group_id, id, "Count again.")),
+      cast.ann.new_call(Server.counts.withdraw(group_id, id)),
     ]
 
     simulate(only: [], () => {
@@ -100,14 +100,14 @@ test "of three people who act on a count at once, exactly one succeeds" {
 test "a planting is locked by a waiting count, even after a restart, and freed by its return" {
   play(() => {
     cast = Cast()
-    trees = cast.plant(100, "2026-01-10")
-    id = cast.hand_in(trees, :first, 90, "2027-01-10")
+    group_id = cast.plant(100, "2026-01-10")
+    id = cast.hand_in(group_id, :first, 90, "2027-01-10")
     kill()
     start([])
     change = calls.Edit.of(acacias(100, "2026-01-10"), acacias(80, "2026-01-10"))
-    expect cast.ann.send(Server.plantings.correct(trees, change)) fails e
+    expect cast.ann.send(Server.plantings.correct(group_id, change)) fails e
       and e.message.contains("can't change")
-    cast.olga.send(Server.review.send_back(trees, id, "The nursery sent only 80."))
-    _ = cast.ann.send(Server.plantings.correct(trees, change))
+    cast.olga.send(Server.review.send_back(group_id, id, "The nursery sent only 80."))
+    _ = cast.ann.send(Server.plantings.correct(group_id, change))
   })
 }

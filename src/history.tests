@@ -11,16 +11,16 @@ import ./review
 test "a plot's history keeps every count and decision, the newest first" with scenarios, test_tabs {
   play(() => {
     cast = Cast()
-    trees = cast.plant(1_000, "2026-01-10")
-    cast.ann.send(Server.counts.withdraw(trees, cast.hand_in(trees, :first, 8, "2027-01-10")))
-    mistaken = cast.hand_in(trees, :first, 80, "2027-01-10")
-    cast.olga.send(Server.review.accept(trees, mistaken))
-    cast.olga.send(Server.review.take_back(trees, mistaken, "Is a zero missing?"))
+    group_id = cast.plant(1_000, "2026-01-10")
+    cast.ann.send(Server.counts.withdraw(group_id, cast.hand_in(group_id, :first, 8, "2027-01-10")))
+    mistaken = cast.hand_in(group_id, :first, 80, "2027-01-10")
+    cast.olga.send(Server.review.accept(group_id, mistaken))
+    cast.olga.send(Server.review.take_back(group_id, mistaken, "Is a zero missing?"))
     wait(1m)
-    _ = cast.record(1, "2027-02-01", replaces: trees)
+    _ = cast.record(1, "2027-02-01", replaces: group_id)
     wait(1m)
-    cast.count(trees, :first, 800, "2027-01-10")
-    cast.olga.send(paying(cast.roots, [(trees, :first, 400)]))
+    cast.count(group_id, :first, 800, "2027-01-10")
+    cast.olga.send(paying(cast.roots, [(group_id, :first, 400)]))
 
     tab = cast.ann.open_tab("/plots/{cast.ridge}")
     tab.click("Show all 11")
@@ -44,10 +44,10 @@ test "a plot's history keeps every count and decision, the newest first" with sc
 test "a correction is in the name of whoever made it" with scenarios, test_tabs {
   play(() => {
     cast = Cast()
-    (trees, (cy, _)) = (cast.record(1, "2027-02-01"), invited("cy", partner_id: cast.roots))
+    (group_id, (cy, _)) = (cast.record(1, "2027-02-01"), invited("cy", partner_id: cast.roots))
     wait(48h)
     raising = Edit.of(acacias(1, "2027-02-01"), acacias(5_000, "2027-01-01"))
-    _ = cy.send(Server.plantings.correct(trees, raising))
+    _ = cy.send(Server.plantings.correct(group_id, raising))
     expect cast.ann.open_tab("/plots/{cast.ridge}").texts(css(".history li")) == [
       "cy corrected the planting from 1 Acacia on Feb 1, 2027 to 5,000 Acacia on Jan 1, 2027. Group 1 · Mar 3, 2027",
       "ann recorded 1 tree. Group 1 · Mar 1, 2027",
@@ -59,10 +59,10 @@ test "each correction shows its own change, and a save that changes nothing isn'
     with scenarios {
   play(() => {
     (cast, day) = (Cast(), "2026-01-10")
-    trees = cast.record(1, day)
+    group_id = cast.record(1, day)
     (one, two, three) = (acacias(1, day), acacias(2, day), acacias(3, day))
     for (was, now) in [(one, two), (two, two), (two, three)] {
-      _ = cast.ann.send(Server.plantings.correct(trees, Edit.of(was, now)))
+      _ = cast.ann.send(Server.plantings.correct(group_id, Edit.of(was, now)))
     }
 
     expect cast.ann.send(Server.history.of_plot(cast.ridge)).map(it => it.deed)

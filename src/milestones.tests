@@ -2,8 +2,8 @@ import ../share/birthday { date }
 import ./cast { acacias }
 import ./group { counted_group, new_group, report_of, stamp_of }
 
-fn stages(trees: Group, today: Str) -> List<Stage> {
-  Birthday.all.map(birthday => Milestone(trees, birthday, none, date(today)).stage)
+fn stages(group: Group, today: Str) -> List<Stage> {
+  Birthday.all.map(birthday => Milestone(group, birthday, none, date(today)).stage)
 }
 
 test "a count is due from its birthday, and overdue after 90 days" {
@@ -13,14 +13,14 @@ test "a count is due from its birthday, and overdue after 90 days" {
 }
 
 test "an overdue birthday is missed from the day of the next one" {
-  trees = Group { ..new_group(), planting: acacias(500, "2024-11-01") }
+  group = Group { ..new_group(), planting: acacias(500, "2024-11-01") }
   (today, shown, attainable) = each(
     ("2026-10-31", [Stage.overdue, :upcoming, :upcoming], 1_250),
     ("2026-11-01", [Stage.missed, :due, :upcoming], 1_000),
     ("9000-12-31", [Stage.missed, :missed, :overdue], 625),
   )
-  expect stages(trees, today) == shown
-  expect Birthday.all.sum(it => trees.attainable_at(it, date(today))).units == 100 * attainable
+  expect stages(group, today) == shown
+  expect Birthday.all.sum(it => group.attainable_at(it, date(today))).units == 100 * attainable
 }
 
 test "no count is asked for once it's been skipped, or every tree has died" {
@@ -29,13 +29,13 @@ test "no count is asked for once it's been skipped, or every tree has died" {
 }
 
 test "a returned count shows its reason until another is handed in" {
-  var trees = new_group()
-  trees.hand_in(report_of(:first, 90), [])
-  trees.dismiss("first", :returned("Too few."), stamp_of("olga"))
-  returned = Milestone(trees, :first, none, date("2025-02-01"))
+  var group = new_group()
+  group.hand_in(report_of(:first, 90), [])
+  group.dismiss("first", :returned("Too few."), stamp_of("olga"))
+  returned = Milestone(group, :first, none, date("2025-02-01"))
   expect returned.stage is :returned and returned.reason == "Too few." and returned.amount == 500
 
-  trees.hand_in(Report { ..report_of(:first, 900), id: "again" }, [])
-  waiting = Milestone(trees, :first, none, date("2025-02-01"))
+  group.hand_in(Report { ..report_of(:first, 900), id: "again" }, [])
+  waiting = Milestone(group, :first, none, date("2025-02-01"))
   expect waiting.stage is :waiting and waiting.reason is none and waiting.amount == 450
 }

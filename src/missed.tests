@@ -29,7 +29,7 @@ fn outlook(cast: Cast) -> Outlook {
 test "a missed birthday is out of reach, until a count that was made in its year comes in" {
   play(() => {
     cast = Cast()
-    trees = cast.plant(500, "2024-11-01")
+    group_id = cast.plant(500, "2024-11-01")
     missed = outlook(cast)
     expect missed == Outlook {
       badges: ["Missed", "Count overdue", "Still growing"],
@@ -37,20 +37,20 @@ test "a missed birthday is out of reach, until a count that was made in its year
       amounts: (0, 1_000, 250),
     }
 
-    id = cast.hand_in(trees, :first, 400, "2025-11-15")
+    id = cast.hand_in(group_id, :first, 400, "2025-11-15")
     expect outlook(cast).amounts == (0, 1_250, 0)
-    cast.ann.send(Server.counts.withdraw(trees, id))
+    cast.ann.send(Server.counts.withdraw(group_id, id))
     expect outlook(cast) == missed
 
-    again = cast.hand_in(trees, :first, 400, "2025-11-15")
-    cast.olga.send(Server.review.send_back(trees, again, "Send the tally sheet."))
+    again = cast.hand_in(group_id, :first, 400, "2025-11-15")
+    cast.olga.send(Server.review.send_back(group_id, again, "Send the tally sheet."))
     expect outlook(cast) == Outlook {
       badges: ["Returned", "Count overdue", "Still growing"],
       next: [1, 2],
       amounts: (0, 1_250, 0),
     }
 
-    cast.count(trees, :first, 400, "2025-11-15")
+    cast.count(group_id, :first, 400, "2025-11-15")
     expect outlook(cast).amounts == (200, 800, 250)
   })
 }

@@ -98,12 +98,12 @@ test "the next counts are all those that are needed, and the five that come soon
 test "a birthday that was missed or returned doesn't hide the count that's due now" {
   play(() => {
     cast = Cast()
-    trees = cast.plant(100, "2025-02-10")
+    group_id = cast.plant(100, "2025-02-10")
     expect cast.ann.open_tab("/").texts(css(".next-counts li"))
       == ["Ridge, Group 1 2nd birthday, Feb 10, 2027 Count due"]
 
-    id = cast.hand_in(trees, :first, 90, "2026-02-10")
-    cast.olga.send(Server.review.send_back(trees, id, "Send the tally sheet."))
+    id = cast.hand_in(group_id, :first, 90, "2026-02-10")
+    cast.olga.send(Server.review.send_back(group_id, id, "Send the tally sheet."))
     expect cast.ann.open_tab("/").texts(css(".next-counts li")) == [
       "Ridge, Group 1 1st birthday, Feb 10, 2026 Returned",
       "Ridge, Group 1 2nd birthday, Feb 10, 2027 Count due",

@@ -10,10 +10,10 @@ with scenarios
 
 // Returns a group that's owed $400 for its first birthday, and the id of that count.
 fn owed_group(cast: Cast) -> (Text, Text) {
-  trees = cast.plant(1_000, "2025-01-10")
-  id = cast.hand_in(trees, :first, 800, "2026-01-10")
-  cast.olga.send(Server.review.accept(trees, id))
-  (trees, id)
+  group_id = cast.plant(1_000, "2025-01-10")
+  id = cast.hand_in(group_id, :first, 800, "2026-01-10")
+  cast.olga.send(Server.review.accept(group_id, id))
+  (group_id, id)
 }
 
 test "a birthday is paid once, even if it's listed twice" {
@@ -31,17 +31,17 @@ test "a birthday is paid once, even if it's listed twice" {
 test "only what an accepted count has earned is paid, to its partner, by an officer" {
   play(() => {
     cast = Cast()
-    (trees, _) = owed_group(cast)
-    _ = cast.hand_in(trees, :second, 800, "2027-01-10")
+    (group_id, _) = owed_group(cast)
+    _ = cast.hand_in(group_id, :second, 800, "2027-01-10")
     wrong: [(Birthday, Usd)] = [(:first, 400.01), (:first, 399.99), (:second, 600), (:third, 0)]
     for (birthday, amount) in wrong {
-      expect cast.olga.send(paying(cast.roots, [(trees, birthday, amount)])) fails e
+      expect cast.olga.send(paying(cast.roots, [(group_id, birthday, amount)])) fails e
         and e.message.contains("no longer owed")
     }
 
-    expect cast.olga.send(paying("another", [(trees, :first, 400)])) fails e
+    expect cast.olga.send(paying("another", [(group_id, :first, 400)])) fails e
       and e.message.contains("just one partner")
-    expect cast.ann.send(paying(cast.roots, [(trees, :first, 400)])) fails e
+    expect cast.ann.send(paying(cast.roots, [(group_id, :first, 400)])) fails e
       and e.kind is :forbidden
   })
 }
@@ -87,18 +87,18 @@ test "a payment is saved once, even if the server crashes or its disk fails" {
 test "a count that was accepted by mistake can be taken back, until it's paid" {
   play(() => {
     cast = Cast()
-    (trees, mistaken) = owed_group(cast)
-    taking_back = Server.review.take_back(trees, mistaken, "The east rows were missed.")
+    (group_id, mistaken) = owed_group(cast)
+    taking_back = Server.review.take_back(group_id, mistaken, "The east rows were missed.")
     expect cast.ann.send(taking_back) fails e and e.kind is :forbidden
     cast.olga.send(taking_back)
-    expect cast.olga.send(paying(cast.roots, [(trees, :first, 400)])) fails e
+    expect cast.olga.send(paying(cast.roots, [(group_id, :first, 400)])) fails e
       and e.message.contains("no longer owed")
 
-    corrected = cast.hand_in(trees, :first, 900, "2026-01-10")
-    cast.olga.send(Server.review.accept(trees, corrected))
+    corrected = cast.hand_in(group_id, :first, 900, "2026-01-10")
+    cast.olga.send(Server.review.accept(group_id, corrected))
     expect cast.olga.send(taking_back) fails e and e.message.contains("latest accepted count")
-    cast.olga.send(paying(cast.roots, [(trees, :first, 450)]))
-    expect cast.olga.send(Server.review.take_back(trees, corrected, "Again.")) fails e
+    cast.olga.send(paying(cast.roots, [(group_id, :first, 450)]))
+    expect cast.olga.send(Server.review.take_back(group_id, corrected, "Again.")) fails e
       and e.message.contains("has been paid")
   })
 }
@@ -106,13 +106,13 @@ test "a count that was accepted by mistake can be taken back, until it's paid" {
 test "a count isn't taken back from under a later one" {
   play(() => {
     cast = Cast()
-    (trees, first) = owed_group(cast)
+    (group_id, first) = owed_group(cast)
     (second, taking_back) = (
-      cast.hand_in(trees, :second, 700, "2027-01-10"),
-      Server.review.take_back(trees, first, "No."),
+      cast.hand_in(group_id, :second, 700, "2027-01-10"),
+      Server.review.take_back(group_id, first, "No."),
     )
     expect cast.olga.send(taking_back) fails e and e.message.contains("Return that one first")
-    cast.olga.send(Server.review.accept(trees, second))
+    cast.olga.send(Server.review.accept(group_id, second))
     expect cast.olga.send(taking_back) fails e and e.message.contains("latest accepted count")
   })
 }

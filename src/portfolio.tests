@@ -86,12 +86,12 @@ fn is_affordable(changed: ModelGroup, both: [ModelPartner], groups: [ModelGroup]
 
 // Whether all replacements are younger than their group, and each has a gap of its own.
 fn replacements_fit(groups: [ModelGroup]) -> Bool {
-  groups.all(trees => {
-    var counts = copy trees.accepted
-    if trees.waiting is some(count) { counts.push(count) }
-    trees.replanted_by(trees.year, groups) == 0
-      and trees.replanted_by(2027, groups) <= trees.planted
-      and counts.all(it => trees.has_room(it.age, it.alive, groups))
+  groups.all(group => {
+    var counts = copy group.accepted
+    if group.waiting is some(count) { counts.push(count) }
+    group.replanted_by(group.year, groups) == 0
+      and group.replanted_by(2027, groups) <= group.planted
+      and counts.all(it => group.has_room(it.age, it.alive, groups))
   })
 }
 
@@ -231,27 +231,27 @@ fn approve(
   edit groups: List<ModelGroup>,
   position: Int,
 ) {
-  trees = copy groups[position]
-  is_allowed = trees.state is :awaiting
-    and groups.all(it => it.id != trees.replaces or it.state is :approved)
-    and is_affordable(ModelGroup { ..trees, state: :approved }, both, groups)
-  call = Server.review.approve_planting(trees.id, seen_by(officer, trees.plot_id, trees.id))
+  group = copy groups[position]
+  is_allowed = group.state is :awaiting
+    and groups.all(it => it.id != group.replaces or it.state is :approved)
+    and is_affordable(ModelGroup { ..group, state: :approved }, both, groups)
+  call = Server.review.approve_planting(group.id, seen_by(officer, group.plot_id, group.id))
   _ = attempt(is_allowed, officer, call)
   if is_allowed { groups[position].state = :approved }
 }
 
-fn return_planting(officer: TestClient, edit trees: ModelGroup) {
-  is_allowed = trees.state is not :returned and not trees.has_counts()
-  call = Server.review.return_planting(trees.id, seen_by(officer, trees.plot_id, trees.id), "No.")
+fn return_planting(officer: TestClient, edit group: ModelGroup) {
+  is_allowed = group.state is not :returned and not group.has_counts()
+  call = Server.review.return_planting(group.id, seen_by(officer, group.plot_id, group.id), "No.")
   _ = attempt(is_allowed, officer, call)
-  if is_allowed { trees.state = :returned }
+  if is_allowed { group.state = :returned }
 }
 
-fn send_again(edit trees: ModelGroup) {
-  (person, is_allowed) = (copy trees.partner.person, trees.state is :returned)
-  call = Server.plantings.send_again(trees.id, seen_by(person, trees.plot_id, trees.id))
+fn send_again(edit group: ModelGroup) {
+  (person, is_allowed) = (copy group.partner.person, group.state is :returned)
+  call = Server.plantings.send_again(group.id, seen_by(person, group.plot_id, group.id))
   _ = attempt(is_allowed, person, call)
-  if is_allowed { trees.state = :awaiting }
+  if is_allowed { group.state = :awaiting }
 }
 
 // An offer has to be just the model's. Where there should be none, the raise is sent anyway.
@@ -282,13 +282,13 @@ fn raise(officer: TestClient, both: [ModelPartner], edit groups: List<ModelGroup
 
 // The plot's history has to keep every line, and gain one.
 fn remove(edit groups: List<ModelGroup>, position: Int) {
-  trees = copy groups[position]
-  (person, reading) = (trees.partner.person, Server.history.of_plot(trees.plot_id))
+  group = copy groups[position]
+  (person, reading) = (group.partner.person, Server.history.of_plot(group.plot_id))
   lines = person.send(reading)
-  is_allowed = not trees.has_counts() and trees.replanted_by(2027, groups) == 0
-  _ = attempt(is_allowed, person, Server.plantings.remove(trees.id, Seen.of(trees.planting())))
+  is_allowed = not group.has_counts() and group.replanted_by(2027, groups) == 0
+  _ = attempt(is_allowed, person, Server.plantings.remove(group.id, Seen.of(group.planting())))
   if not is_allowed { return }
-  groups.retain(it => it.id != trees.id)
+  groups.retain(it => it.id != group.id)
   later = person.send(reading)
   expect later[0].deed is :removed and later[1..] == lines
 }
@@ -305,65 +305,65 @@ table Step  | weight: F64 {
 fn take_step(
   officer: TestClient,
   both: [ModelPartner],
-  edit trees: ModelGroup,
+  edit group: ModelGroup,
   groups: [ModelGroup],
   edit rng: Rng,
 ) {
-  id = copy trees.latest_id else return hand_in(edit trees, groups, edit rng)
-  is_waiting = trees.waiting is not none
+  id = copy group.latest_id else return hand_in(edit group, groups, edit rng)
+  is_waiting = group.waiting is not none
   match Step.all[rng.weighted(Step.all.map(it => it.weight)) else panic("each has a weight")] {
-    :hand_in => hand_in(edit trees, groups, edit rng)
-    :pay => pay(officer, edit trees, rng.between(1, 3))
+    :hand_in => hand_in(edit group, groups, edit rng)
+    :pay => pay(officer, edit group, rng.between(1, 3))
     :accept => {
-      _ = attempt(is_waiting, officer, Server.review.accept(trees.id, id))
-      if trees.waiting.take() is some(count) { trees.accepted.push(count) }
+      _ = attempt(is_waiting, officer, Server.review.accept(group.id, id))
+      if group.waiting.take() is some(count) { group.accepted.push(count) }
     }
     :withdraw => {
-      _ = attempt(is_waiting, trees.partner.person, Server.counts.withdraw(trees.id, id))
-      trees.waiting = none
+      _ = attempt(is_waiting, group.partner.person, Server.counts.withdraw(group.id, id))
+      group.waiting = none
     }
     :send_back => {
-      _ = attempt(is_waiting, officer, Server.review.send_back(trees.id, id, "No."))
-      if trees.waiting.take() is some(count) { trees.returned.push(count) }
+      _ = attempt(is_waiting, officer, Server.review.send_back(group.id, id, "No."))
+      if group.waiting.take() is some(count) { group.returned.push(count) }
     }
-    :take_back => if rng.choice(trees.accepted) is some(count) {
-      undone = ModelGroup { ..trees, accepted: trees.accepted.filter(it => it.id != count.id) }
-      is_allowed = count.age == trees.age()
+    :take_back => if rng.choice(group.accepted) is some(count) {
+      undone = ModelGroup { ..group, accepted: group.accepted.filter(it => it.id != count.id) }
+      is_allowed = count.age == group.age()
         and not count.is_paid
         and not is_waiting
         and is_affordable(undone, both, groups)
-      _ = attempt(is_allowed, officer, Server.review.take_back(trees.id, count.id, "No."))
-      if is_allowed and trees.accepted.pop() is some(latest) { trees.returned.push(latest) }
+      _ = attempt(is_allowed, officer, Server.review.take_back(group.id, count.id, "No."))
+      if is_allowed and group.accepted.pop() is some(latest) { group.returned.push(latest) }
     }
   }
 }
 
-fn hand_in(edit trees: ModelGroup, groups: [ModelGroup], edit rng: Rng) {
+fn hand_in(edit group: ModelGroup, groups: [ModelGroup], edit rng: Rng) {
   (age, alive) =
-    (rng.between(1, min(trees.age() + 2, 3)), max(trees.alive() + rng.between(-2, 1), 0))
-  year = trees.year + age
-  is_allowed = trees.state is :approved
-    and trees.waiting is none
-    and age > trees.age()
-    and alive <= trees.alive()
+    (rng.between(1, min(group.age() + 2, 3)), max(group.alive() + rng.between(-2, 1), 0))
+  year = group.year + age
+  is_allowed = group.state is :approved
+    and group.waiting is none
+    and age > group.age()
+    and alive <= group.alive()
     and year <= 2027
-    and trees.has_room(age, alive, groups)
+    and group.has_room(age, alive, groups)
   count = count_of(Birthday.all[age - 1], Alive(alive), "{year}-01-10")
-  if attempt(is_allowed, trees.partner.person, Server.counts.hand_in(trees.id, count)) is some(id) {
-    trees.waiting = ModelCount { id, age, year, alive }
-    trees.returned.retain(it => it.age != age)
-    trees.latest_id = id
+  if attempt(is_allowed, group.partner.person, Server.counts.hand_in(group.id, count)) is some(id) {
+    group.waiting = ModelCount { id, age, year, alive }
+    group.returned.retain(it => it.age != age)
+    group.latest_id = id
   }
 }
 
 // If that birthday has no accepted count, this tries to pay it for the trees that are standing.
-fn pay(officer: TestClient, edit trees: ModelGroup, age: Int) {
-  counted = trees.accepted.first_where(it => it.age == age)
-  cents = (counted?.alive else trees.alive()) * trees.partner.cents[age - 1]
+fn pay(officer: TestClient, edit group: ModelGroup, age: Int) {
+  counted = group.accepted.first_where(it => it.age == age)
+  cents = (counted?.alive else group.alive()) * group.partner.cents[age - 1]
   is_allowed = counted?.is_paid == false and cents > 0
-  payment = paying(trees.partner.id, [(trees.id, Birthday.all[age - 1], Usd.units(cents))])
+  payment = paying(group.partner.id, [(group.id, Birthday.all[age - 1], Usd.units(cents))])
   _ = attempt(is_allowed, officer, payment)
-  for edit count in trees.accepted {
+  for edit count in group.accepted {
     if is_allowed and count.age == age { count.is_paid = true }
   }
 }
@@ -377,22 +377,22 @@ fn attempt<T: Owned>(is_allowed: Bool, client: TestClient, call: ExportCall<T>) 
 
 fn model_totals(groups: [ModelGroup]) -> Totals {
   var totals = Totals {}
-  for trees in groups {
-    if trees.state is not :approved { continue }
-    totals.planted += trees.planted
-    totals.standing += trees.alive()
-    if trees.age() == 0 { totals.uncounted += trees.planted }
+  for group in groups {
+    if group.state is not :approved { continue }
+    totals.planted += group.planted
+    totals.standing += group.alive()
+    if group.age() == 0 { totals.uncounted += group.planted }
     for age in 1..=3 {
-      cents = trees.partner.cents[age - 1]
-      if trees.accepted.first_where(it => it.age == age) is some(count) {
+      cents = group.partner.cents[age - 1]
+      if group.accepted.first_where(it => it.age == age) is some(count) {
         totals.earned += Usd.units(cents * count.alive)
-        totals.lost += Usd.units(cents * (trees.planted - count.alive))
+        totals.lost += Usd.units(cents * (group.planted - count.alive))
         if count.is_paid { totals.paid += Usd.units(cents * count.alive) }
-      } else if age < trees.age() or trees.has_missed(age) {
-        totals.lost += Usd.units(cents * trees.planted)
+      } else if age < group.age() or group.has_missed(age) {
+        totals.lost += Usd.units(cents * group.planted)
       } else {
-        totals.attainable += Usd.units(cents * trees.alive())
-        totals.lost += Usd.units(cents * (trees.planted - trees.alive()))
+        totals.attainable += Usd.units(cents * group.alive())
+        totals.lost += Usd.units(cents * (group.planted - group.alive()))
       }
     }
   }
@@ -403,11 +403,11 @@ fn model_totals(groups: [ModelGroup]) -> Totals {
 // The group and the age of each count that's asked for now.
 fn model_needed_counts(groups: [ModelGroup]) -> List<(Text, Int)> {
   var needed = List<(Text, Int)>()
-  for trees in groups {
-    if trees.state is not :approved or trees.waiting is not none or trees.alive() == 0 { continue }
+  for group in groups {
+    if group.state is not :approved or group.waiting is not none or group.alive() == 0 { continue }
     for age in 1..=3 {
-      if trees.has_missed(age) { continue }
-      if age > trees.age() and trees.year + age <= 2027 { needed.push((trees.id, age)) }
+      if group.has_missed(age) { continue }
+      if age > group.age() and group.year + age <= 2027 { needed.push((group.id, age)) }
     }
   }
 

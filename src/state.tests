@@ -68,8 +68,8 @@ fn payment_of(
   Private(partner_id, Payment { birthday: :first, amount, transfer, recorded })
 }
 
-fn removed(trees: Group, stamp: Stamp = stamp_of("ann")) -> Private<RemovedGroup> {
-  Private("roots", RemovedGroup { group: trees, stamp })
+fn removed(group: Group, stamp: Stamp = stamp_of("ann")) -> Private<RemovedGroup> {
+  Private("roots", RemovedGroup { group, stamp })
 }
 
 fn olgas_report() -> Report {
@@ -78,9 +78,9 @@ fn olgas_report() -> Report {
 
 fn unapproved_group() -> Group { Group { ..new_group(), approval: :awaiting } }
 
-fn stepped(trees: Group, to: Approval, stamp: Stamp = stamp_of("olga")) -> Group {
-  step = ApprovalStep { to, version: trees.corrections.size, stamp }
-  Group { ..trees, approval: to, approval_steps: trees.approval_steps + [step] }
+fn stepped(group: Group, to: Approval, stamp: Stamp = stamp_of("olga")) -> Group {
+  step = ApprovalStep { to, version: group.corrections.size, stamp }
+  Group { ..group, approval: to, approval_steps: group.approval_steps + [step] }
 }
 
 fn returned_group() -> Group { stepped(unapproved_group(), :returned("No.")) }
@@ -91,17 +91,17 @@ fn filling(older_id: Str, trees: Planted, planted_on: Str) -> Group {
 
 fn replacement(planted_on: Str) -> Group { filling("replaced", 50, planted_on) }
 
-fn corrected(trees: Group, planting: Planting, stamp: Stamp = stamp_of("ann")) -> Group {
-  corrections = trees.corrections + [Correction { was: trees.planting, stamp }]
-  Group { ..trees, planting, corrections, approval: :awaiting }
+fn corrected(group: Group, planting: Planting, stamp: Stamp = stamp_of("ann")) -> Group {
+  corrections = group.corrections + [Correction { was: group.planting, stamp }]
+  Group { ..group, planting, corrections, approval: :awaiting }
 }
 
 fn corrected_group() -> Group { corrected(new_group(), acacias(900, "2024-01-10")) }
 
 fn group_on_old_terms() -> Group {
-  var trees = new_group()
-  trees.rates.second = 9
-  trees
+  var group = new_group()
+  group.rates.second = 9
+  group
 }
 
 fn waiting_group(alive: Alive) -> Group {
@@ -114,16 +114,16 @@ fn waiting_again() -> Group {
 
 // What becomes of the group "waiting".
 fn dismissed_by(user_id: Str, how: Dismissal) -> Group {
-  var trees = waiting_group(900)
-  trees.dismiss("first", how, stamp_of(user_id))
-  trees
+  var group = waiting_group(900)
+  group.dismiss("first", how, stamp_of(user_id))
+  group
 }
 
 // What becomes of the group "counted".
 fn taken_back_by(user_id: Str) -> Group {
-  var trees = counted_group([(:first, 800)])
-  _ = trees.take_back("first", "Count again.", stamp_of(user_id))
-  trees
+  var group = counted_group([(:first, 800)])
+  _ = group.take_back("first", "Count again.", stamp_of(user_id))
+  group
 }
 
 // Returns the first rule that someone would break by this edit. Olga is an officer.
@@ -162,8 +162,8 @@ const review_rule = "a count is only accepted by an officer who didn't hand it i
 // On the stamps' day, only a sample group's third birthday is still to come.
 const third_raised = Rates { first: 0.50, second: 0.75, third: 1.50 }
 
-fn with_raise(trees: Group, rates: Rates, stamp: Stamp = stamp_of("olga")) -> Group {
-  Group { ..trees, rates, raises: trees.raises + [Raise { was: trees.rates, now: rates, stamp }] }
+fn with_raise(group: Group, rates: Rates, stamp: Stamp = stamp_of("olga")) -> Group {
+  Group { ..group, rates, raises: group.raises + [Raise { was: group.rates, now: rates, stamp }] }
 }
 
 // Each is wrong in one way for this user.

@@ -15,9 +15,9 @@ with scenarios, test_tabs
 test "an officer returns a count, and accepts the one that the partner makes next" {
   play(() => {
     cast = Cast()
-    trees = cast.plant(1_000, "2025-01-10")
-    cast.count(trees, :first, 800, "2026-01-10")
-    _ = cast.hand_in(trees, :second, 790, "2027-01-10")
+    group_id = cast.plant(1_000, "2025-01-10")
+    cast.count(group_id, :first, 800, "2026-01-10")
+    _ = cast.hand_in(group_id, :second, 790, "2027-01-10")
     (office, field) = (cast.olga.open_tab("/review"), cast.ann.open_tab("/plots/{cast.ridge}"))
     expect office.texts(css("nav .badge")) == ["1"]
     office.click("Return Ridge, Group 1")
@@ -97,13 +97,13 @@ test "trees that are added to an old planting by a late correction come with a w
 test "an officer whose screen is behind is told that the count has gone" {
   play(() => {
     cast = Cast()
-    trees = cast.plant(100, "2026-01-10")
-    id = cast.hand_in(trees, :first, 90, "2027-01-10")
+    group_id = cast.plant(100, "2026-01-10")
+    id = cast.hand_in(group_id, :first, 90, "2027-01-10")
     tab = cast.olga.open_tab("/review")
     tab.click("Accept Ridge, Group 1")
     tab.set_network(:late_request(2s))
     tab.click("Accept it")
-    signed_in("admin").send(Server.review.send_back(trees, id, "Count again."))
+    signed_in("admin").send(Server.review.send_back(group_id, id, "Count again."))
     expect becomes_true(
       10s,
       () => tab.has_text(css("body"), "That count has already been returned."),
@@ -114,12 +114,12 @@ test "an officer whose screen is behind is told that the count has gone" {
 test "a count that's swapped while the officer is being asked isn't accepted" {
   play(() => {
     cast = Cast()
-    trees = cast.plant(1_000, "2026-01-10")
-    id = cast.hand_in(trees, :first, 80, "2027-01-10")
+    group_id = cast.plant(1_000, "2026-01-10")
+    id = cast.hand_in(group_id, :first, 80, "2027-01-10")
     tab = cast.olga.open_tab("/review")
     tab.click("Accept Ridge, Group 1")
-    cast.ann.send(Server.counts.withdraw(trees, id))
-    _ = cast.hand_in(trees, :first, 800, "2027-01-10")
+    cast.ann.send(Server.counts.withdraw(group_id, id))
+    _ = cast.hand_in(group_id, :first, 800, "2027-01-10")
     wait(15s)
     expect not tab.is_visible("Accept it") and tab.is_visible("80% of 1,000 planted")
     expect cast.olga.send(Server.review.queue()).size == 1

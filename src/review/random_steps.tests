@@ -108,60 +108,60 @@ fn take_step(partner: TestClient, turn: Turn, edit groups: List<ModelGroup>, edi
   }
 }
 
-fn step_on_planting(partner: TestClient, turn: Turn, edit trees: ModelGroup, edit rng: Rng) {
-  seen = seen_by(partner, trees.plot.id, trees.id)
-  match (trees.approval, rng.below(8)) {
+fn step_on_planting(partner: TestClient, turn: Turn, edit group: ModelGroup, edit rng: Rng) {
+  seen = seen_by(partner, group.plot.id, group.id)
+  match (group.approval, rng.below(8)) {
     (_, 0) => {
-      partner.send(Server.plantings.remove(trees.id, Seen.of(trees.planting)))
-      trees.is_removed = true
+      partner.send(Server.plantings.remove(group.id, Seen.of(group.planting)))
+      group.is_removed = true
     }
     (_, 1 | 2) => {
-      planting = any_planting(trees.planting.planted_on.year, edit rng)
-      _ = partner.send(Server.plantings.correct(trees.id, Edit.of(trees.planting, planting)))
-      if planting != trees.planting { trees.approval = :awaiting }
-      trees.planting = planting
+      planting = any_planting(group.planting.planted_on.year, edit rng)
+      _ = partner.send(Server.plantings.correct(group.id, Edit.of(group.planting, planting)))
+      if planting != group.planting { group.approval = :awaiting }
+      group.planting = planting
     }
     (:returned(_), _) => {
-      partner.send(Server.plantings.send_again(trees.id, seen))
-      trees.approval = :awaiting
+      partner.send(Server.plantings.send_again(group.id, seen))
+      group.approval = :awaiting
     }
     (:awaiting, 3..=5) => {
-      approve(turn.officer, trees.plot.id, trees.id)
-      trees.approval = :approved
+      approve(turn.officer, group.plot.id, group.id)
+      group.approval = :approved
     }
     else => {
-      turn.officer.send(Server.review.return_planting(trees.id, seen, turn.reason))
-      trees.approval = :returned(turn.reason)
-      trees.planting_returns.insert(0, turn.line("the planting of {trees.planting.trees} trees"))
+      turn.officer.send(Server.review.return_planting(group.id, seen, turn.reason))
+      group.approval = :returned(turn.reason)
+      group.planting_returns.insert(0, turn.line("the planting of {group.planting.trees} trees"))
     }
   }
 }
 
-fn step_on_count(partner: TestClient, turn: Turn, edit trees: ModelGroup, edit rng: Rng) {
-  match (copy trees.waiting, copy trees.accepted.last(), rng.below(4)) {
+fn step_on_count(partner: TestClient, turn: Turn, edit group: ModelGroup, edit rng: Rng) {
+  match (copy group.waiting, copy group.accepted.last(), rng.below(4)) {
     (some(waiting), _, 0) => {
-      partner.send(Server.counts.withdraw(trees.id, waiting.id))
-      trees.waiting = none
+      partner.send(Server.counts.withdraw(group.id, waiting.id))
+      group.waiting = none
     }
     (some(waiting), _, 1) => {
-      turn.officer.send(Server.review.accept(trees.id, waiting.id))
-      trees.accepted.push(waiting)
-      trees.waiting = none
+      turn.officer.send(Server.review.accept(group.id, waiting.id))
+      group.accepted.push(waiting)
+      group.waiting = none
     }
     (some(waiting), _, _) => {
-      turn.officer.send(Server.review.send_back(trees.id, waiting.id, turn.reason))
-      trees.count_returns.insert(0, turn.line(wording_of(waiting.count)))
-      trees.waiting = none
+      turn.officer.send(Server.review.send_back(group.id, waiting.id, turn.reason))
+      group.count_returns.insert(0, turn.line(wording_of(waiting.count)))
+      group.waiting = none
     }
     (none, some(latest), 0..=2) => {
-      turn.officer.send(Server.review.take_back(trees.id, latest.id, turn.reason))
-      trees.count_returns.insert(0, turn.line(wording_of(latest.count)))
-      _ = trees.accepted.pop()
+      turn.officer.send(Server.review.take_back(group.id, latest.id, turn.reason))
+      group.count_returns.insert(0, turn.line(wording_of(latest.count)))
+      _ = group.accepted.pop()
     }
     else => {
-      (birthday, alive) = (Birthday.all[rng.below(3)], Alive(rng.below(trees.planting.trees)))
-      count = count_of(birthday, alive, "{birthday.date(trees.planting.planted_on)}")
-      trees.waiting = ModelCount { id: partner.send(Server.counts.hand_in(trees.id, count)), count }
+      (birthday, alive) = (Birthday.all[rng.below(3)], Alive(rng.below(group.planting.trees)))
+      count = count_of(birthday, alive, "{birthday.date(group.planting.planted_on)}")
+      group.waiting = ModelCount { id: partner.send(Server.counts.hand_in(group.id, count)), count }
     }
   }
 }
@@ -177,35 +177,35 @@ fn compare_cards(tab: BrowserTab, groups: [ModelGroup]) {
   })
 
   expect tab.count(css(".review")) == waiting.size
-  for trees in waiting {
-    (title, is_planting) = ("{trees.plot.name}, Group {trees.number}", trees.approval is :awaiting)
+  for group in waiting {
+    (title, is_planting) = ("{group.plot.name}, Group {group.number}", group.approval is :awaiting)
     expect on_card(tab, title, ".returns li")
-      == if is_planting { trees.planting_returns } else { trees.count_returns }
+      == if is_planting { group.planting_returns } else { group.count_returns }
 
     has_lost_a_return = groups.any(it => {
-      it.plot == trees.plot
+      it.plot == group.plot
         and it.is_removed
         and not (it.count_returns + it.planting_returns).is_empty()
     })
 
     warnings = on_card(tab, title, ".alert")
     expect warnings.has(removal_warning) == (is_planting and has_lost_a_return)
-    twins = groups.filter(it => is_planting and are_twins(it, trees)).map(it => it.number)
+    twins = groups.filter(it => is_planting and are_twins(it, group)).map(it => it.number)
     expect warnings.filter(it => it.contains("the same planting twice")).join("")
       == (twins.min().map(twin_warning) else "")
     expect on_card(tab, title, ".replaced") == groups.filter_map(older => {
-      if older.id != trees.replaces { return none }
+      if older.id != group.replaces { return none }
       :returned(reason) = older.approval else return none
       "Group {older.number}, which these trees replace, is now returned. {reason}"
     })
   }
 }
 
-fn are_twins(other: ModelGroup, trees: ModelGroup) -> Bool {
-  other.id != trees.id
+fn are_twins(other: ModelGroup, group: ModelGroup) -> Bool {
+  other.id != group.id
     and not other.is_removed
-    and other.plot == trees.plot
-    and other.planting.planted_on == trees.planting.planted_on
-    and other.planting.trees == trees.planting.trees
-    and (other.planting.species == "Fig") == (trees.planting.species == "Fig")
+    and other.plot == group.plot
+    and other.planting.planted_on == group.planting.planted_on
+    and other.planting.trees == group.planting.trees
+    and (other.planting.species == "Fig") == (group.planting.species == "Fig")
 }

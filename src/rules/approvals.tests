@@ -8,8 +8,8 @@ const approval_rule =
 test "a new or corrected planting awaits approval" {
   approval = each(Approval.approved, Approval.returned("No."))
   expect saving("ann", "another", Group { ..new_group(), approval }) == approval_rule
-  for (id, trees) in [("new", new_group()), ("returned", returned_group())] {
-    changed = corrected(trees, acacias(999, "2024-01-10"))
+  for (id, group) in [("new", new_group()), ("returned", returned_group())] {
+    changed = corrected(group, acacias(999, "2024-01-10"))
     expect saving("ann", id, changed) is none
     expect saving("ann", id, Group { ..changed, approval }) == approval_rule
   }
@@ -27,9 +27,9 @@ test "only an officer approves or returns a planting, and only its partner sends
     ("new", new_group(), :awaiting, "nobody"),
   ]
 
-  for (id, trees, to, allowed) in steps {
+  for (id, group, to, allowed) in steps {
     broken: Text? = if user_id == allowed { none } else { approval_rule }
-    expect saving(user_id, id, stepped(trees, to, stamp_of(user_id))) == broken
+    expect saving(user_id, id, stepped(group, to, stamp_of(user_id))) == broken
   }
 }
 
@@ -44,10 +44,10 @@ test "nobody approves their own planting, or replacements for one that isn't app
     (Group { ..unapproved_group(), corrections }, approval_rule),
   ]
 
-  for (trees, broken) in cases {
+  for (group, broken) in cases {
     var before = sample_state()
-    before.groups.put("another", Private("roots", trees))
-    approved = Private("roots", stepped(trees, :approved))
+    before.groups.put("another", Private("roots", group))
+    approved = Private("roots", stepped(group, :approved))
     expect editing_from(before, "olga", db => db.groups.put("another", approved)) == broken
   }
 }

@@ -43,11 +43,11 @@ test "a waiting count isn't swapped for another with its id, even by withdrawing
 }
 
 test "a count doesn't take the id of one that was accepted" {
-  var trees = counted_group([(:first, 800)])
-  trees.waiting = report_of(:second, 700)
-  expect saving("ann", "counted", trees) is none
-  trees.waiting = Report { ..report_of(:second, 700), id: "first" }
-  expect saving("ann", "counted", trees) == keeping_rule
+  var group = counted_group([(:first, 800)])
+  group.waiting = report_of(:second, 700)
+  expect saving("ann", "counted", group) is none
+  group.waiting = Report { ..report_of(:second, 700), id: "first" }
+  expect saving("ann", "counted", group) == keeping_rule
 }
 
 test "no count vanishes from a group's history, or is made up for it" {

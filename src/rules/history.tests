@@ -31,15 +31,15 @@ const correction_rule =
   "a planting only changes by a correction, which keeps what it was, who changed it and when"
 
 test "a planting only changes by a correction, which keeps what it was, who changed it and when" {
-  (trees, planting) =
+  (group, planting) =
     (corrected_group(), each(acacias(901, "2024-01-10"), acacias(900, "2024-01-09")))
-  expect saving("ann", "corrected", corrected(trees, planting)) is none
-  expect saving("ann", "corrected", Group { ..trees, planting }) == correction_rule
+  expect saving("ann", "corrected", corrected(group, planting)) is none
+  expect saving("ann", "corrected", Group { ..group, planting }) == correction_rule
   for stamp in false_stamps("ann") {
-    expect saving("ann", "corrected", corrected(trees, planting, stamp)) == correction_rule
+    expect saving("ann", "corrected", corrected(group, planting, stamp)) == correction_rule
   }
 
-  var rewritten = corrected(trees, planting)
+  var rewritten = corrected(group, planting)
   rewritten.corrections[each(0, 1)].was.trees = 5
   expect saving("ann", "corrected", rewritten) == correction_rule
 }

@@ -41,8 +41,8 @@ test "a partner's groups commit no more than its budget" {
     ("waiting", counted_group([(:first, 900)]), none),
   ]
 
-  for (id, trees, broken) in cases {
-    expect editing_from(full, "olga", db => db.groups.put(id, Private("roots", trees))) == broken
+  for (id, group, broken) in cases {
+    expect editing_from(full, "olga", db => db.groups.put(id, Private("roots", group))) == broken
   }
 
   roots.details.rates = higher_rates

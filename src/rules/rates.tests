@@ -36,15 +36,15 @@ fn raising(user_id: Str, was: Group, now: Group) -> Text? {
 }
 
 test "only an officer raises a group's rates, and only while it's approved" {
-  trees = new_group()
-  expect raising("olga", trees, with_raise(trees, third_raised)) is none
-  expect raising("ann", trees, with_raise(trees, third_raised, stamp_of("ann"))) == raising_rule
+  group = new_group()
+  expect raising("olga", group, with_raise(group, third_raised)) is none
+  expect raising("ann", group, with_raise(group, third_raised, stamp_of("ann"))) == raising_rule
   for was in [unapproved_group(), returned_group()] {
     expect raising("olga", was, with_raise(was, third_raised)) == raising_rule
     expect raising("olga", was, with_raise(stepped(was, :approved), third_raised)) == raising_rule
   }
 
-  expect raising("olga", trees, with_raise(stepped(trees, :returned("No.")), third_raised))
+  expect raising("olga", group, with_raise(stepped(group, :returned("No.")), third_raised))
     == raising_rule
 }
 
@@ -102,7 +102,7 @@ test "no raise vanishes from a group's history, or is made up for it" {
 }
 
 test "trees are only added at their partner's current rates" {
-  (trees, rule) = (group_on_old_terms(), "trees are only added at their partner's current rates")
-  expect saving("ann", "on old terms", corrected(trees, acacias(1_000, "2024-01-11"))) is none
-  expect saving("ann", "on old terms", corrected(trees, acacias(1_001, "2024-01-10"))) == rule
+  (group, rule) = (group_on_old_terms(), "trees are only added at their partner's current rates")
+  expect saving("ann", "on old terms", corrected(group, acacias(1_000, "2024-01-11"))) is none
+  expect saving("ann", "on old terms", corrected(group, acacias(1_001, "2024-01-10"))) == rule
 }
