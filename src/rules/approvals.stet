@@ -3,9 +3,9 @@ part of state
 
 // A group's type lets it have a waiting or accepted count only while it's approved.
 fn plantings_are_reviewed(before: State, after: State, tx: Tx) -> Bool {
-  after.groups.all_changes(before.groups, (_, was, now) => {
-    later = opened(now) else return true
-    earlier = opened(was) else return later.approval is :awaiting
+  after.groups.all_changes(before.groups, (_, old_row, new_row) => {
+    later = opened(new_row) else return true
+    earlier = opened(old_row) else return later.approval is :awaiting
     if later.planting != earlier.planting { return later.approval is :awaiting }
     match (earlier.approval, later.approval) {
       (:awaiting, :approved) =>
@@ -23,9 +23,9 @@ fn State.replaces_approved(self, group: Group) -> Bool {
 
 // A correction is its own line in the history, so it adds no step.
 fn approval_steps_are_kept(before: State, after: State, tx: Tx) -> Bool {
-  after.groups.all_changes(before.groups, (_, was, now) => {
-    later = opened(now) else return true
-    earlier = opened(was) else return later.approval_steps.is_empty()
+  after.groups.all_changes(before.groups, (_, old_row, new_row) => {
+    later = opened(new_row) else return true
+    earlier = opened(old_row) else return later.approval_steps.is_empty()
     if later.approval == earlier.approval or later.planting != earlier.planting {
       return later.approval_steps == earlier.approval_steps
     }

@@ -2,17 +2,17 @@
 part of state
 
 fn counted_plantings_are_kept(before: State, after: State) -> Bool {
-  after.groups.all_changes(before.groups, (_, was, now) => {
-    earlier = opened(was) else return true
-    not earlier.has_counts() or opened(now)?.planting == earlier.planting
+  after.groups.all_changes(before.groups, (_, old_row, new_row) => {
+    earlier = opened(old_row) else return true
+    not earlier.has_counts() or opened(new_row)?.planting == earlier.planting
   })
 }
 
 fn counts_are_timely(before: State, after: State, tx: Tx) -> Bool {
-  after.groups.all_changes(before.groups, (_, was, now) => {
-    later = opened(now) else return true
+  after.groups.all_changes(before.groups, (_, old_row, new_row) => {
+    later = opened(new_row) else return true
     report = later.waiting else return true
-    opened(was)?.waiting == report or is_timely(later.planting, report.count, tx.now)
+    opened(old_row)?.waiting == report or is_timely(later.planting, report.count, tx.now)
   })
 }
 
@@ -32,9 +32,9 @@ pub spec fn fits_its_dates(planting: Planting, count: Count, now: Moment) -> Boo
 }
 
 fn counts_are_reviewed(before: State, after: State, tx: Tx) -> Bool {
-  after.groups.all_changes(before.groups, (_, was, now) => {
-    later = opened(now) else return true
-    earlier = opened(was) else return later.accepted.is_empty()
+  after.groups.all_changes(before.groups, (_, old_row, new_row) => {
+    later = opened(new_row) else return true
+    earlier = opened(old_row) else return later.accepted.is_empty()
     if later.accepted == earlier.accepted { return true }
     is_officer(tx)
       and (accepts_waiting_count(earlier, later, tx)
@@ -51,9 +51,9 @@ fn accepts_waiting_count(earlier: Group, later: Group, tx: Tx) -> Bool {
 
 // An officer decides on a count by its id, so that has to stand for the one that they saw.
 fn counts_are_kept(before: State, after: State) -> Bool {
-  after.groups.all_changes(before.groups, (_, was, now) => {
-    later = opened(now) else return true
-    earlier = opened(was) else return later.dismissed.is_empty()
+  after.groups.all_changes(before.groups, (_, old_row, new_row) => {
+    later = opened(new_row) else return true
+    earlier = opened(old_row) else return later.dismissed.is_empty()
     if later.dismissed != earlier.dismissed { return dismisses_one_count(earlier, later) }
     if later.accepted != earlier.accepted {
       return has_one_more(later.accepted, earlier.accepted) and later.waiting is none
@@ -83,8 +83,8 @@ fn dismisses_one_count(earlier: Group, later: Group) -> Bool {
 
 // This looks only at the end of the list, since `counts_are_kept` lets nothing else in it change.
 fn dismissals_suit_roles(before: State, after: State, tx: Tx) -> Bool {
-  after.groups.all_changes(before.groups, (_, was, now) => {
-    (some(earlier), some(later)) = (opened(was), opened(now)) else return true
+  after.groups.all_changes(before.groups, (_, old_row, new_row) => {
+    (some(earlier), some(later)) = (opened(old_row), opened(new_row)) else return true
     match added(earlier.dismissed, later.dismissed)?.how {
       some(:returned(_)) => is_officer(tx)
       some(:withdrawn) => not is_officer(tx)

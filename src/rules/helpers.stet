@@ -1,5 +1,5 @@
-// What the rules of several sections share. In all of them, `was` and `now` are one row before and
-// after a change, and are none where there's no such row.
+// What the rules of several sections share. In all of them, `old_row` and `new_row` are one row
+// before and after a change, and are none where there's no such row.
 part of state
 
 // Whether two lists are the same, but for one item at the end of the first.

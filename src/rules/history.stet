@@ -4,14 +4,14 @@ part of state
 // A plot's history is read from the stamps, and so is who may not accept a count. This looks only
 // at the end of each list of counts, since `counts_are_kept` lets nothing else in them change.
 fn stamps_are_true(before: State, after: State, tx: Tx) -> Bool {
-  after.payments.all_changes(before.payments, (_, _, now) => has_own_stamp(now, tx))
-    and after.groups.all_changes(before.groups, (_, was, now) => {
-      later = opened(now) else return true
-      if later.waiting != opened(was)?.waiting and not is_own(later.waiting?.handed_in, tx) {
+  after.payments.all_changes(before.payments, (_, _, new_row) => has_own_stamp(new_row, tx))
+    and after.groups.all_changes(before.groups, (_, old_row, new_row) => {
+      later = opened(new_row) else return true
+      if later.waiting != opened(old_row)?.waiting and not is_own(later.waiting?.handed_in, tx) {
         return false
       }
 
-      earlier = opened(was) else return is_own(later.recorded, tx)
+      earlier = opened(old_row) else return is_own(later.recorded, tx)
       is_own(added(earlier.accepted, later.accepted)?.stamp, tx)
         and is_own(added(earlier.dismissed, later.dismissed)?.stamp, tx)
     })
@@ -28,9 +28,9 @@ fn is_own(stamp: Stamp?, tx: Tx) -> Bool {
 
 // Otherwise trees could be added to an old planting, and take its age unnoticed.
 fn corrections_are_kept(before: State, after: State, tx: Tx) -> Bool {
-  after.groups.all_changes(before.groups, (_, was, now) => {
-    later = opened(now) else return true
-    earlier = opened(was) else return later.corrections.is_empty()
+  after.groups.all_changes(before.groups, (_, old_row, new_row) => {
+    later = opened(new_row) else return true
+    earlier = opened(old_row) else return later.corrections.is_empty()
     if later.planting == earlier.planting { return later.corrections == earlier.corrections }
     made = Correction { was: earlier.planting, stamp: Stamp { by: tx.user_id, at: tx.now } }
     has_one_more(later.corrections, earlier.corrections) and later.corrections.last() == made
@@ -38,21 +38,21 @@ fn corrections_are_kept(before: State, after: State, tx: Tx) -> Bool {
 }
 
 fn removals_are_recorded(before: State, after: State, tx: Tx) -> Bool {
-  after.groups.all_changes(before.groups, (id, was, now) => {
-    if was is none or now is not none { return true }
+  after.groups.all_changes(before.groups, (id, old_row, new_row) => {
+    if old_row is none or new_row is not none { return true }
     kept = after.removed_groups.get(id)
-    kept?.owner == was?.owner
-      and opened(kept)?.group == opened(was)
+    kept?.owner == old_row?.owner
+      and opened(kept)?.group == opened(old_row)
       and is_own(opened(kept)?.stamp, tx)
   })
 }
 
 // One is only added by a removal, and is never edited.
 fn removed_groups_are_kept(before: State, after: State) -> Bool {
-  after.removed_groups.all_changes(before.removed_groups, (id, was, now) => {
+  after.removed_groups.all_changes(before.removed_groups, (id, old_row, new_row) => {
     plot_id =
-      opened(was)?.group.plot_id else return before.groups.has(id) and not after.groups.has(id)
-    now is none and may_be_erased_with_plot(was, plot_id) and not after.plots.has(plot_id)
+      opened(old_row)?.group.plot_id else return before.groups.has(id) and not after.groups.has(id)
+    new_row is none and may_be_erased_with_plot(old_row, plot_id) and not after.plots.has(plot_id)
   })
 }
 

@@ -6,7 +6,7 @@ part of state
 fn partners_exist(before: State, after: State) -> Bool {
   after.plots.all_new_values(before.plots, plot => plot.owner, id => after.partners.has(id))
     and after.placements.all_new_values(before.placements, id => id, id => after.partners.has(id))
-    and after.partners.all_changes(before.partners, (_, _, now) => now is not none)
+    and after.partners.all_changes(before.partners, (_, _, new_row) => new_row is not none)
 }
 
 fn groups_are_on_own_plots(before: State, after: State) -> Bool {
@@ -15,8 +15,8 @@ fn groups_are_on_own_plots(before: State, after: State) -> Bool {
     row => (row.owner, opened(row)?.plot_id),
     ((owner, plot_id)) => plot_id is some(id) and after.plots.get(id)?.owner == owner,
   )
-    and after.plots.all_changes(before.plots, (id, was, now) => {
-      was is none or was?.owner == now?.owner or not after.has_groups(id)
+    and after.plots.all_changes(before.plots, (id, old_row, new_row) => {
+      old_row is none or old_row?.owner == new_row?.owner or not after.has_groups(id)
     })
 }
 
@@ -27,18 +27,18 @@ fn removed_groups_are_on_own_plots(before: State, after: State) -> Bool {
     row => (row.owner, opened(row)?.group.plot_id),
     ((owner, plot_id)) => plot_id is some(id) and after.plots.get(id)?.owner == owner,
   )
-    and after.plots.all_changes(before.plots, (id, was, now) => {
-      was is none or was?.owner == now?.owner or not after.has_removed_groups(id)
+    and after.plots.all_changes(before.plots, (id, old_row, new_row) => {
+      old_row is none or old_row?.owner == new_row?.owner or not after.has_removed_groups(id)
     })
 }
 
 // A budget can only be exceeded by changing it, or by having a group commit more.
 fn budgets_are_kept(before: State, after: State) -> Bool {
   after.partners.all_changes(before.partners, (id, _, _) => after.is_within_budget(id))
-    and after.groups.all_changes(before.groups, (_, was, now) => {
-      (some(stored), some(later)) = (now, opened(now)) else return true
-      has_grown = match opened(was) {
-        some(earlier) if was?.owner == stored.owner => later.commits_more_than(earlier)
+    and after.groups.all_changes(before.groups, (_, old_row, new_row) => {
+      (some(stored), some(later)) = (new_row, opened(new_row)) else return true
+      has_grown = match opened(old_row) {
+        some(earlier) if old_row?.owner == stored.owner => later.commits_more_than(earlier)
         else => true
       }
 

@@ -2,8 +2,8 @@
 part of state
 
 fn payments_are_earned(before: State, after: State, tx: Tx) -> Bool {
-  after.payments.all_changes(before.payments, (key, _, now) => {
-    is_officer(tx) and is_earned(now, after.groups.get(key.0), key.1)
+  after.payments.all_changes(before.payments, (key, _, new_row) => {
+    is_officer(tx) and is_earned(new_row, after.groups.get(key.0), key.1)
   })
 }
 
@@ -17,8 +17,8 @@ pub fn is_earned(payment: Private<Payment>?, paid_for: Private<Group>?, years: I
 }
 
 fn paid_counts_are_kept(before: State, after: State) -> Bool {
-  after.groups.all_changes(before.groups, (id, was, now) => {
-    (earlier, later) = (opened(was)?.accepted else [], opened(now)?.accepted else [])
+  after.groups.all_changes(before.groups, (id, old_row, new_row) => {
+    (earlier, later) = (opened(old_row)?.accepted else [], opened(new_row)?.accepted else [])
     earlier.all(it => not before.is_paid(id, it.report.count.birthday) or later.has(it))
   })
 }

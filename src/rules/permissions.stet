@@ -15,18 +15,18 @@ fn State.is_placed_officer(self, tx: Tx, user_id: Str) -> Bool {
 }
 
 fn only_own_plots(before: State, after: State, tx: Tx) -> Bool {
-  after.plots.all_changes(before.plots, (_, was, now) => {
-    before.may_report(tx, was) and before.may_report(tx, now)
+  after.plots.all_changes(before.plots, (_, old_row, new_row) => {
+    before.may_report(tx, old_row) and before.may_report(tx, new_row)
   })
 }
 
 fn only_own_groups(before: State, after: State, tx: Tx) -> Bool {
-  after.groups.all_changes(before.groups, (_, was, now) => {
+  after.groups.all_changes(before.groups, (_, old_row, new_row) => {
     if is_officer(tx) {
-      return was?.owner == now?.owner and reports_nothing(opened(was), opened(now))
+      return old_row?.owner == new_row?.owner and reports_nothing(opened(old_row), opened(new_row))
     }
 
-    before.may_report(tx, was) and before.may_report(tx, now)
+    before.may_report(tx, old_row) and before.may_report(tx, new_row)
   })
 }
 
@@ -36,7 +36,7 @@ fn State.may_report<T>(self, tx: Tx, row: Private<T>?) -> Bool {
 }
 
 // Whether a change leaves the planting alone, and hands in no count.
-fn reports_nothing(was: Group?, now: Group?) -> Bool {
-  (some(earlier), some(later)) = (was, now) else return false
+fn reports_nothing(old_row: Group?, new_row: Group?) -> Bool {
+  (some(earlier), some(later)) = (old_row, new_row) else return false
   later.planting == earlier.planting and (later.waiting is none or later.waiting == earlier.waiting)
 }

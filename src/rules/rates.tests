@@ -27,12 +27,12 @@ test "a group's rates never fall, even to its partner's" {
 }
 
 // Returns the first rule that a change to a group breaks, once its partner's rates are `higher`.
-fn raising(user_id: Str, was: Group, now: Group) -> Text? {
+fn raising(user_id: Str, was: Group, changed: Group) -> Text? {
   var before = sample_state(), roots = Partner { details: usual_terms("Roots") }
   roots.details.rates = higher_rates
   before.partners.put("roots", roots)
   before.groups.put("another", Private("roots", was))
-  editing_from(before, user_id, db => db.groups.put("another", Private("roots", now)))
+  editing_from(before, user_id, db => db.groups.put("another", Private("roots", changed)))
 }
 
 test "only an officer raises a group's rates, and only while it's approved" {

@@ -4,9 +4,9 @@ part of state
 // A change to either of the two groups could break this. It only has to watch their dates, since
 // `origins_are_kept` lets no group change its plot or what it replaces.
 fn replacements_are_younger(before: State, after: State) -> Bool {
-  after.groups.all_changes(before.groups, (id, was, now) => {
-    later = opened(now) else return was is none or not before.has_replacements(id)
-    earlier = opened(was) else return after.is_younger_than_replaced(later)
+  after.groups.all_changes(before.groups, (id, old_row, new_row) => {
+    later = opened(new_row) else return old_row is none or not before.has_replacements(id)
+    earlier = opened(old_row) else return after.is_younger_than_replaced(later)
     later.planting.planted_on == earlier.planting.planted_on
       or (after.is_younger_than_replaced(later) and not before.has_replacements(id))
   })
@@ -19,8 +19,8 @@ fn State.is_younger_than_replaced(self, group: Group) -> Bool {
 
 // Otherwise replacements could be cut loose from the older group, and then take its date.
 fn origins_are_kept(before: State, after: State) -> Bool {
-  after.groups.all_changes(before.groups, (_, was, now) => {
-    (some(earlier), some(later)) = (opened(was), opened(now)) else return true
+  after.groups.all_changes(before.groups, (_, old_row, new_row) => {
+    (some(earlier), some(later)) = (opened(old_row), opened(new_row)) else return true
     later.plot_id == earlier.plot_id
       and later.number == earlier.number
       and later.replaces == earlier.replaces
@@ -30,8 +30,8 @@ fn origins_are_kept(before: State, after: State) -> Bool {
 
 // A change to a group or to one of its replacements could break this.
 fn gaps_are_filled_once(before: State, after: State) -> Bool {
-  after.groups.all_changes(before.groups, (id, _, now) => {
-    later = opened(now) else return true
+  after.groups.all_changes(before.groups, (id, _, new_row) => {
+    later = opened(new_row) else return true
     is_not_overfilled(before, after, id)
       and is_not_overfilled(before, after, later.replaces else return true)
   })
