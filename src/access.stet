@@ -87,7 +87,7 @@ pub fn group(db: State, user: User, id: Str) -> Found<Group> {
     else fail calls.not_found("There's no such group. It may have been removed.")
 }
 
-// Returns a plot for its partner to report on.
+// Returns a plot for its partner to report on. `reporting_for` refuses an officer, who may see it.
 pub fn own_plot(db: State, user: User, id: Str) -> Found<Plot> {
   _ = reporting_for(db, user)
   plot(db, user, id)

@@ -109,7 +109,7 @@ fn set_placement(staff: Staff, edit db: State, tx: Tx, user_id: Str, partner_id:
       fail calls.invalid("An officer can't be placed with a partner.")
     }
 
-    _ = access.partner(db, User.of_staff(staff), id)
+    _ = access.partner(db, User.of_staff(staff), id)  // This refuses an id that's no partner's.
     db.placements.put(user_id, id)
   } else {
     db.placements.remove(user_id)

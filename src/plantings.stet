@@ -81,7 +81,9 @@ export mutation remove(user: User, edit db: State, edit tx: Tx, id: Text, seen: 
   saved = uncounted_group(db, user, id)
   seen.check_unchanged(saved.row.planting)
   check_has_no_replacements(db, id)
-  _ = access.own_plot(db, user, saved.row.plot_id)  // which will show its history
+
+  // A group's plot is always its partner's. This shows a proof that the removed group's is too.
+  _ = access.own_plot(db, user, saved.row.plot_id)
   removed = RemovedGroup { group: saved.row, stamp: access.stamp(tx) }
   db.groups.remove(id)
   db.removed_groups.insert(id, Private(saved.partner_id, removed))

@@ -72,6 +72,9 @@ export query one(user: User, db: State, now: Now, id: Text) -> ShownPlot {
 
 export mutation add(user: User, edit db: State, edit tx: Tx, details: PlotDetails) -> Text {
   (id, partner_id) = (tx.new_id(), access.reporting_for(db, user))
+
+  // A placement's partner always exists, but a proof starts from any rows at all. This shows it
+  // that the new plot has one.
   _ = access.partner(db, user, partner_id)
   check_name_is_free(db, user, id, details.name)
   db.plots.insert(id, Private(partner_id, Plot { details }))

@@ -8,6 +8,7 @@ pub view NewPartnerDialog(on.close) {
   var draft = Draft<PartnerDetails>.blank()
 
   <FormDialog title="New partner" on.close={on.close()}>
+    // A form with a draft needs a key. A new partner has no id yet, so any constant will do.
     <form
       edits={edit @draft}
       key={1}

@@ -9,6 +9,7 @@ pub view NewPlotDialog(on.close) {
   var draft = Draft<PlotDetails>.blank()
 
   <FormDialog title="New plot" on.close={on.close()}>
+    // A form with a draft needs a key. A new plot has no id yet, so any constant will do.
     <form
       edits={edit @draft}
       key={1}
