@@ -110,3 +110,15 @@ test "a birthday that was missed or returned doesn't hide the count that's due n
     ]
   })
 }
+
+test "each link in the side bar opens its screen, and the first leads back to the overview" {
+  play(() => {
+    tab = Cast().olga.open_tab("/account")
+    for label in ["Plots", "Grants", "Review", "Partners", "People", "Overview"] {
+      tab.click(css("nav a", text: label))
+      expect tab.texts(css("header nav [aria-current]")) == [label]
+    }
+
+    expect tab.texts(css("h1")) == ["The whole program"]
+  })
+}
