@@ -10,7 +10,6 @@ part rules/approvals
 part rules/invariants
 part rules/helpers
 
-import time { Date }
 import server/members
 import server/private_rows { Private }
 import server/saved_state { Tx }

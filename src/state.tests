@@ -2,6 +2,7 @@
 // on purpose. The mutations never do, so nothing else would notice if a rule were weakened or
 // removed. Each test names the rule that it expects, or another rule that refused the same edit
 // could hide that.
+import time { Date }
 import ./cast { acacias, plot_named, usual_terms }
 import ./group { Dismissal, Report, counted_group, new_group, report_of, stamp_of }
 import ../share/approval { Approval }
