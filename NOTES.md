@@ -5,9 +5,9 @@ No question about the spec is open.
 ## Rules that must always hold
 
 ### Who may see and do what
-- A visitor sees only the sign-in form. Someone who has joined sees no plot or partner until an officer places them with a partner.
+- A visitor sees only the sign-in form. Anyone may join, but sees no plot or partner until an officer places them with a partner.
 - A partner is an organization, for which several people may work. They see their own plots, counts, photos, rates, budget and grants, and no other partner's. Only they add its plots, record its plantings or send them again, and hand in or withdraw its counts.
-- Program officers see every partner. Only they add partners, set rates and budgets, raise a group's rates, place people, approve or return plantings, accept or return counts and record payments. An admin is an officer who also gives out roles.
+- Program officers see every partner. Only they add partners, set rates and budgets, raise a group's rates, place people, approve or return plantings, accept or return counts and record payments. Only an admin gives out roles.
 - An officer is placed with no partner, and reports for none. A change of role ends someone's placement.
 - Nobody accepts a count that they handed in, or approves or raises a group that they recorded or corrected, even after a promotion. Sending a planting again doesn't rule them out.
 
@@ -49,7 +49,7 @@ No question about the spec is open.
 ### Dates
 - A date is "in the future" until it has begun in some time zone. What's due, and which birthdays a raise reaches, go by the date in UTC.
 - Trees that were planted on February 29 have their birthdays on February 28.
-- Dates are the partner's word, and old plantings may be entered.
+- Old plantings may be entered.
 
 ### Plantings and plots
 - An officer returns a waiting or approved planting with a reason. The partner can correct it, send it again unchanged or remove it, and until then it can't be approved. Saving a planting with no change isn't a correction.
@@ -57,7 +57,6 @@ No question about the spec is open.
 - A group that has replacements can't be removed or given another date, and a plot that has groups can't be removed. A partner can never be removed.
 - A removed group leaves every figure, chart and list, and its photos are no longer shown. Its number isn't used again on that plot.
 - Partners' names differ, and so do the names of one partner's plots.
-- There's no limit on what a partner stores.
 
 ### Replacements
 - Gaps may be filled before a count has shown them, even in a group that isn't approved. A planting, correction or count that has too many trees for the gaps is told how many would fit.
@@ -74,7 +73,6 @@ No question about the spec is open.
 - A group is taken to be all standing until it has an accepted count. "Could still earn" assumes that no more trees die, so neither a waiting count's number nor a filled gap lowers it.
 - A count may have one photo, of up to 10 MB. It's kept as it came, with any location that's in it.
 - A payment is dated no earlier than its counts.
-- Money is in US dollars. The app records payments, and doesn't send them. One officer may accept a count and pay it.
 
 ### Rates and budgets
 - A budget is one total for all time, from $0 to $1,000,000,000 in whole cents. With none there's no ceiling. Left is the budget less Committed. An approval, a raise, a taking back or a budget that would put Left below zero is refused, and is told by how much it's short.
