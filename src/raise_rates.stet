@@ -1,5 +1,5 @@
-// The call by which an officer raises a group's rates, from its plot's screen. It's a part of review
-// only so that its address stays /_calls/review/raise_rates.
+// The call by which an officer raises a group's rates, from its plot's screen. It's a part of
+// review only so that its address stays /_calls/review/raise_rates.
 part of review
 
 // Passes the partner's higher rates on to a group's birthdays that are still to come.

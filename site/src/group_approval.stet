@@ -12,7 +12,9 @@ pub view ApprovalNotice(group: ShownGroup, is_officer: Bool) {
   live decision = calls.deciding_on(group.revision)
 
   <div class="approval">
-    <MarkBadge mark={if group.approval is :returned(_) { :planting_returned } else { :awaiting_approval }}/>
+    <MarkBadge
+      mark={if group.approval is :returned(_) { :planting_returned } else { :awaiting_approval }}
+    />
     if group.approval is :returned(reason) { <p class="quoted danger">{reason}</p> }
     <p class="muted">"Until it's approved, this group takes no count and isn't in any figure."</p>
     if is_officer and group.approval is :awaiting { <a href="/review">"Go to the review"</a> }

@@ -3,8 +3,8 @@ import ../../share/words { Reason }
 import ./reason_form { ReasonDialog }
 
 pub table Subject | verb: Str {
-  planting | "Approve"
-  count | "Accept"
+  planting        | "Approve"
+  count           | "Accept"
 }
 
 // An officer may return their own work, but not agree to it.
@@ -14,7 +14,9 @@ pub view ReviewButtons(subject: Subject, title: Str, is_own: Bool, on.agree, on.
   <div class="row end">
     <button aria-label="Return {title}" on.click={@is_returning = true}>"Return"</button>
     if is_own {
-      <span class="muted">"Another officer has to {subject.verb.lower_ascii()} your {subject.name}."</span>
+      <span class="muted">
+        "Another officer has to {subject.verb.lower_ascii()} your {subject.name}."
+      </span>
     } else {
       <button class="primary" aria-label="{subject.verb} {title}" on.click={on.agree()}>
         {subject.verb}
